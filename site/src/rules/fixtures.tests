@@ -1,0 +1,20 @@
+// Greens that are simple enough to work out by hand.
+import ./geometry { Point, pace }
+import ./outline { Outline }
+
+// A point that's given in paces.
+pub fn at(x: F64, y: F64) -> Point { Point.nearest_to(x * F64(pace), y * F64(pace)) }
+
+// This is 24 paces wide and 30 deep.
+pub fn oblong() -> List<Point> { [at(0, 0), at(24, 0), at(24, 30), at(0, 30)] }
+
+// The same, with a bay cut out of the back.
+pub fn horseshoe() -> List<Point> {
+  [at(0, 0), at(24, 0), at(24, 30), at(16, 30), at(16, 12), at(8, 12), at(8, 30), at(0, 30)]
+}
+
+pub fn diamond() -> List<Point> { [at(0, 2.5), at(10, 17.5), at(0, 32.5), at(-10, 17.5)] }
+
+pub fn outline_of(corners: [Point]) -> Outline {
+  Outline.through(corners) else panic("these corners enclose nothing")
+}
