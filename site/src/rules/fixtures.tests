@@ -1,6 +1,7 @@
 // Greens that are simple enough to work out by hand.
 import ./geometry { Point, pace }
 import ./outline { Outline }
+import ./surface { SpotHeight }
 
 // A point that's given in paces.
 pub fn at(x: F64, y: F64) -> Point { Point.nearest_to(x * F64(pace), y * F64(pace)) }
@@ -17,4 +18,17 @@ pub fn diamond() -> List<Point> { [at(0, 2.5), at(10, 17.5), at(0, 32.5), at(-10
 
 pub fn outline_of(corners: [Point]) -> Outline {
   Outline.through(corners) else panic("these corners enclose nothing")
+}
+
+// A height every three paces over the oblong, in millimeters.
+pub fn heights_of(height_at: fn(F64, F64) -> F64) -> List<SpotHeight> {
+  List.filled_by(9 * 11, i => {
+    (x, y) = (F64(i % 9 * 3), F64(i / 9 * 3))
+    SpotHeight { spot: at(x, y), height: height_at(x, y).round().to_int_clamped(-99_999, 99_999) }
+  })
+}
+
+// Level ground, with a bank that climbs 150 mm from 15 to 18 paces on.
+pub fn tiered() -> List<SpotHeight> {
+  heights_of((_, y) => if y > 16.0 { 150.0 } else { 0.0 })
 }

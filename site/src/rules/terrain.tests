@@ -1,0 +1,43 @@
+import ./fixtures { at, heights_of, oblong, outline_of, tiered }
+
+fn terrain_of(heights: [SpotHeight]) -> Terrain {
+  Terrain.over(outline_of(oblong()).bounds, heights) else panic("no terrain")
+}
+
+test "a plane has one slope, which counts the fall both ways" {
+  // It rises 15 mm and 20 mm a pace, which is 25 mm in 914.4, or 2.73%.
+  terrain = terrain_of(heights_of((x, y) => 15.0 * x - 20.0 * y))
+  expect terrain.slope_at(at(3.2, 27.9)) == 28
+  expect terrain.steepest_near(at(12, 15), 200) == 28
+  expect terrain_of(heights_of((_, _) => 500.0)).steepest_near(at(12, 15), 200) == 0
+}
+
+test "a level spot is steep if there's a bank within the radius" {
+  terrain = terrain_of(tiered())
+  expect terrain.steepest_near(at(12, 13.5), 100) is some(near) and near < 25
+  expect terrain.steepest_near(at(12, 13.5), 300) is some(far) and far > 54
+}
+
+test "ground far from every height has no slope" {
+  terrain = terrain_of(heights_of((_, _) => 0.0).filter(it => it.spot.y <= 900))
+  expect terrain.slope_at(at(12, 16.9)) == 0
+  expect terrain.slope_at(at(12, 17)) is none
+  expect terrain.steepest_near(at(12, 15.5), 100) == 0
+  expect terrain.steepest_near(at(12, 15.5), 200) is none
+}
+
+test "the steepest slope is one that's really within the radius" {
+  terrain = terrain_of(heights_of((x, y) => x * x + y * y))
+  (spot, radius) = (at(10.3, 12.6), 150)
+  var steepest = 0
+  for x in 880..=1180 by 5 {
+    for y in 1110..=1410 by 5 {
+      point = Point { x, y }
+      if point.is_within(radius, spot) and terrain.slope_at(point) is some(slope) {
+        steepest = max(steepest, slope)
+      }
+    }
+  }
+
+  expect terrain.steepest_near(spot, radius) == steepest
+}
