@@ -1,7 +1,9 @@
 // Greens that are simple enough to work out by hand.
 import ./geometry { Point, pace }
+import ./ground { Ground }
 import ./outline { Outline }
 import ./surface { SpotHeight }
+import ./survey { Survey }
 
 // A point that's given in paces.
 pub fn at(x: F64, y: F64) -> Point { Point.nearest_to(x * F64(pace), y * F64(pace)) }
@@ -31,4 +33,12 @@ pub fn heights_of(height_at: fn(F64, F64) -> F64) -> List<SpotHeight> {
 // Level ground, with a bank that climbs 150 mm from 15 to 18 paces on.
 pub fn tiered() -> List<SpotHeight> {
   heights_of((_, y) => if y > 16.0 { 150.0 } else { 0.0 })
+}
+
+pub fn level() -> List<SpotHeight> { heights_of((_, _) => 0.0) }
+
+pub fn ground_of(corners: [Point], heights: [SpotHeight]) -> Ground {
+  Ground.of(Survey { corners, is_rounded: false, heights }) catch problem {
+    panic("{problem.message}")
+  }
 }

@@ -1,0 +1,55 @@
+// A survey that makes sense, with all that's worked out from it.
+import ./geometry { Point }
+import ./outline { Outline }
+import ./paces { Place, is_place_on, places_on }
+import ./survey { Survey, max_corners, max_heights }
+import ./terrain { Terrain }
+
+// There's no terrain until there are enough spot heights.
+pub type Ground {
+  pub readonly survey: Survey,
+  pub readonly outline: Outline,
+  pub readonly places: List<Place>,
+  pub readonly terrain: Terrain?,
+}
+  claim @places.size > 0
+  claim every place in @places { is_place_on(@outline, place) }
+
+pub table SurveyProblem | message: Str {
+  too_few_corners       | "An outline needs at least three points."
+  too_many_corners      | "An outline can have up to 100 points."
+  tangled               | "The outline can't cross or touch itself."
+  too_small             | "That outline leaves no room for a hole."
+  too_many_heights      | "A green can have up to 200 spot heights."
+  crowded_heights       | "Spot heights have to be at least a pace apart."
+}
+
+pub fn Ground.of(survey: Survey) -> Ground {
+  if survey.corners.size < 3 { fail SurveyProblem.too_few_corners }
+  if survey.corners.size > max_corners { fail SurveyProblem.too_many_corners }
+  if survey.heights.size > max_heights { fail SurveyProblem.too_many_heights }
+  if survey.has_crowded_heights() { fail SurveyProblem.crowded_heights }
+
+  outline = Outline.through(survey.edge_points()) else fail SurveyProblem.tangled
+  places = places_on(outline)
+  if places.is_empty() { fail SurveyProblem.too_small }
+  Ground { survey, outline, places, terrain: Terrain.over(outline.bounds, survey.heights) }
+}
+
+pub fn Ground.place_nearest(self, point: Point) -> Place {
+  claim @places.has(result)
+  claim every place in @places {
+    result.spot.distance_squared(point) <= place.spot.distance_squared(point)
+  }
+
+  @places.min_by(place => place.spot.distance_squared(point)) else panic("a green has places")
+}
+
+// Only the survey is saved, and the rest is worked out again.
+pub Ground is StandIn {
+  fn stand_in(self) -> Survey { @survey }
+
+  fn from_stand_in(take survey: Survey) -> Ground? {
+    Ground.of(survey) catch _ { return none }
+  }
+}
