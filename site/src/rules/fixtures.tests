@@ -1,7 +1,9 @@
 // Greens that are simple enough to work out by hand.
 import ./geometry { Point, pace }
+import ./green { Green, Hole }
 import ./ground { Ground }
 import ./outline { Outline }
+import ./policy { Day }
 import ./surface { SpotHeight }
 import ./survey { Survey }
 
@@ -41,4 +43,18 @@ pub fn ground_of(corners: [Point], heights: [SpotHeight]) -> Ground {
   Ground.of(Survey { corners, is_rounded: false, heights }) catch problem {
     panic("{problem.message}")
   }
+}
+
+// This is Monday, 4 January 2027.
+pub const monday = 20_822
+
+// The oblong, which players leave halfway along its right side.
+pub fn oblong_green(heights: [SpotHeight]) -> Green {
+  Green { ground: Frozen.of(ground_of(oblong(), heights)), exit: at(24, 15) }
+}
+
+pub fn with_flag(green: Green, day: Day, spot: Point) -> Green {
+  var changed = copy green
+  changed.set_hole(Hole { day, place: green.ground.place_nearest(spot), origin: :by_hand })
+  changed
 }

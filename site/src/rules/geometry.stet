@@ -23,6 +23,8 @@ pub fn Point.nearest_to(x: F64, y: F64) -> Point {
 }
 
 pub fn Point.distance_squared(self, other: Point) -> Int {
+  claim result >= 0
+
   (@x - other.x) * (@x - other.x) + (@y - other.y) * (@y - other.y)
 }
 
@@ -39,11 +41,14 @@ pub fn Segment.turn_to(self, point: Point) -> Int {
 
 // The square of the distance to the segment's nearest point, rounded down.
 pub fn Segment.distance_squared(self, point: Point) -> Int {
+  claim result >= 0
+
   length_squared = @from.distance_squared(@to)
   along = (@to.x - @from.x) * (point.x - @from.x) + (@to.y - @from.y) * (point.y - @from.y)
   if along <= 0 { return @from.distance_squared(point) }
   if along >= length_squared { return @to.distance_squared(point) }
-  @turn_to(point) * @turn_to(point) / length_squared
+  turn = @turn_to(point).abs()
+  turn * turn / length_squared
 }
 
 // Whether the segments cross or touch.

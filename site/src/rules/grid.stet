@@ -1,7 +1,8 @@
 // A value for each whole pace over a part of the plan.
 
 // Columns and rows are counted in paces from the plan's origin, and the last of each is included.
-pub data Extent { first_column: Int, last_column: Int, first_row: Int, last_row: Int }
+pub data Extent { first_column: Line, last_column: Line, first_row: Line, last_row: Line }
+pub type Line = Int where -100 <= it <= 100
 
 pub type Grid<T: Copy + Owned> { pub readonly extent: Extent, values: List<T> }
 
@@ -17,5 +18,5 @@ pub fn Grid.of<T: Copy + Owned>(extent: Extent, value_at: fn(Int, Int) -> T) -> 
 pub fn Grid.get(self, column: Int, row: Int) -> T? {
   Extent { first_column, last_column, first_row, last_row } = @extent
   if not (first_column <= column <= last_column and first_row <= row <= last_row) { return none }
-  @values[(row - first_row) * (last_column - first_column + 1) + column - first_column]
+  @values.get((row - first_row) * (last_column - first_column + 1) + column - first_column)
 }

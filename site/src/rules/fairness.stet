@@ -1,0 +1,63 @@
+// The checks that a spot has to pass to be a fair place for a day's hole.
+import ./geometry { Point, pace }
+import ./green { Area, Green, Hole }
+import ./policy { Day, Policy }
+import ./terrain { Slope }
+import ./wear
+
+pub type Check = edge | slope | area | rest | wear
+
+pub fn is_fair(green: Green, policy: Policy, day: Day, spot: Point) -> Bool {
+  claim result == failed_checks(green, policy, day, spot).is_empty()
+
+  // The quick checks come first, since the planner asks this of thousands of spots.
+  area_over(green, day, spot) is none
+    and resting_cup_near(green, policy, day, spot) is none
+    and is_gentle(green, policy, spot)
+    and is_clear_of_edge(green, policy, spot)
+    and not is_worn(green, policy, day, spot)
+}
+
+pub fn failed_checks(green: Green, policy: Policy, day: Day, spot: Point) -> List<Check> {
+  var failed = List<Check>()
+  if not is_clear_of_edge(green, policy, spot) { failed.push(:edge) }
+  if not is_gentle(green, policy, spot) { failed.push(:slope) }
+  if area_over(green, day, spot) is not none { failed.push(:area) }
+  if resting_cup_near(green, policy, day, spot) is not none { failed.push(:rest) }
+  if is_worn(green, policy, day, spot) { failed.push(:wear) }
+  failed
+}
+
+fn is_clear_of_edge(green: Green, policy: Policy, spot: Point) -> Bool {
+  green.ground.outline.is_clear_by(policy.edge_margin * pace, spot)
+}
+
+fn is_gentle(green: Green, policy: Policy, spot: Point) -> Bool {
+  slope_around(green, policy, spot) is some(slope) and slope <= policy.max_slope
+}
+
+// This is none if any of the ground round the spot is unsurveyed.
+pub fn slope_around(green: Green, policy: Policy, spot: Point) -> Slope? {
+  some(terrain) = green.ground.terrain else return none
+  terrain.steepest_near(spot, policy.gentle_radius * pace)
+}
+
+pub fn area_over(green: Green, day: Day, spot: Point) -> Area? {
+  green.areas.first_where(area => area.covers(day, spot))
+}
+
+// The latest of the old cups whose resting turf reaches this spot.
+pub fn resting_cup_near(green: Green, policy: Policy, day: Day, spot: Point) -> Hole? {
+  green.holes.last_where(hole => {
+    wear.is_recent(hole, policy, day) and spot.is_within(policy.rest_radius * pace, hole.place.spot)
+  })
+}
+
+fn is_worn(green: Green, policy: Policy, day: Day, spot: Point) -> Bool {
+  wear_percent(green, policy, day, spot) >= 100
+}
+
+// The wear at a spot, as a percentage of the limit.
+pub fn wear_percent(green: Green, policy: Policy, day: Day, spot: Point) -> Int {
+  wear.wear_at(green.holes, green.exit, policy, day, spot) / policy.wear_limit
+}

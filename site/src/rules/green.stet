@@ -1,0 +1,44 @@
+// One green, with its holes and the areas that are kept free of them.
+import json { Json }
+import ./geometry { Point, pace }
+import ./ground { Ground }
+import ./paces { Place }
+import ./policy { Day }
+
+// A green has to have a hole even on a day when no place on it is fair. That one is a stopgap, and
+// is never passed off as a suggestion.
+pub type Origin = suggested | by_hand | stopgap
+
+pub data Hole { day: Day, place: Place, origin: Origin }
+
+pub type Purpose = tournament | repair
+pub type AreaRadius = Int where 1 <= it <= 15
+
+// A circle that's kept free of holes up to and including its last day. The radius is in paces.
+pub data Area { name: Text, purpose: Purpose, center: Point, radius: AreaRadius, last_day: Day }
+
+pub fn Area.covers(self, day: Day, spot: Point) -> Bool {
+  day <= @last_day and spot.is_within(@radius * pace, @center)
+}
+
+// `exit` is where players walk off toward the next tee. `holes` has those of recent days too, since
+// their wear still shows.
+pub data Green {
+  name: Text = "",
+  ground: Frozen<Ground>,
+  exit: Point,
+  areas: List<Area> = [],
+  holes: List<Hole> = [],
+}
+
+pub Green is Json
+
+pub fn Green.hole_on(self, day: Day) -> Hole? { @holes.first_where(hole => hole.day == day) }
+
+// Puts this hole in place of any other for its day.
+pub fn Green.set_hole(edit self, hole: Hole) {
+  @clear_hole(hole.day)
+  @holes.push(hole)
+}
+
+pub fn Green.clear_hole(edit self, day: Day) { @holes.retain(hole => hole.day != day) }

@@ -1,0 +1,49 @@
+// The wear that players' feet leave. Everyone who plays walks up to the hole, and from there to the
+// exit. The marks fade evenly over the days of rest.
+import ./geometry { Length, Point, Segment, pace }
+import ./green { Hole }
+import ./policy { Day, Policy }
+
+// Players gather within this distance of the hole.
+const gathering_radius = 4 * pace
+
+// They spread this far to each side on the way off, so the middle of that path takes only a part of
+// the wear that the hole does.
+const path_spread = 2 * pace
+const path_percent = 35
+
+// The wear at a spot on the morning of a day. One round leaves 100 at the hole itself.
+pub fn wear_at(holes: [Hole], exit: Point, policy: Policy, day: Day, spot: Point) -> Int {
+  holes.sum(hole => wear_from(hole, exit, policy, day, spot))
+}
+
+pub fn wear_from(hole: Hole, exit: Point, policy: Policy, day: Day, spot: Point) -> Int {
+  claim 0 <= result <= 100 * policy.rounds_on(hole.day)
+  claim if not is_recent(hole, policy, day) { result == 0 }
+
+  if not is_recent(hole, policy, day) { return 0 }
+  days_left = policy.rest_days - (day - hole.day - 1)
+  policy.rounds_on(hole.day) * footfall(hole.place.spot, exit, spot) * days_left / policy.rest_days
+}
+
+// Whether a hole was cut before this day, and its rest isn't over.
+pub fn is_recent(hole: Hole, policy: Policy, day: Day) -> Bool {
+  1 <= day - hole.day <= policy.rest_days
+}
+
+// How heavily a spot is trodden, as a percentage of the ground at the hole.
+fn footfall(hole: Point, exit: Point, spot: Point) -> Int {
+  claim 0 <= result <= 100
+
+  near_hole = fade(100, spot.distance_squared(hole), gathering_radius)
+  on_path = fade(path_percent, Segment { from: hole, to: exit }.distance_squared(spot), path_spread)
+  max(near_hole, on_path)
+}
+
+fn fade(peak: u8, distance_squared: Int, radius: Length) -> Int {
+  require distance_squared >= 0
+  claim 0 <= result <= peak
+
+  if distance_squared >= radius * radius { return 0 }
+  peak * (radius * radius - distance_squared) / (radius * radius)
+}
