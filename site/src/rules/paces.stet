@@ -2,6 +2,7 @@
 // from the edges, so nothing is rounded on the way to the paper.
 import ./geometry { Coordinate, Point, pace }
 import ./outline { Outline, Span }
+import ./zone { Zone }
 
 pub table Edge | letter: Str {
   left         | "L"
@@ -12,7 +13,7 @@ pub table Edge | letter: Str {
 pub data Paces { on: Int, across: Int, edge: Edge }
 
 // A spot on the green, and the paces that lead to it.
-pub data Place { spot: Point, paces: Paces }
+pub data Place { spot: Point, paces: Paces, zone: Zone }
 
 // What it means for paces to lead to a spot.
 pub spec fn leads_to(outline: Outline, paces: Paces, spot: Point) -> Bool {
@@ -32,15 +33,17 @@ pub spec fn is_place_on(outline: Outline, place: Place) -> Bool {
 pub fn places_on(outline: Outline) -> List<Place> {
   claim every place in result { is_place_on(outline, place) }
 
+  depth = outline.bounds.back - outline.bounds.front
   var places = List<Place>()
-  for on in 1..(outline.bounds.back - outline.bounds.front).ceil_div(pace) {
+  for on in 1..depth.ceil_div(pace) {
     y = Coordinate(outline.bounds.front + on * pace)
     span = outline.span_at(y) else continue
     for (across, edge) in steps_across(span) {
       x = if edge == :left { span.left + across * pace } else { span.right - across * pace }
       spot = Point.at(x, y) else continue
       if outline.contains(spot) {
-        places.push(Place { spot, paces: Paces { on, across, edge } })
+        zone = Zone.at(on * pace, depth, x - span.left, span.right - span.left)
+        places.push(Place { spot, paces: Paces { on, across, edge }, zone })
       }
     }
   }
@@ -63,7 +66,7 @@ fn steps_across(span: Span) -> List<(Int, Edge)> {
 
 // Where these paces end, if that's on the green. They may be counted from either side.
 pub fn walk(outline: Outline, paces: Paces) -> Point? {
-  claim if result is some(spot) { is_place_on(outline, Place { spot, paces }) }
+  claim if result is some(spot) { outline.contains(spot) and leads_to(outline, paces, spot) }
 
   (on, across) = (try Coordinate.of(paces.on), try Coordinate.of(paces.across))
   y = try Coordinate.of(outline.bounds.front + on * pace)

@@ -34,3 +34,9 @@ test "paces that leave the green lead nowhere" (on: Int, across: Int, edge: Edge
   end = walk(outline_of(oblong()), Paces { on, across, edge })
   if not (0 <= on <= 30 and 0 <= across <= 24) { expect end is none }
 }
+
+test "a place's side goes by the width of the green where it is" {
+  places = places_on(outline_of(diamond()))
+  expect places.first_where(place => place.spot == at(-3, 11.5))?.zone.label() == "Front left"
+  expect places.first_where(place => place.spot == at(-3, 17.5))?.zone.label() == "Middle center"
+}
