@@ -11,6 +11,9 @@ pub type Origin = suggested | by_hand | stopgap
 
 pub data Hole { day: Day, place: Place, origin: Origin }
 
+// A green needs only five weeks of holes. Having a limit shows that their wear can be added up.
+pub type Holes = List<Hole> where it.size <= 1000
+
 pub type Purpose = tournament | repair
 pub type AreaRadius = Int where 1 <= it <= 15
 
@@ -28,7 +31,7 @@ pub data Green {
   ground: Frozen<Ground>,
   exit: Point,
   areas: List<Area> = [],
-  holes: List<Hole> = [],
+  holes: Holes = [],
 }
 
 pub Green is Json

@@ -1,0 +1,138 @@
+// Gives a green its hole for each day of the week. What's preferred comes from the caller, and can
+// only choose among the places that are fair.
+import ./fairness { is_fair }
+import ./geometry { Point }
+import ./green { Green, Hole }
+import ./paces { Place }
+import ./policy { Day, Policy, longest_rest }
+import ./stopgap
+
+pub const days_planned = 7
+
+// What has to be true of a hole for today or later.
+pub spec fn is_sound(green: Green, policy: Policy, hole: Hole) -> Bool {
+  green.ground.places.has(hole.place) and match hole.origin {
+    :suggested => is_fair(green, policy, hole.day, hole.place.spot)
+    :stopgap => every place in green.ground.places {
+      not is_fair(green, policy, hole.day, place.spot)
+    }
+    :by_hand => true
+  }
+}
+
+pub spec fn is_settled(green: Green, policy: Policy, today: Day) -> Bool {
+  (every day in today..today + days_planned { green.holes.count(hole => hole.day == day) == 1 })
+    and every hole in green.holes { hole.day < today or is_sound(green, policy, hole) }
+}
+
+// Fills the days that have no hole, and replaces each suggestion that's no longer fair. Days are
+// taken in order, since a hole only wears the turf for those that come after it.
+pub fn settle(
+  green: Green,
+  policy: Policy,
+  today: Day,
+  cost: fn(Green, Day, Place) -> Int,
+) -> Green {
+  claim is_settled(result, policy, today)
+  claim identical(result, Green { ..green, holes: result.holes })
+
+  // No hole is forgotten while its turf could still be recovering.
+  claim every hole in green.holes {
+    if is_remembered(hole, today) { result.holes.has(hole) }
+  }
+
+  // A flag that was placed by hand is never overruled.
+  claim every day in today..today + days_planned {
+    if green.hole_on(day) is some(flag) and flag.origin == :by_hand {
+      result.holes.has(Hole { ..flag, place: green.ground.place_nearest(flag.place.spot) })
+    }
+  }
+
+  var settled = Green { ..green, holes: green.holes.filter(hole => is_remembered(hole, today)) }
+  for day in today..today + days_planned {
+    invariant identical(settled, Green { ..green, holes: settled.holes })
+    invariant every hole in settled.holes {
+      hole.day < day and (hole.day < today or is_sound(settled, policy, hole))
+    }
+
+    next = hole_for(settled, policy, day, green.hole_on(day), place => cost(settled, day, place))
+    spec before = settled
+    settled.holes.push(next)
+    prove every hole in settled.holes { hole.day < today or is_sound(settled, policy, hole) } by {
+      stays_sound(before, settled, next, policy, hole)
+    }
+  }
+
+  settled
+}
+
+fn is_remembered(hole: Hole, today: Day) -> Bool { today - longest_rest <= hole.day < today }
+
+// A hole that's already planned stays put if it can. It only shifts when the outline has changed,
+// and then to the nearest place that's a whole number of paces from the new edges.
+fn hole_for(
+  green: Green,
+  policy: Policy,
+  day: Day,
+  planned: Hole?,
+  cost: fn(Place) -> Int,
+) -> Hole {
+  claim result.day == day and is_sound(green, policy, result)
+
+  if planned is some(hole) {
+    place = green.ground.place_nearest(hole.place.spot)
+    if hole.origin == :by_hand { return Hole { day, place, origin: :by_hand } }
+    if hole.origin == :suggested and is_fair(green, policy, day, place.spot) {
+      return Hole { day, place, origin: :suggested }
+    }
+  }
+
+  match best_fair_place(green, policy, day, cost) {
+    some(place) => Hole { day, place, origin: :suggested }
+    none => Hole { day, place: stopgap.least_unfair_place(green, policy, day), origin: :stopgap }
+  }
+}
+
+fn best_fair_place(green: Green, policy: Policy, day: Day, cost: fn(Place) -> Int) -> Place? {
+  claim match result {
+    some(place) => green.ground.places.has(place) and is_fair(green, policy, day, place.spot)
+    none => every place in green.ground.places { not is_fair(green, policy, day, place.spot) }
+  }
+
+  var best: Place? = none, lowest_cost = 0
+  for place in green.ground.places {
+    // A cost is quicker to work out than the checks, so only an improvement is checked.
+    its_cost = cost(place)
+    if (best is none or its_cost < lowest_cost) and is_fair(green, policy, day, place.spot) {
+      (best, lowest_cost) = (place, its_cost)
+    }
+  }
+
+  best
+}
+
+// Adding a hole changes nothing for its own day, or for those before.
+proof fn stays_sound(before: Green, after: Green, added: Hole, policy: Policy, hole: Hole) {
+  require identical(after, Green { ..before, holes: after.holes })
+  require after.holes == before.holes + [added] and hole.day <= added.day
+  claim if is_sound(before, policy, hole) { is_sound(after, policy, hole) }
+
+  prove every spot: Point {
+    is_fair(after, policy, hole.day, spot) == is_fair(before, policy, hole.day, spot)
+  } by {
+    stays_as_fair(before, after, added, policy, hole.day, spot)
+  }
+}
+
+proof fn stays_as_fair(
+  before: Green,
+  after: Green,
+  added: Hole,
+  policy: Policy,
+  day: Day,
+  spot: Point,
+) {
+  require identical(after, Green { ..before, holes: after.holes })
+  require after.holes == before.holes + [added] and day <= added.day
+  claim is_fair(after, policy, day, spot) == is_fair(before, policy, day, spot)
+}
