@@ -1,0 +1,64 @@
+// A course, and its holes for the coming week.
+import json { Json }
+import ./green { Green, Hole }
+import ./paces { Place }
+import ./policy { Day, Policy }
+import ./preference { Preference }
+import ./rota { days_planned, is_settled, settle }
+import ./zone { Tally }
+
+pub const max_greens = 36
+
+pub type Greens = List<Green> where 1 <= it.size <= max_greens
+
+// All that's entered and saved. It can be changed freely, and promises nothing until it's made into
+// a Plan. A new `seed` gives different suggestions.
+pub data Course { name: Text, greens: Greens, policy: Policy = Policy {}, seed: u16 = 0 }
+pub Course is Json
+
+// Takes away the suggestions for these days, so that the next plan makes new ones.
+pub fn Course.clear_suggestions(edit self, first: Day, last: Day) {
+  @seed = @seed +% 1
+  for edit green in @greens {
+    green.holes.retain(hole => hole.origin == :by_hand or not (first <= hole.day <= last))
+  }
+}
+
+// The page shows and prints only Plans, and `Plan.of` is the only way to get one. promises.stet
+// spells out what this claim means.
+pub type Plan { pub readonly course: Course, pub readonly today: Day }
+  claim every green in @course.greens { is_settled(green, @course.policy, @today) }
+
+pub fn Plan.of(course: Course, today: Day) -> Plan {
+  claim result.today == today and result.course.policy == course.policy
+  claim result.course.greens.size == course.greens.size
+  claim every i, green in result.course.greens {
+    identical(green, Green { ..course.greens[i], holes: green.holes })
+  }
+
+  var greens = copy course.greens
+  for i in 0..greens.size {
+    preferences =
+      week_from(today).map(day => Preference(greens, i, course.policy, day, course.seed))
+    greens[i] = settle(course.greens[i], course.policy, today, (green, day, place) => {
+      preferences[day - today].cost(green, place)
+    })
+  }
+
+  Plan { course: Course { ..course, greens }, today }
+}
+
+fn week_from(today: Day) -> List<Day> { List.filled_by(days_planned, i => Day(today + i)) }
+
+pub fn Plan.days(self) -> List<Day> { week_from(@today) }
+
+pub fn Plan.last_day(self) -> Day { @today + days_planned - 1 }
+
+// Every green's hole for a day of the plan, in playing order.
+pub fn Plan.holes_on(self, day: Day) -> List<Hole> {
+  @course.greens.map(green => green.hole_on(day) else panic("this day isn't in the plan"))
+}
+
+pub fn Plan.tally(self, day: Day) -> Tally {
+  Tally { zones: @holes_on(day).map(hole => hole.place.zone) }
+}

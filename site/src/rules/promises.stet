@@ -1,0 +1,66 @@
+// The planner's promises in the greenkeeper's terms, for any plan that the page could ever hold.
+// They follow from the claim on Plan, and don't go through the checks in fairness.stet.
+import ./geometry { Point, pace }
+import ./green { Green, Hole }
+import ./paces { leads_to }
+import ./plan { Plan }
+import ./wear
+
+spec fn is_planned(plan: Plan, green: Green, hole: Hole) -> Bool {
+  plan.course.greens.has(green) and green.holes.has(hole) and hole.day >= plan.today
+}
+
+pub proof fn each_green_has_one_hole_a_day(plan: Plan) {
+  claim every green in plan.course.greens {
+    every day in plan.today..plan.today + 7 { green.holes.count(hole => hole.day == day) == 1 }
+  }
+}
+
+pub proof fn paces_lead_to_the_hole(plan: Plan, green: Green, hole: Hole) {
+  require is_planned(plan, green, hole)
+  claim green.ground.outline.contains(hole.place.spot)
+  claim leads_to(green.ground.outline, hole.place.paces, hole.place.spot)
+}
+
+pub proof fn a_suggestion_is_clear_of_the_edge(plan: Plan, green: Green, hole: Hole) {
+  require is_planned(plan, green, hole) and hole.origin == :suggested
+
+  spec margin = plan.course.policy.edge_margin * pace
+  claim every edge in green.ground.outline.edges {
+    edge.distance_squared(hole.place.spot) >= margin * margin
+  }
+}
+
+pub proof fn a_suggestion_has_gentle_ground_all_round(
+  plan: Plan,
+  green: Green,
+  hole: Hole,
+  near: Point,
+) {
+  require is_planned(plan, green, hole) and hole.origin == :suggested
+  require near.is_within(plan.course.policy.gentle_radius * pace, hole.place.spot)
+  claim green.ground.terrain is some(terrain)
+    and terrain.slope_at(near) is some(slope)
+    and slope <= plan.course.policy.max_slope
+}
+
+pub proof fn a_suggestion_keeps_out_of_saved_areas(plan: Plan, green: Green, hole: Hole) {
+  require is_planned(plan, green, hole) and hole.origin == :suggested
+  claim every area in green.areas {
+    hole.day > area.last_day or not hole.place.spot.is_within(area.radius * pace, area.center)
+  }
+}
+
+pub proof fn a_suggestion_leaves_turf_to_recover(plan: Plan, green: Green, hole: Hole) {
+  require is_planned(plan, green, hole) and hole.origin == :suggested
+
+  spec rules = plan.course.policy
+  claim every cup in green.holes {
+    if cup.day < hole.day <= cup.day + rules.rest_days {
+      not hole.place.spot.is_within(rules.rest_radius * pace, cup.place.spot)
+    }
+  }
+
+  claim wear.wear_at(green.holes, green.exit, rules, hole.day, hole.place.spot)
+    < rules.wear_limit * 100
+}
