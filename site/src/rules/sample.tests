@@ -1,0 +1,21 @@
+import ./fixtures { monday }
+
+test "through a month on the sample course, every hole is fair and every day is balanced" {
+  set_time_limit(120s)
+  var plan = Plan.of(sample_course(monday), monday)
+  for day in monday..monday + 30 {
+    plan = Plan.of(plan.course, day)
+    expect plan.holes_on(day).all(hole => hole.origin == :suggested)
+    expect plan.tally(day).is_balanced()
+
+    // No green has its hole in the same zone two days running.
+    for i, hole in plan.holes_on(day) {
+      expect hole.place.zone != plan.holes_on(day + 1)[i].place.zone
+    }
+  }
+}
+
+test "a blank green has holes, but no suggestions until it's surveyed" {
+  plan = Plan.of(Course { name: "New", greens: [blank_green()] }, monday)
+  expect plan.days().all(day => plan.holes_on(day)[0].origin == :stopgap)
+}
