@@ -16,7 +16,8 @@
   --ink: #14261b;
 }
 
-body { background: var(--paper); }
+html, body { background: var(--paper); }
+.page > .alert { margin: 12px 20px 0; }
 
 .top {
   display: flex;

@@ -13,6 +13,11 @@ view Page() {
         <hgroup><h1>{planner.plan.course.name}</h1><p>"Hole position planner"</p></hgroup>
       </div>
     </header>
+    if planner.is_save_unreadable {
+      <p class="alert danger" role="alert">
+        "The course that's saved in this browser couldn't be read, so this is the sample."
+      </p>
+    }
     <main class="workbench">
       <div class="course"><Rail/></div>
       <div class="stage"><DayStrip/><FlagMap/></div>

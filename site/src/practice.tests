@@ -1,0 +1,37 @@
+// A small course for the page tests, whose figures can be worked out by hand.
+import json
+import test_tabs { BrowserTab, css, open_blank_tab }
+import ./rules/fixtures { at, heights_of, level, oblong_green, with_flag }
+import ./rules/green { Green }
+import ./rules/plan { Course }
+
+// The page's clock starts on Monday, 1 March 2027.
+pub const today = 20_878
+
+// Both greens are 24 paces wide and 30 deep. The first is level, and the second climbs 2.2% toward
+// the back. Today's flags are at "8 · 5L" and "24 · 6R".
+pub fn practice_course() -> Course {
+  Course {
+    name: "Practice",
+    greens: [
+      with_flag(oblong_green(level()), today, at(5, 8)),
+      with_flag(oblong_green(heights_of((_, y) => 20.0 * y)), today, at(18, 24)),
+    ],
+  }
+}
+
+pub fn course_of(greens: List<Green>) -> Course { Course { name: "Practice", greens } }
+
+pub fn saved_text(course: Course) -> Text { "\{\"course\":{json.encode(course)}}" }
+
+pub fn open_course(course: Course) -> BrowserTab {
+  tab = open_blank_tab()
+  tab.store(:local, "course", saved_text(course))
+  tab.visit("/")
+  tab
+}
+
+pub fn open_practice() -> BrowserTab { open_course(practice_course()) }
+
+// Each green's paces for the chosen day.
+pub fn all_paces(tab: BrowserTab) -> List<Text> { tab.texts(css(".thumbnail small")) }
