@@ -7,12 +7,17 @@
   --font-size: 14px;
   --paper: light-dark(#f5f2e8, #141715);
   --club: #1b5a3a;
+  --good: light-dark(#1b6b3c, #8fdca6);
+  --good-tint: light-dark(#e3f2e0, #1a3324);
+  --bad: light-dark(#b42318, #ffa79c);
+  --bad-tint: light-dark(#fdeae6, #42201c);
 
   /* The maps keep their colors in the dark. */
   --rough: #1c422d;
   --fringe: #478a4d;
   --turf: #86c06a;
   --flag: #ffd43b;
+  --alarm: #d92d20;
   --ink: #14261b;
 }
 
@@ -47,6 +52,20 @@ html, body { background: var(--paper); }
 
 .course, .stage { display: grid; grid-template-columns: minmax(0, 1fr); gap: 10px; }
 .map { display: block; width: 100%; height: auto; border-radius: 14px; touch-action: none; user-select: none; }
+
+
+.panel {
+  display: grid;
+  grid-template-columns: minmax(0, 1fr);
+  gap: 12px;
+  padding: 16px;
+  border: 1px solid var(--border);
+  border-radius: 14px;
+  background: var(--card);
+}
+
+.panel :is(h2, h3, p) { margin: 0; overflow-wrap: anywhere; }
+.eyebrow { color: var(--muted-foreground); font-size: 0.75rem; font-weight: 600; letter-spacing: 0.06em; text-transform: uppercase; }
 
 @media (max-width: 1000px) {
   .workbench { grid-template-columns: minmax(0, 640px); gap: 12px; padding: 12px; }

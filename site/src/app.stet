@@ -3,6 +3,7 @@ import icons { Icon }
 import ./planner
 import ./views/day_strip { DayStrip }
 import ./views/flag_map { FlagMap }
+import ./views/flag_panel { FlagPanel }
 import ./views/rail { Rail }
 
 view Page() {
@@ -21,6 +22,7 @@ view Page() {
     <main class="workbench">
       <div class="course"><Rail/></div>
       <div class="stage"><DayStrip/><FlagMap/></div>
+      <FlagPanel hole={planner.hole}/>
     </main>
   </div>
 }

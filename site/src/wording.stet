@@ -17,3 +17,8 @@ pub fn short_weekday(day: Day) -> Text { locale.date(date_of(day), :short_weekda
 pub fn month_and_day(day: Day) -> Text { locale.date(date_of(day), :month_and_day) }
 
 pub fn full_date(day: Day) -> Text { locale.date(date_of(day), :full) }
+
+// Writes a number of tenths with its decimal place.
+pub fn tenths(count: Int) -> Text { (F64(count) / 10.0).to_fixed(1) }
+
+pub fn slope(tenths_of_percent: Int) -> Text { "{tenths(tenths_of_percent)}%" }

@@ -61,3 +61,15 @@ fn is_worn(green: Green, policy: Policy, day: Day, spot: Point) -> Bool {
 pub fn wear_percent(green: Green, policy: Policy, day: Day, spot: Point) -> Int {
   wear.wear_at(green.holes, green.exit, policy, day, spot) / policy.wear_limit
 }
+
+// The checks to warn about. A tournament's area was saved for its own day, so a flag that's put
+// there by hand on that day is no mistake.
+pub fn problems_with(green: Green, policy: Policy, hole: Hole) -> List<Check> {
+  is_area_due = hole.origin == :by_hand and green.areas.all(area => {
+    not area.covers(hole.day, hole.place.spot)
+      or (area.purpose == :tournament and area.last_day == hole.day)
+  })
+
+  failed_checks(green, policy, hole.day, hole.place.spot)
+    .filter(check => not (check == :area and is_area_due))
+}

@@ -74,3 +74,22 @@ test "paths that share the way off add up, until the turf needs a rest" {
   expect wear_percent(two_days, Policy {}, monday + 7, at(19, 15)) == 119
   expect faults(two_days, monday + 7, at(19, 15)) == [:wear]
 }
+
+test "only a tournament's area is open to a flag, and only on its day" {
+  area = Area {
+    name: "Final",
+    purpose: :tournament,
+    center: at(10, 10),
+    radius: 2,
+    last_day: monday,
+  }
+
+  saved = Green { ..oblong_green(level()), areas: [area] }
+  mended = Green { ..saved, areas: [area, Area { ..area, purpose: :repair }] }
+  flag = Hole { day: monday, place: saved.ground.place_nearest(at(10, 10)), origin: :by_hand }
+
+  expect problems_with(saved, Policy {}, flag).is_empty()
+  expect problems_with(saved, Policy {}, Hole { ..flag, day: monday - 1 }) == [:area]
+  expect problems_with(saved, Policy {}, Hole { ..flag, origin: :stopgap }) == [:area]
+  expect problems_with(mended, Policy {}, flag) == [:area]
+}

@@ -1,5 +1,6 @@
 // A course, and its holes for the coming week.
 import json { Json }
+import ./fairness { problems_with }
 import ./green { Green, Hole }
 import ./paces { Place }
 import ./policy { Day, Policy }
@@ -57,6 +58,16 @@ pub fn Plan.last_day(self) -> Day { @today + days_planned - 1 }
 // Every green's hole for a day of the plan, in playing order.
 pub fn Plan.holes_on(self, day: Day) -> List<Hole> {
   @course.greens.map(green => green.hole_on(day) else panic("this day isn't in the plan"))
+}
+
+// The positions of the greens whose holes for this day have a problem.
+pub fn Plan.unfair_greens(self, day: Day) -> List<Size> {
+  var found = List<Size>()
+  for i, hole in @holes_on(day) {
+    if not problems_with(@course.greens[i], @course.policy, hole).is_empty() { found.push(i) }
+  }
+
+  found
 }
 
 pub fn Plan.tally(self, day: Day) -> Tally {

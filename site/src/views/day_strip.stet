@@ -1,6 +1,7 @@
 // The days of the plan, to choose from.
 import ../planner
 import ../wording
+import ./warning_mark { WarningMark }
 
 pub view DayStrip() {
   <div class="days" role="group" aria-label="Day">
@@ -15,6 +16,10 @@ pub view DayStrip() {
           if day == planner.plan.today { "Today" } else { {wording.short_weekday(day)} }
         </strong>
         <small>{wording.month_and_day(day)}</small>
+        unfair = planner.plan.unfair_greens(day).size
+        if unfair > 0 {
+          <WarningMark label="{unfair} not fair">"{unfair}"</WarningMark>
+        }
       </button>
     }
   </div>

@@ -3,6 +3,7 @@ import ../drawing/frame { Frame }
 import ../planner
 import ../rules/green { Green, Hole }
 import ../wording
+import ./warning_mark { WarningMark }
 
 pub view Rail() {
   <div class="rail" role="group" aria-label="Greens">
@@ -28,5 +29,6 @@ view Thumbnail(index: Size, green: Green, hole: Hole) {
       <circle cx={@frame.x(hole.place.spot.x)} cy={@frame.y(hole.place.spot.y)} r="72"/>
     </svg>
     <small>{wording.short_paces(hole.place.paces)}</small>
+    if planner.unfair_greens.has(index) { <WarningMark label="Not fair">"!"</WarningMark> }
   </button>
 }

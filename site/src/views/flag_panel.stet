@@ -1,0 +1,41 @@
+// The chosen hole's position, and what the checks make of it.
+import icons { Icon }
+import ../findings { Finding, findings }
+import ../planner
+import ../rules/green { Hole }
+import ../wording
+
+pub view FlagPanel(hole: Hole) {
+  live found = findings(planner.green, planner.policy, hole)
+  live is_fair = not @found.any(finding => finding.is_problem)
+
+  <section class="panel" aria-label="Hole position">
+    <header>
+      <p class="eyebrow">"{wording.weekday(hole.day)} · {hole.place.zone.label()}"</p>
+      <h2 id="position">{wording.long_paces(hole.place.paces)}</h2>
+    </header>
+    <p id="verdict" class="verdict" class.unfair={not @is_fair} role="status">
+      match hole.origin {
+        :suggested => "Suggested, and fair"
+        :by_hand if @is_fair => "Placed by hand, and fair"
+        :by_hand => "Placed by hand, but not fair"
+        :stopgap => "No spot on this green is fair that day, so this is only a stopgap"
+      }
+    </p>
+    <ul class="checks">
+      for finding in @found { <CheckRow finding={finding}/> }
+    </ul>
+  </section>
+}
+
+view CheckRow(finding: Finding) {
+  <li class.problem={finding.is_problem}>
+    if finding.is_problem {
+      <Icon name={icons.triangle_alert} role="img" aria-label="Fails"/>
+    } else {
+      <Icon name={icons.check} role="img" aria-label="Passes"/>
+    }
+    <b>{finding.title}</b>
+    <span>{finding.detail}</span>
+  </li>
+}
