@@ -39,6 +39,9 @@ html, body { background: var(--paper); }
 .club hgroup { display: block; min-width: 0; }
 .club h1 { overflow: hidden; font-size: 1.2rem; line-height: 1.2; text-overflow: ellipsis; white-space: nowrap; }
 .club p { margin: 0; color: #b9d3bd; font-size: 0.75rem; }
+.tools { display: flex; flex: 1 1 0; justify-content: end; gap: 2px; }
+.tools > button { color: inherit; }
+.tools > button:is(:hover, [aria-expanded="true"]) { background: rgb(255 255 255 / 0.14); }
 
 /* The greens, the map and the panel. The map is square, so the window's height limits its width. */
 .workbench {

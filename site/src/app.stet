@@ -1,10 +1,13 @@
 // A planner for the holes on a golf course's greens.
 import icons { Icon }
+import widgets/toasts
+import widgets/tooltips
 import ./planner
 import ./views/day_strip { DayStrip }
 import ./views/flag_map { FlagMap }
 import ./views/flag_panel { FlagPanel }
 import ./views/rail { Rail }
+import ./views/toolbar { Toolbar }
 
 view Page() {
   <div class="page">
@@ -13,6 +16,7 @@ view Page() {
         <Icon name={icons.land_plot}/>
         <hgroup><h1>{planner.plan.course.name}</h1><p>"Hole position planner"</p></hgroup>
       </div>
+      <Toolbar/>
     </header>
     if planner.is_save_unreadable {
       <p class="alert danger" role="alert">
@@ -24,5 +28,7 @@ view Page() {
       <div class="stage"><DayStrip/><FlagMap/></div>
       <FlagPanel hole={planner.hole}/>
     </main>
+    <toasts.ToastList/>
+    <tooltips.Tooltips/>
   </div>
 }

@@ -3,6 +3,10 @@
 import json { Json }
 import locale
 import storage
+import extra/undo { History }
+import widgets/toasts
+import ./rules/geometry { Point }
+import ./rules/green { Green, Hole }
 import ./rules/plan { Course, Plan }
 import ./rules/policy { Day, day_of }
 import ./rules/sample { sample_course }
@@ -15,6 +19,11 @@ live store = storage.slot("course", Saved {}, on.outside_change: follow_other_ta
 pub var plan = Plan.of(@store.value.course else sample_course(current_day()), current_day())
 
 pub live is_save_unreadable = @store.is_unreadable
+
+var history = History<Course>.new(max_steps: 100)
+
+pub live can_undo = @history.can_undo()
+pub live can_redo = @history.can_redo()
 
 var chosen_index: Size = 0
 var chosen_day = current_day()
@@ -33,26 +42,75 @@ pub fn choose_green(index: Size) { @chosen_index = index }
 
 pub fn choose_day(day: Day) { @chosen_day = day }
 
+// Makes a change as one step that can be undone, and says if other suggestions had to give way.
+pub fn change(make_change: fn(edit Course)) {
+  catch_up()
+  before = copy @plan
+  var course = copy before.course
+  make_change(edit course)
+  show_and_save(course)
+  if @plan.course != before.course { @history.record(before.course) }
+
+  moved = @plan.days_displaced_from(course)
+  if not moved.is_empty() {
+    warning = if moved.has(@plan.today) { " Today's sheet has changed." } else { "" }
+    toasts.show("{moved.size.with_noun("suggested hole")} had to move.{warning}")
+  }
+}
+
+pub fn change_green(make_change: fn(edit Green)) {
+  change(course => make_change(edit course.greens[@index]))
+}
+
+// Puts the chosen day's flag on the place that's nearest to a spot.
+pub fn place_flag(spot: Point) {
+  change_green(green => {
+    green.set_hole(Hole { day: @day, place: green.ground.place_nearest(spot), origin: :by_hand })
+  })
+}
+
+pub fn undo() {
+  catch_up()
+  var course = copy @plan.course
+  if @history.undo(edit course) { show_and_save(course) }
+}
+
+pub fn redo() {
+  catch_up()
+  var course = copy @plan.course
+  if @history.redo(edit course) { show_and_save(course) }
+}
+
 fn show_and_save(course: Course) {
   @plan = Plan.of(course, current_day())
   @store.set(Saved { course: @plan.course })
 }
 
+// Another tab's work, and a day that's over, can't be undone from here.
 fn follow_other_tab() {
   course = @store.value.course else return
+  @history.clear()
   @plan = Plan.of(course, current_day())
+}
+
+// A tab that was asleep may have missed another tab's save, or midnight.
+fn catch_up() {
+  @store.read_again()
+  if current_day() != @plan.today {
+    @history.clear()
+    show_and_save(copy @plan.course)
+  }
 }
 
 // The plan is saved even if nobody changes it, since today's holes are tomorrow's wear. The page
 // may be left open overnight, and then it moves on to the new day by itself.
 task keep_up_to_date {
-  if not @store.is_unreadable { show_and_save(copy @plan.course) }
+  run while not @is_save_unreadable
+
+  show_and_save(copy @plan.course)
   loop {
     await sleep(1m)
-    if current_day() != @plan.today and not @store.is_unreadable {
-      @store.read_again()
-      show_and_save(@store.value.course else copy @plan.course)
-    }
+    catch_up()
   }
 }
 

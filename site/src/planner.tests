@@ -1,5 +1,5 @@
 import test_tabs { css, open_blank_tab, open_tab, role, wait }
-import ./practice { all_paces, open_practice, practice_course, saved_text }
+import ./practice { all_paces, open_practice, practice_course, saved_text, type_paces }
 
 with test_tabs
 
@@ -50,4 +50,48 @@ test "a save that can't be read is reported, and left alone" {
   tab.visit("/")
   expect tab.has_text(role(:alert), "couldn't be read")
   expect tab.stored(:local, "course") == "\{\"course\": 7}"
+}
+
+test "changes are saved, and can be undone and redone in order" {
+  tab = open_practice()
+  expect tab.is_disabled("Undo")
+  type_paces(tab, "10", "6", "left")
+  type_paces(tab, "11", "7", "right")
+  type_paces(tab, "11", "7", "right")
+  tab.click("Undo")
+  expect all_paces(tab)[0] == "10 · 6L"
+  tab.click("Undo")
+  expect all_paces(tab)[0] == "8 · 5L" and tab.is_disabled("Undo")
+  tab.click("Redo")
+  tab.reload()
+  expect all_paces(tab)[0] == "10 · 6L"
+}
+
+test "two tabs that both make changes keep each other's, and can't undo them" {
+  (first, second) = (open_practice(), open_tab("/"))
+  type_paces(first, "10", "6", "left")
+  second.click("Green 2")
+  type_paces(second, "20", "9", "left")
+  expect all_paces(first) == ["10 · 6L", "20 · 9L"] and all_paces(second) == all_paces(first)
+  expect first.is_disabled("Undo") and second.is_enabled("Undo")
+}
+
+test "a tab that slept through another's save doesn't overwrite it" {
+  tab = open_practice()
+  tab.store(
+    :local,
+    "course",
+    saved_text(Course { ..practice_course(), name: "Renamed" }),
+    is_heard: false,
+  )
+  type_paces(tab, "10", "6", "left")
+  tab.reload()
+  expect tab.texts(css("h1")) == ["Renamed"] and all_paces(tab)[0] == "10 · 6L"
+}
+
+test "yesterday's changes can't be undone, since that hole has been cut" {
+  tab = open_practice()
+  type_paces(tab, "10", "6", "left")
+  wait(16h)
+  expect tab.is_disabled("Undo")
 }

@@ -35,3 +35,12 @@ pub fn open_practice() -> BrowserTab { open_course(practice_course()) }
 
 // Each green's paces for the chosen day.
 pub fn all_paces(tab: BrowserTab) -> List<Text> { tab.texts(css(".thumbnail small")) }
+
+pub fn type_paces(tab: BrowserTab, on_paces: Str, across: Str, edge: Str) {
+  tab.type("On", on_paces)
+  tab.type("Across", across)
+  tab.type("From", edge)
+  tab.click("Move")
+}
+
+pub fn position(tab: BrowserTab) -> Text { tab.texts(css("#position")).join("") }

@@ -1,6 +1,7 @@
 // A course, and its holes for the coming week.
 import json { Json }
 import ./fairness { problems_with }
+import ./geometry { pace }
 import ./green { Green, Hole }
 import ./paces { Place }
 import ./policy { Day, Policy }
@@ -68,6 +69,21 @@ pub fn Plan.unfair_greens(self, day: Day) -> List<Size> {
   }
 
   found
+}
+
+// The day of each suggestion in `course` that this plan couldn't keep. One that shifted by less
+// than a pace, to fit a new outline, doesn't count.
+pub fn Plan.days_displaced_from(self, course: Course) -> List<Day> {
+  var days = List<Day>()
+  for i, green in course.greens {
+    for hole in green.holes {
+      if hole.origin != :suggested or hole.day < @today { continue }
+      now = @course.greens[i].hole_on(hole.day) else continue
+      if now.place.spot.distance_squared(hole.place.spot) >= pace * pace { days.push(hole.day) }
+    }
+  }
+
+  days
 }
 
 pub fn Plan.tally(self, day: Day) -> Tally {

@@ -4,6 +4,7 @@ import ../findings { Finding, findings }
 import ../planner
 import ../rules/green { Hole }
 import ../wording
+import ./paces_form { PacesForm }
 
 pub view FlagPanel(hole: Hole) {
   live found = findings(planner.green, planner.policy, hole)
@@ -25,6 +26,16 @@ pub view FlagPanel(hole: Hole) {
     <ul class="checks">
       for finding in @found { <CheckRow finding={finding}/> }
     </ul>
+    <PacesForm key={(planner.index, hole.day)} paces={hole.place.paces}/>
+    if planner.hole.origin == :by_hand {
+      <button on.click={planner.change_green(green => green.clear_hole(planner.day))}>
+        <Icon name={icons.sparkles}/>"Suggest a spot instead"
+      </button>
+    } else {
+      <button on.click={planner.place_flag(planner.hole.place.spot)}>
+        <Icon name={icons.pin}/>"Keep it here"
+      </button>
+    }
   </section>
 }
 

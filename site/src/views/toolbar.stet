@@ -1,0 +1,26 @@
+// The buttons at the end of the top bar.
+import icons { Icon }
+import ../planner
+
+pub view Toolbar() {
+  <div class="tools">
+    <button
+      class="ghost icon"
+      aria-label="Undo"
+      data-tip="Undo"
+      disabled={not planner.can_undo}
+      on.click={planner.undo()}
+    >
+      <Icon name={icons.undo_2}/>
+    </button>
+    <button
+      class="ghost icon"
+      aria-label="Redo"
+      data-tip="Redo"
+      disabled={not planner.can_redo}
+      on.click={planner.redo()}
+    >
+      <Icon name={icons.redo_2}/>
+    </button>
+  </div>
+}
