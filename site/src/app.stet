@@ -3,9 +3,7 @@ import icons { Icon }
 import widgets/toasts
 import widgets/tooltips
 import ./planner
-import ./views/day_strip { DayStrip }
-import ./views/flag_map { FlagMap }
-import ./views/flag_panel { FlagPanel }
+import ./views/flags { Flags }
 import ./views/rail { Rail }
 import ./views/toolbar { Toolbar }
 
@@ -25,8 +23,7 @@ view Page() {
     }
     <main class="workbench">
       <div class="course"><Rail/></div>
-      <div class="stage"><DayStrip/><FlagMap/></div>
-      <FlagPanel hole={planner.hole}/>
+      <Flags key={planner.index}/>
     </main>
     <toasts.ToastList/>
     <tooltips.Tooltips/>

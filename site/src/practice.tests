@@ -44,3 +44,15 @@ pub fn type_paces(tab: BrowserTab, on_paces: Str, across: Str, edge: Str) {
 }
 
 pub fn position(tab: BrowserTab) -> Text { tab.texts(css("#position")).join("") }
+
+// On a practice green's map a pace is 25 units, and the front left corner is at (200, 875).
+pub fn point_to(tab: BrowserTab, across: F64, on_paces: F64) {
+  tab.point_at(css("#map"), 200.0 + 25.0 * across, 875.0 - 25.0 * on_paces)
+}
+
+pub fn drag(tab: BrowserTab, from: (F64, F64), to: (F64, F64)) {
+  point_to(tab, from.0, from.1)
+  tab.pointer_down()
+  point_to(tab, to.0, to.1)
+  tab.pointer_up()
+}

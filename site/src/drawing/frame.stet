@@ -30,6 +30,11 @@ pub fn Frame.point_at(self, across: F64, down: F64) -> Point {
   Point.nearest_to(@left + across.clamp(0.0, 1.0) * size, @back - down.clamp(0.0, 1.0) * size)
 }
 
+// Whether a press is near enough to pick up the marker that's at a spot.
+pub fn Frame.is_on(self, spot: Point, press: Point) -> Bool {
+  F64(spot.distance_squared(press)).sqrt() * @scale <= 28.0
+}
+
 // A point as SVG's paths and transforms write it.
 pub fn Frame.pair(self, point: Point) -> Text { "{@x(point.x)} {@y(point.y)}" }
 

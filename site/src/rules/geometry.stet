@@ -22,6 +22,11 @@ pub fn Point.nearest_to(x: F64, y: F64) -> Point {
   Point { x: x.round().to_int_clamped(-reach, reach), y: y.round().to_int_clamped(-reach, reach) }
 }
 
+// This stops at the end of the plan.
+pub fn Point.shifted(self, right: Int, back: Int) -> Point {
+  Point { x: (@x + right).clamp(-reach, reach), y: (@y + back).clamp(-reach, reach) }
+}
+
 pub fn Point.distance_squared(self, other: Point) -> Int {
   claim result >= 0
 

@@ -45,6 +45,16 @@ pub fn Ground.place_nearest(self, point: Point) -> Place {
   @places.min_by(place => place.spot.distance_squared(point)) else panic("a green has places")
 }
 
+// The next place in a direction, which is 1, 0 or -1 each way. A step sideways keeps to its row.
+pub fn Ground.place_beside(self, spot: Point, across: Int, on: Int) -> Place? {
+  ahead = @places.filter(place => {
+    (place.spot.y - spot.y).sign() == on
+      and (across == 0 or (place.spot.x - spot.x).sign() == across)
+  })
+
+  ahead.min_by(place => ((place.spot.y - spot.y).abs(), (place.spot.x - spot.x).abs()))
+}
+
 // Only the survey is saved, and the rest is worked out again.
 pub Ground is StandIn {
   fn stand_in(self) -> Survey { @survey }

@@ -1,52 +1,84 @@
-// The chosen green with its flags for the week.
+// The chosen green, with its flags for the week to drag.
 import ../drawing/frame { Frame }
 import ../planner
-import ../rules/paces { Place }
-import ../wording
+import ../rules/fairness { problems_with }
+import ../rules/geometry { Point }
+import ../rules/green { Hole }
+import ./board { Board, Grip }
+import ./flag_marks { Flag, OtherDay, PaceLines }
 import ./turf { Turf }
 
-pub view FlagMap() {
-  live frame = Frame.around(planner.green.ground.outline)
+pub view FlagMap(edit landing: Hole?) {
+  live ground = planner.green.ground
+  live frame = Frame.around(@ground.outline)
+  live shown = @landing else planner.hole
+  live others =
+    planner.green.holes.filter(hole => hole.day >= planner.plan.today and hole.day != planner.day)
 
-  <svg
-    id="map"
-    class="map"
-    viewBox="0 0 1000 1000"
-    role="img"
-    aria-label="Plan of green {planner.index + 1}"
-  >
-    <Turf ground={planner.green.ground} frame={@frame}></Turf>
-    for hole in planner.green.holes
-        if hole.day >= planner.plan.today and hole.day != planner.day
-        key hole.day {
-      <g class="other-day" transform="translate({@frame.pair(hole.place.spot)})">
-        <circle r="23"/>
-        <text y="6">{wording.short_weekday(hole.day)}</text>
-      </g>
+  var grip: Grip? = none
+
+  // A press picks up a flag, or else brings the chosen day's flag to that part of the green.
+  fn press(point: Point) {
+    other = @others.first_where(hole => @frame.is_on(hole.place.spot, point))
+    if other is some(hole) and not @frame.is_on(planner.hole.place.spot, point) {
+      planner.choose_day(hole.day)
+      @grip = Grip { pressed: point, origin: hole.place.spot }
+    } else if is_on_flag(point) {
+      @grip = Grip { pressed: point, origin: planner.hole.place.spot }
+    } else if @ground.outline.contains(point) {
+      @grip = Grip { pressed: point, origin: point }
+      drag(point)
     }
-    <PaceLines frame={@frame} place={planner.hole.place}/>
-    <g class="flag" transform="translate({@frame.pair(planner.hole.place.spot)})">
-      <circle class="cup" r="9"/>
-      <path class="pole" d="M0 0v-92"/>
-      <path class="cloth" d="M2 -92c20 -7 36 7 62 1v36c-26 6 -42 -8 -62 -1z"/>
-      <text x="32" y="-66">"{planner.index + 1}"</text>
-    </g>
-  </svg>
+  }
+
+  // The cloth and the pole can be held, as well as the cup.
+  fn is_on_flag(point: Point) -> Bool {
+    cup = planner.hole.place.spot
+    (right, up) = (@frame.length(point.x - cup.x), @frame.length(point.y - cup.y))
+    @frame.is_on(cup, point)
+      or (-14.0 <= right <= 66.0 and 52.0 <= up <= 98.0)
+      or (right.abs() <= 14.0 and 0.0 <= up <= 98.0)
+  }
+
+  fn drag(point: Point) {
+    place = @ground.place_nearest((@grip else return).moved_to(point))
+    @landing = if place == planner.hole.place {
+      none
+    } else {
+      Hole { day: planner.day, place, origin: :by_hand }
+    }
+  }
+
+  fn drop() {
+    if @landing is some(hole) and hole.day == planner.day { planner.place_flag(hole.place.spot) }
+    let_go()
+  }
+
+  fn let_go() { (@grip, @landing) = (none, none) }
+
+  fn step(across: Int, on_paces: Int) {
+    place = @ground.place_beside(planner.hole.place.spot, across, on_paces) else return
+    planner.place_flag(place.spot)
+  }
+
+  <Board
+    frame={@frame}
+    label="Green {planner.index + 1}. The arrow keys move its flag."
+    on.press={press(value)}
+    on.drag={drag(value)}
+    on.drop={drop()}
+    on.abandon={let_go()}
+    on.step={step(value.0, value.1)}
+  >
+    <Turf ground={@ground} frame={@frame}></Turf>
+    <PaceLines frame={@frame} place={@shown.place}/>
+    for hole in @others key hole.day {
+      <OtherDay frame={@frame} hole={hole} is_fair={is_fair(hole)}/>
+    }
+    <Flag frame={@frame} place={@shown.place} number={planner.index + 1} is_fair={is_fair(@shown)}/>
+  </Board>
 }
 
-// The two walks that find the hole: up from level with the front, and in from the side.
-view PaceLines(frame: Frame, place: Place) {
-  (x, y) = (frame.x(place.spot.x), frame.y(place.spot.y))
-  front = frame.y(place.spot.y - place.paces.on * 100)
-  direction = if place.paces.edge == :left { -1.0 } else { 1.0 }
-  side = x + direction * frame.length(place.paces.across * 100)
-
-  <g class="paces">
-    <path d="M{x} {front}V{y}H{side}"/>
-    <path class="ends" d="M{x - 14.0} {front}h28M{side} {y - 14.0}v28"/>
-    <text x={x} y={front + 34.0}>"{place.paces.on} on"</text>
-    <text x={side + direction * 38.0} y={y + 9.0}>
-      "{place.paces.across}{place.paces.edge.letter}"
-    </text>
-  </g>
+fn is_fair(hole: Hole) -> Bool {
+  problems_with(planner.green, planner.policy, hole).is_empty()
 }

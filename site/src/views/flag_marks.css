@@ -12,3 +12,8 @@ text { font-weight: 700; text-anchor: middle; }
 .pole { stroke: white; stroke-linecap: round; stroke-width: 5; }
 .cloth { fill: var(--flag); }
 .flag text { fill: var(--ink); font-family: var(--font-heading); font-size: 24px; }
+.halo { fill: white; opacity: 0.3; }
+
+.flag, .other-day { cursor: grab; }
+.unfair .cloth, .other-day.unfair circle { fill: var(--alarm); }
+.flag.unfair text, .other-day.unfair text { fill: white; }

@@ -1,0 +1,80 @@
+// A map that things are dragged on. It turns the pointer and the arrow keys into points and steps
+// on the green. Every press ends with one `on.drop` or one `on.abandon`.
+import ../drawing/frame { Frame }
+import ../rules/geometry { Point }
+
+pub view Board(
+  frame: Frame,
+  label: Str,
+  children: view(),
+  on.press: Point,
+  on.drag: Point,
+  on.drop,
+  on.abandon,
+  on.step: (Int, Int),
+) {
+  // Only the first finger counts, until it's lifted.
+  var pointer: Int? = none
+
+  fn point_of(event: PointerEvent) -> Point {
+    frame.point_at(event.x / event.width, event.y / event.height)
+  }
+
+  fn press(event: PointerEvent) {
+    if event.button != 0 or @pointer is not none { return }
+    @pointer = event.id
+    on.press(point_of(event))
+  }
+
+  fn release(event: PointerEvent) {
+    if @pointer != event.id { return }
+    @pointer = none
+    on.drop()
+  }
+
+  fn abandon() {
+    if @pointer is none { return }
+    @pointer = none
+    on.abandon()
+  }
+
+  // Any key ends a drag, since it may change what's being dragged.
+  fn handle_key(event: KeyEvent) {
+    abandon()
+    if event.ctrl or event.meta or event.alt { return }
+    step = step_for(event.key) else return
+    event.prevent_default()
+    on.step(step)
+  }
+
+  <svg
+    id="map"
+    class="map"
+    viewBox="0 0 1000 1000"
+    role="application"
+    tabindex="0"
+    aria-label={label}
+    on.pointerdown={press(event)}
+    on.pointermove={if @pointer == event.id { on.drag(point_of(event)) }}
+    on.pointerup={release(event)}
+    on.pointercancel={abandon()}
+    on.keydown={handle_key(event)}
+  >
+    children()
+  </svg>
+}
+
+table step_for(key: Str) -> (Int, Int)? {
+  "ArrowLeft"  => (-1, 0)
+  "ArrowRight" => (1, 0)
+  "ArrowUp"    => (0, 1)
+  "ArrowDown"  => (0, -1)
+  else         => none
+}
+
+// Something that's held, by a point that may be off its middle.
+pub data Grip { pressed: Point, origin: Point }
+
+pub fn Grip.moved_to(self, pointer: Point) -> Point {
+  @origin.shifted(pointer.x - @pressed.x, pointer.y - @pressed.y)
+}

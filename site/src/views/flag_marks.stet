@@ -1,0 +1,44 @@
+// The flags and markers that are drawn on a green.
+import ../drawing/frame { Frame }
+import ../rules/geometry { pace }
+import ../rules/green { Hole }
+import ../rules/paces { Place }
+import ../wording
+
+pub view Flag(frame: Frame, place: Place, number: Int, is_fair: Bool) {
+  <g class="flag" class.unfair={not is_fair} transform="translate({frame.pair(place.spot)})">
+    <circle class="halo" r="24"/>
+    <circle class="cup" r="9"/>
+    <path class="pole" d="M0 0v-92"/>
+    <path class="cloth" d="M2 -92c20 -7 36 7 62 1v36c-26 6 -42 -8 -62 -1z"/>
+    <text x="32" y="-66">"{number}"</text>
+  </g>
+}
+
+pub view OtherDay(frame: Frame, hole: Hole, is_fair: Bool) {
+  <g
+    class="other-day"
+    class.unfair={not is_fair}
+    transform="translate({frame.pair(hole.place.spot)})"
+  >
+    <circle r="23"/>
+    <text y="6">{wording.short_weekday(hole.day)}</text>
+  </g>
+}
+
+// The two walks that find the hole: up from level with the front, and in from the side.
+pub view PaceLines(frame: Frame, place: Place) {
+  (x, y) = (frame.x(place.spot.x), frame.y(place.spot.y))
+  front = frame.y(place.spot.y - place.paces.on * pace)
+  direction = if place.paces.edge == :left { -1.0 } else { 1.0 }
+  side = x + direction * frame.length(place.paces.across * pace)
+
+  <g class="paces">
+    <path d="M{x} {front}V{y}H{side}"/>
+    <path class="ends" d="M{x - 14.0} {front}h28M{side} {y - 14.0}v28"/>
+    <text x={x} y={front + 34.0}>"{place.paces.on} on"</text>
+    <text x={side + direction * 38.0} y={y + 9.0}>
+      "{place.paces.across}{place.paces.edge.letter}"
+    </text>
+  </g>
+}

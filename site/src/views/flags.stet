@@ -1,0 +1,17 @@
+// The screen for placing flags.
+import ../planner
+import ../rules/green { Hole }
+import ./day_strip { DayStrip }
+import ./flag_map { FlagMap }
+import ./flag_panel { FlagPanel }
+
+pub view Flags() {
+  // Where the flag that's being dragged would land. The panel judges it as it moves.
+  var landing: Hole? = none
+
+  <div class="stage">
+    <DayStrip/>
+    <FlagMap landing={edit @landing}/>
+  </div>
+  <FlagPanel hole={@landing else planner.hole}/>
+}
