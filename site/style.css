@@ -67,6 +67,7 @@ html, body { background: var(--paper); }
   background: var(--card);
 }
 
+.panel h2 { font-family: var(--font-heading); }
 .panel :is(h2, h3, p) { margin: 0; overflow-wrap: anywhere; }
 .eyebrow { color: var(--muted-foreground); font-size: 0.75rem; font-weight: 600; letter-spacing: 0.06em; text-transform: uppercase; }
 

@@ -6,6 +6,7 @@ import ../rules/geometry { Point }
 import ../rules/green { Hole }
 import ./board { Board, Grip }
 import ./flag_marks { Flag, OtherDay, PaceLines }
+import ./layers { Shading }
 import ./turf { Turf }
 
 pub view FlagMap(edit landing: Hole?) {
@@ -70,7 +71,7 @@ pub view FlagMap(edit landing: Hole?) {
     on.abandon={let_go()}
     on.step={step(value.0, value.1)}
   >
-    <Turf ground={@ground} frame={@frame}></Turf>
+    <Turf ground={@ground} frame={@frame}><Shading frame={@frame}/></Turf>
     <PaceLines frame={@frame} place={@shown.place}/>
     for hole in @others key hole.day {
       <OtherDay frame={@frame} hole={hole} is_fair={is_fair(hole)}/>

@@ -35,7 +35,7 @@ pub view PaceLines(frame: Frame, place: Place) {
 
   <g class="paces">
     <path d="M{x} {front}V{y}H{side}"/>
-    <path class="ends" d="M{x - 14.0} {front}h28M{side} {y - 14.0}v28"/>
+    <path class="ends" d="M{x - 40.0} {front}h80M{side} {y - 14.0}v28"/>
     <text x={x} y={front + 34.0}>"{place.paces.on} on"</text>
     <text x={side + direction * 38.0} y={y + 9.0}>
       "{place.paces.across}{place.paces.edge.letter}"

@@ -4,6 +4,7 @@ import ../rules/green { Hole }
 import ./day_strip { DayStrip }
 import ./flag_map { FlagMap }
 import ./flag_panel { FlagPanel }
+import ./layers { LayerSwitch }
 
 pub view Flags() {
   // Where the flag that's being dragged would land. The panel judges it as it moves.
@@ -12,6 +13,7 @@ pub view Flags() {
   <div class="stage">
     <DayStrip/>
     <FlagMap landing={edit @landing}/>
+    <LayerSwitch/>
   </div>
   <FlagPanel hole={@landing else planner.hole}/>
 }
