@@ -53,7 +53,7 @@ html, body { background: var(--paper); }
   padding: 14px 20px;
 }
 
-.course, .stage { display: grid; grid-template-columns: minmax(0, 1fr); gap: 10px; }
+.course, .stage, .sidebar { display: grid; grid-template-columns: minmax(0, 1fr); gap: 10px; }
 .map { display: block; width: 100%; height: auto; border-radius: 14px; touch-action: none; user-select: none; }
 
 

@@ -69,6 +69,11 @@ pub fn place_flag(spot: Point) {
   })
 }
 
+// Replaces the suggestions for these days. Flags that were placed by hand stay.
+pub fn suggest_again(first: Day, last: Day) {
+  change(course => course.clear_suggestions(first, last))
+}
+
 pub fn undo() {
   catch_up()
   var course = copy @plan.course

@@ -1,6 +1,7 @@
 // The screen for placing flags.
 import ../planner
 import ../rules/green { Hole }
+import ./balance { Balance }
 import ./day_strip { DayStrip }
 import ./flag_map { FlagMap }
 import ./flag_panel { FlagPanel }
@@ -15,5 +16,8 @@ pub view Flags() {
     <FlagMap landing={edit @landing}/>
     <LayerSwitch/>
   </div>
-  <FlagPanel hole={@landing else planner.hole}/>
+  <div class="sidebar">
+    <FlagPanel hole={@landing else planner.hole}/>
+    <Balance/>
+  </div>
 }
