@@ -39,6 +39,12 @@ html, body { background: var(--paper); }
 .club hgroup { display: block; min-width: 0; }
 .club h1 { overflow: hidden; font-size: 1.2rem; line-height: 1.2; text-overflow: ellipsis; white-space: nowrap; }
 .club p { margin: 0; color: #b9d3bd; font-size: 0.75rem; }
+.top [role="tablist"] { gap: 2px; border: 0; box-shadow: none; }
+.top [role="tab"] { height: auto; padding: 7px 14px; border: 0; border-radius: 999px; box-shadow: none; color: #cfe0d0; }
+.top [role="tab"]:hover { color: white; }
+.top [role="tab"][aria-selected="true"] { background: #f5f2e8; color: var(--ink); }
+main [role="tabpanel"] { margin: 0; padding: 0; }
+
 .tools { display: flex; flex: 1 1 0; justify-content: end; gap: 2px; }
 .tools > button { color: inherit; }
 .tools > button:is(:hover, [aria-expanded="true"]) { background: rgb(255 255 255 / 0.14); }
@@ -73,4 +79,18 @@ html, body { background: var(--paper); }
 
 @media (max-width: 1000px) {
   .workbench { grid-template-columns: minmax(0, 640px); gap: 12px; padding: 12px; }
+}
+
+@media (max-width: 760px) {
+  .top { padding-inline: 12px; }
+  .top [role="tablist"] { order: 1; justify-content: space-between; width: 100%; }
+  .top [role="tab"] { padding-inline: 10px; }
+  .tools { flex: none; }
+}
+
+@page { margin: 12mm; }
+
+@media print {
+  html, body { background: white; }
+  .top { display: none; }
 }

@@ -1,31 +1,59 @@
 // A planner for the holes on a golf course's greens.
 import icons { Icon }
+import widgets/tabs
 import widgets/toasts
 import widgets/tooltips
 import ./planner
+import ./screens { Screen }
 import ./views/flags { Flags }
 import ./views/rail { Rail }
+import ./views/sheet { Sheet }
 import ./views/toolbar { Toolbar }
 
 view Page() {
   <div class="page">
-    <header class="top">
-      <div class="club">
-        <Icon name={icons.land_plot}/>
-        <hgroup><h1>{planner.plan.course.name}</h1><p>"Hole position planner"</p></hgroup>
-      </div>
-      <Toolbar/>
-    </header>
+    <TopBar/>
     if planner.is_save_unreadable {
       <p class="alert danger" role="alert">
         "The course that's saved in this browser couldn't be read, so this is the sample."
       </p>
     }
-    <main class="workbench">
-      <div class="course"><Rail/></div>
-      <Flags key={planner.index}/>
+    <main>
+      <tabs.Panel id="screens">
+        match screens.current {
+          :flags => <Workbench><Flags key={planner.index}/></Workbench>
+          :sheet => <Sheet/>
+        }
+      </tabs.Panel>
     </main>
     <toasts.ToastList/>
     <tooltips.Tooltips/>
+  </div>
+}
+
+view TopBar() {
+  <header class="top">
+    <div class="club">
+      <Icon name={icons.land_plot}/>
+      <hgroup><h1>{planner.plan.course.name}</h1><p>"Hole position planner"</p></hgroup>
+    </div>
+    <tabs.Tabs
+      id="screens"
+      aria-label="Screens"
+      items={Screen.all}
+      selected={screens.current}
+      on.select={screens.show(value)}
+    >
+      view label(screen) { {screen.label} }
+    </tabs.Tabs>
+    <Toolbar/>
+  </header>
+}
+
+// The layout for working on one green at a time.
+view Workbench(children: view()) {
+  <div class="workbench">
+    <div class="course"><Rail/></div>
+    children()
   </div>
 }

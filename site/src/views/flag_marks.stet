@@ -27,17 +27,26 @@ pub view OtherDay(frame: Frame, hole: Hole, is_fair: Bool) {
 }
 
 // The two walks that find the hole: up from level with the front, and in from the side.
+pub fn pace_path(frame: Frame, place: Place) -> Text {
+  (front, side) = starts(frame, place)
+  "M{frame.x(place.spot.x)} {front}V{frame.y(place.spot.y)}H{side}"
+}
+
+// These are found by retracing the paces, so the picture shows just what the figures say.
+fn starts(frame: Frame, place: Place) -> (F64, F64) {
+  across = if place.paces.edge == :left { -place.paces.across } else { place.paces.across }
+  (frame.y(place.spot.y - place.paces.on * pace), frame.x(place.spot.x + across * pace))
+}
+
 pub view PaceLines(frame: Frame, place: Place) {
   (x, y) = (frame.x(place.spot.x), frame.y(place.spot.y))
-  front = frame.y(place.spot.y - place.paces.on * pace)
-  direction = if place.paces.edge == :left { -1.0 } else { 1.0 }
-  side = x + direction * frame.length(place.paces.across * pace)
+  (front, side) = starts(frame, place)
 
   <g class="paces">
-    <path d="M{x} {front}V{y}H{side}"/>
+    <path d={pace_path(frame, place)}/>
     <path class="ends" d="M{x - 40.0} {front}h80M{side} {y - 14.0}v28"/>
     <text x={x} y={front + 34.0}>"{place.paces.on} on"</text>
-    <text x={side + direction * 38.0} y={y + 9.0}>
+    <text x={side + 38.0 * (side - x).sign()} y={y + 9.0}>
       "{place.paces.across}{place.paces.edge.letter}"
     </text>
   </g>

@@ -1,0 +1,10 @@
+// Which part of the planner is showing.
+
+pub table Screen | label: Str {
+  flags          | "Flags"
+  sheet          | "Sheet"
+}
+
+pub var current = Screen.flags
+
+pub fn show(screen: Screen) { @current = screen }

@@ -1,0 +1,76 @@
+import json
+import test_tabs { css, open_tab, role }
+import ../practice { open_practice, type_paces }
+import ../rules/geometry { Point }
+import ../rules/plan { Course }
+
+with test_tabs
+
+test "the sheet gives the day's paces for each green" {
+  tab = open_practice()
+  tab.click("Sheet")
+  expect tab.texts(css(".paper header > *")) == ["Practice", "Monday, March 1, 2027"]
+  expect tab.texts(css(".paper .on")) == ["8 on", "24 on"]
+  expect tab.texts(css(".paper .across")) == ["5 L", "6 R"]
+  expect tab.texts(css(".paper small")) == ["30 deep", "30 deep"]
+  expect tab.attribute(css(".paper li:first-child .walk"), "d") == "M281.3 968.8V718.8H125"
+  expect tab.count(role(:alert)) == 0 and tab.count(css(".paper strong")) == 0
+}
+
+test "a hole that isn't fair is pointed out before printing, and on the paper" {
+  tab = open_practice()
+  tab.click("Green 2")
+  type_paces(tab, "2", "9", "left")
+  tab.click("Sheet")
+  expect tab.texts(role(:alert)) == ["The hole on green 2 isn't fair."]
+  expect tab.texts(css(".paper li:has(strong) h3")) == ["2"]
+}
+
+// Follows the sheet's directions over a polygon, without any of the planner's own measuring.
+fn pace_out(corners: [Point], on_text: Str, across_text: Str) -> (F64, F64) {
+  (on_paces, _) = on_text.cut(' ')
+  (across, letter) = across_text.cut(' ')
+  front = corners.map(corner => F64(corner.y)).min() else panic("no corners")
+  y = front + 100.0 * (on_paces.to_float() else panic("not a number"))
+
+  var crossings = List<F64>()
+  for i, from in corners {
+    to = corners[(i + 1) % corners.size]
+    along = (y - F64(from.y)) / F64(to.y - from.y)
+    if 0.0 <= along <= 1.0 { crossings.push(F64(from.x) + along * F64(to.x - from.x)) }
+  }
+
+  crossings.sort_with((a, b) => a < b)
+  distance = 100.0 * (across.to_float() else panic("not a number"))
+  (
+    if letter == "L" { crossings[0] + distance } else { crossings[crossings.size - 1] - distance },
+    y,
+  )
+}
+
+test "all week on the sample course, the printed paces lead to the hole" {
+  tab = open_tab("/")
+  tab.click("Sheet")
+  course = json.parse(tab.stored(:local, "course") else "").at("course").decode<Course>()
+  for i, day in ["Monday", "Tuesday", "Wednesday", "Thursday", "Friday", "Saturday", "Sunday"] {
+    tab.click(day)
+    (on_texts, across_texts) = (tab.texts(css(".paper .on")), tab.texts(css(".paper .across")))
+    expect on_texts.size == 18
+    for index, green in course.greens {
+      spot = green.hole_on(practice.today + i)?.place.spot else panic("no hole")
+      (x, y) = pace_out(green.ground.survey.edge_points(), on_texts[index], across_texts[index])
+      expect (x - F64(spot.x)).abs() < 1.0 and y == F64(spot.y)
+    }
+  }
+}
+
+test "eighteen greens print on one page, without the controls" {
+  tab = open_tab("/")
+  tab.click("Sheet")
+
+  // This is what the margins leave of the narrower of A4 and Letter, and of the shorter.
+  tab.resize(703, 965)
+  tab.set_printing(true)
+  paper = tab.bounding_box(css(".paper"))
+  expect paper.y + paper.height <= 965.0 and not tab.is_visible("Print")
+}
