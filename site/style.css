@@ -18,6 +18,8 @@
   --turf: #86c06a;
   --flag: #ffd43b;
   --alarm: #d92d20;
+  --tournament: #5b3fb5;
+  --repair: #14628c;
   --ink: #14261b;
 }
 
@@ -73,7 +75,7 @@ main [role="tabpanel"] { margin: 0; padding: 0; }
   background: var(--card);
 }
 
-.panel h2 { font-family: var(--font-heading); }
+.panel h2 { font-family: var(--font-heading); font-size: 1.6rem; }
 .panel :is(h2, h3, p) { margin: 0; overflow-wrap: anywhere; }
 .eyebrow { color: var(--muted-foreground); font-size: 0.75rem; font-weight: 600; letter-spacing: 0.06em; text-transform: uppercase; }
 

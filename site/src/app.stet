@@ -5,6 +5,7 @@ import widgets/toasts
 import widgets/tooltips
 import ./planner
 import ./screens { Screen }
+import ./views/areas { Areas }
 import ./views/flags { Flags }
 import ./views/rail { Rail }
 import ./views/sheet { Sheet }
@@ -22,6 +23,7 @@ view Page() {
       <tabs.Panel id="screens">
         match screens.current {
           :flags => <Workbench><Flags key={planner.index}/></Workbench>
+          :areas => <Workbench><Areas key={planner.index}/></Workbench>
           :sheet => <Sheet/>
         }
       </tabs.Panel>

@@ -34,6 +34,7 @@ pub live day: Day = @chosen_day.clamp(@plan.today, @plan.last_day())
 
 pub live policy = @plan.course.policy
 pub live green = @plan.course.greens[@index]
+pub live week = @green.holes.filter(hole => hole.day >= @plan.today)
 pub live holes = @plan.holes_on(@day)
 pub live unfair_greens = @plan.unfair_greens(@day)
 pub live hole = @holes[@index]

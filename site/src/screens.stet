@@ -2,6 +2,7 @@
 
 pub table Screen | label: Str {
   flags          | "Flags"
+  areas          | "Areas"
   sheet          | "Sheet"
 }
 

@@ -30,6 +30,11 @@ pub fn Frame.point_at(self, across: F64, down: F64) -> Point {
   Point.nearest_to(@left + across.clamp(0.0, 1.0) * size, @back - down.clamp(0.0, 1.0) * size)
 }
 
+pub fn Frame.keep_inside(self, point: Point) -> Point {
+  size = side / @scale
+  Point.nearest_to(F64(point.x).clamp(@left, @left + size), F64(point.y).clamp(@back - size, @back))
+}
+
 // Whether a press is near enough to pick up the marker that's at a spot.
 pub fn Frame.is_on(self, spot: Point, press: Point) -> Bool {
   F64(spot.distance_squared(press)).sqrt() * @scale <= 28.0

@@ -45,3 +45,12 @@ pub fn Green.set_hole(edit self, hole: Hole) {
 }
 
 pub fn Green.clear_hole(edit self, day: Day) { @holes.retain(hole => hole.day != day) }
+
+// With no replacement, the area is removed. Nothing happens if it has already gone.
+pub fn Green.replace_area(edit self, area: Area, replacement: Area?) {
+  index = @areas.find(area) else return
+  match replacement {
+    some(changed) => @areas[index] = changed
+    none => _ = @areas.remove(index)
+  }
+}

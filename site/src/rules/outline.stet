@@ -46,6 +46,10 @@ fn crosses_itself(edges: [Segment]) -> Bool {
   false
 }
 
+pub fn Outline.middle(self) -> Point {
+  Point { x: (@bounds.left + @bounds.right) / 2, y: (@bounds.front + @bounds.back) / 2 }
+}
+
 // A point is inside if a walk from it to the right crosses the edge an odd number of times.
 pub fn Outline.contains(self, point: Point) -> Bool {
   crossings = @edges.count(edge => {

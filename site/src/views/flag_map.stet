@@ -1,11 +1,11 @@
 // The chosen green, with its flags for the week to drag.
 import ../drawing/frame { Frame }
 import ../planner
-import ../rules/fairness { problems_with }
 import ../rules/geometry { Point }
 import ../rules/green { Hole }
+import ./area_mark { AreaMark }
 import ./board { Board, Grip }
-import ./flag_marks { Flag, OtherDay, PaceLines }
+import ./flag_marks { DayMark, Flag, PaceLines }
 import ./layers { Shading }
 import ./turf { Turf }
 
@@ -72,14 +72,13 @@ pub view FlagMap(edit landing: Hole?) {
     on.step={step(value.0, value.1)}
   >
     <Turf ground={@ground} frame={@frame}><Shading frame={@frame}/></Turf>
+    for i, area in planner.green.areas if area.last_day >= planner.day key i {
+      <AreaMark frame={@frame} area={area}/>
+    }
     <PaceLines frame={@frame} place={@shown.place}/>
     for hole in @others key hole.day {
-      <OtherDay frame={@frame} hole={hole} is_fair={is_fair(hole)}/>
+      <DayMark frame={@frame} hole={hole}/>
     }
-    <Flag frame={@frame} place={@shown.place} number={planner.index + 1} is_fair={is_fair(@shown)}/>
+    <Flag frame={@frame} hole={@shown}/>
   </Board>
-}
-
-fn is_fair(hole: Hole) -> Bool {
-  problems_with(planner.green, planner.policy, hole).is_empty()
 }

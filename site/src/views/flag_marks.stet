@@ -1,29 +1,39 @@
-// The flags and markers that are drawn on a green.
+// The flags and markers that are drawn on the chosen green.
 import ../drawing/frame { Frame }
+import ../planner
+import ../rules/fairness { problems_with }
 import ../rules/geometry { pace }
 import ../rules/green { Hole }
 import ../rules/paces { Place }
 import ../wording
 
-pub view Flag(frame: Frame, place: Place, number: Int, is_fair: Bool) {
-  <g class="flag" class.unfair={not is_fair} transform="translate({frame.pair(place.spot)})">
+pub view Flag(frame: Frame, hole: Hole) {
+  <g
+    class="flag"
+    class.unfair={not is_fair(hole)}
+    transform="translate({frame.pair(hole.place.spot)})"
+  >
     <circle class="halo" r="24"/>
     <circle class="cup" r="9"/>
     <path class="pole" d="M0 0v-92"/>
     <path class="cloth" d="M2 -92c20 -7 36 7 62 1v36c-26 6 -42 -8 -62 -1z"/>
-    <text x="32" y="-66">"{number}"</text>
+    <text x="32" y="-66">"{planner.index + 1}"</text>
   </g>
 }
 
-pub view OtherDay(frame: Frame, hole: Hole, is_fair: Bool) {
+pub view DayMark(frame: Frame, hole: Hole) {
   <g
     class="other-day"
-    class.unfair={not is_fair}
+    class.unfair={not is_fair(hole)}
     transform="translate({frame.pair(hole.place.spot)})"
   >
     <circle r="23"/>
     <text y="6">{wording.short_weekday(hole.day)}</text>
   </g>
+}
+
+fn is_fair(hole: Hole) -> Bool {
+  problems_with(planner.green, planner.policy, hole).is_empty()
 }
 
 // The two walks that find the hole: up from level with the front, and in from the side.

@@ -1,5 +1,3 @@
-h2 { font-size: 1.6rem; }
-
 .verdict { margin: 0; padding: 6px 10px; border-radius: 8px; background: var(--good-tint); color: var(--good); font-weight: 600; }
 .verdict.unfair { background: var(--bad-tint); color: var(--bad); }
 

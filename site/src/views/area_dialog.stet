@@ -1,0 +1,48 @@
+// The form for an area's name, size and last day.
+import time
+import widgets/dialog
+import ../planner
+import ../rules/green { Area, AreaRadius }
+import ../rules/policy { date_of, day_of }
+
+pub view AreaDialog(area: Area, on.save: Area, on.close) {
+  var name = copy area.name
+  var radius: Int? = area.radius
+  var last_date: time.Date? = date_of(area.last_day)
+  var problem: Text? = none
+
+  fn refuse(message: Str) { @problem = message }
+
+  fn submit() {
+    if @name.is_blank() { return refuse("Give the area a name.") }
+    paces =
+      AreaRadius.of(@radius else 0) else return refuse("The radius has to be from 1 to 15 paces.")
+    last_day =
+      day_of(@last_date else return refuse("Choose a date.")) else return refuse("Check the year.")
+    if last_day < planner.plan.today { return refuse("That day has already passed.") }
+    on.save(Area { ..area, name: @name.trim(), radius: paces, last_day })
+  }
+
+  <dialog.Dialog aria-labelledby="area-title" on.close={on.close()}>
+    <form on.submit={submit()}>
+      <h2 id="area-title">
+        if area.purpose == :tournament {
+          "Save an area for a tournament"
+        } else {
+          "Close an area for repair"
+        }
+      </h2>
+      <label>"Name" <input maxlength="40" value={edit @name}/></label>
+      <label>"Radius in paces" <input inputmode="numeric" value={edit @radius}/></label>
+      <label>
+        if area.purpose == :tournament { "Day of the tournament" } else { "Last day of rest" }
+        <input type="date" value={edit @last_date}/>
+      </label>
+      if @problem is some(message) { <p class="danger" role="alert">{message}</p> }
+      <footer>
+        <button type="button" on.click={on.close()}>"Cancel"</button>
+        <button class="primary">"Save"</button>
+      </footer>
+    </form>
+  </dialog.Dialog>
+}

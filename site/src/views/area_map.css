@@ -1,0 +1,2 @@
+.backdrop { opacity: 0.8; pointer-events: none; }
+.movable { cursor: grab; }

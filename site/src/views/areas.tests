@@ -1,0 +1,102 @@
+import test_tabs { BrowserTab, css, role, wait }
+import ../practice { drag, open_practice, point_to, type_paces }
+
+with test_tabs
+
+fn save_area(tab: BrowserTab, name: Str, radius: Str, date: Str) {
+  tab.click("Save for a tournament")
+  tab.type("Name", name)
+  tab.type("Radius in paces", radius)
+  tab.type("Day of the tournament", date)
+  tab.click("Save")
+}
+
+fn open_areas() -> BrowserTab {
+  tab = open_practice()
+  tab.click("Areas")
+  tab
+}
+
+test "suggestions leave a saved area until its day has passed" {
+  tab = open_areas()
+  expect tab.is_visible("This green has none.")
+  save_area(tab, "Open", "10", "2027-03-04")
+  expect tab.texts(css(".panel li small")) == ["Through Mar 4, radius 10 paces"]
+  expect tab.attribute(css(".area"), "transform") == "translate(500 500)"
+  expect tab.attribute(css(".area circle"), "r") == "250"
+
+  tab.click("Flags")
+  for day in ["Tuesday", "Wednesday", "Thursday"] {
+    tab.click(day)
+    (some(on_paces), some(across)) =
+      (tab.value("On").to_float(), tab.value("Across").to_float()) else panic("no paces")
+    expect (on_paces - 15.0).hypot(across - 12.0) > 10.0 and tab.count(css(".area")) == 1
+  }
+
+  tab.click("Friday")
+  expect tab.count(css(".area")) == 0
+}
+
+test "a flag in a tournament's area is only fair on the day" {
+  tab = open_areas()
+  save_area(tab, "Open", "4", "2027-03-04")
+  tab.click("Flags")
+  tab.click("Wednesday")
+  type_paces(tab, "15", "12", "left")
+  expect tab.texts(css(".checks .problem span")) == ["Inside Open"]
+
+  tab.click("Undo")
+  tab.click("Thursday")
+  type_paces(tab, "15", "12", "left")
+  expect tab.is_visible("Inside Open") and tab.is_visible("Placed by hand, and fair")
+}
+
+test "an area is dragged, stepped, changed and removed" {
+  tab = open_areas()
+  save_area(tab, "Open", "3", "2027-03-20")
+  drag(tab, (13.0, 16.0), (7.0, 24.0))
+  tab.press("right")
+  expect tab.attribute(css(".area"), "transform") == "translate(375 300)"
+
+  point_to(tab, 7, 23)
+  tab.pointer_down()
+  point_to(tab, 20, 5)
+  tab.press("escape")
+  tab.pointer_up()
+  tab.click("Edit Open")
+  tab.type("Name", "Final")
+  tab.click("Save")
+  expect tab.texts(css(".area")) == ["Final, to Mar 20"]
+  expect tab.attribute(css(".area"), "transform") == "translate(375 300)"
+
+  tab.click("Remove Final")
+  expect tab.count(css(".area")) == 0 and tab.is_visible("This green has none.")
+}
+
+test "an area that makes no sense is refused, and Cancel leaves nothing behind" {
+  tab = open_areas()
+  for (name, radius, date, message) in [
+    (" ", "3", "2027-03-04", "Give the area a name."),
+    ("Open", "16", "2027-03-04", "The radius has to be from 1 to 15 paces."),
+    ("Open", "3", "", "Choose a date."),
+    ("Open", "3", "1927-03-04", "Check the year."),
+    ("Open", "3", "2027-02-28", "That day has already passed."),
+  ] {
+    save_area(tab, name, radius, date)
+    expect tab.texts(css("dialog [role=alert]")) == [message]
+    tab.click("Cancel")
+  }
+
+  // The field itself stops a year that's only half typed.
+  save_area(tab, "Open", "3", "0027-03-04")
+  expect tab.count(css("dialog input:invalid")) == 1
+  tab.click("Cancel")
+  expect tab.is_disabled("Undo") and tab.count(role(:dialog)) == 0
+}
+
+test "an area that has ended is still listed, but not drawn" {
+  tab = open_areas()
+  save_area(tab, "Open", "3", "2027-03-01")
+  wait(16h)
+  expect tab.is_visible("Ended on Mar 1") and tab.count(css(".area")) == 0
+}
