@@ -7,18 +7,20 @@ import ./policy { Day, Policy }
 import ./wear
 import ./zone { Depth, Side, Tally, Zone }
 
-// For each hole that the course already has in the same third that day.
-const imbalance_cost = 300
+// For each hole that the course already has in the same third that day, and for each in the very
+// same zone.
+const imbalance_cost = 600
+const same_zone_cost = 160
 
 // For each third that isn't the next in this green's rotation, and for staying in yesterday's zone.
 const off_rotation_cost = 200
-const repeat_cost = 1500
+const repeat_cost = 2500
 
 // For being in the same third as the hole on the green before or after.
 const neighbor_cost = 70
 
 // For taking turf that a later day's hole needs.
-const crowding_cost = 5000
+const crowding_cost = 50_000
 
 // For the turf that's right beside a recent cup, dwindling to nothing at `elbow_room`.
 const nearness_cost = 120
@@ -53,9 +55,10 @@ pub fn Preference.new(
   var zone_costs = [[0; 3]; 3]
   for depth in Depth.all {
     for side in Side.all {
-      zone_costs[Int(depth)][Int(side)] = imbalance_cost * (
-        others.at_depth(depth) + others.on_side(side)
-      ) + neighbor_cost * (neighbors.at_depth(depth) + neighbors.on_side(side))
+      zone = Zone { depth, side }
+      zone_costs[Int(depth)][Int(side)] = imbalance_cost * others.thirds_shared_with(zone)
+        + same_zone_cost * others.in_zone(zone)
+        + neighbor_cost * neighbors.thirds_shared_with(zone)
     }
   }
 

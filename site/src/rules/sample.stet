@@ -37,8 +37,9 @@ table Design | title: Str | width: F64 | depth: F64 | lean: F64 | waist: F64 | t
 // The sample has been in play for a week, so that its greens show some wear.
 pub fn sample_course(today: Day) -> Course {
   var course = Course { name: "Larchwood Country Club", greens: Design.all.map(it => it.green()) }
-  for edit green in course.greens {
-    center = green.ground.place_nearest(point(-5.0, 24.0)).spot
+  for i in 0..course.greens.size {
+    edit green = course.greens[i]
+    center = Design.all[i].corner(3.9 + F64(i) * 2.4, scale: 0.45)
     green.areas.push(Area {
       name: "Club Championship",
       purpose: :tournament,

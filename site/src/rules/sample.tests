@@ -7,6 +7,7 @@ test "through a month on the sample course, every hole is fair and every day is 
     plan = Plan.of(plan.course, day)
     expect plan.holes_on(day).all(hole => hole.origin == :suggested)
     expect plan.tally(day).is_balanced()
+    expect plan.tally(day).zones.all(zone => plan.tally(day).in_zone(zone) <= 4)
 
     // No green has its hole in the same zone two days running.
     for i, hole in plan.holes_on(day) {

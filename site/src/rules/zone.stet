@@ -33,6 +33,12 @@ pub fn Tally.at_depth(self, depth: Depth) -> Int { @zones.count(zone => zone.dep
 
 pub fn Tally.on_side(self, side: Side) -> Int { @zones.count(zone => zone.side == side) }
 
+pub fn Tally.in_zone(self, zone: Zone) -> Int { @zones.count(other => other == zone) }
+
+pub fn Tally.thirds_shared_with(self, zone: Zone) -> Int {
+  @at_depth(zone.depth) + @on_side(zone.side)
+}
+
 // A day is balanced if no third has more than two holes over another.
 pub fn Tally.is_balanced(self) -> Bool {
   is_even(Depth.all.map(depth => @at_depth(depth)))

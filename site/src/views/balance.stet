@@ -20,7 +20,7 @@ pub view Balance() {
         <span class="depth">"{depth.label} " <b>"{@tally.at_depth(depth)}"</b></span>
         for side in Side.all {
           zone = Zone { depth, side }
-          count = @tally.zones.count(other => other == zone)
+          count = @tally.in_zone(zone)
           <span
             class="zone"
             class.current={zone == planner.hole.place.zone}
