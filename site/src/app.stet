@@ -9,6 +9,7 @@ import ./views/areas { Areas }
 import ./views/flags { Flags }
 import ./views/rail { Rail }
 import ./views/sheet { Sheet }
+import ./views/survey_screen { SurveyScreen }
 import ./views/toolbar { Toolbar }
 
 view Page() {
@@ -24,6 +25,7 @@ view Page() {
         match screens.current {
           :flags => <Workbench><Flags key={planner.index}/></Workbench>
           :areas => <Workbench><Areas key={planner.index}/></Workbench>
+          :survey => <Workbench><SurveyScreen key={planner.index}/></Workbench>
           :sheet => <Sheet/>
         }
       </tabs.Panel>

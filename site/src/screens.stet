@@ -3,6 +3,7 @@
 pub table Screen | label: Str {
   flags          | "Flags"
   areas          | "Areas"
+  survey         | "Survey"
   sheet          | "Sheet"
 }
 

@@ -56,6 +56,13 @@ pub fn Segment.distance_squared(self, point: Point) -> Int {
   turn * turn / length_squared
 }
 
+pub fn Segment.point_nearest(self, point: Point) -> Point {
+  (across, on) = (@to.x - @from.x, @to.y - @from.y)
+  length_squared = max(1, @from.distance_squared(@to))
+  along = (across * (point.x - @from.x) + on * (point.y - @from.y)).clamp(0, length_squared)
+  @from.shifted(across * along / length_squared, on * along / length_squared)
+}
+
 // Whether the segments cross or touch.
 pub fn Segment.meets(self, other: Segment) -> Bool {
   (@straddles(other) and other.straddles(self))

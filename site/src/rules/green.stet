@@ -36,6 +36,12 @@ pub data Green {
 
 pub Green is Json
 
+// The exit stays on the edge, wherever that goes.
+pub fn Green.set_ground(edit self, ground: Ground) {
+  if ground.outline != @ground.outline { @exit = ground.outline.edge_point_nearest(@exit) }
+  @ground = Frozen.of(ground)
+}
+
 pub fn Green.hole_on(self, day: Day) -> Hole? { @holes.first_where(hole => hole.day == day) }
 
 // Puts this hole in place of any other for its day.

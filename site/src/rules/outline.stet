@@ -73,6 +73,11 @@ pub fn Outline.distance_to(self, point: Point) -> Int {
   nearest.isqrt()
 }
 
+pub fn Outline.edge_point_nearest(self, point: Point) -> Point {
+  edge = @edges.min_by(it => it.distance_squared(point)) else panic("an outline has edges")
+  edge.point_nearest(point)
+}
+
 pub data Span { left: Int, right: Int }
 
 // The outermost edges of the green, on the line that runs across it at `y`.

@@ -35,3 +35,8 @@ test "a span runs between the outermost edges" {
   expect outline_of(diamond()).span_at(1000) == Span { left: -500, right: 500 }
   expect outline_of(oblong()).span_at(3001) is none
 }
+
+test "the nearest point of the edge is along a side, or at a corner" {
+  expect outline_of(oblong()).edge_point_nearest(at(20, 11)) == at(24, 11)
+  expect outline_of(oblong()).edge_point_nearest(at(-5, 40)) == at(0, 30)
+}

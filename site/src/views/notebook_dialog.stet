@@ -1,0 +1,67 @@
+// The whole survey as text, to type or paste over.
+import widgets/dialog
+import ../planner
+import ../rules/notebook { read_corners, read_heights, write_corners, write_heights }
+import ../rules/survey { Survey }
+import ../surveying { resurvey }
+
+pub view NotebookDialog(on.close) {
+  var corners_text = write_corners(planner.green.ground.survey.corners)
+  var heights_text = write_heights(planner.green.ground.survey.heights)
+  var is_rounded = planner.green.ground.survey.is_rounded
+  var problem: Text? = none
+
+  fn refuse(message: Str) { @problem = message }
+
+  fn submit() {
+    corners = read_corners(@corners_text) catch line {
+      return refuse("Line {line.number} of the outline should be two figures from -60 to 60.")
+    }
+
+    heights = read_heights(@heights_text) catch line {
+      return refuse(
+        "Line {line.number} of the spot heights should be two figures from -60 to 60, and then a height."
+      )
+    }
+
+    resurvey(survey => survey = Survey {
+      corners,
+      heights,
+      is_rounded: @is_rounded,
+    }) catch refusal {
+      return refuse(refusal.message)
+    }
+
+    on.close()
+  }
+
+  // A stray click outside would lose a lot of typing, so it doesn't close this.
+  <dialog.AlertDialog aria-labelledby="notebook-title" on.close={on.close()}>
+    <form on.submit={submit()}>
+      <h2 id="notebook-title">"Survey of green {planner.index + 1}"</h2>
+      <p class="muted">
+        "Measure from a fixed mark, such as the front of the green: paces across to the right (negative to the left), then paces on along the line of play. Write one point on each line, with a period for decimals."
+      </p>
+      <div class="pages">
+        <label>
+          "Outline"
+          <textarea spellcheck="false" value={edit @corners_text}></textarea>
+          <small>"across, on (in order round the edge)"</small>
+        </label>
+        <label>
+          "Spot heights"
+          <textarea spellcheck="false" value={edit @heights_text}></textarea>
+          <small>"across, on, height in cm"</small>
+        </label>
+      </div>
+      <label>
+        <input type="checkbox" checked={edit @is_rounded}/>"Curve the edge through the points"
+      </label>
+      if @problem is some(message) { <p class="danger" role="alert">{message}</p> }
+      <footer>
+        <button type="button" on.click={on.close()}>"Cancel"</button>
+        <button class="primary">"Save"</button>
+      </footer>
+    </form>
+  </dialog.AlertDialog>
+}

@@ -1,0 +1,59 @@
+import test_tabs { BrowserTab, css, role }
+import ../practice { all_paces, open_practice }
+
+with test_tabs
+
+fn open_notebook() -> BrowserTab {
+  tab = open_practice()
+  tab.click("Survey")
+  tab.click("Type or paste figures")
+  tab
+}
+
+const outline = ".pages label:first-child textarea"
+const heights = ".pages label:last-child textarea"
+
+test "typed figures become the green, and its flag keeps its spot" {
+  tab = open_notebook()
+  expect tab.value(css(outline)) == "0, 0\n24, 0\n24, 30\n0, 30"
+  tab.type(css(outline), "-2, -3\n20, -3\n20, 22\n-2, 22")
+  tab.type(css(heights), "0, 0, 10\n10, 0, 10\n0, 10, 35\n10, 10, 35")
+  tab.click("Save")
+  expect tab.texts(css("#extent")) == ["4 points on the outline, and 4 spot heights."]
+  expect tab.texts(css(".height")) == ["10", "10", "35", "35"]
+  expect all_paces(tab)[0] == "11 · 7L"
+
+  // The green climbs 25 cm in ten paces, which is 2.73%.
+  tab.click("Flags")
+  expect tab.is_visible("2.8% at most, and the limit is 3.0%")
+}
+
+test "figures that make no sense are refused, and stay to be corrected" {
+  tab = open_notebook()
+  tab.type(css(outline), "0, 0\n24\n0, 30")
+  tab.click("Save")
+  expect tab.is_visible("Line 2 of the outline should be two figures from -60 to 60.")
+
+  tab.type(css(outline), "0, 0\n24, 0\n0, 30\n24, 30")
+  tab.click("Save")
+  expect tab.is_visible("The outline can't cross or touch itself.")
+  expect tab.value(css(outline)) == "0, 0\n24, 0\n0, 30\n24, 30"
+  tab.click("Cancel")
+  expect tab.is_disabled("Undo") and tab.count(role(:dialog)) == 0
+}
+
+test "saving the figures as they are changes nothing" {
+  tab = open_notebook()
+  tab.click("Save")
+  expect tab.is_disabled("Undo")
+}
+
+test "without heights, the suggestions become stopgaps" {
+  tab = open_notebook()
+  tab.type(css(heights), "")
+  tab.click("Save")
+  expect tab.has_text(css(".panel"), "No hole can be suggested until the slope is known.")
+  tab.click("Flags")
+  tab.click("Friday")
+  expect tab.has_text(css("#verdict"), "only a stopgap")
+}

@@ -1,0 +1,8 @@
+text { text-anchor: middle; }
+
+.graticule path { stroke: white; stroke-opacity: 0.14; stroke-width: 1.5; }
+.graticule text { fill: #b9d3bd; font-size: 18px; }
+
+.height circle { fill: var(--ink); stroke: white; stroke-width: 2.5; }
+.height text { fill: var(--ink); font-size: 20px; font-weight: 700; paint-order: stroke; stroke: #e4f3cd; stroke-linejoin: round; stroke-width: 5; }
+.corner { fill: white; stroke: var(--ink); stroke-width: 3; }
