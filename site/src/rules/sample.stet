@@ -69,7 +69,7 @@ pub fn blank_green() -> Green {
 
   Green {
     ground: ground_of(Survey { corners, is_rounded: true, heights: [] }),
-    exit: point(14.0, 22.0),
+    exit: point(12.0, 15.0),
   }
 }
 
@@ -81,8 +81,9 @@ fn Design.green(self) -> Green {
   }
 
   survey.heights = @heights(Outline.through(survey.corners) else panic("a sample is tangled"))
-  exit = @corner(if Int(self) % 3 == 1 { -2.0 } else { 1.2 + F64(Int(self) % 2) }, scale: 1.16)
-  Green { name: @title, ground: ground_of(survey), exit }
+  exit = @corner(if Int(self) % 3 == 1 { -2.0 } else { 1.2 + F64(Int(self) % 2) })
+  ground = ground_of(survey)
+  Green { name: @title, ground, exit: ground.outline.edge_point_nearest(exit) }
 }
 
 // The angle goes round from the front, by way of the right side.

@@ -20,6 +20,14 @@ pub fn Survey.has_crowded_heights(self) -> Bool {
   false
 }
 
+// Replaces the reading that's at `spot`, or adds this one if there's none.
+pub fn Survey.set_height(edit self, spot: Point, reading: SpotHeight) {
+  match @heights.find_where(it => it.spot == spot) {
+    some(index) => @heights[index] = reading
+    none => @heights.push(reading)
+  }
+}
+
 // A curve is cut into about this many straight pieces, and those are what's drawn and measured.
 const pieces_in_curve = 72
 
@@ -38,8 +46,13 @@ pub fn Survey.edge_points(self) -> List<Point> {
   points
 }
 
+// The point on the edge that's halfway from each corner to the next.
+pub fn Survey.midpoints(self) -> List<Point> {
+  List.filled_by(@corners.size, corner => @point_after(corner, 0.5))
+}
+
 // The point on the edge that's a fraction of the way from a corner to the next one.
-pub fn Survey.point_after(self, corner: Size, fraction: F64) -> Point {
+fn Survey.point_after(self, corner: Size, fraction: F64) -> Point {
   around = List.filled_by(4, i => @corners[(corner + i - 1).floor_mod(@corners.size)])
   weights = if @is_rounded { catmull_rom(fraction) } else { [0.0, 1.0 - fraction, fraction, 0.0] }
 

@@ -16,14 +16,24 @@ pub view Board(
   // Only the first finger counts, until it's lifted.
   var pointer: Int? = none
 
+  // Where the press was, until it has moved far enough to be a drag and not a shaky click.
+  var resting_at: (F64, F64)? = none
+
   fn point_of(event: PointerEvent) -> Point {
     frame.point_at(event.x / event.width, event.y / event.height)
   }
 
   fn press(event: PointerEvent) {
     if event.button != 0 or @pointer is not none { return }
-    @pointer = event.id
+    (@pointer, @resting_at) = (event.id, (event.x, event.y))
     on.press(point_of(event))
+  }
+
+  fn move(event: PointerEvent) {
+    if @pointer != event.id { return }
+    if @resting_at is some((x, y)) and (event.x - x).hypot(event.y - y) < 4.0 { return }
+    @resting_at = none
+    on.drag(point_of(event))
   }
 
   fn release(event: PointerEvent) {
@@ -55,7 +65,7 @@ pub view Board(
     tabindex="0"
     aria-label={label}
     on.pointerdown={press(event)}
-    on.pointermove={if @pointer == event.id { on.drag(point_of(event)) }}
+    on.pointermove={move(event)}
     on.pointerup={release(event)}
     on.pointercancel={abandon()}
     on.keydown={handle_key(event)}

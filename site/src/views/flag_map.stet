@@ -7,6 +7,7 @@ import ./area_mark { AreaMark }
 import ./board { Board, Grip }
 import ./flag_marks { DayMark, Flag, PaceLines }
 import ./layers { Shading }
+import ./survey_marks { ExitMark }
 import ./turf { Turf }
 
 pub view FlagMap(edit landing: Hole?) {
@@ -75,6 +76,7 @@ pub view FlagMap(edit landing: Hole?) {
     for i, area in planner.green.areas if area.last_day >= planner.day key i {
       <AreaMark frame={@frame} area={area}/>
     }
+    <ExitMark frame={@frame} outline={@ground.outline} exit={planner.green.exit}/>
     <PaceLines frame={@frame} place={@shown.place}/>
     for hole in @others key hole.day {
       <DayMark frame={@frame} hole={hole}/>

@@ -6,3 +6,8 @@ text { text-anchor: middle; }
 .height circle { fill: var(--ink); stroke: white; stroke-width: 2.5; }
 .height text { fill: var(--ink); font-size: 20px; font-weight: 700; paint-order: stroke; stroke: #e4f3cd; stroke-linejoin: round; stroke-width: 5; }
 .corner { fill: white; stroke: var(--ink); stroke-width: 3; }
+.midpoint { fill: var(--rough); stroke: white; stroke-width: 2.5; cursor: copy; }
+.corner, .height { cursor: grab; }
+
+.exit circle { fill: #f5f2e8; }
+.exit path { fill: none; stroke: var(--ink); stroke-linecap: round; stroke-linejoin: round; stroke-width: 4; }

@@ -2,6 +2,7 @@
 import ../drawing/frame { Frame }
 import ../rules/geometry { Point, pace }
 import ../rules/notebook { write_figure }
+import ../rules/outline { Outline }
 import ../rules/surface { SpotHeight }
 
 // Ruled lines every five paces, numbered along the top and the left.
@@ -38,4 +39,28 @@ pub view CornerMark(frame: Frame, corner: Point) {
     rx="4"
     transform="translate({frame.pair(corner)})"
   />
+}
+
+pub view MidpointMark(frame: Frame, point: Point) {
+  <circle class="midpoint" r="7" transform="translate({frame.pair(point)})"/>
+}
+
+// The arrow stands just off the green and points away from it, which keeps it clear of the corners.
+pub view ExitMark(frame: Frame, outline: Outline, exit: Point) {
+  degrees = -exit_angle(exit, outline).to_degrees()
+
+  <g class="exit" transform="translate({frame.pair(exit_handle(exit, outline, frame))})">
+    <title>"To the next tee"</title>
+    <circle r="21"/>
+    <path d="M-11 0H11M2 -9L11 0L2 9" transform="rotate({degrees.round()})"/>
+  </g>
+}
+
+pub fn exit_handle(exit: Point, outline: Outline, frame: Frame) -> Point {
+  (angle, distance) = (exit_angle(exit, outline), 50.0 / frame.scale)
+  Point.nearest_to(F64(exit.x) + distance * angle.cos(), F64(exit.y) + distance * angle.sin())
+}
+
+fn exit_angle(exit: Point, outline: Outline) -> F64 {
+  F64(exit.y - outline.middle().y).atan2(F64(exit.x - outline.middle().x))
 }

@@ -1,44 +1,49 @@
 // The screen for entering a green's outline and spot heights.
 import icons { Icon }
-import ../drawing/frame { Frame }
 import ../planner
-import ./layers { SlopeKey, SlopeShading }
+import ../rules/geometry { Point }
+import ../surveying { Part }
+import ./layers { SlopeKey }
 import ./notebook_dialog { NotebookDialog }
-import ./survey_marks { CornerMark, Graticule, HeightMark }
-import ./turf { Turf }
+import ./point_form { PointForm }
+import ./survey_map { SurveyMap }
+
+// This is kept from one green to the next.
+var part = Part.outline
 
 pub view SurveyScreen() {
-  live ground = planner.green.ground
-  live frame = Frame.around(@ground.outline)
+  live survey = planner.green.ground.survey
+  var chosen: Point? = none
   var is_typing = false
 
   <div class="stage">
-    <svg
-      id="map"
-      class="map"
-      viewBox="0 0 1000 1000"
-      role="img"
-      aria-label="Green {planner.index + 1}"
-    >
-      <Turf ground={@ground} frame={@frame}><SlopeShading frame={@frame}/></Turf>
-      <Graticule frame={@frame}/>
-      for i, reading in @ground.survey.heights key i {
-        <HeightMark frame={@frame} reading={reading}/>
-      }
-      for i, corner in @ground.survey.corners key i { <CornerMark frame={@frame} corner={corner}/> }
-    </svg>
+    <SurveyMap key={@part} part={@part} chosen={edit @chosen}/>
     <SlopeKey/>
   </div>
   <section class="panel" aria-label="Survey">
     <h2>"Survey"</h2>
     <p id="extent" class="muted">
-      "{@ground.survey.corners.size} points on the outline, and {@ground.survey.heights.size.with_noun("spot height")}."
+      "{@survey.corners.size} points on the outline, and {@survey.heights.size.with_noun("spot height")}."
     </p>
-    if @ground.terrain is none {
+    if planner.green.ground.terrain is none {
       <p class="alert warning">
         "No hole can be suggested until the slope is known. Add spot heights all over the green, about five paces apart."
       </p>
     }
+    <div class="segmented" role="group" aria-label="Part of the survey">
+      for choice in Part.all {
+        <button aria-pressed={choice == @part} on.click={(@part, @chosen) = (choice, none)}>
+          {choice.label}
+        </button>
+      }
+    </div>
+    <p>
+      match @part {
+        :outline => "Drag a square to reshape the green, or a dot between two to add a point. Drag the arrow to where players walk off."
+        :heights => "Press the map where you took a reading, and type its height. Press a reading to change it."
+      }
+    </p>
+    <PointForm key={@part} part={@part} chosen={edit @chosen}/>
     <button on.click={@is_typing = true}>
       <Icon name={icons.notebook_pen}/>"Type or paste figures"
     </button>

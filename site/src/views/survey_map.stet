@@ -1,0 +1,104 @@
+// The chosen green, with its outline, its spot heights and its exit to drag.
+import ../drawing/frame { Frame }
+import ../planner
+import ../rules/geometry { Point, pace }
+import ../rules/survey { Survey }
+import ../surveying { Part, resurvey_or_warn }
+import ./board { Board, Grip }
+import ./layers { SlopeShading }
+import ./survey_marks { CornerMark, ExitMark, Graticule, HeightMark, MidpointMark, exit_handle }
+import ./turf { Turf }
+
+// A point's drag works on a draft of the survey, which isn't checked until it's dropped.
+type Drag = point(grip: Grip, at: Point, draft: Survey) | exit(Point) | new_height(Point)
+
+pub view SurveyMap(part: Part, edit chosen: Point?) {
+  live ground = planner.green.ground
+  live frame = Frame.around(@ground.outline)
+
+  var held: Drag? = none
+
+  live shown = if @held is some(:point(_, _, draft)) { copy draft } else { copy @ground.survey }
+  live marked = if @held is some(:point(_, at, _)) { some(at) } else { @chosen }
+  live exit = if @held is some(:exit(point)) { point } else { planner.green.exit }
+
+  fn press(pointer: Point) {
+    var draft = copy @ground.survey
+    nearest = part.points(draft).min_by(point => point.distance_squared(pointer))
+    if nearest is some(point) and @frame.is_on(point, pointer) {
+      @held = :point(Grip { pressed: pointer, origin: point }, point, draft)
+    } else if part == :heights {
+      @held = :new_height(to_tenths(pointer))
+    } else if @frame.is_on(exit_handle(@exit, @ground.outline, @frame), pointer) {
+      @held = :exit(@exit)
+    } else if draft.midpoints().find_where(point => @frame.is_on(point, pointer)) is some(index) {
+      point = to_tenths(draft.midpoints()[index])
+      draft.corners.insert(index + 1, point)
+      @held = :point(Grip { pressed: pointer, origin: point }, point, draft)
+    }
+  }
+
+  fn drag(pointer: Point) {
+    match copy @held {
+      some(:point(grip, at, draft)) => {
+        to = to_tenths(grip.moved_to(pointer))
+
+        // Two points at one spot couldn't be told apart again.
+        if part.points(draft).has(to) { return }
+        var moved = copy draft
+        part.move_point(edit moved, at, to)
+        @held = :point(grip, to, moved)
+      }
+      some(:exit(_)) => @held = :exit(@ground.outline.edge_point_nearest(pointer))
+      some(:new_height(_)) | none => {}
+    }
+  }
+
+  fn drop() {
+    match replace(edit @held, none) {
+      some(:point(_, at, draft)) => if resurvey_or_warn(survey => survey = draft) { @chosen = at }
+      some(:exit(point)) => planner.change_green(green => green.exit = point)
+      some(:new_height(point)) => {
+        @chosen = point
+        Window.focus("height")
+      }
+      none => @chosen = none
+    }
+  }
+
+  fn step(across: Int, on_paces: Int) {
+    from = @chosen else return
+    to = from.shifted(across * pace / 2, on_paces * pace / 2)
+    if resurvey_or_warn(survey => part.move_point(edit survey, from, to)) { @chosen = to }
+  }
+
+  <Board
+    frame={@frame}
+    label="Green {planner.index + 1}. The arrow keys move the chosen point."
+    on.press={press(value)}
+    on.drag={drag(value)}
+    on.drop={drop()}
+    on.abandon={@held = none}
+    on.step={step(value.0, value.1)}
+  >
+    <Turf ground={@ground} frame={@frame}><SlopeShading frame={@frame}/></Turf>
+    <Graticule frame={@frame}/>
+    if part == :outline {
+      if @held is some(:point(..)) {
+        <path class="draft" d={@frame.polygon(@shown.edge_points())}/>
+      }
+      <g class="movable"><ExitMark frame={@frame} outline={@ground.outline} exit={@exit}/></g>
+      for i, point in @shown.midpoints() key i { <MidpointMark frame={@frame} point={point}/> }
+      for i, corner in @shown.corners key i { <CornerMark frame={@frame} corner={corner}/> }
+    } else {
+      for i, reading in @shown.heights key i { <HeightMark frame={@frame} reading={reading}/> }
+    }
+    if @marked is some(point) and (part == :heights or @shown.corners.has(point)) {
+      <circle class="chosen" r="17" transform="translate({@frame.pair(point)})"/>
+    }
+  </Board>
+}
+
+fn to_tenths(point: Point) -> Point {
+  Point.nearest_to((F64(point.x) / 10.0).round() * 10.0, (F64(point.y) / 10.0).round() * 10.0)
+}
