@@ -7,6 +7,7 @@ import ./planner
 import ./screens { Screen }
 import ./views/areas { Areas }
 import ./views/flags { Flags }
+import ./views/policy_screen { PolicyScreen }
 import ./views/rail { Rail }
 import ./views/sheet { Sheet }
 import ./views/survey_screen { SurveyScreen }
@@ -27,6 +28,7 @@ view Page() {
           :areas => <Workbench><Areas key={planner.index}/></Workbench>
           :survey => <Workbench><SurveyScreen key={planner.index}/></Workbench>
           :sheet => <Sheet/>
+          :rules => <PolicyScreen/>
         }
       </tabs.Panel>
     </main>

@@ -5,6 +5,7 @@ pub table Screen | label: Str {
   areas          | "Areas"
   survey         | "Survey"
   sheet          | "Sheet"
+  rules          | "Rules"
 }
 
 pub var current = Screen.flags

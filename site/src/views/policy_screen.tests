@@ -1,0 +1,58 @@
+import test_tabs { BrowserTab, css }
+import ../practice { open_practice }
+
+with test_tabs
+
+// A field's label has its hint in it too.
+fn field(section: Int, label: Int) -> Text {
+  css(".rules section:nth-child({section}) label:nth-of-type({label}) input")
+}
+
+fn open_rules() -> BrowserTab {
+  tab = open_practice()
+  tab.click("Rules")
+  tab
+}
+
+test "stricter rules move the suggestions, and mark the flags that break them" {
+  tab = open_rules()
+  tab.type(field(1, 1), "9")
+  expect tab.is_visible("These changes aren't applied yet.")
+  tab.click("Apply")
+  expect tab.is_visible("These are the rules in force.")
+
+  tab.click("Flags")
+  expect tab.texts(css(".checks .problem span")) == ["5.0 paces away, and needs 9"]
+  tab.click("Tuesday")
+  expect tab.value("Across").to_int() is some(across) and across >= 9
+  expect tab.is_visible("Suggested, and fair")
+}
+
+test "each field sets its own rule" {
+  tab = open_rules()
+  for (section, label, text) in [
+    (1, 2, "2.1"), (1, 3, "2"), (2, 1, "14"), (2, 2, "4"), (2, 3, "80"),
+  ] {
+    tab.type(field(section, label), text)
+  }
+
+  tab.type("Sunday", "0")
+  tab.click("Apply")
+  expect (tab.stored(:local, "course") else "").contains(
+    `"edge_margin":4,"max_slope":21,"gentle_radius":2,"rest_days":14,"rest_radius":4,"wear_limit":80,"rounds":[70,110,120,110,140,190,0]`
+  )
+
+  tab.click("Undo")
+  expect tab.value(field(1, 2)) == "3" and tab.value("Sunday") == "170"
+}
+
+test "a figure that's out of range or missing stops the form" {
+  for text in ["11", "0", "", "4.5"] {
+    tab = open_rules()
+    tab.type("Monday", "5")
+    tab.type(field(1, 1), text)
+    tab.click("Apply")
+    expect tab.is_disabled("Undo") and tab.count(css("input:invalid")) == 1
+    tab.close()
+  }
+}
