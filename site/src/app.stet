@@ -1,11 +1,13 @@
 // A planner for the holes on a golf course's greens.
 import icons { Icon }
+import widgets/dialog
 import widgets/tabs
 import widgets/toasts
 import widgets/tooltips
 import ./planner
 import ./screens { Screen }
 import ./views/areas { Areas }
+import ./views/course_dialog { CourseDialog }
 import ./views/flags { Flags }
 import ./views/policy_screen { PolicyScreen }
 import ./views/rail { Rail }
@@ -32,6 +34,8 @@ view Page() {
         }
       </tabs.Panel>
     </main>
+    <CourseDialog/>
+    <dialog.ConfirmDialog/>
     <toasts.ToastList/>
     <tooltips.Tooltips/>
   </div>

@@ -1,6 +1,7 @@
 // The buttons at the end of the top bar.
 import icons { Icon }
 import ../planner
+import ./course_dialog
 
 pub view Toolbar() {
   <div class="tools">
@@ -21,6 +22,14 @@ pub view Toolbar() {
       on.click={planner.redo()}
     >
       <Icon name={icons.redo_2}/>
+    </button>
+    <button
+      class="ghost icon"
+      aria-label="Course"
+      data-tip="Course and backups"
+      on.click={course_dialog.open()}
+    >
+      <Icon name={icons.folder_open}/>
     </button>
   </div>
 }

@@ -1,0 +1,72 @@
+import test_tabs { css, open_tab, role }
+import ../practice { all_paces, open_practice, type_paces }
+
+with test_tabs
+
+test "a new course starts with blank greens to survey, and can be undone" {
+  tab = open_practice()
+  tab.click("Course")
+  expect tab.is_disabled("Start")
+  tab.type("New course's name", " Dunes ")
+  tab.type("Greens", "3")
+  tab.click("Start")
+  tab.click("Replace")
+  expect tab.texts(css("h1")) == ["Dunes"] and all_paces(tab).size == 3
+  expect tab.is_visible("8 points on the outline, and 0 spot heights.")
+  tab.click("Undo")
+  expect all_paces(tab) == ["8 · 5L", "24 · 6R"]
+}
+
+test "nothing is replaced unless that's confirmed" {
+  tab = open_practice()
+  tab.click("Course")
+  tab.click("Load the sample course")
+  tab.click("Cancel")
+  tab.type("Name", "Practice Ground")
+  tab.click("Rename")
+  tab.click("Close")
+  expect tab.texts(css("h1")) == ["Practice Ground"] and all_paces(tab).size == 2
+}
+
+test "a backup brings the whole week to another browser" {
+  tab = open_practice()
+  tab.click("Saturday")
+  type_paces(tab, "21", "4", "left")
+  tab.click("Course")
+  tab.click("Download a backup")
+  [backup] = tab.downloads() else panic("there should be one download")
+  expect backup.name == "hole-plan-2027-03-01.json"
+
+  other = open_tab("/", browser: "office")
+  other.click("Saturday")
+  other.click("Course")
+  other.add_file(backup.name, "application/json", backup.body)
+  other.type(css("input[type=file]"), backup.name)
+  other.click("Replace")
+  expect all_paces(other) == all_paces(tab) and all_paces(other)[0] == "21 · 4L"
+}
+
+test "a file that isn't a backup is refused" {
+  tab = open_practice()
+  tab.click("Course")
+  tab.add_file("empty.json", "application/json", `{"name": "None", "greens": []}`.bytes)
+  tab.type(css("input[type=file]"), "empty.json")
+  expect tab.texts(role(:alert)) == ["That file isn't a backup from this planner."]
+  expect tab.texts(css("h1")) == ["Practice"]
+}
+
+test "greens are named, added and removed, down to the last" {
+  tab = open_practice()
+  tab.click("Survey")
+  tab.click("Green 2")
+  tab.type("Name of green 2", "Alps")
+  tab.click("Green 1")
+  expect tab.value("Name of green 1") == ""
+  tab.click("Remove this green")
+  expect all_paces(tab) == ["24 · 6R"] and tab.is_disabled("Remove this green")
+
+  tab.click("Add a green")
+  expect tab.value("Name of green 2") == ""
+  tab.click("Sheet")
+  expect tab.texts(css(".paper h3")) == ["1 Alps", "2"]
+}

@@ -1,0 +1,40 @@
+// A green's name, and the buttons that add a green to the course or remove this one.
+import icons { Icon }
+import widgets/toasts
+import ../planner
+import ../rules/plan { max_greens }
+import ../rules/sample { blank_green }
+
+pub view GreenDetails() {
+  live count = planner.plan.course.greens.size
+
+  <section class="panel" aria-label="Green">
+    <label>
+      "Name of green {planner.index + 1}"
+      <input
+        maxlength="30"
+        value={planner.green.name}
+        on.change={planner.change_green(green => green.name = value.trim())}
+      />
+    </label>
+    <div class="row">
+      <button disabled={@count == max_greens} on.click={add_green()}>
+        <Icon name={icons.plus}/>"Add a green"
+      </button>
+      <button class="ghost" disabled={@count == 1} on.click={remove_green()}>
+        "Remove this green"
+      </button>
+    </div>
+  </section>
+}
+
+fn add_green() {
+  planner.change(course => if course.greens.size < max_greens { course.greens.push(blank_green()) })
+  planner.choose_green(planner.plan.course.greens.size - 1)
+}
+
+fn remove_green() {
+  number = planner.index + 1
+  planner.change(course => if course.greens.size > 1 { _ = course.greens.remove(planner.index) })
+  toasts.show("Green {number} was removed. Undo brings it back.")
+}
