@@ -14,6 +14,7 @@ import ./views/rail { Rail }
 import ./views/sheet { Sheet }
 import ./views/survey_screen { SurveyScreen }
 import ./views/toolbar { Toolbar }
+import ./views/week { Week }
 
 view Page() {
   <div class="page">
@@ -27,6 +28,7 @@ view Page() {
       <tabs.Panel id="screens">
         match screens.current {
           :flags => <Workbench><Flags key={planner.index}/></Workbench>
+          :week => <Week/>
           :areas => <Workbench><Areas key={planner.index}/></Workbench>
           :survey => <Workbench><SurveyScreen key={planner.index}/></Workbench>
           :sheet => <Sheet/>

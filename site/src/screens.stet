@@ -2,6 +2,7 @@
 
 pub table Screen | label: Str {
   flags          | "Flags"
+  week           | "Week"
   areas          | "Areas"
   survey         | "Survey"
   sheet          | "Sheet"
