@@ -1,14 +1,17 @@
 // A planner for the holes on a golf course's greens.
 import icons { Icon }
 import widgets/dialog
+import widgets/shortcuts
 import widgets/tabs
 import widgets/toasts
 import widgets/tooltips
+import ./commands
 import ./planner
 import ./screens { Screen }
 import ./views/areas { Areas }
 import ./views/course_dialog { CourseDialog }
 import ./views/flags { Flags }
+import ./views/help { HelpDialog, SampleNote }
 import ./views/policy_screen { PolicyScreen }
 import ./views/rail { Rail }
 import ./views/sheet { Sheet }
@@ -17,7 +20,12 @@ import ./views/toolbar { Toolbar }
 import ./views/week { Week }
 
 view Page() {
-  <div class="page">
+  var listener = shortcuts.Listener()
+
+  <div
+    class="page"
+    on.keydown={if @listener.press(event, commands.all) is some(id) { commands.run(id) }}
+  >
     <TopBar/>
     if planner.is_save_unreadable {
       <p class="alert danger" role="alert">
@@ -37,6 +45,7 @@ view Page() {
       </tabs.Panel>
     </main>
     <CourseDialog/>
+    <HelpDialog/>
     <dialog.ConfirmDialog/>
     <toasts.ToastList/>
     <tooltips.Tooltips/>
@@ -65,7 +74,7 @@ view TopBar() {
 // The layout for working on one green at a time.
 view Workbench(children: view()) {
   <div class="workbench">
-    <div class="course"><Rail/></div>
+    <div class="course"><Rail/><SampleNote/></div>
     children()
   </div>
 }

@@ -34,9 +34,11 @@ table Design | title: Str | width: F64 | depth: F64 | lean: F64 | waist: F64 | t
   eighteenth  | "Home"           | 31.0 | 37.0 | -0.06 | 0.12  | (-0.5, 1.1) | 150.0  | -60.0
 }
 
+pub const sample_name = "Larchwood Country Club"
+
 // The sample has been in play for a week, so that its greens show some wear.
 pub fn sample_course(today: Day) -> Course {
-  var course = Course { name: "Larchwood Country Club", greens: Design.all.map(it => it.green()) }
+  var course = Course { name: sample_name, greens: Design.all.map(it => it.green()) }
   for i in 0..course.greens.size {
     edit green = course.greens[i]
     center = Design.all[i].corner(3.9 + F64(i) * 2.4, scale: 0.45)

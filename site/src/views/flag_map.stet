@@ -77,6 +77,9 @@ pub view FlagMap(edit landing: Hole?) {
       <AreaMark frame={@frame} area={area}/>
     }
     <ExitMark frame={@frame} outline={@ground.outline} exit={planner.green.exit}/>
+    <text class="title" x="30" y="62">
+      "{planner.index + 1}" <tspan dx="14">{planner.green.name}</tspan>
+    </text>
     <PaceLines frame={@frame} place={@shown.place}/>
     for hole in @others key hole.day {
       <DayMark frame={@frame} hole={hole}/>

@@ -2,6 +2,7 @@
 import icons { Icon }
 import ../planner
 import ./course_dialog
+import ./help
 
 pub view Toolbar() {
   <div class="tools">
@@ -30,6 +31,9 @@ pub view Toolbar() {
       on.click={course_dialog.open()}
     >
       <Icon name={icons.folder_open}/>
+    </button>
+    <button class="ghost icon" aria-label="Help" data-tip="How it works" on.click={help.open()}>
+      <Icon name={icons.circle_question_mark}/>
     </button>
   </div>
 }
