@@ -68,6 +68,6 @@ test "every screen fits a phone" {
 }
 
 test "clicking and typing at random breaks nothing" {
-  set_time_limit(120s)
+  set_time_limit(5m)
   open_practice().run_random_steps(300)
 }

@@ -120,6 +120,16 @@ task keep_up_to_date {
   }
 }
 
+// Timers stop while a laptop is shut, and nobody should print yesterday's sheet on opening it.
+task catch_up_on_return {
+  run while not @is_save_unreadable
+
+  loop {
+    await Window.wait_for(["focus", "visibilitychange"])
+    catch_up()
+  }
+}
+
 fn current_day() -> Day {
   date = locale.local_date(Clock.now()) else panic("this device has no date")
   day_of(date) else panic("this device's date is before 1970")

@@ -29,6 +29,14 @@ pub view AreaMap(edit chosen: Int) {
     (@held, @landing) = (none, none)
   }
 
+  fn move_area(area: Area, center: Point) {
+    moved = Area { ..area, center }
+    planner.change_green(green => green.replace_area(area, moved))
+
+    // Of two areas that were just alike, it's the first that has moved.
+    @chosen = planner.green.areas.find(moved) else return
+  }
+
   fn step(across: Int, on_paces: Int) {
     area = planner.green.areas.get(@chosen) else return
     move_area(copy area, @frame.keep_inside(area.center.shifted(across * pace, on_paces * pace)))
@@ -54,8 +62,4 @@ pub view AreaMap(edit chosen: Int) {
       </g>
     }
   </Board>
-}
-
-fn move_area(area: Area, center: Point) {
-  planner.change_green(green => green.replace_area(area, Area { ..area, center }))
 }

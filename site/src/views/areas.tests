@@ -100,3 +100,11 @@ test "an area that has ended is still listed, but not drawn" {
   wait(16h)
   expect tab.is_visible("Ended on Mar 1") and tab.count(css(".area")) == 0
 }
+
+test "of two areas that are just alike, the arrow keys keep moving the same one" {
+  tab = open_areas()
+  for _ in 0..2 { save_area(tab, "Open", "3", "2027-03-20") }
+  for _ in 0..2 { tab.press_in(css("#map"), "right") }
+  expect tab.attribute(css(".area.chosen"), "transform") == "translate(550 500)"
+  expect tab.attribute(css(".area:not(.chosen)"), "transform") == "translate(500 500)"
+}

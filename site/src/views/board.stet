@@ -24,7 +24,10 @@ pub view Board(
   }
 
   fn press(event: PointerEvent) {
-    if event.button != 0 or @pointer is not none { return }
+    if event.button != 0 or (@pointer is some(id) and id != event.id) { return }
+
+    // The end of an earlier press can be lost, as when a menu opens over it.
+    abandon()
     (@pointer, @resting_at) = (event.id, (event.x, event.y))
     on.press(point_of(event))
   }
