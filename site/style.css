@@ -30,7 +30,7 @@ html, body { background: var(--paper); }
   display: flex;
   flex-wrap: wrap;
   align-items: center;
-  gap: 4px 24px;
+  gap: 6px 12px;
   padding: 8px 20px;
   background: #153524;
   color: #f5f2e8;
@@ -75,16 +75,20 @@ main [role="tabpanel"] { margin: 0; padding: 0; }
   background: var(--card);
 }
 
+dialog h2 { font-family: var(--font-heading); font-size: 1.4rem; }
 .panel h2 { font-family: var(--font-heading); font-size: 1.6rem; }
 .panel :is(h2, h3, p) { margin: 0; overflow-wrap: anywhere; }
 .eyebrow { color: var(--muted-foreground); font-size: 0.75rem; font-weight: 600; letter-spacing: 0.06em; text-transform: uppercase; }
 
-@media (max-width: 1000px) {
-  .workbench { grid-template-columns: minmax(0, 640px); gap: 12px; padding: 12px; }
+@media (max-width: 1140px) {
+  .workbench { grid-template-columns: minmax(0, 640px) 330px; gap: 12px; padding: 12px; }
+  .course { grid-column: 1 / -1; }
 }
 
-@media (max-width: 760px) {
+@media (max-width: 800px) {
+  .workbench { grid-template-columns: minmax(0, 640px); }
   .top { padding-inline: 12px; }
+  .club h1 { font-size: 1.05rem; }
   .top [role="tablist"] { order: 1; justify-content: space-between; width: 100%; }
   .top [role="tab"] { padding-inline: 10px; }
   .tools { flex: none; }

@@ -104,16 +104,20 @@ fn catch_up() {
   @store.read_again()
   if current_day() != @plan.today {
     @history.clear()
-    show_and_save(copy @plan.course)
+    plan_for_today()
   }
 }
 
-// The plan is saved even if nobody changes it, since today's holes are tomorrow's wear. The page
-// may be left open overnight, and then it moves on to the new day by itself.
-task keep_up_to_date {
-  run while not @is_save_unreadable
+// The plan is saved even if nobody changes it, since today's holes are tomorrow's wear. But a save
+// that couldn't be read is only replaced by a change that someone makes.
+fn plan_for_today() {
+  @plan = Plan.of(@plan.course, current_day())
+  if not @is_save_unreadable { @store.set(Saved { course: @plan.course }) }
+}
 
-  show_and_save(copy @plan.course)
+// The page may be left open overnight, and then it moves on to the new day by itself.
+task keep_up_to_date {
+  plan_for_today()
   loop {
     await sleep(1m)
     catch_up()
@@ -122,8 +126,6 @@ task keep_up_to_date {
 
 // Timers stop while a laptop is shut, and nobody should print yesterday's sheet on opening it.
 task catch_up_on_return {
-  run while not @is_save_unreadable
-
   loop {
     await Window.wait_for(["focus", "visibilitychange"])
     catch_up()

@@ -95,3 +95,12 @@ test "yesterday's changes can't be undone, since that hole has been cut" {
   wait(16h)
   expect tab.is_disabled("Undo")
 }
+
+test "when the browser can't save, the page says so and keeps the change on the screen" {
+  tab = open_practice()
+  tab.set_storage_full(true)
+  type_paces(tab, "10", "6", "left")
+  expect tab.has_text(role(:alert), "couldn't be saved")
+  wait(5m)
+  expect all_paces(tab)[0] == "10 · 6L"
+}

@@ -37,7 +37,7 @@ pub fn Frame.keep_inside(self, point: Point) -> Point {
 
 // Whether a press is near enough to pick up the marker that's at a spot.
 pub fn Frame.is_on(self, spot: Point, press: Point) -> Bool {
-  F64(spot.distance_squared(press)).sqrt() * @scale <= 28.0
+  F64(spot.distance_squared(press)).sqrt() * @scale <= 36.0
 }
 
 // A point as SVG's paths and transforms write it.

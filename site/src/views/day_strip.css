@@ -1,4 +1,5 @@
 .days {
+  --warning-inset: -10px;
   display: grid;
   grid-template-columns: repeat(7, minmax(0, 1fr));
   gap: 2px;

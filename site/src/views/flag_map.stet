@@ -21,12 +21,12 @@ pub view FlagMap(edit landing: Hole?) {
 
   // A press picks up a flag, or else brings the chosen day's flag to that part of the green.
   fn press(point: Point) {
-    other = @others.first_where(hole => @frame.is_on(hole.place.spot, point))
-    if other is some(hole) and not @frame.is_on(planner.hole.place.spot, point) {
-      planner.choose_day(hole.day)
-      @grip = Grip { pressed: point, origin: hole.place.spot }
-    } else if is_on_flag(point) {
+    nearest = @others.min_by(hole => hole.place.spot.distance_squared(point))
+    if is_on_flag(point) {
       @grip = Grip { pressed: point, origin: planner.hole.place.spot }
+    } else if nearest is some(hole) and @frame.is_on(hole.place.spot, point) {
+      @grip = Grip { pressed: point, origin: hole.place.spot }
+      planner.choose_day(hole.day)
     } else if @ground.outline.contains(point) {
       @grip = Grip { pressed: point, origin: point }
       drag(point)

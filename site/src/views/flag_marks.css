@@ -17,3 +17,9 @@ text { font-weight: 700; text-anchor: middle; }
 .flag, .other-day { cursor: grab; }
 .unfair .cloth, .other-day.unfair circle { fill: var(--alarm); }
 .flag.unfair text, .other-day.unfair text { fill: white; }
+
+/* The map is small on a phone, so its markers are drawn larger. */
+@media (max-width: 520px) {
+  .other-day > * { scale: 1.45; }
+  .paces text { font-size: 34px; }
+}

@@ -46,7 +46,7 @@ pub view NotebookDialog(on.close) {
         <label>
           "Outline"
           <textarea spellcheck="false" value={edit @corners_text}></textarea>
-          <small>"across, on (in order round the edge)"</small>
+          <small>"across, on, in order"</small>
         </label>
         <label>
           "Spot heights"

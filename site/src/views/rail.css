@@ -24,6 +24,6 @@ svg { width: 52px; height: 52px; margin-left: 8px; }
 path { fill: var(--turf); stroke: var(--fringe); stroke-width: 30; }
 circle { fill: var(--flag); stroke: var(--ink); stroke-width: 26; }
 
-@media (max-width: 1000px) {
+@media (max-width: 1140px) {
   .rail { grid-auto-columns: 78px; grid-auto-flow: column; grid-template-columns: none; overflow-x: auto; }
 }

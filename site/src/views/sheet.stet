@@ -38,7 +38,7 @@ pub view Sheet() {
             number={index + 1}
             green={green}
             hole={hole}
-            is_fair={not planner.unfair_greens.has(index)}
+            is_fair={not planner.unfair_greens.has(Size(index))}
           />
         }
       </ol>

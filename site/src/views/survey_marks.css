@@ -11,3 +11,8 @@ text { text-anchor: middle; }
 
 .exit circle { fill: #f5f2e8; }
 .exit path { fill: none; stroke: var(--ink); stroke-linecap: round; stroke-linejoin: round; stroke-width: 4; }
+.exit text { fill: #d7e8d6; font-size: 18px; letter-spacing: 2px; }
+
+@media (max-width: 520px) {
+  .height text, .graticule text { font-size: 27px; }
+}

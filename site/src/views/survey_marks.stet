@@ -50,9 +50,11 @@ pub view ExitMark(frame: Frame, outline: Outline, exit: Point) {
   degrees = -exit_angle(exit, outline).to_degrees()
 
   <g class="exit" transform="translate({frame.pair(exit_handle(exit, outline, frame))})">
-    <title>"To the next tee"</title>
     <circle r="21"/>
     <path d="M-11 0H11M2 -9L11 0L2 9" transform="rotate({degrees.round()})"/>
+    <text y={if degrees < -20.0 { -32 } else { 44 }}>
+      "EXIT"
+    </text>
   </g>
 }
 

@@ -41,7 +41,7 @@ pub view SurveyScreen() {
       </div>
       <p>
         match @part {
-          :outline => "Drag a square to reshape the green, or a dot between two to add a point. Drag the arrow to where players walk off."
+          :outline => "Drag a square to reshape the green, or a dot between two to add a point. Drag the exit to where players walk off."
           :heights => "Press the map where you took a reading, and type its height. Press a reading to change it."
         }
       </p>

@@ -1,6 +1,6 @@
 .warning-mark {
   position: absolute;
-  top: 3px;
+  top: var(--warning-inset, 3px);
   right: 3px;
   min-width: 16px;
   padding: 0 4px;

@@ -6,8 +6,10 @@ h2 { font-family: var(--font-heading); font-size: 1.6rem; }
 .week :global(:is(th, td)) { height: auto; padding-block: 3px; }
 .week :global(th) { padding-block: 8px; white-space: nowrap; }
 
+.week :global(:is(th, td):first-child) { padding-left: 12px; }
+
 .green { color: var(--muted-foreground); white-space: nowrap; }
-.green b { display: inline-block; min-width: 2ch; color: var(--foreground); font-family: var(--font-heading); font-size: 1.1rem; }
+.green b { display: inline-block; min-width: 2.6ch; color: var(--foreground); font-family: var(--font-heading); font-size: 1.1rem; }
 
 .hole { display: flex; align-items: center; gap: 7px; margin-left: -5px; padding: 3px 5px; border-radius: 7px; font-variant-numeric: tabular-nums; white-space: nowrap; }
 .hole:hover { background: var(--good-tint); }

@@ -9,18 +9,19 @@ import ../rules/green { Green, Hole }
 import ../screens
 import ../wording
 
-data Row { number: Int }
+data Row { index: Size, label: Text }
 Row is fields.Fields
 
 pub view Week() {
-  live rows = List.filled_by(planner.plan.course.greens.size, i => Row { number: i + 1 })
-  live columns = [data_table.column("number", "Green", sortable: false)]
+  live rows =
+    List.filled_by(planner.plan.course.greens.size, i => Row { index: i, label: "{i + 1}" })
+  live columns = [data_table.column("label", "Green", sortable: false, width: 170)]
     + planner.plan.days().map(day => {
       heading = "{wording.short_weekday(day)}, {wording.month_and_day(day)}"
       data_table.column("{day}", heading, sortable: false, has_data: false)
     })
 
-  live table = data_table.table(@rows, row => "{row.number}", @columns, is_paged: false)
+  live table = data_table.table(@rows, row => row.label, @columns, is_paged: false)
   live uneven = planner.plan.days().filter(day => not planner.plan.tally(day).is_balanced())
 
   <div class="week">
@@ -42,10 +43,10 @@ pub view Week() {
     </header>
     <data_table.Table table={@table} label="Holes for the week" cards={false} class="pin-first">
       view cell(row, field) {
-        green = planner.plan.course.greens.get(row.number - 1) else return
+        green = planner.plan.course.greens.get(row.index) else return
         match green.holes.first_where(hole => "{hole.day}" == field) {
-          some(hole) => <HoleCell index={row.number - 1} green={green} hole={hole}/>
-          none => <span class="green"><b>"{row.number}"</b>" {green.name}"</span>
+          some(hole) => <HoleCell index={row.index} green={green} hole={hole}/>
+          none => <span class="green"><b>{row.label}</b>" {green.name}"</span>
         }
       }
     </data_table.Table>
