@@ -6,7 +6,7 @@ import ./green { Green, Hole }
 import ./paces { Place }
 import ./policy { Day, Policy }
 import ./preference { Preference }
-import ./rota { days_planned, is_settled, settle }
+import ./rota { days_planned, is_settled, keeps_the_record, settle }
 import ./zone { Tally }
 
 pub const max_greens = 36
@@ -37,6 +37,8 @@ pub fn Plan.of(course: Course, today: Day) -> Plan {
   claim every i, green in result.course.greens {
     identical(green, Green { ..course.greens[i], holes: green.holes })
   }
+
+  claim every i, green in result.course.greens { keeps_the_record(course.greens[i], green, today) }
 
   var greens = copy course.greens
   for i in 0..greens.size {

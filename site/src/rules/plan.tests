@@ -1,5 +1,11 @@
 import json
+import math { tau }
 import ./fixtures { at, level, monday, oblong_green, with_flag }
+import ./geometry { Point }
+import ./green { Area, AreaRadius }
+import ./ground { Ground }
+import ./surface { SpotHeight }
+import ./survey { Survey }
 import ./zone { Depth, Side }
 
 fn level_course(size: Size) -> Course {
@@ -57,4 +63,55 @@ test "suggesting a day again changes that day's suggestions, and keeps its flags
 test "a saved plan comes back the same" {
   plan = Plan.of(level_course(2), monday)
   expect Plan.of(json.decode<Course>(json.encode(plan.course)), monday) == plan
+}
+
+type Step =
+  | flag(day: u8, x: u8, y: u8)
+  | area(x: u8, y: u8, radius: AreaRadius)
+  | rules(Policy)
+  | wait(days: u8)
+
+fn somewhere(x: u8, y: u8) -> Point { at(F64(x % 25), F64(y % 31)) }
+
+fn after_step(plan: Plan, step: Step) -> Plan {
+  var course = copy plan.course
+  match step {
+    :flag(day, x, y) =>
+      course.greens[0] = with_flag(course.greens[0], plan.today + day % 7, somewhere(x, y))
+    :area(x, y, radius) => course.greens[0].areas.push(Area {
+      name: "Saved",
+      purpose: :repair,
+      center: somewhere(x, y),
+      radius,
+      last_day: plan.today + 3,
+    })
+    :rules(policy) => course.policy = policy
+    :wait(days) => return Plan.of(course, plan.today + days % 12)
+  }
+
+  Plan.of(course, plan.today)
+}
+
+const level_pair = level_course(2)
+
+// If it did, reloading the page would move holes that had already been printed.
+test "whatever has been done, planning again changes nothing" (steps: [Step; 4]) {
+  set_time_limit(120s)
+  var plan = Plan.of(level_pair, monday)
+  for step in steps { plan = after_step(plan, step) }
+  expect Plan.of(plan.course, plan.today) == plan
+}
+
+test "the largest survey can be planned" {
+  corners = List.filled_by(
+    100,
+    i => at(60.0 * (F64(i) * tau / 100.0).sin(), 60.0 * (F64(i) * tau / 100.0).cos()),
+  )
+  heights = List.filled_by(200, i => {
+    SpotHeight { spot: at(F64(i % 15 * 8 - 56), F64(i / 15 * 9 - 60)), height: 9_999_000 + i }
+  })
+
+  ground = Ground.of(Survey { corners, is_rounded: true, heights })
+  course = Course { name: "Vast", greens: [Green { ground: Frozen.of(ground), exit: at(60, 0) }] }
+  expect Plan.of(course, monday).course.greens[0].holes.all(hole => hole.origin == :suggested)
 }

@@ -25,6 +25,19 @@ pub spec fn is_settled(green: Green, policy: Policy, today: Day) -> Bool {
     and every hole in green.holes { hole.day < today or is_sound(green, policy, hole) }
 }
 
+// No hole is forgotten while its turf could still be recovering, and no flag that was placed by
+// hand is overruled.
+pub spec fn keeps_the_record(before: Green, after: Green, today: Day) -> Bool {
+  (every hole in before.holes {
+    if today - longest_rest <= hole.day < today { after.holes.has(hole) }
+  })
+    and every day in today..today + days_planned {
+      if before.hole_on(day) is some(flag) and flag.origin == :by_hand {
+        after.holes.has(Hole { ..flag, place: before.ground.place_nearest(flag.place.spot) })
+      }
+    }
+}
+
 // Fills the days that have no hole, and replaces each suggestion that's no longer fair. Days are
 // taken in order, since a hole only wears the turf for those that come after it.
 pub fn settle(
@@ -35,18 +48,7 @@ pub fn settle(
 ) -> Green {
   claim is_settled(result, policy, today)
   claim identical(result, Green { ..green, holes: result.holes })
-
-  // No hole is forgotten while its turf could still be recovering.
-  claim every hole in green.holes {
-    if is_remembered(hole, today) { result.holes.has(hole) }
-  }
-
-  // A flag that was placed by hand is never overruled.
-  claim every day in today..today + days_planned {
-    if green.hole_on(day) is some(flag) and flag.origin == :by_hand {
-      result.holes.has(Hole { ..flag, place: green.ground.place_nearest(flag.place.spot) })
-    }
-  }
+  claim keeps_the_record(green, result, today)
 
   var settled = Green { ..green, holes: green.holes.filter(hole => is_remembered(hole, today)) }
   for day in today..today + days_planned {

@@ -41,3 +41,14 @@ test "the steepest slope is one that's really within the radius" {
 
   expect terrain.steepest_near(spot, radius) == steepest
 }
+
+test "on rolling ground, the slope from a survey is close to the true one" {
+  terrain = terrain_of(heights_of((x, y) => 90.0 * (x / 4.0).sin() + 120.0 * (y / 5.0).cos()))
+  for column in 2..22 {
+    for row in 2..28 {
+      (x, y) = (F64(column) + 0.5, F64(row) + 0.5)
+      truth = (22.5 * (x / 4.0).cos()).hypot(24.0 * (y / 5.0).sin()) / 0.9144
+      expect terrain.slope_at(at(x, y)) is some(slope) and (F64(slope) - truth).abs() < 3.0
+    }
+  }
+}
