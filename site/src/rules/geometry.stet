@@ -116,7 +116,6 @@ pub proof fn no_part_is_nearer(segment: Segment, point: Point, part: Int, whole:
     == square(whole) * start - 2 * whole * part * along + square(part) * length
   prove segment.to.distance_squared(point) == start - 2 * along + length
   prove square(segment.turn_to(point)) == start * length - square(along)
-  if 0 < along < length { division_rounds_down(square(segment.turn_to(point)), length) }
 
   least_of_parabola(start, along, length, part, whole, segment.distance_squared(point))
 }
@@ -135,20 +134,10 @@ proof fn least_of_parabola(start: Int, along: Int, length: Int, part: Int, whole
   spec height = square(whole) * start - 2 * whole * part * along + square(part) * length
   claim least * square(whole) <= height
 
-  if along <= 0 {
-    prove whole * part * along <= 0
-  } else if along >= length {
-    prove 2 * whole * along >= length * (whole + part)
-    prove (whole - part) * (2 * whole * along - length * (whole + part)) >= 0
-  } else {
+  // At the vertex, complete the square.
+  if 0 < along < length {
     prove height * length
       == square(whole) * (start * length - square(along)) + square(whole * along - part * length)
     prove square(whole) * (least * length) <= square(whole) * (start * length - square(along))
-    prove least * square(whole) * length <= height * length
   }
-}
-
-proof fn division_rounds_down(number: Int, divisor: Int) {
-  require number >= 0 and divisor > 0
-  claim number / divisor * divisor <= number
 }

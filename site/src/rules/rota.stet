@@ -52,7 +52,6 @@ pub fn settle(
 
   var settled = Green { ..green, holes: green.holes.filter(hole => is_remembered(hole, today)) }
   for day in today..today + days_planned {
-    invariant identical(settled, Green { ..green, holes: settled.holes })
     invariant every hole in settled.holes {
       hole.day < day and (hole.day < today or is_sound(settled, policy, hole))
     }

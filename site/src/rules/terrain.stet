@@ -86,6 +86,7 @@ pub fn Terrain.steepest_near(self, spot: Point, radius: Length) -> Slope? {
 
   var steepest = 0
   for row in square_of(spot.y - radius)..=square_of(spot.y + radius) {
+    // Every point of the circle in the rows so far has been allowed for.
     invariant every point: Point {
       if point.is_within(radius, spot) and square_of(point.y) < row {
         @slope_at(point) is some(slope) and slope <= steepest
