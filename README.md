@@ -21,7 +21,7 @@ The first visit shows a sample course. The folder button starts your own, and ma
 
 ## The rules, and what's proved
 
-Whatever the page shows or prints comes from a `Plan`. These hold for every `Plan`, and site/src/rules/promises.stet states the first five.
+The week's holes, on the screen and on the sheet, always come from a `Plan`. These hold for every `Plan`, and site/src/rules/promises.stet states the first five.
 
 1. **Each green has exactly one hole on each of the seven days.**
 2. **A hole's paces lead to its spot,** to a hundredth of a pace. Holes only go a whole number of paces from the edges, so nothing is rounded for the sheet. Writing those numbers on the sheet is only tested, and so is telling the inside of an outline from the outside.

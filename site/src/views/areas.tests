@@ -108,3 +108,15 @@ test "of two areas that are just alike, the arrow keys keep moving the same one"
   expect tab.attribute(css(".area.chosen"), "transform") == "translate(550 500)"
   expect tab.attribute(css(".area:not(.chosen)"), "transform") == "translate(500 500)"
 }
+
+test "closing the ground under today's suggestion warns that the sheet has changed" {
+  tab = open_practice()
+  tab.click("Suggest a spot instead")
+  tab.click("Areas")
+  tab.click("Close for repair")
+  expect tab.is_visible("Close an area for repair")
+  tab.type("Radius in paces", "15")
+  tab.type("Last day of rest", "2027-03-01")
+  tab.click("Save")
+  expect tab.has_text(css(".toasts"), "had to move. Today's sheet has changed.")
+}

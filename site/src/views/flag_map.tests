@@ -10,6 +10,9 @@ test "the flag and its pace lines are drawn where the paces say" {
   tab = open_practice()
   expect tab.attribute(css(".flag"), "transform") == "translate(325 675)"
   expect tab.attribute(css(".paces path:not(.ends)"), "d") == "M325 875V675H200"
+  dot = css(".thumbnail:first-child circle")
+  expect tab.attribute(dot, "cx") == "281.3" and tab.attribute(dot, "cy") == "718.8"
+
   tab.click("Green 2")
   expect tab.attribute(css(".paces path:not(.ends)"), "d") == "M650 875V275H800"
 }

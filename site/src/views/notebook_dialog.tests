@@ -20,6 +20,9 @@ test "typed figures become the green, and its flag keeps its spot" {
   tab.type(css(heights), "0, 0, 10\n10, 0, 10\n0, 10, 35\n10, 10, 35")
   tab.click("Save")
   expect tab.texts(css("#extent")) == ["4 points on the outline, and 4 spot heights."]
+
+  // The exit has come in to the new right edge, at (20, 15).
+  expect tab.attribute(css(".exit"), "transform") == "translate(859.1 320.6)"
   tab.click("Spot heights")
   expect tab.texts(css(".height")) == ["10", "10", "35", "35"]
   expect all_paces(tab)[0] == "11 · 7L"

@@ -14,7 +14,12 @@ test "the sheet gives the day's paces for each green" {
   expect tab.texts(css(".paper .across")) == ["5 L", "6 R"]
   expect tab.texts(css(".paper small")) == ["30 deep", "30 deep"]
   expect tab.attribute(css(".paper li:first-child .walk"), "d") == "M281.3 968.8V718.8H125"
+  dot = css(".paper li:first-child circle")
+  expect tab.attribute(dot, "cx") == "281.3" and tab.attribute(dot, "cy") == "718.8"
   expect tab.count(role(:alert)) == 0 and tab.count(css(".paper strong")) == 0
+
+  tab.click("Thursday")
+  expect tab.texts(css(".paper header p")) == ["Thursday, March 4, 2027"]
 }
 
 test "a hole that isn't fair is pointed out before printing, and on the paper" {
