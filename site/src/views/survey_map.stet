@@ -22,19 +22,32 @@ pub view SurveyMap(part: Part, edit chosen: Point?) {
   live marked = if @held is some(:point(_, at, _)) { some(at) } else { @chosen }
   live exit = if @held is some(:exit(point)) { point } else { planner.green.exit }
 
+  // Handles can be closer together than a finger is wide, so the nearest one wins.
+  fn handle_at(pointer: Point) -> Point? {
+    var handles = part.points(@ground.survey)
+    if part == :outline {
+      handles += @ground.survey.midpoints() + [exit_handle(@exit, @ground.outline, @frame)]
+    }
+
+    nearest = try handles.min_by(handle => handle.distance_squared(pointer))
+    if @frame.is_on(nearest, pointer) { nearest } else { none }
+  }
+
   fn press(pointer: Point) {
+    handle = handle_at(pointer) else {
+      if part == :heights { @held = :new_height(to_tenths(pointer)) }
+      return
+    }
+
     var draft = copy @ground.survey
-    nearest = part.points(draft).min_by(point => point.distance_squared(pointer))
-    if nearest is some(point) and @frame.is_on(point, pointer) {
-      @held = :point(Grip { pressed: pointer, origin: point }, point, draft)
-    } else if part == :heights {
-      @held = :new_height(to_tenths(pointer))
-    } else if @frame.is_on(exit_handle(@exit, @ground.outline, @frame), pointer) {
+    if part.points(draft).has(handle) {
+      @held = :point(Grip { pressed: pointer, origin: handle }, handle, draft)
+    } else if draft.midpoints().find(handle) is some(index) {
+      corner = to_tenths(handle)
+      draft.corners.insert(index + 1, corner)
+      @held = :point(Grip { pressed: pointer, origin: corner }, corner, draft)
+    } else {
       @held = :exit(@exit)
-    } else if draft.midpoints().find_where(point => @frame.is_on(point, pointer)) is some(index) {
-      point = to_tenths(draft.midpoints()[index])
-      draft.corners.insert(index + 1, point)
-      @held = :point(Grip { pressed: pointer, origin: point }, point, draft)
     }
   }
 

@@ -1,6 +1,7 @@
 import test_tabs { BrowserTab, css, role }
 import ../practice { all_paces, course_of, drag, open_course, open_practice }
-import ../rules/fixtures { oblong_green }
+import ../rules/fixtures { at, ground_of, oblong, oblong_green }
+import ../rules/green { Green }
 
 with test_tabs
 
@@ -97,4 +98,12 @@ test "a height that's incomplete, or on top of another, is refused" {
   tab.click("Add height")
   expect tab.texts(role(:alert)) == ["Spot heights have to be at least a pace apart."]
   expect tab.is_disabled("Undo")
+}
+
+test "the dot between two close corners can still be picked up" {
+  ground = Frozen.of(ground_of(oblong() + [at(0, 2)], []))
+  tab = open_course(course_of([Green { ground, exit: at(24, 15) }]))
+  tab.click("Survey")
+  drag(tab, (0.0, 1.0), (-2.0, 1.0))
+  expect figures(tab).0 == "0, 0\n24, 0\n24, 30\n0, 30\n0, 2\n-2, 1"
 }
