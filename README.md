@@ -31,6 +31,8 @@ The week's holes, on the screen and on the sheet, always come from a `Plan`. The
 6. **A green only goes without a suggestion when a flag was placed by hand, or none of its whole-pace places is fair.** That the list of those places is complete is only tested.
 7. **Planning keeps the last 28 days' holes, and the flags that were placed by hand** for the week. Such a flag goes to the nearest whole-pace place if the outline changes.
 
+The claims share a few small helpers with the code, such as `Point.is_within` and `Green.hole_on`, so read those as part of the claims.
+
 The rest is only tested: balance and rotation, which are preferences among the fair places and not guarantees; that a suggestion stays put while it's fair; and everything that the page draws, saves and does.
 
 ## Where the brief is silent
