@@ -38,22 +38,52 @@ pub Green is Json
 
 // The exit stays on the edge, wherever that goes.
 pub fn Green.set_ground(edit self, ground: Ground) {
+  // A survey says nothing about the saved areas or the old cups, so they all stay.
+  claim identical(self, Green { ..old self, ground: Frozen.of(ground), exit: @exit })
+  claim if ground.outline == old @ground.outline { @exit == old @exit }
+
   if ground.outline != @ground.outline { @exit = ground.outline.edge_point_nearest(@exit) }
   @ground = Frozen.of(ground)
 }
 
-pub fn Green.hole_on(self, day: Day) -> Hole? { @holes.first_where(hole => hole.day == day) }
+pub fn Green.hole_on(self, day: Day) -> Hole? {
+  claim match result {
+    some(hole) => hole.day == day and @holes.has(hole)
+    none => every hole in @holes { hole.day != day }
+  }
+
+  @holes.first_where(hole => hole.day == day)
+}
 
 // Puts this hole in place of any other for its day.
 pub fn Green.set_hole(edit self, hole: Hole) {
+  claim identical(self, Green { ..old self, holes: @holes })
+  claim @holes == (old @holes).filter(other => other.day != hole.day) + [hole]
+
   @clear_hole(hole.day)
   @holes.push(hole)
 }
 
-pub fn Green.clear_hole(edit self, day: Day) { @holes.retain(hole => hole.day != day) }
+pub fn Green.clear_hole(edit self, day: Day) {
+  claim identical(self, Green { ..old self, holes: @holes })
+  claim @holes == (old @holes).filter(hole => hole.day != day)
+
+  @holes.retain(hole => hole.day != day)
+}
 
 // With no replacement, the area is removed. Nothing happens if it has already gone.
 pub fn Green.replace_area(edit self, area: Area, replacement: Area?) {
+  claim identical(self, Green { ..old self, areas: @areas })
+  claim every other in old @areas { other == area or @areas.has(other) }
+  claim if (old @areas).has(area) {
+    match replacement {
+      some(changed) => @areas.has(changed) and @areas.size == old @areas.size
+      none => @areas.size == old @areas.size - 1
+    }
+  } else {
+    @areas == old @areas
+  }
+
   index = @areas.find(area) else return
   match replacement {
     some(changed) => @areas[index] = changed

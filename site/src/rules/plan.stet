@@ -20,6 +20,21 @@ pub Course is Json
 
 // Takes away the suggestions for these days, so that the next plan makes new ones.
 pub fn Course.clear_suggestions(edit self, first: Day, last: Day) {
+  claim identical(self, Course { ..old self, greens: @greens, seed: @seed })
+  claim @greens.size == old @greens.size
+  claim every i, green in @greens {
+    identical(green, Green { ..old @greens[i], holes: green.holes })
+  }
+
+  // No other day's hole goes, and no flag that was placed by hand.
+  claim every i, green in @greens {
+    every hole: Hole {
+      green.holes.has(hole)
+        == (old @greens[i].holes.has(hole)
+          and (hole.day < first or hole.day > last or hole.origin == :by_hand))
+    }
+  }
+
   @seed = @seed +% 1
   for edit green in @greens {
     green.holes.retain(hole => hole.origin == :by_hand or not (first <= hole.day <= last))

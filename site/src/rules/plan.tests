@@ -60,6 +60,15 @@ test "suggesting a day again changes that day's suggestions, and keeps its flags
   expect before.days().all(day => day == monday + 1 or after.holes_on(day) == before.holes_on(day))
 }
 
+test "suggesting again forgets none of the last four weeks' cups" {
+  var plan = Plan.of(level_course(1), monday)
+  for week in 1..=4 { plan = Plan.of(plan.course, monday + 7 * week) }
+
+  var course = copy plan.course
+  course.clear_suggestions(plan.today, plan.last_day())
+  expect course.greens[0].holes == plan.course.greens[0].holes[..28]
+}
+
 test "a saved plan comes back the same" {
   plan = Plan.of(level_course(2), monday)
   expect Plan.of(json.decode<Course>(json.encode(plan.course)), monday) == plan
