@@ -1,7 +1,7 @@
 // A survey that makes sense, with all that's worked out from it.
 import ./geometry { Point }
 import ./outline { Outline }
-import ./paces { Place, is_place_on, places_on }
+import ./paces { Place, are_all_places, is_place_on, places_on }
 import ./survey { Survey, max_corners, max_heights }
 import ./terrain { Terrain }
 
@@ -12,8 +12,12 @@ pub type Ground {
   pub readonly places: List<Place>,
   pub readonly terrain: Terrain?,
 }
+  // The outline and the slopes are never out of step with the survey.
+  claim @outline.joins(@survey.edge_points())
+  claim identical(@terrain, Terrain.over(@outline.bounds, @survey.heights))
   claim @places.size > 0
   claim every place in @places { is_place_on(@outline, place) }
+  claim are_all_places(@outline, @places)
 
 pub table SurveyProblem | message: Str {
   too_few_corners       | "An outline needs at least three points."
@@ -25,6 +29,8 @@ pub table SurveyProblem | message: Str {
 }
 
 pub fn Ground.of(survey: Survey) -> Ground {
+  claim if succeeds { result.survey == survey }
+
   if survey.corners.size < 3 { fail SurveyProblem.too_few_corners }
   if survey.corners.size > max_corners { fail SurveyProblem.too_many_corners }
   if survey.heights.size > max_heights { fail SurveyProblem.too_many_heights }

@@ -3,19 +3,27 @@ import ./geometry { Coordinate, Length, Point, Segment }
 
 // The edges run round the green, and `bounds` is the smallest box that holds them.
 pub type Outline { pub readonly edges: List<Segment>, pub readonly bounds: Bounds }
-  claim every edge in @edges { @bounds.front <= edge.from.y }
+  claim every edge in @edges { @bounds.holds(edge.from) and @bounds.holds(edge.to) }
   claim any edge in @edges { @bounds.front == edge.from.y }
+  claim any edge in @edges { @bounds.back == edge.from.y }
 
 pub data Bounds { left: Coordinate, right: Coordinate, front: Coordinate, back: Coordinate }
+
+spec fn Bounds.holds(self, point: Point) -> Bool {
+  @left <= point.x <= @right and @front <= point.y <= @back
+}
+
+// Whether the edges join these corners in order, and the last to the first.
+pub spec fn Outline.joins(self, corners: [Point]) -> Bool {
+  @edges.size == corners.size and every i in 0..corners.size {
+    @edges[i] == Segment { from: corners[i], to: corners[(i + 1) % corners.size] }
+  }
+}
 
 // Joins the corners in order, and the last to the first. It gives none unless they enclose a single
 // piece of ground.
 pub fn Outline.through(corners: [Point]) -> Outline? {
-  claim if result is some(outline) {
-    outline.edges.size == corners.size and every i in 0..corners.size {
-      outline.edges[i] == Segment { from: corners[i], to: corners[(i + 1) % corners.size] }
-    }
-  }
+  claim if result is some(outline) { outline.joins(corners) }
 
   if corners.size < 3 { return none }
   edges = List.filled_by(corners.size, i => Segment {
@@ -52,6 +60,8 @@ pub fn Outline.middle(self) -> Point {
 
 // A point is inside if a walk from it to the right crosses the edge an odd number of times.
 pub fn Outline.contains(self, point: Point) -> Bool {
+  claim if result { @bounds.front <= point.y < @bounds.back }
+
   crossings = @edges.count(edge => {
     is_rising = edge.to.y > point.y
     (edge.from.y > point.y) != is_rising and (edge.turn_to(point) > 0) == is_rising
@@ -82,6 +92,7 @@ pub data Span { left: Int, right: Int }
 
 // The outermost edges of the green, on the line that runs across it at `y`.
 pub fn Outline.span_at(self, y: Coordinate) -> Span? {
+  claim (result is none) == every edge in @edges { edge.x_at(y) is none }
   claim if result is some(span) {
     (any edge in @edges { edge.x_at(y) == span.left })
       and (any edge in @edges { edge.x_at(y) == span.right })

@@ -17,6 +17,17 @@ test "paces are counted from the front, and from the edge that's level with the 
   expect paces_to(diamond(), at(4, 11.5)) == Paces { on: 9, across: 2, edge: :right }
 }
 
+test "in the middle of a row, two places are never less than half a pace apart" {
+  for (width, expected) in [
+    (4.0, [100, 200, 300]),
+    (4.49, [100, 200, 349]),
+    (4.5, [100, 200, 250, 350]),
+  ] {
+    places = places_on(outline_of([at(0, 0), at(width, 0), at(width, 2), at(0, 2)]))
+    expect places.map(place => Int(place.spot.x)) == expected
+  }
+}
+
 test "there's no place in a bay" {
   expect paces_to(horseshoe(), at(20, 20)) == Paces { on: 20, across: 4, edge: :right }
   expect paces_to(horseshoe(), at(12, 20)) is none

@@ -32,6 +32,8 @@ pub fn Survey.set_height(edit self, spot: Point, reading: SpotHeight) {
 const pieces_in_curve = 72
 
 pub fn Survey.edge_points(self) -> List<Point> {
+  claim if not @is_rounded { result == @corners }
+
   if not @is_rounded or @corners.size < 3 { return copy @corners }
 
   pieces = pieces_in_curve.ceil_div(@corners.size)
