@@ -2,6 +2,7 @@
 import ./geometry { Point, pace }
 import ./green { Area, Green, Hole }
 import ./policy { Day, Policy }
+import ./standards
 import ./terrain { Slope }
 import ./wear
 
@@ -9,6 +10,7 @@ pub type Check = edge | slope | area | rest | wear
 
 pub fn is_fair(green: Green, policy: Policy, day: Day, spot: Point) -> Bool {
   claim result == failed_checks(green, policy, day, spot).is_empty()
+  claim result == standards.meets_every_rule(green, policy, day, spot)
 
   // The quick checks come first, since the planner asks this of thousands of spots.
   area_over(green, day, spot) is none
@@ -19,6 +21,12 @@ pub fn is_fair(green: Green, policy: Policy, day: Day, spot: Point) -> Bool {
 }
 
 pub fn failed_checks(green: Green, policy: Policy, day: Day, spot: Point) -> List<Check> {
+  claim result.has(:edge) == not standards.keeps_its_distance(green, policy, spot)
+  claim result.has(:slope) == not standards.has_gentle_ground(green, policy, spot)
+  claim result.has(:area) == standards.is_in_saved_area(green, day, spot)
+  claim result.has(:rest) == standards.is_resting(green, policy, day, spot)
+  claim result.has(:wear) == standards.is_worn_out(green, policy, day, spot)
+
   var failed = List<Check>()
   if not is_clear_of_edge(green, policy, spot) { failed.push(:edge) }
   if not is_gentle(green, policy, spot) { failed.push(:slope) }
@@ -33,6 +41,8 @@ fn is_clear_of_edge(green: Green, policy: Policy, spot: Point) -> Bool {
 }
 
 fn is_gentle(green: Green, policy: Policy, spot: Point) -> Bool {
+  claim result == standards.has_gentle_ground(green, policy, spot)
+
   slope_around(green, policy, spot) is some(slope) and slope <= policy.max_slope
 }
 

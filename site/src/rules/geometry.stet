@@ -120,6 +120,33 @@ pub proof fn no_part_is_nearer(segment: Segment, point: Point, part: Int, whole:
   least_of_parabola(start, along, length, part, whole, segment.distance_squared(point))
 }
 
+// Nor is it understated, apart from the rounding: this part of the segment really is that near.
+pub proof fn some_part_is_as_near(segment: Segment, point: Point) {
+  spec whole = max(1, segment.from.distance_squared(segment.to))
+  spec along = (segment.to.x - segment.from.x) * (point.x - segment.from.x)
+    + (segment.to.y - segment.from.y) * (point.y - segment.from.y)
+  spec part = max(0, min(along, whole))
+  spec x = whole * (segment.from.x - point.x) + part * (segment.to.x - segment.from.x)
+  spec y = whole * (segment.from.y - point.y) + part * (segment.to.y - segment.from.y)
+  claim square(x) + square(y) < (segment.distance_squared(point) + 1) * square(whole)
+
+  spec start = segment.from.distance_squared(point)
+  spec length = segment.from.distance_squared(segment.to)
+  prove square(x) + square(y)
+    == square(whole) * start - 2 * whole * part * along + square(part) * length
+  prove segment.to.distance_squared(point) == start - 2 * along + length
+  prove square(segment.turn_to(point)) == start * length - square(along)
+
+  spec found = segment.distance_squared(point)
+  if 0 < along < length {
+    prove square(x) + square(y) == length * (start * length - square(along))
+    prove square(segment.turn_to(point)) < (found + 1) * length
+    prove length * (start * length - square(along)) < length * ((found + 1) * length)
+  } else {
+    prove square(x) + square(y) == found * square(whole)
+  }
+}
+
 // The squared distance is a parabola in `part`, which is lowest at one end or at its vertex.
 proof fn least_of_parabola(start: Int, along: Int, length: Int, part: Int, whole: Int, least: Int) {
   require 0 <= part <= whole and length >= 0

@@ -2,8 +2,10 @@
 // They follow from the claim on Plan, and don't go through the checks in fairness.stet.
 import ./geometry { Point, pace }
 import ./green { Green, Hole }
-import ./paces { leads_to }
+import ./paces { Paces, is_whole_pace_place, leads_to }
 import ./plan { Plan }
+import ./standards { has_gentle_ground, meets_every_rule }
+import ./terrain { is_in_circle }
 import ./wear
 
 spec fn is_planned(plan: Plan, green: Green, hole: Hole) -> Bool {
@@ -42,6 +44,9 @@ pub proof fn a_suggestion_has_gentle_ground_all_round(
   claim green.ground.terrain is some(terrain)
     and terrain.slope_at(near) is some(slope)
     and slope <= plan.course.policy.max_slope
+
+  prove is_in_circle(hole.place.spot, plan.course.policy.gentle_radius * pace, near.x, near.y)
+  prove has_gentle_ground(green, plan.course.policy, hole.place.spot)
 }
 
 pub proof fn a_suggestion_keeps_out_of_saved_areas(plan: Plan, green: Green, hole: Hole) {
@@ -63,4 +68,17 @@ pub proof fn a_suggestion_leaves_turf_to_recover(plan: Plan, green: Green, hole:
 
   claim wear.wear_at(green.holes, green.exit, rules, hole.day, hole.place.spot)
     < rules.wear_limit * 100
+}
+
+// A planner that found fault with every spot would keep the promises above, but not this one.
+pub proof fn a_stopgap_means_that_nowhere_is_fair(
+  plan: Plan,
+  green: Green,
+  hole: Hole,
+  paces: Paces,
+  spot: Point,
+) {
+  require is_planned(plan, green, hole) and hole.origin == :stopgap
+  require is_whole_pace_place(green.ground.outline, paces, spot)
+  claim not meets_every_rule(green, plan.course.policy, hole.day, spot)
 }

@@ -5,6 +5,7 @@ import ./geometry { Point }
 import ./green { Green, Hole }
 import ./paces { Place }
 import ./policy { Day, Policy, longest_rest }
+import ./standards { meets_every_rule }
 import ./stopgap
 
 pub const days_planned = 7
@@ -12,9 +13,9 @@ pub const days_planned = 7
 // What has to be true of a hole for today or later.
 pub spec fn is_sound(green: Green, policy: Policy, hole: Hole) -> Bool {
   green.ground.places.has(hole.place) and match hole.origin {
-    :suggested => is_fair(green, policy, hole.day, hole.place.spot)
+    :suggested => meets_every_rule(green, policy, hole.day, hole.place.spot)
     :stopgap => every place in green.ground.places {
-      not is_fair(green, policy, hole.day, place.spot)
+      not meets_every_rule(green, policy, hole.day, place.spot)
     }
     :by_hand => true
   }
@@ -96,8 +97,11 @@ fn hole_for(
 
 fn best_fair_place(green: Green, policy: Policy, day: Day, cost: fn(Place) -> Int) -> Place? {
   claim match result {
-    some(place) => green.ground.places.has(place) and is_fair(green, policy, day, place.spot)
-    none => every place in green.ground.places { not is_fair(green, policy, day, place.spot) }
+    some(place) =>
+      green.ground.places.has(place) and meets_every_rule(green, policy, day, place.spot)
+    none => every place in green.ground.places {
+      not meets_every_rule(green, policy, day, place.spot)
+    }
   }
 
   var best: Place? = none, lowest_cost = 0
@@ -119,7 +123,8 @@ proof fn stays_sound(before: Green, after: Green, added: Hole, policy: Policy, h
   claim if is_sound(before, policy, hole) { is_sound(after, policy, hole) }
 
   prove every spot: Point {
-    is_fair(after, policy, hole.day, spot) == is_fair(before, policy, hole.day, spot)
+    meets_every_rule(after, policy, hole.day, spot)
+      == meets_every_rule(before, policy, hole.day, spot)
   } by {
     stays_as_fair(before, after, added, policy, hole.day, spot)
   }
@@ -135,5 +140,5 @@ proof fn stays_as_fair(
 ) {
   require identical(after, Green { ..before, holes: after.holes })
   require after.holes == before.holes + [added] and day <= added.day
-  claim is_fair(after, policy, day, spot) == is_fair(before, policy, day, spot)
+  claim meets_every_rule(after, policy, day, spot) == meets_every_rule(before, policy, day, spot)
 }

@@ -67,41 +67,78 @@ fn steepest_corner(heights: Grid<F64>, column: Int, row: Int) -> Slope? {
 }
 
 pub fn Terrain.slope_at(self, point: Point) -> Slope? {
+  claim result == @slope_under(point.x, point.y)
+
   try @slopes.get(square_of(point.x), square_of(point.y))
+}
+
+// These take plain numbers, since the ground round a spot can reach past the end of the plan.
+pub spec fn Terrain.slope_under(self, x: Int, y: Int) -> Slope? {
+  try @slopes.get(x.floor_div(pace), y.floor_div(pace))
+}
+
+pub spec fn is_in_circle(spot: Point, radius: Int, x: Int, y: Int) -> Bool {
+  (x - spot.x) * (x - spot.x) + (y - spot.y) * (y - spot.y) <= radius * radius
+}
+
+// Whether all of the ground in a circle is known to be within a limit.
+pub spec fn Terrain.is_gentle_round(self, spot: Point, radius: Length, limit: Slope) -> Bool {
+  every x: Int {
+    every y: Int {
+      if is_in_circle(spot, radius, x, y) { @slope_under(x, y) is some(slope) and slope <= limit }
+    }
+  }
+}
+
+spec fn Terrain.has_slope_round(self, spot: Point, radius: Length, slope: Slope?) -> Bool {
+  any x: Int {
+    any y: Int {
+      is_in_circle(spot, radius, x, y) and @slope_under(x, y) == slope
+    }
+  }
 }
 
 // The slope of the steepest square within `radius` of the spot, or none if any is unsurveyed.
 pub fn Terrain.steepest_near(self, spot: Point, radius: Length) -> Slope? {
-  claim if result is some(steepest) {
-    every point: Point {
-      if point.is_within(radius, spot) { @slope_at(point) is some(slope) and slope <= steepest }
-    }
-  }
+  claim if result is some(steepest) { steepest >= 0 and @is_gentle_round(spot, radius, steepest) }
 
-  prove every point: Point {
-    if point.is_within(radius, spot) { is_searched(spot, radius, point) }
+  // It never makes the ground out to be worse than it is.
+  claim result == 0 or @has_slope_round(spot, radius, result)
+
+  prove every x: Int {
+    every y: Int {
+      if is_in_circle(spot, radius, x, y) { is_searched(spot, radius, x, y) }
+    }
   } by {
-    circle_is_searched(spot, radius, point)
+    circle_is_searched(spot, radius, x, y)
   }
 
   var steepest = 0
   for row in square_of(spot.y - radius)..=square_of(spot.y + radius) {
+    invariant steepest == 0 or @has_slope_round(spot, radius, steepest)
+
     // Every point of the circle in the rows so far has been allowed for.
-    invariant every point: Point {
-      if point.is_within(radius, spot) and square_of(point.y) < row {
-        @slope_at(point) is some(slope) and slope <= steepest
+    invariant every x: Int {
+      every y: Int {
+        if is_in_circle(spot, radius, x, y) and y.floor_div(pace) < row {
+          @slope_under(x, y) is some(slope) and slope <= steepest
+        }
       }
     }
 
     for column in square_of(spot.x - radius)..=square_of(spot.x + radius) {
-      invariant every point: Point {
-        if point.is_within(radius, spot)
-            and (square_of(point.y), square_of(point.x)) < (row, column) {
-          @slope_at(point) is some(slope) and slope <= steepest
+      invariant steepest == 0 or @has_slope_round(spot, radius, steepest)
+      invariant every x: Int {
+        every y: Int {
+          if is_in_circle(spot, radius, x, y)
+              and (y.floor_div(pace), x.floor_div(pace)) < (row, column) {
+            @slope_under(x, y) is some(slope) and slope <= steepest
+          }
         }
       }
 
       if touches_square(spot, radius, column, row) {
+        proof square_is_in_circle(self, spot, radius, column, row)
         steepest = max(steepest, try try @slopes.get(column, row))
       }
     }
@@ -120,17 +157,32 @@ fn gap_to_square(coordinate: Int, square: Int) -> Int {
   (coordinate.clamp(square * pace, (square + 1) * pace - 1) - coordinate).abs()
 }
 
-spec fn is_searched(spot: Point, radius: Length, point: Point) -> Bool {
-  (point.x - spot.x).abs() <= radius
-    and (point.y - spot.y).abs() <= radius
-    and touches_square(spot, radius, square_of(point.x), square_of(point.y))
+spec fn is_searched(spot: Point, radius: Length, x: Int, y: Int) -> Bool {
+  (x - spot.x).abs() <= radius
+    and (y - spot.y).abs() <= radius
+    and touches_square(spot, radius, x.floor_div(pace), y.floor_div(pace))
 }
 
-proof fn circle_is_searched(spot: Point, radius: Length, point: Point) {
-  claim if point.is_within(radius, spot) { is_searched(spot, radius, point) }
+proof fn circle_is_searched(spot: Point, radius: Length, x: Int, y: Int) {
+  claim if is_in_circle(spot, radius, x, y) { is_searched(spot, radius, x, y) }
 
-  spec across = gap_to_square(spot.x, square_of(point.x))
-  spec on = gap_to_square(spot.y, square_of(point.y))
-  prove across * across <= (point.x - spot.x) * (point.x - spot.x)
-  prove on * on <= (point.y - spot.y) * (point.y - spot.y)
+  if is_in_circle(spot, radius, x, y) {
+    prove (x - spot.x).abs() <= radius and (y - spot.y).abs() <= radius
+    spec across = gap_to_square(spot.x, x.floor_div(pace))
+    spec on = gap_to_square(spot.y, y.floor_div(pace))
+    prove across * across <= (x - spot.x) * (x - spot.x)
+    prove on * on <= (y - spot.y) * (y - spot.y)
+  }
+}
+
+// The part of the square that's nearest to the spot is in the circle.
+proof fn square_is_in_circle(terrain: Terrain, spot: Point, radius: Length, column: Int, row: Int) {
+  require -200 <= column <= 200 and -200 <= row <= 200
+  require touches_square(spot, radius, column, row)
+  claim terrain.has_slope_round(spot, radius, terrain.slopes.get(column, row) else none)
+
+  spec x = Int(spot.x).clamp(column * pace, (column + 1) * pace - 1)
+  spec y = Int(spot.y).clamp(row * pace, (row + 1) * pace - 1)
+  prove is_in_circle(spot, radius, x, y)
+  prove terrain.slope_under(x, y) == (terrain.slopes.get(column, row) else none)
 }

@@ -1,7 +1,7 @@
 // The wear that players' feet leave. Everyone who plays walks up to the hole, and from there to the
 // exit. The marks fade evenly over the days of rest.
 import ./geometry { Length, Point, Segment, pace }
-import ./green { Hole }
+import ./green { Hole, Holes }
 import ./policy { Day, Policy }
 
 // Players gather within this distance of the hole.
@@ -13,7 +13,9 @@ const path_spread = 2 * pace
 const path_percent = 35
 
 // The wear at a spot on the morning of a day. One round leaves 100 at the hole itself.
-pub fn wear_at(holes: [Hole], exit: Point, policy: Policy, day: Day, spot: Point) -> Int {
+pub fn wear_at(holes: Holes, exit: Point, policy: Policy, day: Day, spot: Point) -> Int {
+  claim never panics
+
   holes.sum(hole => wear_from(hole, exit, policy, day, spot))
 }
 

@@ -1,0 +1,43 @@
+// What "fair" means, in the greenkeeper's terms. Only claims use this file. It mustn't call the
+// checks in fairness.stet, since they're proved against it.
+import ./geometry { Point, pace }
+import ./green { Area, Green }
+import ./policy { Day, Policy }
+import ./wear
+
+pub spec fn keeps_its_distance(green: Green, policy: Policy, spot: Point) -> Bool {
+  margin = policy.edge_margin * pace
+  every edge in green.ground.outline.edges { edge.distance_squared(spot) >= margin * margin }
+}
+
+pub spec fn has_gentle_ground(green: Green, policy: Policy, spot: Point) -> Bool {
+  green.ground.terrain is some(terrain)
+    and terrain.is_gentle_round(spot, policy.gentle_radius * pace, policy.max_slope)
+}
+
+pub spec fn is_saved_by(area: Area, day: Day, spot: Point) -> Bool {
+  day <= area.last_day and spot.is_within(area.radius * pace, area.center)
+}
+
+pub spec fn is_in_saved_area(green: Green, day: Day, spot: Point) -> Bool {
+  any area in green.areas { is_saved_by(area, day, spot) }
+}
+
+pub spec fn is_resting(green: Green, policy: Policy, day: Day, spot: Point) -> Bool {
+  any cup in green.holes {
+    cup.day < day <= cup.day + policy.rest_days
+      and spot.is_within(policy.rest_radius * pace, cup.place.spot)
+  }
+}
+
+pub spec fn is_worn_out(green: Green, policy: Policy, day: Day, spot: Point) -> Bool {
+  wear.wear_at(green.holes, green.exit, policy, day, spot) >= policy.wear_limit * 100
+}
+
+pub spec fn meets_every_rule(green: Green, policy: Policy, day: Day, spot: Point) -> Bool {
+  keeps_its_distance(green, policy, spot)
+    and has_gentle_ground(green, policy, spot)
+    and not is_in_saved_area(green, day, spot)
+    and not is_resting(green, policy, day, spot)
+    and not is_worn_out(green, policy, day, spot)
+}
