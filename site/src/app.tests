@@ -1,5 +1,9 @@
-import test_tabs { css, open_tab }
-import ./practice { all_paces, open_practice, point_to, position, type_paces }
+import test_tabs { css, open_tab, role }
+import ./practice {
+  all_paces, course_of, open_course, open_practice, point_to, position, today, type_paces,
+}
+import ./rules/fixtures { at, level, oblong_green, with_flag }
+import ./rules/green { Area, Green }
 import ./screens { Screen }
 
 with test_tabs
@@ -19,6 +23,43 @@ test "the map follows the green and the day that are chosen" {
   expect not tab.texts(css(".other-day")).has("Fri")
   paces = tab.texts(css(".paces text")).join(" · ").replace(" on", "")
   expect tab.texts(css(".thumbnail[aria-pressed=true] small")) == [paces]
+}
+
+test "every screen marks a stopgap and an unfair flag, on their day alone" {
+  (flat, wednesday) = (oblong_green(level()), today + 2)
+  whole = Area { name: "All", purpose: :repair, center: at(12, 15), radius: 15, last_day: today }
+  tab = open_course(course_of([
+    flat,
+    Green { ..flat, areas: [whole] },
+    with_flag(flat, today, at(12, 15)),
+    with_flag(flat, wednesday, at(2, 15)),
+    oblong_green([]),
+  ]))
+
+  expect tab.texts(css(".days .warning-mark")) == ["2", "1", "2", "1", "1", "1", "1"]
+  for (i, day, unfair_green) in [(0, "Monday", "2"), (2, "Wednesday", "4")] {
+    marked: List<Text> = [unfair_green, "5"]
+    tab.click(day)
+    expect tab.texts(css(".thumbnail:has(.warning-mark) b")) == marked
+    for number in ["1", "2", "3", "4", "5"] {
+      tab.click("Green {number}")
+      expect tab.is_visible(css(".flag.unfair")) == marked.has(number)
+      expect tab.is_visible(css("#verdict.unfair")) == marked.has(number)
+    }
+
+    // That was the last green, which has a stopgap on its other six days too.
+    expect tab.count(css(".other-day.unfair")) == 6
+
+    tab.click("Week")
+    expect tab.texts(css("tr:has(td:nth-child({i + 2}) [aria-label='Not fair']) .green b"))
+      == marked
+
+    tab.click("Sheet")
+    expect tab.texts(css(".paper li:has(strong) h3")) == marked
+    expect tab.texts(css(".paper strong")) == ["Not fair", "Not fair"]
+    expect tab.texts(role(:alert)) == ["The holes on greens {unfair_green} and 5 aren't fair."]
+    tab.click("Flags")
+  }
 }
 
 test "the sample invites you to start your own course, and your own doesn't" {

@@ -2,6 +2,7 @@
 import ./rules/fairness { Check }
 import ./rules/green { Green, Hole }
 import ./rules/policy { Policy }
+import ./rules/standards { breaks_a_rule }
 import ./wording
 
 pub data Finding { key check: Check, title: Text, detail: Text, is_problem: Bool }
@@ -15,6 +16,8 @@ pub table title_of(check: Check) -> Str {
 }
 
 pub fn findings(green: Green, policy: Policy, hole: Hole) -> List<Finding> {
+  claim result.any(finding => finding.is_problem) == breaks_a_rule(green, policy, hole)
+
   problems = fairness.problems_with(green, policy, hole)
   Check.all.map(check => Finding {
     check,

@@ -75,6 +75,14 @@ pub fn wear_percent(green: Green, policy: Policy, day: Day, spot: Point) -> Int 
 // The checks to warn about. A tournament's area was saved for its own day, so a flag that's put
 // there by hand on that day is no mistake.
 pub fn problems_with(green: Green, policy: Policy, hole: Hole) -> List<Check> {
+  spec spot = hole.place.spot
+  claim result.has(:edge) == not standards.keeps_its_distance(green, policy, spot)
+  claim result.has(:slope) == not standards.has_gentle_ground(green, policy, spot)
+  claim result.has(:area) == standards.trespasses(green, hole)
+  claim result.has(:rest) == standards.is_resting(green, policy, hole.day, spot)
+  claim result.has(:wear) == standards.is_worn_out(green, policy, hole.day, spot)
+  claim result.is_empty() == not standards.breaks_a_rule(green, policy, hole)
+
   is_area_due = hole.origin == :by_hand and green.areas.all(area => {
     not area.covers(hole.day, hole.place.spot)
       or (area.purpose == :tournament and area.last_day == hole.day)

@@ -6,7 +6,8 @@ import ./green { Green, Hole }
 import ./paces { Place }
 import ./policy { Day, Policy }
 import ./preference { Preference }
-import ./rota { days_planned, is_settled, keeps_the_record, settle }
+import ./rota { days_planned, has_one_hole_on, is_settled, keeps_the_record, settle }
+import ./standards { breaks_a_rule }
 import ./zone { Tally }
 
 pub const max_greens = 36
@@ -69,19 +70,48 @@ pub fn Plan.of(course: Course, today: Day) -> Plan {
 
 fn week_from(today: Day) -> List<Day> { List.filled_by(days_planned, i => Day(today + i)) }
 
-pub fn Plan.days(self) -> List<Day> { week_from(@today) }
+pub fn Plan.days(self) -> List<Day> {
+  claim result.size == 7 and every i, day in result { day == @today + i }
+
+  week_from(@today)
+}
 
 pub fn Plan.last_day(self) -> Day { @today + days_planned - 1 }
 
 // Every green's hole for a day of the plan, in playing order.
 pub fn Plan.holes_on(self, day: Day) -> List<Hole> {
+  require @today <= day < @today + days_planned
+  claim never panics
+  claim result.size == @course.greens.size
+  claim every i, hole in result { hole.day == day and @course.greens[i].holes.has(hole) }
+  claim every i, green in @course.greens {
+    every hole in green.holes {
+      if hole.day == day { result[i] == hole }
+    }
+  }
+
+  prove every green in @course.greens { has_one_hole_on(green, day) }
   @course.greens.map(green => green.hole_on(day) else panic("this day isn't in the plan"))
 }
 
 // The positions of the greens whose holes for this day have a problem.
 pub fn Plan.unfair_greens(self, day: Day) -> List<Size> {
+  require @today <= day < @today + days_planned
+  claim every i in result { i < @course.greens.size }
+  claim every i, green in @course.greens {
+    every hole in green.holes {
+      if hole.day == day { result.has(i) == breaks_a_rule(green, @course.policy, hole) }
+    }
+  }
+
   var found = List<Size>()
-  for i, hole in @holes_on(day) {
+  holes = @holes_on(day)
+  for i, hole in holes {
+    invariant every earlier in found { earlier < i }
+    invariant every earlier in 0..i {
+      found.has(earlier) == breaks_a_rule(@course.greens[earlier], @course.policy, holes[earlier])
+    }
+
     if not problems_with(@course.greens[i], @course.policy, hole).is_empty() { found.push(i) }
   }
 

@@ -4,7 +4,7 @@ import ./geometry { Point, pace }
 import ./green { Green, Hole }
 import ./paces { Paces, is_whole_pace_place, leads_to }
 import ./plan { Plan }
-import ./standards { has_gentle_ground, meets_every_rule }
+import ./standards { breaks_a_rule, has_gentle_ground, meets_every_rule }
 import ./terrain { is_in_circle }
 import ./wear
 
@@ -81,4 +81,18 @@ pub proof fn a_stopgap_means_that_nowhere_is_fair(
   require is_planned(plan, green, hole) and hole.origin == :stopgap
   require is_whole_pace_place(green.ground.outline, paces, spot)
   claim not meets_every_rule(green, plan.course.policy, hole.day, spot)
+}
+
+// The mark is all that tells a stopgap from a suggestion on the sheet.
+pub proof fn a_stopgap_is_marked_and_a_suggestion_is_not(plan: Plan, index: Size, hole: Hole) {
+  require index < plan.course.greens.size and plan.today <= hole.day < plan.today + 7
+  require plan.course.greens[index].holes.has(hole)
+  claim if plan.unfair_greens(hole.day) returns marked {
+    match hole.origin {
+      :suggested => not marked.has(index)
+      :stopgap => marked.has(index)
+      :by_hand =>
+        marked.has(index) == breaks_a_rule(plan.course.greens[index], plan.course.policy, hole)
+    }
+  }
 }

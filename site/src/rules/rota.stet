@@ -21,8 +21,12 @@ pub spec fn is_sound(green: Green, policy: Policy, hole: Hole) -> Bool {
   }
 }
 
+pub spec fn has_one_hole_on(green: Green, day: Int) -> Bool {
+  green.holes.count(hole => hole.day == day) == 1
+}
+
 pub spec fn is_settled(green: Green, policy: Policy, today: Day) -> Bool {
-  (every day in today..today + days_planned { green.holes.count(hole => hole.day == day) == 1 })
+  (every day in today..today + days_planned { has_one_hole_on(green, day) })
     and every hole in green.holes { hole.day < today or is_sound(green, policy, hole) }
 }
 

@@ -1,7 +1,7 @@
 // What "fair" means, in the greenkeeper's terms. Only claims use this file. It mustn't call the
 // checks in fairness.stet, since they're proved against it.
 import ./geometry { Point, pace }
-import ./green { Area, Green }
+import ./green { Area, Green, Hole }
 import ./policy { Day, Policy }
 import ./wear
 
@@ -40,4 +40,23 @@ pub spec fn meets_every_rule(green: Green, policy: Policy, day: Day, spot: Point
     and not is_in_saved_area(green, day, spot)
     and not is_resting(green, policy, day, spot)
     and not is_worn_out(green, policy, day, spot)
+}
+
+// A tournament's area is open on its own day, to a flag that's placed by hand.
+pub spec fn trespasses(green: Green, hole: Hole) -> Bool {
+  any area in green.areas {
+    is_saved_by(area, hole.day, hole.place.spot)
+      and not (hole.origin == :by_hand
+        and area.purpose == :tournament
+        and area.last_day == hole.day)
+  }
+}
+
+pub spec fn breaks_a_rule(green: Green, policy: Policy, hole: Hole) -> Bool {
+  spot = hole.place.spot
+  not keeps_its_distance(green, policy, spot)
+    or not has_gentle_ground(green, policy, spot)
+    or trespasses(green, hole)
+    or is_resting(green, policy, hole.day, spot)
+    or is_worn_out(green, policy, hole.day, spot)
 }

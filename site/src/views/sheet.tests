@@ -1,6 +1,7 @@
 import json
 import test_tabs { css, open_tab, role }
-import ../practice { open_practice, type_paces }
+import ../practice { course_of, open_course, open_practice, type_paces }
+import ../rules/fixtures { oblong_green }
 import ../rules/geometry { Point }
 import ../rules/plan { Course }
 
@@ -78,4 +79,11 @@ test "eighteen greens print on one page, without the controls" {
   tab.set_printing(true)
   paper = tab.bounding_box(css(".paper"))
   expect paper.y + paper.height <= 965.0 and not tab.is_visible("Print")
+}
+
+test "a stopgap's mark is printed" {
+  tab = open_course(course_of([oblong_green([])]))
+  tab.click("Sheet")
+  tab.set_printing(true)
+  expect tab.is_visible("Not fair")
 }
