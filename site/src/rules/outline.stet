@@ -78,6 +78,10 @@ pub fn Outline.is_clear_by(self, margin: Length, point: Point) -> Bool {
 
 // The distance to the nearest part of the edge, rounded down.
 pub fn Outline.distance_to(self, point: Point) -> Int {
+  claim never panics
+  claim result >= 0 and every edge in @edges { edge.distance_squared(point) >= result * result }
+  claim any edge in @edges { edge.distance_squared(point) < (result + 1) * (result + 1) }
+
   nearest =
     @edges.map(edge => edge.distance_squared(point)).min() else panic("an outline has edges")
   nearest.isqrt()

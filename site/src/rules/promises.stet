@@ -2,9 +2,12 @@
 // They follow from the claim on Plan, and don't go through the checks in fairness.stet.
 import ./geometry { Point, pace }
 import ./green { Green, Hole }
-import ./paces { Paces, is_whole_pace_place, leads_to }
+import ./paces { Paces, Place, is_whole_pace_place, leads_to }
 import ./plan { Plan }
-import ./standards { breaks_a_rule, has_gentle_ground, meets_every_rule }
+import ./standards {
+  breaks_a_rule, has_gentle_ground, is_in_saved_area, is_resting, keeps_its_distance,
+  meets_every_rule,
+}
 import ./terrain { is_in_circle }
 import ./wear
 
@@ -81,6 +84,25 @@ pub proof fn a_stopgap_means_that_nowhere_is_fair(
   require is_planned(plan, green, hole) and hole.origin == :stopgap
   require is_whole_pace_place(green.ground.outline, paces, spot)
   claim not meets_every_rule(green, plan.course.policy, hole.day, spot)
+}
+
+// A stopgap never gives up more than it has to. `other` is any place that it could have had.
+pub proof fn a_stopgap_does_no_needless_harm(plan: Plan, green: Green, hole: Hole, other: Place) {
+  require is_planned(plan, green, hole) and hole.origin == :stopgap
+  require green.ground.places.has(other) and not is_in_saved_area(green, hole.day, other.spot)
+
+  spec rules = plan.course.policy
+  spec spot = hole.place.spot
+  claim not is_in_saved_area(green, hole.day, spot)
+  claim if keeps_its_distance(green, rules, other.spot) { keeps_its_distance(green, rules, spot) }
+
+  // If the green has anywhere that can be putted on, then only tired turf is given up.
+  claim if keeps_its_distance(green, rules, other.spot)
+      and has_gentle_ground(green, rules, other.spot) {
+    has_gentle_ground(green, rules, spot)
+      and (is_resting(green, rules, hole.day, other.spot)
+        or not is_resting(green, rules, hole.day, spot))
+  }
 }
 
 // The mark is all that tells a stopgap from a suggestion on the sheet.

@@ -5,8 +5,9 @@ import ./geometry { Point }
 import ./green { Green, Hole }
 import ./paces { Place }
 import ./policy { Day, Policy, longest_rest }
-import ./standards { meets_every_rule }
+import ./standards { is_no_worse, is_resting, meets_every_rule }
 import ./stopgap
+import ./wear { wear_at }
 
 pub const days_planned = 7
 
@@ -16,6 +17,7 @@ pub spec fn is_sound(green: Green, policy: Policy, hole: Hole) -> Bool {
     :suggested => meets_every_rule(green, policy, hole.day, hole.place.spot)
     :stopgap => every place in green.ground.places {
       not meets_every_rule(green, policy, hole.day, place.spot)
+        and is_no_worse(green, policy, hole.day, hole.place.spot, place.spot)
     }
     :by_hand => true
   }
@@ -132,6 +134,14 @@ proof fn stays_sound(before: Green, after: Green, added: Hole, policy: Policy, h
   } by {
     stays_as_fair(before, after, added, policy, hole.day, spot)
   }
+
+  prove every spot: Point {
+    is_no_worse(after, policy, hole.day, hole.place.spot, spot)
+      == is_no_worse(before, policy, hole.day, hole.place.spot, spot)
+  } by {
+    stays_as_fair(before, after, added, policy, hole.day, spot)
+    stays_as_fair(before, after, added, policy, hole.day, hole.place.spot)
+  }
 }
 
 proof fn stays_as_fair(
@@ -144,5 +154,8 @@ proof fn stays_as_fair(
 ) {
   require identical(after, Green { ..before, holes: after.holes })
   require after.holes == before.holes + [added] and day <= added.day
+  claim is_resting(after, policy, day, spot) == is_resting(before, policy, day, spot)
+  claim wear_at(after.holes, after.exit, policy, day, spot)
+    == wear_at(before.holes, before.exit, policy, day, spot)
   claim meets_every_rule(after, policy, day, spot) == meets_every_rule(before, policy, day, spot)
 }

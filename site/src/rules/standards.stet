@@ -1,8 +1,9 @@
-// What "fair" means, in the greenkeeper's terms. Only claims use this file. It mustn't call the
-// checks in fairness.stet, since they're proved against it.
+// What "fair" and "least bad" mean, in the greenkeeper's terms. Only claims use this file. It
+// mustn't call fairness.stet or stopgap.stet, since they're proved against it.
 import ./geometry { Point, pace }
 import ./green { Area, Green, Hole }
 import ./policy { Day, Policy }
+import ./terrain { Slope }
 import ./wear
 
 pub spec fn keeps_its_distance(green: Green, policy: Policy, spot: Point) -> Bool {
@@ -59,4 +60,48 @@ pub spec fn breaks_a_rule(green: Green, policy: Policy, hole: Hole) -> Bool {
     or trespasses(green, hole)
     or is_resting(green, policy, hole.day, spot)
     or is_worn_out(green, policy, hole.day, spot)
+}
+
+// Whether one spot is at least as good a stopgap as another. The first of these that tells them
+// apart decides: a saved area, the edge, the slope, a resting cup, and the wear.
+pub spec fn is_no_worse(green: Green, policy: Policy, day: Day, one: Point, other: Point) -> Bool {
+  is_other_saved = is_in_saved_area(green, day, other)
+  if is_in_saved_area(green, day, one) != is_other_saved { return is_other_saved }
+
+  (room, other_room) =
+    (room_that_counts(green, policy, one), room_that_counts(green, policy, other))
+  if room != other_room { return room > other_room }
+
+  // An unknown slope is worse than any that's known.
+  match (slope_that_counts(green, policy, one), slope_that_counts(green, policy, other)) {
+    (some(slope), some(other_slope)) => if slope != other_slope { return slope < other_slope }
+    (some(_), none) => return true
+    (none, some(_)) => return false
+    (none, none) => {}
+  }
+
+  is_other_resting = is_resting(green, policy, day, other)
+  if is_resting(green, policy, day, one) != is_other_resting { return is_other_resting }
+
+  percent_worn(green, policy, day, one) <= percent_worn(green, policy, day, other)
+}
+
+// More room than the rules ask for is no better.
+spec fn room_that_counts(green: Green, policy: Policy, spot: Point) -> Int {
+  claim (result == policy.edge_margin * pace) == keeps_its_distance(green, policy, spot)
+
+  min(green.ground.outline.distance_to(spot), policy.edge_margin * pace)
+}
+
+// Nor is less slope than they allow.
+spec fn slope_that_counts(green: Green, policy: Policy, spot: Point) -> Slope? {
+  claim if result is some(slope) { slope >= policy.max_slope }
+  claim (result == policy.max_slope) == has_gentle_ground(green, policy, spot)
+
+  some(terrain) = green.ground.terrain else return none
+  max(try terrain.steepest_near(spot, policy.gentle_radius * pace), policy.max_slope)
+}
+
+spec fn percent_worn(green: Green, policy: Policy, day: Day, spot: Point) -> Int {
+  wear.wear_at(green.holes, green.exit, policy, day, spot) / policy.wear_limit
 }

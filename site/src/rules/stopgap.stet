@@ -4,10 +4,14 @@ import ./geometry { Point, pace }
 import ./green { Green }
 import ./paces { Place }
 import ./policy { Day, Policy }
+import ./standards { is_no_worse }
 
 // This depends on nothing but the green, so a stopgap stays put while other greens are changed.
 pub fn least_unfair_place(green: Green, policy: Policy, day: Day) -> Place {
   claim green.ground.places.has(result)
+  claim every place in green.ground.places {
+    is_no_worse(green, policy, day, result.spot, place.spot)
+  }
 
   green.ground.places.min_by(place => harm(green, policy, day, place.spot))
     else panic("a green has places")

@@ -100,6 +100,7 @@ spec fn Terrain.has_slope_round(self, spot: Point, radius: Length, slope: Slope?
 
 // The slope of the steepest square within `radius` of the spot, or none if any is unsurveyed.
 pub fn Terrain.steepest_near(self, spot: Point, radius: Length) -> Slope? {
+  claim never panics
   claim if result is some(steepest) { steepest >= 0 and @is_gentle_round(spot, radius, steepest) }
 
   // It never makes the ground out to be worse than it is.
