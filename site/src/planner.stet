@@ -9,6 +9,7 @@ import ./rules/geometry { Point }
 import ./rules/green { Green, Hole }
 import ./rules/plan { Course, Plan }
 import ./rules/policy { Day, day_of }
+import ./rules/rota { is_in_week }
 import ./rules/sample { sample_course }
 
 data Saved { course: Course? = none }
@@ -34,7 +35,7 @@ pub live day: Day = @chosen_day.clamp(@plan.today, @plan.last_day())
 
 pub live policy = @plan.course.policy
 pub live green = @plan.course.greens[@index]
-pub live week = @green.holes.filter(hole => hole.day >= @plan.today)
+pub live week = @green.holes.filter(hole => is_in_week(hole.day, @plan.today))
 pub live holes = @plan.holes_on(@day)
 pub live unfair_greens = @plan.unfair_greens(@day)
 pub live hole = @holes[@index]

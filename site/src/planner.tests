@@ -96,6 +96,27 @@ test "yesterday's changes can't be undone, since that hole has been cut" {
   expect tab.is_disabled("Undo")
 }
 
+test "a flag isn't lost when the device's date goes back" {
+  tab = open_practice()
+  tab.click("Sunday")
+  type_paces(tab, "21", "4", "left")
+  tab.close()
+
+  away = open_blank_tab()
+  away.set_time_zone("Pacific/Honolulu")
+  away.visit("/")
+  expect away.texts(css(".days button"))[0] == "Today Feb 28" and away.count(css(".other-day")) == 6
+  away.click("Areas")
+  expect away.count(css(".other-day")) == 7
+  away.close()
+
+  home = open_blank_tab()
+  home.set_time_zone("UTC")
+  home.visit("/")
+  home.click("Sunday")
+  expect all_paces(home)[0] == "21 · 4L" and home.has_text(css("#verdict"), "Placed by hand")
+}
+
 test "when the browser can't save, the page says so and keeps the change on the screen" {
   tab = open_practice()
   tab.set_storage_full(true)

@@ -6,7 +6,7 @@ import ./green { Green, Hole }
 import ./paces { Place }
 import ./policy { Day, Policy }
 import ./preference { Preference }
-import ./rota { days_planned, has_one_hole_on, is_settled, keeps_the_record, settle }
+import ./rota { days_planned, has_one_hole_on, is_in_week, is_settled, keeps_the_record, settle }
 import ./standards { breaks_a_rule }
 import ./zone { Tally }
 
@@ -80,7 +80,7 @@ pub fn Plan.last_day(self) -> Day { @today + days_planned - 1 }
 
 // Every green's hole for a day of the plan, in playing order.
 pub fn Plan.holes_on(self, day: Day) -> List<Hole> {
-  require @today <= day < @today + days_planned
+  require is_in_week(day, @today)
   claim never panics
   claim result.size == @course.greens.size
   claim every i, hole in result { hole.day == day and @course.greens[i].holes.has(hole) }
@@ -96,7 +96,7 @@ pub fn Plan.holes_on(self, day: Day) -> List<Hole> {
 
 // The positions of the greens whose holes for this day have a problem.
 pub fn Plan.unfair_greens(self, day: Day) -> List<Size> {
-  require @today <= day < @today + days_planned
+  require is_in_week(day, @today)
   claim every i in result { i < @course.greens.size }
   claim every i, green in @course.greens {
     every hole in green.holes {

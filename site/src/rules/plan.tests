@@ -69,6 +69,15 @@ test "suggesting again forgets none of the last four weeks' cups" {
   expect course.greens[0].holes == plan.course.greens[0].holes[..28]
 }
 
+test "a clock that's wrongly set to years ago loses no cups and no flags" {
+  var course = Plan.of(level_course(1), monday).course
+  course.greens[0] = with_flag(course.greens[0], monday + 9, at(12, 15))
+  before = Plan.of(course, monday + 7)
+
+  mistaken = Plan.of(before.course, monday - 9000)
+  expect Plan.of(mistaken.course, monday + 7) == before
+}
+
 test "a saved plan comes back the same" {
   plan = Plan.of(level_course(2), monday)
   expect Plan.of(json.decode<Course>(json.encode(plan.course)), monday) == plan

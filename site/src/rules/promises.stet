@@ -12,7 +12,9 @@ import ./terrain { is_in_circle }
 import ./wear
 
 spec fn is_planned(plan: Plan, green: Green, hole: Hole) -> Bool {
-  plan.course.greens.has(green) and green.holes.has(hole) and hole.day >= plan.today
+  plan.course.greens.has(green)
+    and green.holes.has(hole)
+    and plan.today <= hole.day < plan.today + 7
 }
 
 pub proof fn each_green_has_one_hole_a_day(plan: Plan) {

@@ -11,7 +11,9 @@ import ./wear { wear_at }
 
 pub const days_planned = 7
 
-// What has to be true of a hole for today or later.
+pub fn is_in_week(day: Day, today: Day) -> Bool { today <= day < today + days_planned }
+
+// What has to be true of a hole in the week that's planned.
 pub spec fn is_sound(green: Green, policy: Policy, hole: Hole) -> Bool {
   green.ground.places.has(hole.place) and match hole.origin {
     :suggested => meets_every_rule(green, policy, hole.day, hole.place.spot)
@@ -29,14 +31,16 @@ pub spec fn has_one_hole_on(green: Green, day: Int) -> Bool {
 
 pub spec fn is_settled(green: Green, policy: Policy, today: Day) -> Bool {
   (every day in today..today + days_planned { has_one_hole_on(green, day) })
-    and every hole in green.holes { hole.day < today or is_sound(green, policy, hole) }
+    and every hole in green.holes {
+      not is_in_week(hole.day, today) or is_sound(green, policy, hole)
+    }
 }
 
 // No hole is forgotten while its turf could still be recovering, and no flag that was placed by
 // hand is overruled.
 pub spec fn keeps_the_record(before: Green, after: Green, today: Day) -> Bool {
   (every hole in before.holes {
-    if today - longest_rest <= hole.day < today { after.holes.has(hole) }
+    if today - longest_rest <= hole.day < today or hole.day >= today + 7 { after.holes.has(hole) }
   })
     and every day in today..today + days_planned {
       if before.hole_on(day) is some(flag) and flag.origin == :by_hand {
@@ -60,13 +64,15 @@ pub fn settle(
   var settled = Green { ..green, holes: green.holes.filter(hole => is_remembered(hole, today)) }
   for day in today..today + days_planned {
     invariant every hole in settled.holes {
-      hole.day < day and (hole.day < today or is_sound(settled, policy, hole))
+      not is_in_week(hole.day, today) or (hole.day < day and is_sound(settled, policy, hole))
     }
 
     next = hole_for(settled, policy, day, green.hole_on(day), place => cost(settled, day, place))
     spec before = settled
     settled.holes.push(next)
-    prove every hole in settled.holes { hole.day < today or is_sound(settled, policy, hole) } by {
+    prove every hole in settled.holes {
+      if is_in_week(hole.day, today) { is_sound(settled, policy, hole) }
+    } by {
       stays_sound(before, settled, next, policy, hole)
     }
   }
@@ -74,7 +80,11 @@ pub fn settle(
   settled
 }
 
-fn is_remembered(hole: Hole, today: Day) -> Bool { today - longest_rest <= hole.day < today }
+// There are only holes beyond the week if the device's date has gone back. They're left as they are
+// until their days come round again.
+fn is_remembered(hole: Hole, today: Day) -> Bool {
+  hole.day >= today - longest_rest and not is_in_week(hole.day, today)
+}
 
 // A hole that's already planned stays put if it can. It only shifts when the outline has changed,
 // and then to the nearest place that's a whole number of paces from the new edges.

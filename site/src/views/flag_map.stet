@@ -14,8 +14,7 @@ pub view FlagMap(edit landing: Hole?) {
   live ground = planner.green.ground
   live frame = Frame.around(@ground.outline)
   live shown = @landing else planner.hole
-  live others =
-    planner.green.holes.filter(hole => hole.day >= planner.plan.today and hole.day != planner.day)
+  live others = planner.week.filter(hole => hole.day != planner.day)
 
   var grip: Grip? = none
 
