@@ -6,7 +6,10 @@ import ./green { Green, Hole }
 import ./paces { Place }
 import ./policy { Day, Policy }
 import ./preference { Preference }
-import ./rota { days_planned, has_one_hole_on, is_in_week, is_settled, keeps_the_record, settle }
+import ./rota {
+  days_planned, has_one_hole_on, invents_nothing, is_in_week, is_settled, keeps_fair_suggestions,
+  keeps_the_record, settle,
+}
 import ./standards { breaks_a_rule }
 import ./zone { Tally }
 
@@ -48,13 +51,18 @@ pub type Plan { pub readonly course: Course, pub readonly today: Day }
   claim every green in @course.greens { is_settled(green, @course.policy, @today) }
 
 pub fn Plan.of(course: Course, today: Day) -> Plan {
-  claim result.today == today and result.course.policy == course.policy
+  claim result.today == today
+  claim identical(result.course, Course { ..course, greens: result.course.greens })
   claim result.course.greens.size == course.greens.size
   claim every i, green in result.course.greens {
     identical(green, Green { ..course.greens[i], holes: green.holes })
   }
 
   claim every i, green in result.course.greens { keeps_the_record(course.greens[i], green, today) }
+  claim every i, green in result.course.greens { invents_nothing(course.greens[i], green, today) }
+  claim every i, green in result.course.greens {
+    keeps_fair_suggestions(course.greens[i], green, course.policy, today)
+  }
 
   var greens = copy course.greens
   for i in 0..greens.size {

@@ -2,7 +2,7 @@
 // only choose among the places that are fair.
 import ./fairness { is_fair }
 import ./geometry { Point }
-import ./green { Green, Hole }
+import ./green { Green, Hole, Origin }
 import ./paces { Place }
 import ./policy { Day, Policy, longest_rest }
 import ./standards { is_no_worse, is_resting, meets_every_rule }
@@ -49,6 +49,40 @@ pub spec fn keeps_the_record(before: Green, after: Green, today: Day) -> Bool {
     }
 }
 
+// Planning makes up no old cups, and passes off none of its own choices as a flag, which would be
+// free of the rules.
+pub spec fn invents_nothing(before: Green, after: Green, today: Day) -> Bool {
+  every hole in after.holes {
+    if not is_in_week(hole.day, today) {
+      before.holes.has(hole)
+    } else {
+      hole.origin != :by_hand or before.hole_on(hole.day)?.origin == Origin.by_hand
+    }
+  }
+}
+
+// A suggestion only gives way if it's no longer fair.
+pub spec fn keeps_fair_suggestions(
+  before: Green,
+  after: Green,
+  policy: Policy,
+  today: Day,
+) -> Bool {
+  every hole in after.holes {
+    if is_in_week(hole.day, today) { stays_if_fair(after, policy, before.hole_on(hole.day), hole) }
+  }
+}
+
+spec fn stays_if_fair(green: Green, policy: Policy, planned: Hole?, hole: Hole) -> Bool {
+  some(was) = planned else return true
+  place = green.ground.place_nearest(was.place.spot)
+  if was.origin != :suggested or not meets_every_rule(green, policy, hole.day, place.spot) {
+    return true
+  }
+
+  hole.place == place and hole.origin == :suggested
+}
+
 // Fills the days that have no hole, and replaces each suggestion that's no longer fair. Days are
 // taken in order, since a hole only wears the turf for those that come after it.
 pub fn settle(
@@ -60,12 +94,17 @@ pub fn settle(
   claim is_settled(result, policy, today)
   claim identical(result, Green { ..green, holes: result.holes })
   claim keeps_the_record(green, result, today)
+  claim invents_nothing(green, result, today)
+  claim keeps_fair_suggestions(green, result, policy, today)
 
   var settled = Green { ..green, holes: green.holes.filter(hole => is_remembered(hole, today)) }
   for day in today..today + days_planned {
     invariant every hole in settled.holes {
       not is_in_week(hole.day, today) or (hole.day < day and is_sound(settled, policy, hole))
     }
+
+    invariant invents_nothing(green, settled, today)
+    invariant keeps_fair_suggestions(green, settled, policy, today)
 
     next = hole_for(settled, policy, day, green.hole_on(day), place => cost(settled, day, place))
     spec before = settled
@@ -74,6 +113,23 @@ pub fn settle(
       if is_in_week(hole.day, today) { is_sound(settled, policy, hole) }
     } by {
       stays_sound(before, settled, next, policy, hole)
+    }
+
+    prove every hole in settled.holes {
+      if is_in_week(hole.day, today) {
+        stays_if_fair(settled, policy, green.hole_on(hole.day), hole)
+      }
+    } by {
+      if green.hole_on(hole.day) is some(was) {
+        stays_as_fair(
+          before,
+          settled,
+          next,
+          policy,
+          hole.day,
+          green.ground.place_nearest(was.place.spot).spot,
+        )
+      }
     }
   }
 
@@ -96,6 +152,8 @@ fn hole_for(
   cost: fn(Place) -> Int,
 ) -> Hole {
   claim result.day == day and is_sound(green, policy, result)
+  claim (result.origin == :by_hand) == (planned?.origin == Origin.by_hand)
+  claim stays_if_fair(green, policy, planned, result)
 
   if planned is some(hole) {
     place = green.ground.place_nearest(hole.place.spot)
