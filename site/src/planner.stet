@@ -73,7 +73,8 @@ pub fn place_flag(spot: Point) {
 
 // Replaces the suggestions for these days. Flags that were placed by hand stay.
 pub fn suggest_again(first: Day, last: Day) {
-  change(course => course.clear_suggestions(first, last))
+  // Midnight may have passed since the button was drawn, and yesterday's holes have been cut.
+  change(course => course.clear_suggestions(max(first, @plan.today), last))
 }
 
 pub fn undo() {

@@ -1,5 +1,9 @@
 import test_tabs { css, open_blank_tab, open_tab, role, wait }
-import ./practice { all_paces, open_practice, practice_course, saved_text, type_paces }
+import ./practice {
+  all_paces, course_of, open_course, open_practice, practice_course, saved_course, saved_text,
+  today, type_paces,
+}
+import ./rules/fixtures { level, oblong_green }
 
 with test_tabs
 
@@ -94,6 +98,20 @@ test "yesterday's changes can't be undone, since that hole has been cut" {
   type_paces(tab, "10", "6", "left")
   wait(16h)
   expect tab.is_disabled("Undo")
+}
+
+test "suggesting a day again just as it ends doesn't forget its cups" {
+  tab = open_course(course_of([oblong_green(level())]))
+  wait(30s)
+  tab.reload()
+  cut = saved_course(tab).greens[0].hole_on(today)
+
+  // It's now ten seconds past midnight, and the page only looks at the date on the half minute.
+  wait(15h - 20s)
+  expect tab.texts(css(".days button"))[0] == "Today Mar 1"
+  tab.click("Suggest this day again")
+  expect tab.texts(css(".days button"))[0] == "Today Mar 2"
+  expect cut is not none and saved_course(tab).greens[0].hole_on(today) == cut
 }
 
 test "a flag isn't lost when the device's date goes back" {

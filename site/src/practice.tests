@@ -24,6 +24,10 @@ pub fn course_of(greens: List<Green>) -> Course { Course { name: "Practice", gre
 
 pub fn saved_text(course: Course) -> Text { "\{\"course\":{json.encode(course)}}" }
 
+pub fn saved_course(tab: BrowserTab) -> Course {
+  json.parse(tab.stored(:local, "course") else "").at("course").decode<Course>()
+}
+
 pub fn open_course(course: Course) -> BrowserTab {
   tab = open_blank_tab()
   tab.store(:local, "course", saved_text(course))

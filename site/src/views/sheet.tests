@@ -1,9 +1,7 @@
-import json
 import test_tabs { css, open_tab, role }
 import ../practice { course_of, open_course, open_practice, type_paces }
 import ../rules/fixtures { oblong_green }
 import ../rules/geometry { Point }
-import ../rules/plan { Course }
 
 with test_tabs
 
@@ -57,7 +55,7 @@ fn pace_out(corners: [Point], on_text: Str, across_text: Str) -> (F64, F64) {
 test "all week on the sample course, the printed paces lead to the hole" {
   tab = open_tab("/")
   tab.click("Sheet")
-  course = json.parse(tab.stored(:local, "course") else "").at("course").decode<Course>()
+  course = practice.saved_course(tab)
   for i, day in ["Monday", "Tuesday", "Wednesday", "Thursday", "Friday", "Saturday", "Sunday"] {
     tab.click(day)
     (on_texts, across_texts) = (tab.texts(css(".paper .on")), tab.texts(css(".paper .across")))
