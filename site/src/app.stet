@@ -19,6 +19,9 @@ import ./views/survey_screen { SurveyScreen }
 import ./views/toolbar { Toolbar }
 import ./views/week { Week }
 
+// No screen throws a whole course away without asking.
+claim before planner.replace_course(_) { dialog.confirm returned true }
+
 view Page() {
   var listener = shortcuts.Listener()
 

@@ -5,8 +5,9 @@ import locale
 import storage
 import extra/undo { History }
 import widgets/toasts
+import ./rules/drafts
 import ./rules/geometry { Point }
-import ./rules/green { Green, Hole }
+import ./rules/green { Area, Green }
 import ./rules/plan { Course, Plan }
 import ./rules/policy { Day, day_of }
 import ./rules/rota { is_in_week }
@@ -44,12 +45,37 @@ pub fn choose_green(index: Size) { @chosen_index = index }
 
 pub fn choose_day(day: Day) { @chosen_day = day }
 
+// This is for changes that leave the holes alone, and take away no green and no area.
+pub fn change(make_change: fn(edit Course)) { adopt(now => drafts.amended(now, make_change)) }
+
+pub fn change_green(make_change: fn(edit Green)) {
+  change(course => make_change(edit course.greens[@index]))
+}
+
+// Puts the chosen day's flag on the place that's nearest to a spot.
+pub fn place_flag(spot: Point) { adopt(now => drafts.with_flag(now, @index, @day, spot)) }
+
+pub fn lift_flag() { adopt(now => drafts.with_flag(now, @index, @day, none)) }
+
+// Replaces the suggestions for these days. Flags that were placed by hand stay.
+pub fn suggest_again(first: Day, last: Day) {
+  adopt(now => drafts.without_suggestions(now, first, last))
+}
+
+pub fn replace_area(area: Area, replacement: Area?) {
+  adopt(now => drafts.with_area_replaced(now, @index, area, replacement))
+}
+
+pub fn remove_green() { adopt(now => drafts.without_green(now, @index)) }
+
+pub fn replace_course(course: Course) { adopt(_ => copy course) }
+
 // Makes a change as one step that can be undone, and says if other suggestions had to give way.
-pub fn change(make_change: fn(edit Course)) {
+// It's private, so that the screens have to go through the claims in drafts.stet.
+fn adopt(draft_from: fn(Plan) -> Course) {
   catch_up()
   before = copy @plan
-  var course = copy before.course
-  make_change(edit course)
+  course = draft_from(before)
   show_and_save(course)
   if @plan.course != before.course { @history.record(before.course) }
 
@@ -58,23 +84,6 @@ pub fn change(make_change: fn(edit Course)) {
     warning = if moved.has(@plan.today) { " Today's sheet has changed." } else { "" }
     toasts.show("{moved.size.with_noun("suggested hole")} had to move.{warning}")
   }
-}
-
-pub fn change_green(make_change: fn(edit Green)) {
-  change(course => make_change(edit course.greens[@index]))
-}
-
-// Puts the chosen day's flag on the place that's nearest to a spot.
-pub fn place_flag(spot: Point) {
-  change_green(green => {
-    green.set_hole(Hole { day: @day, place: green.ground.place_nearest(spot), origin: :by_hand })
-  })
-}
-
-// Replaces the suggestions for these days. Flags that were placed by hand stay.
-pub fn suggest_again(first: Day, last: Day) {
-  // Midnight may have passed since the button was drawn, and yesterday's holes have been cut.
-  change(course => course.clear_suggestions(max(first, @plan.today), last))
 }
 
 pub fn undo() {

@@ -1,9 +1,11 @@
 // The planner's promises in the greenkeeper's terms, for any plan that the page could ever hold.
 // They follow from the claim on Plan, and don't go through the checks in fairness.stet.
+import ./drafts { forgets_nothing }
 import ./geometry { Point, pace }
 import ./green { Green, Hole }
 import ./paces { Paces, Place, is_whole_pace_place, leads_to }
-import ./plan { Plan }
+import ./plan { Course, Plan }
+import ./policy { Day }
 import ./standards {
   breaks_a_rule, has_gentle_ground, is_in_saved_area, is_resting, keeps_its_distance,
   meets_every_rule,
@@ -73,6 +75,32 @@ pub proof fn a_suggestion_leaves_turf_to_recover(plan: Plan, green: Green, hole:
 
   claim wear.wear_at(green.holes, green.exit, rules, hole.day, hole.place.spot)
     < rules.wear_limit * 100
+}
+
+// The two promises above go by what a plan holds. This one goes by what the plan before it held, so
+// it fails if an area or a cup is dropped on the way from one to the next.
+pub proof fn a_change_opens_no_area_and_no_resting_turf(
+  before: Plan,
+  draft: Course,
+  today: Day,
+  index: Size,
+  hole: Hole,
+) {
+  require forgets_nothing(before, draft) and today >= before.today
+  require index < before.course.greens.size
+
+  spec green = before.course.greens[index]
+  spec spot = hole.place.spot
+  claim if Plan.of(draft, today) returns after
+      and after.course.greens[index].holes.has(hole)
+      and today <= hole.day < today + 7
+      and hole.origin == :suggested {
+    not is_in_saved_area(green, hole.day, spot) and every cup in green.holes {
+      if cup.day < before.today and hole.day <= cup.day + draft.policy.rest_days {
+        not spot.is_within(draft.policy.rest_radius * pace, cup.place.spot)
+      }
+    }
+  }
 }
 
 // A planner that found fault with every spot would keep the promises above, but not this one.

@@ -31,7 +31,7 @@ pub view AreaMap(edit chosen: Int) {
 
   fn move_area(area: Area, center: Point) {
     moved = Area { ..area, center }
-    planner.change_green(green => green.replace_area(area, moved))
+    planner.replace_area(area, moved)
 
     // Of two areas that were just alike, it's the first that has moved.
     @chosen = planner.green.areas.find(moved) else return

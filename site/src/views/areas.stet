@@ -20,7 +20,7 @@ pub view Areas() {
       planner.change_green(green => green.areas.push(area))
       @chosen = planner.green.areas.size - 1
     } else {
-      planner.change_green(green => green.replace_area(original, area))
+      planner.replace_area(original, area)
     }
   }
 
@@ -86,7 +86,7 @@ view AreaRow(area: Area, is_chosen: Bool, on.choose, on.edit) {
     <button
       class="ghost icon"
       aria-label="Remove {area.name}"
-      on.click={planner.change_green(green => green.replace_area(area, none))}
+      on.click={planner.replace_area(area, none)}
     >
       <Icon name={icons.trash_2}/>
     </button>

@@ -56,7 +56,7 @@ fn offer_to_replace(course: Course, then: screens.Screen) {
   )
 
   if not is_sure { return }
-  planner.change(current => current = copy course)
+  planner.replace_course(course)
   planner.choose_green(0)
   screens.show(then)
   @is_open = false

@@ -28,7 +28,7 @@ pub view FlagPanel(hole: Hole) {
     </ul>
     <PacesForm key={(planner.index, hole.day)} paces={hole.place.paces}/>
     if planner.hole.origin == :by_hand {
-      <button on.click={planner.change_green(green => green.clear_hole(planner.day))}>
+      <button on.click={planner.lift_flag()}>
         <Icon name={icons.sparkles}/>"Suggest a spot instead"
       </button>
     } else {

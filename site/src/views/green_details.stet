@@ -35,6 +35,6 @@ fn add_green() {
 
 fn remove_green() {
   number = planner.index + 1
-  planner.change(course => if course.greens.size > 1 { _ = course.greens.remove(planner.index) })
+  planner.remove_green()
   toasts.show("Green {number} was removed. Undo brings it back.")
 }

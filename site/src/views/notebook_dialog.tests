@@ -1,5 +1,7 @@
 import test_tabs { BrowserTab, css, role }
-import ../practice { all_paces, open_practice }
+import ../practice { all_paces, course_of, open_course, open_practice, today, type_paces }
+import ../rules/fixtures { at, level, oblong_green }
+import ../rules/green { Area, Green, Hole }
 
 with test_tabs
 
@@ -30,6 +32,39 @@ test "typed figures become the green, and its flag keeps its spot" {
   // The green climbs 25 cm in ten paces, which is 2.73%.
   tab.click("Flags")
   expect tab.is_visible("2.8% at most, and the limit is 3.0%")
+}
+
+test "correcting a height leaves a saved area and a resting cup closed" {
+  area = Area {
+    name: "Final",
+    purpose: :tournament,
+    center: at(18, 24),
+    radius: 3,
+    last_day: today + 9,
+  }
+
+  var green = Green { ..oblong_green(level()), areas: [area] }
+  green.set_hole(Hole {
+    day: today - 9,
+    place: green.ground.place_nearest(at(6, 6)),
+    origin: :suggested,
+  })
+
+  tab = open_course(course_of([green]))
+  tab.click("Survey")
+  tab.click("Type or paste figures")
+  tab.type(css(heights), tab.value(css(heights)).replace("24, 30, 0", "24, 30, 0.5"))
+  tab.click("Save")
+  expect tab.is_enabled("Undo")
+
+  tab.click("Flags")
+  tab.click("Suggest this day again")
+  tab.reload()
+  type_paces(tab, "24", "6", "right")
+  expect tab.texts(css(".checks .problem span")) == ["Inside Final"]
+  type_paces(tab, "6", "6", "left")
+  expect tab.texts(css(".checks .problem span"))
+    == ["Near the cup of Feb 20, which is still recovering"]
 }
 
 test "figures that make no sense are refused, and stay to be corrected" {

@@ -1,0 +1,93 @@
+// The ways in which the page changes a course. A plan can only keep clear of the areas and the old
+// cups that it's told of, so each of these claims that it loses nothing but what it's asked to.
+import ./geometry { Point }
+import ./green { Area, Green, Hole }
+import ./plan { Course, Plan }
+import ./policy { Day }
+import ./rota { is_in_week }
+
+// Every green still has its saved areas, and the holes that were cut before today.
+pub spec fn forgets_nothing(plan: Plan, draft: Course) -> Bool {
+  draft.greens.size >= plan.course.greens.size and every i, green in plan.course.greens {
+    (every area in green.areas { draft.greens[i].areas.has(area) })
+      and every hole in green.holes { hole.day >= plan.today or draft.greens[i].holes.has(hole) }
+  }
+}
+
+spec fn changes_one_green(before: Course, after: Course, index: Size) -> Bool {
+  identical(after, Course { ..before, greens: after.greens })
+    and after.greens.size == before.greens.size
+    and every i, green in before.greens { i == index or identical(after.greens[i], green) }
+}
+
+// Any change that takes away no green, no area and no hole. That's proved of each closure that the
+// page passes, so one that does take something away needs a function of its own below.
+pub fn amended(plan: Plan, make_change: fn(edit Course)) -> Course {
+  claim forgets_nothing(plan, result)
+  claim every i, green in plan.course.greens { result.greens[i].holes == green.holes }
+
+  var course = copy plan.course
+  make_change(edit course)
+  course
+}
+
+// Puts a day's flag on the place that's nearest to a spot. With none, the day is left to the
+// planner.
+pub fn with_flag(plan: Plan, index: Size, day: Day, spot: Point?) -> Course {
+  require index < plan.course.greens.size and is_in_week(day, plan.today)
+  claim forgets_nothing(plan, result) and changes_one_green(plan.course, result, index)
+
+  spec before = plan.course.greens[index]
+  claim every hole in before.holes { hole.day == day or result.greens[index].holes.has(hole) }
+  claim result.greens[index].hole_on(day)
+    == spot.map(it => Hole { day, place: before.ground.place_nearest(it), origin: :by_hand })
+
+  var course = copy plan.course
+  edit green = course.greens[index]
+  match spot {
+    some(it) =>
+      green.set_hole(Hole { day, place: green.ground.place_nearest(it), origin: :by_hand })
+    none => green.clear_hole(day)
+  }
+
+  course
+}
+
+pub fn without_suggestions(plan: Plan, first: Day, last: Day) -> Course {
+  claim forgets_nothing(plan, result)
+
+  // Midnight may have passed since the button was drawn, and yesterday's holes have been cut.
+  var course = copy plan.course
+  course.clear_suggestions(max(first, plan.today), last)
+  course
+}
+
+// With no replacement, the area is removed.
+pub fn with_area_replaced(plan: Plan, index: Size, area: Area, replacement: Area?) -> Course {
+  require index < plan.course.greens.size
+  claim changes_one_green(plan.course, result, index)
+
+  spec before = plan.course.greens[index]
+  claim identical(result.greens[index], Green { ..before, areas: result.greens[index].areas })
+  claim every other in before.areas { other == area or result.greens[index].areas.has(other) }
+
+  var course = copy plan.course
+  course.greens[index].replace_area(area, replacement)
+  course
+}
+
+// The last green stays.
+pub fn without_green(plan: Plan, index: Size) -> Course {
+  require index < plan.course.greens.size
+
+  spec greens = plan.course.greens
+  claim identical(result, Course { ..plan.course, greens: result.greens })
+  claim identical(
+    result.greens[..],
+    if greens.size > 1 { greens.without(index) } else { greens[..] },
+  )
+
+  var course = copy plan.course
+  if course.greens.size > 1 { _ = course.greens.remove(index) }
+  course
+}
