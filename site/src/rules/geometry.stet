@@ -33,7 +33,14 @@ pub fn Point.distance_squared(self, other: Point) -> Int {
   (@x - other.x) * (@x - other.x) + (@y - other.y) * (@y - other.y)
 }
 
+// The rim counts as inside.
+pub spec fn is_in_circle(spot: Point, radius: Int, x: Int, y: Int) -> Bool {
+  (x - spot.x) * (x - spot.x) + (y - spot.y) * (y - spot.y) <= radius * radius
+}
+
 pub fn Point.is_within(self, distance: Length, other: Point) -> Bool {
+  claim result == is_in_circle(other, distance, @x, @y)
+
   @distance_squared(other) <= distance * distance
 }
 

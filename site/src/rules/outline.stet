@@ -23,7 +23,7 @@ pub spec fn Outline.joins(self, corners: [Point]) -> Bool {
 // Joins the corners in order, and the last to the first. It gives none unless they enclose a single
 // piece of ground.
 pub fn Outline.through(corners: [Point]) -> Outline? {
-  claim if result is some(outline) { outline.joins(corners) }
+  claim if result is some(outline) { outline.joins(corners) and is_untangled(outline.edges) }
 
   if corners.size < 3 { return none }
   edges = List.filled_by(corners.size, i => Segment {
@@ -44,7 +44,20 @@ pub fn Outline.through(corners: [Point]) -> Outline? {
   Outline { edges, bounds }
 }
 
+// No two edges meet, unless they're neighbors.
+pub spec fn is_untangled(edges: [Segment]) -> Bool {
+  every later in 0..edges.size {
+    every earlier in 0..later {
+      later - earlier == 1
+        or later - earlier == edges.size - 1
+        or not edges[earlier].meets(edges[later])
+    }
+  }
+}
+
 fn crosses_itself(edges: [Segment]) -> Bool {
+  claim result == not is_untangled(edges)
+
   for later in 2..edges.size {
     // Neighbors share a corner, and the last edge is a neighbor of the first.
     first = if later == edges.size - 1 { 1 } else { 0 }

@@ -40,3 +40,44 @@ test "the nearest point of the edge is along a side, or at a corner" {
   expect outline_of(oblong()).edge_point_nearest(at(20, 11)) == at(24, 11)
   expect outline_of(oblong()).edge_point_nearest(at(-5, 40)) == at(0, 30)
 }
+
+// On so small a grid, corners are often level with each other, or in line.
+type Small = Int where -4 <= it <= 4
+
+// The angle that the edge sweeps out as seen from a point: a whole turn from inside, and none from
+// outside.
+fn angle_round(corners: [Point], point: Point) -> F64 {
+  var angle = 0.0
+  for i, from in corners {
+    to = corners[(i + 1) % corners.size]
+    (ax, ay) = (F64(from.x - point.x), F64(from.y - point.y))
+    (bx, by) = (F64(to.x - point.x), F64(to.y - point.y))
+    angle += (ax * by - ay * bx).atan2(ax * bx + ay * by)
+  }
+
+  angle.abs()
+}
+
+test "an outline contains just the points that it goes round" (
+  figures: [(Small, Small); 6],
+  is_reversed: Bool,
+) {
+  // Taking the corners in order round a point makes most of these outlines valid.
+  var corners = figures.map(((x, y)) => Point { x: 3 * x, y: 3 * y })
+  corners.sort_with((a, b) => bearing(a) < bearing(b))
+  if is_reversed { corners.reverse() }
+
+  outline = Outline.through(corners) else return
+  for x in -13..=13 {
+    for y in -13..=13 {
+      point = Point { x, y }
+      if outline.edges.any(edge => edge.turn_to(point) == 0 and edge.distance_squared(point) == 0) {
+        continue
+      }
+
+      expect outline.contains(point) == (angle_round(corners, point) > 3.0)
+    }
+  }
+}
+
+fn bearing(point: Point) -> F64 { (F64(point.y) - 0.3).atan2(F64(point.x) - 0.7) }

@@ -1,7 +1,7 @@
 // The planner's promises in the greenkeeper's terms, for any plan that the page could ever hold.
 // They follow from the claim on Plan, and don't go through the checks in fairness.stet.
 import ./drafts { forgets_nothing }
-import ./geometry { Point, pace }
+import ./geometry { Point, is_in_circle, pace }
 import ./green { Green, Hole }
 import ./paces { Paces, Place, is_whole_pace_place, leads_to }
 import ./plan { Course, Plan }
@@ -10,7 +10,6 @@ import ./standards {
   breaks_a_rule, has_gentle_ground, is_in_saved_area, is_resting, keeps_its_distance,
   meets_every_rule,
 }
-import ./terrain { is_in_circle }
 import ./wear
 
 spec fn is_planned(plan: Plan, green: Green, hole: Hole) -> Bool {

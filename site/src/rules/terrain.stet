@@ -1,5 +1,5 @@
 // How steep the ground is, worked out for each square pace.
-import ./geometry { Length, Point, pace }
+import ./geometry { Length, Point, is_in_circle, pace }
 import ./grid { Extent, Grid }
 import ./outline { Bounds }
 import ./surface { SpotHeight, Surface }
@@ -72,13 +72,9 @@ pub fn Terrain.slope_at(self, point: Point) -> Slope? {
   try @slopes.get(square_of(point.x), square_of(point.y))
 }
 
-// These take plain numbers, since the ground round a spot can reach past the end of the plan.
+// This takes plain numbers, since the ground round a spot can reach past the end of the plan.
 pub spec fn Terrain.slope_under(self, x: Int, y: Int) -> Slope? {
   try @slopes.get(x.floor_div(pace), y.floor_div(pace))
-}
-
-pub spec fn is_in_circle(spot: Point, radius: Int, x: Int, y: Int) -> Bool {
-  (x - spot.x) * (x - spot.x) + (y - spot.y) * (y - spot.y) <= radius * radius
 }
 
 // Whether all of the ground in a circle is known to be within a limit.

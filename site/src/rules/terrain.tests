@@ -52,3 +52,39 @@ test "on rolling ground, the slope from a survey is close to the true one" {
     }
   }
 }
+
+type Rise = Int where -80 <= it <= 80
+type Offset = Int where -30 <= it <= 10
+
+test "anywhere on the plan, a plane's slope is rounded up, and known for three paces off the green" (
+  across: Rise,
+  on: Rise,
+  left: Offset,
+  front: Offset,
+) {
+  corners = [(0, 0), (6, 0), (6, 6), (0, 6)].map(((x, y)) => at(F64(left + x), F64(front + y)))
+  heights = corners.map(spot => SpotHeight { spot, height: (across * spot.x + on * spot.y) / pace })
+  terrain = Terrain.over(outline_of(corners).bounds, heights) else panic("no terrain")
+
+  truth = F64(across).hypot(F64(on)) / 0.9144
+  for corner in corners {
+    expect terrain.steepest_near(corner, 3 * pace) is some(slope)
+      and truth <= F64(slope) < truth + 1.0
+  }
+}
+
+test "a square's slope is that of its steepest corner, on every side of the origin" {
+  // This saddle rises 8 mm across for each pace on, and 8 mm on for each pace across.
+  heights = List.filled_by(9 * 9, i => {
+    (x, y) = (i % 9 - 4, i / 9 - 4)
+    SpotHeight { spot: at(F64(x), F64(y)), height: 8 * (x - 1) * y }
+  })
+
+  bounds = Bounds { left: -400, right: 400, front: -400, back: 400 }
+  terrain = Terrain.over(bounds, heights) else panic("no terrain")
+
+  // From the saddle's middle at (1, 0), those corners are (2, 3), (4, 3), (2, 2) and (4, 2) away.
+  expect [at(2.5, 2.5), at(-2.5, 2.5), at(2.5, -1.5), at(-2.5, -1.5)].map(
+    it => terrain.slope_at(it) else 0
+  ) == [32, 44, 25, 40]
+}
