@@ -15,6 +15,7 @@ const path_percent = 35
 // The wear at a spot on the morning of a day. One round leaves 100 at the hole itself.
 pub fn wear_at(holes: Holes, exit: Point, policy: Policy, day: Day, spot: Point) -> Int {
   claim never panics
+  claim every hole in holes { result >= wear_from(hole, exit, policy, day, spot) }
 
   holes.sum(hole => wear_from(hole, exit, policy, day, spot))
 }
@@ -22,6 +23,11 @@ pub fn wear_at(holes: Holes, exit: Point, policy: Policy, day: Day, spot: Point)
 pub fn wear_from(hole: Hole, exit: Point, policy: Policy, day: Day, spot: Point) -> Int {
   claim 0 <= result <= 100 * policy.rounds_on(hole.day)
   claim if not is_recent(hole, policy, day) { result == 0 }
+
+  // On the next morning, a cup has the wear of all of its rounds, however it came to be there.
+  claim if day == hole.day + 1 and spot == hole.place.spot {
+    result == 100 * policy.rounds_on(hole.day)
+  }
 
   if not is_recent(hole, policy, day) { return 0 }
   days_left = policy.rest_days - (day - hole.day - 1)
