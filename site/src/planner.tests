@@ -1,4 +1,4 @@
-import test_tabs { css, open_blank_tab, open_tab, role, wait }
+import test_tabs { BrowserTab, css, open_blank_tab, open_tab, role, wait }
 import ./practice {
   all_paces, course_of, open_course, open_practice, practice_course, saved_course, saved_text,
   today, type_paces,
@@ -100,15 +100,41 @@ test "yesterday's changes can't be undone, since that hole has been cut" {
   expect tab.is_disabled("Undo")
 }
 
-test "suggesting a day again just as it ends doesn't forget its cups" {
+// Takes some steps on Monday, and waits until ten seconds past midnight. The page only looks at the
+// date on the half minute, so it's as if it had been asleep.
+fn open_unaware_of_midnight(steps: fn(BrowserTab)) -> BrowserTab {
   tab = open_course(course_of([oblong_green(level())]))
   wait(30s)
   tab.reload()
-  cut = saved_course(tab).greens[0].hole_on(today)
-
-  // It's now ten seconds past midnight, and the page only looks at the date on the half minute.
+  steps(tab)
   wait(15h - 20s)
   expect tab.texts(css(".days button"))[0] == "Today Mar 1"
+  tab
+}
+
+test "coming back to the page moves it on to the new day, and saves the new week" {
+  tab = open_unaware_of_midnight(it => it.hide())
+  tab.show()
+  expect tab.texts(css(".days button"))[0] == "Today Mar 2"
+  expect saved_course(tab).greens[0].hole_on(today + 7) is not none
+}
+
+test "an undo or a redo just after midnight can't change the hole that was cut" {
+  command = each("Undo", "Redo")
+  tab = open_unaware_of_midnight(it => {
+    type_paces(it, "10", "6", "left")
+    type_paces(it, "20", "6", "left")
+    if command == "Redo" { it.click("Undo") }
+  })
+
+  cut = saved_course(tab).greens[0].hole_on(today)
+  tab.click(command)
+  expect cut is not none and saved_course(tab).greens[0].hole_on(today) == cut
+}
+
+test "suggesting a day again just as it ends doesn't forget its cups" {
+  tab = open_unaware_of_midnight(_ => {})
+  cut = saved_course(tab).greens[0].hole_on(today)
   tab.click("Suggest this day again")
   expect tab.texts(css(".days button"))[0] == "Today Mar 2"
   expect cut is not none and saved_course(tab).greens[0].hole_on(today) == cut

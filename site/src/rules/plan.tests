@@ -60,6 +60,19 @@ test "suggesting a day again changes that day's suggestions, and keeps its flags
   expect before.days().all(day => day == monday + 1 or after.holes_on(day) == before.holes_on(day))
 }
 
+test "each suggestion that has to move is counted, on whichever green" {
+  before = Plan.of(level_course(3), monday)
+  var course = copy before.course
+  for (index, day) in [(1, monday), (2, monday + 1)] {
+    center = before.holes_on(day)[index].place.spot
+    area = Area { name: "Divot", purpose: :repair, center, radius: 1, last_day: day }
+    course.greens[index].areas.push(area)
+  }
+
+  expect before.days_displaced_from(before.course).is_empty()
+  expect Plan.of(course, monday).days_displaced_from(course) == [monday, monday + 1]
+}
+
 test "suggesting again forgets none of the last four weeks' cups" {
   var plan = Plan.of(level_course(1), monday)
   for week in 1..=4 { plan = Plan.of(plan.course, monday + 7 * week) }
