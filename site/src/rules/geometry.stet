@@ -148,7 +148,6 @@ pub proof fn some_part_is_as_near(segment: Segment, point: Point) {
   if 0 < along < length {
     prove square(x) + square(y) == length * (start * length - square(along))
     prove square(segment.turn_to(point)) < (found + 1) * length
-    prove length * (start * length - square(along)) < length * ((found + 1) * length)
   } else {
     prove square(x) + square(y) == found * square(whole)
   }

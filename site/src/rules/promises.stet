@@ -51,7 +51,6 @@ pub proof fn a_suggestion_has_gentle_ground_all_round(
     and terrain.slope_at(near) is some(slope)
     and slope <= plan.course.policy.max_slope
 
-  prove is_in_circle(hole.place.spot, plan.course.policy.gentle_radius * pace, near.x, near.y)
   prove has_gentle_ground(green, plan.course.policy, hole.place.spot)
 }
 

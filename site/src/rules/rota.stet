@@ -41,12 +41,13 @@ pub spec fn is_settled(green: Green, policy: Policy, today: Day) -> Bool {
 pub spec fn keeps_the_record(before: Green, after: Green, today: Day) -> Bool {
   (every hole in before.holes {
     if today - longest_rest <= hole.day < today or hole.day >= today + 7 { after.holes.has(hole) }
-  })
-    and every day in today..today + days_planned {
-      if before.hole_on(day) is some(flag) and flag.origin == :by_hand {
-        after.holes.has(Hole { ..flag, place: before.ground.place_nearest(flag.place.spot) })
-      }
-    }
+  }) and every day in today..today + days_planned { keeps_the_flag(before, after, day) }
+}
+
+spec fn keeps_the_flag(before: Green, after: Green, day: Day) -> Bool {
+  flag = before.hole_on(day) else return true
+  flag.origin != :by_hand
+    or after.holes.has(Hole { ..flag, place: before.ground.place_nearest(flag.place.spot) })
 }
 
 // Planning makes up no old cups, and passes off none of its own choices as a flag, which would be
@@ -103,6 +104,8 @@ pub fn settle(
       not is_in_week(hole.day, today) or (hole.day < day and is_sound(settled, policy, hole))
     }
 
+    // The flags for the days so far have been kept.
+    invariant every earlier in today..day { keeps_the_flag(green, settled, earlier) }
     invariant invents_nothing(green, settled, today)
     invariant keeps_fair_suggestions(green, settled, policy, today)
 
@@ -207,6 +210,7 @@ proof fn stays_sound(before: Green, after: Green, added: Hole, policy: Policy, h
     is_no_worse(after, policy, hole.day, hole.place.spot, spot)
       == is_no_worse(before, policy, hole.day, hole.place.spot, spot)
   } by {
+    // Neither of the two spots has changed, so they compare as they did.
     stays_as_fair(before, after, added, policy, hole.day, spot)
     stays_as_fair(before, after, added, policy, hole.day, hole.place.spot)
   }

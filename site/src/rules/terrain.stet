@@ -164,7 +164,6 @@ proof fn circle_is_searched(spot: Point, radius: Length, x: Int, y: Int) {
   claim if is_in_circle(spot, radius, x, y) { is_searched(spot, radius, x, y) }
 
   if is_in_circle(spot, radius, x, y) {
-    prove (x - spot.x).abs() <= radius and (y - spot.y).abs() <= radius
     spec across = gap_to_square(spot.x, x.floor_div(pace))
     spec on = gap_to_square(spot.y, y.floor_div(pace))
     prove across * across <= (x - spot.x) * (x - spot.x)
@@ -181,5 +180,4 @@ proof fn square_is_in_circle(terrain: Terrain, spot: Point, radius: Length, colu
   spec x = Int(spot.x).clamp(column * pace, (column + 1) * pace - 1)
   spec y = Int(spot.y).clamp(row * pace, (row + 1) * pace - 1)
   prove is_in_circle(spot, radius, x, y)
-  prove terrain.slope_under(x, y) == (terrain.slopes.get(column, row) else none)
 }
