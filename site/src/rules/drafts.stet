@@ -55,6 +55,13 @@ pub fn with_flag(plan: Plan, index: Size, day: Day, spot: Point?) -> Course {
 
 pub fn without_suggestions(plan: Plan, first: Day, last: Day) -> Course {
   claim forgets_nothing(plan, result)
+  claim every i, green in plan.course.greens {
+    every hole in green.holes {
+      if hole.origin == :by_hand or hole.day < first or hole.day > last {
+        result.greens[i].holes.has(hole)
+      }
+    }
+  }
 
   // Midnight may have passed since the button was drawn, and yesterday's holes have been cut.
   var course = copy plan.course

@@ -1,7 +1,7 @@
 // The planner's promises in the greenkeeper's terms, for any plan that the page could ever hold.
 // They follow from the claim on Plan, and don't go through the checks in fairness.stet.
 import ./drafts { forgets_nothing }
-import ./geometry { Point, is_in_circle, pace }
+import ./geometry { Point, pace }
 import ./green { Green, Hole }
 import ./paces { Paces, Place, is_whole_pace_place, leads_to }
 import ./plan { Course, Plan }

@@ -40,7 +40,7 @@ pub spec fn is_settled(green: Green, policy: Policy, today: Day) -> Bool {
 // hand is overruled.
 pub spec fn keeps_the_record(before: Green, after: Green, today: Day) -> Bool {
   (every hole in before.holes {
-    if today - longest_rest <= hole.day < today or hole.day >= today + 7 { after.holes.has(hole) }
+    if today - 28 <= hole.day < today or hole.day >= today + 7 { after.holes.has(hole) }
   }) and every day in today..today + days_planned { keeps_the_flag(before, after, day) }
 }
 

@@ -16,6 +16,7 @@ const path_percent = 35
 pub fn wear_at(holes: Holes, exit: Point, policy: Policy, day: Day, spot: Point) -> Int {
   claim never panics
   claim every hole in holes { result >= wear_from(hole, exit, policy, day, spot) }
+  claim if every hole in holes { day > hole.day + policy.rest_days } { result == 0 }
 
   holes.sum(hole => wear_from(hole, exit, policy, day, spot))
 }
