@@ -21,26 +21,36 @@ The first visit shows a sample course. The folder button starts your own, and ma
 
 ## The rules, and what's proved
 
-The week's holes, on the screen and on the sheet, always come from a `Plan`. These hold for every `Plan`, and site/src/rules/promises.stet states the first five.
+The week's holes, on the screen and on the sheet, always come from a `Plan`. The rules in bold are proved, and the words after each say where its proof stops. In site/src/rules, standards.stet says what "fair" and "least bad" mean, and promises.stet states most of what follows.
 
 1. **Each green has exactly one hole on each of the seven days.**
 2. **A hole's paces lead to its spot,** to a hundredth of a pace. Holes only go a whole number of paces from the edges, so nothing is rounded for the sheet. Writing those numbers on the sheet is only tested, and so is telling the inside of an outline from the outside.
 3. **A suggested hole is at least the required distance from every part of the outline.** Making a curved outline from the surveyed points is only tested.
 4. **No ground within the set radius of a suggested hole is over the slope limit, or has an unknown slope.** That's by the slope that the page works out for each square pace. Working it out from the spot heights is only tested, and a bump between two readings can't be seen.
-5. **A suggested hole is outside every saved area, clear of every cup that's still resting, and on turf that's under the wear limit.** The amount of wear is an estimate, and its formula is only tested.
-6. **A green only goes without a suggestion when a flag was placed by hand, or none of its whole-pace places is fair.** That the list of those places is complete is only tested.
-7. **Planning keeps the last 28 days' holes, and the flags that were placed by hand** for the week. Such a flag goes to the nearest whole-pace place if the outline changes.
+5. **A suggested hole is outside every saved area, clear of every cup that's still resting, and on turf that's under the wear limit.** The amount of wear is an estimate. **A cup has its day's full wear on the next morning, and a green has none once all its cups have rested.** The rest of the formula is only tested.
+6. **A green only goes without a suggestion when a flag was placed by hand, or none of its whole-pace places is fair.** A place is fair if it meets rules 3 to 5, and nothing more is asked of it. **No whole-pace place is left out,** though which are inside the outline is only tested.
+7. **A stopgap is in the least bad place,** as that's defined below. So it's never in a saved area if there's a place outside them all. If such a place also has the edge distance and gentle ground, then so does the stopgap.
+8. **A hole is marked as not fair exactly when it breaks one of rules 3 to 5,** apart from a flag in a tournament's area on its day. So a stopgap always is, and a suggestion never is. That's proved of the answers that the screens and the sheet ask for, and drawing the mark is only tested.
+9. **A green's outline, slopes and places always come from its current survey,** and the outline's edges don't cross. Telling whether two edges meet is only tested, and so is reading the figures that are typed.
+10. **Planning keeps the last 28 days' holes, the saved areas, the flags that were placed by hand, and each suggestion that's still fair.** It makes up no old cups and no flags. If the outline changes, a hole goes to the nearest whole-pace place.
+11. **No change on any screen loses a saved area, a past day's cup or a flag,** except the area, flag or green that it's asked to move or remove. That covers a new survey, suggesting again and any screen that's added later, since planner.stet sends each change through drafts.stet. It leaves out what replaces the whole course: undo, redo and another tab's save, which are only tested, and a backup or a new course, which **is only opened after a yes.** That a screen names the right green, day or area is only tested, and so is planner.stet's planning and saving of the result.
 
-The claims share a few small helpers with the code, such as `Point.is_within` and `Green.hole_on`, so read those as part of the claims.
+The proofs take these as given:
+- `Point.distance_squared` is the square of the distance between two points. The other measures that the claims use, such as the distance to an edge and the steepest slope in a circle, have claims of their own.
+- A call returns, and doesn't panic. The types' ranges, and that a flag's day is in the week, are checked at run time.
+- Rule 11 rests on Stet's model of a page, which is experimental.
 
-The rest is only tested: balance and rotation, which are preferences among the fair places and not guarantees; that a suggestion stays put while it's fair; and everything that the page draws, saves and does.
+The rest is only tested: balance and rotation, which are preferences among the fair places and not guarantees; finding today's date; and everything else that the page draws, saves and does. The tests compare the inside of an outline, the curves, the slopes and the wear with plain versions or known answers.
 
 ## Where the brief is silent
 
 - **If no place is fair,** the green still needs a hole. It gets the least bad place as a *stopgap*, which is never called a suggestion, and is marked in red on the screen and as "Not fair" on the sheet. A flag that's placed by hand may go anywhere on the green, and is marked in the same way if it isn't fair.
-- **A change can move suggestions,** even today's, if they're no longer fair. A notice says so. "Keep it here" fixes one in place.
+- **The least bad place** is found by asking these in order, and the first that tells two places apart decides. Is it outside the saved areas? How far short is it of the edge distance? How far over the slope limit is it, with an unknown slope worst of all? Is it clear of resting cups? How worn is it?
+- **A whole-pace place** is at least one pace on, and at least one in from the nearer side. If the same paces from both sides end less than half a pace apart, only the one from the left counts.
+- **A change can move suggestions,** even today's, if they're no longer fair. A notice says so. A stopgap moves to a better place with no notice. "Keep it here" fixes either in place.
 - **A tournament's area** is kept through the tournament's day. On that day a flag can be put in it by hand with no warning.
 - **The planned hole is taken to be the one that was cut.** Days that were never planned, because the page wasn't opened for over a week, leave no wear.
+- **If the device's date goes back,** the holes beyond the new week are kept until their days come round. A date that's wrongly far ahead can't be told from time passing, so the holes from more than 28 days before it are forgotten.
 - **Wear** is the weekday's usual rounds, heaviest at the hole and lighter along the path to the exit. It fades evenly over the days of rest.
 - **Ground more than 8 paces from every spot height** has an unknown slope, and isn't taken to be flat.
 - **A day is balanced** if front, middle and back are within two holes of each other, and so are left, center and right.
@@ -50,7 +60,7 @@ The rest is only tested: balance and rotation, which are preferences among the f
 
 | In site/src | |
 |-|-|
-| rules/ | Geometry, slope, wear, fairness and planning, with no page in them |
+| rules/ | Geometry, slope, wear, fairness, planning and changes to a course, with no page in them |
 | drawing/ | Turning a green into SVG paths |
 | planner.stet | The current plan, with saving and undo |
 | views/ | The screens, each with its styles and page tests |
