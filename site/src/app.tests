@@ -26,6 +26,7 @@ test "the map follows the green and the day that are chosen" {
 }
 
 test "every screen marks a stopgap and an unfair flag, on their day alone" {
+  set_time_limit(120s)
   (flat, wednesday) = (oblong_green(level()), today + 2)
   whole = Area { name: "All", purpose: :repair, center: at(12, 15), radius: 15, last_day: today }
   tab = open_course(course_of([

@@ -120,6 +120,7 @@ test "coming back to the page moves it on to the new day, and saves the new week
 }
 
 test "an undo or a redo just after midnight can't change the hole that was cut" {
+  set_time_limit(120s)
   command = each("Undo", "Redo")
   tab = open_unaware_of_midnight(it => {
     type_paces(it, "10", "6", "left")

@@ -6,8 +6,9 @@ import ./green { Green, Hole }
 import ./paces { Paces, Place, is_whole_pace_place, leads_to }
 import ./plan { Course, Plan }
 import ./policy { Day }
+import ./rota { is_settled, is_sound }
 import ./standards {
-  breaks_a_rule, has_gentle_ground, is_in_saved_area, is_resting, keeps_its_distance,
+  breaks_a_rule, has_gentle_ground, is_in_saved_area, is_no_worse, is_resting, keeps_its_distance,
   meets_every_rule,
 }
 import ./wear
@@ -131,6 +132,11 @@ pub proof fn a_stopgap_does_no_needless_harm(plan: Plan, green: Green, hole: Hol
       and (is_resting(green, rules, hole.day, other.spot)
         or not is_resting(green, rules, hole.day, spot))
   }
+
+  // The plan has compared the stopgap with every other place.
+  prove is_settled(green, rules, plan.today)
+  prove is_sound(green, rules, hole)
+  prove is_no_worse(green, rules, hole.day, spot, other.spot)
 }
 
 // The mark is all that tells a stopgap from a suggestion on the sheet.

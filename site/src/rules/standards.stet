@@ -65,6 +65,8 @@ pub spec fn breaks_a_rule(green: Green, policy: Policy, hole: Hole) -> Bool {
 // Whether one spot is at least as good a stopgap as another. The first of these that tells them
 // apart decides: a saved area, the edge, the slope, a resting cup, and the wear.
 pub spec fn is_no_worse(green: Green, policy: Policy, day: Day, one: Point, other: Point) -> Bool {
+  opaque
+
   is_other_saved = is_in_saved_area(green, day, other)
   if is_in_saved_area(green, day, one) != is_other_saved { return is_other_saved }
 

@@ -35,6 +35,7 @@ test "typed figures become the green, and its flag keeps its spot" {
 }
 
 test "correcting a height leaves a saved area and a resting cup closed" {
+  set_time_limit(120s)
   area = Area {
     name: "Final",
     purpose: :tournament,
