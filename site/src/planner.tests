@@ -141,6 +141,17 @@ test "suggesting a day again just as it ends doesn't forget its cups" {
   expect cut is not none and saved_course(tab).greens[0].hole_on(today) == cut
 }
 
+test "keeping Monday's hole just as Monday ends doesn't move Tuesday's flag" {
+  tab = open_unaware_of_midnight(it => {
+    it.click("Tuesday")
+    type_paces(it, "15", "12", "left")
+    it.click("Monday")
+  })
+
+  tab.click("Keep it here")
+  expect all_paces(tab) == ["15 · 12L"] and tab.texts(css(".days button"))[0] == "Today Mar 2"
+}
+
 test "a flag isn't lost when the device's date goes back" {
   tab = open_practice()
   tab.click("Sunday")

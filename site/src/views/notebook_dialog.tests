@@ -1,5 +1,7 @@
-import test_tabs { BrowserTab, css, role }
-import ../practice { all_paces, course_of, open_course, open_practice, today, type_paces }
+import test_tabs { BrowserTab, css, open_tab, role }
+import ../practice {
+  all_paces, course_of, open_course, open_practice, saved_course, today, type_paces,
+}
 import ../rules/fixtures { at, level, oblong_green }
 import ../rules/green { Area, Green, Hole }
 
@@ -96,4 +98,15 @@ test "without heights, the suggestions become stopgaps" {
   tab.click("Flags")
   tab.click("Friday")
   expect tab.has_text(css("#verdict"), "only a stopgap")
+}
+
+test "the figures of a green that another tab has removed don't replace the next green's" {
+  tab = open_notebook()
+  second = saved_course(tab).greens[1]
+  other = open_tab("/")
+  other.click("Survey")
+  other.click("Remove this green")
+
+  tab.click("Save")
+  expect saved_course(tab).greens == [second]
 }
