@@ -1,0 +1,145 @@
+// Changes that are overtaken, by another tab or by midnight, between being shown and being made.
+import test_tabs { BrowserTab, css, wait }
+import ./practice { course_of, open_course, saved_course, saved_text, today, type_paces }
+import ./rules/fixtures { at, ground_of, level, oblong, oblong_green, with_flag }
+import ./rules/green { Area, Green }
+import ./rules/plan { Course, Plan }
+import ./rules/policy { Policy }
+
+with test_tabs
+
+// Each way of changing one green. A dialog stays open while the page changes behind it.
+table Gesture | screen: Str | is_in_dialog: Bool {
+  move_flag   | "Flags"     | false
+  lift_flag   | "Flags"     | false
+  add_area    | "Areas"     | true
+  edit_area   | "Areas"     | true
+  remove_area | "Areas"     | false
+  type_survey | "Survey"    | true
+  add_height  | "Survey"    | false
+  rename      | "Survey"    | false
+  remove      | "Survey"    | false
+}
+
+fn Gesture.begin(self, tab: BrowserTab) {
+  tab.click(@screen)
+  match self {
+    :add_area => tab.click("Close for repair")
+    :edit_area => {
+      tab.click("Edit Final")
+      tab.type("Name", "Open")
+    }
+    :type_survey => {
+      tab.click("Type or paste figures")
+      tab.type(css(".pages label:last-child textarea"), "1, 1, 1")
+    }
+    :add_height => {
+      tab.click("Spot heights")
+      for field in ["Across", "On", "Height, cm"] { tab.type(field, "1") }
+    }
+    :rename => tab.type("Name of green 1", "Alps")
+    else => {}
+  }
+}
+
+fn Gesture.finish(self, tab: BrowserTab) {
+  match self {
+    :move_flag => type_paces(tab, "10", "6", "left")
+    :lift_flag => tab.click("Suggest a spot instead")
+    :add_area | :edit_area | :type_survey => tab.click("Save")
+    :remove_area => tab.click("Remove Final")
+    :add_height => tab.click("Add height")
+    :rename => tab.press("enter")
+    :remove => tab.click("Remove this green")
+  }
+}
+
+// They're alike but for their names, so a change that's meant for one would work on the next.
+fn three_greens() -> Course {
+  area = Area {
+    name: "Final",
+    purpose: :tournament,
+    center: at(18, 6),
+    radius: 2,
+    last_day: today + 9,
+  }
+
+  flagged = with_flag(with_flag(oblong_green(level()), today, at(5, 8)), today + 1, at(12, 22))
+  Plan.of(
+    course_of(["A", "B", "C"].map(name => Green { ..flagged, name, areas: [area] })),
+    today,
+  ).course
+}
+
+const before = three_greens()
+
+type OtherTab = removes_the_green | surveys_the_green
+
+fn OtherTab.course(self) -> Course {
+  var course = copy before
+  match self {
+    :removes_the_green => _ = course.greens.remove(0)
+    :surveys_the_green => course.greens[0].set_ground(ground_of(oblong(), level()[1..]))
+  }
+
+  course
+}
+
+test "a change isn't made to a green that another tab has changed since it was shown" {
+  set_time_limit(120s)
+  (gesture, theirs) = (each(Gesture.all), each(OtherTab.all).course())
+  is_heard = gesture.is_in_dialog and each(false, true)
+  tab = open_course(before)
+  gesture.begin(tab)
+  tab.store(:local, "course", saved_text(theirs), is_heard: is_heard)
+  gesture.finish(tab)
+  expect saved_course(tab) == theirs and tab.screen().contains("Another tab has changed")
+
+  // What was typed is still there, and having been told, they can go ahead.
+  if gesture.is_in_dialog {
+    gesture.finish(tab)
+    expect saved_course(tab).greens[0] != theirs.greens[0]
+  }
+}
+
+test "a change is still made if another tab has only changed another green" {
+  set_time_limit(120s)
+  gesture = each(Gesture.all)
+  var theirs = copy before
+  theirs.greens[2].name = "Theirs"
+
+  tab = open_course(before)
+  gesture.begin(tab)
+  tab.store(:local, "course", saved_text(theirs), is_heard: false)
+  gesture.finish(tab)
+  greens = saved_course(tab).greens
+  expect greens[0] != before.greens[0] and greens.last()?.name == "Theirs"
+}
+
+test "rules that another tab has set aren't put back by a form that hadn't heard" {
+  theirs = Course { ..before, policy: Policy { max_slope: 20 } }
+  tab = open_course(before)
+  tab.click("Rules")
+  tab.type("Monday", "5")
+  tab.store(:local, "course", saved_text(theirs), is_heard: false)
+  tab.click("Apply")
+  expect saved_course(tab) == theirs and not tab.screen().contains("follows the new rules")
+}
+
+test "a change that's made as Monday ends moves neither Monday's flag nor Tuesday's" {
+  set_time_limit(120s)
+  gesture = each(Gesture.all)
+  tab = open_course(before)
+
+  // The page looks at the date on the half minute, so ten seconds past midnight it hasn't noticed.
+  wait(30s)
+  tab.reload()
+  gesture.begin(tab)
+  wait(15h - 20s)
+  gesture.finish(tab)
+
+  green = saved_course(tab).greens[0]
+  expect green.hole_on(today + 7) is not none
+  expect [today, today + 1].all(day => green.hole_on(day) == before.greens[0].hole_on(day))
+  expect tab.screen().contains("That day is over") == (gesture.screen == "Flags")
+}
