@@ -46,16 +46,27 @@ pub fn choose_green(index: Size) { @chosen_index = index }
 pub fn choose_day(day: Day) { @chosen_day = day }
 
 // This is for changes that leave the holes alone, and take away no green and no area.
-pub fn change(make_change: fn(edit Course)) { adopt(now => drafts.amended(now, make_change)) }
+pub fn change(make_change: fn(edit Course)) -> ignorable Bool {
+  adopt(now => drafts.amended(now, make_change))
+}
 
 pub fn change_green(make_change: fn(edit Green)) {
   change(course => make_change(edit course.greens[@index]))
 }
 
 // Puts the chosen day's flag on the place that's nearest to a spot.
-pub fn place_flag(spot: Point) { adopt(now => drafts.with_flag(now, @index, @day, spot)) }
+pub fn place_flag(spot: Point) { set_flag(@day, spot) }
 
-pub fn lift_flag() { adopt(now => drafts.with_flag(now, @index, @day, none)) }
+pub fn lift_flag() { set_flag(@day, none) }
+
+// `shown_day` is read before catching up, since midnight moves the choice on to the next day.
+fn set_flag(shown_day: Day, spot: Point?) {
+  adopt(now => {
+    if is_in_week(shown_day, now.today) { return drafts.with_flag(now, @index, shown_day, spot) }
+    toasts.show("That day is over, so its flag wasn't changed.", kind: :warning)
+    copy now.course
+  })
+}
 
 // Replaces the suggestions for these days. Flags that were placed by hand stay.
 pub fn suggest_again(first: Day, last: Day) {
@@ -66,14 +77,35 @@ pub fn replace_area(area: Area, replacement: Area?) {
   adopt(now => drafts.with_area_replaced(now, @index, area, replacement))
 }
 
-pub fn remove_green() { adopt(now => drafts.without_green(now, @index)) }
+pub fn remove_green() -> Bool { adopt(now => drafts.without_green(now, @index)) }
 
-pub fn replace_course(course: Course) { adopt(_ => copy course) }
+pub fn replace_course(course: Course) {
+  // It replaces whatever is there, so there's no need to have seen that first.
+  catch_up()
+  adopt(_ => copy course)
+}
+
+pub const overtaken_message =
+  "Another tab has changed this green since you opened this. Save again to go ahead anyway."
+
+// A dialog stays open while another tab changes the green behind it, so it asks this before it
+// saves.
+pub fn has_green_changed_from(seen: Green) -> Bool {
+  catch_up()
+  @green.as_entered() != seen.as_entered()
+}
 
 // Makes a change as one step that can be undone, and says if other suggestions had to give way.
-// It's private, so that the screens have to go through the claims in drafts.stet.
-fn adopt(draft_from: fn(Plan) -> Course) {
+// It's private, so that the screens have to go through the claims in drafts.stet. It changes
+// nothing, and returns false, if the green or the rules that were on the screen are out of date.
+fn adopt(draft_from: fn(Plan) -> Course) -> ignorable Bool {
+  shown = (@green.as_entered(), @policy)
   catch_up()
+  if (@green.as_entered(), @policy) != shown {
+    toasts.show("Another tab has changed the plan. Check it, and try again.", kind: :warning)
+    return false
+  }
+
   before = copy @plan
   course = draft_from(before)
   show_and_save(course)
@@ -84,6 +116,8 @@ fn adopt(draft_from: fn(Plan) -> Course) {
     warning = if moved.has(@plan.today) { " Today's sheet has changed." } else { "" }
     toasts.show("{moved.size.with_noun("suggested hole")} had to move.{warning}")
   }
+
+  true
 }
 
 pub fn undo() {

@@ -46,6 +46,11 @@ pub fn Green.set_ground(edit self, ground: Ground) {
   @ground = Frozen.of(ground)
 }
 
+// All that someone entered, without the holes that the planner chose.
+pub fn Green.as_entered(self) -> Green {
+  Green { ..self, holes: @holes.filter(hole => hole.origin == :by_hand) }
+}
+
 pub fn Green.hole_on(self, day: Day) -> Hole? {
   claim match result {
     some(hole) => hole.day == day and @holes.has(hole)

@@ -9,6 +9,7 @@ pub view AreaDialog(area: Area, on.save: Area, on.close) {
   var name = copy area.name
   var radius: Int? = area.radius
   var last_date: time.Date? = date_of(area.last_day)
+  var seen = copy planner.green
   var problem: Text? = none
 
   fn refuse(message: Str) { @problem = message }
@@ -20,6 +21,11 @@ pub view AreaDialog(area: Area, on.save: Area, on.close) {
     last_day =
       day_of(@last_date else return refuse("Choose a date.")) else return refuse("Check the year.")
     if last_day < planner.plan.today { return refuse("That day has already passed.") }
+    if planner.has_green_changed_from(@seen) {
+      @seen = planner.green
+      return refuse(planner.overtaken_message)
+    }
+
     on.save(Area { ..area, name: @name.trim(), radius: paces, last_day })
   }
 

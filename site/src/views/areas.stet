@@ -16,7 +16,9 @@ pub view Areas() {
 
   fn save(area: Area) {
     Editing { area: original, is_new } = replace(edit @editing, none) else return
-    if is_new {
+
+    // If another tab has moved or removed the original, what was typed becomes an area of its own.
+    if is_new or not planner.green.areas.has(original) {
       planner.change_green(green => green.areas.push(area))
       @chosen = planner.green.areas.size - 1
     } else {

@@ -29,12 +29,16 @@ pub view GreenDetails() {
 }
 
 fn add_green() {
-  planner.change(course => if course.greens.size < max_greens { course.greens.push(blank_green()) })
-  planner.choose_green(planner.plan.course.greens.size - 1)
+  is_added = planner.change(course => {
+    if course.greens.size < max_greens { course.greens.push(blank_green()) }
+  })
+
+  if is_added { planner.choose_green(planner.plan.course.greens.size - 1) }
 }
 
 fn remove_green() {
   number = planner.index + 1
-  planner.remove_green()
-  toasts.show("Green {number} was removed. Undo brings it back.")
+  if planner.remove_green() {
+    toasts.show("Green {number} was removed. Undo brings it back.")
+  }
 }

@@ -9,6 +9,7 @@ pub view NotebookDialog(on.close) {
   var corners_text = write_corners(planner.green.ground.survey.corners)
   var heights_text = write_heights(planner.green.ground.survey.heights)
   var is_rounded = planner.green.ground.survey.is_rounded
+  var seen = copy planner.green
   var problem: Text? = none
 
   fn refuse(message: Str) { @problem = message }
@@ -22,6 +23,11 @@ pub view NotebookDialog(on.close) {
       return refuse(
         "Line {line.number} of the spot heights should be two figures from -60 to 60, and then a height."
       )
+    }
+
+    if planner.has_green_changed_from(@seen) {
+      @seen = planner.green
+      return refuse(planner.overtaken_message)
     }
 
     resurvey(survey => survey = Survey {

@@ -20,8 +20,9 @@ view PolicyForm(policy: Policy) {
   }
 
   fn apply() {
-    planner.change(course => course.policy = @entered)
-    toasts.show("The plan follows the new rules.", kind: :success)
+    if planner.change(course => course.policy = @entered) {
+      toasts.show("The plan follows the new rules.", kind: :success)
+    }
   }
 
   <form class="rules" on.submit={apply()}>
