@@ -119,6 +119,15 @@ test "coming back to the page moves it on to the new day, and saves the new week
   expect saved_course(tab).greens[0].hole_on(today + 7) is not none
 }
 
+test "the new week is saved even if another tab saved while this one slept" {
+  tab = open_unaware_of_midnight(it => it.hide())
+  renamed = Course { ..saved_course(tab), name: "Renamed" }
+  tab.store(:local, "course", saved_text(renamed), is_heard: false)
+  tab.show()
+  expect tab.texts(css(".days button"))[0] == "Today Mar 2"
+  expect saved_course(tab).greens[0].hole_on(today + 7) is not none
+}
+
 test "an undo or a redo just after midnight can't change the hole that was cut" {
   set_time_limit(120s)
   command = each("Undo", "Redo")
