@@ -4,6 +4,7 @@ import ./practice {
   today, type_paces,
 }
 import ./rules/fixtures { level, oblong_green }
+import ./wording { short_paces }
 
 with test_tabs
 
@@ -119,13 +120,31 @@ test "coming back to the page moves it on to the new day, and saves the new week
   expect saved_course(tab).greens[0].hole_on(today + 7) is not none
 }
 
-test "the new week is saved even if another tab saved while this one slept" {
-  tab = open_unaware_of_midnight(it => it.hide())
-  renamed = Course { ..saved_course(tab), name: "Renamed" }
-  tab.store(:local, "course", saved_text(renamed), is_heard: false)
-  tab.show()
+type Waking = shown | timer | reloaded | undone
+type OtherSave = missing | heard | unheard
+
+test "however the page learns of a new day, the holes that it shows are saved" {
+  set_time_limit(120s)
+  (waking, other_save) = (each(Waking.all), each(OtherSave.all))
+  tab = open_unaware_of_midnight(it => if waking == :shown { it.hide() })
+  if other_save != :missing {
+    renamed = Course { ..saved_course(tab), name: "Renamed" }
+    tab.store(:local, "course", saved_text(renamed), is_heard: other_save == :heard)
+  }
+
+  match waking {
+    :shown => tab.show()
+    :timer => wait(1m)
+    :reloaded => tab.reload()
+    :undone => tab.press("ctrl+z")
+  }
+
   expect tab.texts(css(".days button"))[0] == "Today Mar 2"
-  expect saved_course(tab).greens[0].hole_on(today + 7) is not none
+  tab.click("Monday")
+  saved = saved_course(tab)
+  expect saved.greens[0].hole_on(today + 7) is some(hole)
+    and all_paces(tab) == [short_paces(hole.place.paces)]
+  expect saved.name == if other_save == :missing { "Practice" } else { "Renamed" }
 }
 
 test "an undo or a redo just after midnight can't change the hole that was cut" {
