@@ -141,7 +141,13 @@ fn show_and_save(course: Course) {
 fn follow_other_tab() {
   course = @store.value.course else return
   @history.clear()
-  @plan = Plan.of(course, current_day())
+
+  // If midnight has passed too, the new day's holes may not be in what the other tab saved.
+  if current_day() == @plan.today {
+    @plan = Plan.of(course, @plan.today)
+  } else {
+    show_and_save(course)
+  }
 }
 
 // A tab that was asleep may have missed another tab's save, or midnight.
