@@ -107,3 +107,10 @@ test "the dot between two close corners can still be picked up" {
   drag(tab, (0.0, 1.0), (-2.0, 1.0))
   expect figures(tab).0 == "0, 0\n24, 0\n24, 30\n0, 30\n0, 2\n-2, 1"
 }
+
+test "nudging a corner out and back leaves the holes where they were" {
+  tab = open_survey()
+  drag(tab, (0.0, 0.0), (0.0, 0.0))
+  for key in ["down", "up", "down", "up", "down", "up"] { tab.press_in(css("#map"), key) }
+  expect figures(tab).0 == "0, 0\n24, 0\n24, 30\n0, 30" and all_paces(tab)[0] == "8 · 5L"
+}
