@@ -102,6 +102,30 @@ pub proof fn a_change_opens_no_area_and_no_resting_turf(
   }
 }
 
+// A flag doesn't drift as its green is reshaped. Whatever outline the green had in between, the flag
+// ends up where the last one alone would have put it.
+pub proof fn a_flag_does_not_drift(
+  first: Course,
+  second: Course,
+  direct: Course,
+  today: Day,
+  index: Size,
+  flag: Hole,
+) {
+  require index < first.greens.size and index < second.greens.size and index < direct.greens.size
+  require first.greens[index].hole_on(flag.day) == flag
+  require direct.greens[index].hole_on(flag.day) == flag
+  require identical(direct.greens[index].ground, second.greens[index].ground)
+  require flag.origin == :by_hand and today <= flag.day < today + 7
+  claim if Plan.of(first, today) returns between
+      and second.greens[index].holes == between.course.greens[index].holes
+      and Plan.of(second, today) returns after_both
+      and Plan.of(direct, today) returns after_one {
+    after_both.course.greens[index].hole_on(flag.day)?.place
+      == after_one.course.greens[index].hole_on(flag.day)?.place
+  }
+}
+
 // A planner that found fault with every spot would keep the promises above, but not this one.
 pub proof fn a_stopgap_means_that_nowhere_is_fair(
   plan: Plan,

@@ -45,6 +45,23 @@ test "a new outline moves a flag to the nearest whole paces" {
   expect spot_on(green, monday) == at(5.3, 9.2)
 }
 
+type Nudge = Int where -60 <= it <= 60
+
+test "after any small changes to the outline, a hole is as near as it can be to its first spot" (
+  nudges: [(Nudge, Nudge); 3],
+  is_by_hand: Bool,
+) {
+  (spot, heights) =
+    (at(12, 15), level().filter(it => it.spot.x % 600 == 0 and it.spot.y % 600 == 0))
+  var green = oblong_green(heights)
+  green = settle_near(spot, if is_by_hand { with_flag(green, monday, spot) } else { green })
+  for (x, y) in nudges {
+    green.set_ground(ground_of([Point { x, y }, at(24, 0), at(24, 30), at(0, 30)], heights))
+    green = settle_near(at(0, 0), green)
+    expect green.hole_on(monday)?.place == green.ground.place_nearest(spot)
+  }
+}
+
 test "with no fair place there's still a hole each day, but it isn't a suggestion" {
   steep = oblong_green(heights_of((_, y) => 40.0 * y + y * y))
   green = settle_near(at(24, 30), steep)
