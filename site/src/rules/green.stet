@@ -9,7 +9,21 @@ import ./policy { Day }
 // is never passed off as a suggestion.
 pub type Origin = suggested | by_hand | stopgap
 
-pub data Hole { day: Day, place: Place, origin: Origin }
+// `shifted_from` is the spot that was chosen, while a new outline keeps the hole off it.
+pub data Hole { day: Day, place: Place, origin: Origin, shifted_from: Point? = none }
+
+pub fn Hole.chosen_spot(self) -> Point { @shifted_from else @place.spot }
+
+// Every shift starts from the chosen spot, or many small ones would add up.
+pub fn Hole.fitted_to(self, ground: Ground) -> Hole {
+  claim result.day == @day and result.origin == @origin
+  claim result.chosen_spot() == @chosen_spot()
+  claim result.place == ground.place_nearest(@chosen_spot())
+
+  spot = @chosen_spot()
+  place = ground.place_nearest(spot)
+  Hole { ..self, place, shifted_from: if place.spot == spot { none } else { spot } }
+}
 
 // A green needs only five weeks of holes. Having a limit shows that their wear can be added up.
 pub type Holes = List<Hole> where it.size <= 1000

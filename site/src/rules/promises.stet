@@ -6,7 +6,7 @@ import ./green { Green, Hole }
 import ./paces { Paces, Place, is_whole_pace_place, leads_to }
 import ./plan { Course, Plan }
 import ./policy { Day }
-import ./rota { is_settled, is_sound }
+import ./rota { has_one_hole_on, is_settled, is_sound, keeps_the_record }
 import ./standards {
   breaks_a_rule, has_gentle_ground, is_in_saved_area, is_no_worse, is_resting, keeps_its_distance,
   meets_every_rule,
@@ -123,6 +123,28 @@ pub proof fn a_flag_does_not_drift(
       and Plan.of(direct, today) returns after_one {
     after_both.course.greens[index].hole_on(flag.day)?.place
       == after_one.course.greens[index].hole_on(flag.day)?.place
+  }
+
+  planning_fits_the_flag(first, today, index, flag)
+  planning_fits_the_flag(direct, today, index, flag)
+  if second.greens[index].hole_on(flag.day) is some(moved) and moved.origin == :by_hand {
+    planning_fits_the_flag(second, today, index, moved)
+  }
+}
+
+proof fn planning_fits_the_flag(course: Course, today: Day, index: Size, flag: Hole) {
+  require index < course.greens.size and course.greens[index].hole_on(flag.day) == flag
+  require flag.origin == :by_hand and today <= flag.day < today + 7
+  claim if Plan.of(course, today) returns plan {
+    plan.course.greens[index].hole_on(flag.day) == flag.fitted_to(course.greens[index].ground)
+  }
+
+  if Plan.of(course, today) returns plan {
+    spec (before, after) = (course.greens[index], plan.course.greens[index])
+    prove keeps_the_record(before, after, today)
+    prove after.holes.has(flag.fitted_to(before.ground))
+    prove is_settled(after, course.policy, today)
+    prove has_one_hole_on(after, flag.day)
   }
 }
 

@@ -46,8 +46,7 @@ pub spec fn keeps_the_record(before: Green, after: Green, today: Day) -> Bool {
 
 spec fn keeps_the_flag(before: Green, after: Green, day: Day) -> Bool {
   flag = before.hole_on(day) else return true
-  flag.origin != :by_hand
-    or after.holes.has(Hole { ..flag, place: before.ground.place_nearest(flag.place.spot) })
+  flag.origin != :by_hand or after.holes.has(flag.fitted_to(before.ground))
 }
 
 // Planning makes up no old cups, and passes off none of its own choices as a flag, which would be
@@ -76,7 +75,7 @@ pub spec fn keeps_fair_suggestions(
 
 spec fn stays_if_fair(green: Green, policy: Policy, planned: Hole?, hole: Hole) -> Bool {
   some(was) = planned else return true
-  place = green.ground.place_nearest(was.place.spot)
+  place = green.ground.place_nearest(was.chosen_spot())
   if was.origin != :suggested or not meets_every_rule(green, policy, hole.day, place.spot) {
     return true
   }
@@ -130,7 +129,7 @@ pub fn settle(
           next,
           policy,
           hole.day,
-          green.ground.place_nearest(was.place.spot).spot,
+          green.ground.place_nearest(was.chosen_spot()).spot,
         )
       }
     }
@@ -159,11 +158,9 @@ fn hole_for(
   claim stays_if_fair(green, policy, planned, result)
 
   if planned is some(hole) {
-    place = green.ground.place_nearest(hole.place.spot)
-    if hole.origin == :by_hand { return Hole { day, place, origin: :by_hand } }
-    if hole.origin == :suggested and is_fair(green, policy, day, place.spot) {
-      return Hole { day, place, origin: :suggested }
-    }
+    kept = Hole { ..hole.fitted_to(green.ground), day }
+    if kept.origin == :by_hand { return kept }
+    if kept.origin == :suggested and is_fair(green, policy, day, kept.place.spot) { return kept }
   }
 
   match best_fair_place(green, policy, day, cost) {
