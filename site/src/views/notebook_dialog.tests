@@ -110,3 +110,11 @@ test "the figures of a green that another tab has removed don't replace the next
   tab.click("Save")
   expect saved_course(tab).greens == [second]
 }
+
+test "an outline that gives today's flag new paces warns that the sheet has changed" {
+  tab = open_notebook()
+  tab.type(css(outline), "-1, 0\n24, 0\n24, 30\n-1, 30")
+  tab.click("Save")
+  expect all_paces(tab)[0] == "8 · 6L"
+    and tab.has_text(css(".toasts"), "Today's sheet has changed.")
+}

@@ -1,5 +1,6 @@
 import test_tabs { BrowserTab, css }
-import ../practice { open_practice }
+import ../practice { all_paces, course_of, open_course, open_practice }
+import ../rules/fixtures { oblong_green }
 
 with test_tabs
 
@@ -55,4 +56,14 @@ test "a figure that's out of range or missing stops the form" {
     expect tab.is_disabled("Undo") and tab.count(css("input:invalid")) == 1
     tab.close()
   }
+}
+
+test "moving today's stopgap warns that the sheet has changed" {
+  tab = open_course(course_of([oblong_green([])]))
+  printed = all_paces(tab)
+  tab.click("Rules")
+  tab.type(field(1, 1), "6")
+  tab.click("Apply")
+  tab.click("Flags")
+  expect all_paces(tab) != printed and tab.has_text(css(".toasts"), "Today's sheet has changed.")
 }
