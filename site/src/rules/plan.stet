@@ -129,6 +129,17 @@ pub fn Plan.unfair_greens(self, day: Day) -> List<Size> {
 // The day of each suggestion in `course` that this plan couldn't keep. One that shifted by less
 // than a pace, to fit a new outline, doesn't count.
 pub fn Plan.days_displaced_from(self, course: Course) -> List<Day> {
+  require course.greens.size == @course.greens.size
+
+  // No figure on any day's sheet changes without being reported.
+  claim every i, green in course.greens {
+    every hole in green.holes {
+      if hole.day >= @today and @course.greens[i].hole_on(hole.day) is some(now) {
+        now.place.paces == hole.place.paces or result.has(hole.day)
+      }
+    }
+  }
+
   var days = List<Day>()
   for i, green in course.greens {
     for hole in green.holes {
