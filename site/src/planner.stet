@@ -95,7 +95,7 @@ pub fn has_green_changed_from(seen: Green) -> Bool {
   @green.as_entered() != seen.as_entered()
 }
 
-// Makes a change as one step that can be undone, and says if other suggestions had to give way.
+// Makes a change as one step that can be undone, and says if other holes had to give way.
 // It's private, so that the screens have to go through the claims in drafts.stet. It changes
 // nothing, and returns false, if the green or the rules that were on the screen are out of date.
 fn adopt(draft_from: fn(Plan) -> Course) -> ignorable Bool {
@@ -114,7 +114,7 @@ fn adopt(draft_from: fn(Plan) -> Course) -> ignorable Bool {
   moved = @plan.days_displaced_from(course)
   if not moved.is_empty() {
     warning = if moved.has(@plan.today) { " Today's sheet has changed." } else { "" }
-    toasts.show("{moved.size.with_noun("suggested hole")} had to move.{warning}")
+    toasts.show("{moved.size.with_noun("hole")} changed position.{warning}")
   }
 
   true

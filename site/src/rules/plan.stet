@@ -126,8 +126,7 @@ pub fn Plan.unfair_greens(self, day: Day) -> List<Size> {
   found
 }
 
-// The day of each suggestion in `course` that this plan couldn't keep. One that shifted by less
-// than a pace, to fit a new outline, doesn't count.
+// The day of each hole in `course` that this plan gives other paces, or moves by a pace or more.
 pub fn Plan.days_displaced_from(self, course: Course) -> List<Day> {
   require course.greens.size == @course.greens.size
 
@@ -142,14 +141,23 @@ pub fn Plan.days_displaced_from(self, course: Course) -> List<Day> {
 
   var days = List<Day>()
   for i, green in course.greens {
-    for hole in green.holes {
-      if hole.origin != :suggested or hole.day < @today { continue }
-      now = @course.greens[i].hole_on(hole.day) else continue
-      if now.place.spot.distance_squared(hole.place.spot) >= pace * pace { days.push(hole.day) }
+    invariant every earlier in 0..i {
+      every hole in course.greens[earlier].holes {
+        if hole.day >= @today and is_displaced(hole, @course.greens[earlier]) { days.has(hole.day) }
+      }
     }
+
+    displaced =
+      green.holes.filter(hole => hole.day >= @today and is_displaced(hole, @course.greens[i]))
+    days += displaced.map(hole => hole.day)
   }
 
   days
+}
+
+fn is_displaced(hole: Hole, green: Green) -> Bool {
+  now = green.hole_on(hole.day)?.place else return false
+  now.paces != hole.place.paces or now.spot.distance_squared(hole.place.spot) >= pace * pace
 }
 
 pub fn Plan.tally(self, day: Day) -> Tally {

@@ -102,8 +102,8 @@ pub proof fn a_change_opens_no_area_and_no_resting_turf(
   }
 }
 
-// A flag doesn't drift as its green is reshaped. Whatever outline the green had in between, the flag
-// ends up where the last one alone would have put it.
+// A flag doesn't drift as its green is reshaped. Whatever outline the green had in between, the
+// flag ends up where the last one alone would have put it.
 pub proof fn a_flag_does_not_drift(
   first: Course,
   second: Course,

@@ -118,5 +118,5 @@ test "closing the ground under today's suggestion warns that the sheet has chang
   tab.type("Radius in paces", "15")
   tab.type("Last day of rest", "2027-03-01")
   tab.click("Save")
-  expect tab.has_text(css(".toasts"), "had to move. Today's sheet has changed.")
+  expect tab.has_text(css(".toasts"), "changed position. Today's sheet has changed.")
 }

@@ -33,7 +33,7 @@ test "a flag on a later suggestion moves that one away" {
     (position(tab), tab.value("On"), tab.value("Across"), tab.value("From"))
   tab.click("Tuesday")
   type_paces(tab, on_paces, across, edge)
-  expect position(tab) == taken and tab.has_text(css(".toast"), "had to move.")
+  expect position(tab) == taken and tab.has_text(css(".toast"), "changed position.")
   expect not tab.has_text(css(".toast"), "Today's sheet")
 
   tab.click("Wednesday")
