@@ -91,6 +91,16 @@ test "a clock that's wrongly set to years ago loses no cups and no flags" {
   expect Plan.of(mistaken.course, monday + 7) == before
 }
 
+test "a clock that's wrongly a year ahead loses no cups and no flags" {
+  var course = Plan.of(level_course(1), monday).course
+  course.greens[0] = with_flag(course.greens[0], monday + 9, at(12, 15))
+  before = Plan.of(course, monday + 7)
+
+  mistaken = Plan.of(before.course, monday + 372)
+  holes = Plan.of(mistaken.course, monday + 7).course.greens[0].holes
+  expect before.course.greens[0].holes.all(hole => holes.has(hole))
+}
+
 test "a saved plan comes back the same" {
   plan = Plan.of(level_course(2), monday)
   expect Plan.of(json.decode<Course>(json.encode(plan.course)), monday) == plan
