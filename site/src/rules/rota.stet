@@ -37,10 +37,15 @@ pub spec fn is_settled(green: Green, policy: Policy, today: Day) -> Bool {
 }
 
 // No hole is forgotten while its turf could still be recovering, and no flag that was placed by
-// hand is overruled.
+// hand is overruled. The date may be wrong, so a hole also stays until eight weeks' have followed
+// it.
 pub spec fn keeps_the_record(before: Green, after: Green, today: Day) -> Bool {
   (every hole in before.holes {
-    if today - 28 <= hole.day < today or hole.day >= today + 7 { after.holes.has(hole) }
+    if today - 28 <= hole.day < today
+        or hole.day >= today + 7
+        or (hole.day < today and before.holes.count(other => hole.day < other.day < today) < 56) {
+      after.holes.has(hole)
+    }
   }) and every day in today..today + days_planned { keeps_the_flag(before, after, day) }
 }
 
