@@ -25,7 +25,7 @@ pub fn Hole.fitted_to(self, ground: Ground) -> Hole {
   Hole { ..self, place, shifted_from: if place.spot == spot { none } else { spot } }
 }
 
-// A green needs only five weeks of holes. Having a limit shows that their wear can be added up.
+// A green needs only nine weeks of holes. Having a limit shows that their wear can be added up.
 pub type Holes = List<Hole> where it.size <= 1000
 
 pub type Purpose = tournament | repair

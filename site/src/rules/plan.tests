@@ -88,7 +88,11 @@ test "a clock that's wrongly set to years ago loses no cups and no flags" {
   before = Plan.of(course, monday + 7)
 
   mistaken = Plan.of(before.course, monday - 9000)
-  expect Plan.of(mistaken.course, monday + 7) == before
+  var after = copy Plan.of(mistaken.course, monday + 7).course
+
+  // The mistaken week is too long ago to wear anything, and goes when newer cups push it out.
+  after.greens[0].holes.retain(hole => not mistaken.days().has(hole.day))
+  expect after == before.course
 }
 
 test "a clock that's wrongly a year ahead loses no cups and no flags" {

@@ -102,7 +102,11 @@ pub fn settle(
   claim invents_nothing(green, result, today)
   claim keeps_fair_suggestions(green, result, policy, today)
 
-  var settled = Green { ..green, holes: green.holes.filter(hole => is_remembered(hole, today)) }
+  var settled = Green {
+    ..green,
+    holes: green.holes.filter(hole => is_remembered(hole, green, today)),
+  }
+
   for day in today..today + days_planned {
     invariant every hole in settled.holes {
       not is_in_week(hole.day, today) or (hole.day < day and is_sound(settled, policy, hole))
@@ -143,10 +147,17 @@ pub fn settle(
   settled
 }
 
+// That's the longest rest, the week that was planned, and three weeks for a wrong date to be
+// noticed.
+const cups_remembered = longest_rest + days_planned + 21
+
 // There are only holes beyond the week if the device's date has gone back. They're left as they are
-// until their days come round again.
-fn is_remembered(hole: Hole, today: Day) -> Bool {
-  hole.day >= today - longest_rest and not is_in_week(hole.day, today)
+// until their days come round again. Old cups are counted as well as dated, since a date that has
+// jumped ahead would make them all look old.
+fn is_remembered(hole: Hole, green: Green, today: Day) -> Bool {
+  if is_in_week(hole.day, today) { return false }
+  hole.day >= today - longest_rest
+    or green.holes.count(other => hole.day < other.day < today) < cups_remembered
 }
 
 // A hole that's already planned stays put if it can. It only shifts when the outline has changed,

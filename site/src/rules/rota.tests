@@ -89,11 +89,15 @@ test "a stopgap keeps out of a saved area if it can" {
   expect spot_on(green, monday + 1) == at(12, 15)
 }
 
-test "as days pass, the week moves on and holes are remembered for four weeks" {
+test "as days pass, the week moves on and holes are remembered for eight weeks" {
   first_week = settle_near(at(0, 0), oblong_green(level()))
   next_day = settle_near(at(0, 0), first_week, today: monday + 1)
   expect next_day.holes[..7] == first_week.holes and next_day.holes.size == 8
 
-  next_month = settle_near(at(0, 0), first_week, today: monday + 33)
-  expect next_month.holes.map(hole => hole.day - monday) == [5, 6, 33, 34, 35, 36, 37, 38, 39]
+  var green = copy first_week
+  for week in 1..=9 {
+    green = settle_near(at(0, 0), green, today: monday + 7 * week)
+  }
+
+  expect green.holes.map(hole => hole.day - monday) == List.filled_by(56 + 7, i => 7 + i)
 }
