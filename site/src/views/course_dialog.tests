@@ -1,5 +1,7 @@
-import test_tabs { css, open_tab, role }
-import ../practice { all_paces, open_practice, type_paces }
+import test_tabs { BrowserTab, css, open_tab, role }
+import ../practice { all_paces, open_practice, today, type_paces }
+import ../rules/fixtures { oblong_green }
+import ../rules/green { Green, Hole }
 
 with test_tabs
 
@@ -53,6 +55,23 @@ test "a file that isn't a backup is refused" {
   tab.type(css("input[type=file]"), "empty.json")
   expect tab.texts(role(:alert)) == ["That file isn't a backup from this planner."]
   expect tab.texts(css("h1")) == ["Practice"]
+}
+
+// Chooses the backup of a green that has a hole on each of these days.
+fn choose_backup_with_holes(tab: BrowserTab, days: [Int]) {
+  green = oblong_green([])
+  holes = days.map(day => Hole { day, place: green.ground.places[0], origin: :suggested })
+  backup = Course { name: "Edited", greens: [Green { ..green, holes }] }
+  tab.click("Course")
+  tab.add_file("edited.json", "application/json", json.encode(backup).bytes)
+  tab.type(css("input[type=file]"), "edited.json")
+}
+
+test "a backup with too many holes to plan is refused" {
+  tab = open_practice()
+  choose_backup_with_holes(tab, List.filled_by(1000, i => today + 7 + i))
+  if tab.is_visible("Replace") { tab.click("Replace") }
+  expect tab.texts(role(:alert)) == ["That file isn't a backup from this planner."]
 }
 
 test "greens are named, added and removed, down to the last" {
