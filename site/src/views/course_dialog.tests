@@ -1,5 +1,7 @@
 import test_tabs { BrowserTab, css, open_tab, role }
-import ../practice { all_paces, open_practice, today, type_paces }
+import ../practice {
+  all_paces, course_of, open_course, open_practice, saved_course, today, type_paces,
+}
 import ../rules/fixtures { oblong_green }
 import ../rules/green { Green, Hole }
 
@@ -67,11 +69,22 @@ fn choose_backup_with_holes(tab: BrowserTab, days: [Int]) {
   tab.type(css("input[type=file]"), "edited.json")
 }
 
-test "a backup with too many holes to plan is refused" {
-  tab = open_practice()
-  choose_backup_with_holes(tab, List.filled_by(1000, i => today + 7 + i))
-  if tab.is_visible("Replace") { tab.click("Replace") }
-  expect tab.texts(role(:alert)) == ["That file isn't a backup from this planner."]
+test "a backup is either refused, or opens with at most one hole on any day" {
+  set_time_limit(120s)
+  (count, first, step) = (each(2, 100, 500, 994, 1000), each(today - 3, today + 7), each(-1, 0, 1))
+  tab = open_course(course_of([oblong_green([])]))
+  choose_backup_with_holes(tab, List.filled_by(count, i => first + step * i))
+
+  // The planner could have written these itself.
+  if count <= 100 and step != 0 { expect tab.is_visible("Replace") }
+
+  if tab.is_visible("Replace") {
+    tab.click("Replace")
+    days = saved_course(tab).greens[0].holes.map(hole => hole.day)
+    expect tab.texts(css("h1")) == ["Edited"] and Set.of(days).size == days.size
+  } else {
+    expect tab.texts(role(:alert)) == ["That file isn't a backup from this planner."]
+  }
 }
 
 test "greens are named, added and removed, down to the last" {
