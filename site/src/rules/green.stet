@@ -60,6 +60,11 @@ pub fn Green.set_ground(edit self, ground: Ground) {
   @ground = Frozen.of(ground)
 }
 
+// Whether the planner could have written these holes, with room to go on adding to them.
+pub fn Green.has_believable_holes(self) -> Bool {
+  @holes.size <= 500 and Set.of(@holes.map(hole => hole.day)).size == @holes.size
+}
+
 // All that someone entered, without the holes that the planner chose.
 pub fn Green.as_entered(self) -> Green {
   Green { ..self, holes: @holes.filter(hole => hole.origin == :by_hand) }

@@ -23,11 +23,16 @@ fn download_backup() {
   Files.download(Files.from_bytes(name, "application/json", json.encode(planner.plan.course)))
 }
 
+fn read_backup(text: Str) -> Course? {
+  course = try json.try_decode<Course>(text)
+  if course.greens.all(green => green.has_believable_holes()) { course } else { none }
+}
+
 action restore(file: File) {
   skip if running
 
   text = if Files.size(file) <= max_backup_bytes { await Files.read_text(file) } else { none }
-  course = json.try_decode<Course>(text else "") else {
+  course = read_backup(text else "") else {
     @problem = "That file isn't a backup from this planner."
     return
   }
