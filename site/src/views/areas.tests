@@ -1,5 +1,10 @@
 import test_tabs { BrowserTab, css, role, wait }
-import ../practice { drag, open_practice, point_to, type_paces }
+import ../practice {
+  all_paces, course_of, drag, open_course, open_practice, point_to, today, type_paces,
+}
+import ../rules/fixtures { at, level, oblong_green }
+import ../rules/geometry { Point }
+import ../rules/green { Hole }
 
 with test_tabs
 
@@ -119,4 +124,18 @@ test "closing the ground under today's suggestion warns that the sheet has chang
   tab.type("Last day of rest", "2027-03-01")
   tab.click("Save")
   expect tab.has_text(css(".toasts"), "changed position. Today's sheet has changed.")
+}
+
+fn open_with_suggestion(spot: Point) -> BrowserTab {
+  var green = oblong_green(level())
+  green.set_hole(Hole { day: today, place: green.ground.place_nearest(spot), origin: :suggested })
+  tab = open_course(course_of([green]))
+  tab.click("Areas")
+  tab
+}
+
+test "a new area leaves today's hole alone until it's been put in its place" {
+  tab = open_with_suggestion(at(11, 14))
+  save_area(tab, "Open", "3", "2027-03-20")
+  expect all_paces(tab) == ["14 · 11L"]
 }
