@@ -1,6 +1,6 @@
 import test_tabs { BrowserTab, css, role, wait }
 import ../practice {
-  all_paces, course_of, drag, open_course, open_practice, point_to, today, type_paces,
+  course_of, drag, open_course, open_practice, point_to, saved_course, today, type_paces,
 }
 import ../rules/fixtures { at, level, oblong_green }
 import ../rules/geometry { Point }
@@ -134,8 +134,13 @@ fn open_with_suggestion(spot: Point) -> BrowserTab {
   tab
 }
 
-test "a new area leaves today's hole alone until it's been put in its place" {
-  tab = open_with_suggestion(at(11, 14))
-  save_area(tab, "Open", "3", "2027-03-20")
-  expect all_paces(tab) == ["14 · 11L"]
+test "a new area of any size starts clear of today's hole, wherever that is" {
+  set_time_limit(120s)
+  (spot, radius) = (each(at(12, 15), at(11, 14), at(12, 18), at(5, 5)), each("1", "3", "15"))
+  tab = open_with_suggestion(spot)
+  save_area(tab, "Open", radius, "2027-03-20")
+
+  green = saved_course(tab).greens[0]
+  expect green.hole_on(today)?.place.spot == spot
+  expect green.areas.size == 1 and green.ground.outline.contains(green.areas[0].center)
 }
