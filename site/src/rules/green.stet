@@ -95,6 +95,21 @@ pub fn Green.clear_hole(edit self, day: Day) {
   @holes.retain(hole => hole.day != day)
 }
 
+// A new area has yet to be dragged into place, and today's hole may have been cut. So if the area
+// would move that hole, it starts at the nearest place where it doesn't, if there is one.
+pub fn Green.add_area(edit self, area: Area, today: Day) {
+  claim identical(self, Green { ..old self, areas: @areas })
+  claim @areas.size == old @areas.size + 1 and every other in old @areas { @areas.has(other) }
+
+  var center = area.center
+  if @hole_on(today) is some(hole) and hole.origin != :by_hand and area.covers(today, hole.place.spot) {
+    clear = @ground.places.filter(place => not hole.place.spot.is_within(area.radius * pace, place.spot))
+    center = clear.min_by(place => place.spot.distance_squared(area.center))?.spot else area.center
+  }
+
+  @areas.push(Area { ..area, center })
+}
+
 // With no replacement, the area is removed. Nothing happens if it has already gone.
 pub fn Green.replace_area(edit self, area: Area, replacement: Area?) {
   claim identical(self, Green { ..old self, areas: @areas })

@@ -19,7 +19,7 @@ pub view Areas() {
 
     // If another tab has moved or removed the original, what was typed becomes an area of its own.
     if is_new or not planner.green.areas.has(original) {
-      planner.change_green(green => green.areas.push(area))
+      planner.change_green(green => green.add_area(area, planner.plan.today))
       @chosen = planner.green.areas.size - 1
     } else {
       planner.replace_area(original, area)

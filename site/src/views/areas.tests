@@ -114,24 +114,24 @@ test "of two areas that are just alike, the arrow keys keep moving the same one"
   expect tab.attribute(css(".area:not(.chosen)"), "transform") == "translate(500 500)"
 }
 
-test "closing the ground under today's suggestion warns that the sheet has changed" {
-  tab = open_practice()
-  tab.click("Suggest a spot instead")
-  tab.click("Areas")
-  tab.click("Close for repair")
-  expect tab.is_visible("Close an area for repair")
-  tab.type("Radius in paces", "15")
-  tab.type("Last day of rest", "2027-03-01")
-  tab.click("Save")
-  expect tab.has_text(css(".toasts"), "changed position. Today's sheet has changed.")
-}
-
 fn open_with_suggestion(spot: Point) -> BrowserTab {
   var green = oblong_green(level())
   green.set_hole(Hole { day: today, place: green.ground.place_nearest(spot), origin: :suggested })
   tab = open_course(course_of([green]))
   tab.click("Areas")
   tab
+}
+
+test "closing the ground under today's suggestion warns that the sheet has changed" {
+  tab = open_with_suggestion(at(6, 8))
+  tab.click("Close for repair")
+  expect tab.is_visible("Close an area for repair")
+  tab.type("Last day of rest", "2027-03-01")
+  tab.click("Save")
+  expect not tab.has_text(css(".toasts"), "Today's sheet")
+
+  drag(tab, (12.0, 15.0), (6.0, 8.0))
+  expect tab.has_text(css(".toasts"), "changed position. Today's sheet has changed.")
 }
 
 test "a new area of any size starts clear of today's hole, wherever that is" {
