@@ -65,6 +65,19 @@ test "the exit slides along the edge" {
   expect tab.attribute(css(".exit"), "transform") == "translate(150 500)"
 }
 
+test "the exit can be typed, and goes to the nearest part of the edge" {
+  tab = open_survey()
+  expect (tab.value("Exit, across"), tab.value("Exit, on")) == ("24", "15")
+  tab.type("Exit, across", "-1.5")
+  tab.press("enter")
+  expect tab.attribute(css(".exit"), "transform") == "translate(150 500)"
+  expect (tab.value("Exit, across"), tab.value("Exit, on")) == ("0", "15")
+
+  tab.type("Exit, on", "61")
+  tab.press("enter")
+  expect tab.texts(role(:alert)) == ["Give both positions, from -60 to 60 paces."]
+}
+
 test "a height is added with a press, then moved, changed and removed" {
   tab = open_course(course_of([oblong_green([])]))
   tab.click("Survey")
