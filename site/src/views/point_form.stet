@@ -1,9 +1,13 @@
-// The figures of the chosen corner or spot height, or of a new spot height.
+// The figures of the chosen corner or spot height, of a new spot height, and of the exit.
 import ../planner
 import ../rules/geometry { Point }
 import ../rules/notebook { height_of, in_centimeters, point_of }
 import ../rules/surface { SpotHeight, in_paces }
 import ../surveying { Part, resurvey }
+
+const bad_position = "Give both positions, from -60 to 60 paces."
+
+fn typed_point(across: F64?, on_paces: F64?) -> Point? { point_of(try across, try on_paces) }
 
 pub view PointForm(part: Part, edit chosen: Point?) {
   live survey = planner.green.ground.survey
@@ -27,12 +31,10 @@ pub view PointForm(part: Part, edit chosen: Point?) {
     @problem = none
   }
 
-  fn typed_spot() -> Point? { point_of(try @across, try @on_paces) }
-
   fn refuse(message: Str) { @problem = message }
 
   fn submit() {
-    spot = typed_spot() else return refuse("Give both positions, from -60 to 60 paces.")
+    spot = typed_point(@across, @on_paces) else return refuse(bad_position)
     from = @chosen else spot
     if part == :outline {
       resurvey(draft => part.move_point(edit draft, from, spot)) catch refusal {
@@ -85,4 +87,39 @@ pub view PointForm(part: Part, edit chosen: Point?) {
       </div>
     </form>
   }
+}
+
+pub view ExitForm() {
+  var across: F64? = none
+  var on_paces: F64? = none
+  var is_refused = false
+
+  task follow_exit {
+    restart on planner.green.exit
+    fill_in()
+  }
+
+  fn fill_in() {
+    exit = planner.green.exit
+    (@across, @on_paces, @is_refused) = (in_paces(exit.x), in_paces(exit.y), false)
+  }
+
+  fn submit() {
+    point = typed_point(@across, @on_paces) else {
+      @is_refused = true
+      return
+    }
+
+    planner.change_green(green => green.exit = green.ground.outline.edge_point_nearest(point))
+    fill_in()
+  }
+
+  <form on.submit={submit()}>
+    <div class="figures">
+      <label>"Exit, across" <input value={edit @across}/></label>
+      <label>"Exit, on" <input value={edit @on_paces}/></label>
+      <button aria-label="Move the exit">"Move"</button>
+    </div>
+    if @is_refused { <p class="danger" role="alert">{bad_position}</p> }
+  </form>
 }

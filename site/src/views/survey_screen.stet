@@ -6,7 +6,7 @@ import ../surveying { Part }
 import ./green_details { GreenDetails }
 import ./layers { SlopeKey }
 import ./notebook_dialog { NotebookDialog }
-import ./point_form { PointForm }
+import ./point_form { ExitForm, PointForm }
 import ./survey_map { SurveyMap }
 
 // This is kept from one green to the next.
@@ -46,6 +46,7 @@ pub view SurveyScreen() {
         }
       </p>
       <PointForm key={@part} part={@part} chosen={edit @chosen}/>
+      if @part == :outline { <ExitForm/> }
       <button on.click={@is_typing = true}>
         <Icon name={icons.notebook_pen}/>"Type or paste figures"
       </button>
