@@ -53,6 +53,16 @@ test "on rolling ground, the slope from a survey is close to the true one" {
   }
 }
 
+test "a mound at a reading in the middle of a square is as steep as the readings say" {
+  // There's a reading every pace, and one stands 46 mm above the rest, which is just over 5%.
+  heights = List.filled_by(9 * 9, i => SpotHeight {
+    spot: at(8.5 + F64(i % 9), 11.5 + F64(i / 9)),
+    height: if i == 40 { 46 } else { 0 },
+  })
+
+  expect terrain_of(heights).steepest_near(at(12, 15.5), 100) is some(slope) and slope > 50
+}
+
 type Rise = Int where -80 <= it <= 80
 type Offset = Int where -30 <= it <= 10
 
