@@ -63,6 +63,36 @@ test "a mound at a reading in the middle of a square is as steep as the readings
   expect terrain_of(heights).steepest_near(at(12, 15.5), 100) is some(slope) and slope > 50
 }
 
+type Spacing = Int where 100 <= it <= 400
+type Hundredths = Int where 0 <= it < 100
+
+test "the ground round a spot is at least as steep as any two readings there show it to be" (
+  spacing: Spacing,
+  left: Hundredths,
+  front: Hundredths,
+  levels: [u8; 9],
+) {
+  heights = List.filled_by(9, i => SpotHeight {
+    spot: Point { x: left + (i % 3 - 1) * spacing, y: front + (i / 3 - 1) * spacing },
+    height: levels[i],
+  })
+
+  bounds = Bounds { left: -400, right: 400, front: -400, back: 400 }
+  terrain = Terrain.over(bounds, heights) else panic("no terrain")
+  for i, one in heights {
+    for other in heights[..i] {
+      run = F64(one.spot.distance_squared(other.spot)).sqrt()
+      middle = Point { x: (one.spot.x + other.spot.x) / 2, y: (one.spot.y + other.spot.y) / 2 }
+      radius = (run / 2.0 + 2.0).to_int_clamped(0, 1000)
+      if radius > 3 * pace { continue }
+
+      // A rise of one millimeter in a hundredth of a pace is 109.36 tenths of a percent.
+      truth = F64((one.height - other.height).abs()) / run * 109.36
+      expect terrain.steepest_near(middle, radius) is some(slope) and F64(slope) >= truth
+    }
+  }
+}
+
 type Rise = Int where -80 <= it <= 80
 type Offset = Int where -30 <= it <= 10
 
