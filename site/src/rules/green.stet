@@ -102,8 +102,11 @@ pub fn Green.add_area(edit self, area: Area, today: Day) {
   claim @areas.size == old @areas.size + 1 and every other in old @areas { @areas.has(other) }
 
   var center = area.center
-  if @hole_on(today) is some(hole) and hole.origin != :by_hand and area.covers(today, hole.place.spot) {
-    clear = @ground.places.filter(place => not hole.place.spot.is_within(area.radius * pace, place.spot))
+  if @hole_on(today) is some(hole)
+      and hole.origin != :by_hand
+      and area.covers(today, hole.place.spot) {
+    clear =
+      @ground.places.filter(place => not hole.place.spot.is_within(area.radius * pace, place.spot))
     center = clear.min_by(place => place.spot.distance_squared(area.center))?.spot else area.center
   }
 

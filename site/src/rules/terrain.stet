@@ -2,7 +2,7 @@
 import ./geometry { Length, Point, is_in_circle, pace }
 import ./grid { Extent, Grid }
 import ./outline { Bounds }
-import ./surface { SpotHeight, Surface }
+import ./surface { SpotHeight, Surface, in_paces }
 
 // A pace is a yard.
 const millimeters_per_pace = 914.4
@@ -36,7 +36,7 @@ pub fn Terrain.over(bounds: Bounds, spot_heights: [SpotHeight]) -> Terrain? {
   }
 
   heights = Grid.of(corners, (column, row) => surface.height_at(F64(column), F64(row)))
-  slopes = Grid.of(squares, (column, row) => {
+  from_corners = Grid.of(squares, (column, row) => {
     if is_surveyed(spot_heights, column, row) {
       steepest_corner(heights, column, row)
     } else {
@@ -44,7 +44,46 @@ pub fn Terrain.over(bounds: Bounds, spot_heights: [SpotHeight]) -> Terrain? {
     }
   })
 
+  missed = missed_slopes(spot_heights, from_corners)
+  slopes = Grid.of(squares, (column, row) => {
+    slope = from_corners.get(column, row) else panic("the two grids have the same squares")
+    slope.map(it => max(it, missed.get((column, row)) else 0))
+  })
+
   Terrain { heights, slopes }
+}
+
+// Two readings that are farther apart than this can't both be in the ground round one hole.
+const widest_circle = 6 * pace
+
+// A step or a mound at close readings can fall between the squares' corners. So if no square on the
+// way from one reading to another is as steep as they show, all of those squares get their slope.
+fn missed_slopes(spot_heights: [SpotHeight], slopes: Grid<Slope?>) -> Map<(Int, Int), Slope> {
+  var missed = Map<(Int, Int), Slope>()
+  for i, one in spot_heights {
+    for other in spot_heights[..i] {
+      if not one.spot.is_within(widest_circle, other.spot) { continue }
+      paces = in_paces(one.spot.x - other.spot.x).hypot(in_paces(one.spot.y - other.spot.y))
+      shown = slope_of(F64((one.height - other.height).abs()) / paces) else continue
+      squares = squares_between(one.spot, other.spot)
+      if squares.all(it => slopes.get(it.0, it.1) is some(some(slope)) and slope < shown) {
+        for square in squares { missed[square] = max(shown, missed.get(square) else 0) }
+      }
+    }
+  }
+
+  missed
+}
+
+// The squares under each end, and under points at most half a pace apart in between.
+fn squares_between(from: Point, to: Point) -> List<(Int, Int)> {
+  steps = 2 * widest_circle / pace
+  List.filled_by(steps + 1, i => {
+    (
+      square_of(from.x + (to.x - from.x) * i / steps),
+      square_of(from.y + (to.y - from.y) * i / steps),
+    )
+  })
 }
 
 fn square_of(coordinate: Int) -> Int { coordinate.floor_div(pace) }
@@ -60,7 +99,12 @@ fn steepest_corner(heights: Grid<F64>, column: Int, row: Int) -> Slope? {
   (back_left, back_right) = (try heights.get(column, row + 1), try heights.get(column + 1, row + 1))
   across = max((front_right - front_left).abs(), (back_right - back_left).abs())
   on = max((back_left - front_left).abs(), (back_right - front_right).abs())
-  tenths = across.hypot(on) / millimeters_per_pace * 1000.0
+  slope_of(across.hypot(on))
+}
+
+// The rise is in millimeters for each pace.
+fn slope_of(rise: F64) -> Slope? {
+  tenths = rise / millimeters_per_pace * 1000.0
 
   // The allowance keeps rounding errors from turning exactly 2.0% into 2.1%.
   (tenths - 1e-6).ceil().to_int()
