@@ -20,3 +20,15 @@ test "a blank green has holes, but no suggestions until it's surveyed" {
   plan = Plan.of(Course { name: "New", greens: [blank_green()] }, monday)
   expect plan.days().all(day => plan.holes_on(day)[0].origin == :stopgap)
 }
+
+test "a new course is balanced in its first week, once its greens have been surveyed in turn" {
+  set_time_limit(120s)
+  var plan = Plan.of(Course { name: "New", greens: List.filled(18, blank_green()) }, monday)
+  for i, design in Design.all {
+    var course = copy plan.course
+    course.greens[i].set_ground(design.green().ground)
+    plan = Plan.of(course, monday)
+  }
+
+  expect plan.days().filter(day => not plan.tally(day).is_balanced()) == []
+}
