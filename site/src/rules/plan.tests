@@ -20,6 +20,19 @@ test "nine level greens have three holes in each third, every day" {
   }
 }
 
+test "in whatever order nine level greens are surveyed, every day ends up balanced" {
+  set_time_limit(120s)
+  stride = each(1, 2, 4, 5, 7, 8)
+  var plan = Plan.of(Course { name: "New", greens: List.filled(9, oblong_green([])) }, monday)
+  for i in 0..9 {
+    var course = copy plan.course
+    course.greens[i * stride % 9].set_ground(level_pair.greens[0].ground)
+    plan = Plan.of(course, monday)
+  }
+
+  expect plan.days().filter(day => not plan.tally(day).is_balanced()) == []
+}
+
 test "a green's hole moves to another depth and another side each day" {
   zones = Plan.of(level_course(1), monday).course.greens[0].holes.map(hole => hole.place.zone)
   for i in 1..zones.size {
