@@ -48,6 +48,9 @@ pub fn Preference.new(
   var others = Tally { zones: [] }, neighbors = Tally { zones: [] }
   for i, green in greens {
     hole = green.hole_on(day) else continue
+
+    // This one will move when its green is surveyed, so making up for it would tip the balance.
+    if hole.origin == :stopgap and green.ground.terrain is none { continue }
     if i != index { others.zones.push(hole.place.zone) }
     if (i - index).abs() == 1 { neighbors.zones.push(hole.place.zone) }
   }
