@@ -40,3 +40,15 @@ test "any corners give a ground or a reason" (corners: [(i8, i8); 4], is_rounded
   ground = Ground.of(Survey { corners: points, is_rounded, heights: [] }) catch _ { return }
   expect ground.places.all(place => paces.walk(ground.outline, place.paces) == place.spot)
 }
+
+fn refusal_of(corners: [Point], is_rounded: Bool) -> SurveyProblem? {
+  _ = Ground.of(Survey { corners, is_rounded, heights: [] }) catch problem { return problem }
+  none
+}
+
+test "a curve that loops between two close points is blamed on the curve" {
+  corners = [at(0, 0), at(1, 0), at(12, 15), at(0, 30), at(-12, 15)]
+  expect refusal_of(corners, false) is none
+  expect refusal_of(corners, true)?.message
+    == "The curve through these points crosses itself. Space them more evenly, or turn the curve off in the figures."
+}
