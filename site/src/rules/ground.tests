@@ -52,3 +52,10 @@ test "a curve that loops between two close points is blamed on the curve" {
   expect refusal_of(corners, true)?.message
     == "The curve through these points crosses itself. Space them more evenly, or turn the curve off in the figures."
 }
+
+test "an outline is only called tangled if its own points are" (corners: [(i8, i8); 5]) {
+  points = corners.map(((x, y)) => at(F64(x) / 16.0, F64(y) / 16.0))
+  if refusal_of(points, true) == SurveyProblem.tangled {
+    expect refusal_of(points, false) == SurveyProblem.tangled
+  }
+}
