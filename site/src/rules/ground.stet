@@ -23,6 +23,7 @@ pub table SurveyProblem | message: Str {
   too_few_corners       | "An outline needs at least three points."
   too_many_corners      | "An outline can have up to 100 points."
   tangled               | "The outline can't cross or touch itself."
+  looping_curve         | "The curve through these points crosses itself. Space them more evenly, or turn the curve off in the figures."
   too_small             | "That outline leaves no room for a hole."
   too_many_heights      | "A green can have up to 200 spot heights."
   crowded_heights       | "Spot heights have to be at least a pace apart."
@@ -36,7 +37,11 @@ pub fn Ground.of(survey: Survey) -> Ground {
   if survey.heights.size > max_heights { fail SurveyProblem.too_many_heights }
   if survey.has_crowded_heights() { fail SurveyProblem.crowded_heights }
 
-  outline = Outline.through(survey.edge_points()) else fail SurveyProblem.tangled
+  outline = Outline.through(survey.edge_points()) else {
+    if Outline.through(survey.corners) is none { fail SurveyProblem.tangled }
+    fail SurveyProblem.looping_curve
+  }
+
   places = places_on(outline)
   if places.is_empty() { fail SurveyProblem.too_small }
   Ground { survey, outline, places, terrain: Terrain.over(outline.bounds, survey.heights) }
