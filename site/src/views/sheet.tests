@@ -1,6 +1,6 @@
 import test_tabs { css, open_tab, role }
 import ../practice { course_of, open_course, open_practice, type_paces }
-import ../rules/fixtures { oblong_green }
+import ../rules/fixtures { at, ground_of, oblong_green, with_flag }
 import ../rules/geometry { Point }
 
 with test_tabs
@@ -28,6 +28,16 @@ test "a hole that isn't fair is pointed out before printing, and on the paper" {
   tab.click("Sheet")
   expect tab.texts(role(:alert)) == ["The hole on green 2 isn't fair."]
   expect tab.texts(css(".paper li:has(strong) h3")) == ["2"]
+}
+
+test "beside a bay, the paces are from the outermost edge, and the sheet says so" {
+  // The flag is four paces from the bay, which is between 3 and 6 paces from the left.
+  corners = [at(0, 0), at(24, 0), at(24, 30), at(6, 30), at(6, 12), at(3, 12), at(3, 30), at(0, 30)]
+  green = Green { ground: Frozen.of(ground_of(corners, [])), exit: at(24, 15) }
+  tab = open_course(course_of([with_flag(green, practice.today, at(10, 20))]))
+  tab.click("Sheet")
+  expect tab.texts(css(".paper .across")) == ["10 L"]
+  expect tab.has_text(css(".paper footer"), "from the outermost left (L) or right (R) edge")
 }
 
 // Follows the sheet's directions over a polygon, without any of the planner's own measuring.
