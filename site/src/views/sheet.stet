@@ -43,7 +43,7 @@ pub view Sheet() {
         }
       </ol>
       <footer>
-        "Start level with the very front of the green, and pace straight on along the line of play. Then pace in from the left (L) or right (R) edge. A pace is one yard."
+        "Start level with the very front of the green, and pace straight on along the line of play. Then pace in from the outermost left (L) or right (R) edge. A pace is one yard."
       </footer>
     </article>
   </div>
