@@ -38,7 +38,9 @@ pub fn with_flag(plan: Plan, index: Size, day: Day, spot: Point?) -> Course {
   claim forgets_nothing(plan, result) and changes_one_green(plan.course, result, index)
 
   spec before = plan.course.greens[index]
+  claim identical(result.greens[index], Green { ..before, holes: result.greens[index].holes })
   claim every hole in before.holes { hole.day == day or result.greens[index].holes.has(hole) }
+  claim every hole in result.greens[index].holes { hole.day == day or before.holes.has(hole) }
   claim result.greens[index].hole_on(day)
     == spot.map(it => Hole { day, place: before.ground.place_nearest(it), origin: :by_hand })
 
@@ -55,6 +57,12 @@ pub fn with_flag(plan: Plan, index: Size, day: Day, spot: Point?) -> Course {
 
 pub fn without_suggestions(plan: Plan, first: Day, last: Day) -> Course {
   claim forgets_nothing(plan, result)
+  claim identical(result, Course { ..plan.course, greens: result.greens, seed: result.seed })
+  claim result.greens.size == plan.course.greens.size and every i, green in result.greens {
+    identical(green, Green { ..plan.course.greens[i], holes: green.holes })
+      and every hole in green.holes { plan.course.greens[i].holes.has(hole) }
+  }
+
   claim every i, green in plan.course.greens {
     every hole in green.holes {
       if hole.origin == :by_hand or hole.day < first or hole.day > last {
@@ -77,6 +85,9 @@ pub fn with_area_replaced(plan: Plan, index: Size, area: Area, replacement: Area
   spec before = plan.course.greens[index]
   claim identical(result.greens[index], Green { ..before, areas: result.greens[index].areas })
   claim every other in before.areas { other == area or result.greens[index].areas.has(other) }
+  claim if before.areas.has(area) and replacement is some(changed) {
+    result.greens[index].areas.has(changed)
+  }
 
   var course = copy plan.course
   course.greens[index].replace_area(area, replacement)

@@ -99,7 +99,8 @@ pub fn Green.clear_hole(edit self, day: Day) {
 // would move that hole, it starts at the nearest place where it doesn't, if there is one.
 pub fn Green.add_area(edit self, area: Area, today: Day) {
   claim identical(self, Green { ..old self, areas: @areas })
-  claim @areas.size == old @areas.size + 1 and every other in old @areas { @areas.has(other) }
+  claim @areas.last() is some(added)
+    and @areas == old @areas + [Area { ..area, center: added.center }]
 
   var center = area.center
   if @hole_on(today) is some(hole)
