@@ -1,4 +1,5 @@
-// Changes that are overtaken, by another tab or by midnight, between being shown and being made.
+// Changes that are overtaken between being shown and being made: by another tab, by midnight or by
+// the first half of a double click.
 import test_tabs { BrowserTab, css, wait }
 import ./practice { course_of, open_course, saved_course, saved_text, today, type_paces }
 import ./rules/fixtures { at, ground_of, level, oblong, oblong_green, with_flag }
@@ -142,4 +143,25 @@ test "a change that's made as Monday ends moves neither Monday's flag nor Tuesda
   expect green.hole_on(today + 7) is not none
   expect [today, today + 1].all(day => green.hole_on(day) == before.greens[0].hole_on(day))
   expect tab.screen().contains("That day is over") == (gesture.screen == "Flags")
+}
+
+test "a double click does no more than a click, where another button takes the first one's place" {
+  set_time_limit(120s)
+  (place, button) = each(
+    ("Areas", "Remove Final"),
+    ("Survey", "Remove this green"),
+    ("Monday", "Suggest a spot instead"),
+    ("Friday", "Keep it here"),
+  )
+
+  var course = copy before
+  course.greens[0].areas.push(Area { ..before.greens[0].areas[0], name: "Open" })
+  tab = open_course(course)
+  tab.click(place)
+  tab.click(button)
+  clicked = saved_course(tab)
+
+  tab.click("Undo")
+  tab.double_click(button)
+  expect clicked != course and saved_course(tab) == clicked
 }

@@ -78,13 +78,6 @@ test "an area is dragged, stepped, changed and removed" {
   expect tab.count(css(".area")) == 0 and tab.is_visible("This green has none.")
 }
 
-test "a double click removes one area, and not the next as well" {
-  tab = open_areas()
-  for name in ["Open", "Final"] { save_area(tab, name, "3", "2027-03-20") }
-  tab.double_click("Remove Open")
-  expect tab.texts(css(".panel li b")) == ["Final"]
-}
-
 test "an area that makes no sense is refused, and Cancel leaves nothing behind" {
   tab = open_areas()
   for (name, radius, date, message) in [

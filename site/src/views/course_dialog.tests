@@ -102,10 +102,3 @@ test "greens are named, added and removed, down to the last" {
   tab.click("Sheet")
   expect tab.texts(css(".paper h3")) == ["1 Alps", "2"]
 }
-
-test "a double click removes one green, and not the next as well" {
-  tab = open_course(course_of(["A", "B", "C"].map(name => Green { ..oblong_green([]), name })))
-  tab.click("Survey")
-  tab.double_click("Remove this green")
-  expect saved_course(tab).greens.map(green => green.name) == ["B", "C"]
-}
