@@ -5,6 +5,7 @@ import ../rules/green { Area, Purpose }
 import ../wording
 import ./area_dialog { AreaDialog }
 import ./area_map { AreaMap }
+import ./clicks { is_repeat }
 import ./layers { SlopeKey }
 
 // The area in the dialog, and whether it's on the green yet.
@@ -88,7 +89,7 @@ view AreaRow(area: Area, is_chosen: Bool, on.choose, on.edit) {
     <button
       class="ghost icon"
       aria-label="Remove {area.name}"
-      on.click={planner.replace_area(area, none)}
+      on.click={if not is_repeat(event) { planner.replace_area(area, none) }}
     >
       <Icon name={icons.trash_2}/>
     </button>

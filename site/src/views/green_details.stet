@@ -4,6 +4,7 @@ import widgets/toasts
 import ../planner
 import ../rules/plan { max_greens }
 import ../rules/sample { blank_green }
+import ./clicks { is_repeat }
 
 pub view GreenDetails() {
   live count = planner.plan.course.greens.size
@@ -21,7 +22,11 @@ pub view GreenDetails() {
       <button disabled={@count == max_greens} on.click={add_green()}>
         <Icon name={icons.plus}/>"Add a green"
       </button>
-      <button class="ghost" disabled={@count == 1} on.click={remove_green()}>
+      <button
+        class="ghost"
+        disabled={@count == 1}
+        on.click={if not is_repeat(event) { remove_green() }}
+      >
         "Remove this green"
       </button>
     </div>
