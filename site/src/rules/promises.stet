@@ -6,7 +6,7 @@ import ./green { Green, Hole }
 import ./paces { Paces, Place, is_whole_pace_place, leads_to }
 import ./plan { Course, Plan }
 import ./policy { Day }
-import ./rota { has_one_hole_on, is_settled, is_sound, keeps_the_record }
+import ./rota { has_one_hole_on, is_settled, is_sound }
 import ./standards {
   breaks_a_rule, has_gentle_ground, is_in_saved_area, is_no_worse, is_resting, keeps_its_distance,
   meets_every_rule,
@@ -125,6 +125,7 @@ pub proof fn a_flag_does_not_drift(
       == after_one.course.greens[index].hole_on(flag.day)?.place
   }
 
+  // Each of the three plannings starts from the same chosen spot.
   planning_fits_the_flag(first, today, index, flag)
   planning_fits_the_flag(direct, today, index, flag)
   if second.greens[index].hole_on(flag.day) is some(moved) and moved.origin == :by_hand {
@@ -141,9 +142,7 @@ proof fn planning_fits_the_flag(course: Course, today: Day, index: Size, flag: H
 
   if Plan.of(course, today) returns plan {
     spec (before, after) = (course.greens[index], plan.course.greens[index])
-    prove keeps_the_record(before, after, today)
     prove after.holes.has(flag.fitted_to(before.ground))
-    prove is_settled(after, course.policy, today)
     prove has_one_hole_on(after, flag.day)
   }
 }

@@ -207,6 +207,7 @@ spec fn is_searched(spot: Point, radius: Length, x: Int, y: Int) -> Bool {
 proof fn circle_is_searched(spot: Point, radius: Length, x: Int, y: Int) {
   claim if is_in_circle(spot, radius, x, y) { is_searched(spot, radius, x, y) }
 
+  // Along each axis, the point's square is no farther off than the point is.
   if is_in_circle(spot, radius, x, y) {
     spec across = gap_to_square(spot.x, x.floor_div(pace))
     spec on = gap_to_square(spot.y, y.floor_div(pace))
