@@ -37,8 +37,7 @@ pub spec fn is_settled(green: Green, policy: Policy, today: Day) -> Bool {
 }
 
 // No hole is forgotten while its turf could still be recovering, and no flag that was placed by
-// hand is overruled. The date may be wrong, so a hole also stays until eight weeks' have followed
-// it.
+// hand is overruled. The date may be wrong, so a cup also stays until 56 more have been cut.
 pub spec fn keeps_the_record(before: Green, after: Green, today: Day) -> Bool {
   (every hole in before.holes {
     if today - 28 <= hole.day < today
@@ -85,7 +84,7 @@ spec fn stays_if_fair(green: Green, policy: Policy, planned: Hole?, hole: Hole) 
     return true
   }
 
-  hole.place == place and hole.origin == :suggested
+  hole.place == place and hole.origin == :suggested and hole.chosen_spot() == was.chosen_spot()
 }
 
 // Fills the days that have no hole, and replaces each suggestion that's no longer fair. Days are
