@@ -9,14 +9,6 @@ It's written in Stet, whose pages are experimental. It has only been tried in Ch
     stet prove
     stet release        # writes the site to site/dist
 
-## Open questions for the owner
-
-The brief doesn't settle these, and the proofs allow each of the harms below.
-
-1. **Should today's holes be fixed once they're cut?** The page can't tell when that is. An area, a rule or a survey that makes today's suggestion unfair moves it, with a notice, even if the area only passes over it on the arrow keys. The cup that was really cut is then forgotten, and isn't rested. Undo puts it back, and "Keep it here" prevents it. Printing the sheet could do that for every green.
-2. **Is "least bad" in the right order?** A stopgap takes an 8.8% slope at the full edge distance before level ground that's a pace short of it. And on a green that's too narrow or too steep all over, it can be in the same cup all week. Slope could come before the edge, and a fresh cup before both.
-3. **How far past the last reading can the slope be trusted?** It's carried on for about 8 paces, so a hole can be suggested 5 paces beyond the readings, where nobody looked for a bank. Asking for readings all round a hole would be safer, and would leave fewer places.
-
 ## Using it
 
 The first visit shows a sample course. The folder button starts your own, and makes or restores a backup.
@@ -25,7 +17,7 @@ The first visit shows a sample course. The folder button starts your own, and ma
 - **Rules:** set the edge distance, the slope limit, the days of rest and the rounds that are played.
 - **Areas:** save a circle for a tournament, or close one for repair, until a date.
 - **Flags:** drag any day's flag, step it with the arrow keys or type its paces. The panel judges it as it moves, and the map can show the fair spots, the slope or the wear.
-- **Week** shows every hole at once, and **Sheet** prints a day. "18 · 6L" means 18 paces on from level with the front of the green, and then 6 in from its outermost left edge at that depth.
+- **Week** shows every hole at once, and **Sheet** prints a day, which fixes its holes until the day is released. "18 · 6L" means 18 paces on from level with the front of the green, and then 6 in from its outermost left edge at that depth.
 
 ## The rules, and what's proved
 
@@ -36,12 +28,14 @@ The week's holes, on the screen and on the sheet, always come from a `Plan`. The
 3. **A suggested hole is at least the required distance from every part of the outline.** Making a curved outline from the surveyed points is only tested.
 4. **No ground within the set radius of a suggested hole is over the slope limit, or has an unknown slope.** That's by the slope that the page works out for each square pace. Working it out from the spot heights is only tested, including that it's never gentler than two readings round the hole show. A bump between two readings can't be seen.
 5. **A suggested hole is outside every saved area, clear of every cup that's still resting, and on turf that's under the wear limit.** The amount of wear is an estimate. **A cup has its day's full wear on the next morning, and a green has none once all its cups have rested.** The rest of the formula is only tested.
-6. **A green only goes without a suggestion when a flag was placed by hand, or none of its whole-pace places is fair.** A place is fair if it meets rules 3 to 5, and nothing more is asked of it. **No whole-pace place is left out,** though which are inside the outline is only tested.
-7. **A stopgap is in the least bad place,** as that's defined below. So it's never in a saved area if there's a place outside them all. If such a place also has the edge distance and gentle ground, then so does the stopgap.
+6. **A green only goes without a suggestion when its hole was placed by hand or printed, or none of its whole-pace places is fair.** A place is fair if it meets rules 3 to 5, and nothing more is asked of it. **No whole-pace place is left out,** though which are inside the outline is only tested.
+7. **A stopgap is in the least bad place,** by the seven steps below. So **it's never in a saved area if there's a place outside them all, it gives up at most a pace of room from the edge, and it's never on steep or unknown ground when step 2 leaves a gentle place.**
 8. **A hole is marked as not fair exactly when it breaks one of rules 3 to 5,** apart from a flag in a tournament's area on its day. So a stopgap always is, and a suggestion never is. That's proved of the answers that the screens and the sheet ask for, and drawing the mark is only tested.
 9. **A green's outline, slopes and places always come from its current survey,** and the outline's edges don't cross. Telling whether two edges meet is only tested, and so is reading the figures that are typed.
-10. **Planning keeps the last 28 days' holes, each green's latest 56 cups, the saved areas, the flags that were placed by hand, and each suggestion that's still fair.** It makes up no old cups and no flags. **However often the outline changes, a flag or a suggestion that's kept is on the whole-pace place that's nearest to where it was first put.** **When planning gives a hole other paces, its day is reported.** Showing that as a notice is only tested.
-11. **No change on any screen loses a saved area, a past day's cup or a flag,** except the area, flag or green that it's asked to move or remove. That covers a new survey, suggesting again and any screen that's added later, since planner.stet sends each change through drafts.stet. It leaves out what replaces the whole course: undo, redo and another tab's save, which are only tested, and a backup or a new course, which **is only opened after a yes.** It doesn't cover a green's survey or the rules, which a screen may replace. That a screen names the right green, day or area is only tested, and so is planner.stet's planning and saving of the result.
+10. **Planning keeps the last 28 days' holes, each green's latest 56 cups, the saved areas, the flags that were placed by hand, the printed holes, and each suggestion that's still fair.** It makes up no old cups and no flags. **However often the outline changes, a hole that's kept is on the whole-pace place that's nearest to where it was put or last printed.** **When planning gives a hole other paces, its day is reported.** Showing that as a notice is only tested.
+11. **No change on any screen loses a saved area, a past day's cup, a flag or a printed hole,** except the one that it's asked to move, release or remove. That covers a new survey, suggesting again and any screen that's added later, since planner.stet sends each change through drafts.stet. It leaves out what replaces the whole course: undo, redo and another tab's save, which are only tested, and a backup or a new course, which **is only opened after a yes.** That a screen names the right green, day or area is only tested, and so is planner.stet's planning and saving of the result.
+12. **Only Apply changes the rules, and only the Survey screen changes a survey,** which is the chosen green's. This leaves out what rule 11 does.
+13. **Printing fixes every hole of its day, and changes no position and no mark. A printed hole stays where it is until it's moved or released,** and a new outline only shifts it as rule 10 says. **Whenever a printed day's paces change, that day is reported.** Showing that as a notice to print again is only tested.
 
 The proofs take these as given:
 - `Point.distance_squared` is the square of the distance between two points. The other measures that the claims use, such as the distance to an edge and the steepest slope in a circle, have claims of their own.
@@ -53,16 +47,26 @@ The rest is only tested: balance and rotation, which are preferences among the f
 ## Where the brief is silent
 
 - **If no place is fair,** the green still needs a hole. It gets the least bad place as a *stopgap*, which is never called a suggestion, and is marked in red on the screen and as "Not fair" on the sheet. A flag that's placed by hand may go anywhere on the green, and is marked in the same way if it isn't fair.
-- **The least bad place** is found by asking these in order, and the first that tells two places apart decides. Is it outside the saved areas? How far short is it of the edge distance? How far over the slope limit is it, with an unknown slope worst of all? Is it clear of resting cups? How worn is it?
+- **The least bad place** is found in steps. Each narrows the places that are left, and is skipped if it would leave none.
+  1. Outside the saved areas.
+  2. Within a pace of the most room from the edge that any has. Room beyond the edge distance never counts.
+  3. With gentle ground, or failing that within half a percentage point of the gentlest known slope.
+  4. More than half a pace from every resting cup, or failing that the one last used longest ago.
+  5. At the full edge distance.
+  6. Clear of resting cups by the club's rule.
+  7. The least worn, in whole percents of the limit, and then with the most room.
+- **A printed hole** is no longer a suggestion or a stopgap. Like a flag that's placed by hand, it stays through any area, rule, survey or suggesting again, and is marked if it isn't fair. It can still be moved, or given up for a suggestion. Releasing its day makes it a suggestion again, and leaves the flags that were placed by hand alone. Undo covers printing and releasing.
 - **A whole-pace place** is at least one pace on, and at least one in from the nearer side. If the same paces from both sides end less than half a pace apart, only the one from the left counts.
-- **A change can move suggestions,** even today's, if they're no longer fair, and a stopgap moves to a better place. A notice counts the holes whose position changed, and says if today's sheet did. "Keep it here" fixes either in place.
+- **A change can move suggestions,** even today's, if they're no longer fair, and a stopgap moves to a better place. A notice counts the holes whose position changed, and says if today's sheet did. "Keep it here" or printing fixes either in place.
 - **A new area** starts in the middle of the green, or as near to it as leaves today's hole alone.
 - **A change is refused, with a notice,** if another tab has changed that green or the rules since they were shown, or if its flag's day has just ended. A dialog keeps what was typed, and saves it if it's asked again.
+- **Typing isn't discarded without asking,** when Rules is left before Apply, or the figures dialog is closed by Escape. Cancel closes at once.
+- **A save that can't be read** can be downloaded just as it was stored, beside the warning, and in the Course dialog for as long as it's kept.
 - **A tournament's area** is kept through the tournament's day. On that day a flag can be put in it by hand with no warning.
 - **The planned hole is taken to be the one that was cut.** Days that were never planned, because the page wasn't opened for over a week, leave no wear.
 - **If the device's date goes back,** the holes beyond the new week are kept until their days come round. Those inside it are planned like any others, so an old cup there can move. **If it's wrongly far ahead,** the flags and the resting cups are safe for three weeks.
 - **Wear** is the weekday's usual rounds, heaviest at the hole and lighter along the path to the exit. It fades evenly over the days of rest.
-- **A square pace whose middle is more than 8 paces from every spot height** has an unknown slope, and isn't taken to be flat.
+- **A square pace has an unknown slope,** and isn't taken to be flat, if its middle is more than 2 paces outside a string pulled tight round the spot heights, or more than 8 paces from every one of them.
 - **A day is balanced** if front, middle and back are within two holes of each other, and so are left, center and right. A fair suggestion isn't moved for balance, so after heights have been added one by one, suggest the week again.
 - **A curved outline** needs fairly evenly spaced points. One whose curve would loop is refused.
 - A pace is a yard, and heights are in centimeters. A course has up to 36 greens, each within 60 paces of its survey's origin, with up to 100 outline points and 200 heights. A backup is refused if a green in it has over 500 holes, or two on one day.
