@@ -4,7 +4,7 @@ import ./green { Green, Hole }
 import ./ground { Ground }
 import ./outline { Outline }
 import ./policy { Day }
-import ./surface { SpotHeight }
+import ./surface { Height, SpotHeight }
 import ./survey { Survey }
 
 // A point that's given in paces.
@@ -38,6 +38,14 @@ pub fn tiered() -> List<SpotHeight> {
 }
 
 pub fn level() -> List<SpotHeight> { heights_of((_, _) => 0.0) }
+
+// A height every six paces across the oblong, on each of these rows.
+pub fn heights_on(rows: [F64], height_at: fn(F64) -> Height) -> List<SpotHeight> {
+  rows.flat_map(y => [0.0, 6.0, 12.0, 18.0, 24.0].map(x => SpotHeight {
+    spot: at(x, y),
+    height: height_at(y),
+  }))
+}
 
 pub fn ground_of(corners: [Point], heights: [SpotHeight]) -> Ground {
   Ground.of(Survey { corners, is_rounded: false, heights }) catch problem {

@@ -21,9 +21,9 @@ test "steeper ground is better than a saved area" {
 }
 
 test "steep ground is better than ground that nobody has surveyed" {
-  // The heights start 18 paces on, so the slope is known from 10.
+  // The heights start 18 paces on, so the slope is known from 16.
   heights = heights_of((_, y) => 70.0 * y).filter(it => it.spot.y >= 1800)
-  expect stopgap_on(oblong_green(heights)).y == 1100
+  expect stopgap_on(oblong_green(heights)).y == 1700
 }
 
 test "resting turf is better than steep ground" {

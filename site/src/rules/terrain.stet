@@ -1,6 +1,7 @@
 // How steep the ground is, worked out for each square pace.
 import ./geometry { Length, Point, is_in_circle, pace }
 import ./grid { Extent, Grid }
+import ./hull { Hull }
 import ./outline { Bounds }
 import ./surface { SpotHeight, Surface, in_paces }
 
@@ -10,6 +11,9 @@ const millimeters_per_pace = 914.4
 // Ground that's farther than this from every spot height hasn't been surveyed, and its slope is
 // unknown. Taking it to be flat could put a hole on a bank.
 pub const survey_reach = 8 * pace
+
+// Nor has ground that's farther than this outside the spot heights, where nobody looked for a bank.
+const reach_past_readings = 2 * pace
 
 // The grid goes this many paces past the green, for the ground round a hole near its edge.
 const border = 4
@@ -36,8 +40,9 @@ pub fn Terrain.over(bounds: Bounds, spot_heights: [SpotHeight]) -> Terrain? {
   }
 
   heights = Grid.of(corners, (column, row) => surface.height_at(F64(column), F64(row)))
+  hull = Hull.around(spot_heights.map(it => it.spot))
   from_corners = Grid.of(squares, (column, row) => {
-    if is_surveyed(spot_heights, column, row) {
+    if is_surveyed(spot_heights, hull, column, row) {
       steepest_corner(heights, column, row)
     } else {
       none
@@ -88,9 +93,10 @@ fn squares_between(from: Point, to: Point) -> List<(Int, Int)> {
 
 fn square_of(coordinate: Int) -> Int { coordinate.floor_div(pace) }
 
-fn is_surveyed(spot_heights: [SpotHeight], column: Int, row: Int) -> Bool {
+fn is_surveyed(spot_heights: [SpotHeight], hull: Hull, column: Int, row: Int) -> Bool {
   middle = Point.at(column * pace + pace / 2, row * pace + pace / 2) else return false
   spot_heights.any(it => it.spot.is_within(survey_reach, middle))
+    and hull.reaches(middle, reach_past_readings)
 }
 
 // A square's slope is that of its steepest corner.

@@ -1,4 +1,4 @@
-import ./fixtures { at, heights_of, oblong, outline_of, tiered }
+import ./fixtures { at, heights_of, level, oblong, outline_of, tiered }
 
 fn terrain_of(heights: [SpotHeight]) -> Terrain {
   Terrain.over(outline_of(oblong()).bounds, heights) else panic("no terrain")
@@ -18,12 +18,23 @@ test "a level spot is steep if there's a bank within the radius" {
   expect terrain.steepest_near(at(12, 13.5), 300) is some(far) and far > 54
 }
 
-test "ground far from every height has no slope" {
-  terrain = terrain_of(heights_of((_, _) => 0.0).filter(it => it.spot.y <= 900))
+test "ground far from every height has no slope, even with heights all round it" {
+  terrain = terrain_of(level().filter(it => it.spot.y <= 900 or it.spot.y == 3000))
   expect terrain.slope_at(at(12, 16.9)) == 0
   expect terrain.slope_at(at(12, 17)) is none
   expect terrain.steepest_near(at(12, 15.5), 100) == 0
   expect terrain.steepest_near(at(12, 15.5), 200) is none
+}
+
+test "a square has no slope if its middle is more than two paces outside the heights" {
+  corners = [at(5, 5.5), at(18.49, 5.5), at(18.49, 15), at(5, 15)]
+  terrain = terrain_of(corners.map(spot => SpotHeight { spot, height: 0 }))
+
+  // The middle of the square in front is just 2 paces out, and of that to the right 2.01.
+  expect [at(3, 10), at(12, 3), at(19.9, 10), at(12, 16.9)].all(it => terrain.slope_at(it) == 0)
+  expect [at(2.9, 10), at(12, 2.9), at(20, 10), at(12, 17), at(3, 16)].all(
+    it => terrain.slope_at(it) is none
+  )
 }
 
 test "the steepest slope is one that's really within the radius" {
@@ -63,6 +74,10 @@ test "a mound at a reading in the middle of a square is as steep as the readings
   expect terrain_of(heights).steepest_near(at(12, 15.5), 100) is some(slope) and slope > 50
 }
 
+fn square_from(left: Int, front: Int, side: Int) -> List<Point> {
+  [(0, 0), (side, 0), (side, side), (0, side)].map(((x, y)) => at(F64(left + x), F64(front + y)))
+}
+
 type Spacing = Int where 100 <= it <= 400
 type Hundredths = Int where 0 <= it < 100
 
@@ -78,7 +93,8 @@ test "the ground round a spot is at least as steep as any two readings there sho
   })
 
   bounds = Bounds { left: -400, right: 400, front: -400, back: 400 }
-  terrain = Terrain.over(bounds, heights) else panic("no terrain")
+  around = square_from(-8, -8, 16).map(spot => SpotHeight { spot, height: 0 })
+  terrain = Terrain.over(bounds, heights + around) else panic("no terrain")
   for i, one in heights {
     for other in heights[..i] {
       run = F64(one.spot.distance_squared(other.spot)).sqrt()
@@ -102,8 +118,9 @@ test "anywhere on the plan, a plane's slope is rounded up, and known for three p
   left: Offset,
   front: Offset,
 ) {
-  corners = [(0, 0), (6, 0), (6, 6), (0, 6)].map(((x, y)) => at(F64(left + x), F64(front + y)))
-  heights = corners.map(spot => SpotHeight { spot, height: (across * spot.x + on * spot.y) / pace })
+  corners = square_from(left, front, 6)
+  heights = square_from(left - 2, front - 2, 10)
+    .map(spot => SpotHeight { spot, height: (across * spot.x + on * spot.y) / pace })
   terrain = Terrain.over(outline_of(corners).bounds, heights) else panic("no terrain")
 
   truth = F64(across).hypot(F64(on)) / 0.9144

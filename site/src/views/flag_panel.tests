@@ -1,6 +1,6 @@
 import test_tabs { BrowserTab, css }
-import ../practice { course_of, open_course, open_practice, today }
-import ../rules/fixtures { at, level, oblong_green, with_flag }
+import ../practice { course_of, open_course, open_practice, saved_course, today, type_paces }
+import ../rules/fixtures { at, heights_on, level, oblong_green, with_flag }
 
 with test_tabs
 
@@ -44,4 +44,15 @@ test "a green with no heights gets a stopgap, and says so" {
   expect tab.has_text(css("#verdict"), "only a stopgap") and problems(tab) == ["Slope"]
   expect details(tab)[1] == "Unknown, with too few spot heights here"
   expect tab.count(css(".days .warning-mark")) == 7
+}
+
+test "no hole is suggested, and no flag is fair, past where the readings stop" {
+  tab = open_course(course_of([oblong_green(heights_on([0.0, 5.0, 10.0, 15.0], _ => 0))]))
+  holes = saved_course(tab).greens[0].holes
+  expect holes.count(hole => hole.origin == :suggested and hole.place.paces.on <= 15) == 7
+
+  type_paces(tab, "15", "12", "left")
+  expect tab.is_visible("Placed by hand, and fair")
+  type_paces(tab, "16", "12", "left")
+  expect problems(tab) == ["Slope"] and details(tab)[1] == "Unknown, with too few spot heights here"
 }

@@ -48,7 +48,10 @@ test "contours run across a slope, and arrows point down it" {
 
 test "ground with no heights is marked as unsurveyed" {
   tab = open_course(course_of([oblong_green(level().filter(it => it.spot.y <= 900))]))
-  expect points_in(tab, "path.unsurveyed").map(((_, y)) => y).min() == 17.0
+
+  // The path goes on past the green's sides, where it's clipped.
+  on_green = points_in(tab, "path.unsurveyed").filter(((x, _)) => 0.0 <= x <= 24.0)
+  expect on_green.map(((_, y)) => y).min() == 11.0
 }
 
 test "the worst wear is round yesterday's cup, and lighter wear leads to the exit" {
