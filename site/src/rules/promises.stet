@@ -5,11 +5,11 @@ import ./geometry { Point, pace }
 import ./green { Green, Hole }
 import ./paces { Paces, Place, is_whole_pace_place, leads_to }
 import ./plan { Course, Plan }
-import ./policy { Day }
+import ./policy { Day, Policy }
 import ./rota { has_one_hole_on, is_settled, is_sound }
 import ./standards {
-  breaks_a_rule, has_gentle_ground, is_in_saved_area, is_no_worse, is_resting, keeps_its_distance,
-  meets_every_rule,
+  breaks_a_rule, has_gentle_ground, is_in_saved_area, is_left_by_room, is_left_by_slope,
+  is_no_worse, is_resting, keeps_its_distance, meets_every_rule,
 }
 import ./wear
 
@@ -168,12 +168,26 @@ pub proof fn a_stopgap_does_no_needless_harm(plan: Plan, green: Green, hole: Hol
   spec rules = plan.course.policy
   spec spot = hole.place.spot
   claim not is_in_saved_area(green, hole.day, spot)
-  claim if keeps_its_distance(green, rules, other.spot) { keeps_its_distance(green, rules, spot) }
 
-  // If the green has anywhere that can be putted on, then only tired turf is given up.
-  claim if keeps_its_distance(green, rules, other.spot)
+  // It gives up no more than a pace of room from the edge.
+  spec edge = green.ground.outline
+  claim edge.distance_to(spot) + pace >= min(edge.distance_to(other.spot), rules.edge_margin * pace)
+
+  // It's never on steep or unknown ground if there's a gentle place with about as much room, and
+  // it's only cut in an old plug if that place is one too.
+  claim if is_left_by_room(green, rules, hole.day, other.spot)
       and has_gentle_ground(green, rules, other.spot) {
     has_gentle_ground(green, rules, spot)
+      and (is_in_a_plug(green, rules, hole.day, other.spot)
+        or not is_in_a_plug(green, rules, hole.day, spot))
+  }
+
+  // If that place has the edge distance and is no plug, then only tired turf is given up.
+  claim if keeps_its_distance(green, rules, other.spot)
+      and has_gentle_ground(green, rules, other.spot)
+      and not is_in_a_plug(green, rules, hole.day, other.spot) {
+    keeps_its_distance(green, rules, spot)
+      and has_gentle_ground(green, rules, spot)
       and (is_resting(green, rules, hole.day, other.spot)
         or not is_resting(green, rules, hole.day, spot))
   }
@@ -181,7 +195,15 @@ pub proof fn a_stopgap_does_no_needless_harm(plan: Plan, green: Green, hole: Hol
   // The plan has compared the stopgap with every other place.
   prove is_settled(green, rules, plan.today)
   prove is_sound(green, rules, hole)
-  prove is_no_worse(green, rules, hole.day, spot, other.spot)
+  if is_left_by_slope(green, rules, hole.day, other.spot) {
+    prove is_no_worse(green, rules, hole.day, spot, other.spot)
+  }
+}
+
+spec fn is_in_a_plug(green: Green, policy: Policy, day: Day, spot: Point) -> Bool {
+  any cup in green.holes {
+    cup.day < day <= cup.day + policy.rest_days and spot.is_within(pace / 2, cup.place.spot)
+  }
 }
 
 // The mark is all that tells a stopgap from a suggestion on the sheet.

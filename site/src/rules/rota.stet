@@ -5,7 +5,7 @@ import ./geometry { Point }
 import ./green { Green, Hole, Origin }
 import ./paces { Place }
 import ./policy { Day, Policy, longest_rest }
-import ./standards { is_no_worse, is_resting, meets_every_rule }
+import ./standards { is_least_bad, is_no_worse, is_resting, last_used, meets_every_rule }
 import ./stopgap
 import ./wear { wear_at }
 
@@ -17,10 +17,10 @@ pub fn is_in_week(day: Day, today: Day) -> Bool { today <= day < today + days_pl
 pub spec fn is_sound(green: Green, policy: Policy, hole: Hole) -> Bool {
   green.ground.places.has(hole.place) and match hole.origin {
     :suggested => meets_every_rule(green, policy, hole.day, hole.place.spot)
-    :stopgap => every place in green.ground.places {
-      not meets_every_rule(green, policy, hole.day, place.spot)
-        and is_no_worse(green, policy, hole.day, hole.place.spot, place.spot)
-    }
+    :stopgap => is_least_bad(green, policy, hole.day, hole.place.spot)
+      and every place in green.ground.places {
+        not meets_every_rule(green, policy, hole.day, place.spot)
+      }
     :by_hand => true
   }
 }
@@ -239,6 +239,7 @@ proof fn stays_as_fair(
   require identical(after, Green { ..before, holes: after.holes })
   require after.holes == before.holes + [added] and day <= added.day
   claim is_resting(after, policy, day, spot) == is_resting(before, policy, day, spot)
+  claim last_used(after, policy, day, spot) == last_used(before, policy, day, spot)
   claim wear_at(after.holes, after.exit, policy, day, spot)
     == wear_at(before.holes, before.exit, policy, day, spot)
   claim meets_every_rule(after, policy, day, spot) == meets_every_rule(before, policy, day, spot)

@@ -62,46 +62,91 @@ pub spec fn breaks_a_rule(green: Green, policy: Policy, hole: Hole) -> Bool {
     or is_worn_out(green, policy, hole.day, spot)
 }
 
-// Whether one spot is at least as good a stopgap as another. The first of these that tells them
-// apart decides: a saved area, the edge, the slope, a resting cup, and the wear.
+// The least bad place is found in seven steps, each of which narrows the places that are left.
+pub spec fn is_least_bad(green: Green, policy: Policy, day: Day, spot: Point) -> Bool {
+  is_left_by_slope(green, policy, day, spot) and every other in green.ground.places {
+    if is_left_by_slope(green, policy, day, other.spot) {
+      is_no_worse(green, policy, day, spot, other.spot)
+    }
+  }
+}
+
+// Step 1: outside the saved areas, if any place is.
+pub spec fn is_left_by_areas(green: Green, day: Day, spot: Point) -> Bool {
+  not is_in_saved_area(green, day, spot)
+    or every other in green.ground.places { is_in_saved_area(green, day, other.spot) }
+}
+
+// Step 2: within a pace of the most room that any has.
+pub spec fn is_left_by_room(green: Green, policy: Policy, day: Day, spot: Point) -> Bool {
+  is_left_by_areas(green, day, spot) and every other in green.ground.places {
+    if is_left_by_areas(green, day, other.spot) {
+      room_that_counts(green, policy, spot) >= room_that_counts(green, policy, other.spot) - pace
+    }
+  }
+}
+
+// Step 3: gentle, or failing that within half a percentage point of the gentlest known slope.
+pub spec fn is_left_by_slope(green: Green, policy: Policy, day: Day, spot: Point) -> Bool {
+  is_left_by_room(green, policy, day, spot) and every other in green.ground.places {
+    if is_left_by_room(green, policy, day, other.spot)
+        and slope_round(green, policy, other.spot) is some(other_slope) {
+      slope_round(green, policy, spot) is some(slope)
+        and slope
+          <= if other_slope <= policy.max_slope { policy.max_slope } else { other_slope + 5 }
+    }
+  }
+}
+
+// Steps 4 to 7 allow no leeway, so the first of them that tells two spots apart decides.
 pub spec fn is_no_worse(green: Green, policy: Policy, day: Day, one: Point, other: Point) -> Bool {
   opaque
 
-  is_other_saved = is_in_saved_area(green, day, other)
-  if is_in_saved_area(green, day, one) != is_other_saved { return is_other_saved }
-
-  (room, other_room) =
-    (room_that_counts(green, policy, one), room_that_counts(green, policy, other))
-  if room != other_room { return room > other_room }
-
-  // An unknown slope is worse than any that's known.
-  match (slope_that_counts(green, policy, one), slope_that_counts(green, policy, other)) {
-    (some(slope), some(other_slope)) => if slope != other_slope { return slope < other_slope }
-    (some(_), none) => return true
-    (none, some(_)) => return false
+  match (last_used(green, policy, day, one), last_used(green, policy, day, other)) {
+    (some(used), some(other_used)) => if used != other_used { return used < other_used }
+    (some(_), none) => return false
+    (none, some(_)) => return true
     (none, none) => {}
   }
+
+  is_clear = keeps_its_distance(green, policy, one)
+  if is_clear != keeps_its_distance(green, policy, other) { return is_clear }
 
   is_other_resting = is_resting(green, policy, day, other)
   if is_resting(green, policy, day, one) != is_other_resting { return is_other_resting }
 
-  percent_worn(green, policy, day, one) <= percent_worn(green, policy, day, other)
+  (worn, other_worn) =
+    (percent_worn(green, policy, day, one), percent_worn(green, policy, day, other))
+  if worn != other_worn { return worn < other_worn }
+
+  room_that_counts(green, policy, one) >= room_that_counts(green, policy, other)
+}
+
+// The day of the latest resting cup that's within half a pace.
+pub spec fn last_used(green: Green, policy: Policy, day: Day, spot: Point) -> Day? {
+  green.holes
+    .filter(
+      cup => cup.day < day <= cup.day + policy.rest_days
+        and spot.is_within(pace / 2, cup.place.spot)
+    )
+    .map(cup => cup.day)
+    .max()
 }
 
 // More room than the rules ask for is no better.
-spec fn room_that_counts(green: Green, policy: Policy, spot: Point) -> Int {
+pub spec fn room_that_counts(green: Green, policy: Policy, spot: Point) -> Int {
   claim (result == policy.edge_margin * pace) == keeps_its_distance(green, policy, spot)
 
   min(green.ground.outline.distance_to(spot), policy.edge_margin * pace)
 }
 
-// Nor is less slope than they allow.
-spec fn slope_that_counts(green: Green, policy: Policy, spot: Point) -> Slope? {
-  claim if result is some(slope) { slope >= policy.max_slope }
-  claim (result == policy.max_slope) == has_gentle_ground(green, policy, spot)
+// This is none if any of the ground round the spot is unknown.
+pub spec fn slope_round(green: Green, policy: Policy, spot: Point) -> Slope? {
+  claim (result is some(slope) and slope <= policy.max_slope)
+    == has_gentle_ground(green, policy, spot)
 
   some(terrain) = green.ground.terrain else return none
-  max(try terrain.steepest_near(spot, policy.gentle_radius * pace), policy.max_slope)
+  terrain.steepest_near(spot, policy.gentle_radius * pace)
 }
 
 spec fn percent_worn(green: Green, policy: Policy, day: Day, spot: Point) -> Int {

@@ -4,34 +4,88 @@ import ./geometry { Point, pace }
 import ./green { Green }
 import ./paces { Place }
 import ./policy { Day, Policy }
-import ./standards { is_no_worse }
+import ./standards
+import ./wear
+
+// A stopgap may give up this much room from the edge. If no ground is gentle, it may also be this
+// much steeper than the gentlest, in tenths of a percent.
+const room_leeway = pace
+const slope_leeway = 5
+
+// A hole that's this near to an old cup would be cut in its plug.
+const plug_radius = pace / 2
 
 // This depends on nothing but the green, so a stopgap stays put while other greens are changed.
 pub fn least_unfair_place(green: Green, policy: Policy, day: Day) -> Place {
   claim green.ground.places.has(result)
-  claim every place in green.ground.places {
-    is_no_worse(green, policy, day, result.spot, place.spot)
-  }
+  claim standards.is_least_bad(green, policy, day, result.spot)
 
-  green.ground.places.min_by(place => harm(green, policy, day, place.spot))
-    else panic("a green has places")
+  gentlest_places(green, policy, day).min_by(place => harm(green, policy, day, place.spot))
+    else panic("each step leaves a place")
 }
 
-// The earlier parts count for more: tired turf is a smaller harm than a hole that can't be putted.
-fn harm(green: Green, policy: Policy, day: Day, spot: Point) -> (Bool, Int, Int, Bool, Int) {
-  is_in_area = fairness.area_over(green, day, spot) is not none
-  too_steep_by = match fairness.slope_around(green, policy, spot) {
-    some(slope) => max(0, slope - policy.max_slope)
-    none => Int.max_value()
+fn open_places(green: Green, day: Day) -> List<Place> {
+  claim every place: Place {
+    result.has(place)
+      == (green.ground.places.has(place) and standards.is_left_by_areas(green, day, place.spot))
   }
 
-  too_near_by = max(0, policy.edge_margin * pace - green.ground.outline.distance_to(spot))
+  open = green.ground.places.filter(place => fairness.area_over(green, day, place.spot) is none)
+  if open.is_empty() { copy green.ground.places } else { open }
+}
+
+fn roomiest_places(green: Green, policy: Policy, day: Day) -> List<Place> {
+  claim every place: Place {
+    result.has(place)
+      == (green.ground.places.has(place)
+        and standards.is_left_by_room(green, policy, day, place.spot))
+  }
+
+  places = open_places(green, day)
+  most = places.map(place => room(green, policy, place.spot)).max()
+    else panic("each step leaves a place")
+  places.filter(place => room(green, policy, place.spot) >= most - room_leeway)
+}
+
+fn gentlest_places(green: Green, policy: Policy, day: Day) -> List<Place> {
+  claim every place: Place {
+    result.has(place)
+      == (green.ground.places.has(place)
+        and standards.is_left_by_slope(green, policy, day, place.spot))
+  }
+
+  places = roomiest_places(green, policy, day)
+  gentlest = places.filter_map(place => fairness.slope_around(green, policy, place.spot)).min()
+    else return places
+  limit = if gentlest <= policy.max_slope { Int(policy.max_slope) } else { gentlest + slope_leeway }
+  places.filter(
+    place => fairness.slope_around(green, policy, place.spot) is some(slope) and slope <= limit
+  )
+}
+
+fn room(green: Green, policy: Policy, spot: Point) -> Int {
+  claim result == standards.room_that_counts(green, policy, spot)
+
+  min(green.ground.outline.distance_to(spot), policy.edge_margin * pace)
+}
+
+// The earlier parts count for more. The first is how much of its rest a plug here has yet to have.
+fn harm(green: Green, policy: Policy, day: Day, spot: Point) -> (Int, Bool, Bool, Int, Int) {
+  plugs = green.holes.filter(
+    cup => wear.is_recent(cup, policy, day) and spot.is_within(plug_radius, cup.place.spot)
+  )
+  rest_left = match plugs.map(cup => cup.day).max() {
+    some(cut) => cut + policy.rest_days + 1 - day
+    none => 0
+  }
+
+  too_near_by = policy.edge_margin * pace - room(green, policy, spot)
   is_resting = fairness.resting_cup_near(green, policy, day, spot) is not none
   (
-    is_in_area,
-    too_near_by,
-    too_steep_by,
+    rest_left,
+    too_near_by > 0,
     is_resting,
     fairness.wear_percent(green, policy, day, spot),
+    too_near_by,
   )
 }

@@ -1,6 +1,8 @@
 // Ties go to the front left, so each of these has its best place somewhere else.
-import ./fixtures { at, heights_of, level, monday, oblong_green, with_flag }
-import ./green { Area }
+import ./fixtures { at, ground_of, heights_of, heights_on, level, monday, oblong_green, with_flag }
+import ./green { Area, AreaRadius, Hole }
+import ./plan { Course, Plan }
+import ./surface { SpotHeight }
 
 fn stopgap_on(green: Green, policy: Policy = Policy {}) -> Point {
   least_unfair_place(green, policy, monday).spot
@@ -16,8 +18,9 @@ test "a stopgap takes the gentlest ground that keeps the edge distance" {
 test "steeper ground is better than a saved area" {
   area = Area { name: "Back", purpose: :repair, center: at(12, 30), radius: 15, last_day: monday }
 
-  // Four paces from the sides, the area reaches down to 17.3 paces on.
-  expect stopgap_on(Green { ..steep_green(), areas: [area] }).y == 1700
+  // Four paces from the sides, the area reaches down to 17.3 paces on. Each pace nearer the front
+  // is 0.22 points steeper, so two more rows are within half a point.
+  expect stopgap_on(Green { ..steep_green(), areas: [area] }).y == 1500
 }
 
 test "steep ground is better than ground that nobody has surveyed" {
@@ -44,4 +47,139 @@ test "if it's all resting, a stopgap takes turf that nobody has walked on" {
   spot = stopgap_on(green, policy: policy)
   expect fairness.failed_checks(green, policy, monday, spot) == [:rest]
   expect fairness.wear_percent(green, policy, monday, spot) == 0
+}
+
+fn rectangle(width: F64, depth: F64) -> List<Point> {
+  [at(0, 0), at(width, 0), at(width, depth), at(0, depth)]
+}
+
+fn green_of(corners: [Point], heights: [SpotHeight]) -> Green {
+  Green { ground: Frozen.of(ground_of(corners, heights)), exit: corners[1] }
+}
+
+fn level_square(side: F64) -> Green {
+  corners = rectangle(side, side)
+  green_of(corners, corners.map(spot => SpotHeight { spot, height: 0 }))
+}
+
+fn week_on(green: Green) -> List<Hole> {
+  Plan.of(Course { name: "One", greens: [green] }, monday).course.greens[0].holes
+}
+
+fn count_places(holes: [Hole]) -> Int { Set.of(holes.map(hole => hole.place.spot)).size }
+
+test "level ground that's a step short of the edge distance is better than a bank" {
+  rows = [0.0, 5.0, 10.0, 15.0, 19.0, 21.0, 22.0, 23.0, 24.0, 25.0, 27.0, 29.0]
+  heights = heights_on(rows, y => (55.0 * min(y, 23.0)).to_int_clamped(0, 1265))
+  green = green_of(rectangle(24, 27.9), heights)
+  holes = week_on(green)
+  expect count_places(holes) == 7
+  for hole in holes {
+    expect hole.origin == :stopgap and hole.place.paces.on == 24
+    expect fairness.failed_checks(green, Policy {}, hole.day, hole.place.spot) == [:edge]
+  }
+}
+
+test "on a green with one fair place, the stopgaps give up a pace to stay out of old plugs" {
+  green = level_square(8)
+  holes = week_on(green)
+  expect holes[0].origin == :suggested and holes[0].place.spot == at(4, 4)
+  expect count_places(holes) == 7
+  for hole in holes[1..] {
+    expect hole.origin == :stopgap and green.ground.outline.distance_to(hole.place.spot) == 300
+  }
+}
+
+test "when every place that's left is a plug, a stopgap takes the one last used longest ago" {
+  // The nine places were used in turn, and then the first of them again.
+  var green = level_square(8)
+  for i in 0..10 {
+    green = with_flag(green, monday - 10 + i, at(F64(5 - i % 3), F64(5 - i % 9 / 3)))
+  }
+
+  expect stopgap_on(green) == at(4, 5)
+}
+
+// A step that would leave no places is skipped.
+fn narrow(edit places: List<Point>, is_kept: fn(Point) -> Bool) {
+  if places.any(is_kept) { places.retain(is_kept) }
+}
+
+fn narrow_to_least(edit places: List<Point>, measure: fn(Point) -> Int) {
+  least = places.map(measure).min()
+  narrow(edit places, spot => measure(spot) == least)
+}
+
+// The README's seven steps, one at a time.
+fn plain_least_bad(green: Green, policy: Policy) -> List<Point> {
+  var places = green.ground.places.map(place => place.spot)
+  passes = Map.of(places, spot => {
+    failed = fairness.failed_checks(green, policy, monday, spot)
+    (spot, fairness.Check.all.filter(check => not failed.has(check)))
+  })
+
+  rooms =
+    Map.of(places, it => (it, min(green.ground.outline.distance_to(it), policy.edge_margin * 100)))
+  resting = green.holes.filter(cup => 1 <= monday - cup.day <= policy.rest_days)
+
+  narrow(edit places, it => passes[it].has(:area))
+  most = places.map(it => rooms[it]).max() else 0
+  narrow(edit places, it => most - rooms[it] <= 100)
+  narrow(edit places, it => passes[it].has(:slope))
+  if not passes[places[0]].has(:slope)
+      and places.filter_map(it => fairness.slope_around(green, policy, it)).min() is some(least) {
+    narrow(
+      edit places,
+      it => fairness.slope_around(green, policy, it) is some(slope) and slope - least <= 5,
+    )
+  }
+
+  narrow(edit places, it => resting.all(cup => not it.is_within(50, cup.place.spot)))
+  narrow_to_least(edit places, it => {
+    resting.filter(cup => it.is_within(50, cup.place.spot)).map(cup => Int(cup.day)).max() else 0
+  })
+
+  narrow(edit places, it => passes[it].has(:edge))
+  narrow(edit places, it => passes[it].has(:rest))
+  narrow_to_least(edit places, it => fairness.wear_percent(green, policy, monday, it))
+  narrow_to_least(edit places, it => -rooms[it])
+  places
+}
+
+type Tenths = Int where 0 <= it <= 100
+
+fn somewhere(tenths: (Tenths, Tenths)) -> Point { Point { x: tenths.0 * 10, y: tenths.1 * 10 } }
+
+test "a stopgap is in one of the places that the seven steps leave" (
+  policy: Policy,
+  back_right: (Tenths, Tenths),
+  surveyed_depth: Tenths,
+  levels: [u8; 4],
+  cups: [(Tenths, Tenths); 8],
+  area_center: (Tenths, Tenths),
+  area_radius: AreaRadius,
+) {
+  corner = Point { x: 600 + 4 * back_right.0, y: 600 + 4 * back_right.1 }
+  readings = rectangle(10, 1.0 + F64(surveyed_depth) / 10.0)
+  var small = green_of([at(0, 0), at(9, 0), corner, at(0, 9)], List.filled_by(4, i => SpotHeight {
+    spot: readings[i],
+    height: levels[i],
+  }))
+
+  center = somewhere(area_center)
+  small.areas.push(Area {
+    name: "",
+    purpose: :repair,
+    center,
+    radius: area_radius,
+    last_day: monday,
+  })
+
+  for i, cup in cups {
+    // An old outline may have left a cup between today's places.
+    place = Place { ..small.ground.places[0], spot: somewhere(cup) }
+    small.set_hole(Hole { day: monday - i, place, origin: :suggested })
+  }
+
+  expect plain_least_bad(small, policy).has(stopgap_on(small, policy: policy))
 }
