@@ -41,14 +41,25 @@ pub fn with_flag(plan: Plan, index: Size, day: Day, spot: Point?) -> Course {
   claim identical(result.greens[index], Green { ..before, holes: result.greens[index].holes })
   claim every hole in before.holes { hole.day == day or result.greens[index].holes.has(hole) }
   claim every hole in result.greens[index].holes { hole.day == day or before.holes.has(hole) }
-  claim result.greens[index].hole_on(day)
-    == spot.map(it => Hole { day, place: before.ground.place_nearest(it), origin: :by_hand })
+  claim result.greens[index].hole_on(day) == spot.map(it => Hole {
+    day,
+    place: before.ground.place_nearest(it),
+    origin: :by_hand,
+    printed_paces: before.hole_on(day)?.printed_paces,
+  })
 
   var course = copy plan.course
   edit green = course.greens[index]
   match spot {
-    some(it) =>
-      green.set_hole(Hole { day, place: green.ground.place_nearest(it), origin: :by_hand })
+    some(it) => {
+      printed_paces = green.hole_on(day)?.printed_paces
+      green.set_hole(Hole {
+        day,
+        place: green.ground.place_nearest(it),
+        origin: :by_hand,
+        printed_paces,
+      })
+    }
     none => green.clear_hole(day)
   }
 
@@ -65,7 +76,7 @@ pub fn without_suggestions(plan: Plan, first: Day, last: Day) -> Course {
 
   claim every i, green in plan.course.greens {
     every hole in green.holes {
-      if hole.origin == :by_hand or hole.day < first or hole.day > last {
+      if hole.origin is :by_hand | :printed or hole.day < first or hole.day > last {
         result.greens[i].holes.has(hole)
       }
     }
@@ -75,6 +86,63 @@ pub fn without_suggestions(plan: Plan, first: Day, last: Day) -> Course {
   var course = copy plan.course
   course.clear_suggestions(max(first, plan.today), last)
   course
+}
+
+// Only that day's holes change. None of them moves, and a flag that was placed by hand still is.
+spec fn moves_nothing(before: Course, after: Course, day: Day) -> Bool {
+  identical(after, Course { ..before, greens: after.greens })
+    and after.greens.size == before.greens.size
+    and every i, green in before.greens {
+      holes = after.greens[i].holes
+      identical(after.greens[i], Green { ..green, holes })
+        and holes.size == green.holes.size
+        and every j, hole in green.holes {
+          if hole.day == day {
+            holes[j].day == day
+              and holes[j].place == hole.place
+              and (holes[j].origin == :by_hand) == (hole.origin == :by_hand)
+          } else {
+            holes[j] == hole
+          }
+        }
+    }
+}
+
+pub fn with_day_printed(plan: Plan, day: Day) -> Course {
+  require is_in_week(day, plan.today)
+  claim forgets_nothing(plan, result) and moves_nothing(plan.course, result, day)
+  claim every green in result.greens {
+    every hole in green.holes {
+      if hole.day == day {
+        hole.origin is :by_hand | :printed
+          and hole.printed_paces == hole.place.paces
+          and hole.chosen_spot() == hole.place.spot
+      }
+    }
+  }
+
+  with_holes_changed(plan.course, day, hole => hole.as_printed())
+}
+
+pub fn with_day_released(plan: Plan, day: Day) -> Course {
+  require is_in_week(day, plan.today)
+  claim forgets_nothing(plan, result) and moves_nothing(plan.course, result, day)
+  claim every green in result.greens {
+    every hole in green.holes {
+      if hole.day == day { hole.origin != :printed and hole.printed_paces is none }
+    }
+  }
+
+  with_holes_changed(plan.course, day, hole => hole.as_released())
+}
+
+fn with_holes_changed(course: Course, day: Day, changed: fn(Hole) -> Hole) -> Course {
+  greens = course.greens.map(green => Green {
+    ..green,
+    holes: green.holes.map(hole => if hole.day == day { changed(hole) } else { hole }),
+  })
+
+  Course { ..course, greens }
 }
 
 // With no replacement, the area is removed.

@@ -2,21 +2,43 @@
 import json { Json }
 import ./geometry { Point, pace }
 import ./ground { Ground }
-import ./paces { Place }
+import ./paces { Paces, Place }
 import ./policy { Day }
 
 // A green has to have a hole even on a day when no place on it is fair. That one is a stopgap, and
-// is never passed off as a suggestion.
-pub type Origin = suggested | by_hand | stopgap
+// is never passed off as a suggestion. Printing turns both of those into printed holes.
+pub type Origin = suggested | by_hand | stopgap | printed
 
 // `shifted_from` is the spot that was chosen, while a new outline keeps the hole off it.
-pub data Hole { day: Day, place: Place, origin: Origin, shifted_from: Point? = none }
+// `printed_paces` are what the day's printed sheet gives for this green, wherever the hole is now.
+pub data Hole {
+  day: Day,
+  place: Place,
+  origin: Origin,
+  shifted_from: Point? = none,
+  printed_paces: Paces? = none,
+} where origin != :printed or printed_paces is not none
+
+// The planner works round a fixed hole, even if it isn't fair.
+pub fn Hole.is_fixed(self) -> Bool { @origin is :by_hand | :printed }
+
+// The cup is cut where the sheet says, so that becomes its chosen spot.
+pub fn Hole.as_printed(self) -> Hole {
+  origin: Origin = if @origin == :by_hand { :by_hand } else { :printed }
+  Hole { ..self, origin, shifted_from: none, printed_paces: @place.paces }
+}
+
+// If it isn't fair, the next plan replaces it as it would any other suggestion.
+pub fn Hole.as_released(self) -> Hole {
+  origin: Origin = if @origin == :printed { :suggested } else { @origin }
+  Hole { ..self, origin, printed_paces: none }
+}
 
 pub fn Hole.chosen_spot(self) -> Point { @shifted_from else @place.spot }
 
 // Every shift starts from the chosen spot, or many small ones would add up.
 pub fn Hole.fitted_to(self, ground: Ground) -> Hole {
-  claim result.day == @day and result.origin == @origin
+  claim result.day == @day and result.origin == @origin and result.printed_paces == @printed_paces
   claim result.chosen_spot() == @chosen_spot()
   claim result.place == ground.place_nearest(@chosen_spot())
 
@@ -65,9 +87,9 @@ pub fn Green.has_believable_holes(self) -> Bool {
   @holes.size <= 500 and Set.of(@holes.map(hole => hole.day)).size == @holes.size
 }
 
-// All that someone entered, without the holes that the planner chose.
+// All that someone entered, without the holes that the planner is free to move.
 pub fn Green.as_entered(self) -> Green {
-  Green { ..self, holes: @holes.filter(hole => hole.origin == :by_hand) }
+  Green { ..self, holes: @holes.filter(hole => hole.is_fixed()) }
 }
 
 pub fn Green.hole_on(self, day: Day) -> Hole? {
@@ -103,9 +125,7 @@ pub fn Green.add_area(edit self, area: Area, today: Day) {
     and @areas == old @areas + [Area { ..area, center: added.center }]
 
   var center = area.center
-  if @hole_on(today) is some(hole)
-      and hole.origin != :by_hand
-      and area.covers(today, hole.place.spot) {
+  if @hole_on(today) is some(hole) and not hole.is_fixed() and area.covers(today, hole.place.spot) {
     clear =
       @ground.places.filter(place => not hole.place.spot.is_within(area.radius * pace, place.spot))
     center = clear.min_by(place => place.spot.distance_squared(area.center))?.spot else area.center

@@ -8,7 +8,9 @@ fn area_at(center: Point) -> Area {
 fn green_in_play() -> Green {
   var green = Green { ..oblong_green(level()), areas: [area_at(at(6, 20))] }
   for i, origin in Origin.all {
-    green.set_hole(Hole { day: monday + i, place: green.ground.places[100 * i], origin })
+    place = green.ground.places[100 * i]
+    printed_paces = if origin == :printed { some(place.paces) } else { none }
+    green.set_hole(Hole { day: monday + i, place, origin, printed_paces })
   }
 
   green
@@ -20,7 +22,7 @@ test "a new survey keeps the areas and the holes" {
     var green = copy before
     green.set_ground(ground)
     expect green.ground.survey == ground.survey
-    expect green.areas == before.areas and green.holes == before.holes and green.holes.size == 3
+    expect green.areas == before.areas and green.holes == before.holes and green.holes.size == 4
   }
 }
 

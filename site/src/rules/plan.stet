@@ -3,7 +3,7 @@ import json { Json }
 import ./fairness { problems_with }
 import ./geometry { pace }
 import ./green { Green, Hole }
-import ./paces { Place }
+import ./paces { Paces, Place }
 import ./policy { Day, Policy }
 import ./preference { Preference }
 import ./rota {
@@ -30,18 +30,18 @@ pub fn Course.clear_suggestions(edit self, first: Day, last: Day) {
     identical(green, Green { ..old @greens[i], holes: green.holes })
   }
 
-  // No other day's hole goes, and no flag that was placed by hand.
+  // No other day's hole goes, and none that was placed by hand or printed.
   claim every i, green in @greens {
     every hole: Hole {
       green.holes.has(hole)
         == (old @greens[i].holes.has(hole)
-          and (hole.day < first or hole.day > last or hole.origin == :by_hand))
+          and (hole.day < first or hole.day > last or hole.origin is :by_hand | :printed))
     }
   }
 
   @seed = @seed +% 1
   for edit green in @greens {
-    green.holes.retain(hole => hole.origin == :by_hand or not (first <= hole.day <= last))
+    green.holes.retain(hole => hole.is_fixed() or not (first <= hole.day <= last))
   }
 }
 
@@ -159,6 +159,36 @@ fn is_displaced(hole: Hole, green: Green) -> Bool {
   now = green.hole_on(hole.day)?.place else return false
   now.paces != hole.place.paces or now.spot.distance_squared(hole.place.spot) >= pace * pace
 }
+
+// Whether a day's sheet has been printed, and not released.
+pub fn Plan.is_printed(self, day: Day) -> Bool {
+  require is_in_week(day, @today)
+
+  @holes_on(day).any(hole => hole.printed_paces is not none)
+}
+
+// The printed days whose paces aren't as they were in an earlier plan. It's enough that either has
+// the day as printed, since a release can move holes, and an undo can bring back an older sheet.
+pub fn Plan.days_to_print_again(self, before: Plan) -> List<Day> {
+  claim every i, green in before.course.greens {
+    every hole in green.holes {
+      if hole.printed_paces is not none
+          and is_in_week(hole.day, before.today)
+          and is_in_week(hole.day, @today) {
+        result.has(hole.day)
+          or @course.greens.get(i)?.hole_on(hole.day)?.place.paces == hole.place.paces
+      }
+    }
+  }
+
+  @days().filter(day => {
+    is_in_week(day, before.today)
+      and (@is_printed(day) or before.is_printed(day))
+      and @paces_on(day) != before.paces_on(day)
+  })
+}
+
+fn Plan.paces_on(self, day: Day) -> List<Paces> { @holes_on(day).map(hole => hole.place.paces) }
 
 pub fn Plan.tally(self, day: Day) -> Tally {
   Tally { zones: @holes_on(day).map(hole => hole.place.zone) }

@@ -1,8 +1,9 @@
 import json
 import math { tau }
-import ./fixtures { at, level, monday, oblong_green, with_flag }
+import ./drafts
+import ./fixtures { at, ground_of, level, monday, oblong_green, with_flag }
 import ./geometry { Point }
-import ./green { Area, AreaRadius }
+import ./green { Area, AreaRadius, Origin }
 import ./ground { Ground }
 import ./surface { SpotHeight }
 import ./survey { Survey }
@@ -147,6 +148,8 @@ type Step =
   | area(x: u8, y: u8, radius: AreaRadius)
   | rules(Policy)
   | wait(days: u8)
+  | print(day: u8)
+  | release(day: u8)
 
 fn somewhere(x: u8, y: u8) -> Point { at(F64(x % 25), F64(y % 31)) }
 
@@ -164,6 +167,8 @@ fn after_step(plan: Plan, step: Step) -> Plan {
     })
     :rules(policy) => course.policy = policy
     :wait(days) => return Plan.of(course, plan.today + days % 12)
+    :print(day) => course = drafts.with_day_printed(plan, plan.today + day % 7)
+    :release(day) => course = drafts.with_day_released(plan, plan.today + day % 7)
   }
 
   Plan.of(course, plan.today)
@@ -177,6 +182,59 @@ test "whatever has been done, planning again changes nothing" (steps: [Step; 4])
   var plan = Plan.of(level_pair, monday)
   for step in steps { plan = after_step(plan, step) }
   expect Plan.of(plan.course, plan.today) == plan
+}
+
+// Each day's places, and which of them are marked as not fair.
+fn sheets_of(plan: Plan) -> List<(List<Place>, List<Size>)> {
+  plan.days().map(day => (plan.holes_on(day).map(hole => hole.place), plan.unfair_greens(day)))
+}
+
+test "whatever has been done, printing a day changes no position and no mark" (
+  steps: [Step; 3],
+  day: u8,
+) {
+  set_time_limit(120s)
+  var plan = Plan.of(level_pair, monday)
+  for step in steps { plan = after_step(plan, step) }
+  expect sheets_of(after_step(plan, :print(day))) == sheets_of(plan)
+}
+
+test "on a tournament's day, printing leaves a flag in its area fair, and a stopgap there not" {
+  area = Area {
+    name: "Final",
+    purpose: :tournament,
+    center: at(12, 15),
+    radius: 15,
+    last_day: monday,
+  }
+
+  ends = [at(12, 0), at(12, 30)].map(center => Area { ..area, center })
+  saved = Green { ..oblong_green(level()), areas: ends + [area] }
+  plan =
+    Plan.of(Course { name: "Open", greens: [with_flag(saved, monday, at(12, 15)), saved] }, monday)
+  printed = after_step(plan, :print(0))
+  expect printed.holes_on(monday).map(hole => hole.origin) == [Origin.by_hand, Origin.printed]
+  expect printed.unfair_greens(monday) == [1]
+  expect after_step(printed, :release(0)) == plan
+}
+
+fn with_left_edge_at(x: F64, plan: Plan) -> Plan {
+  var course = copy plan.course
+  course.greens[0].set_ground(ground_of([at(x, 0), at(24, 0), at(24, 30), at(x, 30)], []))
+  Plan.of(course, plan.today)
+}
+
+test "a new outline shifts a hole from where it was printed, and only new paces need printing" {
+  green = with_flag(oblong_green([]), monday, at(5, 8))
+  shifted = with_left_edge_at(0.4, Plan.of(Course { name: "One", greens: [green] }, monday))
+  printed = after_step(shifted, :print(0))
+
+  // It was placed at 5, which is nearer to 4.7, but its cup was cut at 5.4.
+  nudged = with_left_edge_at(0.7, printed)
+  expect nudged.holes_on(monday)[0].place.spot == at(5.7, 8)
+  expect nudged.days_to_print_again(printed).is_empty()
+  expect with_left_edge_at(-1, printed).days_to_print_again(printed) == [monday]
+  expect with_left_edge_at(-1, shifted).days_to_print_again(shifted).is_empty()
 }
 
 test "the largest survey can be planned" {

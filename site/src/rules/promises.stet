@@ -102,8 +102,8 @@ pub proof fn a_change_opens_no_area_and_no_resting_turf(
   }
 }
 
-// A flag doesn't drift as its green is reshaped. Whatever outline the green had in between, the
-// flag ends up where the last one alone would have put it.
+// A flag or a printed hole doesn't drift as its green is reshaped. Whatever outline the green had
+// in between, it ends up where the last one alone would have put it.
 pub proof fn a_flag_does_not_drift(
   first: Course,
   second: Course,
@@ -116,7 +116,7 @@ pub proof fn a_flag_does_not_drift(
   require first.greens[index].hole_on(flag.day) == flag
   require direct.greens[index].hole_on(flag.day) == flag
   require identical(direct.greens[index].ground, second.greens[index].ground)
-  require flag.origin == :by_hand and today <= flag.day < today + 7
+  require flag.origin is :by_hand | :printed and today <= flag.day < today + 7
   claim if Plan.of(first, today) returns between
       and second.greens[index].holes == between.course.greens[index].holes
       and Plan.of(second, today) returns after_both
@@ -128,14 +128,35 @@ pub proof fn a_flag_does_not_drift(
   // Each of the three plannings starts from the same chosen spot.
   planning_fits_the_flag(first, today, index, flag)
   planning_fits_the_flag(direct, today, index, flag)
-  if second.greens[index].hole_on(flag.day) is some(moved) and moved.origin == :by_hand {
+  if second.greens[index].hole_on(flag.day) is some(moved) and moved.origin is :by_hand | :printed {
     planning_fits_the_flag(second, today, index, moved)
   }
 }
 
+// A printed hole stays where it is, whatever has become of the rules, the areas, the heights and
+// the other holes, for as long as the outline gives the green that place.
+pub proof fn a_printed_hole_stays_put(course: Course, today: Day, index: Size, hole: Hole) {
+  require index < course.greens.size and today <= hole.day < today + 7
+  require course.greens[index].hole_on(hole.day) == hole.as_printed()
+  require course.greens[index].ground.places.has(hole.place)
+  claim if Plan.of(course, today) returns plan {
+    plan.course.greens[index].hole_on(hole.day) is some(now)
+      and now.place.spot == hole.place.spot
+      and now.place.paces == hole.place.paces
+      and now.origin is :by_hand | :printed
+  }
+
+  planning_fits_the_flag(course, today, index, hole.as_printed())
+}
+
+// Printing a hole makes it no more or less fair.
+pub proof fn printing_changes_no_mark(green: Green, policy: Policy, hole: Hole) {
+  claim breaks_a_rule(green, policy, hole.as_printed()) == breaks_a_rule(green, policy, hole)
+}
+
 proof fn planning_fits_the_flag(course: Course, today: Day, index: Size, flag: Hole) {
   require index < course.greens.size and course.greens[index].hole_on(flag.day) == flag
-  require flag.origin == :by_hand and today <= flag.day < today + 7
+  require flag.origin is :by_hand | :printed and today <= flag.day < today + 7
   claim if Plan.of(course, today) returns plan {
     plan.course.greens[index].hole_on(flag.day) == flag.fitted_to(course.greens[index].ground)
   }
@@ -214,7 +235,7 @@ pub proof fn a_stopgap_is_marked_and_a_suggestion_is_not(plan: Plan, index: Size
     match hole.origin {
       :suggested => not marked.has(index)
       :stopgap => marked.has(index)
-      :by_hand =>
+      :by_hand | :printed =>
         marked.has(index) == breaks_a_rule(plan.course.greens[index], plan.course.policy, hole)
     }
   }

@@ -21,7 +21,7 @@ pub spec fn is_sound(green: Green, policy: Policy, hole: Hole) -> Bool {
       and every place in green.ground.places {
         not meets_every_rule(green, policy, hole.day, place.spot)
       }
-    :by_hand => true
+    :by_hand | :printed => true
   }
 }
 
@@ -36,8 +36,9 @@ pub spec fn is_settled(green: Green, policy: Policy, today: Day) -> Bool {
     }
 }
 
-// No hole is forgotten while its turf could still be recovering, and no flag that was placed by
-// hand is overruled. The date may be wrong, so a cup also stays until 56 more have been cut.
+// No hole is forgotten while its turf could still be recovering, and no hole that was placed by
+// hand or printed is overruled. The date may be wrong, so a cup also stays until 56 more have been
+// cut.
 pub spec fn keeps_the_record(before: Green, after: Green, today: Day) -> Bool {
   (every hole in before.holes {
     if today - 28 <= hole.day < today
@@ -50,17 +51,17 @@ pub spec fn keeps_the_record(before: Green, after: Green, today: Day) -> Bool {
 
 spec fn keeps_the_flag(before: Green, after: Green, day: Day) -> Bool {
   flag = before.hole_on(day) else return true
-  flag.origin != :by_hand or after.holes.has(flag.fitted_to(before.ground))
+  flag.origin is :suggested | :stopgap or after.holes.has(flag.fitted_to(before.ground))
 }
 
-// Planning makes up no old cups, and passes off none of its own choices as a flag, which would be
-// free of the rules.
+// Planning makes up no old cups, and passes off none of its own choices as a flag or a printed
+// hole, which would be free of the rules.
 pub spec fn invents_nothing(before: Green, after: Green, today: Day) -> Bool {
   every hole in after.holes {
     if not is_in_week(hole.day, today) {
       before.holes.has(hole)
     } else {
-      hole.origin != :by_hand or before.hole_on(hole.day)?.origin == Origin.by_hand
+      hole.origin is :suggested | :stopgap or before.hole_on(hole.day)?.origin == hole.origin
     }
   }
 }
@@ -170,11 +171,12 @@ fn hole_for(
 ) -> Hole {
   claim result.day == day and is_sound(green, policy, result)
   claim (result.origin == :by_hand) == (planned?.origin == Origin.by_hand)
+  claim (result.origin == :printed) == (planned?.origin == Origin.printed)
   claim stays_if_fair(green, policy, planned, result)
 
   if planned is some(hole) {
     kept = Hole { ..hole.fitted_to(green.ground), day }
-    if kept.origin == :by_hand { return kept }
+    if kept.is_fixed() { return kept }
     if kept.origin == :suggested and is_fair(green, policy, day, kept.place.spot) { return kept }
   }
 

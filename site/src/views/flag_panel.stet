@@ -9,6 +9,7 @@ import ./paces_form { PacesForm }
 pub view FlagPanel(hole: Hole) {
   live found = findings(planner.green, planner.policy, hole)
   live is_fair = not @found.any(finding => finding.is_problem)
+  live fairness = if @is_fair { "and fair" } else { "but not fair" }
 
   <section class="panel" aria-label="Hole position">
     <header>
@@ -18,8 +19,10 @@ pub view FlagPanel(hole: Hole) {
     <p id="verdict" class="verdict" class.unfair={not @is_fair} role="status">
       match hole.origin {
         :suggested => "Suggested, and fair"
-        :by_hand if @is_fair => "Placed by hand, and fair"
-        :by_hand => "Placed by hand, but not fair"
+        :by_hand
+          if hole.printed_paces == hole.place.paces => "Placed by hand and printed, {@fairness}"
+        :by_hand => "Placed by hand, {@fairness}"
+        :printed => "Printed, {@fairness}"
         :stopgap => "No spot on this green is fair that day, so this is only a stopgap"
       }
     </p>
@@ -27,7 +30,7 @@ pub view FlagPanel(hole: Hole) {
       for finding in @found { <CheckRow finding={finding}/> }
     </ul>
     <PacesForm key={(planner.index, hole.day)} paces={hole.place.paces}/>
-    if planner.hole.origin == :by_hand {
+    if planner.hole.is_fixed() {
       <button on.click={planner.lift_flag()}>
         <Icon name={icons.sparkles}/>"Suggest a spot instead"
       </button>
