@@ -22,6 +22,9 @@ import ./views/week { Week }
 // No screen throws a whole course away without asking.
 claim before planner.replace_course(_) { dialog.confirm returned true }
 
+// The page never prints a sheet without fixing its holes.
+claim before Window.print() { last planner.fix_day returned true }
+
 view Page() {
   var listener = shortcuts.Listener()
 

@@ -42,10 +42,11 @@ fn step_green(step: Int) {
   planner.choose_green((planner.index + step).floor_mod(planner.plan.course.greens.size))
 }
 
-action print_sheet() {
+pub action print_sheet() {
   skip if running
 
   screens.show(:sheet)
+  if not planner.fix_day() { return }
   await next_draw()
   Window.print()
 }

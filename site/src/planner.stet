@@ -12,6 +12,7 @@ import ./rules/plan { Course, Plan }
 import ./rules/policy { Day, day_of }
 import ./rules/rota { is_in_week }
 import ./rules/sample { sample_course }
+import ./wording
 
 data Saved { course: Course? = none }
 Saved is Json
@@ -59,16 +60,38 @@ pub fn place_flag(spot: Point) { set_flag(@day, spot) }
 
 pub fn lift_flag() { set_flag(@day, none) }
 
-// `shown_day` is read before catching up, since midnight moves the choice on to the next day.
 fn set_flag(shown_day: Day, spot: Point?) {
-  adopt(now => {
-    if is_in_week(shown_day, now.today) { return drafts.with_flag(now, @index, shown_day, spot) }
-    toasts.show("That day is over, so its flag wasn't changed.", kind: :warning)
-    copy now.course
-  })
+  change_day(
+    shown_day,
+    "its flag wasn't changed",
+    now => drafts.with_flag(now, @index, shown_day, spot),
+  )
 }
 
-// Replaces the suggestions for these days. Flags that were placed by hand stay.
+// Fixes the chosen day's holes for its sheet. If this returns false, the sheet shouldn't be
+// printed.
+pub fn fix_day() -> Bool {
+  shown_day = @day
+  change_day(shown_day, "its sheet wasn't printed", now => drafts.with_day_printed(now, shown_day))
+}
+
+pub fn release_day() {
+  shown_day = @day
+  change_day(shown_day, "it wasn't released", now => drafts.with_day_released(now, shown_day))
+}
+
+// `shown_day` is read before catching up, since midnight moves the choice on to the next day.
+fn change_day(shown_day: Day, if_over: Str, draft_from: fn(Plan) -> Course) -> ignorable Bool {
+  is_adopted = adopt(now => {
+    if is_in_week(shown_day, now.today) { return draft_from(now) }
+    toasts.show("That day is over, so {if_over}.", kind: :warning)
+    copy now.course
+  })
+
+  is_adopted and is_in_week(shown_day, @plan.today)
+}
+
+// Replaces the suggestions for these days. Printed holes and flags that were placed by hand stay.
 pub fn suggest_again(first: Day, last: Day) {
   adopt(now => drafts.without_suggestions(now, first, last))
 }
@@ -133,8 +156,13 @@ pub fn redo() {
 }
 
 fn show_and_save(course: Course) {
-  @plan = Plan.of(course, current_day())
+  before = replace(edit @plan, Plan.of(course, current_day()))
   @store.set(Saved { course: @plan.course })
+
+  days = @plan.days_to_print_again(before).map(day => wording.weekday(day))
+  if not days.is_empty() {
+    toasts.show("The paces for {locale.list(days)} have changed, so print again.", kind: :warning)
+  }
 }
 
 // Another tab's work, and a day that's over, can't be undone from here.

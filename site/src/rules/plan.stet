@@ -167,6 +167,18 @@ pub fn Plan.is_printed(self, day: Day) -> Bool {
   @holes_on(day).any(hole => hole.printed_paces is not none)
 }
 
+// The positions of the greens whose paces for this day aren't on its printed sheet.
+pub fn Plan.greens_not_as_printed(self, day: Day) -> List<Size> {
+  require is_in_week(day, @today)
+
+  var found = List<Size>()
+  for i, hole in @holes_on(day) {
+    if hole.printed_paces != hole.place.paces { found.push(i) }
+  }
+
+  found
+}
+
 // The printed days whose paces aren't as they were in an earlier plan. It's enough that either has
 // the day as printed, since a release can move holes, and an undo can bring back an older sheet.
 pub fn Plan.days_to_print_again(self, before: Plan) -> List<Day> {

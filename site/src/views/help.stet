@@ -35,7 +35,7 @@ pub view HelpDialog() {
           <li>
             "Print the "
             <b>"Sheet"</b>
-            " each morning. “18 · 6L” is 18 paces on from the front, and 6 in from the left."
+            " each morning, which fixes that day's holes. “18 · 6L” is 18 paces on from the front, and 6 in from the left."
           </li>
         </ol>
         <shortcuts.Sheet commands={commands.all}/>

@@ -1,6 +1,7 @@
 .desk { display: grid; grid-template-columns: minmax(0, 1fr); gap: 12px; max-width: 800px; margin: 0 auto; padding: 14px 12px 40px; }
 .controls { display: grid; grid-template-columns: minmax(0, 1fr) auto; align-items: center; gap: 12px; }
 .controls > button { align-self: stretch; height: auto; padding-inline: 20px; }
+.fixed { display: flex; flex-wrap: wrap; align-items: center; justify-content: space-between; gap: 8px 12px; }
 
 .paper { padding: 28px; border-radius: 3px; background: white; box-shadow: 0 2px 14px rgb(0 0 0 / 0.16); color: #111; }
 header { display: flex; flex-wrap: wrap; align-items: baseline; justify-content: space-between; gap: 0 16px; padding-bottom: 8px; }

@@ -1,6 +1,7 @@
 // The day's sheet, for whoever cuts the holes and for the players.
 import icons { Icon }
 import locale
+import ../commands
 import ../drawing/frame { Frame }
 import ../planner
 import ../rules/geometry { pace }
@@ -15,8 +16,11 @@ pub view Sheet() {
   <div class="desk">
     <div class="controls">
       <DayStrip/>
-      <button class="primary" on.click={Window.print()}><Icon name={icons.printer}/>"Print"</button>
+      <button class="primary" on.click={commands.print_sheet()}>
+        <Icon name={icons.printer}/>"Print"
+      </button>
     </div>
+    if planner.plan.is_printed(planner.day) { <FixedNote/> }
     if not @unfair.is_empty() {
       <p class="alert danger" role="alert">
         if @unfair.size == 1 {
@@ -46,6 +50,22 @@ pub view Sheet() {
         "Start level with the very front of the green, and pace straight on along the line of play. Then pace in from the outermost left (L) or right (R) edge. A pace is one yard."
       </footer>
     </article>
+  </div>
+}
+
+view FixedNote() {
+  live changed = planner.plan.greens_not_as_printed(planner.day).map(index => "{index + 1}")
+
+  <div id="fixed" class="alert fixed" class.warning={not @changed.is_empty()}>
+    <p role="status">
+      "This day is fixed, since its sheet has been printed."
+      if @changed.size == 1 {
+        " Green {locale.list(@changed)} has changed since then, so print again."
+      } else if @changed.size > 1 {
+        " Greens {locale.list(@changed)} have changed since then, so print again."
+      }
+    </p>
+    <button on.click={planner.release_day()}>"Release the day"</button>
   </div>
 }
 

@@ -73,6 +73,8 @@ view HoleCell(index: Size, green: Green, hole: Hole) {
       <Icon name={icons.triangle_alert} role="img" aria-label="Not fair"/>
     } else if hole.origin == :by_hand {
       <Icon name={icons.pin} role="img" aria-label="Placed by hand"/>
+    } else if hole.origin == :printed {
+      <Icon name={icons.printer} role="img" aria-label="Printed"/>
     }
   </button>
 }

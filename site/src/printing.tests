@@ -1,0 +1,209 @@
+// Printing a day's sheet fixes its holes, whatever is done on the other screens.
+import test_tabs { BrowserTab, css, open_tab, wait }
+import ./practice {
+  all_paces, course_of, open_course, open_practice, saved_course, saved_text, today, type_paces,
+}
+import ./rules/fixtures { level, oblong_green }
+import ./rules/geometry { pace }
+import ./rules/green { Hole, Origin }
+import ./rules/plan { Course }
+import ./rules/policy { Policy }
+
+with test_tabs
+
+fn print(tab: BrowserTab) {
+  tab.click("Sheet")
+  tab.click("Print")
+}
+
+fn apply_edge_distance(tab: BrowserTab, paces: Str) {
+  tab.click("Rules")
+  tab.type(css(".rules section:first-child label:first-of-type input"), paces)
+  tab.click("Apply")
+}
+
+fn saved_holes(tab: BrowserTab, day: Int) -> List<Hole> {
+  saved_course(tab).greens.map(green => green.hole_on(day) else panic("no hole"))
+}
+
+fn figures(tab: BrowserTab) -> List<Text> { tab.texts(css(".paper :is(.on, .across)")) }
+
+fn verdict(tab: BrowserTab) -> Text { tab.texts(css("#verdict")).join("") }
+
+fn says_to_print_again(tab: BrowserTab, day: Str) -> Bool {
+  tab.has_text(css(".toasts"), "The paces for {day} have changed, so print again.")
+}
+
+test "a stricter rule marks today's printed holes, and they're the cups that rest tomorrow" {
+  set_time_limit(120s)
+  tab = open_tab("/")
+  print(tab)
+  (on_paper, printed) = (figures(tab), saved_holes(tab, today))
+  apply_edge_distance(tab, "5")
+  expect not tab.has_text(css(".toasts"), "Today's sheet")
+    and not says_to_print_again(tab, "Monday")
+  tab.click("Sheet")
+  expect on_paper.size == 2 * 18 and figures(tab) == on_paper
+
+  var too_near = List<Text>()
+  for i, green in saved_course(tab).greens {
+    edge = green.ground.outline
+    if edge.distance_to(printed[i].place.spot) < 5 * pace { too_near.push("{i + 1}") }
+    expect green.holes.all(
+      hole => hole.day <= today or edge.distance_to(hole.place.spot) >= 5 * pace
+    )
+  }
+
+  expect too_near.size > 0 and tab.texts(css(".paper li:has(strong) h3 b")) == too_near
+
+  wait(16h)
+  expect saved_holes(tab, today) == printed and not tab.is_visible("Release the day")
+  tab.click("Flags")
+  paces = printed[0].place.paces
+  type_paces(tab, "{paces.on}", "{paces.across}", paces.edge.name)
+  expect tab.is_visible("Near the cup of Mar 1, which is still recovering")
+}
+
+test "a printed day outlasts a reload and suggesting again, and its release moves nothing" {
+  set_time_limit(120s)
+  tab = open_tab("/")
+  tab.click("Tuesday")
+  type_paces(tab, "12", "8", "left")
+  printed = all_paces(tab)
+  print(tab)
+  tab.reload()
+  tab.click("Week")
+  tab.click("Suggest again from tomorrow")
+  expect tab.texts(css("td:nth-child(3) .hole")) == printed
+  expect tab.count(css("td:nth-child(3) [aria-label='Printed']")) == 17
+
+  tab.click("Sheet")
+  expect not tab.is_visible(css("#fixed"))
+  tab.click("Tuesday")
+  expect tab.texts(css("#fixed p")) == ["This day is fixed, since its sheet has been printed."]
+  tab.click("Release the day")
+  expect not tab.is_visible(css("#fixed"))
+  tab.click("Flags")
+  expect all_paces(tab) == printed and verdict(tab).starts_with("Placed by hand, ")
+  expect saved_holes(tab, today + 1).map(hole => hole.origin)
+    == [Origin.by_hand] + List.filled(17, Origin.suggested)
+}
+
+test "each kind of hole is called printed, and Undo takes back the printing and the release" {
+  course =
+    course_of([practice.practice_course().greens[0], oblong_green(level()), oblong_green([])])
+  tab = open_course(course)
+  unprinted = saved_course(tab)
+  tab.press("ctrl+p")
+  printed = saved_course(tab)
+  expect tab.texts(css(".paper li:has(strong) h3")) == ["3"]
+  tab.click("Release the day")
+  expect saved_course(tab) == unprinted
+
+  tab.click("Undo")
+  tab.click("Flags")
+  expect saved_course(tab) == printed
+  for i, words in [
+    "Placed by hand and printed, and fair",
+    "Printed, and fair",
+    "Printed, but not fair",
+  ] {
+    tab.click("Green {i + 1}")
+    expect verdict(tab) == words and tab.is_visible("Suggest a spot instead")
+  }
+
+  tab.click("Undo")
+  expect saved_course(tab) == unprinted and tab.is_disabled("Undo")
+}
+
+type Move = by_hand | by_hand_twice | suggested_instead | outline | undone | released
+
+test "however a printed hole gets other paces, a notice says to print again" {
+  set_time_limit(120s)
+  move = each(Move.all)
+  tab = open_course(course_of([oblong_green(level())]))
+  tab.click("Tuesday")
+  print(tab)
+  if move is :suggested_instead | :released { apply_edge_distance(tab, "10") }
+  tab.click("Flags")
+  if move is :by_hand_twice | :undone { type_paces(tab, "2", "3", "left") }
+  wait(1m)
+  expect not says_to_print_again(tab, "Tuesday")
+
+  before = all_paces(tab)
+  match move {
+    :by_hand | :by_hand_twice => type_paces(tab, "2", "2", "left")
+    :suggested_instead => tab.click("Suggest a spot instead")
+    :outline => {
+      tab.click("Survey")
+      tab.click("Type or paste figures")
+      tab.type(css(".pages label:first-child textarea"), "0 -1\n24 -1\n24 30\n0 30")
+      tab.click("Save")
+    }
+    :undone => tab.click("Undo")
+    :released => {
+      tab.click("Sheet")
+      tab.click("Release the day")
+      tab.click("Flags")
+    }
+  }
+
+  expect all_paces(tab) != before and says_to_print_again(tab, "Tuesday")
+}
+
+test "the Sheet names the greens that have changed, until it's printed again" {
+  tab = open_practice()
+  print(tab)
+  for (green, words) in [("Green 2", "Green 2 has"), ("Green 1", "Greens 1 and 2 have")] {
+    tab.click("Flags")
+    tab.click(green)
+    type_paces(tab, "15", "6", "left")
+    expect verdict(tab) == "Placed by hand, and fair"
+    tab.click("Sheet")
+    expect tab.has_text(css("#fixed"), "{words} changed since then, so print again.")
+  }
+
+  tab.click("Print")
+  expect tab.texts(css("#fixed p")) == ["This day is fixed, since its sheet has been printed."]
+}
+
+test "printing Monday's sheet just as Monday ends fixes no day" {
+  tab = open_practice()
+  wait(30s)
+  tab.reload()
+  tab.click("Sheet")
+  wait(15h - 20s)
+  tab.click("Print")
+  expect tab.has_text(css(".toasts"), "That day is over, so its sheet wasn't printed.")
+  expect saved_course(tab).greens.all(it => it.holes.all(hole => hole.printed_paces is none))
+}
+
+test "a day that one tab prints stays fixed when another changes the rules" {
+  first = open_course(course_of([oblong_green(level())]))
+  second = open_tab("/")
+  print(first)
+  printed = saved_holes(first, today)
+  apply_edge_distance(second, "10")
+  expect saved_course(first).policy.edge_margin == 10 and saved_holes(first, today) == printed
+  expect first.is_visible("Not fair")
+}
+
+test "a sheet isn't printed under rules that another tab has changed since it was shown" {
+  tab = open_practice()
+  theirs = Course { ..saved_course(tab), policy: Policy { edge_margin: 6 } }
+  tab.click("Sheet")
+  tab.store(:local, "course", saved_text(theirs), is_heard: false)
+  tab.click("Print")
+  expect saved_course(tab) == theirs and tab.has_text(css(".toasts"), "Another tab has changed")
+}
+
+test "neither the note that a day is fixed nor a notice gets onto the paper" {
+  tab = open_practice()
+  print(tab)
+  tab.click("Flags")
+  type_paces(tab, "15", "6", "left")
+  print(tab)
+  expect tab.is_visible(css("#fixed")) and tab.is_visible(css(".toast"))
+  tab.set_printing(true)
+  expect not tab.is_visible(css("#fixed")) and not tab.is_visible(css(".toast"))
+}
