@@ -23,7 +23,7 @@ import ./views/week { Week }
 claim before planner.replace_course(_) { dialog.confirm returned true }
 
 // The page never prints a sheet without fixing its holes.
-claim before Window.print() { last planner.fix_day returned true }
+claim before Window.print() { planner.fix_day returned true }
 
 view Page() {
   var listener = shortcuts.Listener()

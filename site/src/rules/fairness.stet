@@ -48,6 +48,8 @@ fn is_gentle(green: Green, policy: Policy, spot: Point) -> Bool {
 
 // This is none if any of the ground round the spot is unsurveyed.
 pub fn slope_around(green: Green, policy: Policy, spot: Point) -> Slope? {
+  claim result == standards.slope_round(green, policy, spot)
+
   some(terrain) = green.ground.terrain else return none
   terrain.steepest_near(spot, policy.gentle_radius * pace)
 }

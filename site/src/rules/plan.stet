@@ -193,11 +193,26 @@ pub fn Plan.days_to_print_again(self, before: Plan) -> List<Day> {
     }
   }
 
-  @days().filter(day => {
+  days = @days().filter(day => {
     is_in_week(day, before.today)
       and (@is_printed(day) or before.is_printed(day))
       and @paces_on(day) != before.paces_on(day)
   })
+
+  prove every i, green in before.course.greens {
+    every hole in green.holes {
+      if hole.printed_paces is not none
+          and is_in_week(hole.day, before.today)
+          and is_in_week(hole.day, @today) {
+        days.has(hole.day) or @paces_on(hole.day).get(i) == hole.place.paces
+      }
+    }
+  } by {
+    prove before.holes_on(hole.day)[i] == hole
+    prove @days()[hole.day - @today] == hole.day
+  }
+
+  days
 }
 
 fn Plan.paces_on(self, day: Day) -> List<Paces> { @holes_on(day).map(hole => hole.place.paces) }

@@ -3,13 +3,14 @@
 import ./drafts { forgets_nothing }
 import ./geometry { Point, pace }
 import ./green { Green, Hole }
+import ./ground { Ground }
 import ./paces { Paces, Place, is_whole_pace_place, leads_to }
 import ./plan { Course, Plan }
 import ./policy { Day, Policy }
 import ./rota { has_one_hole_on, is_settled, is_sound }
 import ./standards {
-  breaks_a_rule, has_gentle_ground, is_in_saved_area, is_left_by_room, is_left_by_slope,
-  is_no_worse, is_resting, keeps_its_distance, meets_every_rule,
+  breaks_a_rule, has_gentle_ground, is_in_a_plug, is_in_saved_area, is_left_by_room,
+  is_left_by_slope, is_no_worse, is_resting, keeps_its_distance, meets_every_rule,
 }
 import ./wear
 
@@ -147,6 +148,19 @@ pub proof fn a_printed_hole_stays_put(course: Course, today: Day, index: Size, h
   }
 
   planning_fits_the_flag(course, today, index, hole.as_printed())
+  a_place_is_its_own_nearest(course.greens[index].ground, hole.place)
+}
+
+proof fn a_place_is_its_own_nearest(ground: Ground, place: Place) {
+  require ground.places.has(place)
+
+  spec nearest = ground.place_nearest(place.spot)
+  claim nearest.spot == place.spot and nearest.paces == place.paces
+
+  prove nearest.spot.distance_squared(place.spot) == 0
+  prove nearest.spot == place.spot
+  prove is_whole_pace_place(ground.outline, nearest.paces, place.spot)
+  prove is_whole_pace_place(ground.outline, place.paces, place.spot)
 }
 
 // Printing a hole makes it no more or less fair.
@@ -218,12 +232,6 @@ pub proof fn a_stopgap_does_no_needless_harm(plan: Plan, green: Green, hole: Hol
   prove is_sound(green, rules, hole)
   if is_left_by_slope(green, rules, hole.day, other.spot) {
     prove is_no_worse(green, rules, hole.day, spot, other.spot)
-  }
-}
-
-spec fn is_in_a_plug(green: Green, policy: Policy, day: Day, spot: Point) -> Bool {
-  any cup in green.holes {
-    cup.day < day <= cup.day + policy.rest_days and spot.is_within(pace / 2, cup.place.spot)
   }
 }
 

@@ -5,7 +5,10 @@ import ./geometry { Point }
 import ./green { Green, Hole, Origin }
 import ./paces { Place }
 import ./policy { Day, Policy, longest_rest }
-import ./standards { is_least_bad, is_no_worse, is_resting, last_used, meets_every_rule }
+import ./standards {
+  is_least_bad, is_left_by_areas, is_left_by_room, is_left_by_slope, is_no_worse, is_resting,
+  last_used, meets_every_rule,
+}
 import ./stopgap
 import ./wear { wear_at }
 
@@ -218,6 +221,21 @@ proof fn stays_sound(before: Green, after: Green, added: Hole, policy: Policy, h
       == meets_every_rule(before, policy, hole.day, spot)
   } by {
     stays_as_fair(before, after, added, policy, hole.day, spot)
+  }
+
+  // The first three steps to the least bad place don't look at the holes.
+  prove every spot: Point {
+    is_left_by_areas(after, hole.day, spot) == is_left_by_areas(before, hole.day, spot)
+  }
+
+  prove every spot: Point {
+    is_left_by_room(after, policy, hole.day, spot)
+      == is_left_by_room(before, policy, hole.day, spot)
+  }
+
+  prove every spot: Point {
+    is_left_by_slope(after, policy, hole.day, spot)
+      == is_left_by_slope(before, policy, hole.day, spot)
   }
 
   prove every spot: Point {

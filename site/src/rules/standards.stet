@@ -79,6 +79,8 @@ pub spec fn is_left_by_areas(green: Green, day: Day, spot: Point) -> Bool {
 
 // Step 2: within a pace of the most room that any has.
 pub spec fn is_left_by_room(green: Green, policy: Policy, day: Day, spot: Point) -> Bool {
+  opaque
+
   is_left_by_areas(green, day, spot) and every other in green.ground.places {
     if is_left_by_areas(green, day, other.spot) {
       room_that_counts(green, policy, spot) >= room_that_counts(green, policy, other.spot) - pace
@@ -122,8 +124,16 @@ pub spec fn is_no_worse(green: Green, policy: Policy, day: Day, one: Point, othe
   room_that_counts(green, policy, one) >= room_that_counts(green, policy, other)
 }
 
+pub spec fn is_in_a_plug(green: Green, policy: Policy, day: Day, spot: Point) -> Bool {
+  any cup in green.holes {
+    cup.day < day <= cup.day + policy.rest_days and spot.is_within(pace / 2, cup.place.spot)
+  }
+}
+
 // The day of the latest resting cup that's within half a pace.
 pub spec fn last_used(green: Green, policy: Policy, day: Day, spot: Point) -> Day? {
+  claim (result is not none) == is_in_a_plug(green, policy, day, spot)
+
   green.holes
     .filter(
       cup => cup.day < day <= cup.day + policy.rest_days
@@ -142,6 +152,8 @@ pub spec fn room_that_counts(green: Green, policy: Policy, spot: Point) -> Int {
 
 // This is none if any of the ground round the spot is unknown.
 pub spec fn slope_round(green: Green, policy: Policy, spot: Point) -> Slope? {
+  opaque
+
   claim (result is some(slope) and slope <= policy.max_slope)
     == has_gentle_ground(green, policy, spot)
 
