@@ -12,15 +12,24 @@ import ./views/areas { Areas }
 import ./views/course_dialog { CourseDialog }
 import ./views/flags { Flags }
 import ./views/help { HelpDialog, SampleNote }
+import ./views/notebook_dialog { NotebookDialog }
+import ./views/point_form { ExitForm, PointForm }
 import ./views/policy_screen { PolicyScreen }
 import ./views/rail { Rail }
 import ./views/sheet { Sheet }
+import ./views/survey_map { SurveyMap }
 import ./views/survey_screen { SurveyScreen }
 import ./views/toolbar { Toolbar }
 import ./views/week { Week }
 
 // No screen throws a whole course away without asking.
 claim before planner.replace_course(_) { dialog.confirm returned true }
+
+// The rules and the surveys are only changed on their own screens. drafts.stet claims that the
+// other ways of changing a course leave them alone.
+claim never uses planner.set_policy except [PolicyScreen]
+claim never uses planner.set_ground except [SurveyMap, PointForm, NotebookDialog]
+claim never uses planner.set_exit except [SurveyMap, ExitForm]
 
 // The page never prints a sheet without fixing its holes.
 claim before Window.print() { planner.fix_day returned true }

@@ -8,8 +8,9 @@ import widgets/toasts
 import ./rules/drafts
 import ./rules/geometry { Point }
 import ./rules/green { Area, Green }
+import ./rules/ground { Ground }
 import ./rules/plan { Course, Plan }
-import ./rules/policy { Day, day_of }
+import ./rules/policy { Day, Policy, day_of }
 import ./rules/rota { is_in_week }
 import ./rules/sample { sample_course }
 import ./wording
@@ -46,7 +47,8 @@ pub fn choose_green(index: Size) { @chosen_index = index }
 
 pub fn choose_day(day: Day) { @chosen_day = day }
 
-// This is for changes that leave the holes alone, and take away no green and no area.
+// This is for changes that leave the holes, the rules and the surveys alone, and take away no green
+// and no area.
 pub fn change(make_change: fn(edit Course)) -> ignorable Bool {
   adopt(now => drafts.amended(now, make_change))
 }
@@ -54,6 +56,12 @@ pub fn change(make_change: fn(edit Course)) -> ignorable Bool {
 pub fn change_green(make_change: fn(edit Green)) {
   change(course => make_change(edit course.greens[@index]))
 }
+
+pub fn set_policy(policy: Policy) -> Bool { adopt(now => drafts.with_policy(now, policy)) }
+
+pub fn set_ground(ground: Ground) { adopt(now => drafts.with_ground(now, @index, ground)) }
+
+pub fn set_exit(exit: Point) { adopt(now => drafts.with_exit(now, @index, exit)) }
 
 // Puts the chosen day's flag on the place that's nearest to a spot.
 pub fn place_flag(spot: Point) { set_flag(@day, spot) }

@@ -38,8 +38,7 @@ pub fn Part.remove_point(self, edit survey: Survey, point: Point) {
 pub fn resurvey(make_change: fn(edit Survey)) {
   var survey = copy planner.green.ground.survey
   make_change(edit survey)
-  ground = Ground.of(survey)
-  planner.change_green(green => green.set_ground(ground))
+  planner.set_ground(Ground.of(survey))
 }
 
 // The same, for a gesture, which has no form to show a problem in.

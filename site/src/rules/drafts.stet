@@ -2,8 +2,9 @@
 // cups that it's told of, so each of these claims that it loses nothing but what it's asked to.
 import ./geometry { Point }
 import ./green { Area, Green, Hole }
+import ./ground { Ground }
 import ./plan { Course, Plan }
-import ./policy { Day }
+import ./policy { Day, Policy }
 import ./rota { is_in_week }
 
 // Every green still has its saved areas, and the holes that were cut before today.
@@ -14,20 +15,59 @@ pub spec fn forgets_nothing(plan: Plan, draft: Course) -> Bool {
   }
 }
 
+// The club's rules are as they were, and so is all that was measured on each green.
+spec fn keeps_rules_and_surveys(plan: Plan, draft: Course) -> Bool {
+  draft.policy == plan.course.policy and every i, green in plan.course.greens {
+    identical(draft.greens[i].ground, green.ground) and draft.greens[i].exit == green.exit
+  }
+}
+
 spec fn changes_one_green(before: Course, after: Course, index: Size) -> Bool {
   identical(after, Course { ..before, greens: after.greens })
     and after.greens.size == before.greens.size
     and every i, green in before.greens { i == index or identical(after.greens[i], green) }
 }
 
-// Any change that takes away no green, no area and no hole. That's proved of each closure that the
-// page passes, so one that does take something away needs a function of its own below.
+// Any change that takes away no green, no area and no hole, and alters neither the rules nor a
+// survey. That's proved of each closure that the page passes, so one that does any of those needs a
+// function of its own below.
 pub fn amended(plan: Plan, make_change: fn(edit Course)) -> Course {
-  claim forgets_nothing(plan, result)
+  claim forgets_nothing(plan, result) and keeps_rules_and_surveys(plan, result)
   claim every i, green in plan.course.greens { result.greens[i].holes == green.holes }
 
   var course = copy plan.course
   make_change(edit course)
+  course
+}
+
+pub fn with_policy(plan: Plan, policy: Policy) -> Course {
+  claim identical(result, Course { ..plan.course, policy })
+
+  Course { ..plan.course, policy }
+}
+
+// The exit only moves if the outline does.
+pub fn with_ground(plan: Plan, index: Size, ground: Ground) -> Course {
+  require index < plan.course.greens.size
+  claim changes_one_green(plan.course, result, index)
+
+  spec before = plan.course.greens[index]
+  spec after = result.greens[index]
+  claim identical(after, Green { ..before, ground: Frozen.of(ground), exit: after.exit })
+  claim if ground.outline == before.ground.outline { after.exit == before.exit }
+
+  var course = copy plan.course
+  course.greens[index].set_ground(ground)
+  course
+}
+
+pub fn with_exit(plan: Plan, index: Size, exit: Point) -> Course {
+  require index < plan.course.greens.size
+  claim changes_one_green(plan.course, result, index)
+  claim identical(result.greens[index], Green { ..plan.course.greens[index], exit })
+
+  var course = copy plan.course
+  course.greens[index].exit = exit
   course
 }
 

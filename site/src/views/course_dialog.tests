@@ -32,6 +32,20 @@ test "nothing is replaced unless that's confirmed" {
   expect tab.texts(css("h1")) == ["Practice Ground"] and all_paces(tab).size == 2
 }
 
+test "renaming the course leaves its rules and every survey as they were" {
+  tab = open_practice()
+  tab.click("Rules")
+  tab.type(css(".rules section:first-child label:first-of-type input"), "5")
+  tab.click("Apply")
+  before = saved_course(tab)
+
+  tab.click("Course")
+  tab.type("Name", "Practice Ground")
+  tab.click("Rename")
+  expect before.policy.edge_margin == 5
+  expect saved_course(tab) == Course { ..before, name: "Practice Ground" }
+}
+
 test "a backup brings the whole week to another browser" {
   tab = open_practice()
   tab.click("Saturday")

@@ -110,7 +110,7 @@ pub view ExitForm() {
       return
     }
 
-    planner.change_green(green => green.exit = green.ground.outline.edge_point_nearest(point))
+    planner.set_exit(planner.green.ground.outline.edge_point_nearest(point))
     fill_in()
   }
 

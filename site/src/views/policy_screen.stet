@@ -20,7 +20,7 @@ view PolicyForm(policy: Policy) {
   }
 
   fn apply() {
-    if planner.change(course => course.policy = @entered) {
+    if planner.set_policy(@entered) {
       toasts.show("The plan follows the new rules.", kind: :success)
     }
   }

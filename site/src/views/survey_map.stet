@@ -70,7 +70,7 @@ pub view SurveyMap(part: Part, edit chosen: Point?) {
   fn drop() {
     match replace(edit @held, none) {
       some(:point(_, at, draft)) => if resurvey_or_warn(survey => survey = draft) { @chosen = at }
-      some(:exit(point)) => planner.change_green(green => green.exit = point)
+      some(:exit(point)) => planner.set_exit(point)
       some(:new_height(point)) => {
         @chosen = point
         Window.focus("height")
