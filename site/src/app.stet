@@ -20,6 +20,7 @@ import ./views/sheet { Sheet }
 import ./views/survey_map { SurveyMap }
 import ./views/survey_screen { SurveyScreen }
 import ./views/toolbar { Toolbar }
+import ./views/unread { UnreadWarning }
 import ./views/week { Week }
 
 // No screen throws a whole course away without asking.
@@ -42,11 +43,7 @@ view Page() {
     on.keydown={if @listener.press(event, commands.all) is some(id) { commands.run(id) }}
   >
     <TopBar/>
-    if planner.is_save_unreadable {
-      <p class="alert danger" role="alert">
-        "The course that's saved in this browser couldn't be read, so this is the sample."
-      </p>
-    }
+    <UnreadWarning/>
     <main>
       <tabs.Panel id="screens">
         match screens.current {

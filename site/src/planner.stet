@@ -24,6 +24,16 @@ pub var plan = Plan.of(@store.value.course else sample_course(current_day()), cu
 
 pub live is_save_unreadable = @store.is_unreadable
 
+// The text of each save that couldn't be read, oldest first. Before the slot replaces one, it
+// copies it to "course.unread", or else to "course.unread.2" and so on.
+pub fn unread_saves() -> List<Text> {
+  @store.read_again()
+  var keys = Storage.keys(:local).filter(key => key.starts_with("course.unread"))
+  keys.sort_by(key => key.size)
+  if @is_save_unreadable { keys.push("course") }
+  keys.filter_map(key => Storage.get(:local, key))
+}
+
 var history = History<Course>.new(max_steps: 100)
 
 pub live can_undo = @history.can_undo()

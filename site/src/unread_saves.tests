@@ -1,4 +1,4 @@
-import test_tabs { BrowserTab, css, open_blank_tab, open_tab, role }
+import test_tabs { BrowserTab, css, open_blank_tab, open_tab, role, wait }
 import ./practice { open_practice, practice_course, saved_text, type_paces }
 
 with test_tabs
@@ -36,6 +36,9 @@ fn offered(tab: BrowserTab) -> List<Text> {
   }
 
   tab.click("Close")
+
+  // Only ten downloads can begin at once, and the rest wait their turn.
+  wait(2s)
   downloaded(tab)[earlier..]
 }
 

@@ -9,11 +9,15 @@ import ../rules/plan { Course, max_greens }
 import ../rules/policy { date_of }
 import ../rules/sample { blank_green, sample_course }
 import ../screens
+import ./unread { UnreadSaves }
 
 var is_open = false
 var problem: Text? = none
+var unread_saves: List<Text> = []
 
-pub fn open() { (@is_open, @problem) = (true, none) }
+pub fn open() {
+  (@is_open, @problem, @unread_saves) = (true, none, planner.unread_saves())
+}
 
 // The largest course makes a far smaller backup than this.
 const max_backup_bytes = 5_000_000
@@ -89,6 +93,7 @@ pub view CourseDialog() {
           </uploads.FileButton>
         </div>
         if @problem is some(message) { <p class="danger" role="alert">{message}</p> }
+        <UnreadSaves texts={@unread_saves}/>
         <h3>"Start another"</h3>
         <NewCourseForm/>
         <footer>
