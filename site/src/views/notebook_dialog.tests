@@ -118,3 +118,11 @@ test "an outline that gives today's flag new paces warns that the sheet has chan
   expect all_paces(tab)[0] == "8 · 6L"
     and tab.has_text(css(".toasts"), "Today's sheet has changed.")
 }
+
+test "Escape asks before it discards what was typed" {
+  tab = open_notebook()
+  tab.type(css(heights), "1, 1, 1")
+  tab.press("escape")
+  tab.click("Go back")
+  expect tab.value(css(heights)) == "1, 1, 1"
+}

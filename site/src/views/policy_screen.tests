@@ -67,3 +67,14 @@ test "moving today's stopgap warns that the sheet has changed" {
   tab.click("Flags")
   expect all_paces(tab) != printed and tab.has_text(css(".toasts"), "Today's sheet has changed.")
 }
+
+test "leaving before Apply asks, and discarding keeps the old rules" {
+  tab = open_rules()
+  tab.type(field(1, 1), "5")
+  tab.click("Sheet")
+  expect not tab.is_visible(css(".paper"))
+  tab.click("Discard")
+  expect tab.is_visible(css(".paper"))
+  tab.click("Rules")
+  expect tab.value(field(1, 1)) == "4"
+}
