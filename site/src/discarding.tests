@@ -1,0 +1,138 @@
+// Each form that keeps its changes until Save or Apply, with each way of leaving it before then.
+import test_tabs { BrowserTab, css }
+import ./practice { course_of, open_course, saved_course }
+import ./rules/fixtures { level, oblong_green }
+
+with test_tabs
+
+type Form = rules | figures | area
+
+table Change | form: Form | selector: Str                       | text: Str {
+  distance   | :rules     | ".rules [max='10']"                 | "5"
+  slope      | :rules     | ".rules [step]"                     | "2.5"
+  too_large  | :rules     | ".rules [max='3']"                  | "4"
+  blank      | :rules     | ".weekdays label:last-child input"  | ""
+  outline    | :figures   | ".pages label:first-child textarea" | "0 0"
+  heights    | :figures   | ".pages label:last-child textarea"  | ""
+  name       | :area      | "dialog [maxlength]"                | "Open"
+  radius     | :area      | "dialog [inputmode]"                | "many"
+  date       | :area      | "dialog [type=date]"                | "2027-04-01"
+}
+
+fn Form.open(self) -> BrowserTab {
+  tab = open_course(course_of([oblong_green(level())]))
+  clicks: List<Text> = match self {
+    :rules => ["Rules"]
+    :figures => ["Survey", "Type or paste figures"]
+    :area => ["Areas", "Close for repair"]
+  }
+
+  for target in clicks { tab.click(target) }
+  tab
+}
+
+fn Form.leave(self, tab: BrowserTab) {
+  if self == :rules { tab.click("Sheet") } else { tab.press("escape") }
+}
+
+test "a change to any field is only discarded after a yes, and going back keeps it" {
+  set_time_limit(120s)
+  change = each(Change.all)
+  (tab, field) = (change.form.open(), css(change.selector))
+  before = saved_course(tab)
+  tab.type(field, change.text)
+  change.form.leave(tab)
+  tab.click("Go back")
+  expect tab.value(field) == change.text
+
+  change.form.leave(tab)
+  tab.click("Discard")
+  expect tab.count(field) == 0 and saved_course(tab) == before
+
+  // Nothing is left to ask about.
+  tab.click("Flags")
+  expect tab.is_visible(css("#verdict"))
+}
+
+test "nothing is asked if a field is untouched, or has been typed back as it was" {
+  set_time_limit(120s)
+  (change, is_touched) = (each(Change.all), each(false, true))
+  (tab, field) = (change.form.open(), css(change.selector))
+  if is_touched {
+    for text in [change.text[..], tab.value(field)] { tab.type(field, text) }
+  }
+
+  change.form.leave(tab)
+  expect tab.count(field) == 0 and not tab.is_visible("Go back")
+}
+
+test "the curve's box counts as a change, and Escape at the question goes back" {
+  tab = Form.figures.open()
+  tab.click("Curve the edge through the points")
+  for _ in 0..3 {
+    tab.press("escape")
+    expect tab.is_visible("Go back")
+    tab.press("escape")
+    expect tab.is_checked("Curve the edge through the points") and not tab.is_visible("Go back")
+  }
+}
+
+test "Cancel closes a dialog at once" {
+  change = each(Change.heights, Change.name)
+  tab = change.form.open()
+  tab.type(css(change.selector), change.text)
+  tab.click("Cancel")
+  expect tab.count(css("dialog")) == 0
+}
+
+type Way = tab | arrow_key | print_key | another_course
+
+test "every way off the Rules screen asks first, and going back does nothing else" {
+  set_time_limit(120s)
+  way = each(Way.all)
+  (tab, field) = (Form.rules.open(), css(Change.distance.selector))
+  before = saved_course(tab)
+  tab.type(field, "5")
+  match way {
+    :tab => tab.click("Week")
+    :arrow_key => tab.press_in("Rules", "left")
+    :print_key => tab.press("ctrl+p")
+    :another_course => {
+      tab.click("Course")
+      tab.click("Load the sample course")
+    }
+  }
+
+  tab.click("Go back")
+  expect tab.value(field) == "5" and saved_course(tab) == before
+}
+
+test "staying on Rules, or leaving after Apply, asks nothing" {
+  tab = Form.rules.open()
+  tab.type(css(Change.distance.selector), "5")
+  tab.click("Rules")
+  tab.click("Apply")
+  tab.click("Sheet")
+  expect tab.is_visible(css(".paper")) and saved_course(tab).policy.edge_margin == 5
+}
+
+test "the browser asks before a reload, if a form has been changed" {
+  set_time_limit(120s)
+  (change, is_changed) = (each(Change.distance, Change.heights, Change.name), each(false, true))
+  tab = change.form.open()
+  if is_changed { tab.type(css(change.selector), change.text) }
+  tab.reload()
+  expect tab.browser_messages().has("Leave site?") == is_changed
+}
+
+test "if the rules change under the form, it says that what was typed has gone" {
+  set_time_limit(120s)
+  is_changed = each(false, true)
+  tab = Form.rules.open()
+  tab.type(css(Change.distance.selector), "5")
+  tab.click("Apply")
+  if is_changed { tab.type(css(Change.slope.selector), "2.5") }
+  tab.click("Undo")
+  expect tab.value(css(Change.slope.selector)) == "3"
+  expect tab.has_text(css(".toasts"), "what you had typed") == is_changed
+}
