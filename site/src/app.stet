@@ -26,6 +26,9 @@ import ./views/week { Week }
 // No screen throws a whole course away without asking.
 claim before planner.replace_course(_) { dialog.confirm returned true }
 
+// Nor is a screen left without asking about what's been typed there.
+claim before screens.show(_) { screens.may_leave returned true }
+
 // The rules and the surveys are only changed on their own screens. drafts.stet claims that the
 // other ways of changing a course leave them alone.
 claim never uses planner.set_policy except [PolicyScreen]
@@ -75,7 +78,7 @@ view TopBar() {
       aria-label="Screens"
       items={Screen.all}
       selected={screens.current}
-      on.select={screens.show(value)}
+      on.select={screens.go_to(value)}
     >
       view label(screen) { {screen.label} }
     </tabs.Tabs>

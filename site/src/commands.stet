@@ -45,6 +45,7 @@ fn step_green(step: Int) {
 pub action print_sheet() {
   skip if running
 
+  if not await screens.may_leave() { return }
   screens.show(:sheet)
   if not planner.fix_day() { return }
   await next_draw()

@@ -1,4 +1,5 @@
 // Which part of the planner is showing.
+import ./discarding { may_discard }
 
 pub table Screen | label: Str {
   flags          | "Flags"
@@ -11,4 +12,17 @@ pub table Screen | label: Str {
 
 pub var current = Screen.flags
 
+// The id of the only form that's lost by going to another screen. The others are in dialogs.
+pub const rules_form = "rules-form"
+
+pub fn may_leave() -> Bool {
+  await may_discard(rules_form, detail: "The new rules haven't been applied.")
+}
+
 pub fn show(screen: Screen) { @current = screen }
+
+pub action go_to(screen: Screen) {
+  skip if running
+
+  if screen != @current and await may_leave() { show(screen) }
+}

@@ -1,6 +1,7 @@
 // The form for an area's name, size and last day.
 import time
 import widgets/dialog
+import ../discarding { ReloadGuard, may_discard }
 import ../planner
 import ../rules/green { Area, AreaRadius }
 import ../rules/policy { date_of, day_of }
@@ -11,6 +12,12 @@ pub view AreaDialog(area: Area, on.save: Area, on.close) {
   var last_date: time.Date? = date_of(area.last_day)
   var seen = copy planner.green
   var problem: Text? = none
+
+  action dismiss() {
+    skip if running
+
+    if await may_discard("area-form") { await on.close() }
+  }
 
   fn refuse(message: Str) { @problem = message }
 
@@ -29,8 +36,9 @@ pub view AreaDialog(area: Area, on.save: Area, on.close) {
     on.save(Area { ..area, name: @name.trim(), radius: paces, last_day })
   }
 
-  <dialog.Dialog aria-labelledby="area-title" on.close={on.close()}>
-    <form on.submit={submit()}>
+  <dialog.Dialog aria-labelledby="area-title" on.close={dismiss()}>
+    <form id="area-form" on.submit={submit()}>
+      <ReloadGuard form="area-form"/>
       <h2 id="area-title">
         if area.purpose == :tournament {
           "Save an area for a tournament"
@@ -38,11 +46,13 @@ pub view AreaDialog(area: Area, on.save: Area, on.close) {
           "Close an area for repair"
         }
       </h2>
-      <label>"Name" <input maxlength="40" value={edit @name}/></label>
-      <label>"Radius in paces" <input inputmode="numeric" value={edit @radius}/></label>
+      <label>"Name" <input name="name" maxlength="40" value={edit @name}/></label>
+      <label>
+        "Radius in paces" <input name="radius" inputmode="numeric" value={edit @radius}/>
+      </label>
       <label>
         if area.purpose == :tournament { "Day of the tournament" } else { "Last day of rest" }
-        <input type="date" value={edit @last_date}/>
+        <input name="last_date" type="date" value={edit @last_date}/>
       </label>
       if @problem is some(message) { <p class="danger" role="alert">{message}</p> }
       <footer>

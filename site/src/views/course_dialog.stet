@@ -57,6 +57,7 @@ action load_sample() {
 }
 
 fn offer_to_replace(course: Course, then: screens.Screen) {
+  if not await screens.may_leave() { return }
   is_sure = await dialog.confirm(
     "Replace {planner.plan.course.name}?",
     detail: "This browser keeps one course. Undo can bring it back today, until you leave the page or use it in another tab. After that, only a backup can.",

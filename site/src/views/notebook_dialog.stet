@@ -1,5 +1,6 @@
 // The whole survey as text, to type or paste over.
 import widgets/dialog
+import ../discarding { ReloadGuard, may_discard }
 import ../planner
 import ../rules/notebook { read_corners, read_heights, write_corners, write_heights }
 import ../rules/survey { Survey }
@@ -11,6 +12,12 @@ pub view NotebookDialog(on.close) {
   var is_rounded = planner.green.ground.survey.is_rounded
   var seen = copy planner.green
   var problem: Text? = none
+
+  action dismiss() {
+    skip if running
+
+    if await may_discard("notebook-form") { await on.close() }
+  }
 
   fn refuse(message: Str) { @problem = message }
 
@@ -42,8 +49,9 @@ pub view NotebookDialog(on.close) {
   }
 
   // A stray click outside would lose a lot of typing, so it doesn't close this.
-  <dialog.AlertDialog aria-labelledby="notebook-title" on.close={on.close()}>
-    <form on.submit={submit()}>
+  <dialog.AlertDialog aria-labelledby="notebook-title" on.close={dismiss()}>
+    <form id="notebook-form" on.submit={submit()}>
+      <ReloadGuard form="notebook-form"/>
       <h2 id="notebook-title">"Survey of green {planner.index + 1}"</h2>
       <p class="muted">
         "Measure from a fixed mark, such as the front of the green: paces across to the right (negative to the left), then paces on along the line of play. Write one point on each line, with a period for decimals."
@@ -51,17 +59,18 @@ pub view NotebookDialog(on.close) {
       <div class="pages">
         <label>
           "Outline"
-          <textarea spellcheck="false" value={edit @corners_text}></textarea>
+          <textarea name="corners" spellcheck="false" value={edit @corners_text}></textarea>
           <small>"across, on, in order"</small>
         </label>
         <label>
           "Spot heights"
-          <textarea spellcheck="false" value={edit @heights_text}></textarea>
+          <textarea name="heights" spellcheck="false" value={edit @heights_text}></textarea>
           <small>"across, on, height in cm"</small>
         </label>
       </div>
       <label>
-        <input type="checkbox" checked={edit @is_rounded}/>"Curve the edge through the points"
+        <input name="is_rounded" type="checkbox" checked={edit @is_rounded}/>
+        "Curve the edge through the points"
       </label>
       if @problem is some(message) { <p class="danger" role="alert">{message}</p> }
       <footer>

@@ -1,22 +1,31 @@
 // The screen for the club's own figures.
 import widgets/toasts
+import ../discarding { ReloadGuard }
 import ../planner
 import ../rules/policy { Policy }
+import ../screens { rules_form }
 import ../wording
 
-pub view PolicyScreen() {
-  // The form starts over whenever the rules change, as they do at an undo.
-  <PolicyForm key={planner.policy} policy={planner.policy}/>
-}
-
 // A field can't hold a figure that's out of its type's range, and stops the form if one is typed.
-view PolicyForm(policy: Policy) {
-  var draft = copy policy
-  var slope_percent: SlopePercent = F64(policy.max_slope) / 10.0
+pub view PolicyScreen() {
+  var in_force = copy planner.policy
+  var draft = copy planner.policy
+  var slope_percent = slope_percent_of(planner.policy)
 
   live entered = Policy {
     ..@draft,
     max_slope: (@slope_percent * 10.0).round().to_int_clamped(5, 80),
+  }
+
+  // The form starts over whenever the rules change, as they do at an undo.
+  task follow_rules {
+    restart on planner.policy
+    if @entered != @in_force and @entered != planner.policy {
+      toasts.show("The rules have changed, and replaced what you had typed.", kind: :warning)
+    }
+
+    (@in_force, @draft) = (planner.policy, planner.policy)
+    @slope_percent = slope_percent_of(planner.policy)
   }
 
   fn apply() {
@@ -25,22 +34,45 @@ view PolicyForm(policy: Policy) {
     }
   }
 
-  <form class="rules" on.submit={apply()}>
+  <form id={rules_form} key={@in_force} class="rules" on.submit={apply()}>
+    <ReloadGuard form={rules_form}/>
     <section class="panel">
       <h2>"A fair hole"</h2>
       <label>
         "Paces from the edge"
-        <input type="number" required min="1" max="10" value={edit @draft.edge_margin}/>
+        <input
+          name="edge_margin"
+          type="number"
+          required
+          min="1"
+          max="10"
+          value={edit @draft.edge_margin}
+        />
         <small>"Measured to the nearest edge, in any direction."</small>
       </label>
       <label>
         "Steepest slope, in percent"
-        <input type="number" required min="0.5" max="8" step="0.1" value={edit @slope_percent}/>
+        <input
+          name="slope_percent"
+          type="number"
+          required
+          min="0.5"
+          max="8"
+          step="0.1"
+          value={edit @slope_percent}
+        />
         <small>"The faster the greens, the lower this should be."</small>
       </label>
       <label>
         "Paces of gentle ground"
-        <input type="number" required min="1" max="3" value={edit @draft.gentle_radius}/>
+        <input
+          name="gentle_radius"
+          type="number"
+          required
+          min="1"
+          max="3"
+          value={edit @draft.gentle_radius}
+        />
         <small>"The slope is checked this far out, all round the hole."</small>
       </label>
     </section>
@@ -48,17 +80,38 @@ view PolicyForm(policy: Policy) {
       <h2>"Recovery"</h2>
       <label>
         "Days of rest"
-        <input type="number" required min="1" max="28" value={edit @draft.rest_days}/>
+        <input
+          name="rest_days"
+          type="number"
+          required
+          min="1"
+          max="28"
+          value={edit @draft.rest_days}
+        />
         <small>"An old cup is left alone this long, while its wear fades."</small>
       </label>
       <label>
         "Paces round an old cup"
-        <input type="number" required min="1" max="8" value={edit @draft.rest_radius}/>
+        <input
+          name="rest_radius"
+          type="number"
+          required
+          min="1"
+          max="8"
+          value={edit @draft.rest_radius}
+        />
         <small>"A new hole has to be farther away than this."</small>
       </label>
       <label>
         "Wear limit, in rounds"
-        <input type="number" required min="10" max="1000" value={edit @draft.wear_limit}/>
+        <input
+          name="wear_limit"
+          type="number"
+          required
+          min="10"
+          max="1000"
+          value={edit @draft.wear_limit}
+        />
         <small>"Turf is rested while it shows this much foot traffic."</small>
       </label>
     </section>
@@ -68,25 +121,34 @@ view PolicyForm(policy: Policy) {
         for i in 0..7 {
           <label>
             {wording.weekday(first_monday + i)}
-            <input type="number" required min="0" max="500" value={edit @draft.rounds[i]}/>
+            <input
+              name="rounds[{i}]"
+              type="number"
+              required
+              min="0"
+              max="500"
+              value={edit @draft.rounds[i]}
+            />
           </label>
         }
       </div>
     </section>
     <footer>
       <p class="muted">
-        if @entered == policy {
+        if @entered == @in_force {
           "These are the rules in force."
         } else {
           "These changes aren't applied yet."
         }
       </p>
-      <button class="primary" disabled={@entered == policy}>"Apply"</button>
+      <button class="primary" disabled={@entered == @in_force}>"Apply"</button>
     </footer>
   </form>
 }
 
 type SlopePercent = F64 where 0.5 <= it <= 8.0
+
+fn slope_percent_of(policy: Policy) -> SlopePercent { F64(policy.max_slope) / 10.0 }
 
 // This is 5 January 1970.
 const first_monday = 4

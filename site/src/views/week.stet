@@ -60,7 +60,7 @@ view HoleCell(index: Size, green: Green, hole: Hole) {
   fn open() {
     planner.choose_green(index)
     planner.choose_day(hole.day)
-    screens.show(:flags)
+    screens.go_to(:flags)
   }
 
   <button class="plain hole" class.unfair={not @is_fair} data-tip={zone.label()} on.click={open()}>
