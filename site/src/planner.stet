@@ -151,14 +151,16 @@ fn adopt(draft_from: fn(Plan) -> Course) -> ignorable Bool {
   course = draft_from(before)
   show_and_save(course)
   if @plan.course != before.course { @history.record(before.course) }
+  report_moves_from(course)
+  true
+}
 
+fn report_moves_from(course: Course) {
   moved = @plan.days_displaced_from(course)
   if not moved.is_empty() {
     warning = if moved.has(@plan.today) { " Today's sheet has changed." } else { "" }
     toasts.show("{moved.size.with_noun("hole")} changed position.{warning}")
   }
-
-  true
 }
 
 pub fn undo() {
@@ -214,6 +216,8 @@ fn plan_for_today() {
 
 // The page may be left open overnight, and then it moves on to the new day by itself.
 task keep_up_to_date {
+  // An earlier release may have saved holes that this one finds unfair.
+  if @store.value.course is some(saved) { report_moves_from(saved) }
   plan_for_today()
   loop {
     await sleep(1m)
