@@ -80,6 +80,7 @@ pub view LayerSwitch() {
         <span><i class="dot"></i>"Fair"</span>
         <span><i class="steep"></i>"Too steep"</span>
         <span><i class="ring"></i>"Recovering"</span>
+        <span><i class="unsurveyed"></i>"Unsurveyed"</span>
       </p>
       :slope => <SlopeKey/>
       :wear => <p class="key">

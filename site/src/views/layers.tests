@@ -51,7 +51,7 @@ test "ground with no heights is marked as unsurveyed" {
 
   // The path goes on past the green's sides, where it's clipped.
   on_green = points_in(tab, "path.unsurveyed").filter(((x, _)) => 0.0 <= x <= 24.0)
-  expect on_green.map(((_, y)) => y).min() == 11.0
+  expect on_green.map(((_, y)) => y).min() == 11.0 and tab.is_visible("Unsurveyed")
 }
 
 test "the worst wear is round yesterday's cup, and lighter wear leads to the exit" {
