@@ -1,6 +1,6 @@
 // Where a hole goes on a day when no place on its green is fair.
 import ./fairness
-import ./geometry { Point, pace }
+import ./geometry { pace }
 import ./green { Green }
 import ./paces { Place }
 import ./policy { Day, Policy }
@@ -16,21 +16,38 @@ const slope_leeway = 5
 // A hole that's this near to an old cup would be cut in its plug.
 const plug_radius = pace / 2
 
+// Measuring is slow, so it's done once for each place. Room beyond the edge distance doesn't count.
+data Candidate { place: Place, room: Int, slope: Slope? }
+
+fn measured(green: Green, policy: Policy, place: Place) -> Candidate {
+  claim is_measured(green, policy, result) and result.place == place
+
+  Candidate {
+    place,
+    room: min(green.ground.outline.distance_to(place.spot), policy.edge_margin * pace),
+    slope: fairness.slope_around(green, policy, place.spot),
+  }
+}
+
+spec fn is_measured(green: Green, policy: Policy, it: Candidate) -> Bool {
+  it.room == standards.room_that_counts(green, policy, it.place.spot)
+    and it.slope == standards.slope_round(green, policy, it.place.spot)
+}
+
 // This depends on nothing but the green, so a stopgap stays put while other greens are changed.
 pub fn least_unfair_place(green: Green, policy: Policy, day: Day) -> Place {
   claim green.ground.places.has(result)
   claim standards.is_least_bad(green, policy, day, result.spot)
 
-  places = gentlest_places(green, policy, day)
-  best = places.min_by(place => harm(green, policy, day, place.spot))
-    else panic("each step leaves a place")
-  prove every other in places {
-    standards.is_no_worse(green, policy, day, best.spot, other.spot)
+  left = gentlest_places(green, policy, day)
+  best = left.min_by(it => harm(green, policy, day, it)) else panic("each step leaves a place")
+  prove every other in left {
+    standards.is_no_worse(green, policy, day, best.place.spot, other.place.spot)
   } by {
-    less_harm_is_no_worse(green, policy, day, best.spot, other.spot)
+    less_harm_is_no_worse(green, policy, day, best, other)
   }
 
-  best
+  best.place
 }
 
 fn open_places(green: Green, day: Day) -> List<Place> {
@@ -46,75 +63,89 @@ fn open_places(green: Green, day: Day) -> List<Place> {
   open
 }
 
-fn roomiest_places(green: Green, policy: Policy, day: Day) -> List<Place> {
-  claim every place: Place {
-    result.has(place)
-      == (green.ground.places.has(place)
-        and standards.is_left_by_room(green, policy, day, place.spot))
+fn roomiest_places(green: Green, policy: Policy, day: Day) -> List<Candidate> {
+  claim every it in result {
+    green.ground.places.has(it.place)
+      and is_measured(green, policy, it)
+      and standards.is_left_by_room(green, policy, day, it.place.spot)
+  }
+
+  claim every place in green.ground.places {
+    if standards.is_left_by_room(green, policy, day, place.spot) {
+      any it in result { it.place == place }
+    }
   }
 
   places = open_places(green, day)
-  most = places.map(place => room(green, policy, place.spot)).max()
-    else panic("each step leaves a place")
-  places.filter(place => room(green, policy, place.spot) >= most - room_leeway)
-}
-
-fn gentlest_places(green: Green, policy: Policy, day: Day) -> List<Place> {
-  claim every place: Place {
-    result.has(place)
-      == (green.ground.places.has(place)
-        and standards.is_left_by_slope(green, policy, day, place.spot))
+  left = places.map(place => measured(green, policy, place))
+  prove every place in green.ground.places {
+    if standards.is_left_by_areas(green, day, place.spot) {
+      any it in left { it.place == place }
+    }
+  } by {
+    prove places.has(place)
   }
 
-  places = roomiest_places(green, policy, day)
-  least = gentlest_slope(green, policy, places)
+  roomiest = left.max_by(it => it.room) else panic("each step leaves a place")
+  most = roomiest.room
+  prove places.has(roomiest.place) and is_measured(green, policy, roomiest)
+  prove every it in left {
+    standards.is_left_by_room(green, policy, day, it.place.spot) == (it.room >= most - room_leeway)
+  }
+
+  left.filter(it => it.room >= most - room_leeway)
+}
+
+fn gentlest_places(green: Green, policy: Policy, day: Day) -> List<Candidate> {
+  claim every it in result {
+    green.ground.places.has(it.place)
+      and is_measured(green, policy, it)
+      and standards.is_left_by_slope(green, policy, day, it.place.spot)
+  }
+
+  claim every place in green.ground.places {
+    if standards.is_left_by_slope(green, policy, day, place.spot) {
+      any it in result { it.place == place }
+    }
+  }
+
+  left = roomiest_places(green, policy, day)
+  least = gentlest_slope(left)
   prove every other in green.ground.places {
     if standards.is_left_by_room(green, policy, day, other.spot)
         and standards.slope_round(green, policy, other.spot) is some(slope) {
       least is some(it) and it <= slope
     }
-  } by {
-    prove places.has(other)
   }
 
-  gentlest = least else return places
+  gentlest = least else return left
   limit = if gentlest <= policy.max_slope { Int(policy.max_slope) } else { gentlest + slope_leeway }
-  prove every place in places {
-    standards.is_left_by_slope(green, policy, day, place.spot)
-      == (standards.slope_round(green, policy, place.spot) is some(slope) and slope <= limit)
+  prove every it in left {
+    standards.is_left_by_slope(green, policy, day, it.place.spot)
+      == (it.slope is some(slope) and slope <= limit)
   }
 
-  places.filter(
-    place => fairness.slope_around(green, policy, place.spot) is some(slope) and slope <= limit
-  )
+  left.filter(it => it.slope is some(slope) and slope <= limit)
 }
 
-fn gentlest_slope(green: Green, policy: Policy, places: [Place]) -> Slope? {
-  claim every place in places {
-    if standards.slope_round(green, policy, place.spot) is some(slope) {
-      result is some(gentlest) and gentlest <= slope
-    }
+fn gentlest_slope(candidates: [Candidate]) -> Slope? {
+  claim every it in candidates {
+    if it.slope is some(slope) { result is some(gentlest) and gentlest <= slope }
   }
 
-  claim result is none
-    or any place in places { standards.slope_round(green, policy, place.spot) == result }
+  claim result is none or any it in candidates { it.slope == result }
 
-  places.filter_map(place => fairness.slope_around(green, policy, place.spot)).min()
-}
-
-fn room(green: Green, policy: Policy, spot: Point) -> Int {
-  claim result == standards.room_that_counts(green, policy, spot)
-
-  min(green.ground.outline.distance_to(spot), policy.edge_margin * pace)
+  candidates.filter_map(it => it.slope).min()
 }
 
 // The earlier parts count for more. The first is how much of its rest a plug here has yet to have.
-fn harm(green: Green, policy: Policy, day: Day, spot: Point) -> (Int, Bool, Bool, Int, Int) {
-  claim match standards.last_used(green, policy, day, spot) {
+fn harm(green: Green, policy: Policy, day: Day, it: Candidate) -> (Int, Bool, Bool, Int, Int) {
+  claim match standards.last_used(green, policy, day, it.place.spot) {
     some(cut) => result.0 == cut + policy.rest_days + 1 - day and result.0 > 0
     none => result.0 == 0
   }
 
+  spot = it.place.spot
   plugs = green.holes.filter(
     cup => wear.is_recent(cup, policy, day) and spot.is_within(plug_radius, cup.place.spot)
   )
@@ -123,18 +154,19 @@ fn harm(green: Green, policy: Policy, day: Day, spot: Point) -> (Int, Bool, Bool
     none => 0
   }
 
-  too_near_by = policy.edge_margin * pace - room(green, policy, spot)
+  is_near_edge = it.room < policy.edge_margin * pace
   is_resting = fairness.resting_cup_near(green, policy, day, spot) is not none
-  (
-    rest_left,
-    too_near_by > 0,
-    is_resting,
-    fairness.wear_percent(green, policy, day, spot),
-    too_near_by,
-  )
+  (rest_left, is_near_edge, is_resting, fairness.wear_percent(green, policy, day, spot), -it.room)
 }
 
-proof fn less_harm_is_no_worse(green: Green, policy: Policy, day: Day, one: Point, other: Point) {
+proof fn less_harm_is_no_worse(
+  green: Green,
+  policy: Policy,
+  day: Day,
+  one: Candidate,
+  other: Candidate,
+) {
+  require is_measured(green, policy, one) and is_measured(green, policy, other)
   require harm(green, policy, day, one) <= harm(green, policy, day, other)
-  claim standards.is_no_worse(green, policy, day, one, other)
+  claim standards.is_no_worse(green, policy, day, one.place.spot, other.place.spot)
 }

@@ -1,5 +1,6 @@
 // Ties go to the front left, so each of these has its best place somewhere else.
 import ./fixtures { at, ground_of, heights_of, heights_on, level, monday, oblong_green, with_flag }
+import ./geometry { Point }
 import ./green { Area, AreaRadius, Hole }
 import ./plan { Course, Plan }
 import ./surface { SpotHeight }
