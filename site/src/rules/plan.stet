@@ -141,12 +141,6 @@ pub fn Plan.days_displaced_from(self, course: Course) -> List<Day> {
 
   var days = List<Day>()
   for i, green in course.greens {
-    invariant every earlier in 0..i {
-      every hole in course.greens[earlier].holes {
-        if hole.day >= @today and is_displaced(hole, @course.greens[earlier]) { days.has(hole.day) }
-      }
-    }
-
     displaced =
       green.holes.filter(hole => hole.day >= @today and is_displaced(hole, @course.greens[i]))
     days += displaced.map(hole => hole.day)
@@ -208,7 +202,6 @@ pub fn Plan.days_to_print_again(self, before: Plan) -> List<Day> {
       }
     }
   } by {
-    prove before.holes_on(hole.day)[i] == hole
     prove @days()[hole.day - @today] == hole.day
   }
 

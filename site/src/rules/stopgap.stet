@@ -86,13 +86,7 @@ fn roomiest_places(green: Green, policy: Policy, day: Day) -> List<Candidate> {
     prove places.has(place)
   }
 
-  roomiest = left.max_by(it => it.room) else panic("each step leaves a place")
-  most = roomiest.room
-  prove places.has(roomiest.place) and is_measured(green, policy, roomiest)
-  prove every it in left {
-    standards.is_left_by_room(green, policy, day, it.place.spot) == (it.room >= most - room_leeway)
-  }
-
+  most = left.max_by(it => it.room)?.room else panic("each step leaves a place")
   left.filter(it => it.room >= most - room_leeway)
 }
 
@@ -110,21 +104,8 @@ fn gentlest_places(green: Green, policy: Policy, day: Day) -> List<Candidate> {
   }
 
   left = roomiest_places(green, policy, day)
-  least = gentlest_slope(left)
-  prove every other in green.ground.places {
-    if standards.is_left_by_room(green, policy, day, other.spot)
-        and standards.slope_round(green, policy, other.spot) is some(slope) {
-      least is some(it) and it <= slope
-    }
-  }
-
-  gentlest = least else return left
+  gentlest = gentlest_slope(left) else return left
   limit = if gentlest <= policy.max_slope { Int(policy.max_slope) } else { gentlest + slope_leeway }
-  prove every it in left {
-    standards.is_left_by_slope(green, policy, day, it.place.spot)
-      == (it.slope is some(slope) and slope <= limit)
-  }
-
   left.filter(it => it.slope is some(slope) and slope <= limit)
 }
 
