@@ -208,13 +208,11 @@ pub proof fn a_stopgap_does_no_needless_harm(plan: Plan, green: Green, hole: Hol
   spec edge = green.ground.outline
   claim edge.distance_to(spot) + pace >= min(edge.distance_to(other.spot), rules.edge_margin * pace)
 
-  // It's never on steep or unknown ground if there's a gentle place with about as much room, and
-  // it's only cut in an old plug if that place is one too.
+  // If there's a gentle place with about as much room, it's only in an old plug if that is too.
   claim if is_left_by_room(green, rules, hole.day, other.spot)
       and has_gentle_ground(green, rules, other.spot) {
-    has_gentle_ground(green, rules, spot)
-      and (is_in_a_plug(green, rules, hole.day, other.spot)
-        or not is_in_a_plug(green, rules, hole.day, spot))
+    is_in_a_plug(green, rules, hole.day, other.spot)
+      or not is_in_a_plug(green, rules, hole.day, spot)
   }
 
   // If that place has the edge distance and is no plug, then only tired turf is given up.
@@ -233,6 +231,21 @@ pub proof fn a_stopgap_does_no_needless_harm(plan: Plan, green: Green, hole: Hol
   if is_left_by_slope(green, rules, hole.day, other.spot) {
     prove is_no_worse(green, rules, hole.day, spot, other.spot)
   }
+}
+
+// This holds even if the areas cover the whole green.
+pub proof fn a_stopgap_is_gentle_if_it_can_be(plan: Plan, green: Green, hole: Hole, other: Place) {
+  require is_planned(plan, green, hole) and hole.origin == :stopgap
+  require green.ground.places.has(other)
+
+  spec rules = plan.course.policy
+  claim if is_left_by_room(green, rules, hole.day, other.spot)
+      and has_gentle_ground(green, rules, other.spot) {
+    has_gentle_ground(green, rules, hole.place.spot)
+  }
+
+  prove is_settled(green, rules, plan.today)
+  prove is_sound(green, rules, hole)
 }
 
 // The mark is all that tells a stopgap from a suggestion on the sheet.
