@@ -26,21 +26,21 @@ The week's holes, on the screen and on the sheet, always come from a `Plan`. The
 1. **Each green has exactly one hole on each of the seven days.**
 2. **A hole's paces lead to its spot,** to a hundredth of a pace. Holes only go a whole number of paces from the edges, so nothing is rounded for the sheet. Writing those numbers on the sheet is only tested, and so is telling the inside of an outline from the outside.
 3. **A suggested hole is at least the required distance from every part of the outline.** Making a curved outline from the surveyed points is only tested.
-4. **No ground within the set radius of a suggested hole is over the slope limit, or has an unknown slope.** That's by the slope that the page works out for each square pace. Working it out from the spot heights is only tested, including that it's never gentler than two readings round the hole show. A bump between two readings can't be seen.
+4. **No ground within the set radius of a suggested hole is over the slope limit, or has an unknown slope.** That's by the slope that the page works out for each square pace. Working it out from the spot heights is only tested, including which squares are too far from them to be known, and that it's never gentler than two readings round the hole show. A bump between two readings can't be seen.
 5. **A suggested hole is outside every saved area, clear of every cup that's still resting, and on turf that's under the wear limit.** The amount of wear is an estimate. **A cup has its day's full wear on the next morning, and a green has none once all its cups have rested.** The rest of the formula is only tested.
 6. **A green only goes without a suggestion when its hole was placed by hand or printed, or none of its whole-pace places is fair.** A place is fair if it meets rules 3 to 5, and nothing more is asked of it. **No whole-pace place is left out,** though which are inside the outline is only tested.
-7. **A stopgap is in the least bad place,** by the seven steps below. So **it's never in a saved area if there's a place outside them all, it gives up at most a pace of room from the edge, and it's never on steep or unknown ground when step 2 leaves a gentle place.**
+7. **A stopgap is in the least bad place,** by the seven steps below. So **it's never in a saved area if there's a place outside them all, it has at most a pace less room from the edge than any such place, up to the edge distance, and it's never on steep or unknown ground when step 2 leaves a gentle place.**
 8. **A hole is marked as not fair exactly when it breaks one of rules 3 to 5,** apart from a flag in a tournament's area on its day. So a stopgap always is, and a suggestion never is. That's proved of the answers that the screens and the sheet ask for, and drawing the mark is only tested.
 9. **A green's outline, slopes and places always come from its current survey,** and the outline's edges don't cross. Telling whether two edges meet is only tested, and so is reading the figures that are typed.
 10. **Planning keeps the last 28 days' holes, each green's latest 56 cups, the saved areas, the flags that were placed by hand, the printed holes, and each suggestion that's still fair.** It makes up no old cups and no flags. **However often the outline changes, a hole that's kept is on the whole-pace place that's nearest to where it was put or last printed.** **When planning gives a hole other paces, its day is reported.** Showing that as a notice is only tested.
 11. **No change on any screen loses a saved area, a past day's cup, a flag or a printed hole,** except the one that it's asked to move, release or remove. That covers a new survey, suggesting again and any screen that's added later, since planner.stet sends each change through drafts.stet. It leaves out what replaces the whole course: undo, redo and another tab's save, which are only tested, and a backup or a new course, which **is only opened after a yes.** That a screen names the right green, day or area is only tested, and so is planner.stet's planning and saving of the result.
-12. **Only Apply changes the rules, and only the Survey screen changes a survey,** which is the chosen green's. This leaves out what rule 11 does.
-13. **Printing fixes every hole of its day, and changes no position and no mark. A printed hole stays where it is until it's moved or released,** and a new outline only shifts it as rule 10 says. **Whenever a printed day's paces change, that day is reported.** Showing that as a notice to print again is only tested.
+12. **Only the Rules screen changes the rules, and only the Survey screen's map and figures change a survey or an exit. Each changes the rules or one green, and nothing else.** Like rule 11, this leaves out what replaces the whole course. That those screens save what was entered, for the right green, is only tested.
+13. **The page never prints without fixing the day. That fixes every one of its holes, in the same place and with the same mark.** That the next planning then moves no other day's hole is only tested. **A printed hole keeps its spot and its paces through any planning, for as long as the outline gives the green that place,** and otherwise shifts as rule 10 says. **A release moves nothing by itself, and a flag that was placed by hand still is. When a change gives a printed hole other paces, its day is reported.** Showing that as a notice to print again is only tested.
 
 The proofs take these as given:
 - `Point.distance_squared` is the square of the distance between two points. The other measures that the claims use, such as the distance to an edge and the steepest slope in a circle, have claims of their own.
 - A call returns, and doesn't panic. The types' ranges, and that a flag's day is in the week, are checked at run time.
-- Rule 11 rests on Stet's model of a page, which is experimental.
+- Rules 11 to 13 rest on Stet's model of a page, which is experimental.
 
 The rest is only tested: balance and rotation, which are preferences among the fair places and not guarantees; finding today's date; and everything else that the page draws, saves and does. The tests compare the inside of an outline, the curves, the slopes and the wear with plain versions or known answers.
 
@@ -56,12 +56,14 @@ The rest is only tested: balance and rotation, which are preferences among the f
   6. Clear of resting cups by the club's rule.
   7. The least worn, in whole percents of the limit, and then with the most room.
 - **A printed hole** is no longer a suggestion or a stopgap. Like a flag that's placed by hand, it stays through any area, rule, survey or suggesting again, and is marked if it isn't fair. It can still be moved, or given up for a suggestion. Releasing its day makes it a suggestion again, and leaves the flags that were placed by hand alone. Undo covers printing and releasing.
+- **Print and Ctrl+P fix the day even if the browser's print dialog is then canceled,** since the page can't tell. Printing from the browser's own menu fixes nothing.
+- **A printed day stays fixed while single holes are changed.** A hole that's moved becomes a flag that was placed by hand, and the Sheet names the greens that aren't as printed until it's printed again. On release, a hole that's no longer fair moves as any suggestion would.
 - **A whole-pace place** is at least one pace on, and at least one in from the nearer side. If the same paces from both sides end less than half a pace apart, only the one from the left counts.
-- **A change can move suggestions,** even today's, if they're no longer fair, and a stopgap moves to a better place. A notice counts the holes whose position changed, and says if today's sheet did. "Keep it here" or printing fixes either in place.
-- **A new area** starts in the middle of the green, or as near to it as leaves today's hole alone.
-- **A change is refused, with a notice,** if another tab has changed that green or the rules since they were shown, or if its flag's day has just ended. A dialog keeps what was typed, and saves it if it's asked again.
-- **Typing isn't discarded without asking,** when Rules is left before Apply, or the figures dialog is closed by Escape. Cancel closes at once.
-- **A save that can't be read** can be downloaded just as it was stored, beside the warning, and in the Course dialog for as long as it's kept.
+- **A change can move suggestions,** even today's, if they're no longer fair, and a stopgap moves to a better place. A notice counts the holes whose position changed, and says if today's sheet did, as it does if opening an older save moves any. "Keep it here" or printing fixes either in place.
+- **A new area** starts in the middle of the green, or as near to it as doesn't move today's hole.
+- **A change is refused, with a notice,** if another tab has changed that green or the rules since they were shown, or if the day of its flag or sheet has just ended. A dialog keeps what was typed, and saves it if it's asked again.
+- **The page asks before it discards changes,** when Rules is left before Apply, or the figures or an area's dialog is dismissed, and the browser asks before a reload. Cancel closes at once. If an undo or another tab changes the rules, their form starts over, with a notice if it had been changed. A number field drops a figure that it can't hold when the question opens. The one-line forms, such as a name or a flag's paces, don't ask.
+- **A save that can't be read** can be downloaded just as it was stored, beside the warning, and in the Course dialog for as long as it's kept. If there have been several, each is offered.
 - **A tournament's area** is kept through the tournament's day. On that day a flag can be put in it by hand with no warning.
 - **The planned hole is taken to be the one that was cut.** Days that were never planned, because the page wasn't opened for over a week, leave no wear.
 - **If the device's date goes back,** the holes beyond the new week are kept until their days come round. Those inside it are planned like any others, so an old cup there can move. **If it's wrongly far ahead,** the flags and the resting cups are safe for three weeks.
