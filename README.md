@@ -44,6 +44,15 @@ The proofs take these as given:
 
 The rest is only tested: balance and rotation, which are preferences among the fair places and not guarantees; finding today's date; and everything else that the page draws, saves and does. The tests compare the inside of an outline, the curves, the slopes and the wear with plain versions or known answers.
 
+## Tournaments
+
+- **A tournament** has a name, a first day from tomorrow to 120 days ahead, and 1 to 4 rounds on consecutive days. None of those days may have a round already, or be printed.
+- **Each green has one pin for each round,** which is its hole for that day. A flag that was placed by hand for that day becomes the pin, and the page proposes the rest. A pin stays put and is marked as such a flag is, and afterwards its cup rests like any other.
+- **A proposed pin** is fair, counting only the holes that won't give way: past ones, today's, hand-placed and printed ones, and other pins. Where it can, and in this order, it leaves those holes fair, lies in a tournament area that's saved for that day, balances its round, and is in a different zone from the green's other rounds. If no place is fair, it takes the least bad one.
+- **A pin holds its turf** for the days of rest before its round. A hole on those days, other than a pin, isn't fair if it's within the old-cup distance of the pin. Nor is it if it adds wear to the pin, and with the earlier holes and the other pins that brings the pin to the wear limit. For a stopgap, the turf within that distance counts as a saved area.
+- **Any round's sheet** can be printed and released like a day of the week. A released pin is still a pin.
+- **Removing a tournament** asks first, and is refused while a round after today is printed. Its past cups stay, today's pins become flags that were placed by hand, and its later days are planned as usual.
+
 ## Where the brief is silent
 
 - **If no place is fair,** the green still needs a hole. It gets the least bad place as a *stopgap*, which is never called a suggestion, and is marked in red on the screen and as "Not fair" on the sheet. A flag that's placed by hand may go anywhere on the green, and is marked in the same way if it isn't fair.
