@@ -60,9 +60,18 @@ pub fn area_over(green: Green, day: Day, spot: Point) -> Area? {
 
 // The latest of the old cups whose resting turf reaches this spot.
 pub fn resting_cup_near(green: Green, policy: Policy, day: Day, spot: Point) -> Hole? {
-  green.holes.last_where(hole => {
-    wear.is_recent(hole, policy, day) and spot.is_within(policy.rest_radius * pace, hole.place.spot)
-  })
+  claim (result is not none) == standards.is_resting(green, policy, day, spot)
+
+  var latest: Hole? = none
+  for cup in green.holes {
+    if wear.is_recent(cup, policy, day)
+        and spot.is_within(policy.rest_radius * pace, cup.place.spot)
+        and cup.day >= (latest?.day else 0) {
+      latest = cup
+    }
+  }
+
+  latest
 }
 
 fn is_worn(green: Green, policy: Policy, day: Day, spot: Point) -> Bool {
@@ -74,8 +83,8 @@ pub fn wear_percent(green: Green, policy: Policy, day: Day, spot: Point) -> Int 
   wear.wear_at(green.holes, green.exit, policy, day, spot) / policy.wear_limit
 }
 
-// The checks to warn about. A tournament's area was saved for its own day, so a flag that's put
-// there by hand on that day is no mistake.
+// The checks to warn about. A tournament's area was saved for its own day, so a pin or a flag
+// that's put there on that day is no mistake.
 pub fn problems_with(green: Green, policy: Policy, hole: Hole) -> List<Check> {
   spec spot = hole.place.spot
   claim result.has(:edge) == not standards.keeps_its_distance(green, policy, spot)
@@ -85,9 +94,8 @@ pub fn problems_with(green: Green, policy: Policy, hole: Hole) -> List<Check> {
   claim result.has(:wear) == standards.is_worn_out(green, policy, hole.day, spot)
   claim result.is_empty() == not standards.breaks_a_rule(green, policy, hole)
 
-  is_area_due = hole.origin == :by_hand and green.areas.all(area => {
-    not area.covers(hole.day, hole.place.spot)
-      or (area.purpose == :tournament and area.last_day == hole.day)
+  is_area_due = hole.origin is :by_hand | :pin and green.areas.all(area => {
+    not area.covers(hole.day, hole.place.spot) or area.is_for_round_on(hole.day)
   })
 
   failed_checks(green, policy, hole.day, hole.place.spot)

@@ -66,3 +66,23 @@ pub fn with_flag(green: Green, day: Day, spot: Point) -> Green {
   changed.set_hole(Hole { day, place: green.ground.place_nearest(spot), origin: :by_hand })
   changed
 }
+
+// The oblong, level, with a reading every six paces, which players leave at the middle of its
+// front.
+pub fn plain_green() -> Green {
+  heights = heights_on([0.0, 6.0, 12.0, 18.0, 24.0, 30.0], _ => 0)
+  Green { ..oblong_green(heights), exit: at(12, 0) }
+}
+
+// A square with the same height at its four corners.
+pub fn square_green(side: F64) -> Green {
+  corners = [at(0, 0), at(side, 0), at(side, side), at(0, side)]
+  heights = corners.map(spot => SpotHeight { spot, height: 0 })
+  Green { ground: Frozen.of(ground_of(corners, heights)), exit: at(side / 2.0, 0) }
+}
+
+pub fn with_pin(green: Green, day: Day, spot: Point) -> Green {
+  var changed = copy green
+  changed.set_hole(Hole { day, place: green.ground.place_nearest(spot), origin: :pin })
+  changed
+}

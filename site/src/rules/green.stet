@@ -6,8 +6,9 @@ import ./paces { Paces, Place }
 import ./policy { Day }
 
 // A green has to have a hole even on a day when no place on it is fair. That one is a stopgap, and
-// is never passed off as a suggestion. Printing turns both of those into printed holes.
-pub type Origin = suggested | by_hand | stopgap | printed
+// is never passed off as a suggestion. Printing turns both of those into printed holes. A pin is
+// the hole for a tournament's round, whoever chose it.
+pub type Origin = suggested | by_hand | stopgap | printed | pin
 
 // `shifted_from` is the spot that was chosen, while a new outline keeps the hole off it.
 // `printed_paces` are what the day's printed sheet gives for this green, wherever the hole is now.
@@ -20,11 +21,19 @@ pub data Hole {
 } where origin != :printed or printed_paces is not none
 
 // The planner works round a fixed hole, even if it isn't fair.
-pub fn Hole.is_fixed(self) -> Bool { @origin is :by_hand | :printed }
+pub fn Hole.is_fixed(self) -> Bool { @origin is :by_hand | :printed | :pin }
+
+// A pin whose tournament has gone stays where it is, as a flag.
+pub fn Hole.unpinned(self) -> Hole {
+  if @origin == :pin { Hole { ..self, origin: :by_hand } } else { copy self }
+}
+
+// Whether a new pin has to work round this hole. Today's may have been cut already.
+pub fn Hole.is_firm(self, today: Day) -> Bool { @day <= today or @is_fixed() }
 
 // The cup is cut where the sheet says, so that becomes its chosen spot.
 pub fn Hole.as_printed(self) -> Hole {
-  origin: Origin = if @origin == :by_hand { :by_hand } else { :printed }
+  origin: Origin = if @origin is :by_hand | :pin { @origin } else { :printed }
   Hole { ..self, origin, shifted_from: none, printed_paces: @place.paces }
 }
 
@@ -47,7 +56,8 @@ pub fn Hole.fitted_to(self, ground: Ground) -> Hole {
   Hole { ..self, place, shifted_from: if place.spot == spot { none } else { spot } }
 }
 
-// A green needs only nine weeks of holes. Having a limit shows that their wear can be added up.
+// A green needs only nine weeks of holes, and its pins. Having a limit shows that their wear can be
+// added up.
 pub type Holes = List<Hole> where it.size <= 1000
 
 pub type Purpose = tournament | repair
@@ -59,6 +69,8 @@ pub data Area { name: Text, purpose: Purpose, center: Point, radius: AreaRadius,
 pub fn Area.covers(self, day: Day, spot: Point) -> Bool {
   day <= @last_day and spot.is_within(@radius * pace, @center)
 }
+
+pub fn Area.is_for_round_on(self, day: Day) -> Bool { @purpose == :tournament and @last_day == day }
 
 // `exit` is where players walk off toward the next tee. `holes` has those of recent days too, since
 // their wear still shows.
@@ -89,7 +101,24 @@ pub fn Green.has_believable_holes(self) -> Bool {
 
 // All that someone entered, without the holes that the planner is free to move.
 pub fn Green.as_entered(self) -> Green {
-  Green { ..self, holes: @holes.filter(hole => hole.is_fixed()) }
+  Green { ..self, holes: @holes.filter(hole => hole.is_fixed()).sorted_by(hole => hole.day) }
+}
+
+// The green as a pin for this day will find it. The day's tournament areas are open, and the only
+// earlier holes that count are those that won't give way.
+pub fn Green.as_met_by_pin(self, today: Day, day: Day) -> Green {
+  claim identical(result, Green { ..self, areas: result.areas, holes: result.holes })
+  claim result.areas
+    == @areas.filter(area => not (area.purpose == :tournament and area.last_day == day))
+  claim result.holes == @holes.filter(
+    hole => hole.day < day and (hole.day <= today or hole.origin is :by_hand | :printed | :pin)
+  )
+
+  Green {
+    ..self,
+    areas: @areas.filter(area => not area.is_for_round_on(day)),
+    holes: @holes.filter(hole => hole.day < day and hole.is_firm(today)),
+  }
 }
 
 pub fn Green.hole_on(self, day: Day) -> Hole? {

@@ -22,7 +22,7 @@ test "a new survey keeps the areas and the holes" {
     var green = copy before
     green.set_ground(ground)
     expect green.ground.survey == ground.survey
-    expect green.areas == before.areas and green.holes == before.holes and green.holes.size == 4
+    expect green.areas == before.areas and green.holes == before.holes and green.holes.size == 5
   }
 }
 

@@ -1,4 +1,4 @@
-// A course, and its holes for the coming week.
+// A course, with its holes for the coming week and its pins for each round.
 import json { Json }
 import ./fairness { problems_with }
 import ./geometry { pace }
@@ -6,11 +6,13 @@ import ./green { Green, Hole }
 import ./paces { Paces, Place }
 import ./policy { Day, Policy }
 import ./preference { Preference }
+import ./proposals
 import ./rota {
-  days_planned, has_one_hole_on, invents_nothing, is_in_week, is_settled, keeps_fair_suggestions,
-  keeps_the_record, settle,
+  days_planned, has_its_pins, has_one_hole_on, invents_nothing, is_in_week, is_settled,
+  keeps_fair_suggestions, keeps_the_record, settle,
 }
 import ./standards { breaks_a_rule }
+import ./tournament { Tournament }
 import ./zone { Tally }
 
 pub const max_greens = 36
@@ -18,8 +20,16 @@ pub const max_greens = 36
 pub type Greens = List<Green> where 1 <= it.size <= max_greens
 
 // All that's entered and saved. It can be changed freely, and promises nothing until it's made into
-// a Plan. A new `seed` gives different suggestions.
-pub data Course { name: Text, greens: Greens, policy: Policy = Policy {}, seed: u16 = 0 }
+// a Plan. A new `seed` gives different suggestions. Tournaments that are over are kept, since the
+// date may be wrong.
+pub data Course {
+  name: Text,
+  greens: Greens,
+  policy: Policy = Policy {},
+  seed: u16 = 0,
+  tournaments: List<Tournament> = [],
+}
+
 pub Course is Json
 
 // Takes away the suggestions for these days, so that the next plan makes new ones.
@@ -30,12 +40,12 @@ pub fn Course.clear_suggestions(edit self, first: Day, last: Day) {
     identical(green, Green { ..old @greens[i], holes: green.holes })
   }
 
-  // No other day's hole goes, and none that was placed by hand or printed.
+  // No other day's hole goes, no pin, and none that was placed by hand or printed.
   claim every i, green in @greens {
     every hole: Hole {
       green.holes.has(hole)
         == (old @greens[i].holes.has(hole)
-          and (hole.day < first or hole.day > last or hole.origin is :by_hand | :printed))
+          and (hole.day < first or hole.day > last or hole.origin is :by_hand | :printed | :pin))
     }
   }
 
@@ -49,6 +59,7 @@ pub fn Course.clear_suggestions(edit self, first: Day, last: Day) {
 // spells out what this claim means.
 pub type Plan { pub readonly course: Course, pub readonly today: Day }
   claim every green in @course.greens { is_settled(green, @course.policy, @today) }
+  claim every green in @course.greens { has_its_pins(green, @course.tournaments, @today) }
 
 pub fn Plan.of(course: Course, today: Day) -> Plan {
   claim result.today == today
@@ -58,19 +69,27 @@ pub fn Plan.of(course: Course, today: Day) -> Plan {
     identical(green, Green { ..course.greens[i], holes: green.holes })
   }
 
-  claim every i, green in result.course.greens { keeps_the_record(course.greens[i], green, today) }
+  claim every i, green in result.course.greens {
+    keeps_the_record(course.greens[i], green, course.tournaments, today)
+  }
+
   claim every i, green in result.course.greens { invents_nothing(course.greens[i], green, today) }
   claim every i, green in result.course.greens {
     keeps_fair_suggestions(course.greens[i], green, course.policy, today)
   }
 
-  var greens = copy course.greens
+  var greens = proposals.with_missing_pins(course, today)
   for i in 0..greens.size {
     preferences =
       week_from(today).map(day => Preference(greens, i, course.policy, day, course.seed))
-    greens[i] = settle(course.greens[i], course.policy, today, (green, day, place) => {
-      preferences[day - today].cost(green, place)
-    })
+    greens[i] = settle(
+      course.greens[i],
+      course.tournaments,
+      course.policy,
+      today,
+      day => greens[i].hole_on(day)?.place.spot else panic("no pin was proposed"),
+      (green, day, place) => preferences[day - today].cost(green, place),
+    )
   }
 
   Plan { course: Course { ..course, greens }, today }

@@ -139,7 +139,7 @@ const first_backup = concat([
 
 test "a backup from the first release is read, with nothing lost" {
   course = json.decode<Course>(first_backup)
-  expect json.encode(course).bytes == first_backup
+  expect json.encode(course).replace(`,"tournaments":[]`, "").bytes == first_backup
   expect Plan.of(course, monday).holes_on(monday)[0].place.spot == at(5, 8)
 }
 

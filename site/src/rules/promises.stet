@@ -117,7 +117,7 @@ pub proof fn a_flag_does_not_drift(
   require first.greens[index].hole_on(flag.day) == flag
   require direct.greens[index].hole_on(flag.day) == flag
   require identical(direct.greens[index].ground, second.greens[index].ground)
-  require flag.origin is :by_hand | :printed and today <= flag.day < today + 7
+  require flag.origin is :by_hand | :printed | :pin and today <= flag.day < today + 7
   claim if Plan.of(first, today) returns between
       and second.greens[index].holes == between.course.greens[index].holes
       and Plan.of(second, today) returns after_both
@@ -129,7 +129,8 @@ pub proof fn a_flag_does_not_drift(
   // Each of the three plannings starts from the same chosen spot.
   planning_fits_the_flag(first, today, index, flag)
   planning_fits_the_flag(direct, today, index, flag)
-  if second.greens[index].hole_on(flag.day) is some(moved) and moved.origin is :by_hand | :printed {
+  if second.greens[index].hole_on(flag.day) is some(moved)
+      and moved.origin is :by_hand | :printed | :pin {
     planning_fits_the_flag(second, today, index, moved)
   }
 }
@@ -144,7 +145,7 @@ pub proof fn a_printed_hole_stays_put(course: Course, today: Day, index: Size, h
     plan.course.greens[index].hole_on(hole.day) is some(now)
       and now.place.spot == hole.place.spot
       and now.place.paces == hole.place.paces
-      and now.origin is :by_hand | :printed
+      and now.origin is :by_hand | :printed | :pin
   }
 
   planning_fits_the_flag(course, today, index, hole.as_printed())
@@ -170,7 +171,7 @@ pub proof fn printing_changes_no_mark(green: Green, policy: Policy, hole: Hole) 
 
 proof fn planning_fits_the_flag(course: Course, today: Day, index: Size, flag: Hole) {
   require index < course.greens.size and course.greens[index].hole_on(flag.day) == flag
-  require flag.origin is :by_hand | :printed and today <= flag.day < today + 7
+  require flag.origin is :by_hand | :printed | :pin and today <= flag.day < today + 7
   claim if Plan.of(course, today) returns plan {
     plan.course.greens[index].hole_on(flag.day) == flag.fitted_to(course.greens[index].ground)
   }
@@ -256,7 +257,7 @@ pub proof fn a_stopgap_is_marked_and_a_suggestion_is_not(plan: Plan, index: Size
     match hole.origin {
       :suggested => not marked.has(index)
       :stopgap => marked.has(index)
-      :by_hand | :printed =>
+      :by_hand | :printed | :pin =>
         marked.has(index) == breaks_a_rule(plan.course.greens[index], plan.course.policy, hole)
     }
   }

@@ -1,5 +1,6 @@
 // Gives a green its hole for each day of the week. What's preferred comes from the caller, and can
-// only choose among the places that are fair.
+// only choose among the places that are fair. It also keeps one pin for each round, however far
+// off.
 import ./fairness { is_fair }
 import ./geometry { Point }
 import ./green { Green, Hole, Origin }
@@ -10,6 +11,7 @@ import ./standards {
   last_used, meets_every_rule,
 }
 import ./stopgap
+import ./tournament { Tournament, is_round, rounds_from }
 import ./wear { wear_at }
 
 pub const days_planned = 7
@@ -24,7 +26,7 @@ pub spec fn is_sound(green: Green, policy: Policy, hole: Hole) -> Bool {
       and every place in green.ground.places {
         not meets_every_rule(green, policy, hole.day, place.spot)
       }
-    :by_hand | :printed => true
+    :by_hand | :printed | :pin => true
   }
 }
 
@@ -39,37 +41,78 @@ pub spec fn is_settled(green: Green, policy: Policy, today: Day) -> Bool {
     }
 }
 
-// No hole is forgotten while its turf could still be recovering, and no hole that was placed by
-// hand or printed is overruled. The date may be wrong, so a cup also stays until 56 more have been
-// cut.
-pub spec fn keeps_the_record(before: Green, after: Green, today: Day) -> Bool {
-  (every hole in before.holes {
-    if today - 28 <= hole.day < today
-        or hole.day >= today + 7
-        or (hole.day < today and before.holes.count(other => hole.day < other.day < today) < 56) {
-      after.holes.has(hole)
+// From today on, each round has one pin on the green's own places, and no other day has any.
+pub spec fn has_its_pins(green: Green, tournaments: [Tournament], today: Day) -> Bool {
+  (every day: Day {
+    if day >= today and is_round(tournaments, day) { has_one_hole_on(green, day) }
+  })
+    and every hole in green.holes {
+      if hole.day >= today {
+        (hole.origin == :pin) == is_round(tournaments, hole.day)
+          and (hole.origin != :pin or green.ground.places.has(hole.place))
+      }
     }
-  }) and every day in today..today + days_planned { keeps_the_flag(before, after, day) }
+}
+
+// No hole is forgotten while its turf could still be recovering, and no hole that was placed by
+// hand or printed is overruled, nor any pin. The date may be wrong, so a cup also stays until 56
+// more have been cut, not counting up to 124 pins.
+pub spec fn keeps_the_record(
+  before: Green,
+  after: Green,
+  tournaments: [Tournament],
+  today: Day,
+) -> Bool {
+  (every hole in before.holes {
+    if hole.day < today {
+      if hole.day >= today - 28 or is_among_the_latest(hole, before, today) {
+        after.holes.has(hole)
+      }
+    } else if hole.day >= today + 7 and not is_round(tournaments, hole.day) {
+      after.holes.has(hole.unpinned())
+    }
+  })
+    and (every day in today..today + days_planned {
+      is_round(tournaments, day) or keeps_the_flag(before, after, day)
+    })
+    and every day: Day {
+      if day >= today and is_round(tournaments, day) { keeps_the_pin(before, after, day) }
+    }
+}
+
+spec fn is_among_the_latest(cup: Hole, green: Green, today: Day) -> Bool {
+  green.holes.count(other => cup.day < other.day < today and other.origin != :pin) < 56
+    and green.holes.count(other => cup.day < other.day < today) < 56 + 124
 }
 
 spec fn keeps_the_flag(before: Green, after: Green, day: Day) -> Bool {
   flag = before.hole_on(day) else return true
-  flag.origin is :suggested | :stopgap or after.holes.has(flag.fitted_to(before.ground))
+  flag.origin is :suggested | :stopgap or after.holes.has(flag.fitted_to(before.ground).unpinned())
+}
+
+// A flag that's there already becomes the pin.
+spec fn keeps_the_pin(before: Green, after: Green, day: Day) -> Bool {
+  pin = before.hole_on(day) else return true
+  pin.origin is :suggested | :stopgap
+    or after.holes.has(Hole { ..pin.fitted_to(before.ground), origin: :pin })
 }
 
 // Planning makes up no old cups, and passes off none of its own choices as a flag or a printed
-// hole, which would be free of the rules.
+// hole, which would be free of the rules. `has_its_pins` says which days have a pin.
 pub spec fn invents_nothing(before: Green, after: Green, today: Day) -> Bool {
   every hole in after.holes {
-    if not is_in_week(hole.day, today) {
+    if hole.day < today {
       before.holes.has(hole)
+    } else if not is_in_week(hole.day, today) {
+      hole.origin == :pin or any other in before.holes { other.unpinned() == hole }
     } else {
-      hole.origin is :suggested | :stopgap or before.hole_on(hole.day)?.origin == hole.origin
+      hole.origin is :suggested | :stopgap | :pin
+        or before.hole_on(hole.day)?.unpinned().origin == hole.origin
     }
   }
 }
 
-// A suggestion only gives way if it's no longer fair.
+// A suggestion only gives way if it's no longer fair, or to its day's pin.
 pub spec fn keeps_fair_suggestions(
   before: Green,
   after: Green,
@@ -77,7 +120,9 @@ pub spec fn keeps_fair_suggestions(
   today: Day,
 ) -> Bool {
   every hole in after.holes {
-    if is_in_week(hole.day, today) { stays_if_fair(after, policy, before.hole_on(hole.day), hole) }
+    if is_in_week(hole.day, today) and hole.origin != :pin {
+      stays_if_fair(after, policy, before.hole_on(hole.day), hole)
+    }
   }
 }
 
@@ -92,34 +137,45 @@ spec fn stays_if_fair(green: Green, policy: Policy, planned: Hole?, hole: Hole) 
 }
 
 // Fills the days that have no hole, and replaces each suggestion that's no longer fair. Days are
-// taken in order, since a hole only wears the turf for those that come after it.
+// taken in order, since a hole only wears the turf for those that come after it. `proposal` gives
+// the spot for a round that has neither a pin nor a flag.
 pub fn settle(
   green: Green,
+  tournaments: [Tournament],
   policy: Policy,
   today: Day,
+  proposal: fn(Day) -> Point,
   cost: fn(Green, Day, Place) -> Int,
 ) -> Green {
-  claim is_settled(result, policy, today)
+  claim is_settled(result, policy, today) and has_its_pins(result, tournaments, today)
   claim identical(result, Green { ..green, holes: result.holes })
-  claim keeps_the_record(green, result, today)
+  claim keeps_the_record(green, result, tournaments, today)
   claim invents_nothing(green, result, today)
   claim keeps_fair_suggestions(green, result, policy, today)
 
+  remembered = green.holes.filter(hole => is_remembered(hole, green, today))
   var settled = Green {
     ..green,
-    holes: green.holes.filter(hole => is_remembered(hole, green, today)),
+    holes: remembered.map(hole => if hole.day < today { hole } else { hole.unpinned() }),
   }
+
+  for day in rounds_from(tournaments, today) { settled.set_hole(pin_for(green, day, proposal)) }
 
   for day in today..today + days_planned {
     invariant every hole in settled.holes {
-      not is_in_week(hole.day, today) or (hole.day < day and is_sound(settled, policy, hole))
+      not is_in_week(hole.day, today)
+        or ((hole.day < day or hole.origin == :pin) and is_sound(settled, policy, hole))
     }
 
     // The flags for the days so far have been kept.
-    invariant every earlier in today..day { keeps_the_flag(green, settled, earlier) }
+    invariant every earlier in today..day {
+      is_round(tournaments, earlier) or keeps_the_flag(green, settled, earlier)
+    }
+
     invariant invents_nothing(green, settled, today)
     invariant keeps_fair_suggestions(green, settled, policy, today)
 
+    if is_round(tournaments, day) { continue }
     next = hole_for(settled, policy, day, green.hole_on(day), place => cost(settled, day, place))
     spec before = settled
     settled.holes.push(next)
@@ -154,13 +210,31 @@ pub fn settle(
 // noticed.
 const cups_remembered = longest_rest + days_planned + 21
 
-// There are only holes beyond the week if the device's date has gone back. They're left as they are
-// until their days come round again. Old cups are counted as well as dated, since a date that has
-// jumped ahead would make them all look old.
+// A date that jumps ahead can pass this many pins, and they mustn't push the resting cups out.
+const most_pins_ahead = 124
+
+// Apart from pins, there are only holes beyond the week if the device's date has gone back. They're
+// left as they are until their days come round again. Old cups are counted as well as dated, since
+// a date that has jumped ahead would make them all look old.
 fn is_remembered(hole: Hole, green: Green, today: Day) -> Bool {
   if is_in_week(hole.day, today) { return false }
-  hole.day >= today - longest_rest
-    or green.holes.count(other => hole.day < other.day < today) < cups_remembered
+  if hole.day >= today - longest_rest { return true }
+  green.holes.count(other => hole.day < other.day < today and other.origin != :pin)
+      < cups_remembered
+    and green.holes.count(other => hole.day < other.day < today) < cups_remembered + most_pins_ahead
+}
+
+fn pin_for(green: Green, day: Day, proposal: fn(Day) -> Point) -> Hole {
+  claim result.day == day and result.origin == :pin and green.ground.places.has(result.place)
+  claim if green.hole_on(day) is some(hole) and hole.is_fixed() {
+    result == Hole { ..hole.fitted_to(green.ground), origin: :pin }
+  }
+
+  if green.hole_on(day) is some(hole) and hole.is_fixed() {
+    return Hole { ..hole.fitted_to(green.ground), origin: :pin }
+  }
+
+  Hole { day, place: green.ground.place_nearest(proposal(day)), origin: :pin }
 }
 
 // A hole that's already planned stays put if it can. It only shifts when the outline has changed,
@@ -173,12 +247,13 @@ fn hole_for(
   cost: fn(Place) -> Int,
 ) -> Hole {
   claim result.day == day and is_sound(green, policy, result)
-  claim (result.origin == :by_hand) == (planned?.origin == Origin.by_hand)
+  claim (result.origin == :by_hand) == (planned?.origin is some(:by_hand | :pin))
+  claim result.origin != :pin
   claim (result.origin == :printed) == (planned?.origin == Origin.printed)
   claim stays_if_fair(green, policy, planned, result)
 
   if planned is some(hole) {
-    kept = Hole { ..hole.fitted_to(green.ground), day }
+    kept = Hole { ..hole.fitted_to(green.ground).unpinned(), day }
     if kept.is_fixed() { return kept }
     if kept.origin == :suggested and is_fair(green, policy, day, kept.place.spot) { return kept }
   }

@@ -9,7 +9,7 @@ fn settle_near(
   policy: Policy = Policy {},
   today: Day = monday,
 ) -> Green {
-  settle(green, policy, today, (_, _, place) => place.spot.distance_squared(wish))
+  settle(green, [], policy, today, _ => wish, (_, _, place) => place.spot.distance_squared(wish))
 }
 
 fn spot_on(green: Green, day: Day) -> Point? { green.hole_on(day)?.place.spot }

@@ -2,6 +2,7 @@
 // mustn't call fairness.stet or stopgap.stet, since they're proved against it.
 import ./geometry { Point, pace }
 import ./green { Area, Green, Hole }
+import ./paces { Place }
 import ./policy { Day, Policy }
 import ./terrain { Slope }
 import ./wear
@@ -43,11 +44,11 @@ pub spec fn meets_every_rule(green: Green, policy: Policy, day: Day, spot: Point
     and not is_worn_out(green, policy, day, spot)
 }
 
-// A tournament's area is open on its own day, to a flag that's placed by hand.
+// A tournament's area is open on its own day, to a pin or a flag that's placed by hand.
 pub spec fn trespasses(green: Green, hole: Hole) -> Bool {
   any area in green.areas {
     is_saved_by(area, hole.day, hole.place.spot)
-      and not (hole.origin == :by_hand
+      and not (hole.origin is :by_hand | :pin
         and area.purpose == :tournament
         and area.last_day == hole.day)
   }
@@ -60,6 +61,15 @@ pub spec fn breaks_a_rule(green: Green, policy: Policy, hole: Hole) -> Bool {
     or trespasses(green, hole)
     or is_resting(green, policy, hole.day, spot)
     or is_worn_out(green, policy, hole.day, spot)
+}
+
+// A pin is proposed in a fair place, or in the least bad one if there's none.
+pub spec fn is_fit_for_a_pin(green: Green, policy: Policy, day: Day, place: Place) -> Bool {
+  green.ground.places.has(place)
+    and (meets_every_rule(green, policy, day, place.spot)
+      or (is_least_bad(green, policy, day, place.spot) and every other in green.ground.places {
+        not meets_every_rule(green, policy, day, other.spot)
+      }))
 }
 
 // The least bad place is found in seven steps, each of which narrows the places that are left.

@@ -39,15 +39,33 @@ pub fn least_unfair_place(green: Green, policy: Policy, day: Day) -> Place {
   claim green.ground.places.has(result)
   claim standards.is_least_bad(green, policy, day, result.spot)
 
-  left = gentlest_places(green, policy, day)
-  best = left.min_by(it => harm(green, policy, day, it)) else panic("each step leaves a place")
-  prove every other in left {
-    standards.is_no_worse(green, policy, day, best.place.spot, other.place.spot)
-  } by {
-    less_harm_is_no_worse(green, policy, day, best, other)
+  least_unfair_places(green, policy, day).first() else panic("each step leaves a place")
+}
+
+// The places that are left after the last step, since there may be a tie.
+pub fn least_unfair_places(green: Green, policy: Policy, day: Day) -> List<Place> {
+  claim every place in result {
+    green.ground.places.has(place) and standards.is_least_bad(green, policy, day, place.spot)
   }
 
-  best.place
+  left = gentlest_places(green, policy, day)
+  harms = left.map(it => (it.place, harm(green, policy, day, it)))
+  least = harms.min_by(it => it.1)?.1 else panic("each step leaves a place")
+  prove every best in left {
+    if harm(green, policy, day, best) == least {
+      every other in left {
+        standards.is_no_worse(green, policy, day, best.place.spot, other.place.spot)
+      }
+    }
+  } by {
+    prove every other in left {
+      standards.is_no_worse(green, policy, day, best.place.spot, other.place.spot)
+    } by {
+      less_harm_is_no_worse(green, policy, day, best, other)
+    }
+  }
+
+  harms.filter(it => it.1 == least).map(it => it.0)
 }
 
 fn open_places(green: Green, day: Day) -> List<Place> {

@@ -22,6 +22,7 @@ pub view FlagPanel(hole: Hole) {
         :by_hand
           if hole.printed_paces == hole.place.paces => "Placed by hand and printed, {@fairness}"
         :by_hand => "Placed by hand, {@fairness}"
+        :pin => "Pin, {@fairness}"
         :printed => "Printed, {@fairness}"
         :stopgap => "No spot on this green is fair that day, so this is only a stopgap"
       }

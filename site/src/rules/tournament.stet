@@ -1,0 +1,31 @@
+// A tournament is played over a few days in a row. Its pins are kept with each green's other holes.
+import ./policy { Day }
+
+pub type RoundCount = Int where 1 <= it <= 4
+
+// Its last round has to be on a Day too.
+pub data Tournament { name: Text, first_day: Day, rounds: RoundCount }
+  where first_day + rounds <= 1_000_001
+
+pub fn Tournament.last_day(self) -> Day { @first_day + @rounds - 1 }
+
+pub fn Tournament.has_round_on(self, day: Int) -> Bool { @first_day <= day < @first_day + @rounds }
+
+pub fn Tournament.days(self) -> List<Day> {
+  claim every day: Day { result.has(day) == @has_round_on(day) }
+
+  List.filled_by(@rounds, i => Day(@first_day + i))
+}
+
+pub fn is_round(tournaments: [Tournament], day: Int) -> Bool {
+  tournaments.any(it => it.has_round_on(day))
+}
+
+// The days of the rounds that haven't been played, in order.
+pub fn rounds_from(tournaments: [Tournament], today: Day) -> List<Day> {
+  claim every day: Day {
+    result.has(day) == (day >= today and is_round(tournaments, day))
+  }
+
+  tournaments.flat_map(it => it.days()).filter(day => day >= today).sorted()
+}

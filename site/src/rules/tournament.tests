@@ -1,0 +1,73 @@
+// How a plan keeps its pins.
+import ./fixtures { at, ground_of, monday, plain_green, square_green, with_flag, with_pin }
+import ./green { Green, Hole, Origin }
+import ./plan { Course, Plan }
+import ./policy { Policy }
+
+pub fn open_from(first_day: Day, rounds: RoundCount) -> Tournament {
+  Tournament { name: "Spring Open", first_day, rounds }
+}
+
+pub fn plan_with(greens: List<Green>, tournament: Tournament, today: Day = monday) -> Plan {
+  Plan.of(Course { name: "Open", greens, tournaments: [tournament] }, today)
+}
+
+pub fn pins_of(green: Green) -> List<Hole> { green.holes.filter(hole => hole.origin == :pin) }
+
+test "each round has one pin, in the week or past it, and a flag that's there becomes it" {
+  flagged = with_flag(plain_green(), monday + 6, at(2, 2))
+  plan = plan_with([flagged, plain_green()], open_from(monday + 5, 4))
+  for green in plan.course.greens {
+    expect pins_of(green).map(pin => pin.day - monday) == [5, 6, 7, 8] and green.holes.size == 9
+  }
+
+  expect plan.holes_on(monday + 6)[0].place.spot == at(2, 2)
+  expect plan.unfair_greens(monday + 5) == [] and plan.unfair_greens(monday + 6) == [0]
+  expect Plan.of(plan.course, monday) == plan
+}
+
+test "with no fair place, a pin takes the least bad one" {
+  green = plan_with([square_green(8)], open_from(monday + 19, 2)).course.greens[0]
+  [first, second] = pins_of(green) else panic("there should be two pins")
+  expect first.place.spot == at(4, 4)
+  expect green.ground.outline.distance_to(second.place.spot) == 300
+}
+
+test "a far pin stays through new rules, and a new outline shifts it to the nearest place" {
+  var course =
+    plan_with([with_pin(plain_green(), monday + 90, at(5, 9))], open_from(monday + 90, 1)).course
+  course.policy = Policy { edge_margin: 10 }
+  course.clear_suggestions(monday, monday + 100)
+  course = Plan.of(course, monday).course
+  expect pins_of(course.greens[0]).map(pin => pin.place.spot) == [at(5, 9)]
+
+  course.greens[0].set_ground(ground_of([at(0.3, 0.2), at(24, 0.2), at(24, 30), at(0.3, 30)], []))
+  expect pins_of(Plan.of(course, monday).course.greens[0]).map(pin => pin.place.spot)
+    == [at(5.3, 9.2)]
+}
+
+test "a green that's added during a tournament has pins for the rounds that are left" {
+  var course = plan_with([plain_green()], open_from(monday + 1, 3)).course
+  course.greens.push(plain_green())
+  greens = Plan.of(course, monday + 2).course.greens
+  expect greens.map(green => pins_of(green).size) == [3, 2]
+}
+
+test "a pin with no tournament is a flag, even if the date has gone back to before it" {
+  day = monday + each(0, 3, 30)
+  course = Course { name: "Open", greens: [with_pin(plain_green(), day, at(5, 9))] }
+  expect Plan.of(course, monday).course.greens[0].hole_on(day) is some(hole)
+    and hole.origin == Origin.by_hand
+    and hole.place.spot == at(5, 9)
+}
+
+test "a clock that's wrongly a year ahead loses no pin and no resting cup, however many pins" {
+  var course = Plan.of(Course { name: "Busy", greens: [square_green(8)] }, monday - 7).course
+  course.tournaments = List.filled_by(30, i => open_from(monday + 4 + 4 * i, 4))
+  before = Plan.of(course, monday)
+
+  var mistaken = copy before
+  for week in 0..3 { mistaken = Plan.of(mistaken.course, monday + 365 + 7 * week) }
+  holes = Plan.of(mistaken.course, monday).course.greens[0].holes
+  expect before.course.greens[0].holes.all(hole => holes.has(hole) or not hole.is_firm(monday - 1))
+}
