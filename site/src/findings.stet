@@ -1,8 +1,9 @@
 // What each check found at a hole, in words.
 import ./rules/fairness { Check }
 import ./rules/green { Green, Hole }
-import ./rules/policy { Policy }
+import ./rules/policy { Day, Policy }
 import ./rules/standards { breaks_a_rule }
+import ./rules/tournament { Tournament, tournament_on }
 import ./wording
 
 pub data Finding { key check: Check, title: Text, detail: Text, is_problem: Bool }
@@ -13,21 +14,25 @@ pub table title_of(check: Check) -> Str {
   :area  => "Saved areas"
   :rest  => "Old cups"
   :wear  => "Foot traffic"
+  :held  => "Held turf"
 }
 
-pub fn findings(green: Green, policy: Policy, hole: Hole) -> List<Finding> {
+// Held turf is only mentioned on a day when a pin holds some against this hole.
+pub fn findings(green: Green, tournaments: [Tournament], policy: Policy, hole: Hole) -> List<Finding> {
   claim result.any(finding => finding.is_problem) == breaks_a_rule(green, policy, hole)
 
   problems = fairness.problems_with(green, policy, hole)
-  Check.all.map(check => Finding {
+  is_any_held =
+    hole.origin != :pin and green.holes.any(pin => fairness.is_holding(pin, policy, hole.day))
+  Check.all.filter(check => check != :held or is_any_held).map(check => Finding {
     check,
     title: title_of(check),
-    detail: detail_of(check, green, policy, hole),
+    detail: detail_of(check, green, tournaments, policy, hole),
     is_problem: problems.has(check),
   })
 }
 
-fn detail_of(check: Check, green: Green, policy: Policy, hole: Hole) -> Text {
+fn detail_of(check: Check, green: Green, tournaments: [Tournament], policy: Policy, hole: Hole) -> Text {
   spot = hole.place.spot
   match check {
     :edge => {
@@ -49,5 +54,26 @@ fn detail_of(check: Check, green: Green, policy: Policy, hole: Hole) -> Text {
       none => "None recovering within {policy.rest_radius.with_noun("pace")}"
     }
     :wear => "{fairness.wear_percent(green, policy, hole.day, spot)}% of the wear limit"
+    :held => {
+      pin = fairness.pin_harmed(green, policy, hole.day, spot) else return "Leaves the pins fresh"
+      its_name = "the {name_on(tournaments, pin.day)} pin of {wording.month_and_day(pin.day)}"
+      if fairness.pin_near(green, policy, hole.day, spot) is none
+          and fairness.wear_on_pin(green, policy, hole.day, spot, pin) is some(total) {
+        "Brings {its_name} to {total / policy.wear_limit}% of the wear limit"
+      } else {
+        "Within {policy.rest_radius.with_noun("pace")} of {its_name}"
+      }
+    }
   }
+}
+
+// The name of the tournament whose pin this hole is too near to, or wears out.
+pub fn tournament_harmed(green: Green, tournaments: [Tournament], policy: Policy, hole: Hole) -> Text? {
+  if hole.origin == :pin { return none }
+  pin = try fairness.pin_harmed(green, policy, hole.day, hole.place.spot)
+  name_on(tournaments, pin.day)
+}
+
+fn name_on(tournaments: [Tournament], day: Day) -> Text {
+  tournament_on(tournaments, day)?.name else panic("a pin has no tournament")
 }

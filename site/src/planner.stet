@@ -47,6 +47,7 @@ pub live index: Size = min(@chosen_index, @plan.course.greens.size - 1)
 pub live day: Day = @chosen_day.clamp(@plan.today, @plan.last_day())
 
 pub live policy = @plan.course.policy
+pub live tournaments = @plan.course.tournaments
 pub live green = @plan.course.greens[@index]
 pub live week = @green.holes.filter(hole => is_in_week(hole.day, @plan.today))
 pub live holes = @plan.holes_on(@day)

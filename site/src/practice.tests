@@ -4,6 +4,8 @@ import test_tabs { BrowserTab, css, open_blank_tab }
 import ./rules/fixtures { at, heights_of, level, oblong_green, with_flag }
 import ./rules/green { Green }
 import ./rules/plan { Course }
+import ./rules/policy { Day }
+import ./rules/tournament { RoundCount, Tournament }
 
 // The page's clock starts on Monday, 1 March 2027.
 pub const today = 20_878
@@ -21,6 +23,11 @@ pub fn practice_course() -> Course {
 }
 
 pub fn course_of(greens: List<Green>) -> Course { Course { name: "Practice", greens } }
+
+// A course whose "Spring Open" starts on this day.
+pub fn spring_open(greens: List<Green>, first_day: Day, rounds: RoundCount) -> Course {
+  Course { ..course_of(greens), tournaments: [Tournament { name: "Spring Open", first_day, rounds }] }
+}
 
 pub fn saved_text(course: Course) -> Text { "\{\"course\":{json.encode(course)}}" }
 
@@ -46,6 +53,8 @@ pub fn type_paces(tab: BrowserTab, on_paces: Str, across: Str, edge: Str) {
   tab.type("From", edge)
   tab.click("Move")
 }
+
+pub fn verdict(tab: BrowserTab) -> Text { tab.texts(css("#verdict")).join("") }
 
 pub fn position(tab: BrowserTab) -> Text { tab.texts(css("#position")).join("") }
 

@@ -1,7 +1,7 @@
 // Printing a day's sheet fixes its holes, whatever is done on the other screens.
 import test_tabs { BrowserTab, css, open_tab, wait }
 import ./practice {
-  all_paces, course_of, open_course, open_practice, saved_course, saved_text, today, type_paces,
+  all_paces, course_of, open_course, open_practice, saved_course, saved_text, today, type_paces, verdict,
 }
 import ./rules/fixtures { level, oblong_green }
 import ./rules/geometry { pace }
@@ -27,8 +27,6 @@ fn saved_holes(tab: BrowserTab, day: Int) -> List<Hole> {
 }
 
 fn figures(tab: BrowserTab) -> List<Text> { tab.texts(css(".paper :is(.on, .across)")) }
-
-fn verdict(tab: BrowserTab) -> Text { tab.texts(css("#verdict")).join("") }
 
 fn says_to_print_again(tab: BrowserTab, day: Str) -> Bool {
   tab.has_text(css(".toasts"), "The paces for {day} have changed, so print again.")

@@ -1,7 +1,8 @@
 // Which of the fair places is best. Nothing here can make an unfair place into a suggestion, so
 // these weights are free to be a matter of taste.
+import ./fairness
 import ./geometry { pace }
-import ./green { Green }
+import ./green { Green, Hole, Holes }
 import ./paces { Place }
 import ./policy { Day, Policy }
 import ./wear
@@ -33,6 +34,8 @@ const chance_cost = 60
 pub type Preference {
   zone_costs: [[Int; 3]; 3],
   later: List<Place>,
+  // Each pin that later flags and printed holes will wear, with how much.
+  wear_to_come: List<(Hole, Int)>,
   policy: Policy,
   day: Day,
   seed: Int,
@@ -68,7 +71,24 @@ pub fn Preference.new(
   later = greens[index].holes
     .filter(hole => 0 < hole.day - day <= policy.rest_days)
     .map(hole => hole.place)
-  Preference { zone_costs, later, policy, day, seed: (Int(seed) * 37 + index) * 11 + day }
+  Preference {
+    zone_costs,
+    later,
+    wear_to_come: wear_to_come(greens[index], policy, day),
+    policy,
+    day,
+    seed: (Int(seed) * 37 + index) * 11 + day,
+  }
+}
+
+// A hole is only judged with those before it. So a fair one could leave a pin with too little to
+// spare for a later flag, which can't give way.
+fn wear_to_come(green: Green, policy: Policy, day: Day) -> List<(Hole, Int)> {
+  flags: Holes = green.holes.filter(hole => hole.day > day and hole.origin is :by_hand | :printed)
+  green.holes
+    .filter(pin => fairness.is_holding(pin, policy, day))
+    .map(pin => (pin, wear.wear_at(flags, green.exit, policy, pin.day, pin.place.spot)))
+    .filter(it => it.1 > 0)
 }
 
 // The lower the better. `green` has the holes of the days before.
@@ -80,6 +100,11 @@ pub fn Preference.cost(self, green: Green, place: Place) -> Int {
   }
 
   is_crowding = @later.any(other => other.spot.is_within(@policy.rest_radius * pace, place.spot))
+    or @wear_to_come.any(((pin, more)) => {
+      fairness.wear_on_pin(green, @policy, @day, place.spot, pin) is some(total)
+        and total + more >= @policy.wear_limit * 100
+    })
+
   if is_crowding { cost + crowding_cost } else { cost }
 }
 

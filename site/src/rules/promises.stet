@@ -10,7 +10,7 @@ import ./policy { Day, Policy }
 import ./rota { has_one_hole_on, is_settled, is_sound }
 import ./standards {
   breaks_a_rule, has_gentle_ground, is_in_a_plug, is_in_saved_area, is_left_by_room,
-  is_left_by_slope, is_no_worse, is_resting, keeps_its_distance, meets_every_rule,
+  is_saved_or_held, is_left_by_slope, is_no_worse, is_resting, keeps_its_distance, meets_every_rule,
 }
 import ./wear
 
@@ -199,11 +199,12 @@ pub proof fn a_stopgap_means_that_nowhere_is_fair(
 // A stopgap never gives up more than it has to. `other` is any place that it could have had.
 pub proof fn a_stopgap_does_no_needless_harm(plan: Plan, green: Green, hole: Hole, other: Place) {
   require is_planned(plan, green, hole) and hole.origin == :stopgap
-  require green.ground.places.has(other) and not is_in_saved_area(green, hole.day, other.spot)
+  require green.ground.places.has(other)
+    and not is_saved_or_held(green, plan.course.policy, hole.day, other.spot)
 
   spec rules = plan.course.policy
   spec spot = hole.place.spot
-  claim not is_in_saved_area(green, hole.day, spot)
+  claim not is_saved_or_held(green, rules, hole.day, spot)
 
   // It gives up no more than a pace of room from the edge.
   spec edge = green.ground.outline

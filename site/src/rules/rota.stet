@@ -285,10 +285,10 @@ fn best_fair_place(green: Green, policy: Policy, day: Day, cost: fn(Place) -> In
   best
 }
 
-// Adding a hole changes nothing for its own day, or for those before.
+// Adding a hole that isn't a pin changes nothing for its own day, or for those before.
 proof fn stays_sound(before: Green, after: Green, added: Hole, policy: Policy, hole: Hole) {
   require identical(after, Green { ..before, holes: after.holes })
-  require after.holes == before.holes + [added] and hole.day <= added.day
+  require after.holes == before.holes + [added] and hole.day <= added.day and added.origin != :pin
   claim if is_sound(before, policy, hole) { is_sound(after, policy, hole) }
 
   prove every spot: Point {
@@ -298,9 +298,10 @@ proof fn stays_sound(before: Green, after: Green, added: Hole, policy: Policy, h
     stays_as_fair(before, after, added, policy, hole.day, spot)
   }
 
-  // The first three steps to the least bad place don't look at the holes.
+  // The first three steps to the least bad place look at no holes but the pins.
   prove every spot: Point {
-    is_left_by_areas(after, hole.day, spot) == is_left_by_areas(before, hole.day, spot)
+    is_left_by_areas(after, policy, hole.day, spot)
+      == is_left_by_areas(before, policy, hole.day, spot)
   }
 
   prove every spot: Point {
@@ -332,7 +333,7 @@ proof fn stays_as_fair(
   spot: Point,
 ) {
   require identical(after, Green { ..before, holes: after.holes })
-  require after.holes == before.holes + [added] and day <= added.day
+  require after.holes == before.holes + [added] and day <= added.day and added.origin != :pin
   claim is_resting(after, policy, day, spot) == is_resting(before, policy, day, spot)
   claim last_used(after, policy, day, spot) == last_used(before, policy, day, spot)
   claim wear_at(after.holes, after.exit, policy, day, spot)

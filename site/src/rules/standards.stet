@@ -36,12 +36,42 @@ pub spec fn is_worn_out(green: Green, policy: Policy, day: Day, spot: Point) -> 
   wear.wear_at(green.holes, green.exit, policy, day, spot) >= policy.wear_limit * 100
 }
 
+// For the days of rest before its round, a pin holds the turf within the old-cup distance.
+pub spec fn is_held(green: Green, policy: Policy, day: Day, spot: Point) -> Bool {
+  any pin in green.holes {
+    pin.origin == :pin
+      and pin.day - policy.rest_days <= day < pin.day
+      and spot.is_within(policy.rest_radius * pace, pin.place.spot)
+  }
+}
+
+// Whether a hole here adds wear to a pin, and with the earlier holes and the other pins that
+// brings it to the limit.
+pub spec fn wears_out_a_pin(green: Green, policy: Policy, day: Day, spot: Point) -> Bool {
+  any pin in green.holes {
+    pin.origin == :pin and wears_out(green, policy, day, spot, pin)
+  }
+}
+
+pub spec fn wears_out(green: Green, policy: Policy, day: Day, spot: Point, pin: Hole) -> Bool {
+  added = wear.wear_from_cup(day, spot, green.exit, policy, pin.day, pin.place.spot)
+  others = green.holes
+    .filter(hole => hole.day < day or hole.origin == :pin)
+    .sum(hole => wear.wear_from(hole, green.exit, policy, pin.day, pin.place.spot))
+  added > 0 and added + others >= policy.wear_limit * 100
+}
+
+pub spec fn harms_a_pin(green: Green, policy: Policy, day: Day, spot: Point) -> Bool {
+  is_held(green, policy, day, spot) or wears_out_a_pin(green, policy, day, spot)
+}
+
 pub spec fn meets_every_rule(green: Green, policy: Policy, day: Day, spot: Point) -> Bool {
   keeps_its_distance(green, policy, spot)
     and has_gentle_ground(green, policy, spot)
     and not is_in_saved_area(green, day, spot)
     and not is_resting(green, policy, day, spot)
     and not is_worn_out(green, policy, day, spot)
+    and not harms_a_pin(green, policy, day, spot)
 }
 
 // A tournament's area is open on its own day, to a pin or a flag that's placed by hand.
@@ -61,6 +91,7 @@ pub spec fn breaks_a_rule(green: Green, policy: Policy, hole: Hole) -> Bool {
     or trespasses(green, hole)
     or is_resting(green, policy, hole.day, spot)
     or is_worn_out(green, policy, hole.day, spot)
+    or (hole.origin != :pin and harms_a_pin(green, policy, hole.day, spot))
 }
 
 // A pin is proposed in a fair place, or in the least bad one if there's none.
@@ -81,18 +112,23 @@ pub spec fn is_least_bad(green: Green, policy: Policy, day: Day, spot: Point) ->
   }
 }
 
+// Turf that's held for a pin counts as a saved area.
+pub spec fn is_saved_or_held(green: Green, policy: Policy, day: Day, spot: Point) -> Bool {
+  is_in_saved_area(green, day, spot) or is_held(green, policy, day, spot)
+}
+
 // Step 1: outside the saved areas, if any place is.
-pub spec fn is_left_by_areas(green: Green, day: Day, spot: Point) -> Bool {
-  not is_in_saved_area(green, day, spot)
-    or every other in green.ground.places { is_in_saved_area(green, day, other.spot) }
+pub spec fn is_left_by_areas(green: Green, policy: Policy, day: Day, spot: Point) -> Bool {
+  not is_saved_or_held(green, policy, day, spot)
+    or every other in green.ground.places { is_saved_or_held(green, policy, day, other.spot) }
 }
 
 // Step 2: within a pace of the most room that any has.
 pub spec fn is_left_by_room(green: Green, policy: Policy, day: Day, spot: Point) -> Bool {
   opaque
 
-  is_left_by_areas(green, day, spot) and every other in green.ground.places {
-    if is_left_by_areas(green, day, other.spot) {
+  is_left_by_areas(green, policy, day, spot) and every other in green.ground.places {
+    if is_left_by_areas(green, policy, day, other.spot) {
       room_that_counts(green, policy, spot) >= room_that_counts(green, policy, other.spot) - pace
     }
   }

@@ -68,16 +68,21 @@ pub fn least_unfair_places(green: Green, policy: Policy, day: Day) -> List<Place
   harms.filter(it => it.1 == least).map(it => it.0)
 }
 
-fn open_places(green: Green, day: Day) -> List<Place> {
+fn open_places(green: Green, policy: Policy, day: Day) -> List<Place> {
   claim every place: Place {
     result.has(place)
-      == (green.ground.places.has(place) and standards.is_left_by_areas(green, day, place.spot))
+      == (green.ground.places.has(place)
+        and standards.is_left_by_areas(green, policy, day, place.spot))
   }
 
-  open = green.ground.places.filter(place => fairness.area_over(green, day, place.spot) is none)
+  open = green.ground.places.filter(place => {
+    fairness.area_over(green, day, place.spot) is none
+      and fairness.pin_near(green, policy, day, place.spot) is none
+  })
+
   if open.is_empty() { return copy green.ground.places }
   prove green.ground.places.has(open[0])
-    and not standards.is_in_saved_area(green, day, open[0].spot)
+    and not standards.is_saved_or_held(green, policy, day, open[0].spot)
   open
 }
 
@@ -94,10 +99,10 @@ fn roomiest_places(green: Green, policy: Policy, day: Day) -> List<Candidate> {
     }
   }
 
-  places = open_places(green, day)
+  places = open_places(green, policy, day)
   left = places.map(place => measured(green, policy, place))
   prove every place in green.ground.places {
-    if standards.is_left_by_areas(green, day, place.spot) {
+    if standards.is_left_by_areas(green, policy, day, place.spot) {
       any it in left { it.place == place }
     }
   } by {

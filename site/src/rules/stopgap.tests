@@ -1,5 +1,7 @@
 // Ties go to the front left, so each of these has its best place somewhere else.
-import ./fixtures { at, ground_of, heights_of, heights_on, level, monday, oblong_green, with_flag }
+import ./fixtures {
+  at, ground_of, heights_of, heights_on, level, monday, oblong_green, with_flag, with_pin,
+}
 import ./geometry { Point }
 import ./green { Area, AreaRadius, Hole }
 import ./plan { Course, Plan }
@@ -123,7 +125,12 @@ fn plain_least_bad(green: Green, policy: Policy) -> List<Point> {
     Map.of(places, it => (it, min(green.ground.outline.distance_to(it), policy.edge_margin * 100)))
   resting = green.holes.filter(cup => 1 <= monday - cup.day <= policy.rest_days)
 
-  narrow(edit places, it => passes[it].has(:area))
+  pins = green.holes.filter(pin => pin.origin == :pin and 1 <= pin.day - monday <= policy.rest_days)
+  narrow(edit places, it => {
+    passes[it].has(:area)
+      and pins.all(pin => not it.is_within(policy.rest_radius * 100, pin.place.spot))
+  })
+
   most = places.map(it => rooms[it]).max() else 0
   narrow(edit places, it => most - rooms[it] <= 100)
   narrow(edit places, it => passes[it].has(:slope))
@@ -159,6 +166,7 @@ test "a stopgap is in one of the places that the seven steps leave" (
   cups: [(Tenths, Tenths); 8],
   area_center: (Tenths, Tenths),
   area_radius: AreaRadius,
+  pin: (u8, (Tenths, Tenths))?,
 ) {
   corner = Point { x: 600 + 4 * back_right.0, y: 600 + 4 * back_right.1 }
   readings = rectangle(10, 1.0 + F64(surveyed_depth) / 10.0)
@@ -180,6 +188,10 @@ test "a stopgap is in one of the places that the seven steps leave" (
     // An old outline may have left a cup between today's places.
     place = Place { ..small.ground.places[0], spot: somewhere(cup) }
     small.set_hole(Hole { day: monday - i, place, origin: :suggested })
+  }
+
+  if pin is some((days, spot)) {
+    small = with_pin(small, monday + 1 + days % 30, somewhere(spot))
   }
 
   expect plain_least_bad(small, policy).has(stopgap_on(small, policy: policy))

@@ -21,6 +21,12 @@ pub fn is_round(tournaments: [Tournament], day: Int) -> Bool {
   tournaments.any(it => it.has_round_on(day))
 }
 
+pub fn tournament_on(tournaments: [Tournament], day: Int) -> Tournament? {
+  claim (result is not none) == is_round(tournaments, day)
+
+  tournaments.first_where(it => it.has_round_on(day))
+}
+
 // The days of the rounds that haven't been played, in order.
 pub fn rounds_from(tournaments: [Tournament], today: Day) -> List<Day> {
   claim every day: Day {

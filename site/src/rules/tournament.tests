@@ -1,6 +1,7 @@
 // How a plan keeps its pins.
+import ./fairness { Check, problems_with }
 import ./fixtures { at, ground_of, monday, plain_green, square_green, with_flag, with_pin }
-import ./green { Green, Hole, Origin }
+import ./green { Area, Green, Hole, Origin }
 import ./plan { Course, Plan }
 import ./policy { Policy }
 
@@ -70,4 +71,63 @@ test "a clock that's wrongly a year ahead loses no pin and no resting cup, howev
   for week in 0..3 { mistaken = Plan.of(mistaken.course, monday + 365 + 7 * week) }
   holes = Plan.of(mistaken.course, monday).course.greens[0].holes
   expect before.course.greens[0].holes.all(hole => holes.has(hole) or not hole.is_firm(monday - 1))
+}
+
+fn faults_on(green: Green, day: Day) -> List<Check> {
+  problems_with(green, Policy {}, green.hole_on(day) else panic("no hole"))
+}
+
+test "a pin holds its turf for the ten days before it, to the rim, and not against another pin" {
+  pinned = with_pin(plain_green(), monday + 10, at(12, 15))
+  expect faults_on(with_flag(pinned, monday, at(9, 15)), monday) == [:held]
+  expect faults_on(with_flag(pinned, monday, at(8, 15)), monday) == []
+  expect faults_on(with_flag(pinned, monday - 1, at(12, 15)), monday - 1) == []
+  expect faults_on(with_pin(pinned, monday, at(9, 15)), monday) == []
+}
+
+test "a hole is judged with the earlier holes and all the pins, and only if it adds wear" {
+  // Each of these walks leaves about 60 rounds of wear on Monday's pin.
+  (saturday, sunday, pin_day) = (monday + 5, monday + 6, monday + 7)
+  first = with_flag(with_pin(plain_green(), pin_day, at(12, 5)), saturday, at(12, 20))
+  both = with_flag(first, sunday, at(12, 10))
+  expect [saturday, sunday, pin_day].map(day => faults_on(both, day)) == [[], [:held], [:wear]]
+  expect faults_on(with_pin(first, sunday, at(12, 10)), saturday) == [:held]
+
+  worn_out = with_flag(
+    with_flag(with_flag(first, saturday - 2, at(12, 14)), saturday - 1, at(12, 26)),
+    sunday,
+    at(5, 10),
+  )
+  expect faults_on(worn_out, pin_day) == [:wear] and faults_on(worn_out, sunday) == []
+}
+
+test "a new suggestion leaves a pin enough to spare for a later flag" {
+  // Only the strip in line with the pin and the exit is open until Saturday, and one place beside.
+  sides = [at(-4, 8), at(-4, 22), at(28, 22), at(28, 2)].map(center => Area {
+    name: "Closed",
+    purpose: :repair,
+    center,
+    radius: 15,
+    last_day: monday + 5,
+  })
+
+  flagged = with_flag(Green { ..plain_green(), areas: sides }, monday + 6, at(12, 10))
+  course = Course {
+    name: "Open",
+    greens: [with_pin(flagged, monday + 7, at(12, 5))],
+    seed: each(0, 1, 2, 3, 4, 5),
+    tournaments: [open_from(monday + 7, 1)],
+  }
+
+  green = Plan.of(course, monday + 5).course.greens[0]
+  expect green.hole_on(monday + 5)?.origin == Origin.suggested
+  expect [5, 6, 7].all(days => faults_on(green, monday + days) == [])
+}
+
+test "a stopgap keeps off held turf, as it would a saved area" {
+  course = plan_with([square_green(8)], open_from(monday + 19, 2)).course
+  green = Plan.of(course, monday + 12).course.greens[0]
+  hole = green.hole_on(monday + 18) else panic("no hole")
+  expect hole.origin == :stopgap and pins_of(green).size == 2
+  expect pins_of(green).all(pin => not pin.place.spot.is_within(300, hole.place.spot))
 }

@@ -30,9 +30,23 @@ pub fn wear_from(hole: Hole, exit: Point, policy: Policy, day: Day, spot: Point)
     result == 100 * policy.rounds_on(hole.day)
   }
 
-  if not is_recent(hole, policy, day) { return 0 }
-  days_left = policy.rest_days - (day - hole.day - 1)
-  policy.rounds_on(hole.day) * footfall(hole.place.spot, exit, spot) * days_left / policy.rest_days
+  wear_from_cup(hole.day, hole.place.spot, exit, policy, day, spot)
+}
+
+// The same, for a cup that's cut on the day `cut`, and may not be a hole yet.
+pub fn wear_from_cup(
+  cut: Day,
+  cup: Point,
+  exit: Point,
+  policy: Policy,
+  day: Day,
+  spot: Point,
+) -> Int {
+  claim 0 <= result <= 100 * policy.rounds_on(cut)
+
+  if not (1 <= day - cut <= policy.rest_days) { return 0 }
+  days_left = policy.rest_days - (day - cut - 1)
+  policy.rounds_on(cut) * footfall(cup, exit, spot) * days_left / policy.rest_days
 }
 
 // Whether a hole was cut before this day, and its rest isn't over.

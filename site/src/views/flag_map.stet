@@ -6,7 +6,7 @@ import ../rules/green { Hole }
 import ./area_mark { AreaMark }
 import ./board { Board, Grip }
 import ./flag_marks { DayMark, Flag, PaceLines }
-import ./layers { Shading }
+import ./layers { HeldTurf, Shading }
 import ./survey_marks { ExitMark }
 import ./turf { Turf }
 
@@ -72,6 +72,7 @@ pub view FlagMap(edit landing: Hole?) {
     on.step={step(value.0, value.1)}
   >
     <Turf ground={@ground} frame={@frame}><Shading frame={@frame}/></Turf>
+    <HeldTurf frame={@frame}/>
     for i, area in planner.green.areas if area.last_day >= planner.day key i {
       <AreaMark frame={@frame} area={area}/>
     }

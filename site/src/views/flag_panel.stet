@@ -1,13 +1,13 @@
 // The chosen hole's position, and what the checks make of it.
 import icons { Icon }
-import ../findings { Finding, findings }
+import ../findings { Finding, findings, tournament_harmed }
 import ../planner
 import ../rules/green { Hole }
 import ../wording
 import ./paces_form { PacesForm }
 
 pub view FlagPanel(hole: Hole) {
-  live found = findings(planner.green, planner.policy, hole)
+  live found = findings(planner.green, planner.tournaments, planner.policy, hole)
   live is_fair = not @found.any(finding => finding.is_problem)
   live fairness = if @is_fair { "and fair" } else { "but not fair" }
 
@@ -25,6 +25,9 @@ pub view FlagPanel(hole: Hole) {
         :pin => "Pin, {@fairness}"
         :printed => "Printed, {@fairness}"
         :stopgap => "No spot on this green is fair that day, so this is only a stopgap"
+      }
+      if tournament_harmed(planner.green, planner.tournaments, planner.policy, hole) is some(name) {
+        ". It spoils a pin for {name}."
       }
     </p>
     <ul class="checks">

@@ -2,7 +2,9 @@
 import ../drawing/frame { Frame }
 import ../drawing/shading
 import ../planner
+import ../rules/fairness { is_holding }
 import ../rules/geometry { pace }
+import ../rules/tournament { is_round }
 import ../rules/wear { is_recent }
 import ../wording
 
@@ -46,6 +48,21 @@ pub view Shading(frame: Frame) {
   }
 }
 
+// The pins that hold their turf on the chosen day. None is held against another pin.
+live holding = planner.green.holes.filter(pin => {
+  is_holding(pin, planner.policy, planner.day) and not is_round(planner.tournaments, planner.day)
+})
+
+pub view HeldTurf(frame: Frame) {
+  for pin in @holding key pin.day {
+    <g class="held" transform="translate({frame.pair(pin.place.spot)})">
+      <circle r={frame.length(planner.policy.rest_radius * pace)}/>
+      <circle class="spot" r="6"/>
+      <text y="46">"Pin, {wording.month_and_day(pin.day)}"</text>
+    </g>
+  }
+}
+
 pub view SlopeShading(frame: Frame) {
   <path class="slope-0" d={shading.steeper_than(@max_slope * 2 / 3, @ground, frame)}/>
   <path class="slope-1" d={shading.steeper_than(@max_slope, @ground, frame)}/>
@@ -80,6 +97,7 @@ pub view LayerSwitch() {
         <span><i class="dot"></i>"Fair"</span>
         <span><i class="steep"></i>"Too steep"</span>
         <span><i class="ring"></i>"Recovering"</span>
+        if not @holding.is_empty() { <span><i class="held-ring"></i>"Held for a pin"</span> }
         <span><i class="unsurveyed"></i>"Unsurveyed"</span>
       </p>
       :slope => <SlopeKey/>

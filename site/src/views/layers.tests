@@ -1,6 +1,8 @@
 import test_tabs { BrowserTab, css }
-import ../practice { course_of, open_course, open_practice, today }
-import ../rules/fixtures { at, heights_of, level, oblong_green, tiered, with_flag }
+import ../practice { course_of, open_course, open_practice, spring_open, today }
+import ../rules/fixtures {
+  at, heights_of, level, oblong_green, plain_green, tiered, with_flag, with_pin,
+}
 
 with test_tabs
 
@@ -62,4 +64,19 @@ test "the worst wear is round yesterday's cup, and lighter wear leads to the exi
   worst = points_in(tab, "path.wear-3").map(((x, y)) => (x - 6.0).hypot(y - 15.0))
   expect worst.max() is some(radius) and 2.4 < radius < 2.6
   expect points_in(tab, "path.wear-1").has((23.0, 15.0))
+}
+
+test "held turf is drawn, and the dots leave it out, with the places that would wear the pin out" {
+  // Today's cup is well away, and Saturday's walk leaves the pin 60% worn.
+  flagged = with_flag(with_flag(plain_green(), today, at(2, 2)), today + 5, at(12, 20))
+  tab = open_course(spring_open([with_pin(flagged, today + 7, at(12, 5))], today + 7, 1))
+  expect tab.attribute(css(".held"), "transform") == "translate(500 750)"
+  expect tab.attribute(css(".held circle:first-child"), "r") == "75"
+  expect tab.texts(css(".held")) == ["Pin, Mar 8"] and tab.is_visible("Held for a pin")
+  dots = points_in(tab, ".fair-dots")
+  expect not dots.has((12.0, 8.0)) and dots.has((12.0, 9.0)) and dots.has((12.0, 10.0))
+
+  tab.click("Sunday")
+  expect not points_in(tab, ".fair-dots").has((12.0, 10.0))
+  expect tab.count(css(".held")) == 1 and not open_practice().is_visible("Held for a pin")
 }
