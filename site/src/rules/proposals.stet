@@ -1,5 +1,6 @@
 // Where the page proposes to put a round's pins.
-import ./fairness { is_fair }
+import ./balancing { Choice }
+import ./fairness { is_fair, problems_with }
 import ./green { Green, Hole }
 import ./paces { Place }
 import ./plan { Course }
@@ -7,7 +8,8 @@ import ./policy { Day, Policy }
 import ./preference { Preference }
 import ./standards
 import ./stopgap
-import ./tournament { rounds_from }
+import ./tournament { Tournament, rounds_from, tournament_on }
+import ./zone { Zone }
 
 // The course's greens, with a pin proposed for each round that has neither a pin nor a flag.
 pub fn with_missing_pins(course: Course, today: Day) -> List<Green> {
@@ -30,6 +32,8 @@ pub fn propose_round(course: Course, today: Day, day: Day, is_wanted: [Bool]) ->
   claim every i, green in course.greens {
     if is_wanted[i] {
       standards.is_fit_for_a_pin(green.as_met_by_pin(today, day), course.policy, day, result[i])
+    } else {
+      green.hole_on(day)?.place == result[i]
     }
   }
 
@@ -38,21 +42,116 @@ pub fn propose_round(course: Course, today: Day, day: Day, is_wanted: [Bool]) ->
     if is_wanted[i] { green.clear_hole(day) }
   }
 
-  var places = List<Place>()
+  var shortlists = List<List<Place>>(), choices = List<List<Choice>>()
   for i, green in course.greens {
+    invariant shortlists.size == i and every j, places in shortlists {
+      if is_wanted[j] {
+        every place in places {
+          standards.is_fit_for_a_pin(
+            course.greens[j].as_met_by_pin(today, day),
+            course.policy,
+            day,
+            place,
+          )
+        }
+      } else {
+        every place in places { course.greens[j].hole_on(day)?.place == place }
+      }
+    }
+
     if not is_wanted[i] {
-      places.push(green.hole_on(day)?.place else panic("this green has no pin to keep"))
+      place = green.hole_on(day)?.place else panic("this green has no pin to keep")
+      shortlists.push([place])
+      choices.push([Choice { zone: place.zone, cost: 0 }])
       continue
     }
 
+    // Each green's first choice makes up for those before it, which nearly always balances the
+    // round.
     preference = Preference(greens, i, course.policy, day, course.seed)
-    fit = fit_places(green.as_met_by_pin(today, day), course.policy, day)
-    place = fit.min_by(it => preference.cost(green, it)) else panic("some place is least bad")
-    greens[i].set_hole(Hole { day, place, origin: :pin })
-    places.push(place)
+    taken = zones_of_other_rounds(green, course.tournaments, day)
+    places = shortlist(green, course.policy, today, day, preference)
+      .sorted_by(place => (taken.has(place.zone), preference.cost(green, place)))
+    greens[i].set_hole(Hole { day, place: places[0], origin: :pin })
+    choices.push(List.filled_by(places.size, rank => Choice {
+      zone: places[rank].zone,
+      cost: if taken.has(places[rank].zone) { repeated_zone_cost + rank } else { rank },
+    }))
+
+    shortlists.push(places)
   }
 
-  places
+  picks = balancing.picks_from(choices)
+  List.filled_by(shortlists.size, i => shortlists[i][picks[i]])
+}
+
+// This is more than it costs for every green to take its last choice.
+const repeated_zone_cost = 1000
+
+fn zones_of_other_rounds(green: Green, tournaments: [Tournament], day: Day) -> List<Zone> {
+  tournament = tournament_on(tournaments, day) else panic("this day isn't a round")
+  green.holes
+    .filter(hole => hole.day != day and hole.is_fixed() and tournament.has_round_on(hole.day))
+    .map(hole => hole.place.zone)
+}
+
+// The earlier parts count for more: how many holes a pin here spoils, whether it's outside the
+// day's areas, and what's preferred.
+data Ranked { place: Place, rank: (Int, Bool, Int) }
+
+// Of the places that spoil the fewest holes, and lie in the day's area if any of those does, the
+// one that's preferred in each zone.
+fn shortlist(
+  green: Green,
+  policy: Policy,
+  today: Day,
+  day: Day,
+  preference: Preference,
+) -> List<Place> {
+  claim every place in result {
+    standards.is_fit_for_a_pin(green.as_met_by_pin(today, day), policy, day, place)
+  }
+
+  var rest = copy green
+  rest.clear_hole(day)
+  at_risk = rest.holes.filter(hole => {
+    hole.day >= today
+      and (hole.day - day).abs() <= policy.rest_days
+      and hole.is_firm(today)
+      and problems_with(rest, policy, hole).is_empty()
+  })
+
+  var best = Map<Zone, Ranked>()
+  for place in fit_places(green.as_met_by_pin(today, day), policy, day) {
+    is_outside = not green.areas.any(it => it.is_for_round_on(day) and it.covers(day, place.spot))
+    cost = preference.cost(rest, place)
+
+    // Trying the pin out is slow, so that's only done where it could be an improvement.
+    if best.get(place.zone) is some(known) and known.rank <= (0, is_outside, cost) { continue }
+    after = with_pin_tried(rest, policy, today, Hole { day, place, origin: :pin })
+    spoiled = at_risk.count(hole => not problems_with(after, policy, hole).is_empty())
+    if best.get(place.zone) is some(known) and known.rank <= (spoiled, is_outside, cost) {
+      continue
+    }
+
+    best[place.zone] = Ranked { place, rank: (spoiled, is_outside, cost) }
+  }
+
+  leaders = best.values()
+  top = leaders.min_by(it => it.rank)?.rank else panic("some place is least bad")
+  leaders.filter(it => it.rank.0 == top.0 and it.rank.1 == top.1).map(it => it.place)
+}
+
+// The green with this pin, and without the holes that would give way.
+fn with_pin_tried(green: Green, policy: Policy, today: Day, pin: Hole) -> Green {
+  var after = Green { ..green, holes: green.holes.filter(hole => hole.is_firm(today)) + [pin] }
+  for hole in green.holes {
+    if not hole.is_firm(today) and is_fair(after, policy, hole.day, hole.place.spot) {
+      after.holes.push(hole)
+    }
+  }
+
+  after
 }
 
 fn fit_places(green: Green, policy: Policy, day: Day) -> List<Place> {

@@ -45,7 +45,7 @@ pub fn Tally.is_balanced(self) -> Bool {
     and is_even(Side.all.map(side => @on_side(side)))
 }
 
-fn is_even(counts: [Int]) -> Bool { counts.all(one => counts.all(other => one - other <= 2)) }
+pub fn is_even(counts: [Int]) -> Bool { counts.all(one => counts.all(other => one - other <= 2)) }
 
 test "the thirds are the same from either end" {
   expect Zone.at(9, 30, 7, 24).label() == "Front left"

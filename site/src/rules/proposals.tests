@@ -1,0 +1,143 @@
+import ./fixtures { at, monday, plain_green, square_green, with_flag, with_pin }
+import ./geometry { Point }
+import ./green { Area, AreaRadius }
+import ./plan { Plan }
+import ./sample { sample_course }
+import ./tournament { RoundCount }
+import ./zone { Tally }
+
+fn planned(course: Course, first_day: Day, rounds: RoundCount) -> Plan {
+  Plan.of(
+    Course { ..course, tournaments: [Tournament { name: "Open", first_day, rounds }] },
+    monday,
+  )
+}
+
+fn planned_on(greens: List<Green>, first_day: Day, rounds: RoundCount) -> List<Green> {
+  planned(Course { name: "Open", greens }, first_day, rounds).course.greens
+}
+
+fn hole_of(green: Green, day: Day) -> Hole { green.hole_on(day) else panic("no hole") }
+
+fn is_marked(green: Green, day: Day) -> Bool {
+  not problems_with(green, Policy {}, hole_of(green, day)).is_empty()
+}
+
+fn tally_of(greens: [Green], day: Day) -> Tally {
+  Tally { zones: greens.map(green => hole_of(green, day).place.zone) }
+}
+
+fn saving(green: Green, day: Day, center: Point, radius: AreaRadius) -> Green {
+  area = Area { name: "Final", purpose: :tournament, center, radius, last_day: day }
+  Green { ..green, areas: green.areas + [area] }
+}
+
+test "on the sample, every round is fair and balanced, and no green repeats a zone" {
+  set_time_limit(120s)
+  first_day = monday + each(1, 5, 25, 120)
+  before = Plan.of(sample_course(monday), monday)
+  plan = planned(before.course, first_day, 4)
+  for day in first_day..first_day + 4 {
+    expect tally_of(plan.course.greens, day).is_balanced()
+    expect plan.course.greens.all(green => not is_marked(green, day))
+  }
+
+  for green in plan.course.greens {
+    expect Set.of(List.filled_by(4, i => hole_of(green, first_day + i).place.zone)).size == 4
+  }
+
+  expect plan.holes_on(monday) == before.holes_on(monday)
+  expect plan.days().all(day => plan.unfair_greens(day) == [])
+}
+
+test "the sample's championship is played in its areas, on pins that stay fair" {
+  set_time_limit(120s)
+  final = monday + 15
+  var plan = planned(Plan.of(sample_course(monday), monday).course, final, 1)
+  pins = plan.course.greens.map(green => hole_of(green, final))
+  for i, green in plan.course.greens { expect green.areas[0].covers(final, pins[i].place.spot) }
+
+  for day in monday..=final {
+    plan = Plan.of(plan.course, day)
+    expect plan.unfair_greens(day) == []
+  }
+
+  expect plan.holes_on(final) == pins
+}
+
+test "a pin leaves a later flag fair, even if that keeps it out of its area" {
+  day = monday + 2
+  flagged = with_flag(saving(plain_green(), day, at(12, 15), 2), day + 1, at(12, 15))
+  green = planned_on([flagged], day, 1)[0]
+  expect not green.areas[0].covers(day, hole_of(green, day).place.spot)
+  expect not is_marked(green, day) and not is_marked(green, day + 1)
+}
+
+test "a pin in its area moves a suggestion out of the way, but not today's" {
+  before = Plan.of(Course { name: "Open", greens: [plain_green()] }, monday).course.greens[0]
+  (day, in_the_way) = (monday + 8, hole_of(before, monday + each(0, 3)))
+  green = planned_on([saving(before, day, in_the_way.place.spot, 1)], day, 1)[0]
+  expect green.areas[0].covers(day, hole_of(green, day).place.spot) == (in_the_way.day != monday)
+  expect not is_marked(green, day)
+}
+
+test "the other greens make up for those whose areas are all at the front left" {
+  day = monday + 30
+  cornered = saving(plain_green(), day, at(5, 5), 1)
+  greens = planned_on(List.filled(5, plain_green()) + List.filled(4, cornered), day, 1)
+  expect tally_of(greens, day).is_balanced()
+  expect greens[5..].all(green => green.areas[0].covers(day, hole_of(green, day).place.spot))
+
+  // The areas count for more than the balance does.
+  expect not tally_of(planned_on(List.filled(3, cornered), day, 1), day).is_balanced()
+}
+
+test "a green only repeats a zone where the balance needs it to" {
+  day = monday + 30
+  others = each(2, 4)
+  spots = [at(5, 5), at(12, 15), at(5, 15), at(12, 5)]
+  var fixed = spots[..others].map(spot => with_pin(plain_green(), day, spot))
+  if others == 4 {
+    fixed += [at(5, 5), at(12, 15)].map(spot => with_pin(plain_green(), day, spot))
+  }
+
+  // With three in each of the other thirds, only the back right will do.
+  greens = planned_on([with_pin(plain_green(), day + 1, at(20, 26))] + fixed, day, 2)
+  expect tally_of(greens, day).is_balanced()
+  expect (hole_of(greens[0], day).place.zone.label() == "Back right") == (others == 4)
+}
+
+type Tenths = Int where 0 <= it <= 140
+
+// The ticket's first two preferences, by trying every fair place.
+test "a proposed pin is fair if it can be, then spoils nothing, and then is in its area" (
+  flags: [(u8, Tenths, Tenths); 4],
+  center: (Tenths, Tenths),
+) {
+  set_time_limit(120s)
+  day = monday + 3
+  var green = saving(square_green(14), day, Point { x: 10 * center.0, y: 10 * center.1 }, 2)
+  for (days, x, y) in flags {
+    green = with_flag(green, monday - 2 + days % 9, Point { x: 10 * x, y: 10 * y })
+  }
+
+  green.clear_hole(day)
+  fair_flags = green.holes.filter(it => it.day >= monday and not is_marked(green, it.day))
+  ranks = Map.of(green.ground.places, place => {
+    tried = with_pin(green, day, place.spot)
+    spoils = fair_flags.any(it => is_marked(tried, it.day))
+    (place, (is_marked(tried, day), spoils, not green.areas[0].covers(day, place.spot)))
+  })
+
+  course = Course {
+    name: "Open",
+    greens: [green],
+    tournaments: [Tournament { name: "Open", first_day: day, rounds: 1 }],
+  }
+
+  chosen = ranks[propose_round(course, monday, day, [true])[0]]
+  best = ranks.values().min() else panic("no places")
+  expect chosen.0 == best.0
+  if not best.0 { expect chosen.1 == best.1 }
+  if not best.0 and not best.1 { expect chosen == best }
+}
