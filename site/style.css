@@ -85,13 +85,22 @@ dialog h2 { font-family: var(--font-heading); font-size: 1.4rem; }
   .course { grid-column: 1 / -1; }
 }
 
-@media (max-width: 800px) {
-  .workbench { grid-template-columns: minmax(0, 640px); }
+@media (max-width: 960px) {
   .top { padding-inline: 12px; }
   .club h1 { font-size: 1.05rem; }
-  .top [role="tablist"] { order: 1; justify-content: space-between; width: 100%; }
+  .top [role="tablist"] { flex-wrap: wrap; order: 1; justify-content: space-between; width: 100%; }
   .top [role="tab"] { padding-inline: 10px; }
   .tools { flex: none; }
+}
+
+@media (max-width: 800px) {
+  .workbench { grid-template-columns: minmax(0, 640px); }
+}
+
+@media (max-width: 500px) {
+  .top { padding-inline: 8px; }
+  .top [role="tablist"] { gap: 0; }
+  .top [role="tab"] { padding-inline: 4px; border-radius: 8px; font-size: 13px; }
 }
 
 @page { margin: 12mm; }

@@ -20,11 +20,13 @@ import ./views/sheet { Sheet }
 import ./views/survey_map { SurveyMap }
 import ./views/survey_screen { SurveyScreen }
 import ./views/toolbar { Toolbar }
+import ./views/tournaments { Tournaments }
 import ./views/unread { UnreadWarning }
 import ./views/week { Week }
 
-// No screen throws a whole course away without asking.
+// No screen throws a whole course or a tournament away without asking.
 claim before planner.replace_course(_) { dialog.confirm returned true }
+claim before planner.remove_tournament(_) { dialog.confirm returned true }
 
 // Nor is a screen left without asking about what's been typed there.
 claim before screens.show(_) { screens.may_leave returned true }
@@ -52,6 +54,7 @@ view Page() {
         match screens.current {
           :flags => <Workbench><Flags key={planner.index}/></Workbench>
           :week => <Week/>
+          :tournaments => <Tournaments/>
           :areas => <Workbench><Areas key={planner.index}/></Workbench>
           :survey => <Workbench><SurveyScreen key={planner.index}/></Workbench>
           :sheet => <Sheet/>

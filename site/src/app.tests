@@ -106,6 +106,7 @@ test "every screen fits a phone" {
   for screen in Screen.all {
     tab.click(screen.label)
     expect not tab.overflows_horizontally(css("html"))
+      and not tab.overflows_horizontally(css("[role=tablist]"))
   }
 }
 

@@ -5,21 +5,22 @@ import ./rules/fixtures { level, oblong_green }
 
 with test_tabs
 
-type Form = rules | figures | area
+type Form = rules | figures | area | tournament
 
 // `kept` is what the field has after going back. A field for a number drops what it can't hold
 // whenever a dialog opens over it.
-table Change | form: Form | selector: Str                       | text: Str    | kept: Str {
-  distance   | :rules     | ".rules [max='10']"                 | "5"          | "5"
-  slope      | :rules     | ".rules [step]"                     | "2.5"        | "2.5"
-  too_large  | :rules     | ".rules [max='3']"                  | "4"          | "1"
-  blank      | :rules     | ".weekdays label:last-child input"  | ""           | "170"
-  outline    | :figures   | ".pages label:first-child textarea" | "0 0"        | "0 0"
-  heights    | :figures   | ".pages label:last-child textarea"  | ""           | ""
-  name       | :area      | "dialog [maxlength]"                | "Open"       | "Open"
-  radius     | :area      | "dialog [inputmode]"                | "16"         | "16"
-  no_number  | :area      | "dialog [inputmode]"                | "many"       | ""
-  date       | :area      | "dialog [type=date]"                | "2027-04-01" | "2027-04-01"
+table Change | form: Form  | selector: Str                       | text: Str    | kept: Str {
+  distance   | :rules      | ".rules [max='10']"                 | "5"          | "5"
+  slope      | :rules      | ".rules [step]"                     | "2.5"        | "2.5"
+  too_large  | :rules      | ".rules [max='3']"                  | "4"          | "1"
+  blank      | :rules      | ".weekdays label:last-child input"  | ""           | "170"
+  outline    | :figures    | ".pages label:first-child textarea" | "0 0"        | "0 0"
+  heights    | :figures    | ".pages label:last-child textarea"  | ""           | ""
+  name       | :area       | "dialog [maxlength]"                | "Open"       | "Open"
+  radius     | :area       | "dialog [inputmode]"                | "16"         | "16"
+  no_number  | :area       | "dialog [inputmode]"                | "many"       | ""
+  date       | :area       | "dialog [type=date]"                | "2027-04-01" | "2027-04-01"
+  event      | :tournament | "dialog [name=name]"                | "Open"       | "Open"
 }
 
 fn Form.open(self) -> BrowserTab {
@@ -28,6 +29,7 @@ fn Form.open(self) -> BrowserTab {
     :rules => ["Rules"]
     :figures => ["Survey", "Type or paste figures"]
     :area => ["Areas", "Close for repair"]
+    :tournament => ["Tournaments", "Plan a tournament"]
   }
 
   for target in clicks { tab.click(target) }
@@ -141,7 +143,8 @@ test "staying on Rules, or leaving after Apply, asks nothing" {
 
 test "the browser asks before a reload, if a form has been changed" {
   set_time_limit(120s)
-  (change, is_changed) = (each(Change.distance, Change.heights, Change.name), each(false, true))
+  (change, is_changed) =
+    (each(Change.distance, Change.heights, Change.name, Change.event), each(false, true))
   tab = change.form.open()
   if is_changed { tab.type(css(change.selector), change.text) }
   tab.reload()

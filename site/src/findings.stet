@@ -18,7 +18,12 @@ pub table title_of(check: Check) -> Str {
 }
 
 // Held turf is only mentioned on a day when a pin holds some against this hole.
-pub fn findings(green: Green, tournaments: [Tournament], policy: Policy, hole: Hole) -> List<Finding> {
+pub fn findings(
+  green: Green,
+  tournaments: [Tournament],
+  policy: Policy,
+  hole: Hole,
+) -> List<Finding> {
   claim result.any(finding => finding.is_problem) == breaks_a_rule(green, policy, hole)
 
   problems = fairness.problems_with(green, policy, hole)
@@ -32,7 +37,13 @@ pub fn findings(green: Green, tournaments: [Tournament], policy: Policy, hole: H
   })
 }
 
-fn detail_of(check: Check, green: Green, tournaments: [Tournament], policy: Policy, hole: Hole) -> Text {
+fn detail_of(
+  check: Check,
+  green: Green,
+  tournaments: [Tournament],
+  policy: Policy,
+  hole: Hole,
+) -> Text {
   spot = hole.place.spot
   match check {
     :edge => {
@@ -68,7 +79,12 @@ fn detail_of(check: Check, green: Green, tournaments: [Tournament], policy: Poli
 }
 
 // The name of the tournament whose pin this hole is too near to, or wears out.
-pub fn tournament_harmed(green: Green, tournaments: [Tournament], policy: Policy, hole: Hole) -> Text? {
+pub fn tournament_harmed(
+  green: Green,
+  tournaments: [Tournament],
+  policy: Policy,
+  hole: Hole,
+) -> Text? {
   if hole.origin == :pin { return none }
   pin = try fairness.pin_harmed(green, policy, hole.day, hole.place.spot)
   name_on(tournaments, pin.day)

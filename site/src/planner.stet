@@ -13,6 +13,7 @@ import ./rules/plan { Course, Plan }
 import ./rules/policy { Day, Policy, day_of }
 import ./rules/rota { is_in_week }
 import ./rules/sample { sample_course }
+import ./rules/tournament { Tournament }
 import ./wording
 
 data Saved { course: Course? = none }
@@ -58,8 +59,8 @@ pub fn choose_green(index: Size) { @chosen_index = index }
 
 pub fn choose_day(day: Day) { @chosen_day = day }
 
-// This is for changes that leave the holes, the rules and the surveys alone, and take away no green
-// and no area.
+// This is for changes that leave the holes, the rules, the surveys and the tournaments alone, and
+// take away no green and no area.
 pub fn change(make_change: fn(edit Course)) -> ignorable Bool {
   adopt(now => drafts.amended(now, make_change))
 }
@@ -121,6 +122,19 @@ pub fn replace_area(area: Area, replacement: Area?) {
 
 pub fn remove_green() -> Bool { adopt(now => drafts.without_green(now, @index)) }
 
+// Each of these three fails with a Refusal, and changes nothing, if it isn't allowed.
+pub fn add_tournament(name: Str, first_day: Day, rounds: Int) -> Bool {
+  adopt(now => drafts.with_tournament(now, name, first_day, rounds))
+}
+
+pub fn rename_tournament(renamed: Tournament, name: Str) -> Bool {
+  adopt(now => drafts.with_tournament_renamed(now, renamed, name))
+}
+
+pub fn remove_tournament(removed: Tournament) -> Bool {
+  adopt(now => drafts.without_tournament(now, removed))
+}
+
 pub fn replace_course(course: Course) {
   // It replaces whatever is there, so there's no need to have seen that first.
   catch_up()
@@ -139,11 +153,12 @@ pub fn has_green_changed_from(seen: Green) -> Bool {
 
 // Makes a change as one step that can be undone, and says if other holes had to give way.
 // It's private, so that the screens have to go through the claims in drafts.stet. It changes
-// nothing, and returns false, if the green or the rules that were on the screen are out of date.
-fn adopt(draft_from: fn(Plan) -> Course) -> ignorable Bool {
-  shown = (@green.as_entered(), @policy)
+// nothing, and returns false, if the green, the rules or the tournaments that were on the screen
+// are out of date.
+fn adopt<E>(draft_from: fn(Plan) -> Course fails E) -> ignorable Bool {
+  shown = (@green.as_entered(), @policy, @tournaments)
   catch_up()
-  if (@green.as_entered(), @policy) != shown {
+  if (@green.as_entered(), @policy, @tournaments) != shown {
     toasts.show("Another tab has changed the plan. Check it, and try again.", kind: :warning)
     return false
   }

@@ -2,7 +2,7 @@
 import json
 import test_tabs { BrowserTab, css, open_blank_tab }
 import ./rules/fixtures { at, heights_of, level, oblong_green, with_flag }
-import ./rules/green { Green }
+import ./rules/green { Green, Hole }
 import ./rules/plan { Course }
 import ./rules/policy { Day }
 import ./rules/tournament { RoundCount, Tournament }
@@ -26,7 +26,10 @@ pub fn course_of(greens: List<Green>) -> Course { Course { name: "Practice", gre
 
 // A course whose "Spring Open" starts on this day.
 pub fn spring_open(greens: List<Green>, first_day: Day, rounds: RoundCount) -> Course {
-  Course { ..course_of(greens), tournaments: [Tournament { name: "Spring Open", first_day, rounds }] }
+  Course {
+    ..course_of(greens),
+    tournaments: [Tournament { name: "Spring Open", first_day, rounds }],
+  }
 }
 
 pub fn saved_text(course: Course) -> Text { "\{\"course\":{json.encode(course)}}" }
@@ -52,6 +55,20 @@ pub fn type_paces(tab: BrowserTab, on_paces: Str, across: Str, edge: Str) {
   tab.type("Across", across)
   tab.type("From", edge)
   tab.click("Move")
+}
+
+pub fn plan_tournament(tab: BrowserTab, name: Str, first_date: Str, rounds: Str) {
+  tab.click("Tournaments")
+  tab.click("Plan a tournament")
+  tab.type("Name", name)
+  tab.type("First day", first_date)
+  tab.type("Rounds", rounds)
+  tab.click("Save")
+}
+
+// The pins that are saved for a day, in playing order.
+pub fn pins_on(tab: BrowserTab, day: Day) -> List<Hole> {
+  saved_course(tab).greens.filter_map(green => green.hole_on(day)).filter(it => it.origin == :pin)
 }
 
 pub fn verdict(tab: BrowserTab) -> Text { tab.texts(css("#verdict")).join("") }

@@ -1,7 +1,8 @@
 // Printing a day's sheet fixes its holes, whatever is done on the other screens.
 import test_tabs { BrowserTab, css, open_tab, wait }
 import ./practice {
-  all_paces, course_of, open_course, open_practice, saved_course, saved_text, today, type_paces, verdict,
+  all_paces, course_of, open_course, open_practice, saved_course, saved_text, today, type_paces,
+  verdict,
 }
 import ./rules/fixtures { level, oblong_green }
 import ./rules/geometry { pace }

@@ -4,6 +4,7 @@ import ./discarding { may_discard }
 pub table Screen | label: Str {
   flags          | "Flags"
   week           | "Week"
+  tournaments    | "Tournaments"
   areas          | "Areas"
   survey         | "Survey"
   sheet          | "Sheet"

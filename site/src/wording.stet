@@ -2,6 +2,7 @@
 import locale
 import ./rules/paces { Paces }
 import ./rules/policy { Day, date_of }
+import ./rules/tournament { Refusal, Tournament, most_days_ahead }
 
 // As on a pin sheet: "18 · 6L" is 18 paces on, and 6 from the left.
 pub fn short_paces(paces: Paces) -> Text { "{paces.on} · {paces.across}{paces.edge.letter}" }
@@ -16,9 +17,27 @@ pub fn short_weekday(day: Day) -> Text { locale.date(date_of(day), :short_weekda
 
 pub fn month_and_day(day: Day) -> Text { locale.date(date_of(day), :month_and_day) }
 
+pub fn weekday_and_date(day: Day) -> Text { "{weekday(day)}, {month_and_day(day)}" }
+
 pub fn full_date(day: Day) -> Text { locale.date(date_of(day), :full) }
 
 // Writes a number of tenths with its decimal place.
 pub fn tenths(count: Int) -> Text { (F64(count) / 10.0).to_fixed(1) }
 
 pub fn slope(tenths_of_percent: Int) -> Text { "{tenths(tenths_of_percent)}%" }
+
+pub fn round(tournament: Tournament, day: Day) -> Text {
+  "Round {tournament.round_on(day)} of {tournament.rounds}"
+}
+
+pub fn refusal(reason: Refusal) -> Text {
+  match reason {
+    :no_name => "Give the tournament a name."
+    :too_soon => "The first day has to be tomorrow or later."
+    :too_far_ahead => "The first day can't be more than {most_days_ahead} days ahead."
+    :round_count => "A tournament has 1 to 4 rounds."
+    :has_a_round(day) => "{weekday_and_date(day)} has a round already."
+    :printed(day) => "The sheet for {weekday_and_date(day)} is printed. Release that day first."
+    :gone => "Another tab has renamed or removed this tournament."
+  }
+}

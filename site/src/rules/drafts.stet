@@ -6,6 +6,7 @@ import ./ground { Ground }
 import ./plan { Course, Plan }
 import ./policy { Day, Policy }
 import ./rota { is_in_week }
+import ./tournament { Refusal, RoundCount, Tournament, is_round, most_days_ahead }
 
 // Every green still has its saved areas, and the holes that were cut before today.
 pub spec fn forgets_nothing(plan: Plan, draft: Course) -> Bool {
@@ -28,12 +29,13 @@ spec fn changes_one_green(before: Course, after: Course, index: Size) -> Bool {
     and every i, green in before.greens { i == index or identical(after.greens[i], green) }
 }
 
-// Any change that takes away no green, no area and no hole, and alters neither the rules nor a
-// survey. That's proved of each closure that the page passes, so one that does any of those needs a
-// function of its own below.
+// Any change that takes away no green, no area and no hole, and alters no rule, survey or
+// tournament. That's proved of each closure that the page passes, so one that does any of those
+// needs a function of its own below.
 pub fn amended(plan: Plan, make_change: fn(edit Course)) -> Course {
   claim forgets_nothing(plan, result) and keeps_rules_and_surveys(plan, result)
   claim every i, green in plan.course.greens { result.greens[i].holes == green.holes }
+  claim result.tournaments == plan.course.tournaments
 
   var course = copy plan.course
   make_change(edit course)
@@ -106,21 +108,25 @@ pub fn with_flag(plan: Plan, index: Size, day: Day, spot: Point?) -> Course {
   course
 }
 
-pub fn without_suggestions(plan: Plan, first: Day, last: Day) -> Course {
-  claim forgets_nothing(plan, result)
-  claim identical(result, Course { ..plan.course, greens: result.greens, seed: result.seed })
-  claim result.greens.size == plan.course.greens.size and every i, green in result.greens {
-    identical(green, Green { ..plan.course.greens[i], holes: green.holes })
-      and every hole in green.holes { plan.course.greens[i].holes.has(hole) }
-  }
-
-  claim every i, green in plan.course.greens {
-    every hole in green.holes {
-      if hole.origin is :by_hand | :printed or hole.day < first or hole.day > last {
-        result.greens[i].holes.has(hole)
+// Nothing goes but the suggestions and stopgaps for these days, and nothing is added.
+spec fn only_clears_suggestions(plan: Plan, draft: Course, first: Int, last: Int) -> Bool {
+  identical(draft, Course { ..plan.course, greens: draft.greens, seed: draft.seed })
+    and draft.greens.size == plan.course.greens.size
+    and (every i, green in draft.greens {
+      identical(green, Green { ..plan.course.greens[i], holes: green.holes })
+        and every hole in green.holes { plan.course.greens[i].holes.has(hole) }
+    })
+    and every i, green in plan.course.greens {
+      every hole in green.holes {
+        if hole.origin is :by_hand | :printed | :pin or hole.day < first or hole.day > last {
+          draft.greens[i].holes.has(hole)
+        }
       }
     }
-  }
+}
+
+pub fn without_suggestions(plan: Plan, first: Day, last: Day) -> Course {
+  claim forgets_nothing(plan, result) and only_clears_suggestions(plan, result, first, last)
 
   // Midnight may have passed since the button was drawn, and yesterday's holes have been cut.
   var course = copy plan.course
@@ -216,4 +222,123 @@ pub fn without_green(plan: Plan, index: Size) -> Course {
   var course = copy plan.course
   if course.greens.size > 1 { _ = course.greens.remove(index) }
   course
+}
+
+// The next plan makes pins of the flags on those days, and proposes the rest.
+pub fn with_tournament(plan: Plan, name: Str, first_day: Day, rounds: Int) -> Course {
+  claim succeeds
+    == (not name.is_blank()
+      and plan.today < first_day <= plan.today + 120
+      and 1 <= rounds <= 4
+      and every day: Day {
+        if first_day <= day < first_day + rounds {
+          not is_round(plan.course.tournaments, day) and not plan.is_printed(day)
+        }
+      })
+
+  claim if succeeds {
+    only_clears_suggestions(
+      plan,
+      Course { ..result, tournaments: plan.course.tournaments },
+      first_day,
+      first_day + rounds - 1,
+    )
+      and result.tournaments.last() is some(added)
+      and result.tournaments == plan.course.tournaments + [added]
+      and added.first_day == first_day
+      and added.rounds == rounds
+  }
+
+  if name.is_blank() { fail Refusal.no_name }
+  if first_day <= plan.today { fail Refusal.too_soon }
+  if first_day > plan.today + most_days_ahead { fail Refusal.too_far_ahead }
+  count = RoundCount.of(rounds) else fail Refusal.round_count
+  added = Tournament { name: name.trim(), first_day, rounds: count }
+  days = added.days()
+  if days.first_where(day => is_round(plan.course.tournaments, day)) is some(day) {
+    fail Refusal.has_a_round(day)
+  }
+
+  if days.first_where(day => plan.is_printed(day)) is some(day) { fail Refusal.printed(day) }
+
+  var course = without_suggestions(plan, first_day, added.last_day())
+  course.tournaments.push(added)
+  course
+}
+
+pub fn with_tournament_renamed(plan: Plan, renamed: Tournament, name: Str) -> Course {
+  claim succeeds == (not name.is_blank() and plan.course.tournaments.has(renamed))
+  claim if succeeds {
+    identical(result, Course { ..plan.course, tournaments: result.tournaments })
+      and result.tournaments.size == plan.course.tournaments.size
+      and every i, before in plan.course.tournaments {
+        result.tournaments[i]
+          == if before == renamed {
+            Tournament { ..before, name: result.tournaments[i].name }
+          } else {
+            before
+          }
+      }
+  }
+
+  if name.is_blank() { fail Refusal.no_name }
+  if not plan.course.tournaments.has(renamed) { fail Refusal.gone }
+  tournaments = plan.course.tournaments.map(it => if it == renamed {
+    Tournament { ..it, name: name.trim() }
+  } else {
+    it
+  })
+
+  Course { ..plan.course, tournaments }
+}
+
+// Fails if the tournament can't be removed. Its committee may have a sheet for a later round.
+pub fn check_removal(plan: Plan, removed: Tournament) {
+  claim succeeds
+    == (plan.course.tournaments.has(removed) and every day: Day {
+      if day > plan.today and removed.has_round_on(day) { not plan.is_printed(day) }
+    })
+
+  if not plan.course.tournaments.has(removed) { fail Refusal.gone }
+  if removed.days().first_where(day => day > plan.today and plan.is_printed(day)) is some(day) {
+    fail Refusal.printed(day)
+  }
+}
+
+// Only its pins for later days go. The next plan makes flags of today's.
+pub fn without_tournament(plan: Plan, removed: Tournament) -> Course {
+  claim if succeeds {
+    identical(result, Course {
+      ..plan.course,
+      greens: result.greens,
+      tournaments: result.tournaments,
+    })
+      and result.tournaments == plan.course.tournaments.filter(it => it != removed)
+      and result.greens.size == plan.course.greens.size
+      and every i, green in plan.course.greens {
+        identical(result.greens[i], Green { ..green, holes: result.greens[i].holes })
+          and every hole: Hole {
+            result.greens[i].holes.has(hole)
+              == (green.holes.has(hole)
+                and (hole.day <= plan.today or not removed.has_round_on(hole.day)))
+          }
+      }
+  }
+
+  // No sheet for a later day is ever withdrawn.
+  claim if succeeds {
+    every i, green in plan.course.greens {
+      every hole in green.holes {
+        hole.printed_paces is none or result.greens[i].holes.has(hole)
+      }
+    }
+  }
+
+  check_removal(plan, removed)
+  greens = plan.course.greens.map(green => Green {
+    ..green,
+    holes: green.holes.filter(hole => hole.day <= plan.today or not removed.has_round_on(hole.day)),
+  })
+
+  Course { ..plan.course, greens, tournaments: plan.course.tournaments.filter(it => it != removed) }
 }

@@ -12,7 +12,7 @@ import ./rota {
   keeps_fair_suggestions, keeps_the_record, settle,
 }
 import ./standards { breaks_a_rule }
-import ./tournament { Tournament }
+import ./tournament { Tournament, is_round }
 import ./zone { Tally }
 
 pub const max_greens = 36
@@ -105,9 +105,14 @@ pub fn Plan.days(self) -> List<Day> {
 
 pub fn Plan.last_day(self) -> Day { @today + days_planned - 1 }
 
+// The plan has the days of the week, and the rounds that are beyond it.
+pub fn Plan.has_day(self, day: Day) -> Bool {
+  is_in_week(day, @today) or (day >= @today and is_round(@course.tournaments, day))
+}
+
 // Every green's hole for a day of the plan, in playing order.
 pub fn Plan.holes_on(self, day: Day) -> List<Hole> {
-  require is_in_week(day, @today)
+  require @has_day(day)
   claim never panics
   claim result.size == @course.greens.size
   claim every i, hole in result { hole.day == day and @course.greens[i].holes.has(hole) }
@@ -123,7 +128,7 @@ pub fn Plan.holes_on(self, day: Day) -> List<Hole> {
 
 // The positions of the greens whose holes for this day have a problem.
 pub fn Plan.unfair_greens(self, day: Day) -> List<Size> {
-  require is_in_week(day, @today)
+  require @has_day(day)
   claim every i in result { i < @course.greens.size }
   claim every i, green in @course.greens {
     every hole in green.holes {
@@ -175,14 +180,16 @@ fn is_displaced(hole: Hole, green: Green) -> Bool {
 
 // Whether a day's sheet has been printed, and not released.
 pub fn Plan.is_printed(self, day: Day) -> Bool {
-  require is_in_week(day, @today)
+  claim result == any green in @course.greens {
+    any hole in green.holes { hole.day == day and hole.printed_paces is not none }
+  }
 
-  @holes_on(day).any(hole => hole.printed_paces is not none)
+  @course.greens.any(green => green.holes.any(it => it.day == day and it.printed_paces is not none))
 }
 
 // The positions of the greens whose paces for this day aren't on its printed sheet.
 pub fn Plan.greens_not_as_printed(self, day: Day) -> List<Size> {
-  require is_in_week(day, @today)
+  require @has_day(day)
 
   var found = List<Size>()
   for i, hole in @holes_on(day) {

@@ -1,15 +1,30 @@
 // A tournament is played over a few days in a row. Its pins are kept with each green's other holes.
 import ./policy { Day }
 
+pub const most_days_ahead = 120
+
 pub type RoundCount = Int where 1 <= it <= 4
 
 // Its last round has to be on a Day too.
 pub data Tournament { name: Text, first_day: Day, rounds: RoundCount }
   where first_day + rounds <= 1_000_001
 
+// Why a tournament can't be planned or changed.
+pub type Refusal =
+  | no_name
+  | too_soon
+  | too_far_ahead
+  | round_count
+  | has_a_round(Day)
+  | printed(Day)
+  | gone
+
 pub fn Tournament.last_day(self) -> Day { @first_day + @rounds - 1 }
 
 pub fn Tournament.has_round_on(self, day: Int) -> Bool { @first_day <= day < @first_day + @rounds }
+
+// The first is round 1.
+pub fn Tournament.round_on(self, day: Day) -> Int { day - @first_day + 1 }
 
 pub fn Tournament.days(self) -> List<Day> {
   claim every day: Day { result.has(day) == @has_round_on(day) }

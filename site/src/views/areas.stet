@@ -34,7 +34,7 @@ pub view Areas() {
   <section class="panel" aria-label="Areas">
     <h2>"Saved areas"</h2>
     <p class="muted">
-      "No hole is suggested in an area until its day has passed. Drag it into place on the map. On a tournament's own day, put the flag in its area by hand."
+      "No hole is suggested in an area until its day has passed. Drag it into place on the map. A tournament's pin for that day is proposed inside it, or you can put the flag there by hand."
     </p>
     if planner.green.areas.is_empty() { <p class="empty">"This green has none."</p> }
     <ul>

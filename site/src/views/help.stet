@@ -33,6 +33,11 @@ pub view HelpDialog() {
             " that you'd rather place yourself, and it plans round them."
           </li>
           <li>
+            "Plan "
+            <b>"Tournaments"</b>
+            " up to 120 days ahead. Each round gets its pins, and their turf is kept fresh."
+          </li>
+          <li>
             "Print the "
             <b>"Sheet"</b>
             " each morning, which fixes that day's holes. “18 · 6L” is 18 paces on from the front, and 6 in from the left."

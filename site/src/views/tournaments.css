@@ -1,0 +1,10 @@
+.tournaments { display: grid; grid-template-columns: minmax(0, 1fr); gap: 14px; max-width: 1160px; margin: 0 auto; padding: 14px 12px 40px; }
+header { display: flex; flex-wrap: wrap; align-items: center; justify-content: space-between; gap: 8px; }
+h2 { font-family: var(--font-heading); font-size: 1.6rem; }
+
+.panel { gap: 4px; }
+.panel header { flex-wrap: nowrap; gap: 2px; }
+h3 { flex: 1; min-width: 0; font-family: var(--font-heading); font-size: 1.3rem; }
+
+.balance { display: flex; align-items: center; gap: 10px; }
+.balance small { line-height: 1.25; white-space: nowrap; }
