@@ -29,8 +29,8 @@ pub fn run(shortcut: Shortcut) {
   match shortcut {
     :next_green => step_green(1)
     :previous_green => step_green(-1)
-    :next_day => planner.choose_day(planner.day + 1)
-    :previous_day => planner.choose_day(planner.day - 1)
+    :next_day => planner.step_day(1)
+    :previous_day => planner.step_day(-1)
     :undo => planner.undo()
     :redo => planner.redo()
     :print => print_sheet()

@@ -7,13 +7,13 @@ import extra/undo { History }
 import widgets/toasts
 import ./rules/drafts
 import ./rules/geometry { Point }
-import ./rules/green { Area, Green }
+import ./rules/green { Area, Green, Hole }
 import ./rules/ground { Ground }
 import ./rules/plan { Course, Plan }
 import ./rules/policy { Day, Policy, day_of }
 import ./rules/rota { is_in_week }
 import ./rules/sample { sample_course }
-import ./rules/tournament { Tournament }
+import ./rules/tournament { Tournament, tournament_on }
 import ./wording
 
 data Saved { course: Course? = none }
@@ -45,19 +45,37 @@ var chosen_day = current_day()
 
 // The choice outlives its green or its day, so it's kept within the plan here.
 pub live index: Size = min(@chosen_index, @plan.course.greens.size - 1)
-pub live day: Day = @chosen_day.clamp(@plan.today, @plan.last_day())
+
+pub live day: Day = if @plan.has_day(@chosen_day) {
+  @chosen_day
+} else {
+  @chosen_day.clamp(@plan.today, @plan.last_day())
+}
 
 pub live policy = @plan.course.policy
 pub live tournaments = @plan.course.tournaments
+pub live tournament = tournament_on(@tournaments, @day)
 pub live green = @plan.course.greens[@index]
 pub live week = @green.holes.filter(hole => is_in_week(hole.day, @plan.today))
 pub live holes = @plan.holes_on(@day)
 pub live unfair_greens = @plan.unfair_greens(@day)
 pub live hole = @holes[@index]
 
+// A pin that's being dragged is judged without the suggestions that would give way to it.
+pub fn green_as_met_by(hole: Hole) -> Green {
+  if hole.origin != :pin or hole == @hole or hole.day != @day { return copy @green }
+  Green { ..@green, holes: @green.holes.filter(other => other.is_firm(@plan.today)) }
+}
+
 pub fn choose_green(index: Size) { @chosen_index = index }
 
 pub fn choose_day(day: Day) { @chosen_day = day }
+
+// After the week come the rounds that are beyond it.
+pub fn step_day(step: Int) {
+  days = @plan.days_and_rounds()
+  @chosen_day = days.get((days.find(@day) else return) + step) else return
+}
 
 // This is for changes that leave the holes, the rules, the surveys and the tournaments alone, and
 // take away no green and no area.
@@ -75,7 +93,7 @@ pub fn set_ground(ground: Ground) { adopt(now => drafts.with_ground(now, @index,
 
 pub fn set_exit(exit: Point) { adopt(now => drafts.with_exit(now, @index, exit)) }
 
-// Puts the chosen day's flag on the place that's nearest to a spot.
+// Puts the chosen day's flag or pin on the place that's nearest to a spot.
 pub fn place_flag(spot: Point) { set_flag(@day, spot) }
 
 pub fn lift_flag() { set_flag(@day, none) }
@@ -86,6 +104,20 @@ fn set_flag(shown_day: Day, spot: Point?) {
     "its flag wasn't changed",
     now => drafts.with_flag(now, @index, shown_day, spot),
   )
+}
+
+pub fn propose_pin_again() { propose_again(@day, @index) }
+
+pub fn propose_round_again(day: Day) { propose_again(day, none) }
+
+fn propose_again(day: Day, only: Size?) {
+  change_day(
+    day,
+    "no pin was proposed",
+    now => drafts.with_pins_proposed(now, day, only),
+  ) catch reason {
+    toasts.show(wording.refusal(reason), kind: :warning)
+  }
 }
 
 // Fixes the chosen day's holes for its sheet. If this returns false, the sheet shouldn't be
@@ -101,17 +133,21 @@ pub fn release_day() {
 }
 
 // `shown_day` is read before catching up, since midnight moves the choice on to the next day.
-fn change_day(shown_day: Day, if_over: Str, draft_from: fn(Plan) -> Course) -> ignorable Bool {
+fn change_day<E>(
+  shown_day: Day,
+  if_over: Str,
+  draft_from: fn(Plan) -> Course fails E,
+) -> ignorable Bool {
   is_adopted = adopt(now => {
-    if is_in_week(shown_day, now.today) { return draft_from(now) }
+    if now.has_day(shown_day) { return draft_from(now) }
     toasts.show("That day is over, so {if_over}.", kind: :warning)
     copy now.course
   })
 
-  is_adopted and is_in_week(shown_day, @plan.today)
+  is_adopted and @plan.has_day(shown_day)
 }
 
-// Replaces the suggestions for these days. Printed holes and flags that were placed by hand stay.
+// Replaces the suggestions for these days. Pins, printed holes and hand-placed flags stay.
 pub fn suggest_again(first: Day, last: Day) {
   adopt(now => drafts.without_suggestions(now, first, last))
 }

@@ -1,6 +1,7 @@
 // How the page writes its figures.
 import locale
 import ./rules/paces { Paces }
+import ./rules/plan { Plan }
 import ./rules/policy { Day, date_of }
 import ./rules/tournament { Refusal, Tournament, most_days_ahead }
 
@@ -18,6 +19,11 @@ pub fn short_weekday(day: Day) -> Text { locale.date(date_of(day), :short_weekda
 pub fn month_and_day(day: Day) -> Text { locale.date(date_of(day), :month_and_day) }
 
 pub fn weekday_and_date(day: Day) -> Text { "{weekday(day)}, {month_and_day(day)}" }
+
+// Beyond the week, the weekday alone wouldn't say which day it is.
+pub fn day_in(plan: Plan, day: Day) -> Text {
+  if day > plan.last_day() { weekday_and_date(day) } else { weekday(day) }
+}
 
 pub fn full_date(day: Day) -> Text { locale.date(date_of(day), :full) }
 

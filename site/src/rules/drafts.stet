@@ -5,7 +5,8 @@ import ./green { Area, Green, Hole }
 import ./ground { Ground }
 import ./plan { Course, Plan }
 import ./policy { Day, Policy }
-import ./rota { is_in_week }
+import ./proposals
+import ./standards { is_fit_for_a_pin }
 import ./tournament { Refusal, RoundCount, Tournament, is_round, most_days_ahead }
 
 // Every green still has its saved areas, and the holes that were cut before today.
@@ -73,10 +74,10 @@ pub fn with_exit(plan: Plan, index: Size, exit: Point) -> Course {
   course
 }
 
-// Puts a day's flag on the place that's nearest to a spot. With none, the day is left to the
+// Puts a day's flag or pin on the place that's nearest to a spot. With none, the day is left to the
 // planner.
 pub fn with_flag(plan: Plan, index: Size, day: Day, spot: Point?) -> Course {
-  require index < plan.course.greens.size and is_in_week(day, plan.today)
+  require index < plan.course.greens.size and plan.has_day(day)
   claim forgets_nothing(plan, result) and changes_one_green(plan.course, result, index)
 
   spec before = plan.course.greens[index]
@@ -86,7 +87,7 @@ pub fn with_flag(plan: Plan, index: Size, day: Day, spot: Point?) -> Course {
   claim result.greens[index].hole_on(day) == spot.map(it => Hole {
     day,
     place: before.ground.place_nearest(it),
-    origin: :by_hand,
+    origin: if is_round(plan.course.tournaments, day) { :pin } else { :by_hand },
     printed_paces: before.hole_on(day)?.printed_paces,
   })
 
@@ -98,7 +99,7 @@ pub fn with_flag(plan: Plan, index: Size, day: Day, spot: Point?) -> Course {
       green.set_hole(Hole {
         day,
         place: green.ground.place_nearest(it),
-        origin: :by_hand,
+        origin: plan.origin_by_hand(day),
         printed_paces,
       })
     }
@@ -106,6 +107,51 @@ pub fn with_flag(plan: Plan, index: Size, day: Day, spot: Point?) -> Course {
   }
 
   course
+}
+
+// Proposes one green's pin again, or with none the whole round, which mustn't be printed.
+pub fn with_pins_proposed(plan: Plan, day: Day, only: Size?) -> Course {
+  require day >= plan.today and is_round(plan.course.tournaments, day)
+  claim fails == (only is none and plan.is_printed(day))
+  claim if succeeds {
+    identical(result, Course { ..plan.course, greens: result.greens, seed: result.seed })
+      and result.greens.size == plan.course.greens.size
+      and every i, green in plan.course.greens {
+        holes = result.greens[i].holes
+        identical(result.greens[i], Green { ..green, holes })
+          and holes.size == green.holes.size
+          and every j, hole in green.holes {
+            if hole.day == day and (only is none or only == i) {
+              holes[j] == Hole { ..hole, place: holes[j].place, shifted_from: none }
+                and is_fit_for_a_pin(
+                  green.as_met_by_pin(plan.today, day),
+                  plan.course.policy,
+                  day,
+                  holes[j].place,
+                )
+            } else {
+              holes[j] == hole
+            }
+          }
+      }
+  }
+
+  if only is none and plan.is_printed(day) { fail Refusal.printed(day) }
+  course = Course { ..plan.course, seed: plan.course.seed +% 1 }
+  is_wanted = List.filled_by(course.greens.size, i => only is none or only == i)
+  places = proposals.propose_round(course, plan.today, day, is_wanted)
+  greens = List.filled_by(course.greens.size, i => Green {
+    ..course.greens[i],
+    holes: course.greens[i].holes.map(hole => {
+      if hole.day == day and is_wanted[i] {
+        Hole { ..hole, place: places[i], shifted_from: none }
+      } else {
+        hole
+      }
+    }),
+  })
+
+  Course { ..course, greens }
 }
 
 // Nothing goes but the suggestions and stopgaps for these days, and nothing is added.
@@ -134,7 +180,8 @@ pub fn without_suggestions(plan: Plan, first: Day, last: Day) -> Course {
   course
 }
 
-// Only that day's holes change. None of them moves, and a flag that was placed by hand still is.
+// Only that day's holes change. None of them moves, a flag that was placed by hand still is, and
+// so is a pin.
 spec fn moves_nothing(before: Course, after: Course, day: Day) -> Bool {
   identical(after, Course { ..before, greens: after.greens })
     and after.greens.size == before.greens.size
@@ -147,6 +194,7 @@ spec fn moves_nothing(before: Course, after: Course, day: Day) -> Bool {
             holes[j].day == day
               and holes[j].place == hole.place
               and (holes[j].origin == :by_hand) == (hole.origin == :by_hand)
+              and (holes[j].origin == :pin) == (hole.origin == :pin)
           } else {
             holes[j] == hole
           }
@@ -155,12 +203,12 @@ spec fn moves_nothing(before: Course, after: Course, day: Day) -> Bool {
 }
 
 pub fn with_day_printed(plan: Plan, day: Day) -> Course {
-  require is_in_week(day, plan.today)
+  require plan.has_day(day)
   claim forgets_nothing(plan, result) and moves_nothing(plan.course, result, day)
   claim every green in result.greens {
     every hole in green.holes {
       if hole.day == day {
-        hole.origin is :by_hand | :printed
+        hole.origin is :by_hand | :printed | :pin
           and hole.printed_paces == hole.place.paces
           and hole.chosen_spot() == hole.place.spot
       }
@@ -171,7 +219,7 @@ pub fn with_day_printed(plan: Plan, day: Day) -> Course {
 }
 
 pub fn with_day_released(plan: Plan, day: Day) -> Course {
-  require is_in_week(day, plan.today)
+  require plan.has_day(day)
   claim forgets_nothing(plan, result) and moves_nothing(plan.course, result, day)
   claim every green in result.greens {
     every hole in green.holes {

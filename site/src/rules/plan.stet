@@ -2,7 +2,7 @@
 import json { Json }
 import ./fairness { problems_with }
 import ./geometry { pace }
-import ./green { Green, Hole }
+import ./green { Green, Hole, Origin }
 import ./paces { Paces, Place }
 import ./policy { Day, Policy }
 import ./preference { Preference }
@@ -12,7 +12,7 @@ import ./rota {
   keeps_fair_suggestions, keeps_the_record, settle,
 }
 import ./standards { breaks_a_rule }
-import ./tournament { Tournament, is_round }
+import ./tournament { Tournament, is_round, rounds_from }
 import ./zone { Tally }
 
 pub const max_greens = 36
@@ -108,6 +108,17 @@ pub fn Plan.last_day(self) -> Day { @today + days_planned - 1 }
 // The plan has the days of the week, and the rounds that are beyond it.
 pub fn Plan.has_day(self, day: Day) -> Bool {
   is_in_week(day, @today) or (day >= @today and is_round(@course.tournaments, day))
+}
+
+pub fn Plan.days_and_rounds(self) -> List<Day> {
+  claim every day: Day { result.has(day) == @has_day(day) }
+
+  @days() + rounds_from(@course.tournaments, @today).filter(day => day > @last_day())
+}
+
+// What a hole becomes when it's moved by hand.
+pub fn Plan.origin_by_hand(self, day: Day) -> Origin {
+  if is_round(@course.tournaments, day) { :pin } else { :by_hand }
 }
 
 // Every green's hole for a day of the plan, in playing order.

@@ -23,6 +23,10 @@ const neighbor_cost = 70
 // For taking turf that a later day's hole needs.
 const crowding_cost = 50_000
 
+// For being in a recent cup's resting turf. That's only fair for a pin, to which a suggestion will
+// give way.
+const displacing_cost = 500
+
 // For the turf that's right beside a recent cup, dwindling to nothing at `elbow_room`.
 const nearness_cost = 120
 const elbow_room = 8 * pace
@@ -96,7 +100,7 @@ pub fn Preference.cost(self, green: Green, place: Place) -> Int {
   var cost = @zone_costs[Int(place.zone.depth)][Int(place.zone.side)] + @chance(place)
   for hole in green.holes {
     if hole.day == @day - 1 { cost += rotation_cost(hole.place.zone, place.zone, @day) }
-    if wear.is_recent(hole, @policy, @day) { cost += nearness(hole.place, place) }
+    if wear.is_recent(hole, @policy, @day) { cost += nearness(hole.place, place, @policy) }
   }
 
   is_crowding = @later.any(other => other.spot.is_within(@policy.rest_radius * pace, place.spot))
@@ -120,9 +124,10 @@ fn rotation_cost(yesterday: Zone, zone: Zone, day: Day) -> Int {
   cost
 }
 
-fn nearness(one: Place, other: Place) -> Int {
-  room_left = elbow_room * elbow_room - one.spot.distance_squared(other.spot)
-  nearness_cost * max(0, room_left) / (elbow_room * elbow_room)
+fn nearness(one: Place, other: Place, policy: Policy) -> Int {
+  (apart, resting) = (one.spot.distance_squared(other.spot), policy.rest_radius * pace)
+  cost = nearness_cost * max(0, elbow_room * elbow_room - apart) / (elbow_room * elbow_room)
+  if apart <= resting * resting { cost + displacing_cost } else { cost }
 }
 
 // This looks random, but is the same each time, so two tabs make the same plan.

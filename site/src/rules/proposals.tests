@@ -141,3 +141,9 @@ test "a proposed pin is fair if it can be, then spoils nothing, and then is in i
   if not best.0 { expect chosen.1 == best.1 }
   if not best.0 and not best.1 { expect chosen == best }
 }
+
+test "a pin keeps clear of the week's suggestions, if nothing that matters more is at stake" {
+  course = Course { name: "Open", greens: [plain_green()], seed: u16(each(0..20)) }
+  before = Plan.of(course, monday).course
+  expect planned(before, monday + 8, 1).days_displaced_from(before) == []
+}

@@ -36,8 +36,14 @@ pub view Balance() {
         <span class="side">"{side.label} " <b>"{@tally.on_side(side)}"</b></span>
       }
     </div>
-    <button class="small" on.click={planner.suggest_again(planner.day, planner.day)}>
-      <Icon name={icons.refresh_cw}/>"Suggest this day again"
-    </button>
+    if planner.tournament is none {
+      <button class="small" on.click={planner.suggest_again(planner.day, planner.day)}>
+        <Icon name={icons.refresh_cw}/>"Suggest this day again"
+      </button>
+    } else {
+      <button class="small" on.click={planner.propose_round_again(planner.day)}>
+        <Icon name={icons.refresh_cw}/>"Propose this round again"
+      </button>
+    }
   </section>
 }

@@ -1,8 +1,10 @@
 // The chosen green, with its flags for the week to drag.
 import ../drawing/frame { Frame }
 import ../planner
+import ../rules/fairness { is_holding }
 import ../rules/geometry { Point }
 import ../rules/green { Hole }
+import ../rules/rota { is_in_week }
 import ./area_mark { AreaMark }
 import ./board { Board, Grip }
 import ./flag_marks { DayMark, Flag, PaceLines }
@@ -14,13 +16,15 @@ pub view FlagMap(edit landing: Hole?) {
   live ground = planner.green.ground
   live frame = Frame.around(@ground.outline)
   live shown = @landing else planner.hole
-  live others = planner.week.filter(hole => hole.day != planner.day)
+  live others = planner.green.holes.filter(hole => is_shown_beside(hole))
 
   var grip: Grip? = none
 
   // A press picks up a flag, or else brings the chosen day's flag to that part of the green.
   fn press(point: Point) {
-    nearest = @others.min_by(hole => hole.place.spot.distance_squared(point))
+    nearest = @others
+      .filter(hole => hole.day >= planner.plan.today)
+      .min_by(hole => hole.place.spot.distance_squared(point))
     if is_on_flag(point) {
       @grip = Grip { pressed: point, origin: planner.hole.place.spot }
     } else if nearest is some(hole) and @frame.is_on(hole.place.spot, point) {
@@ -46,7 +50,7 @@ pub view FlagMap(edit landing: Hole?) {
     @landing = if place == planner.hole.place {
       none
     } else {
-      Hole { day: planner.day, place, origin: :by_hand }
+      Hole { day: planner.day, place, origin: planner.plan.origin_by_hand(planner.day) }
     }
   }
 
@@ -64,7 +68,7 @@ pub view FlagMap(edit landing: Hole?) {
 
   <Board
     frame={@frame}
-    label="Green {planner.index + 1}. The arrow keys move its flag."
+    label="Green {planner.index + 1}. The arrow keys move its {if planner.tournament is none { "flag" } else { "pin" }}."
     on.press={press(value)}
     on.drag={drag(value)}
     on.drop={drop()}
@@ -86,4 +90,14 @@ pub view FlagMap(edit landing: Hole?) {
     }
     <Flag frame={@frame} hole={@shown}/>
   </Board>
+}
+
+// A day of the week is shown with the others. A round is shown with its other rounds, and with any
+// later pin that it could spoil.
+fn is_shown_beside(hole: Hole) -> Bool {
+  (day, today) = (planner.day, planner.plan.today)
+  if hole.day == day { return false }
+  if is_in_week(day, today) and is_in_week(hole.day, today) { return true }
+  planner.tournament is some(tournament)
+    and (tournament.has_round_on(hole.day) or is_holding(hole, planner.policy, day))
 }

@@ -3,6 +3,8 @@ text { font-weight: 700; text-anchor: middle; }
 .other-day circle { fill: #fffdf4; stroke: var(--rough); stroke-width: 2; }
 .other-day text { fill: var(--ink); font-size: 17px; }
 
+.other-day.pin circle { stroke: var(--tournament); stroke-width: 5; }
+
 .paces path { fill: none; stroke: white; stroke-dasharray: 9 7; stroke-width: 3; }
 .paces .ends { stroke-dasharray: none; stroke-width: 4; }
 .paces text { fill: white; font-size: 26px; paint-order: stroke; stroke: var(--rough); stroke-linejoin: round; stroke-width: 7; }

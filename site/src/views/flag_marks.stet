@@ -24,16 +24,23 @@ pub view Flag(frame: Frame, hole: Hole) {
 pub view DayMark(frame: Frame, hole: Hole) {
   <g
     class="other-day"
+    class.pin={hole.origin == :pin}
     class.unfair={not is_fair(hole)}
     transform="translate({frame.pair(hole.place.spot)})"
   >
     <circle r="23"/>
-    <text y="6">{wording.short_weekday(hole.day)}</text>
+    <text y="6">
+      if planner.tournament is some(tournament) and tournament.has_round_on(hole.day) {
+        "R{tournament.round_on(hole.day)}"
+      } else {
+        {wording.short_weekday(hole.day)}
+      }
+    </text>
   </g>
 }
 
 fn is_fair(hole: Hole) -> Bool {
-  problems_with(planner.green, planner.policy, hole).is_empty()
+  problems_with(planner.green_as_met_by(hole), planner.policy, hole).is_empty()
 }
 
 // The two walks that find the hole: up from level with the front, and in from the side.

@@ -7,13 +7,15 @@ import ../wording
 import ./paces_form { PacesForm }
 
 pub view FlagPanel(hole: Hole) {
-  live found = findings(planner.green, planner.tournaments, planner.policy, hole)
+  live green = planner.green_as_met_by(hole)
+  live found = findings(@green, planner.tournaments, planner.policy, hole)
   live is_fair = not @found.any(finding => finding.is_problem)
   live fairness = if @is_fair { "and fair" } else { "but not fair" }
+  live round = planner.tournament.map(it => "round {it.round_on(hole.day)} of {it.name}") else ""
 
   <section class="panel" aria-label="Hole position">
     <header>
-      <p class="eyebrow">"{wording.weekday(hole.day)} · {hole.place.zone.label()}"</p>
+      <p class="eyebrow">"{wording.day_in(planner.plan, hole.day)} · {hole.place.zone.label()}"</p>
       <h2 id="position">{wording.long_paces(hole.place.paces)}</h2>
     </header>
     <p id="verdict" class="verdict" class.unfair={not @is_fair} role="status">
@@ -22,7 +24,8 @@ pub view FlagPanel(hole: Hole) {
         :by_hand
           if hole.printed_paces == hole.place.paces => "Placed by hand and printed, {@fairness}"
         :by_hand => "Placed by hand, {@fairness}"
-        :pin => "Pin, {@fairness}"
+        :pin if hole.printed_paces == hole.place.paces => "Printed pin for {@round}, {@fairness}"
+        :pin => "Pin for {@round}, {@fairness}"
         :printed => "Printed, {@fairness}"
         :stopgap => "No spot on this green is fair that day, so this is only a stopgap"
       }
@@ -34,7 +37,11 @@ pub view FlagPanel(hole: Hole) {
       for finding in @found { <CheckRow finding={finding}/> }
     </ul>
     <PacesForm key={(planner.index, hole.day)} paces={hole.place.paces}/>
-    if planner.hole.is_fixed() {
+    if planner.hole.origin == :pin {
+      <button on.click={planner.propose_pin_again()}>
+        <Icon name={icons.sparkles}/>"Propose this pin again"
+      </button>
+    } else if planner.hole.is_fixed() {
       <button on.click={planner.lift_flag()}>
         <Icon name={icons.sparkles}/>"Suggest a spot instead"
       </button>

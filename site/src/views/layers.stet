@@ -4,7 +4,6 @@ import ../drawing/shading
 import ../planner
 import ../rules/fairness { is_holding }
 import ../rules/geometry { pace }
-import ../rules/tournament { is_round }
 import ../rules/wear { is_recent }
 import ../wording
 
@@ -20,15 +19,18 @@ var layer = Layer.fair
 live ground = planner.green.ground
 live max_slope = planner.policy.max_slope
 
+live as_met = if planner.tournament is none {
+  copy planner.green
+} else {
+  planner.green.as_met_by_pin(planner.plan.today, planner.day)
+}
+
 pub view Shading(frame: Frame) {
   match @layer {
     :fair => {
       <path class="steep" d={shading.steeper_than(@max_slope, @ground, frame)}/>
       <Contours frame={frame}/>
-      <path
-        class="fair-dots"
-        d={shading.fair_dots(planner.green, planner.policy, planner.day, frame)}
-      />
+      <path class="fair-dots" d={shading.fair_dots(@as_met, planner.policy, planner.day, frame)}/>
       <OldCups frame={frame}/>
     }
     :slope => <SlopeShading frame={frame}/>
@@ -50,7 +52,7 @@ pub view Shading(frame: Frame) {
 
 // The pins that hold their turf on the chosen day. None is held against another pin.
 live holding = planner.green.holes.filter(pin => {
-  is_holding(pin, planner.policy, planner.day) and not is_round(planner.tournaments, planner.day)
+  is_holding(pin, planner.policy, planner.day) and planner.tournament is none
 })
 
 pub view HeldTurf(frame: Frame) {

@@ -10,6 +10,7 @@ import ../rules/drafts
 import ../rules/policy { Day }
 import ../rules/tournament { Tournament }
 import ../rules/zone { Depth, Side }
+import ../screens { Screen }
 import ../wording
 import ./tournament_dialog { TournamentDialog }
 
@@ -96,6 +97,7 @@ view Rounds(tournament: Tournament) {
     data_table.column("day", "Day", sortable: false, width: 220),
     data_table.column("balance", "Balance", sortable: false, has_data: false),
     data_table.column("pins", "Pins", sortable: false, has_data: false),
+    data_table.actions_column("Actions", width: 260),
   ]
 
   live table = data_table.table(@rows, row => row.label, @columns, is_paged: false)
@@ -111,12 +113,13 @@ view Rounds(tournament: Tournament) {
             " " <span class="badge">"Printed"</span>
           }
         }
-        "balance" => if is_to_come { <RoundBalance day={row.day}/> }
-        else => if is_to_come {
+        "pins" => if is_to_come {
           <UnfairPins day={row.day}/>
         } else {
           <span class="pins muted">"Played"</span>
         }
+        "balance" => if is_to_come { <RoundBalance day={row.day}/> }
+        else => if is_to_come { <RoundButtons tournament={tournament} day={row.day}/> }
       }
     }
   </data_table.Table>
@@ -150,5 +153,26 @@ view UnfairPins(day: Day) {
       1 => "Not fair on green {unfair[0]}"
       else => "Not fair on greens {locale.list(unfair)}"
     }
+  </span>
+}
+
+view RoundButtons(tournament: Tournament, day: Day) {
+  round = "round {tournament.round_on(day)} of {tournament.name}"
+
+  fn open(screen: Screen) {
+    planner.choose_day(day)
+    screens.go_to(screen)
+  }
+
+  <span class="buttons">
+    <button class="small" aria-label="Pins for {round}" on.click={open(:flags)}>"Pins"</button>
+    <button class="small" aria-label="Sheet for {round}" on.click={open(:sheet)}>"Sheet"</button>
+    <button
+      class="small"
+      aria-label="Propose again, {round}"
+      on.click={planner.propose_round_again(day)}
+    >
+      "Propose again"
+    </button>
   </span>
 }

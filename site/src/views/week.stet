@@ -6,6 +6,7 @@ import extra/data_table
 import ../planner
 import ../rules/fairness { problems_with }
 import ../rules/green { Green, Hole }
+import ../rules/tournament { tournament_on }
 import ../screens
 import ../wording
 
@@ -18,7 +19,8 @@ pub view Week() {
   live columns = [data_table.column("label", "Green", sortable: false, width: 170)]
     + planner.plan.days().map(day => {
       heading = "{wording.short_weekday(day)}, {wording.month_and_day(day)}"
-      data_table.column("{day}", heading, sortable: false, has_data: false)
+      name = tournament_on(planner.tournaments, day).map(it => " · {it.name}") else ""
+      data_table.column("{day}", heading + name, sortable: false, has_data: false)
     })
 
   live table = data_table.table(@rows, row => row.label, @columns, is_paged: false)
@@ -73,6 +75,8 @@ view HoleCell(index: Size, green: Green, hole: Hole) {
       <Icon name={icons.triangle_alert} role="img" aria-label="Not fair"/>
     } else if hole.origin == :by_hand {
       <Icon name={icons.pin} role="img" aria-label="Placed by hand"/>
+    } else if hole.origin == :pin {
+      <Icon name={icons.trophy} role="img" aria-label="Pin"/>
     } else if hole.origin == :printed {
       <Icon name={icons.printer} role="img" aria-label="Printed"/>
     }
