@@ -231,7 +231,7 @@ fn show_and_save(course: Course) {
   before = replace(edit @plan, Plan.of(course, current_day()))
   @store.set(Saved { course: @plan.course })
 
-  days = @plan.days_to_print_again(before).map(day => wording.weekday(day))
+  days = @plan.days_to_print_again(before).map(day => wording.day_in(@plan, day))
   if not days.is_empty() {
     toasts.show("The paces for {locale.list(days)} have changed, so print again.", kind: :warning)
   }

@@ -1,10 +1,10 @@
 // Printing a day's sheet fixes its holes, whatever is done on the other screens.
 import test_tabs { BrowserTab, css, open_tab, wait }
 import ./practice {
-  all_paces, course_of, open_course, open_practice, saved_course, saved_text, today, type_paces,
-  verdict,
+  all_paces, course_of, open_course, open_practice, pins_on, plan_tournament, spring_open,
+  saved_course, saved_text, today, type_paces, verdict,
 }
-import ./rules/fixtures { level, oblong_green }
+import ./rules/fixtures { at, level, oblong_green, plain_green, with_pin }
 import ./rules/geometry { pace }
 import ./rules/green { Hole, Origin }
 import ./rules/plan { Course }
@@ -205,4 +205,92 @@ test "neither the note that a day is fixed nor a notice gets onto the paper" {
   expect tab.is_visible(css("#fixed")) and tab.is_visible(css(".toast"))
   tab.set_printing(true)
   expect not tab.is_visible(css("#fixed")) and not tab.is_visible(css(".toast"))
+}
+
+test "a round that's printed weeks ahead is played as it was printed, on fair pins" {
+  set_time_limit(5m)
+  tab = open_tab("/")
+  before = saved_course(tab)
+  plan_tournament(tab, "Spring Open", "2027-03-26", "3")
+  expect tab.texts(css(".pins")) == List.filled(3, "All fair")
+  expect tab.texts(css(".balance .badge")) == List.filled(3, "Balanced")
+  for i, green in saved_course(tab).greens {
+    expect green.holes.filter(hole => hole.origin != :pin) == before.greens[i].holes
+  }
+
+  tab.click("Sheet for round 2 of Spring Open")
+  tab.click("Print")
+  expect tab.texts(css(".paper header > *"))
+    == ["Larchwood Country Club", "Saturday, March 27, 2027", "Spring Open Round 2 of 3"]
+  (on_paper, pins) = (figures(tab), List.filled_by(3, i => pins_on(tab, today + 25 + i)))
+  expect on_paper.size == 2 * 18 and pins.all(round => round.size == 18)
+  tab.close()
+
+  for days in 1..=27 {
+    wait(24h)
+    morning = open_tab("/")
+    expect morning.count(css(".warning-mark")) == 0
+    if days >= 25 { expect saved_holes(morning, today + days) == pins[days - 25] }
+    if days == 26 {
+      morning.click("Sheet")
+      expect figures(morning) == on_paper and morning.is_visible("Release the day")
+    }
+
+    morning.close()
+  }
+}
+
+test "a printed round asks to be printed again, isn't proposed again, and is released as pins" {
+  set_time_limit(120s)
+  day = today + 26
+  tab = open_course(spring_open([with_pin(plain_green(), day, at(1, 1))], day, 1))
+  tab.click("Sunday")
+  tab.press(".")
+  print(tab)
+  expect tab.is_visible("The pin on green 1 isn't fair.")
+  tab.click("Flags")
+  expect verdict(tab) == "Printed pin for round 1 of Spring Open, but not fair"
+  tab.click("Propose this round again")
+  expect tab.has_text(css(".toasts"), "Release that day first.") and all_paces(tab) == ["1 · 1L"]
+
+  if each(false, true) {
+    tab.click("Propose this pin again")
+  } else {
+    type_paces(tab, "9", "9", "left")
+  }
+
+  expect says_to_print_again(tab, "Saturday, Mar 27")
+  moved = all_paces(tab)
+  tab.click("Sheet")
+  expect tab.has_text(css("#fixed"), "Green 1 has changed since then, so print again.")
+  tab.click("Release the day")
+  tab.click("Flags")
+  expect all_paces(tab) == moved and verdict(tab) == "Pin for round 1 of Spring Open, and fair"
+}
+
+test "a tournament isn't removed while a later round is printed, and one Undo brings it back" {
+  set_time_limit(5m)
+  tab = open_tab("/")
+  plan_tournament(tab, "Spring Open", "2027-03-02", "3")
+  tab.click("Sheet for round 2 of Spring Open")
+  tab.click("Print")
+  wait(16h)
+  tab.click("Tournaments")
+  expect tab.count(css("tr:has(.badge:not(.success))")) == 1 and tab.is_visible("Printed")
+  tab.click("Remove Spring Open")
+  expect tab.has_text(css(".toasts"), "The sheet for Wednesday, Mar 3 is printed.")
+  expect tab.count(css("dialog")) == 0
+
+  tab.click("Sheet for round 2 of Spring Open")
+  tab.click("Release the day")
+  (before, pins) = (saved_course(tab), pins_on(tab, today + 1))
+  tab.click("Tournaments")
+  tab.click("Remove Spring Open")
+  tab.click("Remove")
+  expect saved_holes(tab, today + 1) == pins.map(pin => Hole { ..pin, origin: :by_hand })
+  expect [2, 3].all(days => saved_holes(tab, today + days).all(hole => hole.origin == :suggested))
+
+  tab.click("Undo")
+  expect saved_course(tab) == before
+    and [1, 2, 3].sum(days => pins_on(tab, today + days).size) == 54
 }

@@ -215,31 +215,27 @@ pub fn Plan.greens_not_as_printed(self, day: Day) -> List<Size> {
 pub fn Plan.days_to_print_again(self, before: Plan) -> List<Day> {
   claim every i, green in before.course.greens {
     every hole in green.holes {
-      if hole.printed_paces is not none
-          and is_in_week(hole.day, before.today)
-          and is_in_week(hole.day, @today) {
+      if hole.printed_paces is not none and before.has_day(hole.day) and @has_day(hole.day) {
         result.has(hole.day)
           or @course.greens.get(i)?.hole_on(hole.day)?.place.paces == hole.place.paces
       }
     }
   }
 
-  days = @days().filter(day => {
-    is_in_week(day, before.today)
+  days = @days_and_rounds().filter(day => {
+    before.has_day(day)
       and (@is_printed(day) or before.is_printed(day))
       and @paces_on(day) != before.paces_on(day)
   })
 
   prove every i, green in before.course.greens {
     every hole in green.holes {
-      if hole.printed_paces is not none
-          and is_in_week(hole.day, before.today)
-          and is_in_week(hole.day, @today) {
+      if hole.printed_paces is not none and before.has_day(hole.day) and @has_day(hole.day) {
         days.has(hole.day) or @paces_on(hole.day).get(i) == hole.place.paces
       }
     }
   } by {
-    prove @days()[hole.day - @today] == hole.day
+    prove @days_and_rounds().has(hole.day)
   }
 
   days

@@ -8,12 +8,18 @@ header { display: flex; flex-wrap: wrap; align-items: baseline; justify-content:
 h2 { min-width: 0; font-family: var(--font-heading); font-size: 1.7rem; overflow-wrap: anywhere; }
 p { margin: 0; }
 header p { font-weight: 600; }
+.round { display: flex; flex-basis: 100%; justify-content: space-between; gap: 16px; min-width: 0; font-size: 1.1rem; line-height: 1.3; }
+.round span { display: -webkit-box; overflow: hidden; overflow-wrap: anywhere; -webkit-box-orient: vertical; -webkit-line-clamp: 2; }
+.round b { flex: none; }
 footer { padding-top: 8px; color: #444; font-size: 11px; }
 
 ol { display: grid; grid-template-columns: repeat(3, minmax(0, 1fr)); margin: 0; padding: 0 0 0 1px; list-style: none; }
 li { display: grid; grid-template-columns: minmax(0, 104px) auto; gap: 0 10px; justify-content: start; margin: -1px 0 0 -1px; padding: 5px 10px 6px; border: 1px solid #777; break-inside: avoid; }
 h3 { grid-column: 1 / -1; overflow: hidden; color: #444; font-size: 12px; font-weight: 400; line-height: 20px; text-overflow: ellipsis; white-space: nowrap; }
 h3 b { margin-right: 3px; color: #111; font-family: var(--font-heading); font-size: 18px; }
+
+/* The drawings give up the room that a tournament's heading takes. */
+.paper:has(.round) li { grid-template-columns: minmax(0, 94px) auto; }
 
 svg { display: block; width: 100%; height: auto; }
 path { fill: none; stroke: #111; stroke-width: 12; }

@@ -12,6 +12,7 @@ import ./flag_marks { pace_path }
 
 pub view Sheet() {
   live unfair = planner.unfair_greens.map(index => "{index + 1}")
+  live noun = if planner.tournament is none { "hole" } else { "pin" }
 
   <div class="desk">
     <div class="controls">
@@ -24,9 +25,9 @@ pub view Sheet() {
     if not @unfair.is_empty() {
       <p class="alert danger" role="alert">
         if @unfair.size == 1 {
-          "The hole on green {locale.list(@unfair)} isn't fair."
+          "The {@noun} on green {locale.list(@unfair)} isn't fair."
         } else {
-          "The holes on greens {locale.list(@unfair)} aren't fair."
+          "The {@noun}s on greens {locale.list(@unfair)} aren't fair."
         }
       </p>
     }
@@ -34,6 +35,11 @@ pub view Sheet() {
       <header>
         <h2>{planner.plan.course.name}</h2>
         <p>{wording.full_date(planner.day)}</p>
+        if planner.tournament is some(tournament) {
+          <p class="round">
+            <span>{tournament.name}</span>" "<b>{wording.round(tournament, planner.day)}</b>
+          </p>
+        }
       </header>
       <ol>
         for index, green in planner.plan.course.greens key index {

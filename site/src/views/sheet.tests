@@ -79,7 +79,13 @@ test "all week on the sample course, the printed paces lead to the hole" {
 }
 
 test "eighteen greens print on one page, without the controls" {
+  set_time_limit(120s)
   tab = open_tab("/")
+  if each(none, some("Spring Open"), some("The Long Name ".repeat(20))) is some(name) {
+    practice.plan_tournament(tab, name, "2027-03-02", "3")
+    tab.press(".")
+  }
+
   tab.click("Sheet")
 
   // This is what the margins leave of the narrower of A4 and Letter, and of the shorter.
