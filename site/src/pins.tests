@@ -100,7 +100,7 @@ test "Flags and Week name the tournament on its days, and the keys go on to its 
   expect verdict(tab) == "Pin for round 2 of Spring Open, and fair"
 
   tab.click("Week")
-  expect tab.texts(css("thead th"))[6..] == ["Sat, Mar 6", "Sun, Mar 7 · Spring Open"]
+  expect tab.texts(css("thead th"))[6..] == ["Sat, Mar 6", "Sun, Mar 7 Spring Open"]
   expect tab.count(css(".hole [aria-label='Pin']")) == 1
 }
 

@@ -29,3 +29,8 @@ button {
 button:hover { background: var(--muted); }
 button[aria-pressed="true"] { background: var(--club); color: white; }
 small { color: inherit; font-size: 0.75rem; opacity: 0.8; }
+
+@media (max-width: 520px) {
+  .rounds > b { flex-basis: 100%; }
+  .rounds button { flex: 1; }
+}

@@ -9,3 +9,5 @@ h3 { flex: 1; min-width: 0; font-family: var(--font-heading); font-size: 1.3rem;
 .balance { display: flex; align-items: center; gap: 10px; }
 .balance small { line-height: 1.25; white-space: nowrap; }
 .buttons { display: flex; flex-wrap: wrap; justify-content: end; gap: 6px; }
+.pins { white-space: normal; }
+.panel :global(table) { background: var(--card); }

@@ -94,8 +94,8 @@ view Rounds(tournament: Tournament) {
   live rows = tournament.days().map(day => Row { day, label: "Round {tournament.round_on(day)}" })
   live columns = [
     data_table.column("label", "Round", sortable: false, width: 100),
-    data_table.column("day", "Day", sortable: false, width: 220),
-    data_table.column("balance", "Balance", sortable: false, has_data: false),
+    data_table.column("date", "Day", sortable: false, width: 220, has_data: false),
+    data_table.column("balance", "Balance", sortable: false, width: 270, has_data: false),
     data_table.column("pins", "Pins", sortable: false, has_data: false),
     data_table.actions_column("Actions", width: 260),
   ]
@@ -107,7 +107,7 @@ view Rounds(tournament: Tournament) {
       is_to_come = planner.plan.has_day(row.day)
       match field {
         "label" => <b>{row.label}</b>
-        "day" => {
+        "date" => {
           <span class="day">{wording.weekday_and_date(row.day)}</span>
           if is_to_come and planner.plan.is_printed(row.day) {
             " " <span class="badge">"Printed"</span>

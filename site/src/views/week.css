@@ -4,7 +4,8 @@ h2 { font-family: var(--font-heading); font-size: 1.6rem; }
 
 .week :global(table) { background: var(--card); }
 .week :global(:is(th, td)) { height: auto; padding-block: 3px; }
-.week :global(th) { padding-block: 8px; white-space: nowrap; }
+.week :global(th) { padding-block: 8px; }
+.week :global(th), .week :global(th *) { overflow-wrap: anywhere; white-space: pre-line; }
 
 .week :global(:is(th, td):first-child) { padding-left: 12px; }
 

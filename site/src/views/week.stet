@@ -19,7 +19,7 @@ pub view Week() {
   live columns = [data_table.column("label", "Green", sortable: false, width: 170)]
     + planner.plan.days().map(day => {
       heading = "{wording.short_weekday(day)}, {wording.month_and_day(day)}"
-      name = tournament_on(planner.tournaments, day).map(it => " · {it.name}") else ""
+      name = tournament_on(planner.tournaments, day).map(it => "\n{it.name}") else ""
       data_table.column("{day}", heading + name, sortable: false, has_data: false)
     })
 
