@@ -1,8 +1,11 @@
 // Changes that are overtaken between being shown and being made: by another tab, by midnight or by
 // the first half of a double click.
-import test_tabs { BrowserTab, css, wait }
-import ./practice { course_of, open_course, saved_course, saved_text, today, type_paces }
-import ./rules/fixtures { at, ground_of, level, oblong, oblong_green, with_flag }
+import test_tabs { BrowserTab, css, open_tab, wait }
+import ./practice {
+  course_of, open_course, pins_on, plan_tournament, saved_course, saved_text, spring_open, today,
+  type_paces,
+}
+import ./rules/fixtures { at, ground_of, level, oblong, oblong_green, plain_green, with_flag }
 import ./rules/green { Area, Green }
 import ./rules/plan { Course, Plan }
 import ./rules/policy { Policy }
@@ -164,4 +167,77 @@ test "a double click does no more than a click, where another button takes the f
   tab.click("Undo")
   tab.double_click(button)
   expect clicked != course and saved_course(tab) == clicked
+}
+
+fn with_a_tournament() -> Course {
+  Plan.of(spring_open([plain_green()], today + 1, 2), today).course
+}
+
+test "a pin isn't changed or printed if another tab has removed its tournament" {
+  set_time_limit(120s)
+  ours = with_a_tournament()
+  theirs = Plan.of(Course { ..ours, tournaments: [] }, today).course
+  tab = open_course(ours)
+  tab.click("Tuesday")
+  tab.store(:local, "course", saved_text(theirs), is_heard: false)
+  match each("Move", "Propose this pin again", "Propose this round again", "Print") {
+    "Print" => tab.press("ctrl+p")
+    button => tab.click(button)
+  }
+
+  expect saved_course(tab) == theirs and tab.screen().contains("Another tab has changed")
+}
+
+test "two tabs can't both plan a round for one day" {
+  set_time_limit(120s)
+  (theirs, is_heard) = (with_a_tournament(), each(false, true))
+  tab = open_course(course_of([plain_green()]))
+  tab.click("Tournaments")
+  tab.click("Plan a tournament")
+  tab.type("Name", "Cup")
+  tab.type("First day", "2027-03-03")
+  tab.store(:local, "course", saved_text(theirs), is_heard: is_heard)
+  if not is_heard {
+    tab.click("Save")
+    expect tab.has_text(css("dialog"), "Another tab has changed")
+  }
+
+  tab.click("Save")
+  expect tab.is_visible("Wednesday, Mar 3 has a round already.") and saved_course(tab) == theirs
+}
+
+test "a rename waits to be asked again if another tab has renamed the tournament" {
+  set_time_limit(120s)
+  var theirs = with_a_tournament()
+  tab = open_course(theirs)
+  tab.click("Tournaments")
+  tab.click("Rename Spring Open")
+  tab.type("Name", "Ours")
+  theirs.tournaments[0].name = "Theirs"
+  tab.store(:local, "course", saved_text(theirs), is_heard: each(false, true))
+  tab.click("Save")
+  expect saved_course(tab) == theirs and tab.has_text(css("dialog"), "Another tab has")
+  tab.click("Save")
+  expect tab.texts(css(".tournaments h3")) == ["Ours"]
+}
+
+test "a round that another tab prints while the question is up stops the removal" {
+  set_time_limit(120s)
+  (first, second) = (open_course(with_a_tournament()), open_tab("/"))
+  first.click("Tournaments")
+  first.click("Remove Spring Open")
+  second.click("Wednesday")
+  second.press("ctrl+p")
+  first.click("Remove")
+  expect first.has_text(css(".toasts"), "wasn't removed") and pins_on(first, today + 2).size == 1
+}
+
+test "a tournament isn't planned for a day that has just begun" {
+  set_time_limit(120s)
+  tab = open_course(with_a_tournament())
+  wait(30s)
+  tab.reload()
+  wait(15h - 20s)
+  plan_tournament(tab, "Cup", "2027-03-02", "1")
+  expect tab.is_visible("The first day has to be tomorrow or later.")
 }

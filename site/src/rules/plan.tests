@@ -7,6 +7,8 @@ import ./green { Area, AreaRadius, Origin }
 import ./ground { Ground }
 import ./surface { SpotHeight }
 import ./survey { Survey }
+import ./tournament { RoundCount }
+import ./wear { wear_from }
 import ./zone { Depth, Side }
 
 fn level_course(size: Size) -> Course {
@@ -150,8 +152,17 @@ type Step =
   | wait(days: u8)
   | print(day: u8)
   | release(day: u8)
+  | tournament(day: u8, rounds: RoundCount)
+  | pin(day: u8, x: u8, y: u8)
+  | propose(day: u8, is_whole_round: Bool)
+  | remove_tournament
 
 fn somewhere(x: u8, y: u8) -> Point { at(F64(x % 25), F64(y % 31)) }
+
+fn some_round(plan: Plan, choice: u8) -> Day? {
+  rounds = rounds_from(plan.course.tournaments, plan.today)
+  if rounds.is_empty() { none } else { rounds[choice % rounds.size] }
+}
 
 fn after_step(plan: Plan, step: Step) -> Plan {
   var course = copy plan.course
@@ -169,6 +180,32 @@ fn after_step(plan: Plan, step: Step) -> Plan {
     :wait(days) => return Plan.of(course, plan.today + days % 12)
     :print(day) => course = drafts.with_day_printed(plan, plan.today + day % 7)
     :release(day) => course = drafts.with_day_released(plan, plan.today + day % 7)
+    :tournament(day, rounds) => course = drafts.with_tournament(
+      plan,
+      "Open",
+      plan.today + day % 14,
+      rounds,
+    ) catch _ {
+      return copy plan
+    }
+    :pin(day, x, y) => course =
+      drafts.with_flag(plan, 0, some_round(plan, day) else return copy plan, somewhere(x, y))
+    :propose(day, is_whole_round) => {
+      round = some_round(plan, day) else return copy plan
+      course = drafts.with_pins_proposed(
+        plan,
+        round,
+        if is_whole_round { none } else { 0 },
+      ) catch _ {
+        return copy plan
+      }
+    }
+    :remove_tournament => course = drafts.without_tournament(
+      plan,
+      plan.course.tournaments.last() else return copy plan,
+    ) catch _ {
+      return copy plan
+    }
   }
 
   Plan.of(course, plan.today)
@@ -182,6 +219,46 @@ test "whatever has been done, planning again changes nothing" (steps: [Step; 4])
   var plan = Plan.of(level_pair, monday)
   for step in steps { plan = after_step(plan, step) }
   expect Plan.of(plan.course, plan.today) == plan
+}
+
+// The ticket's two rules that must hold, measured without the planner's own checks.
+test "whatever is done, no suggestion harms a pin, and no pin moves unless it's asked to" (
+  steps: [Step; 4],
+  first: u8,
+) {
+  set_time_limit(120s)
+  var plan = after_step(Plan.of(level_pair, monday), :tournament(1 + first % 13, 3))
+  for step in steps {
+    before = copy plan
+    plan = after_step(plan, step)
+    rules = plan.course.policy
+    for i, green in plan.course.greens {
+      if step is not (:flag(_, _, _) | :pin(_, _, _) | :propose(_, _) | :remove_tournament) {
+        for pin in before.course.greens[i].holes {
+          if pin.origin == :pin and pin.day >= plan.today - 28 {
+            expect green.hole_on(pin.day) is some(now)
+              and now.origin == :pin
+              and now.place == pin.place
+          }
+        }
+      }
+
+      for pin in green.holes.filter(it => it.origin == :pin) {
+        var worn = green.holes
+          .filter(it => it.origin == :pin)
+          .sum(it => wear_from(it, green.exit, rules, pin.day, pin.place.spot))
+        for hole in green.holes.filter(it => it.origin != :pin).sorted_by(it => it.day) {
+          added = wear_from(hole, green.exit, rules, pin.day, pin.place.spot)
+          worn += added
+          if hole.origin == :suggested
+              and plan.today <= hole.day < pin.day <= hole.day + rules.rest_days {
+            expect not hole.place.spot.is_within(100 * rules.rest_radius, pin.place.spot)
+            expect added == 0 or worn < 100 * rules.wear_limit
+          }
+        }
+      }
+    }
+  }
 }
 
 // Each day's places, and which of them are marked as not fair.

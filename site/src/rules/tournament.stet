@@ -50,3 +50,10 @@ pub fn rounds_from(tournaments: [Tournament], today: Day) -> List<Day> {
 
   tournaments.flat_map(it => it.days()).filter(day => day >= today).sorted()
 }
+
+// Whether the planner could have written these, and has room for their pins. A date that has gone
+// back can leave more rounds to come than can be planned at once.
+pub fn are_believable(tournaments: [Tournament], today: Day) -> Bool {
+  days = tournaments.flat_map(it => it.days())
+  Set.of(days).size == days.size and days.count(day => day >= today) <= 300
+}

@@ -8,6 +8,7 @@ import ../planner
 import ../rules/plan { Course, max_greens }
 import ../rules/policy { date_of }
 import ../rules/sample { blank_green, sample_course }
+import ../rules/tournament
 import ../screens
 import ./unread { UnreadSaves }
 
@@ -29,7 +30,9 @@ fn download_backup() {
 
 fn read_backup(text: Str) -> Course? {
   course = try json.try_decode<Course>(text)
-  if course.greens.all(green => green.has_believable_holes()) { course } else { none }
+  is_believable = course.greens.all(green => green.has_believable_holes())
+    and tournament.are_believable(course.tournaments, planner.plan.today)
+  if is_believable { course } else { none }
 }
 
 action restore(file: File) {

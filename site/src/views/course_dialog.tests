@@ -2,7 +2,7 @@ import test_tabs { BrowserTab, css, open_tab, role }
 import ../practice {
   all_paces, course_of, open_course, open_practice, saved_course, today, type_paces,
 }
-import ../rules/fixtures { oblong_green }
+import ../rules/fixtures { oblong_green, square_green }
 import ../rules/green { Green, Hole }
 
 with test_tabs
@@ -115,4 +115,43 @@ test "greens are named, added and removed, down to the last" {
   expect tab.value("Name of green 2") == ""
   tab.click("Sheet")
   expect tab.texts(css(".paper h3")) == ["1 Alps", "2"]
+}
+
+test "a backup brings a tournament to another browser, with its pins and its printed round" {
+  tab = open_course(practice.spring_open([oblong_green([])], today + 40, 2))
+  for _ in 0..8 { tab.press(".") }
+  type_paces(tab, "21", "4", "left")
+  tab.press("ctrl+p")
+  tab.click("Course")
+  tab.click("Download a backup")
+  [backup] = tab.downloads() else panic("there should be one download")
+
+  other = open_tab("/", browser: "office")
+  other.click("Course")
+  other.add_file(backup.name, "application/json", backup.body)
+  other.type(css("input[type=file]"), backup.name)
+  other.click("Replace")
+  expect saved_course(other) == saved_course(tab)
+  expect practice.pins_on(other, today + 41)[0].printed_paces?.on == 21
+}
+
+test "a backup is refused if two rounds share a day, or there's no room for their pins" {
+  set_time_limit(120s)
+  (count, apart, is_opened) = each((2, 3, false), (75, 4, true), (300, 4, false))
+  tournaments = List.filled_by(count, i => tournament.Tournament {
+    name: "Cup",
+    first_day: today + i * apart,
+    rounds: 4,
+  })
+
+  backup = Course { name: "Edited", greens: [square_green(4)], tournaments }
+  tab = open_practice()
+  tab.click("Course")
+  tab.add_file("edited.json", "application/json", json.encode(backup).bytes)
+  tab.type(css("input[type=file]"), "edited.json")
+  expect tab.is_visible("Replace") == is_opened
+  if is_opened {
+    tab.click("Replace")
+    expect saved_course(tab).greens[0].holes.size == 300
+  }
 }
