@@ -125,9 +125,16 @@ fn rotation_cost(yesterday: Zone, zone: Zone, day: Day) -> Int {
 }
 
 fn nearness(one: Place, other: Place, policy: Policy) -> Int {
-  (apart, resting) = (one.spot.distance_squared(other.spot), policy.rest_radius * pace)
-  cost = nearness_cost * max(0, elbow_room * elbow_room - apart) / (elbow_room * elbow_room)
-  if apart <= resting * resting { cost + displacing_cost } else { cost }
+  room_left = elbow_room * elbow_room - one.spot.distance_squared(other.spot)
+
+  // No club rests its turf farther out than `elbow_room`.
+  if room_left < 0 { return 0 }
+  cost = nearness_cost * room_left / (elbow_room * elbow_room)
+  if one.spot.is_within(policy.rest_radius * pace, other.spot) {
+    cost + displacing_cost
+  } else {
+    cost
+  }
 }
 
 // This looks random, but is the same each time, so two tabs make the same plan.
