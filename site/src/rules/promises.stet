@@ -10,19 +10,40 @@ import ./policy { Day, Policy }
 import ./rota { has_one_hole_on, is_settled, is_sound }
 import ./standards {
   breaks_a_rule, has_gentle_ground, is_in_a_plug, is_in_saved_area, is_left_by_room,
-  is_saved_or_held, is_left_by_slope, is_no_worse, is_resting, keeps_its_distance, meets_every_rule,
+  is_saved_or_held, is_worn_out, wears_out, is_left_by_slope, is_no_worse, is_resting,
+  keeps_its_distance, meets_every_rule,
 }
+import ./tournament { is_round }
 import ./wear
 
 spec fn is_planned(plan: Plan, green: Green, hole: Hole) -> Bool {
   plan.course.greens.has(green)
     and green.holes.has(hole)
-    and plan.today <= hole.day < plan.today + 7
+    and is_to_plan(plan.course, plan.today, hole.day)
+}
+
+// A day of the week, or a round that hasn't been played.
+spec fn is_to_plan(course: Course, today: Day, day: Day) -> Bool {
+  today <= day and (day < today + 7 or is_round(course.tournaments, day))
 }
 
 pub proof fn each_green_has_one_hole_a_day(plan: Plan) {
   claim every green in plan.course.greens {
     every day in plan.today..plan.today + 7 { green.holes.count(hole => hole.day == day) == 1 }
+  }
+}
+
+// However far off the round is, its pin is the green's only hole that day.
+pub proof fn each_green_has_one_pin_a_round(plan: Plan, green: Green, day: Day) {
+  require plan.course.greens.has(green) and day >= plan.today
+  claim if is_round(plan.course.tournaments, day) {
+    green.holes.count(hole => hole.day == day) == 1
+  }
+
+  claim every hole in green.holes {
+    if hole.day == day {
+      (hole.origin == :pin) == is_round(plan.course.tournaments, day)
+    }
   }
 }
 
@@ -77,7 +98,52 @@ pub proof fn a_suggestion_leaves_turf_to_recover(plan: Plan, green: Green, hole:
     < rules.wear_limit * 100
 }
 
-// The two promises above go by what a plan holds. This one goes by what the plan before it held, so
+pub proof fn a_suggestion_keeps_a_pin_fresh(plan: Plan, green: Green, hole: Hole, pin: Hole) {
+  require is_planned(plan, green, hole) and hole.origin == :suggested
+  require green.holes.has(pin) and pin.origin == :pin
+
+  spec rules = plan.course.policy
+  claim if hole.day < pin.day <= hole.day + rules.rest_days {
+    not hole.place.spot.is_within(rules.rest_radius * pace, pin.place.spot)
+  }
+
+  // If it's the last ordinary hole to wear the pin, then the pin is under the limit on its day.
+  claim if wear_on(pin, hole, green, rules) > 0 and every other in green.holes {
+    other.origin == :pin or other.day <= hole.day or wear_on(pin, other, green, rules) == 0
+  } {
+    not is_worn_out(green, rules, pin.day, pin.place.spot)
+  }
+
+  prove has_one_hole_on(green, hole.day)
+  prove not wears_out(green, rules, hole.day, hole.place.spot, pin)
+  wear_adds_up(green.holes, green, rules, hole, pin)
+}
+
+// The wear on a pin is from the earlier holes and the pins, and from the last hole to wear it.
+proof fn wear_adds_up(holes: [Hole], green: Green, policy: Policy, last: Hole, pin: Hole) {
+  claim if every other in holes {
+    other.origin == :pin
+      or other.day < last.day
+      or other == last
+      or wear_on(pin, other, green, policy) == 0
+  } {
+    holes.sum(it => wear.wear_from(it, green.exit, policy, pin.day, pin.place.spot))
+      <= holes
+          .filter(it => it.day < last.day or it.origin == :pin)
+          .sum(it => wear.wear_from(it, green.exit, policy, pin.day, pin.place.spot))
+        + holes.count(it => it.day == last.day) * wear_on(pin, last, green, policy)
+  }
+
+  if holes.size > 0 {
+    wear_adds_up(holes[..holes.size - 1], green, policy, last, pin)
+  }
+}
+
+spec fn wear_on(pin: Hole, hole: Hole, green: Green, policy: Policy) -> Int {
+  wear.wear_from(hole, green.exit, policy, pin.day, pin.place.spot)
+}
+
+// The promises above go by what a plan holds. This one goes by what the plan before it held, so
 // it fails if an area or a cup is dropped on the way from one to the next.
 pub proof fn a_change_opens_no_area_and_no_resting_turf(
   before: Plan,
@@ -103,8 +169,8 @@ pub proof fn a_change_opens_no_area_and_no_resting_turf(
   }
 }
 
-// A flag or a printed hole doesn't drift as its green is reshaped. Whatever outline the green had
-// in between, it ends up where the last one alone would have put it.
+// A flag, a pin or a printed hole doesn't drift as its green is reshaped. Whatever outline the
+// green had in between, it ends up where the last one alone would have put it.
 pub proof fn a_flag_does_not_drift(
   first: Course,
   second: Course,
@@ -117,7 +183,10 @@ pub proof fn a_flag_does_not_drift(
   require first.greens[index].hole_on(flag.day) == flag
   require direct.greens[index].hole_on(flag.day) == flag
   require identical(direct.greens[index].ground, second.greens[index].ground)
-  require flag.origin is :by_hand | :printed | :pin and today <= flag.day < today + 7
+  require flag.origin is :by_hand | :printed | :pin
+  require is_to_plan(first, today, flag.day)
+    and is_to_plan(second, today, flag.day)
+    and is_to_plan(direct, today, flag.day)
   claim if Plan.of(first, today) returns between
       and second.greens[index].holes == between.course.greens[index].holes
       and Plan.of(second, today) returns after_both
@@ -138,7 +207,7 @@ pub proof fn a_flag_does_not_drift(
 // A printed hole stays where it is, whatever has become of the rules, the areas, the heights and
 // the other holes, for as long as the outline gives the green that place.
 pub proof fn a_printed_hole_stays_put(course: Course, today: Day, index: Size, hole: Hole) {
-  require index < course.greens.size and today <= hole.day < today + 7
+  require index < course.greens.size and is_to_plan(course, today, hole.day)
   require course.greens[index].hole_on(hole.day) == hole.as_printed()
   require course.greens[index].ground.places.has(hole.place)
   claim if Plan.of(course, today) returns plan {
@@ -150,6 +219,26 @@ pub proof fn a_printed_hole_stays_put(course: Course, today: Day, index: Size, h
 
   planning_fits_the_flag(course, today, index, hole.as_printed())
   a_place_is_its_own_nearest(course.greens[index].ground, hole.place)
+}
+
+// So does a pin, printed or not, for as long as its tournament is there.
+pub proof fn a_pin_stays_put(course: Course, today: Day, index: Size, pin: Hole) {
+  require index < course.greens.size and course.greens[index].hole_on(pin.day) == pin
+  require pin.origin == :pin and pin.day >= today and is_round(course.tournaments, pin.day)
+
+  spec ground = course.greens[index].ground
+  claim if Plan.of(course, today) returns plan {
+    plan.course.greens[index].hole_on(pin.day) is some(now)
+      and now.origin == :pin
+      and now.chosen_spot() == pin.chosen_spot()
+      and now.place == ground.place_nearest(pin.chosen_spot())
+      and if ground.places.has(pin.place) and pin.shifted_from is none {
+        now.place.spot == pin.place.spot and now.place.paces == pin.place.paces
+      }
+  }
+
+  planning_fits_the_flag(course, today, index, pin)
+  if ground.places.has(pin.place) { a_place_is_its_own_nearest(ground, pin.place) }
 }
 
 proof fn a_place_is_its_own_nearest(ground: Ground, place: Place) {
@@ -171,14 +260,22 @@ pub proof fn printing_changes_no_mark(green: Green, policy: Policy, hole: Hole) 
 
 proof fn planning_fits_the_flag(course: Course, today: Day, index: Size, flag: Hole) {
   require index < course.greens.size and course.greens[index].hole_on(flag.day) == flag
-  require flag.origin is :by_hand | :printed | :pin and today <= flag.day < today + 7
+  require flag.origin is :by_hand | :printed | :pin and is_to_plan(course, today, flag.day)
+
+  spec fitted = flag.fitted_to(course.greens[index].ground)
+  spec kept = if is_round(course.tournaments, flag.day) {
+    Hole { ..fitted, origin: :pin }
+  } else {
+    fitted.unpinned()
+  }
+
   claim if Plan.of(course, today) returns plan {
-    plan.course.greens[index].hole_on(flag.day) == flag.fitted_to(course.greens[index].ground)
+    plan.course.greens[index].hole_on(flag.day) == kept
   }
 
   if Plan.of(course, today) returns plan {
-    spec (before, after) = (course.greens[index], plan.course.greens[index])
-    prove after.holes.has(flag.fitted_to(before.ground))
+    spec after = plan.course.greens[index]
+    prove after.holes.has(kept)
     prove has_one_hole_on(after, flag.day)
   }
 }
@@ -194,6 +291,9 @@ pub proof fn a_stopgap_means_that_nowhere_is_fair(
   require is_planned(plan, green, hole) and hole.origin == :stopgap
   require is_whole_pace_place(green.ground.outline, paces, spot)
   claim not meets_every_rule(green, plan.course.policy, hole.day, spot)
+
+  prove is_settled(green, plan.course.policy, plan.today)
+  prove is_sound(green, plan.course.policy, hole)
 }
 
 // A stopgap never gives up more than it has to. `other` is any place that it could have had.
@@ -252,7 +352,7 @@ pub proof fn a_stopgap_is_gentle_if_it_can_be(plan: Plan, green: Green, hole: Ho
 
 // The mark is all that tells a stopgap from a suggestion on the sheet.
 pub proof fn a_stopgap_is_marked_and_a_suggestion_is_not(plan: Plan, index: Size, hole: Hole) {
-  require index < plan.course.greens.size and plan.today <= hole.day < plan.today + 7
+  require index < plan.course.greens.size and is_to_plan(plan.course, plan.today, hole.day)
   require plan.course.greens[index].holes.has(hole)
   claim if plan.unfair_greens(hole.day) returns marked {
     match hole.origin {

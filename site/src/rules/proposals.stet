@@ -122,7 +122,10 @@ fn shortlist(
   })
 
   var best = Map<Zone, Ranked>()
-  for place in fit_places(green.as_met_by_pin(today, day), policy, day) {
+  fit = fit_places(green.as_met_by_pin(today, day), policy, day)
+  for place in fit {
+    invariant every _, known in best { fit.has(known.place) }
+
     is_outside = not green.areas.any(it => it.is_for_round_on(day) and it.covers(day, place.spot))
     cost = preference.cost(rest, place)
 

@@ -63,7 +63,15 @@ pub spec fn keeps_the_record(
   tournaments: [Tournament],
   today: Day,
 ) -> Bool {
-  (every hole in before.holes {
+  keeps_the_cups(before, after, tournaments, today)
+    and keeps_the_pins(before, after, tournaments, today)
+    and every day in today..today + days_planned {
+      is_round(tournaments, day) or keeps_the_flag(before, after, day)
+    }
+}
+
+spec fn keeps_the_cups(before: Green, after: Green, tournaments: [Tournament], today: Day) -> Bool {
+  every hole in before.holes {
     if hole.day < today {
       if hole.day >= today - 28 or is_among_the_latest(hole, before, today) {
         after.holes.has(hole)
@@ -71,13 +79,13 @@ pub spec fn keeps_the_record(
     } else if hole.day >= today + 7 and not is_round(tournaments, hole.day) {
       after.holes.has(hole.unpinned())
     }
-  })
-    and (every day in today..today + days_planned {
-      is_round(tournaments, day) or keeps_the_flag(before, after, day)
-    })
-    and every day: Day {
-      if day >= today and is_round(tournaments, day) { keeps_the_pin(before, after, day) }
-    }
+  }
+}
+
+spec fn keeps_the_pins(before: Green, after: Green, tournaments: [Tournament], today: Day) -> Bool {
+  every day: Day {
+    if day >= today and is_round(tournaments, day) { keeps_the_pin(before, after, day) }
+  }
 }
 
 spec fn is_among_the_latest(cup: Hole, green: Green, today: Day) -> Bool {
@@ -153,14 +161,8 @@ pub fn settle(
   claim invents_nothing(green, result, today)
   claim keeps_fair_suggestions(green, result, policy, today)
 
-  remembered = green.holes.filter(hole => is_remembered(hole, green, today))
-  var settled = Green {
-    ..green,
-    holes: remembered.map(hole => if hole.day < today { hole } else { hole.unpinned() }),
-  }
-
-  for day in rounds_from(tournaments, today) { settled.set_hole(pin_for(green, day, proposal)) }
-
+  start = record_and_pins(green, tournaments, today, proposal)
+  var settled = copy start
   for day in today..today + days_planned {
     invariant every hole in settled.holes {
       not is_in_week(hole.day, today)
@@ -172,6 +174,9 @@ pub fn settle(
       is_round(tournaments, earlier) or keeps_the_flag(green, settled, earlier)
     }
 
+    invariant every earlier in today..day { has_one_hole_on(settled, earlier) }
+    invariant has_its_pins(settled, tournaments, today)
+    invariant every hole in start.holes { settled.holes.has(hole) }
     invariant invents_nothing(green, settled, today)
     invariant keeps_fair_suggestions(green, settled, policy, today)
 
@@ -182,11 +187,11 @@ pub fn settle(
     prove every hole in settled.holes {
       if is_in_week(hole.day, today) { is_sound(settled, policy, hole) }
     } by {
-      stays_sound(before, settled, next, policy, hole)
+      if hole.origin != :pin { stays_sound(before, settled, next, policy, hole) }
     }
 
     prove every hole in settled.holes {
-      if is_in_week(hole.day, today) {
+      if is_in_week(hole.day, today) and hole.origin != :pin {
         stays_if_fair(settled, policy, green.hole_on(hole.day), hole)
       }
     } by {
@@ -201,6 +206,52 @@ pub fn settle(
         )
       }
     }
+  }
+
+  settled
+}
+
+// All that the week is planned round: the holes outside it that are remembered, and the pins.
+fn record_and_pins(
+  green: Green,
+  tournaments: [Tournament],
+  today: Day,
+  proposal: fn(Day) -> Point,
+) -> Green {
+  claim identical(result, Green { ..green, holes: result.holes })
+  claim has_its_pins(result, tournaments, today)
+  claim every hole in result.holes { not is_in_week(hole.day, today) or hole.origin == :pin }
+  claim keeps_the_cups(green, result, tournaments, today)
+  claim keeps_the_pins(green, result, tournaments, today)
+  claim invents_nothing(green, result, today)
+
+  remembered = green.holes.filter(hole => is_remembered(hole, green, today))
+  var settled = Green {
+    ..green,
+    holes: remembered.map(hole => if hole.day < today { hole } else { hole.unpinned() }),
+  }
+
+  rounds = rounds_from(tournaments, today)
+  for done, day in rounds {
+    invariant every earlier in rounds[..done] {
+      has_one_hole_on(settled, earlier) and keeps_the_pin(green, settled, earlier)
+    }
+
+    invariant every hole in settled.holes {
+      if hole.day >= today {
+        (hole.origin == :pin) == rounds[..done].has(hole.day)
+          and if hole.origin == :pin {
+            green.ground.places.has(hole.place)
+          } else {
+            not is_in_week(hole.day, today)
+          }
+      }
+    }
+
+    invariant keeps_the_cups(green, settled, tournaments, today)
+    invariant invents_nothing(green, settled, today)
+
+    settled.set_hole(pin_for(green, day, proposal))
   }
 
   settled
