@@ -161,8 +161,7 @@ pub fn settle(
   claim invents_nothing(green, result, today)
   claim keeps_fair_suggestions(green, result, policy, today)
 
-  start = record_and_pins(green, tournaments, today, proposal)
-  var settled = copy start
+  var settled = record_and_pins(green, tournaments, today, proposal)
   for day in today..today + days_planned {
     invariant every hole in settled.holes {
       not is_in_week(hole.day, today)
@@ -174,10 +173,7 @@ pub fn settle(
       is_round(tournaments, earlier) or keeps_the_flag(green, settled, earlier)
     }
 
-    invariant every earlier in today..day { has_one_hole_on(settled, earlier) }
     invariant has_its_pins(settled, tournaments, today)
-    invariant every hole in start.holes { settled.holes.has(hole) }
-    invariant invents_nothing(green, settled, today)
     invariant keeps_fair_suggestions(green, settled, policy, today)
 
     if is_round(tournaments, day) { continue }
