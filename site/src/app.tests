@@ -101,7 +101,13 @@ test "going to another green in the middle of a drag moves no flag" {
 }
 
 test "every screen fits a phone" {
+  set_time_limit(120s)
   tab = open_tab("/")
+  if each(false, true) {
+    practice.plan_tournament(tab, "Championship".repeat(6), "2027-03-02", "4")
+    tab.press(".")
+  }
+
   tab.resize(360, 740)
   for screen in Screen.all {
     tab.click(screen.label)

@@ -52,12 +52,17 @@ test "on the sample, every round is fair and balanced, and no green repeats a zo
 
 test "the sample's championship is played in its areas, on pins that stay fair" {
   set_time_limit(120s)
-  final = monday + 15
-  var plan = planned(Plan.of(sample_course(monday), monday).course, final, 1)
+
+  // The second of these is March 1.
+  today = monday + each(0, 56)
+  final = today + 15
+  course = Plan.of(sample_course(today), today).course
+  tournaments: List<Tournament> = [Tournament { name: "Championship", first_day: final, rounds: 1 }]
+  var plan = Plan.of(Course { ..course, tournaments }, today)
   pins = plan.course.greens.map(green => hole_of(green, final))
   for i, green in plan.course.greens { expect green.areas[0].covers(final, pins[i].place.spot) }
 
-  for day in monday..=final {
+  for day in today..=final {
     plan = Plan.of(plan.course, day)
     expect plan.unfair_greens(day) == []
   }
