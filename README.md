@@ -1,6 +1,6 @@
 # Hole position planner
 
-A web page that plans where to cut the hole on each green of a golf course for the next seven days. It finds fair places, rotates them so that worn turf can recover, balances them over the course, and prints the day's sheet in paces. It has no server, and keeps the course in the browser.
+A web page that plans where to cut the hole on each green of a golf course for the next seven days, and for a tournament's rounds up to 120 days ahead. It finds fair places, rotates them so that worn turf can recover, balances them over the course, and prints the day's sheet in paces. It has no server, and keeps the course in the browser.
 
 It's written in Stet, whose pages are experimental. It has only been tried in Chromium.
 
@@ -17,30 +17,34 @@ The first visit shows a sample course. The folder button starts your own, and ma
 - **Rules:** set the edge distance, the slope limit, the days of rest and the rounds that are played.
 - **Areas:** save a circle for a tournament, or close one for repair, until a date.
 - **Flags:** drag any day's flag, step it with the arrow keys or type its paces. The panel judges it as it moves, and the map can show the fair spots, the slope or the wear.
+- **Tournaments:** plan, rename or remove one, and see each round's balance and unfair pins. A round's buttons open it on Flags or on the Sheet.
 - **Week** shows every hole at once, and **Sheet** prints a day, which fixes its holes until the day is released. "18 · 6L" means 18 paces on from level with the front of the green, and then 6 in from its outermost left edge at that depth.
 
 ## The rules, and what's proved
 
-The week's holes, on the screen and on the sheet, always come from a `Plan`. The rules in bold are proved, and the words after each say where its proof stops. In site/src/rules, standards.stet says what "fair" and "least bad" mean, and promises.stet states most of what follows.
+The week's holes and the rounds' pins, on the screen and on the sheet, always come from a `Plan`. The rules in bold are proved, and the words after each say where its proof stops. In site/src/rules, standards.stet says what "fair" and "least bad" mean, and promises.stet states most of what follows.
 
-1. **Each green has exactly one hole on each of the seven days.**
+1. **Each green has exactly one hole on each of the seven days, and on each round that's still to be played. It's a pin on a round's day, and on no other.**
 2. **A hole's paces lead to its spot,** to a hundredth of a pace. Holes only go a whole number of paces from the edges, so nothing is rounded for the sheet. Writing those numbers on the sheet is only tested, and so is telling the inside of an outline from the outside.
 3. **A suggested hole is at least the required distance from every part of the outline.** Making a curved outline from the surveyed points is only tested.
 4. **No ground within the set radius of a suggested hole is over the slope limit, or has an unknown slope.** That's by the slope that the page works out for each square pace. Working it out from the spot heights is only tested, including which squares are too far from them to be known, and that it's never gentler than two readings round the hole show. A bump between two readings can't be seen.
-5. **A suggested hole is outside every saved area, clear of every cup that's still resting, and on turf that's under the wear limit.** The amount of wear is an estimate. **A cup has its day's full wear on the next morning, and a green has none once all its cups have rested.** The rest of the formula is only tested.
-6. **A green only goes without a suggestion when its hole was placed by hand or printed, or none of its whole-pace places is fair.** A place is fair if it meets rules 3 to 5, and nothing more is asked of it. **No whole-pace place is left out,** though which are inside the outline is only tested.
-7. **A stopgap is in the least bad place,** by the seven steps below. So **it's never in a saved area if there's a place outside them all, it has at most a pace less room from the edge than any such place, up to the edge distance, and it's never on steep or unknown ground when step 2 leaves a gentle place.**
-8. **A hole is marked as not fair exactly when it breaks one of rules 3 to 5,** apart from a flag in a tournament's area on its day. So a stopgap always is, and a suggestion never is. That's proved of the answers that the screens and the sheet ask for, and drawing the mark is only tested.
+5. **A suggested hole is outside every saved area, clear of every cup that's still resting, and on turf that's under the wear limit. It's never on turf that's held for a pin, and never brings a pin to the wear limit with the earlier holes and the other pins.** The amount of wear is an estimate. **A cup has its day's full wear on the next morning, and a green has none once all its cups have rested.** The rest of the formula is only tested.
+6. **A green only goes without a suggestion when its hole is a pin or was placed by hand or printed, or none of its whole-pace places is fair.** A place is fair if it meets rules 3 to 5, and nothing more is asked of it. **No whole-pace place is left out,** though which are inside the outline is only tested.
+7. **A stopgap is in the least bad place,** by the seven steps below. So **it's never in a saved area or on held turf if there's a place outside them all, it has at most a pace less room from the edge than any such place, up to the edge distance, and it's never on steep or unknown ground when step 2 leaves a gentle place.**
+8. **A hole is marked as not fair exactly when it breaks one of rules 3 to 5,** apart from a flag or a pin in a tournament's area on its day, and a pin on turf that's held for another. So a stopgap always is, and a suggestion never is. That's proved of the answers that the screens and the sheet ask for, and drawing the mark is only tested.
 9. **A green's outline, slopes and places always come from its current survey,** and the outline's edges don't cross. Telling whether two edges meet is only tested, and so is reading the figures that are typed.
-10. **Planning keeps the last 28 days' holes, each green's latest 56 cups, the saved areas, the flags that were placed by hand, the printed holes, and each suggestion that's still fair.** It makes up no old cups and no flags. **However often the outline changes, a hole that's kept is on the whole-pace place that's nearest to where it was put or last printed.** **When planning gives a hole other paces, its day is reported.** Showing that as a notice is only tested.
-11. **No change on any screen loses a saved area, a past day's cup, a flag or a printed hole,** except the one that it's asked to move, release or remove. That covers a new survey, suggesting again and any screen that's added later, since planner.stet sends each change through drafts.stet. It leaves out what replaces the whole course: undo, redo and another tab's save, which are only tested, and a backup or a new course, which **is only opened after a yes.** That a screen names the right green, day or area is only tested, and so is planner.stet's planning and saving of the result.
+10. **Planning keeps the last 28 days' holes, each green's latest 56 cups, the saved areas, the tournaments and their pins, the flags that were placed by hand, the printed holes, and each suggestion that's still fair, unless its day becomes a round.** Up to 124 past pins don't count toward the 56. It makes up no old cups and no flags. **However often the outline changes, a hole that's kept is on the whole-pace place that's nearest to where it was put or last printed.** **When planning gives a hole other paces, its day is reported.** Showing that as a notice is only tested.
+11. **No change on any screen loses a saved area, a past day's cup, a flag, a pin or a printed hole,** except those that it's asked to move, propose again, release or remove. That covers a new survey, suggesting again and any screen that's added later, since planner.stet sends each change through drafts.stet. It leaves out what replaces the whole course: undo, redo and another tab's save, which are only tested, and a backup or a new course, which **is only opened after a yes.** That a screen names the right green, day or area is only tested, and so is planner.stet's planning and saving of the result.
 12. **Only the Rules screen changes the rules, and only the Survey screen's map and figures change a survey or an exit. Each changes the rules or one green, and nothing else.** Like rule 11, this leaves out what replaces the whole course. That those screens save what was entered, for the right green, is only tested.
-13. **The page never prints without fixing the day. That fixes every one of its holes, in the same place and with the same mark.** That the next planning then moves no other day's hole is only tested. **A printed hole keeps its spot and its paces through any planning, for as long as the outline gives the green that place,** and otherwise shifts as rule 10 says. **A release moves nothing by itself, and a flag that was placed by hand still is. When a change gives a printed hole other paces, its day is reported.** Showing that as a notice to print again is only tested.
+13. **The page never prints without fixing the day. That fixes every one of its holes, in the same place and with the same mark.** That the next planning then moves no other day's hole is only tested. **A printed hole keeps its spot and its paces through any planning, for as long as the outline gives the green that place,** and otherwise shifts as rule 10 says. **A release moves nothing by itself, and a flag that was placed by hand still is, as is a pin. When a change gives a printed hole other paces, its day is reported.** Showing that as a notice to print again is only tested.
+14. **Planning leaves a pin where it is, and a new outline only shifts it as rule 10 says.** With rule 11, that means it stays until it's moved or proposed again, or its tournament is removed.
+15. **A proposed pin is fair, counting only the holes that won't give way, or else no place is and it's in the least bad one.** That's proved of each round's proposal, and of the pins that are proposed again. Handing a new tournament's or a new green's proposals to the plan is only tested. So are the four preferences, which are compared with plain versions or known answers.
+16. **A tournament is accepted exactly when it has a name, starts from tomorrow to 120 days ahead, and has 1 to 4 rounds, none on a day that's printed or has a round. Renaming changes only its name. It's only removed after a yes, and never while a round after today is printed, and then only its pins for later days go. A printed round is never proposed again as a whole.** Reading the form, and the reasons that are shown, are only tested.
 
 The proofs take these as given:
 - `Point.distance_squared` is the square of the distance between two points. The other measures that the claims use, such as the distance to an edge and the steepest slope in a circle, have claims of their own.
-- A call returns, and doesn't panic. The types' ranges, and that a flag's day is in the week, are checked at run time.
-- Rules 11 to 13 rest on Stet's model of a page, which is experimental.
+- A call returns, and doesn't panic. The types' ranges, and that a flag's day is in the plan, are checked at run time.
+- Rules 11 to 13, and the yes in rule 16, rest on Stet's model of a page, which is experimental.
 
 The rest is only tested: balance and rotation, which are preferences among the fair places and not guarantees; finding today's date; and everything else that the page draws, saves and does. The tests compare the inside of an outline, the curves, the slopes and the wear with plain versions or known answers.
 
@@ -53,11 +57,21 @@ The rest is only tested: balance and rotation, which are preferences among the f
 - **Any round's sheet** can be printed and released like a day of the week. A released pin is still a pin.
 - **Removing a tournament** asks first, and is refused while a round after today is printed. Its past cups stay, today's pins become flags that were placed by hand, and its later days are planned as usual.
 
+These were left open, and decided here:
+- **A hole is judged with the holes before it,** so when two together wear a pin out, the later one is at fault. A fair suggestion therefore stays even if a later flag tips the pin over, and that flag is marked. A new suggestion leaves room for such a flag where it can.
+- **A new green's pins are proposed before it has any heights,** so they're marked. They stay put through its survey like any others, so have them proposed again afterwards. A green gets no pin for a round that's been played.
+- **A round is balanced whenever its greens' best places allow it,** with as few repeated zones as that leaves. If it can't be, each green avoids its other rounds' zones, and then evens the round out as far as it can. Rounds are proposed in order, with no looking ahead.
+- **A pin's least bad place** goes by the seven steps below, with its day's area open and no turf held against it. The four preferences break a tie.
+- **Proposing a round again** replaces all its pins, even those that were moved by hand. One pin of a printed round can be moved or proposed again, and the round stays printed.
+- **A pin's fair spots, and its verdict while it's dragged,** leave out the suggestions after today, since those give way. Once a pin is dropped, today's suggestion gives way too, unless it's been printed or kept.
+- **The keys for the next and previous day** go on from the week to the rounds beyond it.
+- **A name can be any length,** but the sheet only has room for two lines of it.
+
 ## Where the brief is silent
 
 - **If no place is fair,** the green still needs a hole. It gets the least bad place as a *stopgap*, which is never called a suggestion, and is marked in red on the screen and as "Not fair" on the sheet. A flag that's placed by hand may go anywhere on the green, and is marked in the same way if it isn't fair.
 - **The least bad place** is found in steps. Each narrows the places that are left, and is skipped if it would leave none.
-  1. Outside the saved areas.
+  1. Outside the saved areas, and the turf that's held for a pin.
   2. Within a pace of the most room from the edge that any has. Room beyond the edge distance never counts.
   3. With gentle ground, or failing that within half a percentage point of the gentlest known slope.
   4. More than half a pace from every resting cup, or failing that the one last used longest ago.
@@ -70,17 +84,17 @@ The rest is only tested: balance and rotation, which are preferences among the f
 - **A whole-pace place** is at least one pace on, and at least one in from the nearer side. If the same paces from both sides end less than half a pace apart, only the one from the left counts.
 - **A change can move suggestions,** even today's, if they're no longer fair, and a stopgap moves to a better place. A notice counts the holes whose position changed, and says if today's sheet did, as it does if opening an older save moves any. "Keep it here" or printing fixes either in place.
 - **A new area** starts in the middle of the green, or as near to it as doesn't move today's hole.
-- **A change is refused, with a notice,** if another tab has changed that green or the rules since they were shown, or if the day of its flag or sheet has just ended. A dialog keeps what was typed, and saves it if it's asked again.
-- **The page asks before it discards changes,** when Rules is left before Apply, or the figures or an area's dialog is dismissed, and the browser asks before a reload. Cancel closes at once. If an undo or another tab changes the rules, their form starts over, with a notice if it had been changed. A number field drops a figure that it can't hold when the question opens. The one-line forms, such as a name or a flag's paces, don't ask.
+- **A change is refused, with a notice,** if another tab has changed that green, the rules or the tournaments since they were shown, or if the day of its flag or sheet has just ended. A dialog keeps what was typed, and saves it if it's asked again.
+- **The page asks before it discards changes,** when Rules is left before Apply, or the dialog for the figures, an area or a tournament is dismissed, and the browser asks before a reload. Cancel closes at once. If an undo or another tab changes the rules, their form starts over, with a notice if it had been changed. A number field drops a figure that it can't hold when the question opens. The one-line forms, such as a name or a flag's paces, don't ask.
 - **A save that can't be read** can be downloaded just as it was stored, beside the warning, and in the Course dialog for as long as it's kept. If there have been several, each is offered.
-- **A tournament's area** is kept through the tournament's day. On that day a flag can be put in it by hand with no warning.
-- **The planned hole is taken to be the one that was cut.** Days that were never planned, because the page wasn't opened for over a week, leave no wear.
-- **If the device's date goes back,** the holes beyond the new week are kept until their days come round. Those inside it are planned like any others, so an old cup there can move. **If it's wrongly far ahead,** the flags and the resting cups are safe for three weeks.
+- **A tournament's area** is kept through the tournament's day. On that day it's open to a pin, or to a flag that's put there by hand. So it's closed to the earlier rounds, and each round needs an area of its own.
+- **The planned hole is taken to be the one that was cut.** Days that were never planned, because the page wasn't opened for over a week, leave no wear, apart from their pins.
+- **If the device's date goes back,** the holes beyond the new week are kept until their days come round. Those inside it are planned like any others, so an old cup there can move. **If it's wrongly far ahead,** the flags, the pins and the resting cups are safe for three weeks.
 - **Wear** is the weekday's usual rounds, heaviest at the hole and lighter along the path to the exit. It fades evenly over the days of rest.
 - **A square pace has an unknown slope,** and isn't taken to be flat, if its middle is more than 2 paces outside a string pulled tight round the spot heights, or more than 8 paces from every one of them.
 - **A day is balanced** if front, middle and back are within two holes of each other, and so are left, center and right. A fair suggestion isn't moved for balance, so after heights have been added one by one, suggest the week again.
 - **A curved outline** needs fairly evenly spaced points. One whose curve would loop is refused.
-- A pace is a yard, and heights are in centimeters. A course has up to 36 greens, each within 60 paces of its survey's origin, with up to 100 outline points and 200 heights. A backup is refused if a green in it has over 500 holes, or two on one day.
+- A pace is a yard, and heights are in centimeters. A course has up to 36 greens, each within 60 paces of its survey's origin, with up to 100 outline points and 200 heights. A backup is refused if a green in it has over 500 holes, or two on one day, or if two rounds share a day or over 300 are still to come.
 
 ## The code
 
