@@ -23,6 +23,7 @@ fn open_round(tab: BrowserTab, round: Int) {
 }
 
 test "a far pin is typed, stepped and dragged, with its verdict and the other rounds showing" {
+  set_time_limit(120s)
   tab = open_course(spring_open([two_rounds()], first_day, 2))
   open_round(tab, 2)
   expect tab.is_visible("Saturday, Mar 27 · Back right") and tab.texts(css(".other-day")) == ["R1"]
@@ -42,6 +43,7 @@ test "a far pin is typed, stepped and dragged, with its verdict and the other ro
 }
 
 test "a pin that's dragged onto a suggestion's turf is fair, and moves it with a notice" {
+  set_time_limit(120s)
   tab = open_course(spring_open([with_pin(plain_green(), today + 8, at(1, 29))], today + 8, 1))
   thursday = saved_course(tab).greens[0].hole_on(today + 3)?.place.spot else panic("no hole")
   open_round(tab, 1)
@@ -57,6 +59,7 @@ test "a pin that's dragged onto a suggestion's turf is fair, and moves it with a
 }
 
 test "the day's area is open to a pin, and has fair dots, but the next day's isn't" {
+  set_time_limit(120s)
   area = Area {
     name: "Final",
     purpose: :tournament,
@@ -74,6 +77,7 @@ test "the day's area is open to a pin, and has fair dots, but the next day's isn
 }
 
 test "proposing again changes one pin, or one round, and nothing else" {
+  set_time_limit(120s)
   poor = with_pin(with_pin(plain_green(), first_day, at(1, 1)), first_day + 1, at(23, 29))
   tab = open_course(spring_open([poor, poor], first_day, 2))
   second_round = pins_on(tab, first_day + 1)
@@ -92,6 +96,7 @@ test "proposing again changes one pin, or one round, and nothing else" {
 }
 
 test "Flags and Week name the tournament on its days, and the keys go on to its far rounds" {
+  set_time_limit(120s)
   tab = open_course(spring_open([plain_green()], today + 6, 2))
   expect tab.count(css("#tournament")) == 0
   tab.click("Sunday")

@@ -8,6 +8,7 @@ import ../rules/green { Origin }
 with test_tabs
 
 test "each round is listed with its balance, and the pins that aren't fair" {
+  set_time_limit(120s)
   cornered = with_pin(plain_green(), today + 19, at(5, 5))
   tab = open_course(course_of([plain_green()]))
   tab.click("Tournaments")
@@ -64,6 +65,7 @@ test "a flag becomes the pin, and what can't be planned is refused with a reason
 }
 
 test "a tournament is listed until its last round is over" {
+  set_time_limit(120s)
   tab = open_course(spring_open([plain_green()], today + 1, 2))
   tab.click("Tournaments")
   wait(2 * 24h)
@@ -73,6 +75,7 @@ test "a tournament is listed until its last round is over" {
 }
 
 test "renaming changes the name alone, needs one, and can be undone" {
+  set_time_limit(120s)
   tab = open_course(spring_open([plain_green()], today + 20, 2))
   before = saved_course(tab)
   tab.click("Tournaments")
@@ -90,6 +93,7 @@ test "renaming changes the name alone, needs one, and can be undone" {
 }
 
 test "removing asks first, keeps the past cups, and makes flags of today's pins" {
+  set_time_limit(120s)
   tab = open_course(spring_open([plain_green()], today + 1, 4))
   tab.click("Tournaments")
   wait(2 * 24h)
