@@ -55,9 +55,12 @@ The rest is only tested: balance and rotation, which are preferences among the f
 - **A proposed pin** is fair, counting only the holes that won't give way: past ones, today's, hand-placed and printed ones, and other pins. Where it can, and in this order, it leaves those holes fair, lies in a tournament area that's saved for that day, balances its round, and is in a different zone from the green's other rounds. If no place is fair, it takes the least bad one.
 - **A pin holds its turf** for the days of rest before its round. A hole on those days, other than a pin, isn't fair if it's within the old-cup distance of the pin. Nor is it if it adds wear to the pin, and with the earlier holes and the other pins that brings the pin to the wear limit. For a stopgap, the turf within that distance counts as a saved area.
 - **Any round's sheet** can be printed and released like a day of the week. A released pin is still a pin.
+- **Putting a tournament off** gives it a later first day, at most 120 days ahead, and can be done until the day of its first round is over. It keeps its name and its number of rounds. Each pin goes with its round to the same paces, is judged on its new day and holds its turf for it, and stays even if it's no longer fair. The days that it leaves are planned as usual, even today, and no cup rests for them. Saved areas keep their dates. It's put off whole, as one step for Undo, or else refused with a reason.
 - **Removing a tournament** asks first, and is refused while a round after today is printed. Its past cups stay, today's pins become flags that were placed by hand, and its later days are planned as usual.
 
 These were left open, and decided here:
+- **A printed round stops a tournament from being put off,** even today's, since its sheet is fixed until it's released. Release the day first. Its new days can't be printed either, or have another tournament's round.
+- **So does a flag that was placed by hand on one of its new days,** since a green has one hole a day, the pin can't move, and rule 11 loses no flag. The reason names the green and the day, so that the flag can be given up for a suggestion. A flag that's already on the pin's spot just becomes the pin.
 - **A hole is judged with the holes before it,** so when two together wear a pin out, the later one is at fault. A fair suggestion therefore stays even if a later flag tips the pin over, and that flag is marked. A new suggestion leaves room for such a flag where it can.
 - **A new green's pins are proposed before it has any heights,** so they're marked. They stay put through its survey like any others, so have them proposed again afterwards. A green gets no pin for a round that's been played.
 - **A round is balanced whenever its greens' best places allow it,** with as few repeated zones as that leaves. If it can't be, each green avoids its other rounds' zones, and then evens the round out as far as it can. Rounds are proposed in order, with no looking ahead.
