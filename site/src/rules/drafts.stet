@@ -340,6 +340,60 @@ pub fn with_tournament_renamed(plan: Plan, renamed: Tournament, name: Str) -> Co
   Course { ..plan.course, tournaments }
 }
 
+// Fails if the tournament can't be put off to any day. A printed round is fixed until it's
+// released, even today's.
+pub fn check_putting_off(plan: Plan, tournament: Tournament) {
+  if not plan.course.tournaments.has(tournament) { fail Refusal.gone }
+  if tournament.first_day < plan.today { fail Refusal.under_way }
+  if tournament.days().first_where(day => plan.is_printed(day)) is some(day) {
+    fail Refusal.printed(day)
+  }
+}
+
+// Each pin goes with its round, in place of that day's suggestion. The next plan fills the days
+// that are left empty.
+pub fn with_tournament_put_off(plan: Plan, tournament: Tournament, first_day: Day) -> Course {
+  check_putting_off(plan, tournament)
+  if first_day <= tournament.first_day { fail Refusal.not_later_than(tournament.first_day) }
+  if first_day > plan.today + most_days_ahead { fail Refusal.too_far_ahead }
+
+  later = Tournament { ..tournament, first_day }
+  delay = first_day - tournament.first_day
+  new_days = later.days().filter(day => not tournament.has_round_on(day))
+  if new_days.first_where(day => is_round(plan.course.tournaments, day)) is some(day) {
+    fail Refusal.has_a_round(day)
+  }
+
+  if new_days.first_where(day => plan.is_printed(day)) is some(day) { fail Refusal.printed(day) }
+  for index, green in plan.course.greens {
+    if green.holes.first_where(hole => is_in_a_pins_way(hole, green, later, delay)) is some(flag) {
+      fail Refusal.has_a_flag(flag.day, index)
+    }
+  }
+
+  greens = plan.course.greens.map(green => Green {
+    ..green,
+    holes: green.holes
+      .filter(hole => tournament.has_round_on(hole.day) or not later.has_round_on(hole.day))
+      .map(hole => if tournament.has_round_on(hole.day) {
+        Hole { ..hole, day: hole.day + delay }
+      } else {
+        hole
+      }),
+  })
+
+  tournaments = plan.course.tournaments.map(it => if it == tournament { later } else { it })
+  Course { ..plan.course, greens, tournaments }
+}
+
+// A green has one hole a day, and neither a flag nor a pin gives way, so they can only share a day
+// if they're in the same place.
+fn is_in_a_pins_way(hole: Hole, green: Green, later: Tournament, delay: Int) -> Bool {
+  hole.origin == :by_hand
+    and later.has_round_on(hole.day)
+    and not green.holes.any(pin => pin.day == hole.day - delay and pin.place == hole.place)
+}
+
 // Fails if the tournament can't be removed. Its committee may have a sheet for a later round.
 pub fn check_removal(plan: Plan, removed: Tournament) {
   claim succeeds

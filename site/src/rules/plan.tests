@@ -155,6 +155,7 @@ type Step =
   | tournament(day: u8, rounds: RoundCount)
   | pin(day: u8, x: u8, y: u8)
   | propose(day: u8, is_whole_round: Bool)
+  | put_off(days: u8)
   | remove_tournament
 
 fn somewhere(x: u8, y: u8) -> Point { at(F64(x % 25), F64(y % 31)) }
@@ -200,6 +201,16 @@ fn after_step(plan: Plan, step: Step) -> Plan {
         return copy plan
       }
     }
+    :put_off(days) => {
+      tournament = plan.course.tournaments.last() else return copy plan
+      course = drafts.with_tournament_put_off(
+        plan,
+        tournament,
+        tournament.first_day + 1 + days % 8,
+      ) catch _ {
+        return copy plan
+      }
+    }
     :remove_tournament => course = drafts.without_tournament(
       plan,
       plan.course.tournaments.last() else return copy plan,
@@ -221,6 +232,12 @@ test "whatever has been done, planning again changes nothing" (steps: [Step; 4])
   expect Plan.of(plan.course, plan.today) == plan
 }
 
+// The day that a round has gone to, if its tournament has been put off.
+fn same_round(before: Plan, after: Plan, day: Day) -> Day {
+  index = before.course.tournaments.find_where(it => it.has_round_on(day)) else return day
+  day + after.course.tournaments[index].first_day - before.course.tournaments[index].first_day
+}
+
 // The ticket's two rules that must hold, measured without the planner's own checks.
 test "whatever is done, no suggestion harms a pin, and no pin moves unless it's asked to" (
   steps: [Step; 4],
@@ -236,7 +253,7 @@ test "whatever is done, no suggestion harms a pin, and no pin moves unless it's 
       if step is not (:flag(_, _, _) | :pin(_, _, _) | :propose(_, _) | :remove_tournament) {
         for pin in before.course.greens[i].holes {
           if pin.origin == :pin and pin.day >= plan.today - 28 {
-            expect green.hole_on(pin.day) is some(now)
+            expect green.hole_on(same_round(before, plan, pin.day)) is some(now)
               and now.origin == :pin
               and now.place == pin.place
           }

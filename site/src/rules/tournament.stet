@@ -17,6 +17,9 @@ pub type Refusal =
   | round_count
   | has_a_round(Day)
   | printed(Day)
+  | under_way
+  | not_later_than(Day)
+  | has_a_flag(day: Day, index: Size)
   | gone
 
 pub fn Tournament.last_day(self) -> Day { @first_day + @rounds - 1 }
