@@ -158,13 +158,17 @@ pub fn replace_area(area: Area, replacement: Area?) {
 
 pub fn remove_green() -> Bool { adopt(now => drafts.without_green(now, @index)) }
 
-// Each of these three fails with a Refusal, and changes nothing, if it isn't allowed.
+// Each of these four fails with a Refusal, and changes nothing, if it isn't allowed.
 pub fn add_tournament(name: Str, first_day: Day, rounds: Int) -> Bool {
   adopt(now => drafts.with_tournament(now, name, first_day, rounds))
 }
 
 pub fn rename_tournament(renamed: Tournament, name: Str) -> Bool {
   adopt(now => drafts.with_tournament_renamed(now, renamed, name))
+}
+
+pub fn put_off_tournament(tournament: Tournament, first_day: Day) -> Bool {
+  adopt(now => drafts.with_tournament_put_off(now, tournament, first_day))
 }
 
 pub fn remove_tournament(removed: Tournament) -> Bool {

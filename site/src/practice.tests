@@ -66,6 +66,13 @@ pub fn plan_tournament(tab: BrowserTab, name: Str, first_date: Str, rounds: Str)
   tab.click("Save")
 }
 
+pub fn put_off(tab: BrowserTab, first_date: Str) {
+  tab.click("Tournaments")
+  tab.click("Put off Spring Open")
+  tab.type("New first day", first_date)
+  tab.click("Save")
+}
+
 // The pins that are saved for a day, in playing order.
 pub fn pins_on(tab: BrowserTab, day: Day) -> List<Hole> {
   saved_course(tab).greens.filter_map(green => green.hole_on(day)).filter(it => it.origin == :pin)

@@ -35,7 +35,7 @@ pub view HelpDialog() {
           <li>
             "Plan "
             <b>"Tournaments"</b>
-            " up to 120 days ahead. Each round gets its pins, and their turf is kept fresh."
+            " up to 120 days ahead. Each round gets its pins, and their turf is kept fresh. If it rains, put one off, and its pins go with it."
           </li>
           <li>
             "Print the "

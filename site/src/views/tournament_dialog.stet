@@ -1,17 +1,24 @@
-// The form for planning a tournament, or for renaming one.
+// The form for planning a tournament, renaming one or putting one off.
 import time
 import widgets/dialog
+import widgets/toasts
 import ../discarding { ReloadGuard, may_discard }
 import ../planner
-import ../rules/policy { date_of, day_of }
+import ../rules/policy { Day, date_of, day_of }
 import ../rules/tournament { Refusal, Tournament, tournament_on }
 import ../wording
 
-pub view TournamentDialog(renamed: Tournament?, on.close) {
-  var name: Text = renamed?.name else ""
-  var first_date: time.Date? = date_of(planner.plan.today + 14)
+pub type Editing = planning | renaming(Tournament) | putting_off(Tournament)
+
+pub view TournamentDialog(editing: Editing, on.close) {
+  var name: Text = if editing is :renaming(tournament) { tournament.name } else { "" }
+  var first_date: time.Date? = match editing {
+    :putting_off(tournament) => date_of(tournament.first_day).plus_days(1)
+    else => date_of(planner.plan.today + 14)
+  }
+
   var rounds: Int? = 1
-  var seen = copy renamed
+  var seen = copy editing
   var problem: Text? = none
 
   action dismiss() {
@@ -22,9 +29,19 @@ pub view TournamentDialog(renamed: Tournament?, on.close) {
 
   fn refuse(message: Str) { @problem = message }
 
+  // If this is none, the form says why.
+  fn typed_day() -> Day? {
+    day = day_of(@first_date else {
+      refuse("Choose a date.")
+      return none
+    })
+
+    if day is none { refuse("Check the year.") }
+    day
+  }
+
   fn add() {
-    first_day =
-      day_of(@first_date else return refuse("Choose a date.")) else return refuse("Check the year.")
+    first_day = typed_day() else return
     count = @rounds else return refuse(wording.refusal(:round_count))
     is_added = planner.add_tournament(@name, first_day, count) catch reason {
       return refuse(wording.refusal(reason))
@@ -38,28 +55,60 @@ pub view TournamentDialog(renamed: Tournament?, on.close) {
       refuse(wording.refusal(reason))
 
       // Having been told, they can rename it by saving again.
-      @seen = tournament_on(planner.tournaments, original.first_day) else original
+      @seen = :renaming(tournament_on(planner.tournaments, original.first_day) else original)
       return
     }
 
     if is_renamed { return on.close() }
     refuse(overtaken_message)
-    @seen = tournament_on(planner.tournaments, original.first_day) else original
+    @seen = :renaming(tournament_on(planner.tournaments, original.first_day) else original)
+  }
+
+  fn put_off(original: Tournament) {
+    first_day = typed_day() else return
+    is_put_off = planner.put_off_tournament(original, first_day) catch reason {
+      return refuse(wording.refusal(reason))
+    }
+
+    if not is_put_off { return refuse(overtaken_message) }
+    warning = if original.first_day == planner.plan.today { " Today's sheet has changed." } else { "" }
+    toasts.show("{original.name} now starts on {wording.weekday_and_date(first_day)}.{warning}")
+    on.close()
+  }
+
+  fn save() {
+    match copy @seen {
+      :planning => add()
+      :renaming(original) => rename(original)
+      :putting_off(original) => put_off(original)
+    }
   }
 
   <dialog.Dialog aria-labelledby="tournament-title" on.close={dismiss()}>
-    <form
-      id="tournament-form"
-      on.submit={if @seen is some(original) { rename(copy original) } else { add() }}
-    >
+    <form id="tournament-form" on.submit={save()}>
       <ReloadGuard form="tournament-form"/>
-      <h2 id="tournament-title">
-        if renamed is none { "Plan a tournament" } else { "Rename the tournament" }
-      </h2>
-      <label>"Name" <input name="name" value={edit @name}/></label>
-      if renamed is none {
-        <label>"First day" <input name="first_date" type="date" value={edit @first_date}/></label>
-        <label>"Rounds" <input name="rounds" inputmode="numeric" value={edit @rounds}/></label>
+      match @seen {
+        :planning => {
+          <h2 id="tournament-title">"Plan a tournament"</h2>
+          <label>"Name" <input name="name" value={edit @name}/></label>
+          <label>"First day" <input name="first_date" type="date" value={edit @first_date}/></label>
+          <label>"Rounds" <input name="rounds" inputmode="numeric" value={edit @rounds}/></label>
+        }
+        :renaming(_) => {
+          <h2 id="tournament-title">"Rename the tournament"</h2>
+          <label>"Name" <input name="name" value={edit @name}/></label>
+        }
+        :putting_off(tournament) => {
+          <hgroup>
+            <h2 id="tournament-title">"Put the tournament off"</h2>
+            <p>
+              "{tournament.name} is to start on {wording.weekday_and_date(tournament.first_day)}. Its pins go with their rounds, and saved areas keep their dates."
+            </p>
+          </hgroup>
+          <label>
+            "New first day" <input name="first_date" type="date" value={edit @first_date}/>
+          </label>
+        }
       }
       if @problem is some(message) { <p class="danger" role="alert">{message}</p> }
       <footer>

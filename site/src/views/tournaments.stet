@@ -12,9 +12,7 @@ import ../rules/tournament { Tournament }
 import ../rules/zone { Depth, Side }
 import ../screens { Screen }
 import ../wording
-import ./tournament_dialog { TournamentDialog }
-
-type Editing = planning | renaming(Tournament)
+import ./tournament_dialog { Editing, TournamentDialog }
 
 pub view Tournaments() {
   live listed = planner.tournaments
@@ -22,6 +20,15 @@ pub view Tournaments() {
     .sorted_by(it => it.first_day)
 
   var editing: Editing? = none
+
+  fn ask_for_new_day(tournament: Tournament) {
+    drafts.check_putting_off(planner.plan, tournament) catch reason {
+      toasts.show("{tournament.name} can't be put off. {wording.refusal(reason)}", kind: :warning)
+      return
+    }
+
+    @editing = :putting_off(tournament)
+  }
 
   <div class="tournaments">
     <header>
@@ -34,10 +41,18 @@ pub view Tournaments() {
       </button>
     </header>
     if @listed.is_empty() { <p class="empty">"None is planned."</p> }
-    for tournament in @listed key tournament.first_day {
+    // Its name and its date can both change, and its buttons have to keep the focus.
+    for tournament in @listed key planner.tournaments.find(tournament) {
       <section class="panel" aria-label={tournament.name}>
         <header>
           <h3>{tournament.name}</h3>
+          <button
+            class="small"
+            aria-label="Put off {tournament.name}"
+            on.click={ask_for_new_day(tournament)}
+          >
+            "Put off"
+          </button>
           <button
             class="ghost icon"
             aria-label="Rename {tournament.name}"
@@ -60,10 +75,7 @@ pub view Tournaments() {
     }
   </div>
   if @editing is some(editing) {
-    <TournamentDialog
-      renamed={if editing is :renaming(tournament) { some(tournament) } else { none }}
-      on.close={@editing = none}
-    />
+    <TournamentDialog editing={editing} on.close={@editing = none}/>
   }
 }
 
