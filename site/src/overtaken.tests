@@ -5,6 +5,7 @@ import ./practice {
   course_of, open_course, pins_on, plan_tournament, saved_course, saved_text, spring_open, today,
   type_paces,
 }
+import ./rules/drafts
 import ./rules/fixtures { at, ground_of, level, oblong, oblong_green, plain_green, with_flag }
 import ./rules/green { Area, Green }
 import ./rules/plan { Course, Plan }
@@ -219,6 +220,48 @@ test "a rename waits to be asked again if another tab has renamed the tournament
   expect saved_course(tab) == theirs and tab.has_text(css("dialog"), "Another tab has")
   tab.click("Save")
   expect tab.texts(css(".tournaments h3")) == ["Ours"]
+}
+
+fn put_off_elsewhere(course: Course, first_day: Int) -> Course {
+  plan = Plan.of(course, today)
+  Plan.of(drafts.with_tournament_put_off(plan, course.tournaments[0], first_day), today).course
+}
+
+test "if another tab has put the tournament off, a change to it waits to be asked again" {
+  set_time_limit(120s)
+  theirs = put_off_elsewhere(with_a_tournament(), today + 4)
+  (tab, is_renaming) = (open_course(with_a_tournament()), each(false, true))
+  tab.click("Tournaments")
+  if is_renaming {
+    tab.click("Rename Spring Open")
+    tab.type("Name", "Ours")
+  } else {
+    tab.click("Put off Spring Open")
+    tab.type("New first day", "2027-03-10")
+  }
+
+  tab.store(:local, "course", saved_text(theirs), is_heard: each(false, true))
+  tab.click("Save")
+  expect saved_course(tab) == theirs and tab.has_text(css("dialog"), "Another tab has")
+  expect is_renaming or tab.has_text(css("dialog"), "is to start on Friday, Mar 5.")
+
+  tab.click("Save")
+  first_day = if is_renaming { today + 4 } else { today + 9 }
+  expect tab.texts(css(".tournaments h3")) == [if is_renaming { "Ours" } else { "Spring Open" }]
+  expect pins_on(tab, first_day)[0].place == theirs.greens[0].hole_on(today + 4)?.place
+}
+
+test "a round that another tab prints, or a midnight, stops a tournament from being put off" {
+  set_time_limit(120s)
+  (first, second) = (open_course(spring_open([plain_green()], today, 2)), open_tab("/"))
+  first.click("Tournaments")
+  first.click("Put off Spring Open")
+  is_printed = each(false, true)
+  if is_printed { second.press("ctrl+p") } else { wait(16h) }
+  saved = saved_course(first)
+  first.click("Save")
+  expect saved_course(first) == saved
+  expect first.has_text(css("dialog"), if is_printed { "is printed." } else { "has been played." })
 }
 
 test "a round that another tab prints while the question is up stops the removal" {

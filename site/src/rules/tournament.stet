@@ -45,6 +45,17 @@ pub fn tournament_on(tournaments: [Tournament], day: Int) -> Tournament? {
   tournaments.first_where(it => it.has_round_on(day))
 }
 
+// What one of the tournaments in `before` has become, now that it may have been put off or renamed.
+// Another may have its name, or have been put off to its old day.
+pub fn Tournament.found_again(self, before: [Tournament], now: [Tournament]) -> Tournament? {
+  if now.has(self) { return copy self }
+  changed = now.filter(it => not before.has(it))
+  if changed.first_where(it => it.name == @name) is some(put_off) { return put_off }
+  changed.first_where(
+    it => it.first_day == @first_day and before.all(other => other.name != it.name)
+  )
+}
+
 // The days of the rounds that haven't been played, in order.
 pub fn rounds_from(tournaments: [Tournament], today: Day) -> List<Day> {
   claim every day: Day {

@@ -131,3 +131,14 @@ test "a stopgap keeps off held turf, as it would a saved area" {
   expect hole.origin == :stopgap and pins_of(green).size == 2
   expect pins_of(green).all(pin => not pin.place.spot.is_within(300, hole.place.spot))
 }
+
+test "a tournament is found again by its name or its day, though another has one of those" {
+  (ours, namesake) = (open_from(monday + 9, 2), open_from(monday + 30, 2))
+  cup = Tournament { ..open_from(monday + 2, 2), name: "Cup" }
+  (later, renamed) = (open_from(monday + 12, 2), Tournament { ..ours, name: "Easter" })
+  (before, cup_on_our_day) = ([cup, namesake, ours], Tournament { ..cup, first_day: monday + 9 })
+  expect ours.found_again(before, [cup, open_from(monday + 31, 2), ours]) == ours
+  expect ours.found_again(before, [cup, namesake, renamed]) == renamed
+  expect ours.found_again(before, [cup_on_our_day, namesake, later]) == later
+  expect ours.found_again(before, [cup_on_our_day, namesake]) is none
+}

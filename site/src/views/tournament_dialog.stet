@@ -5,7 +5,7 @@ import widgets/toasts
 import ../discarding { ReloadGuard, may_discard }
 import ../planner
 import ../rules/policy { Day, date_of, day_of }
-import ../rules/tournament { Refusal, Tournament, tournament_on }
+import ../rules/tournament { Refusal, Tournament }
 import ../wording
 
 pub type Editing = planning | renaming(Tournament) | putting_off(Tournament)
@@ -19,6 +19,7 @@ pub view TournamentDialog(editing: Editing, on.close) {
 
   var rounds: Int? = 1
   var seen = copy editing
+  var seen_among = copy planner.tournaments
   var problem: Text? = none
 
   action dismiss() {
@@ -50,27 +51,30 @@ pub view TournamentDialog(editing: Editing, on.close) {
     if is_added { on.close() } else { refuse(overtaken_message) }
   }
 
+  // Having been told of another tab's change, they can go ahead by saving again.
+  fn refuse_and_catch_up(message: Str) {
+    refuse(message)
+    if edit @seen is :renaming(it) | :putting_off(it) {
+      it = it.found_again(@seen_among, planner.tournaments) else return
+      @seen_among = planner.tournaments
+    }
+  }
+
   fn rename(original: Tournament) {
     is_renamed = planner.rename_tournament(original, @name) catch reason {
-      refuse(wording.refusal(reason))
-
-      // Having been told, they can rename it by saving again.
-      @seen = :renaming(tournament_on(planner.tournaments, original.first_day) else original)
-      return
+      return refuse_and_catch_up(wording.refusal(reason))
     }
 
-    if is_renamed { return on.close() }
-    refuse(overtaken_message)
-    @seen = :renaming(tournament_on(planner.tournaments, original.first_day) else original)
+    if is_renamed { on.close() } else { refuse_and_catch_up(overtaken_message) }
   }
 
   fn put_off(original: Tournament) {
     first_day = typed_day() else return
     is_put_off = planner.put_off_tournament(original, first_day) catch reason {
-      return refuse(wording.refusal(reason))
+      return refuse_and_catch_up(wording.refusal(reason))
     }
 
-    if not is_put_off { return refuse(overtaken_message) }
+    if not is_put_off { return refuse_and_catch_up(overtaken_message) }
     warning = if original.first_day == planner.plan.today { " Today's sheet has changed." } else { "" }
     toasts.show("{original.name} now starts on {wording.weekday_and_date(first_day)}.{warning}")
     on.close()
