@@ -46,29 +46,31 @@ pub view Tournaments() {
       <section class="panel" aria-label={tournament.name}>
         <header>
           <h3>{tournament.name}</h3>
-          <button
-            class="small"
-            aria-label="Put off {tournament.name}"
-            on.click={ask_for_new_day(tournament)}
-          >
-            "Put off"
-          </button>
-          <button
-            class="ghost icon"
-            aria-label="Rename {tournament.name}"
-            data-tip="Rename"
-            on.click={@editing = :renaming(tournament)}
-          >
-            <Icon name={icons.pencil}/>
-          </button>
-          <button
-            class="ghost icon"
-            aria-label="Remove {tournament.name}"
-            data-tip="Remove"
-            on.click={remove(tournament)}
-          >
-            <Icon name={icons.trash_2}/>
-          </button>
+          <span class="buttons">
+            <button
+              class="small"
+              aria-label="Put off {tournament.name}"
+              on.click={ask_for_new_day(tournament)}
+            >
+              "Put off"
+            </button>
+            <button
+              class="ghost icon"
+              aria-label="Rename {tournament.name}"
+              data-tip="Rename"
+              on.click={@editing = :renaming(tournament)}
+            >
+              <Icon name={icons.pencil}/>
+            </button>
+            <button
+              class="ghost icon"
+              aria-label="Remove {tournament.name}"
+              data-tip="Remove"
+              on.click={remove(tournament)}
+            >
+              <Icon name={icons.trash_2}/>
+            </button>
+          </span>
         </header>
         <Rounds tournament={tournament}/>
       </section>

@@ -110,3 +110,23 @@ test "removing asks first, keeps the past cups, and makes flags of today's pins"
   expect [2, 3, 4].map(days => now.hole_on(today + days)?.origin)
     == [some(Origin.by_hand), some(Origin.suggested), some(Origin.suggested)]
 }
+
+test "on a phone, the rounds and the name have room for their words" {
+  set_time_limit(5m)
+  tab = open_tab("/")
+  plan_tournament(tab, each("Spring Open", "Vereinsjugendmeisterschaft"), "2027-03-26", "3")
+  tab.click("Rules")
+  tab.type(css(".rules [max='10']"), "5")
+  tab.click("Apply")
+  tab.click("Tournaments")
+  expect tab.texts(css(".pins")).count(text => text.starts_with("Not fair on greens")) == 3
+
+  // What's on one line has no broken word, and nor does a list that's far wider than any of its
+  // own.
+  for width in [390, 360, 500, 670] {
+    tab.resize(width, 800)
+    expect tab.bounding_boxes(css("h3, td b, td .day, .badge")).all(box => box.height < 30.0)
+    expect tab.bounding_boxes(css(".pins")).all(box => box.width > 150.0)
+    expect not tab.overflows_horizontally(css("html"))
+  }
+}
