@@ -33,6 +33,13 @@ circle { fill: #111; }
 small { padding-top: 4px; color: #444; font-size: 11px; }
 strong { color: #b42318; font-size: 12px; }
 
+/* Print is beside the week's row alone, and a tournament's rounds go in a row below. */
+@media screen and (min-width: 621px) {
+  .controls { row-gap: 8px; }
+  .controls > :global(.strips) { display: contents; }
+  .controls > button { grid-area: 1 / 2; }
+}
+
 @media screen and (max-width: 620px) {
   .controls { grid-template-columns: minmax(0, 1fr); }
   .paper { padding: 12px; }

@@ -95,6 +95,22 @@ test "eighteen greens print on one page, without the controls" {
   expect paper.y + paper.height <= 965.0 and not tab.is_visible("Print")
 }
 
+test "Print is the same size on a round's sheet as on today's, in the week or beyond it" {
+  set_time_limit(5m)
+  tab = open_tab("/")
+  practice.plan_tournament(tab, "Spring Open", each("2027-03-26", "2027-03-03"), "3")
+  tab.click("Sheet for round 2 of Spring Open")
+  for width in [1280, 700, 390] {
+    tab.resize(width, 800)
+    on_round = tab.bounding_box("Print")
+    tab.click("Monday")
+    on_today = tab.bounding_box("Print")
+    expect (on_round.width, on_round.height) == (on_today.width, on_today.height)
+    tab.click("Tournaments")
+    tab.click("Sheet for round 2 of Spring Open")
+  }
+}
+
 test "a stopgap's mark is printed" {
   tab = open_course(course_of([oblong_green([])]))
   tab.click("Sheet")
