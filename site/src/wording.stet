@@ -46,8 +46,7 @@ pub fn refusal(reason: Refusal) -> Text {
     :printed(day) => "The sheet for {weekday_and_date(day)} is printed. Release that day first."
     :under_way => "Its first round has been played."
     :not_later_than(day) => "The new first day has to be later than {weekday_and_date(day)}."
-    :has_a_flag(day, index) =>
-      "Green {index + 1} has a flag that was placed by hand for {weekday_and_date(day)}. Have a spot suggested there first."
+    :has_a_flag(day, index) => "Green {index + 1} has a flag that was placed by hand for {weekday_and_date(day)}. Have a spot suggested there first."
     :gone => "Another tab has renamed, put off or removed this tournament."
   }
 }

@@ -340,9 +340,57 @@ pub fn with_tournament_renamed(plan: Plan, renamed: Tournament, name: Str) -> Co
   Course { ..plan.course, tournaments }
 }
 
+spec fn can_be_put_off(plan: Plan, tournament: Tournament) -> Bool {
+  plan.course.tournaments.has(tournament)
+    and tournament.first_day >= plan.today
+    and every day: Day {
+      if tournament.has_round_on(day) { not plan.is_printed(day) }
+    }
+}
+
+// Whether a round can move to this day from another. A flag that's there has to be on its pin.
+spec fn has_room_for_round(plan: Plan, day: Day, from: Int) -> Bool {
+  not is_round(plan.course.tournaments, day)
+    and not plan.is_printed(day)
+    and every green in plan.course.greens {
+      every flag in green.holes {
+        if flag.day == day and flag.origin == :by_hand {
+          any pin in green.holes { pin.day == from and pin.place == flag.place }
+        }
+      }
+    }
+}
+
+// Every pin has moved on by `delay` days, and is all that its new day has. Nothing is left on the
+// other old days, and the rest are as they were.
+pub spec fn moves_the_pins(
+  before: Green,
+  after: Green,
+  tournament: Tournament,
+  delay: Int,
+) -> Bool {
+  identical(after, Green { ..before, holes: after.holes })
+    and (every hole in before.holes {
+      if tournament.has_round_on(hole.day) {
+        after.holes.has(Hole { ..hole, day: hole.day + delay })
+      } else {
+        tournament.has_round_on(hole.day - delay) or after.holes.has(hole)
+      }
+    })
+    and every hole in after.holes {
+      if tournament.has_round_on(hole.day - delay) {
+        before.holes.has(Hole { ..hole, day: hole.day - delay })
+      } else {
+        not tournament.has_round_on(hole.day) and before.holes.has(hole)
+      }
+    }
+}
+
 // Fails if the tournament can't be put off to any day. A printed round is fixed until it's
 // released, even today's.
 pub fn check_putting_off(plan: Plan, tournament: Tournament) {
+  claim succeeds == can_be_put_off(plan, tournament)
+
   if not plan.course.tournaments.has(tournament) { fail Refusal.gone }
   if tournament.first_day < plan.today { fail Refusal.under_way }
   if tournament.days().first_where(day => plan.is_printed(day)) is some(day) {
@@ -353,45 +401,82 @@ pub fn check_putting_off(plan: Plan, tournament: Tournament) {
 // Each pin goes with its round, in place of that day's suggestion. The next plan fills the days
 // that are left empty.
 pub fn with_tournament_put_off(plan: Plan, tournament: Tournament, first_day: Day) -> Course {
+  spec days_later = first_day - tournament.first_day
+  claim succeeds
+    == (can_be_put_off(plan, tournament)
+      and tournament.first_day < first_day <= plan.today + 120
+      and every day: Day {
+        if first_day <= day < first_day + tournament.rounds {
+          tournament.has_round_on(day) or has_room_for_round(plan, day, day - days_later)
+        }
+      })
+
+  claim if succeeds {
+    identical(result, Course {
+      ..plan.course,
+      greens: result.greens,
+      tournaments: result.tournaments,
+    })
+      and result.tournaments.size == plan.course.tournaments.size
+      and (every i, before in plan.course.tournaments {
+        result.tournaments[i]
+          == if before == tournament { Tournament { ..before, first_day } } else { before }
+      })
+      and result.greens.size == plan.course.greens.size
+      and every i, green in plan.course.greens {
+        moves_the_pins(green, result.greens[i], tournament, days_later)
+      }
+  }
+
+  claim if succeeds { forgets_nothing(plan, result) }
+
   check_putting_off(plan, tournament)
   if first_day <= tournament.first_day { fail Refusal.not_later_than(tournament.first_day) }
   if first_day > plan.today + most_days_ahead { fail Refusal.too_far_ahead }
 
   later = Tournament { ..tournament, first_day }
   delay = first_day - tournament.first_day
-  new_days = later.days().filter(day => not tournament.has_round_on(day))
-  if new_days.first_where(day => is_round(plan.course.tournaments, day)) is some(day) {
-    fail Refusal.has_a_round(day)
+  for day in later.days() {
+    if not tournament.has_round_on(day) { check_room_for_round(plan, day, day - delay) }
   }
 
-  if new_days.first_where(day => plan.is_printed(day)) is some(day) { fail Refusal.printed(day) }
-  for index, green in plan.course.greens {
-    if green.holes.first_where(hole => is_in_a_pins_way(hole, green, later, delay)) is some(flag) {
-      fail Refusal.has_a_flag(flag.day, index)
-    }
-  }
-
-  greens = plan.course.greens.map(green => Green {
-    ..green,
-    holes: green.holes
-      .filter(hole => tournament.has_round_on(hole.day) or not later.has_round_on(hole.day))
-      .map(hole => if tournament.has_round_on(hole.day) {
-        Hole { ..hole, day: hole.day + delay }
-      } else {
-        hole
-      }),
-  })
-
+  greens = plan.course.greens.map(green => with_pins_moved(green, tournament, delay))
   tournaments = plan.course.tournaments.map(it => if it == tournament { later } else { it })
   Course { ..plan.course, greens, tournaments }
 }
 
 // A green has one hole a day, and neither a flag nor a pin gives way, so they can only share a day
 // if they're in the same place.
-fn is_in_a_pins_way(hole: Hole, green: Green, later: Tournament, delay: Int) -> Bool {
-  hole.origin == :by_hand
-    and later.has_round_on(hole.day)
-    and not green.holes.any(pin => pin.day == hole.day - delay and pin.place == hole.place)
+fn check_room_for_round(plan: Plan, day: Day, from: Int) {
+  claim succeeds == has_room_for_round(plan, day, from)
+
+  if is_round(plan.course.tournaments, day) { fail Refusal.has_a_round(day) }
+  if plan.is_printed(day) { fail Refusal.printed(day) }
+  for index, green in plan.course.greens {
+    is_in_the_way = green.holes.any(flag => {
+      flag.day == day
+        and flag.origin == :by_hand
+        and not green.holes.any(pin => pin.day == from and pin.place == flag.place)
+    })
+
+    if is_in_the_way { fail Refusal.has_a_flag(day, index) }
+  }
+}
+
+fn with_pins_moved(green: Green, tournament: Tournament, delay: Int) -> Green {
+  claim moves_the_pins(green, result, tournament, delay)
+
+  holes = green.holes
+    .filter(
+      hole => tournament.has_round_on(hole.day) or not tournament.has_round_on(hole.day - delay)
+    )
+    .map(hole => if tournament.has_round_on(hole.day) {
+      Hole { ..hole, day: hole.day + delay }
+    } else {
+      hole
+    })
+
+  Green { ..green, holes }
 }
 
 // Fails if the tournament can't be removed. Its committee may have a sheet for a later round.

@@ -1,6 +1,6 @@
 // The planner's promises in the greenkeeper's terms, for any plan that the page could ever hold.
 // They follow from the claim on Plan, and don't go through the checks in fairness.stet.
-import ./drafts { forgets_nothing }
+import ./drafts { forgets_nothing, with_tournament_put_off }
 import ./geometry { Point, pace }
 import ./green { Green, Hole }
 import ./ground { Ground }
@@ -13,7 +13,7 @@ import ./standards {
   is_saved_or_held, is_worn_out, wears_out, is_left_by_slope, is_no_worse, is_resting,
   keeps_its_distance, meets_every_rule,
 }
-import ./tournament { is_round }
+import ./tournament { Tournament, is_round }
 import ./wear
 
 spec fn is_planned(plan: Plan, green: Green, hole: Hole) -> Bool {
@@ -239,6 +239,81 @@ pub proof fn a_pin_stays_put(course: Course, today: Day, index: Size, pin: Hole)
 
   planning_fits_the_flag(course, today, index, pin)
   if ground.places.has(pin.place) { a_place_is_its_own_nearest(ground, pin.place) }
+}
+
+// Once a tournament has been put off and the week planned again, each of its pins is on the same
+// spot in the same round. The other tournaments' pins are on the same spots and days.
+pub proof fn putting_off_moves_no_pin(
+  before: Plan,
+  tournament: Tournament,
+  first_day: Day,
+  index: Size,
+  pin: Hole,
+  day: Day,
+) {
+  require index < before.course.greens.size and before.course.greens[index].holes.has(pin)
+  require pin.origin == :pin and pin.day >= before.today
+  require day
+    == if tournament.has_round_on(pin.day) {
+      first_day + pin.day - tournament.first_day
+    } else {
+      pin.day
+    }
+
+  claim if with_tournament_put_off(before, tournament, first_day) returns draft
+      and Plan.of(draft, before.today) returns after {
+    after.course.greens[index].hole_on(day) is some(now)
+      and now.origin == :pin
+      and now.place.spot == pin.place.spot
+      and now.place.paces == pin.place.paces
+  }
+
+  if with_tournament_put_off(before, tournament, first_day) returns draft {
+    prove has_one_hole_on(before.course.greens[index], pin.day)
+    prove draft.greens[index].hole_on(day) == Hole { ..pin, day }
+    prove is_round(draft.tournaments, day)
+    a_pin_stays_put(draft, before.today, index, Hole { ..pin, day })
+  }
+}
+
+// All of its rounds move, on every green. A day that it leaves has no pin, unless another
+// tournament has a round that day.
+pub proof fn a_tournament_is_put_off_whole(
+  before: Plan,
+  tournament: Tournament,
+  first_day: Day,
+  green: Green,
+  hole: Hole,
+) {
+  claim if with_tournament_put_off(before, tournament, first_day) returns draft
+      and Plan.of(draft, before.today) returns after {
+    after.course.tournaments.has(Tournament { ..tournament, first_day })
+      and not after.course.tournaments.has(tournament)
+      and if is_planned(after, green, hole) {
+        (hole.origin == :pin)
+          == (first_day <= hole.day < first_day + tournament.rounds
+            or any other in before.course.tournaments {
+              other != tournament and other.has_round_on(hole.day)
+            })
+      }
+  }
+}
+
+// No printed sheet is made wrong, and each cup that was chosen by hand is still to be cut.
+pub proof fn putting_off_loses_no_flag_and_no_sheet(
+  before: Plan,
+  tournament: Tournament,
+  first_day: Day,
+  index: Size,
+  hole: Hole,
+) {
+  require index < before.course.greens.size and before.course.greens[index].holes.has(hole)
+  claim if with_tournament_put_off(before, tournament, first_day) returns draft {
+    (hole.printed_paces is none or draft.greens[index].holes.has(hole))
+      and (hole.origin != :by_hand or any now in draft.greens[index].holes {
+        now.day == hole.day and now.place == hole.place and now.origin is :by_hand | :pin
+      })
+  }
 }
 
 proof fn a_place_is_its_own_nearest(ground: Ground, place: Place) {

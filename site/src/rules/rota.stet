@@ -49,9 +49,15 @@ pub spec fn has_its_pins(green: Green, tournaments: [Tournament], today: Day) ->
     and every hole in green.holes {
       if hole.day >= today {
         (hole.origin == :pin) == is_round(tournaments, hole.day)
-          and (hole.origin != :pin or green.ground.places.has(hole.place))
+          and (hole.origin != :pin or is_on_its_place(green, hole))
       }
     }
+}
+
+// If the outline has shifted the pin, it has gone no farther than it had to.
+spec fn is_on_its_place(green: Green, pin: Hole) -> Bool {
+  green.ground.places.has(pin.place)
+    and if pin.shifted_from is some(spot) { pin.place == green.ground.place_nearest(spot) }
 }
 
 // No hole is forgotten while its turf could still be recovering, and no hole that was placed by
@@ -237,7 +243,7 @@ fn record_and_pins(
       if hole.day >= today {
         (hole.origin == :pin) == rounds[..done].has(hole.day)
           and if hole.origin == :pin {
-            green.ground.places.has(hole.place)
+            is_on_its_place(green, hole)
           } else {
             not is_in_week(hole.day, today)
           }
@@ -272,7 +278,7 @@ fn is_remembered(hole: Hole, green: Green, today: Day) -> Bool {
 }
 
 fn pin_for(green: Green, day: Day, proposal: fn(Day) -> Point) -> Hole {
-  claim result.day == day and result.origin == :pin and green.ground.places.has(result.place)
+  claim result.day == day and result.origin == :pin and is_on_its_place(green, result)
   claim if green.hole_on(day) is some(hole) and hole.is_fixed() {
     result == Hole { ..hole.fitted_to(green.ground), origin: :pin }
   }

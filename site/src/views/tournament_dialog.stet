@@ -75,7 +75,12 @@ pub view TournamentDialog(editing: Editing, on.close) {
     }
 
     if not is_put_off { return refuse_and_catch_up(overtaken_message) }
-    warning = if original.first_day == planner.plan.today { " Today's sheet has changed." } else { "" }
+    warning = if original.first_day == planner.plan.today {
+      " Today's sheet has changed."
+    } else {
+      ""
+    }
+
     toasts.show("{original.name} now starts on {wording.weekday_and_date(first_day)}.{warning}")
     on.close()
   }
