@@ -17,7 +17,7 @@ The first visit shows a sample course. The folder button starts your own, and ma
 - **Rules:** set the edge distance, the slope limit, the days of rest and the rounds that are played.
 - **Areas:** save a circle for a tournament, or close one for repair, until a date.
 - **Flags:** drag any day's flag, step it with the arrow keys or type its paces. The panel judges it as it moves, and the map can show the fair spots, the slope or the wear.
-- **Tournaments:** plan, rename or remove one, and see each round's balance and unfair pins. A round's buttons open it on Flags or on the Sheet.
+- **Tournaments:** plan, put off, rename or remove one, and see each round's balance and unfair pins. A round's buttons open it on Flags or on the Sheet.
 - **Week** shows every hole at once, and **Sheet** prints a day, which fixes its holes until the day is released. "18 · 6L" means 18 paces on from level with the front of the green, and then 6 in from its outermost left edge at that depth.
 
 ## The rules, and what's proved
@@ -37,9 +37,10 @@ The week's holes and the rounds' pins, on the screen and on the sheet, always co
 11. **No change on any screen loses a saved area, a past day's cup, a flag, a pin or a printed hole,** except those that it's asked to move, propose again, release or remove. That covers a new survey, suggesting again and any screen that's added later, since planner.stet sends each change through drafts.stet. It leaves out what replaces the whole course: undo, redo and another tab's save, which are only tested, and a backup or a new course, which **is only opened after a yes.** That a screen names the right green, day or area is only tested, and so is planner.stet's planning and saving of the result.
 12. **Only the Rules screen changes the rules, and only the Survey screen's map and figures change a survey or an exit. Each changes the rules or one green, and nothing else.** Like rule 11, this leaves out what replaces the whole course. That those screens save what was entered, for the right green, is only tested.
 13. **The page never prints without fixing the day. That fixes every one of its holes, in the same place and with the same mark.** That the next planning then moves no other day's hole is only tested. **A printed hole keeps its spot and its paces through any planning, for as long as the outline gives the green that place,** and otherwise shifts as rule 10 says. **A release moves nothing by itself, and a flag that was placed by hand still is, as is a pin. When a change gives a printed hole other paces, its day is reported.** Showing that as a notice to print again is only tested.
-14. **Planning leaves a pin where it is, and a new outline only shifts it as rule 10 says.** With rule 11, that means it stays until it's moved or proposed again, or its tournament is removed.
+14. **Planning leaves a pin where it is, and a new outline only shifts it as rule 10 says.** With rule 11, that means it stays until it's moved or proposed again, or its tournament is removed. Putting the tournament off changes only its day.
 15. **A proposed pin is fair, counting only the holes that won't give way, or else no place is and it's in the least bad one.** That's proved of each round's proposal, and of the pins that are proposed again. Handing a new tournament's or a new green's proposals to the plan is only tested. So are the four preferences, which are compared with plain versions or known answers.
 16. **A tournament is accepted exactly when it has a name, starts from tomorrow to 120 days ahead, and has 1 to 4 rounds, none on a day that's printed or has a round. Renaming changes only its name. It's only removed after a yes, and never while a round after today is printed, and then only its pins for later days go. A printed round is never proposed again as a whole.** Reading the form, and the reasons that are shown, are only tested.
+17. **After a tournament is put off and the week is planned again, each of its pins has the same spot and paces in the same round, and the other tournaments' pins still to come are as they were. It's put off whole: it keeps its name and its number of rounds, every green's pins move with it, and the days that it leaves keep no pin to rest as a cup. No saved area or printed hole changes, and no flag is lost,** though one that's on the pin's spot becomes the pin. **It's accepted exactly when its first day isn't over, none of its rounds is printed, the new first day is later and at most 120 days ahead, and no new day is printed, has another round, or has a hand-placed flag anywhere but on that round's pin.** Reading the form, the reasons and notices that are shown, that a refusal saves nothing, and Undo are only tested.
 
 The proofs take these as given:
 - `Point.distance_squared` is the square of the distance between two points. The other measures that the claims use, such as the distance to an edge and the steepest slope in a circle, have claims of their own.
@@ -61,6 +62,7 @@ The rest is only tested: balance and rotation, which are preferences among the f
 These were left open, and decided here:
 - **A printed round stops a tournament from being put off,** even today's, since its sheet is fixed until it's released. Release the day first. Its new days can't be printed either, or have another tournament's round.
 - **So does a flag that was placed by hand on one of its new days,** since a green has one hole a day, the pin can't move, and rule 11 loses no flag. The reason names the green and the day, so that the flag can be given up for a suggestion. A flag that's already on the pin's spot just becomes the pin.
+- **Putting off has a notice of its own,** which gives the new first day, and says if today's sheet has changed. As when a tournament is planned, the suggestions that its pins replace aren't counted as having changed position.
 - **A hole is judged with the holes before it,** so when two together wear a pin out, the later one is at fault. A fair suggestion therefore stays even if a later flag tips the pin over, and that flag is marked. A new suggestion leaves room for such a flag where it can.
 - **A new green's pins are proposed before it has any heights,** so they're marked. They stay put through its survey like any others, so have them proposed again afterwards. A green gets no pin for a round that's been played.
 - **A round is balanced whenever its greens' best places allow it,** with as few repeated zones as that leaves. If it can't be, each green avoids its other rounds' zones, and then evens the round out as far as it can. Rounds are proposed in order, with no looking ahead.
