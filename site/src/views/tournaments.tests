@@ -130,3 +130,14 @@ test "on a phone, the rounds and the name have room for their words" {
     expect not tab.overflows_horizontally(css("html"))
   }
 }
+
+test "the form for putting a tournament off fits a phone, however long the name is" {
+  set_time_limit(120s)
+  var course = spring_open([plain_green()], today + 9, 1)
+  course.tournaments[0].name = "Championship".repeat(6)
+  tab = open_course(course)
+  tab.resize(360, 740)
+  tab.click("Tournaments")
+  tab.click("Put off {course.tournaments[0].name}")
+  expect not tab.overflows_horizontally(css("dialog"))
+}
