@@ -22,32 +22,57 @@ The first visit shows a sample course. The folder button starts your own, and ma
 
 ## The rules, and what's proved
 
-The week's holes and the rounds' pins, on the screen and on the sheet, always come from a `Plan`. The rules in bold are proved, and the words after each say where its proof stops. In site/src/rules, standards.stet says what "fair" and "least bad" mean, and promises.stet states most of what follows.
+A day's hole is a *suggestion* if the page chose a fair place for it, and a *stopgap* if no place was fair. It's a *flag* if it was placed by hand, and a *pin* if it's for a tournament's round. Its *cup* then rests for some days. *Planning* fills in the missing holes and replaces the unfair suggestions, and it follows every change.
+
+The rules in bold are proved, and the words after each say where its proof stops. In site/src/rules, standards.stet says what "fair" and "least bad" mean, and promises.stet states most of what follows. The rules share three gaps:
+- *What the page knows.* They go by the survey that was entered, and take each planned hole to be the one that was cut.
+- *The screens.* The proofs are about how a plan is made and changed. It's only tested that a button asks for the right change, for the right green and day, and that the result is saved. So are reading what's typed, and showing the paces, marks, reasons and notices.
+- *Replacing the whole course.* Undo, redo, another tab's save, a backup and a new course can each take away or move anything. The rules on what is kept, 10 to 14, leave that step out.
 
 1. **Each green has exactly one hole on each of the seven days, and on each round that's still to be played. It's a pin on a round's day, and on no other.**
-2. **A hole's paces lead to its spot,** to a hundredth of a pace. Holes only go a whole number of paces from the edges, so nothing is rounded for the sheet. Writing those numbers on the sheet is only tested, and so is telling the inside of an outline from the outside.
-3. **A suggested hole is at least the required distance from every part of the outline.** Making a curved outline from the surveyed points is only tested.
-4. **No ground within the set radius of a suggested hole is over the slope limit, or has an unknown slope.** That's by the slope that the page works out for each square pace. Working it out from the spot heights is only tested, including which squares are too far from them to be known, and that it's never gentler than two readings round the hole show. A bump between two readings can't be seen.
-5. **A suggested hole is outside every saved area, clear of every cup that's still resting, and on turf that's under the wear limit. It's never on turf that's held for a pin, and never brings a pin to the wear limit with the earlier holes and the other pins.** The amount of wear is an estimate. **A cup has its day's full wear on the next morning, and a green has none once all its cups have rested.** The rest of the formula is only tested.
-6. **A green only goes without a suggestion when its hole is a pin or was placed by hand or printed, or none of its whole-pace places is fair.** A place is fair if it meets rules 3 to 5, and nothing more is asked of it. **No whole-pace place is left out,** though which are inside the outline is only tested.
-7. **A stopgap is in the least bad place,** by the seven steps below. So **it's never in a saved area or on held turf if there's a place outside them all, it has at most a pace less room from the edge than any such place, up to the edge distance, and it's never on steep or unknown ground when step 2 leaves a gentle place.**
-8. **A hole is marked as not fair exactly when it breaks one of rules 3 to 5,** apart from a flag or a pin in a tournament's area on its day, and a pin on turf that's held for another. So a stopgap always is, and a suggestion never is. That's proved of the answers that the screens and the sheet ask for, and drawing the mark is only tested.
-9. **A green's outline, slopes and places always come from its current survey,** and the outline's edges don't cross. Telling whether two edges meet is only tested, and so is reading the figures that are typed.
-10. **Planning keeps the last 28 days' holes, each green's latest 56 cups, the saved areas, the tournaments and their pins, the flags that were placed by hand, the printed holes, and each suggestion that's still fair, unless its day becomes a round.** Up to 124 past pins don't count toward the 56. It makes up no old cups and no flags. **However often the outline changes, a hole that's kept is on the whole-pace place that's nearest to where it was put or last printed.** **When planning gives a hole other paces, its day is reported.** Showing that as a notice is only tested.
-11. **No change on any screen loses a saved area, a past day's cup, a flag, a pin or a printed hole,** except those that it's asked to move, propose again, release or remove. That covers a new survey, suggesting again and any screen that's added later, since planner.stet sends each change through drafts.stet. It leaves out what replaces the whole course: undo, redo and another tab's save, which are only tested, and a backup or a new course, which **is only opened after a yes.** That a screen names the right green, day or area is only tested, and so is planner.stet's planning and saving of the result.
-12. **Only the Rules screen changes the rules, and only the Survey screen's map and figures change a survey or an exit. Each changes the rules or one green, and nothing else.** Like rule 11, this leaves out what replaces the whole course. That those screens save what was entered, for the right green, is only tested.
-13. **The page never prints without fixing the day. That fixes every one of its holes, in the same place and with the same mark.** That the next planning then moves no other day's hole is only tested. **A printed hole keeps its spot and its paces through any planning, for as long as the outline gives the green that place,** and otherwise shifts as rule 10 says. **A release moves nothing by itself, and a flag that was placed by hand still is, as is a pin. When a change gives a printed hole other paces, its day is reported.** Showing that as a notice to print again is only tested.
-14. **Planning leaves a pin where it is, and a new outline only shifts it as rule 10 says.** With rule 11, that means it stays until it's moved or proposed again, or its tournament is removed. Putting the tournament off changes only its day.
-15. **A proposed pin is fair, counting only the holes that won't give way, or else no place is and it's in the least bad one.** That's proved of each round's proposal, and of the pins that are proposed again. Handing a new tournament's or a new green's proposals to the plan is only tested. So are the four preferences, which are compared with plain versions or known answers.
-16. **A tournament is accepted exactly when it has a name, starts from tomorrow to 120 days ahead, and has 1 to 4 rounds, none on a day that's printed or has a round. Renaming changes only its name. It's only removed after a yes, and never while a round after today is printed, and then only its pins for later days go. A printed round is never proposed again as a whole.** Reading the form, and the reasons that are shown, are only tested.
-17. **After a tournament is put off and the week is planned again, each of its pins has the same spot and paces in the same round, and the other tournaments' pins still to come are as they were. It's put off whole: it keeps its name and its number of rounds, every green's pins move with it, and the days that it leaves keep no pin to rest as a cup. No saved area or printed hole changes, and no flag is lost,** though one that's on the pin's spot becomes the pin. **It's accepted exactly when its first day isn't over, none of its rounds is printed, the new first day is later and at most 120 days ahead, and no new day is printed, has another round, or has a hand-placed flag anywhere but on that round's pin.** Reading the form, the reasons and notices that are shown, that a refusal saves nothing, and Undo are only tested.
+2. **A hole's paces lead to its spot,** to a hundredth of a pace. Holes only go on *places*, which are a whole number of paces from the edges, so nothing is rounded for the sheet. Telling the inside of an outline from the outside is only tested.
+3. **A suggestion is at least the required distance from every part of the outline.** Making a curved outline from the surveyed points is only tested.
+4. **No ground within the set radius of a suggestion is over the slope limit, or has an unknown slope.** That goes by the slope that the page works out for each square pace. Working it out from the spot heights is only tested, and so is telling which squares are too far from them to be known. A bump or a step between two readings can't be seen.
+5. **A suggestion is outside every saved area, clear of every cup that's still resting, and on turf that's under the wear limit.**
+   - **It's never on turf that's held for a pin. Nor does its wear bring a pin to the limit, counting the earlier holes and the other pins.** A flag, a printed hole, a stopgap or another pin can still wear a pin out.
+   - Wear is an estimate. **A cup has its day's full wear on the next morning, and a green has none once all its cups have rested.** The rest of the formula is only tested.
+6. **A green only gets a stopgap when none of its places is fair.** A place is fair if it meets rules 3 to 5. **Every place is tried.**
+7. **A stopgap is in the least bad place,** by the seven steps below.
+   - **It's outside the saved areas and the held turf, if any place is.**
+   - **It's at most a pace nearer the edge than any place outside them,** where room beyond the edge distance doesn't count.
+   - **It's on gentle ground, if steps 1 and 2 leave any.**
+8. **A hole is marked as not fair exactly when it breaks one of rules 3 to 5. So a stopgap always is, and a suggestion never is.** There are two exceptions. A flag or a pin may be in a tournament's area on that area's day. And if a pin crowds or wears out a later pin, it's the later one that's marked.
+9. **A green's outline, slopes and places always come from its current survey, and the outline's edges don't cross.** Telling whether two edges meet is only tested.
+10. **Planning keeps the saved areas, the tournaments, the pins, the flags and the printed holes.**
+    - **It keeps each suggestion that's still fair, unless its day becomes a round.**
+    - **It keeps the last 28 days' cups, and each green's latest 56,** not counting up to 124 past pins. **It makes up no old cups and no flags.**
+    - **However often the outline changes, a coming hole that's kept is on the place nearest to where it was put or last printed.**
+    - **When planning gives a hole other paces, its day is picked for a notice.** That leaves out the suggestions that you ask to have made again, and those that a tournament's pins replace.
+11. **No change loses a saved area, a past cup, a flag, a pin or a printed hole,** except those that it's asked to move, propose again, release or remove. That includes a new survey, and suggesting again. **A backup or a new course is only opened after a yes.**
+12. **Only the Rules screen changes the rules, and only the Survey screen changes a survey or an exit. Each changes just the rules or one green.** Planning may then move holes, as rule 10 allows.
+13. **Fixing a day for its sheet fixes every one of its holes, in the same place and with the same mark.** Print and Ctrl+P fix the day before they print, and that's only tested, as is that no other day's hole then moves. Printing from the browser's own menu fixes nothing.
+    - **A printed hole keeps its spot and its paces for as long as the outline gives the green that place,** and otherwise shifts as rule 10 says.
+    - **When a change gives a printed hole other paces, its day is picked for a notice to print again.** There's no such notice if it only stops being fair.
+    - **Releasing a day leaves its flags and pins as they are, and moves no hole by itself.** Planning then replaces any other hole that isn't fair.
+14. **Planning leaves a pin where it is, and a new outline only shifts it as rule 10 says.** With rule 11, that means it stays until it's moved or proposed again, or its tournament is removed.
+15. **A proposed pin is in a fair place, or in the least bad one if there's none. That counts only the earlier holes that won't give way:** past ones, today's, flags, printed holes and pins.
+    - So the stopgaps before it can still wear it out, and it can spoil a later flag, printed hole or pin. Rule 8 marks those.
+    - That's proved of each proposal, and of the pins that are proposed again. It's only tested that a new tournament or a new green gets the pins that were proposed, and that they follow the four preferences below.
+16. **A tournament is accepted exactly when it has a name, starts from tomorrow to 120 days ahead, and has 1 to 4 rounds, none on a day that's printed or has a round.**
+    - **Renaming changes only its name.**
+    - **It's only removed after a yes, and never while a round after today is printed. Only its pins for later days go with it.**
+    - **A printed round is never proposed again as a whole.**
+17. **After a tournament is put off, each of its pins has the same spot and paces in the same round.**
+    - **It's put off whole. It keeps its name and its number of rounds, every green's pins move with it, and none stays behind to rest as a cup.** It's only tested that a refusal saves nothing, and that one Undo takes it back.
+    - **No saved area, printed hole or other tournament's pin moves, and no flag is lost,** though a flag that's on the pin's spot becomes the pin. Any pin, flag or printed hole may stop being fair, and rule 8 then marks it.
+    - **It's accepted exactly when all of these hold:** its first day isn't over, and none of its rounds is printed; the new first day is later, and at most 120 days ahead; and no new day is printed, has another tournament's round, or has a flag anywhere but on that round's pin.
 
 The proofs take these as given:
 - `Point.distance_squared` is the square of the distance between two points. The other measures that the claims use, such as the distance to an edge and the steepest slope in a circle, have claims of their own.
 - A call returns, and doesn't panic. The types' ranges, and that a flag's day is in the plan, are checked at run time.
 - Rules 11 to 13, and the yes in rule 16, rest on Stet's model of a page, which is experimental.
 
-The rest is only tested: balance and rotation, which are preferences among the fair places and not guarantees; finding today's date; and everything else that the page draws, saves and does. The tests compare the inside of an outline, the curves, the slopes and the wear with plain versions or known answers.
+The rest is only tested: balance and rotation, which are preferences among the fair places and not guarantees; finding today's date; and everything else that the page draws, saves and does. The tests compare the inside of an outline, the curves, the slopes and the wear with plain versions or known answers. They also check that the slope round a hole is never gentler than two readings there show.
 
 ## Tournaments
 
