@@ -42,3 +42,41 @@ Each of these was seen. None is counted as a bug, since README.md allows it or a
 7. **How should a wrong date be recovered from?** If the device said March 20 when a sheet was printed, and is then put right, putting a tournament off to March 20 is refused with "Release that day first". No screen can reach that day until it's in the week. And after 60 days of use with the date a year ahead, the old cups and a hand-placed flag had gone. After 21 days they were safe, as README.md says.
 8. **Which day should be chosen after a put-off?** Open round 2's sheet of a tournament from March 26, put it off to April 2, and press Ctrl+P. That prints and fixes Sunday, March 7, which nobody chose.
 9. **Does the sheet have to fit one page?** It takes two with 19 greens or more, and on Letter paper with 18 greens and a course name of 59 characters.
+
+## 2027-01-09, a second review, at faa23eb
+
+This one looked where the first didn't: slope, wear, the Survey and Areas screens, and other devices. Two more bugs were seen, and the first breaks the spec's promise of gentle ground. The code hasn't changed since the first review, so its three bugs weren't tried again.
+
+As above, today is Monday, March 1, 2027, and the rules are the default ones. Each case starts from a first visit.
+
+### What was tried
+
+All of it was through the served page, in Chromium.
+- A year on the sample, a day at a time. A separate script checked each of the 6,570 holes for wear, and for slope against the formula that the sample's heights come from. Every day was balanced, and there was no stopgap. Unrounded, the worst wear was 103% of the limit. For the slope, see question 1.
+- About 45 surveys of sloping and tiered greens, L-shaped greens, and a survey from another fixed mark.
+- Five languages and time zones, decimal commas, paces from the far side and off the green, double clicks, touch, Ctrl+P in a field and in a dialog, printing in dark mode, full storage, and choosing the same backup twice. Only touch raised anything that could hurt, in question 4.
+- Large courses. With 18 greens, each 40 paces across, everything took about a second or less. With 36 that were 118 across, had 200 readings and were too steep everywhere, a reload took 30 seconds and a change 11. No real course is like that.
+
+### Bugs, worst first
+
+**1. A tier makes the steep ground beside it pass as gentle, and holes are suggested there.**
+- *Input:* Start a course with one green. Give it a straight-edged outline of `0, 0`, `25, 0`, `25, 30` and `0, 30`, with readings every 5 paces, as the page advises. Each row is level across. From front to back, the rows are at 0, 16, 32, 93, 109, 125 and 141 cm. That's an even 3.5% slope, with a tier between 10 and 15 paces on.
+- *Right answer:* Seven stopgaps, marked "Not fair". Each row is at least 3.5% above the one before, the limit is 3.0%, and no reading shows any gentler ground. The spec says that a suggestion always has gentle ground all around it. The page does give seven stopgaps without the tier, for rows at 0, 16, 32, 48, 64, 80 and 96. This isn't the unseen step of README.md's rule 4, since the readings show the tier and the holes aren't on it.
+- *What happened:* All seven days got suggestions. Today's is 19 · 6R, "Suggested, and fair", with a slope of "2.6% at most", and the sheet has no mark. The rows on each side of it, at 15 and 20 paces on, differ by 3.5%. A tier of 15 cm is enough on a 3.3% slope (rows at 0, 15, 30, 60, 75, 90 and 105), and it happened with readings 3 and 6 paces apart too.
+
+**2. Suggesting again wears out printed holes and flags that were fair.**
+- *Input:* On the sample, print Sunday, March 7. On Week, press "Suggest again from tomorrow" twice. Pressing "Keep it here" for each of Sunday's 18 holes, in place of printing, does it too.
+- *Right answer:* Sunday's holes are still fair. Help says to place flags, "and it plans round them", and the week that was replaced shows that it can. README.md says that such a hole is marked if it isn't fair, but not that the page's own choice may spoil it when there's room elsewhere.
+- *What happened:* Green 18's Saturday suggestion went to 27 · 5R, one of 184 fair spots, and Sunday's 24 · 4R went from 44% of the wear limit to 111%. Green 11's went from 32% to 100%. Both are marked as not fair on the screen, but there's no notice, and the paper shows them as fair. In 30 presses, 14 left at least one printed hole unfair.
+
+### For the owner to decide
+
+Each of these was seen. None is counted as a bug, since README.md allows it or an owner could want it.
+
+1. **Should a suggestion keep a margin under the slope limit?** This adds to the first review's question 6. On the sample's own ground, with its readings 5 paces apart, 220 of the year's 6,570 suggestions were over 3.0%. The worst was green 5's 20 · 5L, which the page calls "2.9% at most" and is really 4.3%.
+2. **Should a new survey warn that it leaves the areas behind?** On a level 24 by 30 green, close an area of radius 5 in the middle. Paste the same survey, measured from the middle of the front and not from its left corner. The area is now on the right edge, and Tuesday's suggestion, 16 · 8R, is on the turf that was closed. Flags, pins and old cups stay behind too: a pin went from 17 · 10R to 17 · 1R. The notice only counts the holes that moved.
+3. **Should a tournament's area be kept fresh, as well as free of holes?** Suggestions go right up to its rim, and their cups rest the turf inside it. Open the sample each day until March 16, without planning a tournament. Of the 28 places in green 16's "Club Championship" area, 25 are then resting or worn out.
+4. **Should a swipe over the map move a flag?** On a phone 390 by 800, the map takes nearly half of the first screen. Swiping up from the green, to scroll, moved today's printed hole from 14 · 11L to 28 · 8R. There was a passing notice to print again.
+5. **Should an earlier suggestion give way to a flag, as it does to a pin?** On the sample, put green 1's Friday flag at 7 · 8R. It's marked as "Near the cup of Mar 3, which is still recovering", though that's only Wednesday's suggestion, and hasn't been cut.
+6. **Should "Remove this green" ask first?** It takes the survey, the cups and the pins in one click, and after a reload Undo can't bring them back. The later greens are renumbered, and a green can only be added at the end. If today was printed, there's a passing notice to print again, and then the Sheet names no green.
+7. **Should a place count as fair if a small slip in pacing leads far from it?** Take a level green with the outline `0, 0`, `30, 0`, `30, 15.1`, `20, 15.1`, `20, 30` and `0, 30`. There 15 · 14R is fair. Someone who walks a fifth of a pace too far on measures from the other edge, and ends 10 paces away. Only the sheet's small drawing would tell them.
