@@ -86,3 +86,19 @@ pub fn with_pin(green: Green, day: Day, spot: Point) -> Green {
   changed.set_hole(Hole { day, place: green.ground.place_nearest(spot), origin: :pin })
   changed
 }
+
+// This is 25 paces wide and 30 deep, with a reading every five. Each of its seven rows is level, at
+// a height in centimeters. Turned, it rises from left to right.
+pub fn stepped_green(rows: [Int; 7], is_turned: Bool = false) -> Green {
+  var heights = List<SpotHeight>()
+  for row, centimeters in rows {
+    for along in 0..=25 by 5 {
+      (x, y) = if is_turned { (5 * row, along) } else { (along, 5 * row) }
+      heights.push(SpotHeight { spot: at(F64(x), F64(y)), height: 10 * centimeters })
+    }
+  }
+
+  (width, depth) = if is_turned { (30.0, 25.0) } else { (25.0, 30.0) }
+  corners = [at(0, 0), at(width, 0), at(width, depth), at(0, depth)]
+  Green { ground: Frozen.of(ground_of(corners, heights)), exit: at(width / 2.0, 0) }
+}

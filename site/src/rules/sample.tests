@@ -32,3 +32,13 @@ test "a new course is balanced in its first week, once its greens have been surv
 
   expect plan.days().filter(day => not plan.tally(day).is_balanced()) == []
 }
+
+test "the sample's first week has no stopgap, and each of its days is balanced" {
+  set_time_limit(120s)
+  march_1 = monday + 56
+  plan = Plan.of(sample_course(march_1), march_1)
+  for day in plan.days() {
+    expect plan.holes_on(day).all(hole => hole.origin == :suggested)
+    expect plan.tally(day).is_balanced()
+  }
+}
