@@ -145,3 +145,79 @@ test "a square's slope is that of its steepest corner, on every side of the orig
     it => terrain.slope_at(it) else 0
   ) == [32, 44, 25, 40]
 }
+
+// With so few positions, readings are often in a line, or on one circle.
+type Step = Int where -3 <= it <= 3
+
+// The middle of the circle through three readings, and the slope of the plane through them, in
+// tenths of a percent. It's none if they're in a line.
+fn circle_and_plane(a: SpotHeight, b: SpotHeight, c: SpotHeight) -> (F64, F64, F64)? {
+  [(bx, by, bz), (cx, cy, cz)] = [b, c].map(it => {
+    (F64(it.spot.x - a.spot.x), F64(it.spot.y - a.spot.y), F64(it.height - a.height))
+  }) else return none
+
+  upright = bx * cy - by * cx
+  if upright == 0.0 { return none }
+  (b2, c2) = (bx * bx + by * by, cx * cx + cy * cy)
+  (
+    F64(a.spot.x) + (cy * b2 - by * c2) / upright / 2.0,
+    F64(a.spot.y) + (bx * c2 - cx * b2) / upright / 2.0,
+    (by * cz - bz * cy).hypot(bz * cx - bx * cz) / upright.abs() * 109.36,
+  )
+}
+
+// Each three readings whose circle has no other inside it, and the flat slope through them.
+fn plain_facets(heights: [SpotHeight]) -> List<([Point; 3], F64)> {
+  var found = List<([Point; 3], F64)>()
+  for i, a in heights {
+    for j, b in heights[..i] {
+      for c in heights[..j] {
+        (x, y, slope) = circle_and_plane(a, b, c) else continue
+        radius = (F64(a.spot.x) - x).hypot(F64(a.spot.y) - y)
+        if heights.all(it => (F64(it.spot.x) - x).hypot(F64(it.spot.y) - y) > radius - 1e-6) {
+          found.push(([a.spot, b.spot, c.spot], slope))
+        }
+      }
+    }
+  }
+
+  found
+}
+
+// Points all over a triangle, including its corners and its sides.
+fn points_among(corners: [Point; 3]) -> List<Point> {
+  var points = List<Point>()
+  for one in 0..=10 {
+    for two in 0..=10 - one {
+      weights = [one, two, 10 - one - two]
+      points.push(Point {
+        x: [0, 1, 2].sum(i => weights[i] * corners[i].x) / 10,
+        y: [0, 1, 2].sum(i => weights[i] * corners[i].y) / 10,
+      })
+    }
+  }
+
+  points
+}
+
+test "no ground among three neighboring readings is gentler than the flat slope through them" (
+  readings: [(Step, Step, u8); 10],
+  spacing: Spacing,
+  left: Hundredths,
+  front: Hundredths,
+) {
+  // The readings are on tens of hundredths, so that `points_among` has nothing to round.
+  var heights = List<SpotHeight>()
+  for (x, y, height) in readings {
+    spot = Point { x: 10 * (left + x * (spacing / 10)), y: 10 * (front + y * (spacing / 10)) }
+    if heights.all(it => it.spot != spot) { heights.push(SpotHeight { spot, height }) }
+  }
+
+  bounds = Bounds { left: -1200, right: 2200, front: -1200, back: 2200 }
+  terrain = Terrain.over(bounds, heights) else return
+  for (corners, flat) in plain_facets(heights) {
+    for point in points_among(corners) {
+      if terrain.slope_at(point) is some(slope) { expect F64(slope) >= flat }
+    }
+  }
+}
