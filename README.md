@@ -32,7 +32,10 @@ The rules in bold are proved, and the words after each say where its proof stops
 1. **Each green has exactly one hole on each of the seven days, and on each round that's still to be played. It's a pin on a round's day, and on no other.**
 2. **A hole's paces lead to its spot,** to a hundredth of a pace. Holes only go on *places*, which are a whole number of paces from the edges, so nothing is rounded for the sheet. Telling the inside of an outline from the outside is only tested.
 3. **A suggestion is at least the required distance from every part of the outline.** Making a curved outline from the surveyed points is only tested.
-4. **No ground within the set radius of a suggestion is over the slope limit, or has an unknown slope.** That goes by the slope that the page works out for each square pace. Working it out from the spot heights is only tested, and so is telling which squares are too far from them to be known. A bump or a step between two readings can't be seen.
+4. **No ground within the set radius of a suggestion is over the slope limit, or has an unknown slope.** That goes by the slope that the page works out for each square pace.
+   - **Ground that lies among three neighboring readings never counts as gentler than the flat slope through those three. So no suggestion has such ground within the radius, if that slope is over the limit.** Three readings are *neighbors* if they aren't in a line, and no other is inside the circle through them. On a grid, that's any three corners of a cell.
+   - Ground counts as steeper where a smooth surface through the readings is. That's only tested. So are the formulas for the circle and the flat slope, and telling which squares are too far from the readings to be known.
+   - A bump, a hollow or a step between readings can still be missed, since a rise is taken to be spread over the whole gap. So can a bank just outside the outermost readings, where only the smooth surface counts.
 5. **A suggestion is outside every saved area, clear of every cup that's still resting, and on turf that's under the wear limit.**
    - **It's never on turf that's held for a pin. Nor does its wear bring a pin to the limit, counting the earlier holes and the other pins.** A flag, a printed hole, a stopgap or another pin can still wear a pin out.
    - Wear is an estimate. **A cup has its day's full wear on the next morning, and a green has none once all its cups have rested.** The rest of the formula is only tested.

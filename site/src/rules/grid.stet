@@ -7,11 +7,18 @@ pub type Line = Int where -100 <= it <= 100
 pub type Grid<T: Copy + Owned> { pub readonly extent: Extent, values: List<T> }
 
 pub fn Grid.of<T: Copy + Owned>(extent: Extent, value_at: fn(Int, Int) -> T) -> Grid<T> {
-  var values = List<T>()
-  for row in extent.first_row..=extent.last_row {
-    for column in extent.first_column..=extent.last_column { values.push(value_at(column, row)) }
+  claim every column: Int {
+    every row: Int {
+      if result.get(column, row) is some(value) { identical(value, value_at(column, row)) }
+    }
   }
 
+  width = max(0, extent.last_column - extent.first_column + 1)
+  depth = max(0, extent.last_row - extent.first_row + 1)
+  values = List.filled_by(
+    width * depth,
+    i => value_at(extent.first_column + i % width, extent.first_row + i / width),
+  )
   Grid { extent, values }
 }
 

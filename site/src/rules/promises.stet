@@ -1,6 +1,7 @@
 // The planner's promises in the greenkeeper's terms, for any plan that the page could ever hold.
 // They follow from the claim on Plan, and don't go through the checks in fairness.stet.
 import ./drafts { forgets_nothing, with_tournament_put_off }
+import ./facets { Facet }
 import ./geometry { Point, pace }
 import ./green { Green, Hole }
 import ./ground { Ground }
@@ -13,6 +14,7 @@ import ./standards {
   is_saved_or_held, is_worn_out, wears_out, is_left_by_slope, is_no_worse, is_resting,
   keeps_its_distance, meets_every_rule,
 }
+import ./terrain { flat_slope }
 import ./tournament { Tournament, is_round }
 import ./wear
 
@@ -75,6 +77,22 @@ pub proof fn a_suggestion_has_gentle_ground_all_round(
     and slope <= plan.course.policy.max_slope
 
   prove has_gentle_ground(green, plan.course.policy, hole.place.spot)
+}
+
+// This one goes by the readings themselves, whatever the surface between them is taken to be.
+pub proof fn a_suggestion_is_not_among_steep_readings(
+  plan: Plan,
+  green: Green,
+  hole: Hole,
+  near: Point,
+  facet: Facet,
+) {
+  require is_planned(plan, green, hole) and hole.origin == :suggested
+  require near.is_within(plan.course.policy.gentle_radius * pace, hole.place.spot)
+  require facet.is_one_of(green.ground.survey.heights) and facet.holds(near)
+  claim flat_slope(facet) <= plan.course.policy.max_slope
+
+  a_suggestion_has_gentle_ground_all_round(plan, green, hole, near)
 }
 
 pub proof fn a_suggestion_keeps_out_of_saved_areas(plan: Plan, green: Green, hole: Hole) {

@@ -15,15 +15,16 @@ fn stopgap_on(green: Green, policy: Policy = Policy {}) -> Point {
 fn steep_green() -> Green { oblong_green(heights_of((_, y) => 100.0 * y - y * y)) }
 
 test "a stopgap takes the gentlest ground that keeps the edge distance" {
-  expect stopgap_on(steep_green()).y == 2600
+  // The rows from 24 to 27 paces on rise 5.4%, and those before them 6.1%, which is too much more.
+  expect stopgap_on(steep_green()).y == 2500
 }
 
 test "steeper ground is better than a saved area" {
   area = Area { name: "Back", purpose: :repair, center: at(12, 30), radius: 15, last_day: monday }
 
-  // Four paces from the sides, the area reaches down to 17.3 paces on. Each pace nearer the front
-  // is 0.22 points steeper, so two more rows are within half a point.
-  expect stopgap_on(Green { ..steep_green(), areas: [area] }).y == 1500
+  // Four paces from the sides, the area reaches down to 17.3 paces on. The rows from 15 to 18 rise
+  // 7.4%, and those before them 8.0%, so only one more pace is within half a point.
+  expect stopgap_on(Green { ..steep_green(), areas: [area] }).y == 1600
 }
 
 test "steep ground is better than ground that nobody has surveyed" {

@@ -1,4 +1,5 @@
 // How steep the ground is, worked out for each square pace.
+import ./facets { Facet, facets_of }
 import ./geometry { Length, Point, is_in_circle, pace }
 import ./grid { Extent, Grid }
 import ./hull { Hull }
@@ -25,6 +26,19 @@ pub type Slope = Int
 pub type Terrain { pub readonly heights: Grid<F64>, pub readonly slopes: Grid<Slope?> }
 
 pub fn Terrain.over(bounds: Bounds, spot_heights: [SpotHeight]) -> Terrain? {
+  // No ground among three neighboring readings is gentler than the flat slope through them.
+  claim if result is some(terrain) {
+    every facet: Facet {
+      every point: Point {
+        if facet.is_one_of(spot_heights)
+            and facet.holds(point)
+            and terrain.slope_under(point.x, point.y) is some(slope) {
+          slope >= flat_slope(facet)
+        }
+      }
+    }
+  }
+
   surface = try Surface.through(spot_heights)
   squares = Extent {
     first_column: square_of(bounds.left) - border,
@@ -49,13 +63,50 @@ pub fn Terrain.over(bounds: Bounds, spot_heights: [SpotHeight]) -> Terrain? {
     }
   })
 
-  missed = missed_slopes(spot_heights, from_corners)
+  (missed, flat) = (missed_slopes(spot_heights, from_corners), flat_slopes(spot_heights))
   slopes = Grid.of(squares, (column, row) => {
     slope = from_corners.get(column, row) else panic("the two grids have the same squares")
-    slope.map(it => max(it, missed.get((column, row)) else 0))
+    shown = max(missed.get((column, row)) else 0, flat.get((column, row)) else 0)
+    slope.map(it => max(it, shown))
   })
 
   Terrain { heights, slopes }
+}
+
+// The smooth surface overshoots at a tier, and is then too flat beside it. So each square gets the
+// steepest flat slope of the neighboring readings that it lies among.
+fn flat_slopes(spot_heights: [SpotHeight]) -> Map<(Int, Int), Slope> {
+  claim every facet: Facet {
+    if facet.is_one_of(spot_heights) { allows_for(result, facet) }
+  }
+
+  var flat = Map<(Int, Int), Slope>()
+  facets = facets_of(spot_heights)
+  for done, facet in facets {
+    invariant every earlier in facets[..done] { allows_for(flat, earlier) }
+
+    (slope, squares) = (flat_slope(facet), facet.squares())
+    for i, square in squares {
+      invariant every earlier in facets[..done] { allows_for(flat, earlier) }
+      invariant every earlier in squares[..i] { (flat.get(earlier) else 0) >= slope }
+
+      flat[square] = max(slope, flat.get(square) else 0)
+    }
+  }
+
+  flat
+}
+
+spec fn allows_for(slopes: Map<(Int, Int), Slope>, facet: Facet) -> Bool {
+  every point: Point {
+    if facet.holds(point) {
+      (slopes.get((square_of(point.x), square_of(point.y))) else 0) >= flat_slope(facet)
+    }
+  }
+}
+
+pub fn flat_slope(facet: Facet) -> Slope {
+  slope_of(facet.rise()) else panic("neighbors aren't in a line")
 }
 
 // Two readings that are farther apart than this can't both be in the ground round one hole.
