@@ -57,6 +57,12 @@ pub fn type_paces(tab: BrowserTab, on_paces: Str, across: Str, edge: Str) {
   tab.click("Move")
 }
 
+pub fn apply_edge_distance(tab: BrowserTab, paces: Str) {
+  tab.click("Rules")
+  tab.type(css(".rules section:first-child label:first-of-type input"), paces)
+  tab.click("Apply")
+}
+
 pub fn plan_tournament(tab: BrowserTab, name: Str, first_date: Str, rounds: Str) {
   tab.click("Tournaments")
   tab.click("Plan a tournament")

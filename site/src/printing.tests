@@ -1,8 +1,8 @@
 // Printing a day's sheet fixes its holes, whatever is done on the other screens.
 import test_tabs { BrowserTab, css, open_tab, wait }
 import ./practice {
-  all_paces, course_of, open_course, open_practice, pins_on, plan_tournament, spring_open,
-  saved_course, saved_text, today, type_paces, verdict,
+  all_paces, apply_edge_distance, course_of, open_course, open_practice, pins_on, plan_tournament,
+  spring_open, saved_course, saved_text, today, type_paces, verdict,
 }
 import ./rules/fixtures { at, level, oblong_green, plain_green, with_pin }
 import ./rules/geometry { pace }
@@ -15,12 +15,6 @@ with test_tabs
 fn print(tab: BrowserTab) {
   tab.click("Sheet")
   tab.click("Print")
-}
-
-fn apply_edge_distance(tab: BrowserTab, paces: Str) {
-  tab.click("Rules")
-  tab.type(css(".rules section:first-child label:first-of-type input"), paces)
-  tab.click("Apply")
 }
 
 fn saved_holes(tab: BrowserTab, day: Int) -> List<Hole> {
