@@ -344,3 +344,70 @@ test "the largest survey can be planned" {
   course = Course { name: "Vast", greens: [Green { ground: Frozen.of(ground), exit: at(60, 0) }] }
   expect Plan.of(course, monday).course.greens[0].holes.all(hole => hole.origin == :suggested)
 }
+
+type Width = Int where 8 <= it <= 24
+type Depth30 = Int where 16 <= it <= 30
+
+// A level green whose exit is anywhere on its edge. On a narrow one, most paths cross a flag.
+fn strip_green(width: Int, depth: Int, exit: Point) -> Green {
+  (right, back) = (F64(width), F64(depth))
+  spots =
+    [0.0, right / 2.0, right].flat_map(x => [0.0, back / 3.0, back / 1.5, back].map(y => at(x, y)))
+  ground = ground_of(
+    [at(0, 0), at(right, 0), at(right, back), at(0, back)],
+    spots.map(spot => SpotHeight { spot, height: 0 }),
+  )
+  Green { ground: Frozen.of(ground), exit: ground.outline.edge_point_nearest(exit) }
+}
+
+fn days_marked(green: Green, policy: Policy) -> List<Day> {
+  green.holes
+    .filter(hole => not problems_with(green, policy, hole).is_empty())
+    .map(hole => hole.day)
+}
+
+// Whether moving just this hole would take the mark off a later fixed one, and mark no other.
+fn spoils_needlessly(green: Green, policy: Policy, hole: Hole) -> Bool {
+  marked = days_marked(green, policy)
+  spoiled = green.holes.filter(it => it.day > hole.day and it.is_fixed() and marked.has(it.day))
+  not spoiled.is_empty() and green.ground.places.any(place => {
+    var other = copy green
+    other.set_hole(Hole { ..hole, place })
+    left = days_marked(other, policy)
+    left.all(day => marked.has(day)) and spoiled.any(it => not left.has(it.day))
+  })
+}
+
+test "no new suggestion spoils a flag, a printed hole or a pin that another place would spare" (
+  width: Width,
+  depth: Depth30,
+  exit: (u8, u8),
+  steps: [Step; 2],
+  fixed: [(u8, Bool); 2],
+  cleared: (u8, u8),
+) {
+  set_time_limit(120s)
+  green = strip_green(width, depth, somewhere(exit.0, exit.1))
+  var plan = Plan.of(Course { name: "One", greens: [green] }, monday)
+  for step in steps { plan = after_step(plan, step) }
+  for (choice, is_printed) in fixed {
+    day = plan.last_day() - choice % 4
+    plan = Plan.of(
+      if is_printed {
+        drafts.with_day_printed(plan, day)
+      } else {
+        drafts.with_flag(plan, 0, day, plan.holes_on(day)[0].place.spot)
+      },
+      plan.today,
+    )
+  }
+
+  draft =
+    drafts.without_suggestions(plan, plan.today + cleared.0 % 4, plan.last_day() - cleared.1 % 4)
+  after = Plan.of(draft, plan.today).course.greens[0]
+  for hole in after.holes {
+    if hole.origin == :suggested and not draft.greens[0].holes.has(hole) {
+      expect not spoils_needlessly(after, draft.policy, hole)
+    }
+  }
+}
