@@ -69,6 +69,10 @@ The rules in bold are proved, and the words after each say where its proof stops
     - **It's put off whole. It keeps its name and its number of rounds, every green's pins move with it, and none stays behind to rest as a cup.** It's only tested that a refusal saves nothing, and that one Undo takes it back.
     - **No saved area, printed hole or other tournament's pin moves, and no flag is lost,** though a flag that's on the pin's spot becomes the pin. Any pin, flag or printed hole may stop being fair, and rule 8 then marks it.
     - **It's accepted exactly when all of these hold:** its first day isn't over, and none of its rounds is printed; the new first day is later, and at most 120 days ahead; and no new day is printed, has another tournament's round, or has a flag anywhere but on that round's pin.
+18. **A new suggestion never spoils a flag, a printed hole or a pin in its days of rest, if another fair place would leave that fair with no other hole having to move or be marked.** That comes before balance and rotation.
+    - It's proved for a green that has no stopgap that week, and only tested for one that has. A stopgap can itself spoil a later hole.
+    - It's about moving one suggestion. Each is first put where it spoils the fewest later holes, and finding those is only tested. On a cramped green, a hole can be spoiled that only moving several would have spared.
+    - A fair suggestion that's already there doesn't move for a later flag, as rule 10 says.
 
 The proofs take these as given:
 - `Point.distance_squared` is the square of the distance between two points. The other measures that the claims use, such as the distance to an edge and the steepest slope in a circle, have claims of their own.

@@ -139,6 +139,15 @@ pub fn Green.set_hole(edit self, hole: Hole) {
   @holes.push(hole)
 }
 
+// The green with one of its holes replaced by a suggestion for the same day.
+pub fn Green.with_suggestion_at(self, index: Size, place: Place) -> Green {
+  require index < @holes.size
+
+  var moved = copy self
+  moved.holes[index] = Hole { day: @holes[index].day, place, origin: :suggested }
+  moved
+}
+
 pub fn Green.clear_hole(edit self, day: Day) {
   claim identical(self, Green { ..old self, holes: @holes })
   claim @holes == (old @holes).filter(hole => hole.day != day)

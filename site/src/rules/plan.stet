@@ -11,6 +11,7 @@ import ./rota {
   days_planned, has_its_pins, has_one_hole_on, invents_nothing, is_in_week, is_settled,
   keeps_fair_suggestions, keeps_the_record, settle,
 }
+import ./second_look { reconsidered, spoils_nothing_needlessly }
 import ./standards { breaks_a_rule }
 import ./tournament { Tournament, is_round, rounds_from }
 import ./zone { Tally }
@@ -78,16 +79,29 @@ pub fn Plan.of(course: Course, today: Day) -> Plan {
     keeps_fair_suggestions(course.greens[i], green, course.policy, today)
   }
 
+  claim every i, green in result.course.greens {
+    spoils_nothing_needlessly(course.greens[i], green, course.policy, today)
+  }
+
   var greens = proposals.with_missing_pins(course, today)
   for i in 0..greens.size {
     preferences =
       week_from(today).map(day => Preference(greens, i, course.policy, day, course.seed))
-    greens[i] = settle(
+    week = settle(
       course.greens[i],
       course.tournaments,
       course.policy,
       today,
       day => greens[i].hole_on(day)?.place.spot else panic("no pin was proposed"),
+      (green, day, place) => preferences[day - today].cost(green, place),
+    )
+
+    greens[i] = reconsidered(
+      course.greens[i],
+      week,
+      course.tournaments,
+      course.policy,
+      today,
       (green, day, place) => preferences[day - today].cost(green, place),
     )
   }

@@ -346,7 +346,7 @@ test "the largest survey can be planned" {
 }
 
 type Width = Int where 8 <= it <= 24
-type Depth30 = Int where 16 <= it <= 30
+type Length = Int where 16 <= it <= 30
 
 // A level green whose exit is anywhere on its edge. On a narrow one, most paths cross a flag.
 fn strip_green(width: Int, depth: Int, exit: Point) -> Green {
@@ -366,21 +366,29 @@ fn days_marked(green: Green, policy: Policy) -> List<Day> {
     .map(hole => hole.day)
 }
 
-// Whether moving just this hole would take the mark off a later fixed one, and mark no other.
-fn spoils_needlessly(green: Green, policy: Policy, hole: Hole) -> Bool {
+// Whether there's a plan that differs in just this hole, which takes the mark off a later fixed one
+// and marks no other.
+fn spoils_needlessly(plan: Plan, hole: Hole) -> Bool {
+  (green, policy) = (plan.course.greens[0], plan.course.policy)
   marked = days_marked(green, policy)
   spoiled = green.holes.filter(it => it.day > hole.day and it.is_fixed() and marked.has(it.day))
   not spoiled.is_empty() and green.ground.places.any(place => {
-    var other = copy green
-    other.set_hole(Hole { ..hole, place })
+    other = Green {
+      ..green,
+      holes: green.holes.map(it => if it == hole { Hole { ..hole, place } } else { it }),
+    }
+
     left = days_marked(other, policy)
-    left.all(day => marked.has(day)) and spoiled.any(it => not left.has(it.day))
+    course = Course { ..plan.course, greens: [other] }
+    left.all(day => marked.has(day))
+      and spoiled.any(it => not left.has(it.day))
+      and Plan.of(course, plan.today).course == course
   })
 }
 
 test "no new suggestion spoils a flag, a printed hole or a pin that another place would spare" (
   width: Width,
-  depth: Depth30,
+  depth: Length,
   exit: (u8, u8),
   steps: [Step; 2],
   fixed: [(u8, Bool); 2],
@@ -404,10 +412,17 @@ test "no new suggestion spoils a flag, a printed hole or a pin that another plac
 
   draft =
     drafts.without_suggestions(plan, plan.today + cleared.0 % 4, plan.last_day() - cleared.1 % 4)
-  after = Plan.of(draft, plan.today).course.greens[0]
-  for hole in after.holes {
+  after = Plan.of(draft, plan.today)
+  for hole in after.course.greens[0].holes {
     if hole.origin == :suggested and not draft.greens[0].holes.has(hole) {
-      expect not spoils_needlessly(after, draft.policy, hole)
+      expect not spoils_needlessly(after, hole)
     }
   }
+}
+
+test "on a narrow green, an early suggestion leaves a flag the wear that a later one has to add" {
+  var plan = Plan.of(Course { name: "One", greens: [strip_green(10, 30, at(0, 0))] }, monday)
+  plan = Plan.of(drafts.with_day_printed(plan, monday + 6), monday)
+  plan = Plan.of(drafts.without_suggestions(plan, monday, monday + 6), monday)
+  expect plan.days().all(day => plan.unfair_greens(day).is_empty())
 }

@@ -8,7 +8,9 @@ import ./ground { Ground }
 import ./paces { Paces, Place, is_whole_pace_place, leads_to }
 import ./plan { Course, Plan }
 import ./policy { Day, Policy }
-import ./rota { has_one_hole_on, is_settled, is_sound }
+import ./rota { has_one_hole_on, is_in_week, is_settled, is_sound, keeps_fair_suggestions }
+import ./second_look { has_fair_suggestions, is_new_suggestion, spoils_nothing_needlessly }
+import ./sparing { does_less_harm }
 import ./standards {
   breaks_a_rule, has_gentle_ground, is_in_a_plug, is_in_saved_area, is_left_by_room,
   is_saved_or_held, is_worn_out, wears_out, is_left_by_slope, is_no_worse, is_resting,
@@ -159,6 +161,57 @@ proof fn wear_adds_up(holes: [Hole], green: Green, policy: Policy, last: Hole, p
 
 spec fn wear_on(pin: Hole, hole: Hole, green: Green, policy: Policy) -> Int {
   wear.wear_from(hole, green.exit, policy, pin.day, pin.place.spot)
+}
+
+// Try any other place for a suggestion that planning has just made. If a later flag, printed hole
+// or pin would then be fair and isn't now, some other hole would pay for it: it would stop being
+// fair, or be a fair suggestion that has lost its spot.
+pub proof fn a_new_suggestion_spoils_no_hole_needlessly(
+  course: Course,
+  today: Day,
+  index: Size,
+  green: Green,
+  at: Size,
+  place: Place,
+  flag: Hole,
+) {
+  require index < course.greens.size and at < green.holes.size and green.ground.places.has(place)
+  require every hole in green.holes { hole.origin != :stopgap or hole.day < today }
+
+  spec rules = course.policy
+  spec day = green.holes[at].day
+
+  require is_new_suggestion(course.greens[index], today, green.holes[at])
+  require green.holes.has(flag) and flag.origin is :by_hand | :printed | :pin
+  require day < flag.day <= day + rules.rest_days and breaks_a_rule(green, rules, flag)
+
+  claim if Plan.of(course, today) returns plan
+      and identical(plan.course.greens[index], green)
+      and green.with_suggestion_at(at, place) returns moved
+      and not breaks_a_rule(moved, rules, flag) {
+    (any hole in green.holes {
+      breaks_a_rule(moved, rules, hole) and not breaks_a_rule(green, rules, hole)
+    })
+      or (any hole in moved.holes {
+        hole.origin == :suggested
+          and is_in_week(hole.day, today)
+          and breaks_a_rule(moved, rules, hole)
+      })
+      or not keeps_fair_suggestions(course.greens[index], moved, rules, today)
+  }
+
+  if Plan.of(course, today) returns plan and identical(plan.course.greens[index], green) {
+    prove spoils_nothing_needlessly(course.greens[index], green, rules, today)
+    if green.with_suggestion_at(at, place) returns moved {
+      prove not (does_less_harm(moved, green, rules, day)
+        and has_fair_suggestions(course.greens[index], moved, rules, today))
+      prove every hole in moved.holes {
+        if hole.origin == :suggested and not breaks_a_rule(moved, rules, hole) {
+          meets_every_rule(moved, rules, hole.day, hole.place.spot)
+        }
+      }
+    }
+  }
 }
 
 // The promises above go by what a plan holds. This one goes by what the plan before it held, so

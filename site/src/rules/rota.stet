@@ -1,11 +1,12 @@
 // Gives a green its hole for each day of the week. What's preferred comes from the caller, and can
-// only choose among the places that are fair. It also keeps one pin for each round, however far
-// off.
+// only choose among the fair places that spoil the fewest later holes. It also keeps one pin for
+// each round, however far off.
 import ./fairness { is_fair }
 import ./geometry { Point }
 import ./green { Green, Hole, Origin }
 import ./paces { Place }
 import ./policy { Day, Policy, longest_rest }
+import ./sparing { Outlook }
 import ./standards {
   is_least_bad, is_left_by_areas, is_left_by_room, is_left_by_slope, is_no_worse, is_resting,
   last_used, meets_every_rule,
@@ -140,7 +141,7 @@ pub spec fn keeps_fair_suggestions(
   }
 }
 
-spec fn stays_if_fair(green: Green, policy: Policy, planned: Hole?, hole: Hole) -> Bool {
+pub spec fn stays_if_fair(green: Green, policy: Policy, planned: Hole?, hole: Hole) -> Bool {
   some(was) = planned else return true
   place = green.ground.place_nearest(was.chosen_spot())
   if was.origin != :suggested or not meets_every_rule(green, policy, hole.day, place.spot) {
@@ -167,6 +168,7 @@ pub fn settle(
   claim invents_nothing(green, result, today)
   claim keeps_fair_suggestions(green, result, policy, today)
 
+  coming = week_as_planned(green, tournaments, today)
   var settled = record_and_pins(green, tournaments, today, proposal)
   for day in today..today + days_planned {
     invariant every hole in settled.holes {
@@ -179,11 +181,14 @@ pub fn settle(
       is_round(tournaments, earlier) or keeps_the_flag(green, settled, earlier)
     }
 
+    invariant every earlier in today..day { has_one_hole_on(settled, earlier) }
     invariant has_its_pins(settled, tournaments, today)
     invariant keeps_fair_suggestions(green, settled, policy, today)
 
     if is_round(tournaments, day) { continue }
-    next = hole_for(settled, policy, day, green.hole_on(day), place => cost(settled, day, place))
+    later = coming.filter(hole => hole.day > day)
+    next =
+      hole_for(settled, policy, day, green.hole_on(day), later, place => cost(settled, day, place))
     spec before = settled
     settled.holes.push(next)
     prove every hole in settled.holes {
@@ -211,6 +216,14 @@ pub fn settle(
   }
 
   settled
+}
+
+// The holes that the week has so far, apart from its rounds, in order and on the green's places.
+fn week_as_planned(green: Green, tournaments: [Tournament], today: Day) -> List<Hole> {
+  green.holes
+    .filter(hole => is_in_week(hole.day, today) and not is_round(tournaments, hole.day))
+    .sorted_by(hole => hole.day)
+    .map(hole => hole.fitted_to(green.ground).unpinned())
 }
 
 // All that the week is planned round: the holes outside it that are remembered, and the pins.
@@ -297,6 +310,7 @@ fn hole_for(
   policy: Policy,
   day: Day,
   planned: Hole?,
+  later: [Hole],
   cost: fn(Place) -> Int,
 ) -> Hole {
   claim result.day == day and is_sound(green, policy, result)
@@ -311,13 +325,19 @@ fn hole_for(
     if kept.origin == :suggested and is_fair(green, policy, day, kept.place.spot) { return kept }
   }
 
-  match best_fair_place(green, policy, day, cost) {
+  match best_fair_place(green, policy, day, Outlook(green, policy, day, later), cost) {
     some(place) => Hole { day, place, origin: :suggested }
     none => Hole { day, place: stopgap.least_unfair_place(green, policy, day), origin: :stopgap }
   }
 }
 
-fn best_fair_place(green: Green, policy: Policy, day: Day, cost: fn(Place) -> Int) -> Place? {
+fn best_fair_place(
+  green: Green,
+  policy: Policy,
+  day: Day,
+  outlook: Outlook,
+  cost: fn(Place) -> Int,
+) -> Place? {
   claim match result {
     some(place) =>
       green.ground.places.has(place) and meets_every_rule(green, policy, day, place.spot)
@@ -326,12 +346,29 @@ fn best_fair_place(green: Green, policy: Policy, day: Day, cost: fn(Place) -> In
     }
   }
 
-  var best: Place? = none, lowest_cost = 0
-  for place in green.ground.places {
-    // A cost is quicker to work out than the checks, so only an improvement is checked.
+  claim every other in green.ground.places {
+    if result is some(place) and meets_every_rule(green, policy, day, other.spot) {
+      outlook.spoiled_by(place) <= outlook.spoiled_by(other)
+    }
+  }
+
+  var best: Place? = none, fewest_spoiled = 0, lowest_cost = 0
+  for done, place in green.ground.places {
+    invariant if best is some(it) { outlook.spoiled_by(it) == fewest_spoiled }
+    invariant every other in green.ground.places[..done] {
+      if meets_every_rule(green, policy, day, other.spot) {
+        best is not none and fewest_spoiled <= outlook.spoiled_by(other)
+      }
+    }
+
+    // A cost is quicker to work out than the checks, so only a possible improvement is checked.
     its_cost = cost(place)
-    if (best is none or its_cost < lowest_cost) and is_fair(green, policy, day, place.spot) {
-      (best, lowest_cost) = (place, its_cost)
+    if best is not none and fewest_spoiled == 0 and its_cost >= lowest_cost { continue }
+    if not is_fair(green, policy, day, place.spot) { continue }
+
+    spoiled = outlook.spoiled_by(place)
+    if best is none or (spoiled, its_cost) < (fewest_spoiled, lowest_cost) {
+      (best, fewest_spoiled, lowest_cost) = (place, spoiled, its_cost)
     }
   }
 

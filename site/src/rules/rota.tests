@@ -1,6 +1,7 @@
 import ./fixtures { at, ground_of, heights_of, level, monday, oblong_green, with_flag }
 import ./geometry { Point }
 import ./green { Area, Origin }
+import ./plan { Course, Plan }
 
 // Settles the week for someone who'd like every hole as near to one spot as it can be.
 fn settle_near(
@@ -36,6 +37,20 @@ test "a flag placed by hand stays, and moves a later suggestion out of its way" 
   after = settle_near(at(24, 30), with_flag(before, monday, at(3, 7)))
   expect after.hole_on(monday)?.origin == Origin.by_hand and spot_on(after, monday) == at(3, 7)
   expect spot_on(after, monday + 1) == at(20, 26)
+}
+
+test "however much it's wished for, no new suggestion wears out a later flag" {
+  flagged = with_flag(oblong_green(level()), monday + 6, at(12, 15))
+  green = settle_near(at(12, 15), flagged)
+  expect origins(green)[..6] == [Origin.suggested; 6]
+  expect green.holes.all(hole => fairness.problems_with(green, Policy {}, hole).is_empty())
+}
+
+test "a fair suggestion stays where it is, though it spoils a flag that's placed after it" {
+  before = settle_near(at(12, 15), oblong_green(level()))
+  flagged = with_flag(before, monday + 6, at(12, 15))
+  after = Plan.of(Course { name: "One", greens: [flagged] }, monday)
+  expect after.course.greens == [flagged] and after.unfair_greens(monday + 6) == [0]
 }
 
 test "a new outline moves a flag to the nearest whole paces" {

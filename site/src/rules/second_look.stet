@@ -1,0 +1,192 @@
+// A second look at the suggestions that planning has just made. An early one can use up the wear
+// that a flag has to spare, where a later one can't help adding some, and then the early one moves.
+import ./fairness { is_fair }
+import ./green { Green, Hole }
+import ./paces { Place }
+import ./policy { Day, Policy }
+import ./rota {
+  has_its_pins, has_one_hole_on, invents_nothing, is_in_week, is_settled, keeps_fair_suggestions,
+  keeps_the_record, stays_if_fair,
+}
+import ./sparing { does_less_harm }
+import ./standards { meets_every_rule }
+import ./stopgap
+import ./tournament { Tournament }
+
+// No new suggestion could go elsewhere, and so leave a later flag, printed hole or pin fair,
+// without another hole having to move or being marked.
+pub spec fn spoils_nothing_needlessly(
+  before: Green,
+  after: Green,
+  policy: Policy,
+  today: Day,
+) -> Bool {
+  every index in 0..after.holes.size { is_best_left(before, after, policy, today, index) }
+}
+
+spec fn is_best_left(before: Green, after: Green, policy: Policy, today: Day, index: Size) -> Bool {
+  hole = after.holes[index]
+  if not is_new_suggestion(before, today, hole) { return true }
+  every place in after.ground.places {
+    if after.with_suggestion_at(index, place) returns moved {
+      not (does_less_harm(moved, after, policy, hole.day)
+        and has_fair_suggestions(before, moved, policy, today))
+    }
+  }
+}
+
+// The week has no stopgap, its suggestions are fair, and none has given way without cause.
+pub spec fn has_fair_suggestions(before: Green, week: Green, policy: Policy, today: Day) -> Bool {
+  keeps_fair_suggestions(before, week, policy, today) and every hole in week.holes {
+    if is_in_week(hole.day, today) and hole.origin is :suggested | :stopgap {
+      hole.origin == :suggested and meets_every_rule(week, policy, hole.day, hole.place.spot)
+    }
+  }
+}
+
+pub fn is_new_suggestion(before: Green, today: Day, hole: Hole) -> Bool {
+  if hole.origin != :suggested or not is_in_week(hole.day, today) { return false }
+  was = before.hole_on(hole.day) else return true
+  was.origin != :suggested or was.chosen_spot() != hole.chosen_spot()
+}
+
+// `week` is what was planned from `before`.
+pub fn reconsidered(
+  before: Green,
+  week: Green,
+  tournaments: [Tournament],
+  policy: Policy,
+  today: Day,
+  cost: fn(Green, Day, Place) -> Int,
+) -> Green {
+  proved require is_planned_from(before, week, tournaments, policy, today)
+  claim is_planned_from(before, result, tournaments, policy, today)
+  claim spoils_nothing_needlessly(before, result, policy, today)
+
+  // Each move takes the mark off a hole, so this ends.
+  var best = copy week
+  loop {
+    invariant is_planned_from(before, best, tournaments, policy, today)
+
+    best = with_one_moved(before, best, tournaments, policy, today, cost) else return best
+  }
+}
+
+pub spec fn is_planned_from(
+  before: Green,
+  after: Green,
+  tournaments: [Tournament],
+  policy: Policy,
+  today: Day,
+) -> Bool {
+  is_settled(after, policy, today)
+    and has_its_pins(after, tournaments, today)
+    and identical(after, Green { ..before, holes: after.holes })
+    and keeps_the_record(before, after, tournaments, today)
+    and invents_nothing(before, after, today)
+    and keeps_fair_suggestions(before, after, policy, today)
+}
+
+fn with_one_moved(
+  before: Green,
+  week: Green,
+  tournaments: [Tournament],
+  policy: Policy,
+  today: Day,
+  cost: fn(Green, Day, Place) -> Int,
+) -> Green? {
+  proved require is_planned_from(before, week, tournaments, policy, today)
+  claim match result {
+    some(moved) => is_planned_from(before, moved, tournaments, policy, today)
+    none => spoils_nothing_needlessly(before, week, policy, today)
+  }
+
+  for index, hole in week.holes {
+    invariant every earlier in 0..index { is_best_left(before, week, policy, today, earlier) }
+
+    if not is_new_suggestion(before, today, hole) { continue }
+
+    place = better_places(before, week, policy, today, index).min_by(it => cost(week, hole.day, it))
+      else continue
+    moved = week.with_suggestion_at(index, place)
+    proof moving_keeps_the_plan(before, week, moved, tournaments, policy, today, index, place)
+    return moved
+  }
+
+  none
+}
+
+fn better_places(
+  before: Green,
+  week: Green,
+  policy: Policy,
+  today: Day,
+  index: Size,
+) -> List<Place> {
+  require index < week.holes.size and week.holes[index].origin == :suggested
+  claim if result.is_empty() { is_best_left(before, week, policy, today, index) }
+  claim every place in result {
+    week.ground.places.has(place)
+      and can_stand(before, week.with_suggestion_at(index, place), policy, today)
+  }
+
+  if not sparing.spoils_a_hole(week, policy, index) { return [] }
+
+  day = week.holes[index].day
+  week.ground.places.filter(place => {
+    moved = week.with_suggestion_at(index, place)
+    sparing.is_kinder(moved, week, policy, day) and can_stand(before, moved, policy, today)
+  })
+}
+
+fn has_stayed_if_fair(green: Green, policy: Policy, planned: Hole?, hole: Hole) -> Bool {
+  claim result == stays_if_fair(green, policy, planned, hole)
+
+  some(was) = planned else return true
+  kept = was.fitted_to(green.ground)
+  was.origin != :suggested
+    or not is_fair(green, policy, hole.day, kept.place.spot)
+    or (hole.origin == :suggested
+      and hole.place == kept.place
+      and hole.chosen_spot() == was.chosen_spot())
+}
+
+// Whether planning would have no reason to move any of the week's suggestions and stopgaps.
+fn can_stand(before: Green, week: Green, policy: Policy, today: Day) -> Bool {
+  claim if has_fair_suggestions(before, week, policy, today) { result }
+
+  week.holes.all(hole => {
+    if not is_in_week(hole.day, today) or hole.origin == :pin { return true }
+    has_stayed_if_fair(week, policy, before.hole_on(hole.day), hole) and match hole.origin {
+      :suggested => is_fair(week, policy, hole.day, hole.place.spot)
+      :stopgap => hole.place == stopgap.least_unfair_place(week, policy, hole.day)
+        and not week.ground.places.any(place => is_fair(week, policy, hole.day, place.spot))
+      :by_hand | :printed | :pin => true
+    }
+  })
+}
+
+proof fn moving_keeps_the_plan(
+  before: Green,
+  week: Green,
+  moved: Green,
+  tournaments: [Tournament],
+  policy: Policy,
+  today: Day,
+  index: Size,
+  place: Place,
+) {
+  require is_planned_from(before, week, tournaments, policy, today)
+  require index < week.holes.size and is_new_suggestion(before, today, week.holes[index])
+  require week.ground.places.has(place) and identical(moved, week.with_suggestion_at(index, place))
+  require can_stand(before, moved, policy, today)
+  claim is_planned_from(before, moved, tournaments, policy, today)
+
+  prove every hole in week.holes { hole == week.holes[index] or moved.holes.has(hole) }
+  prove every day: Int { has_one_hole_on(moved, day) == has_one_hole_on(week, day) }
+  prove is_settled(moved, policy, today)
+  prove has_its_pins(moved, tournaments, today)
+  prove keeps_the_record(before, moved, tournaments, today)
+  prove invents_nothing(before, moved, today)
+  prove keeps_fair_suggestions(before, moved, policy, today)
+}
