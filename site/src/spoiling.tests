@@ -1,7 +1,11 @@
 // The page's own choices leave the printed holes and the flags fair, and it says when one isn't.
-import test_tabs { BrowserTab, css, open_tab }
-import ./practice { all_paces, apply_edge_distance, open_course, put_off, spring_open, today }
-import ./rules/fixtures { at, plain_green, with_pin }
+import test_tabs { BrowserTab, css, open_tab, wait }
+import ./practice {
+  all_paces, apply_edge_distance, course_of, open_course, plan_tournament, put_off, spring_open,
+  today, type_paces,
+}
+import ./rules/fixtures { at, plain_green, square_green, with_flag, with_pin }
+import ./rules/policy { Policy }
 import ./rules/tournament { Tournament }
 
 with test_tabs
@@ -57,4 +61,78 @@ test "a notice says to print again when a stricter rule spoils today's printed h
   tab.press("ctrl+p")
   apply_edge_distance(tab, "5")
   expect says_no_longer_fair(tab, "Monday")
+}
+
+type Change = rule | area | heights | earlier_flag | later_pin | redone
+
+test "whatever makes a printed hole unfair, a notice says so once, and not for other days" {
+  set_time_limit(120s)
+  (change, is_printed) = (each(Change.all), each(true, false))
+  tab = open_course(course_of([with_flag(plain_green(), today + 2, at(9, 15))]))
+  if change == :later_pin { plan_tournament(tab, "Cup", "2027-03-06", "1") }
+  tab.click("Flags")
+  tab.click("Wednesday")
+  if is_printed { tab.press("ctrl+p") }
+  if change == :redone {
+    apply_edge_distance(tab, "10")
+    tab.click("Undo")
+  }
+
+  wait(1m)
+  tab.click("Sheet")
+  expect tab.count(css(".paper strong")) == 0
+  match change {
+    :rule => apply_edge_distance(tab, "10")
+    :area => {
+      tab.click("Areas")
+      tab.click("Save for a tournament")
+      tab.type("Name", "Final")
+      tab.type("Radius in paces", "5")
+      tab.type("Day of the tournament", "2027-03-20")
+      tab.click("Save")
+    }
+    :heights => {
+      tab.click("Survey")
+      tab.click("Type or paste figures")
+      tab.type(css(".pages label:last-child textarea"), "0 0 0\n24 0 0\n0 30 200\n24 30 200")
+      tab.click("Save")
+    }
+    :earlier_flag | :later_pin => {
+      tab.click("Flags")
+      tab.click(if change == :later_pin { "Saturday" } else { "Tuesday" })
+      type_paces(tab, "15", "10", "left")
+    }
+    :redone => tab.click("Redo")
+  }
+
+  expect tab.texts(css(".toast")).count(it => it.contains("print again"))
+    == if is_printed { 1 } else { 0 }
+  expect says_no_longer_fair(tab, "Wednesday") == is_printed
+
+  // It's still unfair after the next change, which isn't news.
+  wait(1m)
+  tab.click("Week")
+  tab.click("Suggest again from tomorrow")
+  expect tab.count(css("td:nth-child(4) [aria-label='Not fair']")) == 1
+  expect not tab.has_text(css(".toasts"), "print again")
+}
+
+test "a notice says to print again when a new day's stopgap wears out a printed pin" {
+  set_time_limit(120s)
+  var course = spring_open([with_pin(square_green(8), today + 8, at(4, 4))], today + 8, 1)
+  course.policy = Policy { rest_days: 1, rest_radius: 1, wear_limit: 10 }
+  tab = open_course(course)
+  tab.click("Tournaments")
+  tab.click("Sheet for round 1 of Spring Open")
+  tab.click("Print")
+  expect tab.count(css(".paper strong")) == 0
+
+  if each(true, false) {
+    tab.close()
+    wait(16h)
+    expect says_no_longer_fair(open_tab("/"), "Tuesday, Mar 9")
+  } else {
+    wait(15h - 1m)
+    expect test_tabs.becomes_true(3m, () => says_no_longer_fair(tab, "Tuesday, Mar 9"))
+  }
 }
