@@ -55,7 +55,7 @@ The rules in bold are proved, and the words after each say where its proof stops
 12. **Only the Rules screen changes the rules, and only the Survey screen changes a survey or an exit. Each changes just the rules or one green.** Planning may then move holes, as rule 10 allows.
 13. **Fixing a day for its sheet fixes every one of its holes, in the same place and with the same mark.** Print and Ctrl+P fix the day before they print, and that's only tested, as is that no other day's hole then moves. Printing from the browser's own menu fixes nothing.
     - **A printed hole keeps its spot and its paces for as long as the outline gives the green that place,** and otherwise shifts as rule 10 says.
-    - **When a change gives a printed hole other paces, its day is picked for a notice to print again.** There's no such notice if it only stops being fair.
+    - **When a change gives a printed hole other paces, or makes it unfair, its day is picked for a notice to print again.** So is a day whose hole is spoiled by a new day's stopgap. There's none for a hole that only a newer version of the page finds too steep, though it's marked.
     - **Releasing a day leaves its flags and pins as they are, and moves no hole by itself.** Planning then replaces any other hole that isn't fair.
 14. **Planning leaves a pin where it is, and a new outline only shifts it as rule 10 says.** With rule 11, that means it stays until it's moved or proposed again, or its tournament is removed.
 15. **A proposed pin is in a fair place, or in the least bad one if there's none. That counts only the earlier holes that won't give way:** past ones, today's, flags, printed holes and pins.

@@ -235,11 +235,23 @@ fn show_and_save(course: Course) {
   before = replace(edit @plan, Plan.of(course, current_day()))
   @store.set(Saved { course: @plan.course })
 
-  days = @plan.days_to_print_again(before).map(day => wording.day_in(@plan, day))
-  if not days.is_empty() {
-    toasts.show("The paces for {locale.list(days)} have changed, so print again.", kind: :warning)
+  moved = @plan.days_to_print_again(before)
+  if not moved.is_empty() {
+    toasts.show("The paces for {names_of(moved)} have changed, so print again.", kind: :warning)
   }
+
+  report_spoiled(@plan.days_spoiled_since(before.course).filter(day => not moved.has(day)))
 }
+
+fn report_spoiled(days: [Day]) {
+  if days.is_empty() { return }
+  toasts.show(
+    "A printed hole for {names_of(days)} is no longer fair, so print again.",
+    kind: :warning,
+  )
+}
+
+fn names_of(days: [Day]) -> Text { locale.list(days.map(day => wording.day_in(@plan, day))) }
 
 // Another tab's work, and a day that's over, can't be undone from here.
 fn follow_other_tab() {
@@ -266,14 +278,20 @@ fn catch_up() {
 // The plan is saved even if nobody changes it, since today's holes are tomorrow's wear. But a save
 // that couldn't be read is only replaced by a change that someone makes.
 fn plan_for_today() {
-  @plan = Plan.of(@plan.course, current_day())
+  before = copy @plan.course
+  @plan = Plan.of(before, current_day())
   if not @is_save_unreadable { @store.set(Saved { course: @plan.course }) }
+  report_spoiled(@plan.days_spoiled_since(before))
 }
 
 // The page may be left open overnight, and then it moves on to the new day by itself.
 task keep_up_to_date {
   // An earlier release may have saved holes that this one finds unfair.
-  if @store.value.course is some(saved) { report_moves_from(saved) }
+  if @store.value.course is some(saved) {
+    report_moves_from(saved)
+    report_spoiled(@plan.days_spoiled_since(saved))
+  }
+
   plan_for_today()
   loop {
     await sleep(1m)

@@ -66,7 +66,7 @@ test "a notice says to print again when a stricter rule spoils today's printed h
 type Change = rule | area | heights | earlier_flag | later_pin | redone
 
 test "whatever makes a printed hole unfair, a notice says so once, and not for other days" {
-  set_time_limit(120s)
+  set_time_limit(5m)
   (change, is_printed) = (each(Change.all), each(true, false))
   tab = open_course(course_of([with_flag(plain_green(), today + 2, at(9, 15))]))
   if change == :later_pin { plan_tournament(tab, "Cup", "2027-03-06", "1") }
@@ -78,8 +78,9 @@ test "whatever makes a printed hole unfair, a notice says so once, and not for o
     tab.click("Undo")
   }
 
-  wait(1m)
+  // A notice stays for as long as the pointer is on it.
   tab.click("Sheet")
+  wait(1m)
   expect tab.count(css(".paper strong")) == 0
   match change {
     :rule => apply_edge_distance(tab, "10")
@@ -110,8 +111,8 @@ test "whatever makes a printed hole unfair, a notice says so once, and not for o
   expect says_no_longer_fair(tab, "Wednesday") == is_printed
 
   // It's still unfair after the next change, which isn't news.
-  wait(1m)
   tab.click("Week")
+  wait(1m)
   tab.click("Suggest again from tomorrow")
   expect tab.count(css("td:nth-child(4) [aria-label='Not fair']")) == 1
   expect not tab.has_text(css(".toasts"), "print again")

@@ -255,6 +255,42 @@ pub fn Plan.days_to_print_again(self, before: Plan) -> List<Day> {
   days
 }
 
+// The printed days that have a hole which was fair in an earlier course, and isn't now.
+pub fn Plan.days_spoiled_since(self, before: Course) -> List<Day> {
+  claim every day in result { @is_printed(day) }
+  claim every i, green in @course.greens {
+    every hole in green.holes {
+      if @has_day(hole.day) and @is_printed(hole.day) and breaks_a_rule(green, @course.policy, hole) and had_fair_hole(before, i, hole.day) {
+        result.has(hole.day)
+      }
+    }
+  }
+
+  @days_and_rounds().filter(day => @is_printed(day) and @is_spoiled_since(before, day))
+}
+
+fn Plan.is_spoiled_since(self, before: Course, day: Day) -> Bool {
+  require @has_day(day)
+  claim every i, green in @course.greens {
+    every hole in green.holes {
+      if hole.day == day and breaks_a_rule(green, @course.policy, hole) and had_fair_hole(before, i, day) { result }
+    }
+  }
+
+  @unfair_greens(day).any(i => before.has_fair_hole(i, day))
+}
+
+spec fn had_fair_hole(course: Course, index: Size, day: Day) -> Bool {
+  course.greens.get(index) is some(green) and green.hole_on(day) is some(hole) and not breaks_a_rule(green, course.policy, hole)
+}
+
+fn Course.has_fair_hole(self, index: Size, day: Day) -> Bool {
+  claim result == had_fair_hole(self, index, day)
+
+  green = @greens.get(index) else return false
+  green.hole_on(day) is some(hole) and problems_with(green, @policy, hole).is_empty()
+}
+
 fn Plan.paces_on(self, day: Day) -> List<Paces> { @holes_on(day).map(hole => hole.place.paces) }
 
 pub fn Plan.tally(self, day: Day) -> Tally {
