@@ -21,6 +21,32 @@ test "a new course starts with blank greens to survey, and can be undone" {
   expect all_paces(tab) == ["8 · 5L", "24 · 6R"]
 }
 
+fn start_new_course(tab: BrowserTab) {
+  tab.click("Course")
+  tab.type("New course's name", "Dunes")
+  tab.type("Greens", "1")
+  tab.click("Start")
+  tab.click("Replace")
+}
+
+fn step_flag(tab: BrowserTab, times: Int) {
+  tab.click("Flags")
+  for i in 0..times {
+    tab.press_in(css("#map"), if i % 2 == 0 { "up" } else { "down" })
+  }
+}
+
+test "Undo brings back a course that was replaced 300 changes ago" {
+  set_time_limit(5m)
+  tab = open_tab("/")
+  sample = saved_course(tab)
+  start_new_course(tab)
+  step_flag(tab, 300)
+  while tab.is_enabled("Undo") { tab.click("Undo") }
+  expect saved_course(tab).name == sample.name
+  expect saved_course(tab) == sample
+}
+
 test "nothing is replaced unless that's confirmed" {
   tab = open_practice()
   tab.click("Course")
