@@ -47,6 +47,31 @@ test "Undo brings back a course that was replaced 300 changes ago" {
   expect saved_course(tab) == sample
 }
 
+type Loss = new_course | sample_course | green | tournament
+
+// A history that's given no limit of its own keeps 1,000 steps.
+test "whatever Undo is promised to bring back, it does, however many changes follow" {
+  set_time_limit(5m)
+  (loss, changes) =
+    each((Loss.new_course, 1100), (:sample_course, 101), (:green, 101), (:tournament, 101))
+  tab = open_course(practice.spring_open([square_green(12), square_green(10)], today + 20, 1))
+  before = saved_course(tab)
+  match loss {
+    :new_course => start_new_course(tab)
+    :sample_course => for target in ["Course", "Load the sample course", "Replace"] {
+      tab.click(target)
+    }
+    :green => for target in ["Survey", "Remove this green"] { tab.click(target) }
+    :tournament => for target in ["Tournaments", "Remove Spring Open", "Remove"] {
+      tab.click(target)
+    }
+  }
+
+  step_flag(tab, changes)
+  for _ in 0..=changes { tab.press("ctrl+z") }
+  expect tab.is_disabled("Undo") and saved_course(tab) == before
+}
+
 test "nothing is replaced unless that's confirmed" {
   tab = open_practice()
   tab.click("Course")
