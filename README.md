@@ -123,6 +123,7 @@ These were left open, and decided here:
 - **A new area** starts in the middle of the green, or as near to it as doesn't move today's hole.
 - **A change is refused, with a notice,** if another tab has changed that green, the rules or the tournaments since they were shown, or if the day of its flag or sheet has just ended. A dialog keeps what was typed, and saves it if it's asked again.
 - **The page asks before it discards changes,** when Rules is left before Apply, or the dialog for the figures, an area or a tournament is dismissed, and the browser asks before a reload. Cancel closes at once. If an undo or another tab changes the rules, their form starts over, with a notice if it had been changed. A number field drops a figure that it can't hold when the question opens. The one-line forms, such as a name or a flag's paces, don't ask.
+- **Undo** has no limit on its steps. It lasts until midnight, a reload, or a change in another tab, and after that only a backup brings back a course or a green.
 - **A save that can't be read** can be downloaded just as it was stored, beside the warning, and in the Course dialog for as long as it's kept. If there have been several, each is offered.
 - **A tournament's area** is kept through the tournament's day. On that day it's open to a pin, or to a flag that's put there by hand. So it's closed to the earlier rounds, and each round needs an area of its own.
 - **The planned hole is taken to be the one that was cut.** Days that were never planned, because the page wasn't opened for over a week, leave no wear, apart from their pins.

@@ -35,7 +35,8 @@ pub fn unread_saves() -> List<Text> {
   keys.filter_map(key => Storage.get(:local, key))
 }
 
-var history = History<Course>.new(max_steps: 100)
+// Undo is promised to bring back a course that was replaced, however many changes follow.
+var history = History<Course>.new(max_steps: Size.largest())
 
 pub live can_undo = @history.can_undo()
 pub live can_redo = @history.can_redo()
