@@ -57,3 +57,72 @@ test "a finger drags the flag without scrolling, and a tap on bare turf brings i
   tab.finger_up()
   expect all_paces(tab) == ["3 · 9R"]
 }
+
+fn open_screen(screen: Str) -> BrowserTab {
+  tab = open_on_phone()
+  tab.click(if screen == "Spot heights" { "Survey" } else { screen })
+  if screen == "Spot heights" { tab.click(screen) }
+  tab
+}
+
+test "no swipe that starts away from what can be dragged changes anything, even for a moment" {
+  set_time_limit(5m)
+
+  // After the turf and the rough come the marks that are only shown on that screen.
+  (screen, starts) = each(
+    ("Flags", [(15.0, 3.0), (27.0, 9.0), (5.0, 15.0), (12.0, -2.0)]),
+    ("Areas", [(15.0, 3.0), (27.0, 9.0), (5.0, 8.0), (18.0, 10.0)]),
+    ("Survey", [(15.0, 3.0), (27.0, 9.0), (6.0, 12.0), (0.0, 6.0)]),
+    ("Spot heights", [(15.0, 3.0), (27.0, 9.0), (0.0, 15.0), (12.0, -2.0)]),
+  )
+
+  tab = open_screen(screen)
+  (before, shown) = (saved_course(tab), tab.screen())
+  for start in starts {
+    _ = touch(tab, start.0, start.1)
+    expect tab.screen() == shown
+    tab.cancel_touch()
+
+    // The page has nowhere to go sideways or from its top, and those swipes aren't taps either.
+    expect swipe(tab, start, right: -60.0, up: 0.0) == 0.0 and swipe(tab, start, up: -60.0) == 0.0
+    expect swipe(tab, start, up: 80.0) > 30.0 and swipe(tab, start, up: -120.0) < -30.0
+    expect saved_course(tab) == before and tab.screen() == shown
+  }
+}
+
+test "whatever can be dragged, a finger drags it just as the mouse does, and doesn't scroll" {
+  set_time_limit(5m)
+  (screen, start) = each(
+    ("Flags", (5.0, 8.0)),  // The cup, its cloth, Thursday's mark, and just beside that.
+    ("Flags", (6.5, 11.0)),
+    ("Flags", (18.0, 10.0)),
+    ("Flags", (18.0, 8.6)),
+    ("Areas", (7.0, 15.0)),
+    ("Survey", (24.0, 0.0)),  // A corner, the dot between two, and the exit.
+    ("Survey", (24.0, 15.0)),
+    ("Survey", (12.0, -2.0)),
+    ("Spot heights", (12.0, 12.0)),
+  )
+
+  tab = open_screen(screen)
+  before = saved_course(tab)
+  pace_pixels = tab.bounding_box(css("#map")).width / 40.0
+  expect swipe(tab, start, right: 2.0 * pace_pixels, up: 4.0 * pace_pixels) == 0.0
+  by_finger = saved_course(tab)
+
+  tab.click("Undo")
+  expect by_finger != before and saved_course(tab) == before
+  practice.drag(tab, start, (start.0 + 2.0, start.1 + 4.0))
+  expect saved_course(tab) == by_finger
+}
+
+test "a tap on Survey starts a reading there, or chooses one" {
+  set_time_limit(120s)
+  tab = open_screen("Spot heights")
+  for (across, on_paces) in [(15, 3), (12, 6)] {
+    _ = touch(tab, F64(across), F64(on_paces))
+    tab.finger_up()
+    expect (tab.value("Across"), tab.value("On")) == ("{across}", "{on_paces}")
+    tab.scroll_by(css("#map"), 0, -800)
+  }
+}
