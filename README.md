@@ -20,6 +20,8 @@ The first visit shows a sample course. The folder button starts your own, and ma
 - **Tournaments:** plan, put off, rename or remove one, and see each round's balance and unfair pins. A round's buttons open it on Flags or on the Sheet.
 - **Week** shows every hole at once, and **Sheet** prints a day, which fixes its holes until the day is released. "18 · 6L" means 18 paces on from level with the front of the green, and then 6 in from its outermost left edge at that depth.
 
+On a touch screen, a finger drags whatever it starts on, and anywhere else on a map it scrolls the page. A tap on bare turf still brings the flag there.
+
 ## The rules, and what's proved
 
 A day's hole is a *suggestion* if the page chose a fair place for it, and a *stopgap* if no place was fair. It's a *flag* if it was placed by hand, and a *pin* if it's for a tournament's round. Its *cup* then rests for some days. *Planning* fills in the missing holes and replaces the unfair suggestions, and it follows every change.

@@ -62,7 +62,7 @@ main [role="tabpanel"] { margin: 0; padding: 0; }
 }
 
 .course, .stage, .sidebar { display: grid; grid-template-columns: minmax(0, 1fr); gap: 10px; }
-.map { display: block; width: 100%; height: auto; border-radius: 14px; touch-action: none; user-select: none; }
+.map { display: block; width: 100%; height: auto; border-radius: 14px; touch-action: manipulation; user-select: none; }
 
 
 .panel {

@@ -116,6 +116,14 @@ test "whatever can be dragged, a finger drags it just as the mouse does, and doe
   expect saved_course(tab) == by_finger
 }
 
+test "a finger just beside an earlier day's mark drags it, though the old cup that it's on goes" {
+  set_time_limit(120s)
+  tab = open_on_phone()
+  tab.click("Friday")
+  expect swipe(tab, (18.0, 8.6)) == 0.0 and all_paces(tab) == ["26 · 6R"]
+  expect tab.attribute("Thursday", "aria-pressed") == "true"
+}
+
 test "a tap on Survey starts a reading there, or chooses one" {
   set_time_limit(120s)
   tab = open_screen("Spot heights")

@@ -45,7 +45,8 @@ pub view AreaMap(edit chosen: Int) {
   <Board
     frame={@frame}
     label="Green {planner.index + 1}. The arrow keys move the chosen area."
-    on.press={press(value)}
+    is_holding={@held is not none}
+    on.press={press(value.point)}
     on.drag={if @held is some((_, grip)) { @landing = @frame.keep_inside(grip.moved_to(value)) }}
     on.drop={drop()}
     on.abandon={(@held, @landing) = (none, none)}

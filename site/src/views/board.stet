@@ -1,13 +1,19 @@
 // A map that things are dragged on. It turns the pointer and the arrow keys into points and steps
 // on the green. Every press ends with one `on.drop` or one `on.abandon`.
+//
+// A finger scrolls the page, which abandons its press, unless that press has picked something up.
+// `is_holding` says whether it has.
 import ../drawing/frame { Frame }
 import ../rules/geometry { Point }
+
+pub data Press { point: Point, may_scroll: Bool }
 
 pub view Board(
   frame: Frame,
   label: Str,
+  is_holding: Bool,
   children: view(),
-  on.press: Point,
+  on.press: Press,
   on.drag: Point,
   on.drop,
   on.abandon,
@@ -29,7 +35,7 @@ pub view Board(
     // The end of an earlier press can be lost, as when a menu opens over it.
     abandon()
     (@pointer, @resting_at) = (event.id, (event.x, event.y))
-    on.press(point_of(event))
+    on.press(Press { point: point_of(event), may_scroll: event.touch or event.pen })
   }
 
   fn move(event: PointerEvent) {
@@ -70,6 +76,7 @@ pub view Board(
     on.pointerdown={press(event)}
     on.pointermove={move(event)}
     on.pointerup={release(event)}
+    on.touchmove={if is_holding { event.prevent_default() }}
     on.pointercancel={abandon()}
     on.keydown={handle_key(event)}
   >

@@ -20,8 +20,11 @@ pub view FlagMap(edit landing: Hole?) {
 
   var grip: Grip? = none
 
+  // Where a finger is on bare turf. It's only known to be a tap, and not a swipe, once it's lifted.
+  var tapped: Point? = none
+
   // A press picks up a flag, or else brings the chosen day's flag to that part of the green.
-  fn press(point: Point) {
+  fn press(point: Point, may_scroll: Bool) {
     nearest = @others
       .filter(hole => hole.day >= planner.plan.today)
       .min_by(hole => hole.place.spot.distance_squared(point))
@@ -31,9 +34,13 @@ pub view FlagMap(edit landing: Hole?) {
       @grip = Grip { pressed: point, origin: hole.place.spot }
       planner.choose_day(hole.day)
     } else if @ground.outline.contains(point) {
-      @grip = Grip { pressed: point, origin: point }
-      drag(point)
+      if may_scroll { @tapped = point } else { bring_flag_to(point) }
     }
+  }
+
+  fn bring_flag_to(point: Point) {
+    @grip = Grip { pressed: point, origin: point }
+    drag(point)
   }
 
   // The cloth and the pole can be held, as well as the cup.
@@ -55,11 +62,12 @@ pub view FlagMap(edit landing: Hole?) {
   }
 
   fn drop() {
+    if @tapped is some(point) { bring_flag_to(point) }
     if @landing is some(hole) and hole.day == planner.day { planner.place_flag(hole.place.spot) }
     let_go()
   }
 
-  fn let_go() { (@grip, @landing) = (none, none) }
+  fn let_go() { (@grip, @tapped, @landing) = (none, none, none) }
 
   fn step(across: Int, on_paces: Int) {
     place = @ground.place_beside(planner.hole.place.spot, across, on_paces) else return
@@ -69,24 +77,35 @@ pub view FlagMap(edit landing: Hole?) {
   <Board
     frame={@frame}
     label="Green {planner.index + 1}. The arrow keys move its {if planner.tournament is none { "flag" } else { "pin" }}."
-    on.press={press(value)}
+    is_holding={@grip is not none}
+    on.press={press(value.point, value.may_scroll)}
     on.drag={drag(value)}
     on.drop={drop()}
     on.abandon={let_go()}
     on.step={step(value.0, value.1)}
   >
-    <Turf ground={@ground} frame={@frame}><Shading frame={@frame}/></Turf>
-    <HeldTurf frame={@frame}/>
-    for i, area in planner.green.areas if area.last_day >= planner.day key i {
-      <AreaMark frame={@frame} area={area}/>
-    }
-    <ExitMark frame={@frame} outline={@ground.outline} exit={planner.green.exit}/>
-    <text class="title" x="30" y="62">
-      "{planner.index + 1}" <tspan dx="14">{planner.green.name}</tspan>
-    </text>
-    <PaceLines frame={@frame} place={@shown.place}/>
-    for hole in @others key hole.day {
-      <DayMark frame={@frame} hole={hole}/>
+    <g class="backdrop">
+      <Turf ground={@ground} frame={@frame}><Shading frame={@frame}/></Turf>
+      <HeldTurf frame={@frame}/>
+      for i, area in planner.green.areas if area.last_day >= planner.day key i {
+        <AreaMark frame={@frame} area={area}/>
+      }
+      <ExitMark frame={@frame} outline={@ground.outline} exit={planner.green.exit}/>
+      <text class="title" x="30" y="62">
+        "{planner.index + 1}" <tspan dx="14">{planner.green.name}</tspan>
+      </text>
+      <PaceLines frame={@frame} place={@shown.place}/>
+      for hole in @others key hole.day {
+        <DayMark frame={@frame} hole={hole}/>
+      }
+    </g>
+
+    // Picking up another day's mark redraws the backdrop, and the board can't stop a finger from
+    // scrolling once the element that it landed on has gone. These handles stay.
+    for hole in planner.green.holes
+        if hole.day == planner.day or is_shown_beside(hole)
+        key hole.day {
+      <circle class="handle" r="24" transform="translate({@frame.pair(hole.place.spot)})"/>
     }
     <Flag frame={@frame} hole={@shown}/>
   </Board>

@@ -16,7 +16,7 @@ text { font-weight: 700; text-anchor: middle; }
 .flag text { fill: var(--ink); font-family: var(--font-heading); font-size: 24px; }
 .halo { fill: white; opacity: 0.3; }
 
-.flag, .other-day { cursor: grab; }
+.flag { cursor: grab; }
 .unfair .cloth, .other-day.unfair circle { fill: var(--alarm); }
 .flag.unfair text, .other-day.unfair text { fill: white; }
 

@@ -88,7 +88,8 @@ pub view SurveyMap(part: Part, edit chosen: Point?) {
   <Board
     frame={@frame}
     label="Green {planner.index + 1}. The arrow keys move the chosen point."
-    on.press={press(value)}
+    is_holding={@held is some(:point(..) | :exit(_))}
+    on.press={press(value.point)}
     on.drag={drag(value)}
     on.drop={drop()}
     on.abandon={@held = none}
