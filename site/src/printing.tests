@@ -160,6 +160,60 @@ test "the Sheet names the greens that have changed, until it's printed again" {
   expect tab.texts(css("#fixed p")) == ["This day is fixed, since its sheet has been printed."]
 }
 
+// The Sheet's note that a day is fixed, with these greens named.
+fn note_naming(greens: [Int]) -> List<Text> {
+  fixed = "This day is fixed, since its sheet has been printed."
+  names = greens.map(number => "{number}")
+  match names {
+    [] => [fixed]
+    [one] => ["{fixed} Green {one} has changed since then, so print again."]
+    [one, other] => ["{fixed} Greens {one} and {other} have changed since then, so print again."]
+    else => [
+      "{fixed} Greens {names[..names.size - 1].join(", ")}, and {names[names.size - 1]} have changed since then, so print again.",
+    ]
+  }
+}
+
+test "with every printed hole given up, the day is still fixed, and only other paces are named" {
+  set_time_limit(5m)
+  tab = open_tab("/")
+  on_paper = all_paces(tab)
+  print(tab)
+  tab.click("Flags")
+  for number in 1..=18 {
+    tab.click("Green {number}")
+    tab.click("Suggest a spot instead")
+  }
+
+  now = all_paces(tab)
+  changed = List.filled_by(18, i => i + 1).filter(number => now[number - 1] != on_paper[number - 1])
+  expect changed.size < 18
+  for _ in 0..2 {
+    tab.click("Sheet")
+    expect tab.texts(css("#fixed p")) == note_naming(changed)
+    tab.reload()
+  }
+}
+
+test "a course of one green stays printed when its hole is given up, until the day is released" {
+  set_time_limit(120s)
+  tab = open_course(course_of([plain_green()]))
+  type_paces(tab, "15", "12", "left")
+  print(tab)
+  tab.click("Flags")
+  tab.click("Suggest a spot instead")
+  expect all_paces(tab) != ["15 · 12L"]
+  tab.click("Sheet")
+  expect tab.texts(css("#fixed p")) == note_naming([1]) and tab.is_visible("Release the day")
+
+  tab.click("Flags")
+  type_paces(tab, "15", "12", "left")
+  tab.click("Sheet")
+  expect tab.texts(css("#fixed p")) == note_naming([])
+  tab.click("Release the day")
+  expect not tab.is_visible(css("#fixed"))
+}
+
 test "printing Monday's sheet just as Monday ends fixes no day" {
   tab = open_practice()
   wait(30s)
