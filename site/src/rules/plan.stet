@@ -260,7 +260,10 @@ pub fn Plan.days_spoiled_since(self, before: Course) -> List<Day> {
   claim every day in result { @is_printed(day) }
   claim every i, green in @course.greens {
     every hole in green.holes {
-      if @has_day(hole.day) and @is_printed(hole.day) and breaks_a_rule(green, @course.policy, hole) and had_fair_hole(before, i, hole.day) {
+      if @has_day(hole.day)
+          and @is_printed(hole.day)
+          and breaks_a_rule(green, @course.policy, hole)
+          and had_fair_hole(before, i, hole.day) {
         result.has(hole.day)
       }
     }
@@ -273,7 +276,11 @@ fn Plan.is_spoiled_since(self, before: Course, day: Day) -> Bool {
   require @has_day(day)
   claim every i, green in @course.greens {
     every hole in green.holes {
-      if hole.day == day and breaks_a_rule(green, @course.policy, hole) and had_fair_hole(before, i, day) { result }
+      if hole.day == day
+          and breaks_a_rule(green, @course.policy, hole)
+          and had_fair_hole(before, i, day) {
+        result
+      }
     }
   }
 
@@ -281,7 +288,9 @@ fn Plan.is_spoiled_since(self, before: Course, day: Day) -> Bool {
 }
 
 spec fn had_fair_hole(course: Course, index: Size, day: Day) -> Bool {
-  course.greens.get(index) is some(green) and green.hole_on(day) is some(hole) and not breaks_a_rule(green, course.policy, hole)
+  course.greens.get(index) is some(green)
+    and green.hole_on(day) is some(hole)
+    and not breaks_a_rule(green, course.policy, hole)
 }
 
 fn Course.has_fair_hole(self, index: Size, day: Day) -> Bool {

@@ -426,3 +426,61 @@ test "on a narrow green, an early suggestion leaves a flag the wear that a later
   plan = Plan.of(drafts.without_suggestions(plan, monday, monday + 6), monday)
   expect plan.days().all(day => plan.unfair_greens(day).is_empty())
 }
+
+type Edit =
+  | give_up(day: u8, green: u8)
+  | suggest_again(first: u8)
+  | add_green
+  | remove_green(u8)
+  | other(Step)
+
+const small_green = strip_green(14, 20, at(7, 0))
+
+fn after_edit(plan: Plan, change: Edit) -> Plan {
+  count = plan.course.greens.size
+  draft = match change {
+    :give_up(day, green) => drafts.with_flag(plan, green % count, plan.today + day % 7, none)
+    :suggest_again(first) =>
+      drafts.without_suggestions(plan, plan.today + first % 7, plan.last_day())
+    :add_green => drafts.amended(plan, course => course.greens.push(small_green))
+    :remove_green(green) => drafts.without_green(plan, green % count)
+    :other(step) => return after_step(plan, step)
+  }
+
+  Plan.of(draft, plan.today)
+}
+
+test "whatever is done, a day stays printed until it's released, and its paper is remembered" (
+  edits: [Edit; 6],
+  has_two_greens: Bool,
+) {
+  set_time_limit(120s)
+  var plan = Plan.of(
+    Course { name: "Small", greens: List.filled(if has_two_greens { 2 } else { 1 }, small_green) },
+    monday,
+  )
+
+  // Each green has a number that it keeps, and the paper has the paces for each number.
+  var numbers = List.filled_by(plan.course.greens.size, i => i)
+  var paper = Map<(Int, Int), Paces>()
+  for turn, change in [Edit.other(:print(0)), :other(:print(1))][..] + edits {
+    match change {
+      :other(:print(day)) => for i, hole in plan.holes_on(plan.today + day % 7) {
+        paper[(hole.day, numbers[i])] = hole.place.paces
+      }
+      :other(:release(day)) => paper.retain((key, _) => key.0 != plan.today + day % 7)
+      :add_green => numbers.push(100 + turn)
+      :remove_green(green) => if numbers.size > 1 { _ = numbers.remove(green % numbers.size) }
+      else => {}
+    }
+
+    plan = after_edit(plan, change)
+    for day in plan.days() {
+      expect plan.is_printed(day) == paper.any((key, _) => key.0 == day)
+      named = plan.greens_not_as_printed(day)
+      for i, hole in plan.holes_on(day) {
+        expect named.has(Size(i)) == (paper.get((day, numbers[i])) != hole.place.paces)
+      }
+    }
+  }
+}
