@@ -58,6 +58,7 @@ The rules in bold are proved, and the words after each say where its proof stops
 13. **Fixing a day for its sheet fixes every one of its holes, in the same place and with the same mark.** Print and Ctrl+P fix the day before they print, and that's only tested, as is that no other day's hole then moves. Printing from the browser's own menu fixes nothing.
     - **A printed hole keeps its spot and its paces for as long as the outline gives the green that place,** and otherwise shifts as rule 10 says.
     - **When a change gives a printed hole other paces, or makes it unfair, its day is picked for a notice to print again.** So is a day whose hole is spoiled by a new day's stopgap. There's none for a hole that only a newer version of the page finds too steep, though it's marked.
+    - **A printed day remembers every green's printed paces until it's released or printed again,** whatever becomes of its holes, and even if greens are removed. **The greens that are picked for the Sheet to name are exactly those whose paces differ from the paper,** or that aren't on it.
     - **Releasing a day leaves its flags and pins as they are, and moves no hole by itself.** Planning then replaces any other hole that isn't fair.
 14. **Planning leaves a pin where it is, and a new outline only shifts it as rule 10 says.** With rule 11, that means it stays until it's moved or proposed again, or its tournament is removed.
 15. **A proposed pin is in a fair place, or in the least bad one if there's none. That counts only the earlier holes that won't give way:** past ones, today's, flags, printed holes and pins.
@@ -119,7 +120,7 @@ These were left open, and decided here:
   7. The least worn, in whole percents of the limit, and then with the most room.
 - **A printed hole** is no longer a suggestion or a stopgap. Like a flag that's placed by hand, it stays through any area, rule, survey or suggesting again, and is marked if it isn't fair. It can still be moved, or given up for a suggestion. Releasing its day makes it a suggestion again, and leaves the flags that were placed by hand alone. Undo covers printing and releasing.
 - **Print and Ctrl+P fix the day even if the browser's print dialog is then canceled,** since the page can't tell. Printing from the browser's own menu fixes nothing.
-- **A printed day stays fixed while single holes are changed.** A hole that's moved becomes a flag that was placed by hand, and the Sheet names the greens that aren't as printed until it's printed again. On release, a hole that's no longer fair moves as any suggestion would.
+- **A printed day stays fixed while single holes are changed.** A hole that's moved becomes a flag that was placed by hand. One that's given up becomes a suggestion, which can move like any other, even if it has the printed paces. The Sheet names the greens that aren't as printed. On release, a hole that's no longer fair moves as any suggestion would.
 - **A whole-pace place** is at least one pace on, and at least one in from the nearer side. If the same paces from both sides end less than half a pace apart, only the one from the left counts.
 - **A change can move suggestions,** even today's, if they're no longer fair, and a stopgap moves to a better place. A notice counts the holes whose position changed, and says if today's sheet did, as it does if opening an older save moves any. "Keep it here" or printing fixes either in place.
 - **A new area** starts in the middle of the green, or as near to it as doesn't move today's hole.

@@ -17,7 +17,7 @@ import ./rules/tournament { Tournament, tournament_on }
 import ./wording
 
 data Saved { course: Course? = none }
-Saved is Json
+Saved is Json { is_saved = true }
 
 live store = storage.slot("course", Saved {}, on.outside_change: follow_other_tab())
 

@@ -214,6 +214,33 @@ test "a course of one green stays printed when its hole is given up, until the d
   expect not tab.is_visible(css("#fixed"))
 }
 
+// The last release wrote this. Green 2 was printed at "6 · 4L" and then moved, and green 3 added.
+const old_backup: [u8] = embed "printed_v1.json"
+
+test "a day that an older release printed is remembered, from its save or from its backup" {
+  set_time_limit(120s)
+  tab = open_practice()
+  if each(true, false) {
+    tab.store(:local, "course", "\{\"course\":{old_backup.utf8_lossy()}}")
+  } else {
+    tab.click("Course")
+    tab.add_file("old.json", "application/json", old_backup)
+    tab.type(css("input[type=file]"), "old.json")
+    tab.click("Replace")
+  }
+
+  tab.reload()
+  expect all_paces(tab)[..2] == ["4 · 4L", "3 · 2L"] and verdict(tab) == "Printed, and fair"
+  tab.click("Sheet")
+  expect tab.texts(css("#fixed p")) == note_naming([2, 3])
+
+  for target in ["Flags", "Green 2"] { tab.click(target) }
+  type_paces(tab, "6", "4", "left")
+  tab.reload()
+  tab.click("Sheet")
+  expect tab.texts(css("#fixed p")) == note_naming([3])
+}
+
 test "printing Monday's sheet just as Monday ends fixes no day" {
   tab = open_practice()
   wait(30s)
@@ -222,7 +249,8 @@ test "printing Monday's sheet just as Monday ends fixes no day" {
   wait(15h - 20s)
   tab.click("Print")
   expect tab.has_text(css(".toasts"), "That day is over, so its sheet wasn't printed.")
-  expect saved_course(tab).greens.all(it => it.holes.all(hole => hole.printed_paces is none))
+  expect saved_course(tab).printouts.is_empty()
+  expect saved_course(tab).greens.all(it => it.holes.all(hole => hole.origin != :printed))
 }
 
 test "a day that one tab prints stays fixed when another changes the rules" {

@@ -30,13 +30,13 @@ spec fn changes_one_green(before: Course, after: Course, index: Size) -> Bool {
     and every i, green in before.greens { i == index or identical(after.greens[i], green) }
 }
 
-// Any change that takes away no green, no area and no hole, and alters no rule, survey or
-// tournament. That's proved of each closure that the page passes, so one that does any of those
-// needs a function of its own below.
+// Any change that takes away no green, no area and no hole, and alters no rule, survey,
+// tournament or printout. That's proved of each closure that the page passes, so one that does any
+// of those needs a function of its own below.
 pub fn amended(plan: Plan, make_change: fn(edit Course)) -> Course {
   claim forgets_nothing(plan, result) and keeps_rules_and_surveys(plan, result)
   claim every i, green in plan.course.greens { result.greens[i].holes == green.holes }
-  claim result.tournaments == plan.course.tournaments
+  claim result.tournaments == plan.course.tournaments and result.printouts == plan.course.printouts
 
   var course = copy plan.course
   make_change(edit course)
@@ -88,21 +88,16 @@ pub fn with_flag(plan: Plan, index: Size, day: Day, spot: Point?) -> Course {
     day,
     place: before.ground.place_nearest(it),
     origin: if is_round(plan.course.tournaments, day) { :pin } else { :by_hand },
-    printed_paces: before.hole_on(day)?.printed_paces,
   })
 
   var course = copy plan.course
   edit green = course.greens[index]
   match spot {
-    some(it) => {
-      printed_paces = green.hole_on(day)?.printed_paces
-      green.set_hole(Hole {
-        day,
-        place: green.ground.place_nearest(it),
-        origin: plan.origin_by_hand(day),
-        printed_paces,
-      })
-    }
+    some(it) => green.set_hole(Hole {
+      day,
+      place: green.ground.place_nearest(it),
+      origin: plan.origin_by_hand(day),
+    })
     none => green.clear_hole(day)
   }
 
@@ -183,7 +178,7 @@ pub fn without_suggestions(plan: Plan, first: Day, last: Day) -> Course {
 // Only that day's holes change. None of them moves, a flag that was placed by hand still is, and
 // so is a pin.
 spec fn moves_nothing(before: Course, after: Course, day: Day) -> Bool {
-  identical(after, Course { ..before, greens: after.greens })
+  identical(after, Course { ..before, greens: after.greens, printouts: after.printouts })
     and after.greens.size == before.greens.size
     and every i, green in before.greens {
       holes = after.greens[i].holes
@@ -202,32 +197,53 @@ spec fn moves_nothing(before: Course, after: Course, day: Day) -> Bool {
     }
 }
 
+// Every other day that's still to come is printed, or isn't, just as it was.
+spec fn keeps_other_printouts(plan: Plan, draft: Course, day: Day) -> Bool {
+  every other: Day {
+    if other != day and other >= plan.today {
+      draft.printouts.get(other) == plan.course.printouts.get(other)
+    }
+  }
+}
+
 pub fn with_day_printed(plan: Plan, day: Day) -> Course {
   require plan.has_day(day)
   claim forgets_nothing(plan, result) and moves_nothing(plan.course, result, day)
-  claim every green in result.greens {
+  claim result.printouts.has(day) and keeps_other_printouts(plan, result, day)
+  claim every i, green in result.greens {
     every hole in green.holes {
       if hole.day == day {
         hole.origin is :by_hand | :printed | :pin
-          and hole.printed_paces == hole.place.paces
+          and result.printed_paces(day, i) == hole.place.paces
           and hole.chosen_spot() == hole.place.spot
       }
     }
   }
 
-  with_holes_changed(plan.course, day, hole => hole.as_printed())
+  var course = with_holes_changed(plan.course, day, hole => hole.as_printed())
+
+  // An old sheet is kept for as long as its cups are, since the date may be wrong.
+  course.printouts.retain((other, _) => {
+    other >= plan.today or plan.course.greens.any(green => green.hole_on(other) is not none)
+  })
+
+  course.printouts[day] = plan.holes_on(day).map(hole => some(hole.place.paces))
+  course
 }
 
 pub fn with_day_released(plan: Plan, day: Day) -> Course {
   require plan.has_day(day)
   claim forgets_nothing(plan, result) and moves_nothing(plan.course, result, day)
+  claim not result.printouts.has(day) and keeps_other_printouts(plan, result, day)
   claim every green in result.greens {
     every hole in green.holes {
-      if hole.day == day { hole.origin != :printed and hole.printed_paces is none }
+      if hole.day == day { hole.origin != :printed }
     }
   }
 
-  with_holes_changed(plan.course, day, hole => hole.as_released())
+  var course = with_holes_changed(plan.course, day, hole => hole.as_released())
+  _ = course.printouts.swap_remove(day)
+  course
 }
 
 fn with_holes_changed(course: Course, day: Day, changed: fn(Hole) -> Hole) -> Course {
@@ -261,14 +277,33 @@ pub fn without_green(plan: Plan, index: Size) -> Course {
   require index < plan.course.greens.size
 
   spec greens = plan.course.greens
-  claim identical(result, Course { ..plan.course, greens: result.greens })
+  claim identical(result, Course {
+    ..plan.course,
+    greens: result.greens,
+    printouts: result.printouts,
+  })
+
   claim identical(
     result.greens[..],
     if greens.size > 1 { greens.without(index) } else { greens[..] },
   )
 
+  // Every day stays printed, and each of the other greens keeps its printed paces.
+  claim every day: Day {
+    result.printouts.has(day) == plan.is_printed(day) and every i in 0..result.greens.size {
+      result.printed_paces(day, i)
+        == plan.course.printed_paces(day, if greens.size > 1 and i >= index { i + 1 } else { i })
+    }
+  }
+
   var course = copy plan.course
-  if course.greens.size > 1 { _ = course.greens.remove(index) }
+  if course.greens.size == 1 { return course }
+
+  _ = course.greens.remove(index)
+  for _, edit paces in course.printouts {
+    if index < paces.size { _ = paces.remove(index) }
+  }
+
   course
 }
 
@@ -516,7 +551,7 @@ pub fn without_tournament(plan: Plan, removed: Tournament) -> Course {
   claim if succeeds {
     every i, green in plan.course.greens {
       every hole in green.holes {
-        hole.printed_paces is none or result.greens[i].holes.has(hole)
+        not plan.is_printed(hole.day) or result.greens[i].holes.has(hole)
       }
     }
   }

@@ -2,7 +2,7 @@
 import json { Json }
 import ./geometry { Point, pace }
 import ./ground { Ground }
-import ./paces { Paces, Place }
+import ./paces { Place }
 import ./policy { Day }
 
 // A green has to have a hole even on a day when no place on it is fair. That one is a stopgap, and
@@ -11,14 +11,7 @@ import ./policy { Day }
 pub type Origin = suggested | by_hand | stopgap | printed | pin
 
 // `shifted_from` is the spot that was chosen, while a new outline keeps the hole off it.
-// `printed_paces` are what the day's printed sheet gives for this green, wherever the hole is now.
-pub data Hole {
-  day: Day,
-  place: Place,
-  origin: Origin,
-  shifted_from: Point? = none,
-  printed_paces: Paces? = none,
-} where origin != :printed or printed_paces is not none
+pub data Hole { day: Day, place: Place, origin: Origin, shifted_from: Point? = none }
 
 // The planner works round a fixed hole, even if it isn't fair.
 pub fn Hole.is_fixed(self) -> Bool { @origin is :by_hand | :printed | :pin }
@@ -34,20 +27,20 @@ pub fn Hole.is_firm(self, today: Day) -> Bool { @day <= today or @is_fixed() }
 // The cup is cut where the sheet says, so that becomes its chosen spot.
 pub fn Hole.as_printed(self) -> Hole {
   origin: Origin = if @origin is :by_hand | :pin { @origin } else { :printed }
-  Hole { ..self, origin, shifted_from: none, printed_paces: @place.paces }
+  Hole { ..self, origin, shifted_from: none }
 }
 
 // If it isn't fair, the next plan replaces it as it would any other suggestion.
 pub fn Hole.as_released(self) -> Hole {
   origin: Origin = if @origin == :printed { :suggested } else { @origin }
-  Hole { ..self, origin, printed_paces: none }
+  Hole { ..self, origin }
 }
 
 pub fn Hole.chosen_spot(self) -> Point { @shifted_from else @place.spot }
 
 // Every shift starts from the chosen spot, or many small ones would add up.
 pub fn Hole.fitted_to(self, ground: Ground) -> Hole {
-  claim result.day == @day and result.origin == @origin and result.printed_paces == @printed_paces
+  claim result.day == @day and result.origin == @origin
   claim result.chosen_spot() == @chosen_spot()
   claim result.place == ground.place_nearest(@chosen_spot())
 

@@ -9,8 +9,7 @@ fn green_in_play() -> Green {
   var green = Green { ..oblong_green(level()), areas: [area_at(at(6, 20))] }
   for i, origin in Origin.all {
     place = green.ground.places[100 * i]
-    printed_paces = if origin == :printed { some(place.paces) } else { none }
-    green.set_hole(Hole { day: monday + i, place, origin, printed_paces })
+    green.set_hole(Hole { day: monday + i, place, origin })
   }
 
   green

@@ -3,6 +3,7 @@ import json { Json }
 import ./fairness { problems_with }
 import ./geometry { pace }
 import ./green { Green, Hole, Origin }
+import ./old_saves { CourseV1 }
 import ./paces { Paces, Place }
 import ./policy { Day, Policy }
 import ./preference { Preference }
@@ -20,6 +21,10 @@ pub const max_greens = 36
 
 pub type Greens = List<Green> where 1 <= it.size <= max_greens
 
+// What each printed day's sheet gives for each green, in playing order. It's kept apart from the
+// holes, which can be moved or given up. A green that was added later isn't on the sheet.
+pub type Printouts = Map<Day, List<Paces?>>
+
 // All that's entered and saved. It can be changed freely, and promises nothing until it's made into
 // a Plan. A new `seed` gives different suggestions. Tournaments that are over are kept, since the
 // date may be wrong.
@@ -29,9 +34,20 @@ pub data Course {
   policy: Policy = Policy {},
   seed: u16 = 0,
   tournaments: List<Tournament> = [],
+  printouts: Printouts = Map(),
 }
 
-pub Course is Json
+// A backup is saved too, so it has to say which version it is.
+pub Course is Json {
+  is_saved = true
+  version = 2
+
+  fn upgrade(take saved: CourseV1) -> Course { saved.upgraded() }
+}
+
+pub fn Course.printed_paces(self, day: Day, index: Size) -> Paces? {
+  try (try @printouts.get(day)).get(index)
+}
 
 // Takes away the suggestions for these days, so that the next plan makes new ones.
 pub fn Course.clear_suggestions(edit self, first: Day, last: Day) {
@@ -204,21 +220,29 @@ fn is_displaced(hole: Hole, green: Green) -> Bool {
 }
 
 // Whether a day's sheet has been printed, and not released.
-pub fn Plan.is_printed(self, day: Day) -> Bool {
-  claim result == any green in @course.greens {
-    any hole in green.holes { hole.day == day and hole.printed_paces is not none }
-  }
-
-  @course.greens.any(green => green.holes.any(it => it.day == day and it.printed_paces is not none))
-}
+pub fn Plan.is_printed(self, day: Day) -> Bool { @course.printouts.has(day) }
 
 // The positions of the greens whose paces for this day aren't on its printed sheet.
 pub fn Plan.greens_not_as_printed(self, day: Day) -> List<Size> {
   require @has_day(day)
+  claim every i in result { i < @course.greens.size }
+  claim every i, green in @course.greens {
+    every hole in green.holes {
+      if hole.day == day {
+        result.has(i) == (@course.printed_paces(day, i) != hole.place.paces)
+      }
+    }
+  }
 
   var found = List<Size>()
-  for i, hole in @holes_on(day) {
-    if hole.printed_paces != hole.place.paces { found.push(i) }
+  holes = @holes_on(day)
+  for i, hole in holes {
+    invariant every earlier in found { earlier < i }
+    invariant every earlier in 0..i {
+      found.has(earlier) == (@course.printed_paces(day, earlier) != holes[earlier].place.paces)
+    }
+
+    if @course.printed_paces(day, i) != hole.place.paces { found.push(i) }
   }
 
   found
@@ -229,7 +253,7 @@ pub fn Plan.greens_not_as_printed(self, day: Day) -> List<Size> {
 pub fn Plan.days_to_print_again(self, before: Plan) -> List<Day> {
   claim every i, green in before.course.greens {
     every hole in green.holes {
-      if hole.printed_paces is not none and before.has_day(hole.day) and @has_day(hole.day) {
+      if before.is_printed(hole.day) and before.has_day(hole.day) and @has_day(hole.day) {
         result.has(hole.day)
           or @course.greens.get(i)?.hole_on(hole.day)?.place.paces == hole.place.paces
       }
@@ -244,7 +268,7 @@ pub fn Plan.days_to_print_again(self, before: Plan) -> List<Day> {
 
   prove every i, green in before.course.greens {
     every hole in green.holes {
-      if hole.printed_paces is not none and before.has_day(hole.day) and @has_day(hole.day) {
+      if before.is_printed(hole.day) and before.has_day(hole.day) and @has_day(hole.day) {
         days.has(hole.day) or @paces_on(hole.day).get(i) == hole.place.paces
       }
     }

@@ -141,7 +141,10 @@ const first_backup = concat([
 
 test "a backup from the first release is read, with nothing lost" {
   course = json.decode<Course>(first_backup)
-  expect json.encode(course).replace(`,"tournaments":[]`, "").bytes == first_backup
+  expect json.encode(course)
+      .replace(`"stet_version":2,`, "")
+      .replace(`,"tournaments":[],"printouts":[]`, "").bytes
+    == first_backup
   expect Plan.of(course, monday).holes_on(monday)[0].place.spot == at(5, 8)
 }
 
@@ -483,4 +486,13 @@ test "whatever is done, a day stays printed until it's released, and its paper i
       }
     }
   }
+}
+
+test "a sheet is forgotten once its cups are, and not before" {
+  var plan = Plan.of(Course { name: "Small", greens: [small_green] }, monday)
+  for day in monday..monday + 70 {
+    plan = Plan.of(drafts.with_day_printed(Plan.of(plan.course, day), day), day)
+  }
+
+  expect plan.course.printouts.keys().sorted() == List.filled_by(57, i => monday + 13 + i)
 }

@@ -312,6 +312,20 @@ pub proof fn a_pin_stays_put(course: Course, today: Day, index: Size, pin: Hole)
   if ground.places.has(pin.place) { a_place_is_its_own_nearest(ground, pin.place) }
 }
 
+// Giving up a hole, suggesting again and the planning that follows leave the paper as it was.
+pub proof fn a_printed_day_outlasts_its_holes(before: Plan, index: Size, day: Day, last: Day) {
+  require index < before.course.greens.size and before.has_day(day)
+  claim if drafts.with_flag(before, index, day, none) returns draft
+      and Plan.of(draft, before.today) returns after {
+    identical(after.course.printouts, before.course.printouts)
+  }
+
+  claim if drafts.without_suggestions(before, day, last) returns draft
+      and Plan.of(draft, before.today) returns after {
+    identical(after.course.printouts, before.course.printouts)
+  }
+}
+
 // Once a tournament has been put off and the week planned again, each of its pins is on the same
 // spot in the same round. The other tournaments' pins are on the same spots and days.
 pub proof fn putting_off_moves_no_pin(
@@ -380,7 +394,7 @@ pub proof fn putting_off_loses_no_flag_and_no_sheet(
 ) {
   require index < before.course.greens.size and before.course.greens[index].holes.has(hole)
   claim if with_tournament_put_off(before, tournament, first_day) returns draft {
-    (hole.printed_paces is none or draft.greens[index].holes.has(hole))
+    (not before.is_printed(hole.day) or draft.greens[index].holes.has(hole))
       and (hole.origin != :by_hand or any now in draft.greens[index].holes {
         now.day == hole.day and now.place == hole.place and now.origin is :by_hand | :pin
       })

@@ -14,7 +14,7 @@ fn Spot.point(self) -> Point { Point { x: @x, y: @y } }
 fn Cup.hole(self) -> Hole {
   paces = Paces { on: 0, across: 0, edge: :left }
   place = Place { spot: @spot.point(), paces, zone: Zone { depth: :front, side: :left } }
-  Hole { day: @day, place, origin: @origin, printed_paces: paces }
+  Hole { day: @day, place, origin: @origin }
 }
 
 // The wear from one cup, in rounds. It finds the path's nearest part by walking along it.

@@ -183,7 +183,7 @@ test "a backup brings a tournament to another browser, with its pins and its pri
   other.type(css("input[type=file]"), backup.name)
   other.click("Replace")
   expect saved_course(other) == saved_course(tab)
-  expect practice.pins_on(other, today + 41)[0].printed_paces?.on == 21
+  expect saved_course(other).printed_paces(today + 41, 0)?.on == 21
 }
 
 test "a backup is refused if two rounds share a day, or there's no room for their pins" {

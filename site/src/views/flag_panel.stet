@@ -11,6 +11,7 @@ pub view FlagPanel(hole: Hole) {
   live found = findings(@green, planner.tournaments, planner.policy, hole)
   live is_fair = not @found.any(finding => finding.is_problem)
   live fairness = if @is_fair { "and fair" } else { "but not fair" }
+  live is_printed = planner.plan.course.printed_paces(hole.day, planner.index) == hole.place.paces
   live round = planner.tournament.map(it => "round {it.round_on(hole.day)} of {it.name}") else ""
 
   <section class="panel" aria-label="Hole position">
@@ -21,10 +22,9 @@ pub view FlagPanel(hole: Hole) {
     <p id="verdict" class="verdict" class.unfair={not @is_fair} role="status">
       match hole.origin {
         :suggested => "Suggested, and fair"
-        :by_hand
-          if hole.printed_paces == hole.place.paces => "Placed by hand and printed, {@fairness}"
+        :by_hand if @is_printed => "Placed by hand and printed, {@fairness}"
         :by_hand => "Placed by hand, {@fairness}"
-        :pin if hole.printed_paces == hole.place.paces => "Printed pin for {@round}, {@fairness}"
+        :pin if @is_printed => "Printed pin for {@round}, {@fairness}"
         :pin => "Pin for {@round}, {@fairness}"
         :printed => "Printed, {@fairness}"
         :stopgap => "No spot on this green is fair that day, so this is only a stopgap"
