@@ -22,6 +22,32 @@ The first visit shows a sample course. The folder button starts your own, and ma
 
 On a touch screen, a finger drags whatever it starts on, and anywhere else on a map it scrolls the page. A tap on bare turf still brings the flag there.
 
+## What could catch you out
+
+**Measure a green's new survey from the same fixed mark as its old one, and facing the same way.** The saved areas, the old cups, the flags and the pins keep their distances from that mark. From any other they end up on the wrong turf with no warning, and a hole can be suggested on ground that's closed.
+
+*Slope*
+- **The ground between readings isn't known.** A step of 10 cm that's two paces long is 5.5%, but between readings 6 paces apart it passes as about 2%. No margin is kept under the limit, so take close readings round each tier and mound, or lower the limit.
+- **Three neighboring readings that are almost in a line** turn a small error in height into a steep strip between them. That mostly happens along the outside of a survey.
+
+*Holes*
+- **Today's hole can move until it's printed or kept,** even if it has been cut, as when a later pin is put beside it. Its first spot then doesn't rest as a cup. Printing from the browser's own menu doesn't fix it.
+- **A fair suggestion doesn't give way to a later flag,** though it hasn't been cut. The flag is marked, and so is a pin that they wear out together. Suggest the earlier days again to make room.
+- **Stopgaps can wear out a pin,** even one that has just been proposed.
+- **A tournament's area is kept free of holes, but not fresh.** Cups go right up to its rim, and rest and wear the turf inside. Only a pin holds its turf.
+- **Pace carefully where the edge turns sharply.** A small slip in the paces on can lead to measuring from another edge, and ending far from the hole. The sheet's drawing shows where it should be.
+
+*Tournaments and sheets*
+- **Putting a tournament off can spoil another's pins.** They're marked, but there's only a notice if their round is printed. A printed round of its own has to be released first, even today's.
+- **After putting off, choose the round again before Ctrl+P.** If the chosen day was a round beyond the week, the choice goes to the week's last day, and that's the one that would be printed and fixed.
+- **The sheet can take two pages,** with more than 18 greens, or on Letter paper with a very long name for the course.
+
+*The course*
+- **"Remove this green" doesn't ask first.** Its survey, cups and pins go with it, and after a reload Undo can't bring them back. The later greens are renumbered, and one can only be added at the end. The Sheet names no green for that, so print again when the notice says to.
+- **Put a wrong date right within three weeks,** or the flags and the old cups can be lost. A day that was printed under a date that's ahead can't be released until it's in the week, and until then no tournament can go on it.
+- **A name that's being typed is dropped by Ctrl+P,** without asking.
+- **A save or a backup from this version can't be opened by an older one,** so reload any tab that was left open.
+
 ## The rules, and what's proved
 
 A day's hole is a *suggestion* if the page chose a fair place for it, and a *stopgap* if no place was fair. It's a *flag* if it was placed by hand, and a *pin* if it's for a tournament's round. Its *cup* then rests for some days. *Planning* fills in the missing holes and replaces the unfair suggestions, and it follows every change.
@@ -82,7 +108,7 @@ The proofs take these as given:
 - A call returns, and doesn't panic. The types' ranges, and that a flag's day is in the plan, are checked at run time.
 - Rules 11 to 13, and the yes in rule 16, rest on Stet's model of a page, which is experimental.
 
-The rest is only tested: balance and rotation, which are preferences among the fair places and not guarantees; finding today's date; and everything else that the page draws, saves and does. The tests compare the inside of an outline, the curves, the slopes and the wear with plain versions or known answers. They also check that the slope round a hole is never gentler than two readings there show.
+The rest is only tested: balance and rotation, which are preferences among the fair places and not guarantees; finding today's date; and everything else that the page draws, saves and does. The tests compare the inside of an outline, the curves, the slopes and the wear with plain versions or known answers. They also check that the slope round a hole is never gentler than two readings there show, and compare the neighbors and their flat slopes with a plain version.
 
 ## Tournaments
 
@@ -98,7 +124,7 @@ These were left open, and decided here:
 - **A printed round stops a tournament from being put off,** even today's, since its sheet is fixed until it's released. Release the day first. Its new days can't be printed either, or have another tournament's round.
 - **So does a flag that was placed by hand on one of its new days,** since a green has one hole a day, the pin can't move, and rule 11 loses no flag. The reason names the green and the day, so that the flag can be given up for a suggestion. A flag that's already on the pin's spot just becomes the pin.
 - **Putting off has a notice of its own,** which gives the new first day, and says if today's sheet has changed. As when a tournament is planned, the suggestions that its pins replace aren't counted as having changed position.
-- **A hole is judged with the holes before it,** so when two together wear a pin out, the later one is at fault. A fair suggestion therefore stays even if a later flag tips the pin over, and that flag is marked. A new suggestion leaves room for such a flag where it can.
+- **A hole is judged with the holes before it,** so when two together wear a pin out, the later one is at fault. A fair suggestion therefore stays even if a later flag tips the pin over, and that flag is marked. A new suggestion leaves room for such a flag, as rule 18 says.
 - **A new green's pins are proposed before it has any heights,** so they're marked. They stay put through its survey like any others, so have them proposed again afterwards. A green gets no pin for a round that's been played.
 - **A round is balanced whenever its greens' best places allow it,** with as few repeated zones as that leaves. If it can't be, each green avoids its other rounds' zones, and then evens the round out as far as it can. Rounds are proposed in order, with no looking ahead.
 - **A pin's least bad place** goes by the seven steps below, with its day's area open and no turf held against it. The four preferences break a tie.
