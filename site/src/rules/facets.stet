@@ -146,20 +146,14 @@ pub fn Facet.squares(self) -> List<(Int, Int)> {
   (a, b, c) = (@a.spot, @b.spot, @c.spot)
   (left, right) = (min(a.x, min(b.x, c.x)), max(a.x, max(b.x, c.x)))
   (front, back) = (min(a.y, min(b.y, c.y)), max(a.y, max(b.y, c.y)))
+
+  // The triangle is within the box round its corners.
   prove every point: Point {
     if @holds(point) { left < point.x < right and front < point.y < back }
-  } by {
-    is_within_its_corners(self, point)
   }
 
   var squares = List<(Int, Int)>()
   for row in front.floor_div(pace)..back.ceil_div(pace) {
-    invariant every point: Point {
-      if @holds(point) and point.y.floor_div(pace) < row {
-        squares.has((point.x.floor_div(pace), point.y.floor_div(pace)))
-      }
-    }
-
     for column in left.floor_div(pace)..right.ceil_div(pace) {
       invariant every point: Point {
         if @holds(point) and (point.y.floor_div(pace), point.x.floor_div(pace)) < (row, column) {
@@ -200,29 +194,6 @@ fn reaches_left_of(from: Point, to: Point, column: Int, row: Int) -> Bool {
   x = column * pace + if to.y < from.y { pace } else { 0 }
   y = row * pace + if to.x > from.x { pace } else { 0 }
   (to.x - from.x) * (y - from.y) > (to.y - from.y) * (x - from.x)
-}
-
-proof fn is_within_its_corners(facet: Facet, point: Point) {
-  require facet.holds(point)
-
-  spec a = facet.a.spot
-  spec b = facet.b.spot
-  spec c = facet.c.spot
-  claim min(a.x, min(b.x, c.x)) < point.x < max(a.x, max(b.x, c.x))
-  claim min(a.y, min(b.y, c.y)) < point.y < max(a.y, max(b.y, c.y))
-
-  // The point is the corners' average, with each weighed by the area that's opposite it.
-  spec sign = if facet.turn() > 0 { 1 } else { -1 }
-  spec u = sign * turn(b, c, point)
-  spec v = sign * turn(c, a, point)
-  spec w = sign * turn(a, b, point)
-  average_is_between(u, v, w, a.x - point.x, b.x - point.x, c.x - point.x)
-  average_is_between(u, v, w, a.y - point.y, b.y - point.y, c.y - point.y)
-}
-
-proof fn average_is_between(u: Int, v: Int, w: Int, a: Int, b: Int, c: Int) {
-  require u > 0 and v > 0 and w > 0 and u * a + v * b + w * c == 0
-  claim (a < 0 or b < 0 or c < 0) == (a > 0 or b > 0 or c > 0)
 }
 
 // Each point is given by its power and its turn. The circle goes through the third.

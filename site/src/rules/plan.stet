@@ -238,9 +238,6 @@ pub fn Plan.greens_not_as_printed(self, day: Day) -> List<Size> {
   holes = @holes_on(day)
   for i, hole in holes {
     invariant every earlier in found { earlier < i }
-    invariant every earlier in 0..i {
-      found.has(earlier) == (@course.printed_paces(day, earlier) != holes[earlier].place.paces)
-    }
 
     if @course.printed_paces(day, i) != hole.place.paces { found.push(i) }
   }

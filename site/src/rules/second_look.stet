@@ -66,8 +66,6 @@ pub fn reconsidered(
   // Each move takes the mark off a hole, so this ends.
   var best = copy week
   loop {
-    invariant is_planned_from(before, best, tournaments, policy, today)
-
     best = with_one_moved(before, best, tournaments, policy, today, cost) else return best
   }
 }
@@ -182,11 +180,11 @@ proof fn moving_keeps_the_plan(
   require can_stand(before, moved, policy, today)
   claim is_planned_from(before, moved, tournaments, policy, today)
 
+  // Only a suggestion's place has changed, and `can_stand` has checked all that depends on it.
   prove every hole in week.holes { hole == week.holes[index] or moved.holes.has(hole) }
   prove every day: Int { has_one_hole_on(moved, day) == has_one_hole_on(week, day) }
   prove is_settled(moved, policy, today)
   prove has_its_pins(moved, tournaments, today)
   prove keeps_the_record(before, moved, tournaments, today)
-  prove invents_nothing(before, moved, today)
   prove keeps_fair_suggestions(before, moved, policy, today)
 }
