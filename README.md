@@ -61,7 +61,7 @@ The rules in bold are proved, and the words after each say where its proof stops
 2. **A hole's paces lead to its spot,** to a hundredth of a pace. Holes only go on *places*, which are a whole number of paces from the edges, so nothing is rounded for the sheet. Telling the inside of an outline from the outside is only tested.
 3. **A suggestion is at least the required distance from every part of the outline.** Making a curved outline from the surveyed points is only tested.
 4. **No ground within the set radius of a suggestion is over the slope limit, or has an unknown slope.** That goes by the slope that the page works out for each square pace.
-   - **Ground that lies among three neighboring readings never counts as gentler than the flat slope through those three. So no suggestion has such ground within the radius, if that slope is over the limit.** Three readings are *neighbors* if they aren't in a line, and no other is inside the circle through them. On a grid, that's any three corners of a cell.
+   - **Ground that lies among three neighboring readings never counts as gentler than the flat slope through those three. So no suggestion has such ground within the radius, if that slope is over the limit.** Three readings are *neighbors* if they aren't in a line, and no other is inside the circle through them. On a grid, that's any three corners of a cell. Ground that's exactly on a line between two of them may go with either side.
    - Ground counts as steeper where a smooth surface through the readings is. That's only tested. So are the formulas for the circle and the flat slope, and telling which squares are too far from the readings to be known.
    - A bump, a hollow or a step between readings can still be missed, since a rise is taken to be spread over the whole gap. So can a bank just outside the outermost readings, where only the smooth surface counts.
 5. **A suggestion is outside every saved area, clear of every cup that's still resting, and on turf that's under the wear limit.**

@@ -4,7 +4,6 @@ import ./green { Green, Hole }
 import ./paces { Place }
 import ./policy { Day, Policy }
 import ./standards { breaks_a_rule, is_held, is_resting, is_worn_out, wears_out }
-import ./wear { wear_from }
 
 // What a day's hole has to leave alone, while the week is being planned. `green` has the holes
 // before `day`, and the pins. `later` has those that the other days had, in order.
