@@ -137,6 +137,11 @@ pub proof fn a_suggestion_keeps_a_pin_fresh(plan: Plan, green: Green, hole: Hole
   prove has_one_hole_on(green, hole.day)
   prove not wears_out(green, rules, hole.day, hole.place.spot, pin)
   wear_adds_up(green.holes, green, rules, hole, pin)
+
+  // The hole is its day's only one, so its wear counts once.
+  prove green.holes.count(it => it.day == hole.day) * wear_on(pin, hole, green, rules)
+    == wear_on(pin, hole, green, rules)
+  prove every other in green.holes { other.day != hole.day or other == hole }
 }
 
 // The wear on a pin is from the earlier holes and the pins, and from the last hole to wear it.

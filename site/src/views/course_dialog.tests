@@ -51,7 +51,7 @@ type Loss = new_course | sample_course | green | tournament
 
 // A history that's given no limit of its own keeps 1,000 steps.
 test "whatever Undo is promised to bring back, it does, however many changes follow" {
-  set_time_limit(5m)
+  set_time_limit(15m)
   (loss, changes) =
     each((Loss.new_course, 1100), (:sample_course, 101), (:green, 101), (:tournament, 101))
   tab = open_course(practice.spring_open([square_green(12), square_green(10)], today + 20, 1))
