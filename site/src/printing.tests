@@ -4,7 +4,7 @@ import ./practice {
   all_paces, apply_edge_distance, course_of, open_course, open_practice, pins_on, plan_tournament,
   spring_open, saved_course, saved_text, today, type_paces, verdict,
 }
-import ./rules/fixtures { at, level, oblong_green, plain_green, with_pin }
+import ./rules/fixtures { at, level, oblong_green, plain_green, with_flag, with_pin }
 import ./rules/geometry { pace }
 import ./rules/green { Hole, Origin }
 import ./rules/plan { Course }
@@ -212,6 +212,22 @@ test "a course of one green stays printed when its hole is given up, until the d
   expect tab.texts(css("#fixed p")) == note_naming([])
   tab.click("Release the day")
   expect not tab.is_visible(css("#fixed"))
+}
+
+test "when a green is removed the others keep their printed paces, and one that's added has none" {
+  set_time_limit(120s)
+  tab = open_course(
+    course_of([8.0, 14.0, 20.0].map(y => with_flag(plain_green(), today, at(5, y))))
+  )
+  print(tab)
+  for target in ["Survey", "Remove this green"] { tab.click(target) }
+  expect says_to_print_again(tab, "Monday")
+  tab.click("Sheet")
+  expect figures(tab) == ["14 on", "5 L", "20 on", "5 L"]
+  expect tab.texts(css("#fixed p")) == note_naming([])
+
+  for target in ["Survey", "Add a green", "Sheet"] { tab.click(target) }
+  expect tab.texts(css("#fixed p")) == note_naming([3])
 }
 
 // The last release wrote this. Green 2 was printed at "6 · 4L" and then moved, and green 3 added.

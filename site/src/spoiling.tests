@@ -63,6 +63,22 @@ test "a notice says to print again when a stricter rule spoils today's printed h
   expect says_no_longer_fair(tab, "Monday")
 }
 
+test "one notice names every printed day that a change spoils, and a reload doesn't repeat it" {
+  set_time_limit(120s)
+  tab = open_course(course_of([plain_green()]))
+  for (day, on_paces) in [("Monday", "8"), ("Tuesday", "22")] {
+    for target in ["Flags", day] { tab.click(target) }
+    type_paces(tab, on_paces, "5", "left")
+    tab.press("ctrl+p")
+  }
+
+  apply_edge_distance(tab, "6")
+  expect says_no_longer_fair(tab, "Monday and Tuesday")
+  expect tab.texts(css(".toast")).count(it => it.contains("print again")) == 1
+  tab.reload()
+  expect tab.count(css(".toast")) == 0
+}
+
 type Change = rule | area | heights | earlier_flag | later_pin | redone
 
 test "whatever makes a printed hole unfair, a notice says so once, and not for other days" {

@@ -2,7 +2,7 @@ import test_tabs { BrowserTab, css, open_tab, role }
 import ../practice {
   all_paces, course_of, open_course, open_practice, saved_course, today, type_paces,
 }
-import ../rules/fixtures { oblong_green, square_green }
+import ../rules/fixtures { oblong_green, plain_green, square_green }
 import ../rules/green { Green, Hole }
 
 with test_tabs
@@ -166,6 +166,13 @@ test "greens are named, added and removed, down to the last" {
   expect tab.value("Name of green 2") == ""
   tab.click("Sheet")
   expect tab.texts(css(".paper h3")) == ["1 Alps", "2"]
+}
+
+test "a thirty-sixth green is chosen when it's added, and is the last that can be" {
+  set_time_limit(120s)
+  tab = open_course(course_of(List.filled(35, plain_green())))
+  for target in ["Survey", "Add a green"] { tab.click(target) }
+  expect tab.attribute("Green 36", "aria-pressed") == "true" and tab.is_disabled("Add a green")
 }
 
 test "a backup brings a tournament to another browser, with its pins and its printed round" {

@@ -2,7 +2,7 @@ import test_tabs { BrowserTab, css, open_tab, role }
 import ../practice {
   all_paces, course_of, open_course, open_practice, saved_course, today, type_paces,
 }
-import ../rules/fixtures { at, level, oblong_green }
+import ../rules/fixtures { at, level, oblong_green, plain_green }
 import ../rules/green { Area, Green, Hole }
 
 with test_tabs
@@ -82,6 +82,18 @@ test "figures that make no sense are refused, and stay to be corrected" {
   expect tab.value(css(outline)) == "0, 0\n24, 0\n0, 30\n24, 30"
   tab.click("Cancel")
   expect tab.is_disabled("Undo") and tab.count(role(:dialog)) == 0
+}
+
+test "a blank line counts when a line of the spot heights is named" {
+  tab = open_course(course_of([plain_green()]))
+  before = saved_course(tab)
+  for target in ["Survey", "Type or paste figures"] { tab.click(target) }
+  tab.type(css(heights), "0,0,0\n\n24,0")
+  tab.click("Save")
+  expect tab.texts(css("dialog [role=alert]"))
+    == ["Line 3 of the spot heights should be two figures from -60 to 60, and then a height."]
+
+  expect saved_course(tab) == before
 }
 
 test "saving the figures as they are changes nothing" {

@@ -64,6 +64,21 @@ test "a flag becomes the pin, and what can't be planned is refused with a reason
   expect pins_on(tab, today + 123).size == 18
 }
 
+test "of several mistakes, a wrong year is named first, then the name, and then the day" {
+  set_time_limit(120s)
+  tab = open_course(course_of([plain_green()]))
+  before = saved_course(tab)
+  for (name, date, rounds, reason) in [
+    ("", "1928-03-01", "1", "Check the year."),
+    ("", "2027-03-01", "9", "Give the tournament a name."),
+    ("Cup", "2027-03-01", "9", "The first day has to be tomorrow or later."),
+  ] {
+    plan_tournament(tab, name, date, rounds)
+    expect tab.texts(css("dialog [role=alert]")) == [reason] and saved_course(tab) == before
+    tab.click("Cancel")
+  }
+}
+
 test "a tournament is listed until its last round is over" {
   set_time_limit(120s)
   tab = open_course(spring_open([plain_green()], today + 1, 2))
