@@ -124,6 +124,14 @@ pub fn wear_on_pin(green: Green, policy: Policy, day: Day, spot: Point, pin: Hol
   added + wear.wear_at(others, green.exit, policy, pin.day, pin.place.spot)
 }
 
+// Whether a hole is shown and printed as "Not fair". `is_fair` asks if a spot could be suggested,
+// which is stricter for a flag or a pin.
+pub fn is_marked(green: Green, policy: Policy, hole: Hole) -> Bool {
+  claim result == standards.breaks_a_rule(green, policy, hole)
+
+  not problems_with(green, policy, hole).is_empty()
+}
+
 // The checks to warn about. A tournament's area was saved for its own day, so a pin or a flag
 // that's put there on that day is no mistake. Nor is turf held against a pin.
 pub fn problems_with(green: Green, policy: Policy, hole: Hole) -> List<Check> {

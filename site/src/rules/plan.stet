@@ -1,6 +1,6 @@
 // A course, with its holes for the coming week and its pins for each round.
 import json { Json }
-import ./fairness { problems_with }
+import ./fairness { is_marked }
 import ./geometry { pace }
 import ./green { Green, Hole, Origin }
 import ./old_saves { CourseV1 }
@@ -185,7 +185,7 @@ pub fn Plan.unfair_greens(self, day: Day) -> List<Size> {
       found.has(earlier) == breaks_a_rule(@course.greens[earlier], @course.policy, holes[earlier])
     }
 
-    if not problems_with(@course.greens[i], @course.policy, hole).is_empty() { found.push(i) }
+    if is_marked(@course.greens[i], @course.policy, hole) { found.push(i) }
   }
 
   found
@@ -318,7 +318,7 @@ fn Course.has_fair_hole(self, index: Size, day: Day) -> Bool {
   claim result == had_fair_hole(self, index, day)
 
   green = @greens.get(index) else return false
-  green.hole_on(day) is some(hole) and problems_with(green, @policy, hole).is_empty()
+  green.hole_on(day) is some(hole) and not is_marked(green, @policy, hole)
 }
 
 fn Plan.paces_on(self, day: Day) -> List<Paces> { @holes_on(day).map(hole => hole.place.paces) }

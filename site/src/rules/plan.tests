@@ -364,9 +364,7 @@ fn strip_green(width: Int, depth: Int, exit: Point) -> Green {
 }
 
 fn days_marked(green: Green, policy: Policy) -> List<Day> {
-  green.holes
-    .filter(hole => not problems_with(green, policy, hole).is_empty())
-    .map(hole => hole.day)
+  green.holes.filter(hole => is_marked(green, policy, hole)).map(hole => hole.day)
 }
 
 // Whether there's a plan that differs in just this hole, which takes the mark off a later fixed one

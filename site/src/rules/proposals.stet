@@ -1,6 +1,6 @@
 // Where the page proposes to put a round's pins.
 import ./balancing { Choice }
-import ./fairness { is_fair, problems_with }
+import ./fairness { is_fair, is_marked }
 import ./green { Green, Hole }
 import ./paces { Place }
 import ./plan { Course }
@@ -118,7 +118,7 @@ fn shortlist(
     hole.day >= today
       and (hole.day - day).abs() <= policy.rest_days
       and hole.is_firm(today)
-      and problems_with(rest, policy, hole).is_empty()
+      and not is_marked(rest, policy, hole)
   })
 
   var best = Map<Zone, Ranked>()
@@ -132,7 +132,7 @@ fn shortlist(
     // Trying the pin out is slow, so that's only done where it could be an improvement.
     if best.get(place.zone) is some(known) and known.rank <= (0, is_outside, cost) { continue }
     after = with_pin_tried(rest, policy, today, Hole { day, place, origin: :pin })
-    spoiled = at_risk.count(hole => not problems_with(after, policy, hole).is_empty())
+    spoiled = at_risk.count(hole => is_marked(after, policy, hole))
     if best.get(place.zone) is some(known) and known.rank <= (spoiled, is_outside, cost) {
       continue
     }

@@ -19,9 +19,7 @@ fn planned_on(greens: List<Green>, first_day: Day, rounds: RoundCount) -> List<G
 
 fn hole_of(green: Green, day: Day) -> Hole { green.hole_on(day) else panic("no hole") }
 
-fn is_marked(green: Green, day: Day) -> Bool {
-  not problems_with(green, Policy {}, hole_of(green, day)).is_empty()
-}
+fn is_marked_on(green: Green, day: Day) -> Bool { is_marked(green, Policy {}, hole_of(green, day)) }
 
 fn tally_of(greens: [Green], day: Day) -> Tally {
   Tally { zones: greens.map(green => hole_of(green, day).place.zone) }
@@ -39,7 +37,7 @@ test "on the sample, every round is fair and balanced, and no green repeats a zo
   plan = planned(before.course, first_day, 4)
   for day in first_day..first_day + 4 {
     expect tally_of(plan.course.greens, day).is_balanced()
-    expect plan.course.greens.all(green => not is_marked(green, day))
+    expect plan.course.greens.all(green => not is_marked_on(green, day))
   }
 
   for green in plan.course.greens {
@@ -75,7 +73,7 @@ test "a pin leaves a later flag fair, even if that keeps it out of its area" {
   flagged = with_flag(saving(plain_green(), day, at(12, 15), 2), day + 1, at(12, 15))
   green = planned_on([flagged], day, 1)[0]
   expect not green.areas[0].covers(day, hole_of(green, day).place.spot)
-  expect not is_marked(green, day) and not is_marked(green, day + 1)
+  expect not is_marked_on(green, day) and not is_marked_on(green, day + 1)
 }
 
 test "a pin in its area moves a suggestion out of the way, but not today's" {
@@ -83,7 +81,7 @@ test "a pin in its area moves a suggestion out of the way, but not today's" {
   (day, in_the_way) = (monday + 8, hole_of(before, monday + each(0, 3)))
   green = planned_on([saving(before, day, in_the_way.place.spot, 1)], day, 1)[0]
   expect green.areas[0].covers(day, hole_of(green, day).place.spot) == (in_the_way.day != monday)
-  expect not is_marked(green, day)
+  expect not is_marked_on(green, day)
 }
 
 test "the other greens make up for those whose areas are all at the front left" {
@@ -127,11 +125,11 @@ test "a proposed pin is fair if it can be, then spoils nothing, and then is in i
   }
 
   green.clear_hole(day)
-  fair_flags = green.holes.filter(it => it.day >= monday and not is_marked(green, it.day))
+  fair_flags = green.holes.filter(it => it.day >= monday and not is_marked_on(green, it.day))
   ranks = Map.of(green.ground.places, place => {
     tried = with_pin(green, day, place.spot)
-    spoils = fair_flags.any(it => is_marked(tried, it.day))
-    (place, (is_marked(tried, day), spoils, not green.areas[0].covers(day, place.spot)))
+    spoils = fair_flags.any(it => is_marked_on(tried, it.day))
+    (place, (is_marked_on(tried, day), spoils, not green.areas[0].covers(day, place.spot)))
   })
 
   course = Course {

@@ -1,5 +1,5 @@
 // What a suggestion does to the flags, the printed holes and the pins that come after it.
-import ./fairness { is_fair, problems_with }
+import ./fairness { is_fair, is_marked }
 import ./green { Green, Hole }
 import ./paces { Place }
 import ./policy { Day, Policy }
@@ -102,12 +102,6 @@ pub fn spoils_a_hole(week: Green, policy: Policy, index: Size) -> Bool {
 // A cup makes no difference to the days after its rest.
 fn is_at_stake(hole: Hole, policy: Policy, day: Day) -> Bool {
   hole.is_fixed() and 0 < hole.day - day <= policy.rest_days
-}
-
-fn is_marked(green: Green, policy: Policy, hole: Hole) -> Bool {
-  claim result == breaks_a_rule(green, policy, hole)
-
-  not problems_with(green, policy, hole).is_empty()
 }
 
 proof fn one_more_hole_mends_nothing(

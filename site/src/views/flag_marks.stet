@@ -1,7 +1,7 @@
 // The flags and markers that are drawn on the chosen green.
 import ../drawing/frame { Frame }
 import ../planner
-import ../rules/fairness { problems_with }
+import ../rules/fairness { is_marked }
 import ../rules/geometry { pace }
 import ../rules/green { Hole }
 import ../rules/paces { Place }
@@ -10,7 +10,7 @@ import ../wording
 pub view Flag(frame: Frame, hole: Hole) {
   <g
     class="flag"
-    class.unfair={not is_fair(hole)}
+    class.unfair={is_drawn_marked(hole)}
     transform="translate({frame.pair(hole.place.spot)})"
   >
     <circle class="halo" r="24"/>
@@ -25,7 +25,7 @@ pub view DayMark(frame: Frame, hole: Hole) {
   <g
     class="other-day"
     class.pin={hole.origin == :pin}
-    class.unfair={not is_fair(hole)}
+    class.unfair={is_drawn_marked(hole)}
     transform="translate({frame.pair(hole.place.spot)})"
   >
     <circle r="23"/>
@@ -39,8 +39,8 @@ pub view DayMark(frame: Frame, hole: Hole) {
   </g>
 }
 
-fn is_fair(hole: Hole) -> Bool {
-  problems_with(planner.green_as_met_by(hole), planner.policy, hole).is_empty()
+fn is_drawn_marked(hole: Hole) -> Bool {
+  is_marked(planner.green_as_met_by(hole), planner.policy, hole)
 }
 
 // The two walks that find the hole: up from level with the front, and in from the side.

@@ -4,7 +4,7 @@ import icons { Icon }
 import locale
 import extra/data_table
 import ../planner
-import ../rules/fairness { problems_with }
+import ../rules/fairness
 import ../rules/green { Green, Hole }
 import ../rules/tournament { tournament_on }
 import ../screens
@@ -56,7 +56,7 @@ pub view Week() {
 }
 
 view HoleCell(index: Size, green: Green, hole: Hole) {
-  live is_fair = problems_with(green, planner.policy, hole).is_empty()
+  live is_marked = fairness.is_marked(green, planner.policy, hole)
   zone = hole.place.zone
 
   fn open() {
@@ -65,13 +65,13 @@ view HoleCell(index: Size, green: Green, hole: Hole) {
     screens.go_to(:flags)
   }
 
-  <button class="plain hole" class.unfair={not @is_fair} data-tip={zone.label()} on.click={open()}>
+  <button class="plain hole" class.unfair={@is_marked} data-tip={zone.label()} on.click={open()}>
     <svg viewBox="0 0 20 20" aria-hidden="true">
       <rect width="20" height="20" rx="6"/>
       <circle cx={5 + 5 * Int(zone.side)} cy={15 - 5 * Int(zone.depth)} r="3"/>
     </svg>
     <span>{wording.short_paces(hole.place.paces)}</span>
-    if not @is_fair {
+    if @is_marked {
       <Icon name={icons.triangle_alert} role="img" aria-label="Not fair"/>
     } else if hole.origin == :by_hand {
       <Icon name={icons.pin} role="img" aria-label="Placed by hand"/>
