@@ -1,11 +1,12 @@
 // Where the page proposes to put a round's pins.
 import ./balancing { Choice }
-import ./fairness { is_fair, is_marked }
+import ./fairness { is_fair }
 import ./green { Green, Hole }
 import ./paces { Place }
 import ./plan { Course }
 import ./policy { Day, Policy }
 import ./preference { Preference }
+import ./sparing { Outlook }
 import ./standards
 import ./stopgap
 import ./tournament { Tournament, rounds_from, tournament_on }
@@ -114,12 +115,7 @@ fn shortlist(
 
   var rest = copy green
   rest.clear_hole(day)
-  at_risk = rest.holes.filter(hole => {
-    hole.day >= today
-      and (hole.day - day).abs() <= policy.rest_days
-      and hole.is_firm(today)
-      and not is_marked(rest, policy, hole)
-  })
+  outlook = Outlook.for_pin(rest, policy, today, day)
 
   var best = Map<Zone, Ranked>()
   fit = fit_places(green.as_met_by_pin(today, day), policy, day)
@@ -131,8 +127,7 @@ fn shortlist(
 
     // Trying the pin out is slow, so that's only done where it could be an improvement.
     if best.get(place.zone) is some(known) and known.rank <= (0, is_outside, cost) { continue }
-    after = with_pin_tried(rest, policy, today, Hole { day, place, origin: :pin })
-    spoiled = at_risk.count(hole => is_marked(after, policy, hole))
+    spoiled = outlook.spoiled_by(place)
     if best.get(place.zone) is some(known) and known.rank <= (spoiled, is_outside, cost) {
       continue
     }
@@ -143,18 +138,6 @@ fn shortlist(
   leaders = best.values()
   top = leaders.min_by(it => it.rank)?.rank else panic("some place is least bad")
   leaders.filter(it => it.rank.0 == top.0 and it.rank.1 == top.1).map(it => it.place)
-}
-
-// The green with this pin, and without the holes that would give way.
-fn with_pin_tried(green: Green, policy: Policy, today: Day, pin: Hole) -> Green {
-  var after = Green { ..green, holes: green.holes.filter(hole => hole.is_firm(today)) + [pin] }
-  for hole in green.holes {
-    if not hole.is_firm(today) and is_fair(after, policy, hole.day, hole.place.spot) {
-      after.holes.push(hole)
-    }
-  }
-
-  after
 }
 
 fn fit_places(green: Green, policy: Policy, day: Day) -> List<Place> {

@@ -1,3 +1,4 @@
+import ./fairness { is_marked }
 import ./fixtures { at, monday, plain_green, square_green, with_flag, with_pin }
 import ./geometry { Point }
 import ./green { Area, AreaRadius }

@@ -325,7 +325,8 @@ fn hole_for(
     if kept.origin == :suggested and is_fair(green, policy, day, kept.place.spot) { return kept }
   }
 
-  match best_fair_place(green, policy, day, Outlook(green, policy, day, later), cost) {
+  outlook = Outlook.for_suggestion(green, policy, day, later)
+  match best_fair_place(green, policy, day, outlook, cost) {
     some(place) => Hole { day, place, origin: :suggested }
     none => Hole { day, place: stopgap.least_unfair_place(green, policy, day), origin: :stopgap }
   }

@@ -1,38 +1,61 @@
 // What a suggestion does to the flags, the printed holes and the pins that come after it.
 import ./fairness { is_fair, is_marked }
-import ./green { Green, Hole }
+import ./green { Green, Hole, Origin }
 import ./paces { Place }
 import ./policy { Day, Policy }
 import ./standards { breaks_a_rule, is_held, is_resting, is_worn_out, wears_out }
 
-// What a day's hole has to leave alone, while the week is being planned. `green` has the holes
-// before `day`, and the pins. `later` has those that the other days had, in order.
-pub type Outlook { green: Green, policy: Policy, day: Day, later: List<Hole>, at_risk: List<Hole> }
-
-pub fn Outlook.new(green: Green, policy: Policy, day: Day, later: [Hole]) -> Outlook {
-  week = with_those_that_stay(green, policy, later)
-  at_risk =
-    week.holes.filter(hole => is_at_stake(hole, policy, day) and not is_marked(week, policy, hole))
-  Outlook { green, policy, day, later, at_risk }
+// A day's hole, to be tried out at each place. `green` has the holes that are taken as given.
+// `others` are added after the new one, in order, and each stays if it's fixed or still fair.
+// `at_risk` are the holes that won't give way, and that are fair without the new one.
+pub type Outlook {
+  green: Green,
+  others: List<Hole>,
+  at_risk: List<Hole>,
+  policy: Policy,
+  day: Day,
+  origin: Origin,
 }
 
-// How many of the fixed holes would stop being fair, if the day's hole were here.
+// A suggestion answers for the fixed holes in its days of rest. `green` has the holes before `day`,
+// and the pins. `later` has those that the other days had, in order.
+pub fn Outlook.for_suggestion(green: Green, policy: Policy, day: Day, later: [Hole]) -> Outlook {
+  // A stopgap is chosen afresh each time, so there's no telling where it will be.
+  others = later.filter(hole => hole.origin != :stopgap)
+  week = with_those_that_stay(green, policy, others)
+  at_risk =
+    week.holes.filter(hole => is_at_stake(hole, policy, day) and not is_marked(week, policy, hole))
+  Outlook { green, others, at_risk, policy, day, origin: :suggested }
+}
+
+// A pin holds its turf beforehand, so it answers for the firm holes on both sides of its day.
+// `green` has every hole but that day's.
+pub fn Outlook.for_pin(green: Green, policy: Policy, today: Day, day: Day) -> Outlook {
+  firm = green.holes.filter(hole => hole.is_firm(today))
+  at_risk = firm.filter(hole => {
+    hole.day >= today
+      and (hole.day - day).abs() <= policy.rest_days
+      and not is_marked(green, policy, hole)
+  })
+
+  others = green.holes.filter(hole => not hole.is_firm(today))
+  Outlook { green: Green { ..green, holes: firm }, others, at_risk, policy, day, origin: :pin }
+}
+
+// How many of the holes at risk would be marked, if the day's hole were here.
 pub fn Outlook.spoiled_by(self, place: Place) -> Int {
   claim result >= 0
 
   if @at_risk.is_empty() { return 0 }
-  tried = Green { ..@green, holes: @green.holes + [Hole { day: @day, place, origin: :suggested }] }
-  week = with_those_that_stay(tried, @policy, @later)
+  tried = Green { ..@green, holes: @green.holes + [Hole { day: @day, place, origin: @origin }] }
+  week = with_those_that_stay(tried, @policy, @others)
   @at_risk.count(hole => is_marked(week, @policy, hole))
 }
 
-fn with_those_that_stay(take green: Green, policy: Policy, later: [Hole]) -> Green {
+fn with_those_that_stay(take green: Green, policy: Policy, others: [Hole]) -> Green {
   var week = green
-  for hole in later {
-    if hole.is_fixed()
-        or (hole.origin == :suggested and is_fair(week, policy, hole.day, hole.place.spot)) {
-      week.holes.push(hole)
-    }
+  for hole in others {
+    if hole.is_fixed() or is_fair(week, policy, hole.day, hole.place.spot) { week.holes.push(hole) }
   }
 
   week
