@@ -10,9 +10,9 @@ import ./preference { Preference }
 import ./proposals
 import ./rota {
   days_planned, has_its_pins, has_one_hole_on, invents_nothing, is_in_week, is_settled,
-  keeps_fair_suggestions, keeps_the_record, settle,
+  keeps_fair_suggestions, keeps_the_record, with_week_planned,
 }
-import ./second_look { reconsidered, spoils_nothing_needlessly }
+import ./second_look { spoils_nothing_needlessly }
 import ./standards { breaks_a_rule }
 import ./tournament { Tournament, is_round, rounds_from }
 import ./zone { Tally }
@@ -103,21 +103,12 @@ pub fn Plan.of(course: Course, today: Day) -> Plan {
   for i in 0..greens.size {
     preferences =
       week_from(today).map(day => Preference(greens, i, course.policy, day, course.seed))
-    week = settle(
+    greens[i] = with_week_planned(
       course.greens[i],
       course.tournaments,
       course.policy,
       today,
       day => greens[i].hole_on(day)?.place.spot else panic("no pin was proposed"),
-      (green, day, place) => preferences[day - today].cost(green, place),
-    )
-
-    greens[i] = reconsidered(
-      course.greens[i],
-      week,
-      course.tournaments,
-      course.policy,
-      today,
       (green, day, place) => preferences[day - today].cost(green, place),
     )
   }

@@ -1,10 +1,10 @@
 // Which of the fair places is best. Nothing here can make an unfair place into a suggestion, so
 // these weights are free to be a matter of taste.
-import ./fairness
 import ./geometry { pace }
-import ./green { Green, Hole, Holes }
+import ./green { Green }
 import ./paces { Place }
 import ./policy { Day, Policy }
+import ./sparing { Crowding }
 import ./wear
 import ./zone { Depth, Side, Tally, Zone }
 
@@ -20,7 +20,8 @@ const repeat_cost = 2500
 // For being in the same third as the hole on the green before or after.
 const neighbor_cost = 70
 
-// For taking turf that a later day's hole needs.
+// For taking turf that a later day's hole needs. It outweighs balance and rotation, but not a hole
+// that would be spoiled, which sparing.stet counts first.
 const crowding_cost = 50_000
 
 // For being in a recent cup's resting turf. That's only fair for a pin, to which a suggestion will
@@ -37,9 +38,7 @@ const chance_cost = 60
 // What one green's hole for one day has to fit in with.
 pub type Preference {
   zone_costs: [[Int; 3]; 3],
-  later: List<Place>,
-  // Each pin that later flags and printed holes will wear, with how much.
-  wear_to_come: List<(Hole, Int)>,
+  crowding: Crowding,
   policy: Policy,
   day: Day,
   seed: Int,
@@ -72,27 +71,13 @@ pub fn Preference.new(
     }
   }
 
-  later = greens[index].holes
-    .filter(hole => 0 < hole.day - day <= policy.rest_days)
-    .map(hole => hole.place)
   Preference {
     zone_costs,
-    later,
-    wear_to_come: wear_to_come(greens[index], policy, day),
+    crowding: Crowding(greens[index], policy, day),
     policy,
     day,
     seed: (Int(seed) * 37 + index) * 11 + day,
   }
-}
-
-// A hole is only judged with those before it. So a fair one could leave a pin with too little to
-// spare for a later flag, which can't give way.
-fn wear_to_come(green: Green, policy: Policy, day: Day) -> List<(Hole, Int)> {
-  flags: Holes = green.holes.filter(hole => hole.day > day and hole.origin is :by_hand | :printed)
-  green.holes
-    .filter(pin => fairness.is_holding(pin, policy, day))
-    .map(pin => (pin, wear.wear_at(flags, green.exit, policy, pin.day, pin.place.spot)))
-    .filter(it => it.1 > 0)
 }
 
 // The lower the better. `green` has the holes of the days before.
@@ -103,13 +88,7 @@ pub fn Preference.cost(self, green: Green, place: Place) -> Int {
     if wear.is_recent(hole, @policy, @day) { cost += nearness(hole.place, place, @policy) }
   }
 
-  is_crowding = @later.any(other => other.spot.is_within(@policy.rest_radius * pace, place.spot))
-    or @wear_to_come.any(((pin, more)) => {
-      fairness.wear_on_pin(green, @policy, @day, place.spot, pin) is some(total)
-        and total + more >= @policy.wear_limit * 100
-    })
-
-  if is_crowding { cost + crowding_cost } else { cost }
+  if @crowding.is_caused_by(green, place) { cost + crowding_cost } else { cost }
 }
 
 // Every green steps on by the same thirds, so a balanced day leads to another. The side takes an

@@ -9,8 +9,9 @@ import ./paces { Paces, Place, is_whole_pace_place, leads_to }
 import ./plan { Course, Plan }
 import ./policy { Day, Policy }
 import ./rota { has_one_hole_on, is_in_week, is_settled, is_sound, keeps_fair_suggestions }
-import ./second_look { has_fair_suggestions, is_new_suggestion, spoils_nothing_needlessly }
-import ./sparing { does_less_harm }
+import ./second_look {
+  does_less_harm, has_fair_suggestions, is_new_suggestion, spoils_nothing_needlessly,
+}
 import ./standards {
   breaks_a_rule, has_gentle_ground, is_in_a_plug, is_in_saved_area, is_left_by_room,
   is_saved_or_held, is_worn_out, wears_out, is_left_by_slope, is_no_worse, is_resting,

@@ -6,6 +6,7 @@ import ./geometry { Point }
 import ./green { Green, Hole, Origin }
 import ./paces { Place }
 import ./policy { Day, Policy, longest_rest }
+import ./second_look { is_planned_from, reconsidered, spoils_nothing_needlessly }
 import ./sparing { Outlook }
 import ./standards {
   is_least_bad, is_left_by_areas, is_left_by_room, is_left_by_slope, is_no_worse, is_resting,
@@ -151,10 +152,26 @@ pub spec fn stays_if_fair(green: Green, policy: Policy, planned: Hole?, hole: Ho
   hole.place == place and hole.origin == :suggested and hole.chosen_spot() == was.chosen_spot()
 }
 
+// Fills the week a day at a time, and then takes a second look at the new suggestions. `proposal`
+// gives the spot for a round that has neither a pin nor a flag.
+pub fn with_week_planned(
+  green: Green,
+  tournaments: [Tournament],
+  policy: Policy,
+  today: Day,
+  proposal: fn(Day) -> Point,
+  cost: fn(Green, Day, Place) -> Int,
+) -> Green {
+  claim is_planned_from(green, result, tournaments, policy, today)
+  claim spoils_nothing_needlessly(green, result, policy, today)
+
+  week = settle(green, tournaments, policy, today, proposal, cost)
+  reconsidered(green, week, tournaments, policy, today, cost)
+}
+
 // Fills the days that have no hole, and replaces each suggestion that's no longer fair. Days are
-// taken in order, since a hole only wears the turf for those that come after it. `proposal` gives
-// the spot for a round that has neither a pin nor a flag.
-pub fn settle(
+// taken in order, since a hole only wears the turf for those that come after it.
+fn settle(
   green: Green,
   tournaments: [Tournament],
   policy: Policy,

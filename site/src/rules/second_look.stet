@@ -1,6 +1,8 @@
 // A second look at the suggestions that planning has just made. An early one can use up the wear
 // that a flag has to spare, where a later one can't help adding some, and then the early one moves.
-import ./fairness { is_fair }
+// This is the last of the three steps that sparing.stet lists, and the one that's proved to leave
+// no hole spoiled needlessly.
+import ./fairness { is_fair, is_marked }
 import ./green { Green, Hole }
 import ./paces { Place }
 import ./policy { Day, Policy }
@@ -8,8 +10,8 @@ import ./rota {
   has_its_pins, has_one_hole_on, invents_nothing, is_in_week, is_settled, keeps_fair_suggestions,
   keeps_the_record, stays_if_fair,
 }
-import ./sparing { does_less_harm }
-import ./standards { meets_every_rule }
+import ./sparing { is_at_stake }
+import ./standards { breaks_a_rule, is_held, is_resting, is_worn_out, meets_every_rule, wears_out }
 import ./stopgap
 import ./tournament { Tournament }
 
@@ -33,6 +35,18 @@ spec fn is_best_left(before: Green, after: Green, policy: Policy, today: Day, in
         and has_fair_suggestions(before, moved, policy, today))
     }
   }
+}
+
+// Whether moving a day's hole has made a later fixed hole fair, and no later hole unfair.
+pub spec fn does_less_harm(moved: Green, week: Green, policy: Policy, day: Day) -> Bool {
+  (any hole in week.holes {
+    is_at_stake(hole, policy, day)
+      and breaks_a_rule(week, policy, hole)
+      and not breaks_a_rule(moved, policy, hole)
+  })
+    and every hole in week.holes {
+      if hole.day > day and breaks_a_rule(moved, policy, hole) { breaks_a_rule(week, policy, hole) }
+    }
 }
 
 // The week has no stopgap, its suggestions are fair, and none has given way without cause.
@@ -128,13 +142,62 @@ fn better_places(
       and can_stand(before, week.with_suggestion_at(index, place), policy, today)
   }
 
-  if not sparing.spoils_a_hole(week, policy, index) { return [] }
+  if not spoils_a_hole(week, policy, index) { return [] }
 
   day = week.holes[index].day
   week.ground.places.filter(place => {
     moved = week.with_suggestion_at(index, place)
-    sparing.is_kinder(moved, week, policy, day) and can_stand(before, moved, policy, today)
+    is_kinder(moved, week, policy, day) and can_stand(before, moved, policy, today)
   })
+}
+
+fn is_kinder(moved: Green, week: Green, policy: Policy, day: Day) -> Bool {
+  claim result == does_less_harm(moved, week, policy, day)
+
+  week.holes.any(
+    hole => is_at_stake(hole, policy, day)
+      and is_marked(week, policy, hole)
+      and not is_marked(moved, policy, hole)
+  )
+    and week.holes.all(
+      hole => hole.day <= day or not is_marked(moved, policy, hole) or is_marked(week, policy, hole)
+    )
+}
+
+// Whether a later fixed hole would be fair without this one. If not, moving it is no help.
+fn spoils_a_hole(week: Green, policy: Policy, index: Size) -> Bool {
+  require index < week.holes.size and week.holes[index].origin == :suggested
+  claim every place: Place {
+    if week.with_suggestion_at(index, place) returns moved
+        and does_less_harm(moved, week, policy, week.holes[index].day) {
+      result
+    }
+  }
+
+  day = week.holes[index].day
+  marked =
+    week.holes.filter(hole => is_at_stake(hole, policy, day) and is_marked(week, policy, hole))
+  if marked.is_empty() { return false }
+
+  var rest = copy week
+  _ = rest.holes.remove(index)
+  prove every place: Place {
+    if week.with_suggestion_at(index, place) returns moved {
+      every hole: Hole {
+        if breaks_a_rule(rest, policy, hole) { breaks_a_rule(moved, policy, hole) }
+      }
+    }
+  } by {
+    if week.with_suggestion_at(index, place) returns moved {
+      prove every hole: Hole {
+        if breaks_a_rule(rest, policy, hole) { breaks_a_rule(moved, policy, hole) }
+      } by {
+        one_more_hole_mends_nothing(rest, moved, index, policy, hole)
+      }
+    }
+  }
+
+  marked.any(hole => not is_marked(rest, policy, hole))
 }
 
 fn has_stayed_if_fair(green: Green, policy: Policy, planned: Hole?, hole: Hole) -> Bool {
@@ -187,4 +250,27 @@ proof fn moving_keeps_the_plan(
   prove has_its_pins(moved, tournaments, today)
   prove keeps_the_record(before, moved, tournaments, today)
   prove keeps_fair_suggestions(before, moved, policy, today)
+}
+
+proof fn one_more_hole_mends_nothing(
+  rest: Green,
+  green: Green,
+  index: Size,
+  policy: Policy,
+  hole: Hole,
+) {
+  require index < green.holes.size and rest.holes[..] == green.holes.without(index)
+  require identical(rest, Green { ..green, holes: rest.holes })
+  claim if breaks_a_rule(rest, policy, hole) { breaks_a_rule(green, policy, hole) }
+
+  spec spot = hole.place.spot
+  prove every other in rest.holes { green.holes.has(other) }
+  prove if is_resting(rest, policy, hole.day, spot) { is_resting(green, policy, hole.day, spot) }
+  prove if is_held(rest, policy, hole.day, spot) { is_held(green, policy, hole.day, spot) }
+  prove if is_worn_out(rest, policy, hole.day, spot) { is_worn_out(green, policy, hole.day, spot) }
+  prove every pin: Hole {
+    if wears_out(rest, policy, hole.day, spot, pin) {
+      wears_out(green, policy, hole.day, spot, pin)
+    }
+  }
 }

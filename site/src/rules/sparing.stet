@@ -1,9 +1,18 @@
-// What a suggestion does to the flags, the printed holes and the pins that come after it.
-import ./fairness { is_fair, is_marked }
-import ./green { Green, Hole, Origin }
+// How a new suggestion or pin spares a green's other holes. Only fair places are in the running,
+// and three things choose among them:
+//
+// 1. `Outlook` counts the holes that a place would spoil, of those that won't give way. The fewest
+//    wins, before any preference.
+// 2. `Crowding` only breaks a tie, as one of Preference's costs. It covers what the count can't
+//    see: a later suggestion that would have to move, and a later hole that's marked already.
+// 3. second_look.stet goes over the week's new suggestions once they're all in. The first two take
+//    a day at a time, so they don't know what the days that are still empty will add.
+import ./fairness { is_fair, is_holding, is_marked, wear_on_pin }
+import ./geometry { pace }
+import ./green { Green, Hole, Holes, Origin }
 import ./paces { Place }
 import ./policy { Day, Policy }
-import ./standards { breaks_a_rule, is_held, is_resting, is_worn_out, wears_out }
+import ./wear { wear_at }
 
 // A day's hole, to be tried out at each place. `green` has the holes that are taken as given.
 // `others` are added after the new one, in order, and each stays if it's fixed or still fair.
@@ -61,91 +70,39 @@ fn with_those_that_stay(take green: Green, policy: Policy, others: [Hole]) -> Gr
   week
 }
 
-// Whether moving a day's hole has made a later fixed hole fair, and no later hole unfair.
-pub spec fn does_less_harm(moved: Green, week: Green, policy: Policy, day: Day) -> Bool {
-  (any hole in week.holes {
-    is_at_stake(hole, policy, day)
-      and breaks_a_rule(week, policy, hole)
-      and not breaks_a_rule(moved, policy, hole)
-  })
-    and every hole in week.holes {
-      if hole.day > day and breaks_a_rule(moved, policy, hole) { breaks_a_rule(week, policy, hole) }
-    }
-}
-
-pub fn is_kinder(moved: Green, week: Green, policy: Policy, day: Day) -> Bool {
-  claim result == does_less_harm(moved, week, policy, day)
-
-  week.holes.any(
-    hole => is_at_stake(hole, policy, day)
-      and is_marked(week, policy, hole)
-      and not is_marked(moved, policy, hole)
-  )
-    and week.holes.all(
-      hole => hole.day <= day or not is_marked(moved, policy, hole) or is_marked(week, policy, hole)
-    )
-}
-
-// Whether a later fixed hole would be fair without this one. If not, moving it is no help.
-pub fn spoils_a_hole(week: Green, policy: Policy, index: Size) -> Bool {
-  require index < week.holes.size and week.holes[index].origin == :suggested
-  claim every place: Place {
-    if week.with_suggestion_at(index, place) returns moved
-        and does_less_harm(moved, week, policy, week.holes[index].day) {
-      result
-    }
-  }
-
-  day = week.holes[index].day
-  marked =
-    week.holes.filter(hole => is_at_stake(hole, policy, day) and is_marked(week, policy, hole))
-  if marked.is_empty() { return false }
-
-  var rest = copy week
-  _ = rest.holes.remove(index)
-  prove every place: Place {
-    if week.with_suggestion_at(index, place) returns moved {
-      every hole: Hole {
-        if breaks_a_rule(rest, policy, hole) { breaks_a_rule(moved, policy, hole) }
-      }
-    }
-  } by {
-    if week.with_suggestion_at(index, place) returns moved {
-      prove every hole: Hole {
-        if breaks_a_rule(rest, policy, hole) { breaks_a_rule(moved, policy, hole) }
-      } by {
-        one_more_hole_mends_nothing(rest, moved, index, policy, hole)
-      }
-    }
-  }
-
-  marked.any(hole => not is_marked(rest, policy, hole))
-}
-
 // A cup makes no difference to the days after its rest.
-fn is_at_stake(hole: Hole, policy: Policy, day: Day) -> Bool {
+pub fn is_at_stake(hole: Hole, policy: Policy, day: Day) -> Bool {
   hole.is_fixed() and 0 < hole.day - day <= policy.rest_days
 }
 
-proof fn one_more_hole_mends_nothing(
-  rest: Green,
-  green: Green,
-  index: Size,
+// The turf that the holes after a day need, whatever their kind, and whether or not they're fair.
+pub type Crowding {
+  later: List<Place>,
+  // Each pin that later flags and printed holes will wear, with how much.
+  wear_to_come: List<(Hole, Int)>,
   policy: Policy,
-  hole: Hole,
-) {
-  require index < green.holes.size and rest.holes[..] == green.holes.without(index)
-  require identical(rest, Green { ..green, holes: rest.holes })
-  claim if breaks_a_rule(rest, policy, hole) { breaks_a_rule(green, policy, hole) }
+  day: Day,
+}
 
-  spec spot = hole.place.spot
-  prove every other in rest.holes { green.holes.has(other) }
-  prove if is_resting(rest, policy, hole.day, spot) { is_resting(green, policy, hole.day, spot) }
-  prove if is_held(rest, policy, hole.day, spot) { is_held(green, policy, hole.day, spot) }
-  prove if is_worn_out(rest, policy, hole.day, spot) { is_worn_out(green, policy, hole.day, spot) }
-  prove every pin: Hole {
-    if wears_out(rest, policy, hole.day, spot, pin) {
-      wears_out(green, policy, hole.day, spot, pin)
-    }
-  }
+pub fn Crowding.new(green: Green, policy: Policy, day: Day) -> Crowding {
+  later = green.holes.filter(hole => 0 < hole.day - day <= policy.rest_days).map(hole => hole.place)
+
+  // A hole is only judged with those before it. So a fair one could leave a pin with too little to
+  // spare for a later flag, which can't give way.
+  flags: Holes = green.holes.filter(hole => hole.day > day and hole.origin is :by_hand | :printed)
+  wear_to_come = green.holes
+    .filter(pin => is_holding(pin, policy, day))
+    .map(pin => (pin, wear_at(flags, green.exit, policy, pin.day, pin.place.spot)))
+    .filter(it => it.1 > 0)
+
+  Crowding { later, wear_to_come, policy, day }
+}
+
+// `green` has the holes of the days before.
+pub fn Crowding.is_caused_by(self, green: Green, place: Place) -> Bool {
+  @later.any(other => other.spot.is_within(@policy.rest_radius * pace, place.spot))
+    or @wear_to_come.any(((pin, more)) => {
+      wear_on_pin(green, @policy, @day, place.spot, pin) is some(total)
+        and total + more >= @policy.wear_limit * 100
+    })
 }
