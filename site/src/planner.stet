@@ -10,8 +10,7 @@ import ./rules/geometry { Point }
 import ./rules/green { Area, Green, Hole }
 import ./rules/ground { Ground }
 import ./rules/plan { Course, Plan }
-import ./rules/policy { Day, Policy, day_of }
-import ./rules/rota { is_in_week }
+import ./rules/policy { Day, Policy, day_of, is_in_week }
 import ./rules/sample { sample_course }
 import ./rules/tournament { Tournament, tournament_on }
 import ./wording

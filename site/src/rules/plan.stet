@@ -5,12 +5,13 @@ import ./geometry { pace }
 import ./green { Green, Hole, Origin }
 import ./old_saves { CourseV1 }
 import ./paces { Paces, Place }
-import ./policy { Day, Policy }
+import ./policy { Day, Policy, days_planned, is_in_week }
 import ./preference { Preference }
 import ./proposals
-import ./rota {
-  days_planned, has_its_pins, has_one_hole_on, invents_nothing, is_in_week, is_settled,
-  keeps_fair_suggestions, keeps_the_record, with_week_planned,
+import ./rota { with_week_planned }
+import ./rota_standards {
+  has_its_pins, has_one_hole_on, invents_nothing, is_settled, keeps_fair_suggestions,
+  keeps_the_record,
 }
 import ./second_look { spoils_nothing_needlessly }
 import ./standards { breaks_a_rule }

@@ -5,6 +5,10 @@ import time
 // Days are counted from 1970, as `Date.day_number` counts them.
 pub type Day = Int where 0 <= it <= 1_000_000
 
+pub const days_planned = 7
+
+pub fn is_in_week(day: Day, today: Day) -> Bool { today <= day < today + days_planned }
+
 pub const longest_rest = 28
 
 pub type Margin = Int where 1 <= it <= 10

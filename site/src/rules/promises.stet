@@ -7,8 +7,8 @@ import ./green { Green, Hole }
 import ./ground { Ground }
 import ./paces { Paces, Place, is_whole_pace_place, leads_to }
 import ./plan { Course, Plan }
-import ./policy { Day, Policy }
-import ./rota { has_one_hole_on, is_in_week, is_settled, is_sound, keeps_fair_suggestions }
+import ./policy { Day, Policy, is_in_week }
+import ./rota_standards { has_one_hole_on, is_settled, is_sound, keeps_fair_suggestions }
 import ./second_look {
   does_less_harm, has_fair_suggestions, is_new_suggestion, spoils_nothing_needlessly,
 }

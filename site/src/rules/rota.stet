@@ -1,156 +1,26 @@
 // Gives a green its hole for each day of the week. What's preferred comes from the caller, and can
 // only choose among the fair places that spoil the fewest later holes. It also keeps one pin for
-// each round, however far off.
+// each round, however far off. rota_standards.stet says what all this promises.
 import ./fairness { is_fair }
 import ./geometry { Point }
 import ./green { Green, Hole, Origin }
+import ./old_cups
 import ./paces { Place }
-import ./policy { Day, Policy, longest_rest }
-import ./second_look { is_planned_from, reconsidered, spoils_nothing_needlessly }
+import ./policy { Day, Policy, days_planned, is_in_week }
+import ./rota_standards {
+  has_its_pins, has_one_hole_on, invents_nothing, is_on_its_place, is_planned_from, is_settled,
+  is_sound, keeps_fair_suggestions, keeps_the_cups, keeps_the_flag, keeps_the_pin, keeps_the_pins,
+  keeps_the_record, stays_if_fair,
+}
+import ./second_look { reconsidered, spoils_nothing_needlessly }
 import ./sparing { Outlook }
 import ./standards {
-  is_least_bad, is_left_by_areas, is_left_by_room, is_left_by_slope, is_no_worse, is_resting,
-  last_used, meets_every_rule,
+  is_left_by_areas, is_left_by_room, is_left_by_slope, is_no_worse, is_resting, last_used,
+  meets_every_rule,
 }
 import ./stopgap
 import ./tournament { Tournament, is_round, rounds_from }
 import ./wear { wear_at }
-
-pub const days_planned = 7
-
-pub fn is_in_week(day: Day, today: Day) -> Bool { today <= day < today + days_planned }
-
-// What has to be true of a hole in the week that's planned.
-pub spec fn is_sound(green: Green, policy: Policy, hole: Hole) -> Bool {
-  green.ground.places.has(hole.place) and match hole.origin {
-    :suggested => meets_every_rule(green, policy, hole.day, hole.place.spot)
-    :stopgap => is_least_bad(green, policy, hole.day, hole.place.spot)
-      and every place in green.ground.places {
-        not meets_every_rule(green, policy, hole.day, place.spot)
-      }
-    :by_hand | :printed | :pin => true
-  }
-}
-
-pub spec fn has_one_hole_on(green: Green, day: Int) -> Bool {
-  green.holes.count(hole => hole.day == day) == 1
-}
-
-pub spec fn is_settled(green: Green, policy: Policy, today: Day) -> Bool {
-  (every day in today..today + days_planned { has_one_hole_on(green, day) })
-    and every hole in green.holes {
-      not is_in_week(hole.day, today) or is_sound(green, policy, hole)
-    }
-}
-
-// From today on, each round has one pin on the green's own places, and no other day has any.
-pub spec fn has_its_pins(green: Green, tournaments: [Tournament], today: Day) -> Bool {
-  (every day: Day {
-    if day >= today and is_round(tournaments, day) { has_one_hole_on(green, day) }
-  })
-    and every hole in green.holes {
-      if hole.day >= today {
-        (hole.origin == :pin) == is_round(tournaments, hole.day)
-          and (hole.origin != :pin or is_on_its_place(green, hole))
-      }
-    }
-}
-
-// If the outline has shifted the pin, it has gone no farther than it had to.
-spec fn is_on_its_place(green: Green, pin: Hole) -> Bool {
-  green.ground.places.has(pin.place)
-    and if pin.shifted_from is some(spot) { pin.place == green.ground.place_nearest(spot) }
-}
-
-// No hole is forgotten while its turf could still be recovering, and no hole that was placed by
-// hand or printed is overruled, nor any pin. The date may be wrong, so a cup also stays until 56
-// more have been cut, not counting up to 124 pins.
-pub spec fn keeps_the_record(
-  before: Green,
-  after: Green,
-  tournaments: [Tournament],
-  today: Day,
-) -> Bool {
-  keeps_the_cups(before, after, tournaments, today)
-    and keeps_the_pins(before, after, tournaments, today)
-    and every day in today..today + days_planned {
-      is_round(tournaments, day) or keeps_the_flag(before, after, day)
-    }
-}
-
-spec fn keeps_the_cups(before: Green, after: Green, tournaments: [Tournament], today: Day) -> Bool {
-  every hole in before.holes {
-    if hole.day < today {
-      if hole.day >= today - 28 or is_among_the_latest(hole, before, today) {
-        after.holes.has(hole)
-      }
-    } else if hole.day >= today + 7 and not is_round(tournaments, hole.day) {
-      after.holes.has(hole.unpinned())
-    }
-  }
-}
-
-spec fn keeps_the_pins(before: Green, after: Green, tournaments: [Tournament], today: Day) -> Bool {
-  every day: Day {
-    if day >= today and is_round(tournaments, day) { keeps_the_pin(before, after, day) }
-  }
-}
-
-spec fn is_among_the_latest(cup: Hole, green: Green, today: Day) -> Bool {
-  green.holes.count(other => cup.day < other.day < today and other.origin != :pin) < 56
-    and green.holes.count(other => cup.day < other.day < today) < 56 + 124
-}
-
-spec fn keeps_the_flag(before: Green, after: Green, day: Day) -> Bool {
-  flag = before.hole_on(day) else return true
-  flag.origin is :suggested | :stopgap or after.holes.has(flag.fitted_to(before.ground).unpinned())
-}
-
-// A flag that's there already becomes the pin.
-spec fn keeps_the_pin(before: Green, after: Green, day: Day) -> Bool {
-  pin = before.hole_on(day) else return true
-  pin.origin is :suggested | :stopgap
-    or after.holes.has(Hole { ..pin.fitted_to(before.ground), origin: :pin })
-}
-
-// Planning makes up no old cups, and passes off none of its own choices as a flag or a printed
-// hole, which would be free of the rules. `has_its_pins` says which days have a pin.
-pub spec fn invents_nothing(before: Green, after: Green, today: Day) -> Bool {
-  every hole in after.holes {
-    if hole.day < today {
-      before.holes.has(hole)
-    } else if not is_in_week(hole.day, today) {
-      hole.origin == :pin or any other in before.holes { other.unpinned() == hole }
-    } else {
-      hole.origin is :suggested | :stopgap | :pin
-        or before.hole_on(hole.day)?.unpinned().origin == hole.origin
-    }
-  }
-}
-
-// A suggestion only gives way if it's no longer fair, or to its day's pin.
-pub spec fn keeps_fair_suggestions(
-  before: Green,
-  after: Green,
-  policy: Policy,
-  today: Day,
-) -> Bool {
-  every hole in after.holes {
-    if is_in_week(hole.day, today) and hole.origin != :pin {
-      stays_if_fair(after, policy, before.hole_on(hole.day), hole)
-    }
-  }
-}
-
-pub spec fn stays_if_fair(green: Green, policy: Policy, planned: Hole?, hole: Hole) -> Bool {
-  some(was) = planned else return true
-  place = green.ground.place_nearest(was.chosen_spot())
-  if was.origin != :suggested or not meets_every_rule(green, policy, hole.day, place.spot) {
-    return true
-  }
-
-  hole.place == place and hole.origin == :suggested and hole.chosen_spot() == was.chosen_spot()
-}
 
 // Fills the week a day at a time, and then takes a second look at the new suggestions. `proposal`
 // gives the spot for a round that has neither a pin nor a flag.
@@ -257,7 +127,7 @@ fn record_and_pins(
   claim keeps_the_pins(green, result, tournaments, today)
   claim invents_nothing(green, result, today)
 
-  remembered = green.holes.filter(hole => is_remembered(hole, green, today))
+  remembered = green.holes.filter(hole => old_cups.is_remembered(hole, green, today))
   var settled = Green {
     ..green,
     holes: remembered.map(hole => if hole.day < today { hole } else { hole.unpinned() }),
@@ -287,24 +157,6 @@ fn record_and_pins(
   }
 
   settled
-}
-
-// That's the longest rest, the week that was planned, and three weeks for a wrong date to be
-// noticed.
-const cups_remembered = longest_rest + days_planned + 21
-
-// A date that jumps ahead can pass this many pins, and they mustn't push the resting cups out.
-const most_pins_ahead = 124
-
-// Apart from pins, there are only holes beyond the week if the device's date has gone back. They're
-// left as they are until their days come round again. Old cups are counted as well as dated, since
-// a date that has jumped ahead would make them all look old.
-fn is_remembered(hole: Hole, green: Green, today: Day) -> Bool {
-  if is_in_week(hole.day, today) { return false }
-  if hole.day >= today - longest_rest { return true }
-  green.holes.count(other => hole.day < other.day < today and other.origin != :pin)
-      < cups_remembered
-    and green.holes.count(other => hole.day < other.day < today) < cups_remembered + most_pins_ahead
 }
 
 fn pin_for(green: Green, day: Day, proposal: fn(Day) -> Point) -> Hole {

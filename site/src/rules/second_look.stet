@@ -5,10 +5,10 @@
 import ./fairness { is_fair, is_marked }
 import ./green { Green, Hole }
 import ./paces { Place }
-import ./policy { Day, Policy }
-import ./rota {
-  has_its_pins, has_one_hole_on, invents_nothing, is_in_week, is_settled, keeps_fair_suggestions,
-  keeps_the_record, stays_if_fair,
+import ./policy { Day, Policy, is_in_week }
+import ./rota_standards {
+  has_its_pins, has_one_hole_on, invents_nothing, is_planned_from, is_settled,
+  keeps_fair_suggestions, keeps_the_record, stays_if_fair,
 }
 import ./sparing { is_at_stake }
 import ./standards { breaks_a_rule, is_held, is_resting, is_worn_out, meets_every_rule, wears_out }
@@ -82,21 +82,6 @@ pub fn reconsidered(
   loop {
     best = with_one_moved(before, best, tournaments, policy, today, cost) else return best
   }
-}
-
-pub spec fn is_planned_from(
-  before: Green,
-  after: Green,
-  tournaments: [Tournament],
-  policy: Policy,
-  today: Day,
-) -> Bool {
-  is_settled(after, policy, today)
-    and has_its_pins(after, tournaments, today)
-    and identical(after, Green { ..before, holes: after.holes })
-    and keeps_the_record(before, after, tournaments, today)
-    and invents_nothing(before, after, today)
-    and keeps_fair_suggestions(before, after, policy, today)
 }
 
 fn with_one_moved(

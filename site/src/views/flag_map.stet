@@ -4,7 +4,7 @@ import ../planner
 import ../rules/fairness { is_holding }
 import ../rules/geometry { Point }
 import ../rules/green { Hole }
-import ../rules/rota { is_in_week }
+import ../rules/policy { is_in_week }
 import ./area_mark { AreaMark }
 import ./board { Board, Grip }
 import ./flag_marks { DayMark, Flag, PaceLines }
