@@ -31,8 +31,8 @@ claim before planner.remove_tournament(_) { dialog.confirm returned true }
 // Nor is a screen left without asking about what's been typed there.
 claim before screens.show(_) { screens.may_leave returned true }
 
-// The rules and the surveys are only changed on their own screens. drafts.stet claims that the
-// other ways of changing a course leave them alone.
+// The rules and the surveys are only changed on their own screens. The drafts in rules/ claim that
+// the other ways of changing a course leave them alone.
 claim never uses planner.set_policy except [PolicyScreen]
 claim never uses planner.set_ground except [SurveyMap, PointForm, NotebookDialog]
 claim never uses planner.set_exit except [SurveyMap, ExitForm]

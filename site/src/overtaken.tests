@@ -5,11 +5,11 @@ import ./practice {
   course_of, open_course, pins_on, plan_tournament, saved_course, saved_text, spring_open, today,
   type_paces,
 }
-import ./rules/drafts
 import ./rules/fixtures { at, ground_of, level, oblong, oblong_green, plain_green, with_flag }
 import ./rules/green { Area, Green }
 import ./rules/plan { Course, Plan }
 import ./rules/policy { Policy }
+import ./rules/tournament_drafts
 
 with test_tabs
 
@@ -224,7 +224,10 @@ test "a rename waits to be asked again if another tab has renamed the tournament
 
 fn put_off_elsewhere(course: Course, first_day: Int) -> Course {
   plan = Plan.of(course, today)
-  Plan.of(drafts.with_tournament_put_off(plan, course.tournaments[0], first_day), today).course
+  Plan.of(
+    tournament_drafts.with_tournament_put_off(plan, course.tournaments[0], first_day),
+    today,
+  ).course
 }
 
 test "if another tab has put the tournament off, a change to it waits to be asked again" {

@@ -13,6 +13,7 @@ import ./rules/plan { Course, Plan }
 import ./rules/policy { Day, Policy, day_of, is_in_week }
 import ./rules/sample { sample_course }
 import ./rules/tournament { Tournament, tournament_on }
+import ./rules/tournament_drafts
 import ./wording
 
 data Saved { course: Course? = none }
@@ -114,7 +115,7 @@ fn propose_again(day: Day, only: Size?) {
   change_day(
     day,
     "no pin was proposed",
-    now => drafts.with_pins_proposed(now, day, only),
+    now => tournament_drafts.with_pins_proposed(now, day, only),
   ) catch reason {
     toasts.show(wording.refusal(reason), kind: :warning)
   }
@@ -160,19 +161,19 @@ pub fn remove_green() -> Bool { adopt(now => drafts.without_green(now, @index)) 
 
 // Each of these four fails with a Refusal, and changes nothing, if it isn't allowed.
 pub fn add_tournament(name: Str, first_day: Day, rounds: Int) -> Bool {
-  adopt(now => drafts.with_tournament(now, name, first_day, rounds))
+  adopt(now => tournament_drafts.with_tournament(now, name, first_day, rounds))
 }
 
 pub fn rename_tournament(renamed: Tournament, name: Str) -> Bool {
-  adopt(now => drafts.with_tournament_renamed(now, renamed, name))
+  adopt(now => tournament_drafts.with_tournament_renamed(now, renamed, name))
 }
 
 pub fn put_off_tournament(tournament: Tournament, first_day: Day) -> Bool {
-  adopt(now => drafts.with_tournament_put_off(now, tournament, first_day))
+  adopt(now => tournament_drafts.with_tournament_put_off(now, tournament, first_day))
 }
 
 pub fn remove_tournament(removed: Tournament) -> Bool {
-  adopt(now => drafts.without_tournament(now, removed))
+  adopt(now => tournament_drafts.without_tournament(now, removed))
 }
 
 pub fn replace_course(course: Course) {

@@ -8,6 +8,7 @@ import ./ground { Ground }
 import ./surface { SpotHeight }
 import ./survey { Survey }
 import ./tournament { RoundCount }
+import ./tournament_drafts
 import ./wear { wear_from }
 import ./zone { Depth, Side }
 
@@ -184,7 +185,7 @@ fn after_step(plan: Plan, step: Step) -> Plan {
     :wait(days) => return Plan.of(course, plan.today + days % 12)
     :print(day) => course = drafts.with_day_printed(plan, plan.today + day % 7)
     :release(day) => course = drafts.with_day_released(plan, plan.today + day % 7)
-    :tournament(day, rounds) => course = drafts.with_tournament(
+    :tournament(day, rounds) => course = tournament_drafts.with_tournament(
       plan,
       "Open",
       plan.today + day % 14,
@@ -196,7 +197,7 @@ fn after_step(plan: Plan, step: Step) -> Plan {
       drafts.with_flag(plan, 0, some_round(plan, day) else return copy plan, somewhere(x, y))
     :propose(day, is_whole_round) => {
       round = some_round(plan, day) else return copy plan
-      course = drafts.with_pins_proposed(
+      course = tournament_drafts.with_pins_proposed(
         plan,
         round,
         if is_whole_round { none } else { 0 },
@@ -206,7 +207,7 @@ fn after_step(plan: Plan, step: Step) -> Plan {
     }
     :put_off(days) => {
       tournament = plan.course.tournaments.last() else return copy plan
-      course = drafts.with_tournament_put_off(
+      course = tournament_drafts.with_tournament_put_off(
         plan,
         tournament,
         tournament.first_day + 1 + days % 8,
@@ -214,7 +215,7 @@ fn after_step(plan: Plan, step: Step) -> Plan {
         return copy plan
       }
     }
-    :remove_tournament => course = drafts.without_tournament(
+    :remove_tournament => course = tournament_drafts.without_tournament(
       plan,
       plan.course.tournaments.last() else return copy plan,
     ) catch _ {

@@ -1,6 +1,6 @@
 // The planner's promises in the greenkeeper's terms, for any plan that the page could ever hold.
 // They follow from the claim on Plan, and don't go through the checks in fairness.stet.
-import ./drafts { forgets_nothing, with_tournament_put_off }
+import ./drafts { forgets_nothing }
 import ./facets { Facet }
 import ./geometry { Point, pace }
 import ./green { Green, Hole }
@@ -19,6 +19,7 @@ import ./standards {
 }
 import ./terrain { flat_slope }
 import ./tournament { Tournament, is_round }
+import ./tournament_drafts { with_tournament_put_off }
 import ./wear
 
 spec fn is_planned(plan: Plan, green: Green, hole: Hole) -> Bool {

@@ -6,9 +6,9 @@ import extra/data_table
 import widgets/dialog
 import widgets/toasts
 import ../planner
-import ../rules/drafts
 import ../rules/policy { Day }
 import ../rules/tournament { Tournament }
+import ../rules/tournament_drafts
 import ../rules/zone { Depth, Side }
 import ../screens { Screen }
 import ../wording
@@ -22,7 +22,7 @@ pub view Tournaments() {
   var editing: Editing? = none
 
   fn ask_for_new_day(tournament: Tournament) {
-    drafts.check_putting_off(planner.plan, tournament) catch reason {
+    tournament_drafts.check_putting_off(planner.plan, tournament) catch reason {
       toasts.show("{tournament.name} can't be put off. {wording.refusal(reason)}", kind: :warning)
       return
     }
@@ -85,7 +85,7 @@ action remove(tournament: Tournament) {
   skip if running
 
   {
-    drafts.check_removal(planner.plan, tournament)
+    tournament_drafts.check_removal(planner.plan, tournament)
     is_sure = await dialog.confirm(
       "Remove {tournament.name}?",
       detail: "Its later days will be planned as usual. Any pins for today stay, as flags.",

@@ -1,6 +1,7 @@
 // Putting a tournament off.
+import ./drafts { with_day_printed, with_day_released }
 import ./fixtures { at, ground_of, monday, plain_green, with_pin }
-import ./green { Origin }
+import ./green { Area, Origin }
 import ./tournament { open_from, pins_of, plan_with }
 
 fn put_off(plan: Plan, first_day: Day) -> Plan {
