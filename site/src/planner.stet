@@ -5,6 +5,7 @@ import locale
 import storage
 import extra/undo { History }
 import widgets/toasts
+import ./notices
 import ./rules/drafts
 import ./rules/geometry { Point }
 import ./rules/green { Area, Green, Hole }
@@ -204,55 +205,36 @@ fn adopt<E>(draft_from: fn(Plan) -> Course fails E) -> ignorable Bool {
     return false
   }
 
-  before = copy @plan
-  course = draft_from(before)
-  show_and_save(course)
+  draft = draft_from(@plan)
+  before = show_and_save(draft)
   if @plan.course != before.course { @history.record(before.course) }
-  report_moves_from(course)
+  notices.after_change(before, draft, @plan)
   true
-}
-
-fn report_moves_from(course: Course) {
-  moved = @plan.days_displaced_from(course)
-  if not moved.is_empty() {
-    warning = if moved.has(@plan.today) { " Today's sheet has changed." } else { "" }
-    toasts.show("{moved.size.with_noun("hole")} changed position.{warning}")
-  }
 }
 
 pub fn undo() {
   catch_up()
   var course = copy @plan.course
-  if @history.undo(edit course) { show_and_save(course) }
+  if @history.undo(edit course) { restore(course) }
 }
 
 pub fn redo() {
   catch_up()
   var course = copy @plan.course
-  if @history.redo(edit course) { show_and_save(course) }
+  if @history.redo(edit course) { restore(course) }
 }
 
-fn show_and_save(course: Course) {
+// Returns the plan that was showing.
+fn show_and_save(course: Course) -> Plan {
   before = replace(edit @plan, Plan.of(course, current_day()))
   @store.set(Saved { course: @plan.course })
-
-  moved = @plan.days_to_print_again(before)
-  if not moved.is_empty() {
-    toasts.show("The paces for {names_of(moved)} have changed, so print again.", kind: :warning)
-  }
-
-  report_spoiled(@plan.days_spoiled_since(before.course).filter(day => not moved.has(day)))
+  before
 }
 
-fn report_spoiled(days: [Day]) {
-  if days.is_empty() { return }
-  toasts.show(
-    "A printed hole for {names_of(days)} is no longer fair, so print again.",
-    kind: :warning,
-  )
+fn restore(course: Course) {
+  before = show_and_save(course)
+  notices.after_restoring(before, @plan)
 }
-
-fn names_of(days: [Day]) -> Text { locale.list(days.map(day => wording.day_in(@plan, day))) }
 
 // Another tab's work, and a day that's over, can't be undone from here.
 fn follow_other_tab() {
@@ -260,11 +242,7 @@ fn follow_other_tab() {
   @history.clear()
 
   // If midnight has passed too, the new day's holes may not be in what the other tab saved.
-  if current_day() == @plan.today {
-    @plan = Plan.of(course, @plan.today)
-  } else {
-    show_and_save(course)
-  }
+  if current_day() == @plan.today { @plan = Plan.of(course, @plan.today) } else { restore(course) }
 }
 
 // A tab that was asleep may have missed another tab's save, or midnight.
@@ -279,20 +257,14 @@ fn catch_up() {
 // The plan is saved even if nobody changes it, since today's holes are tomorrow's wear. But a save
 // that couldn't be read is only replaced by a change that someone makes.
 fn plan_for_today() {
-  before = copy @plan.course
-  @plan = Plan.of(before, current_day())
+  before = replace(edit @plan, Plan.of(@plan.course, current_day()))
   if not @is_save_unreadable { @store.set(Saved { course: @plan.course }) }
-  report_spoiled(@plan.days_spoiled_since(before))
+  notices.after_midnight(before, @plan)
 }
 
 // The page may be left open overnight, and then it moves on to the new day by itself.
 task keep_up_to_date {
-  // An earlier release may have saved holes that this one finds unfair.
-  if @store.value.course is some(saved) {
-    report_moves_from(saved)
-    report_spoiled(@plan.days_spoiled_since(saved))
-  }
-
+  if @store.value.course is some(saved) { notices.after_opening(saved, @plan) }
   plan_for_today()
   loop {
     await sleep(1m)

@@ -1,8 +1,8 @@
 // The form for planning a tournament, renaming one or putting one off.
 import time
 import widgets/dialog
-import widgets/toasts
 import ../discarding { ReloadGuard, may_discard }
+import ../notices
 import ../planner
 import ../rules/policy { Day, date_of, day_of }
 import ../rules/tournament { Refusal, Tournament }
@@ -75,13 +75,7 @@ pub view TournamentDialog(editing: Editing, on.close) {
     }
 
     if not is_put_off { return refuse_and_catch_up(overtaken_message) }
-    warning = if original.first_day == planner.plan.today {
-      " Today's sheet has changed."
-    } else {
-      ""
-    }
-
-    toasts.show("{original.name} now starts on {wording.weekday_and_date(first_day)}.{warning}")
+    notices.after_putting_off(original, first_day, planner.plan.today)
     on.close()
   }
 
