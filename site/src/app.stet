@@ -8,6 +8,7 @@ import widgets/tooltips
 import ./commands
 import ./planner
 import ./screens { Screen }
+import ./selection
 import ./views/areas { Areas }
 import ./views/course_dialog { CourseDialog }
 import ./views/flags { Flags }
@@ -52,11 +53,11 @@ view Page() {
     <main>
       <tabs.Panel id="screens">
         match screens.current {
-          :flags => <Workbench><Flags key={planner.index}/></Workbench>
+          :flags => <Workbench><Flags key={selection.index}/></Workbench>
           :week => <Week/>
           :tournaments => <Tournaments/>
-          :areas => <Workbench><Areas key={planner.index}/></Workbench>
-          :survey => <Workbench><SurveyScreen key={planner.index}/></Workbench>
+          :areas => <Workbench><Areas key={selection.index}/></Workbench>
+          :survey => <Workbench><SurveyScreen key={selection.index}/></Workbench>
           :sheet => <Sheet/>
           :rules => <PolicyScreen/>
         }

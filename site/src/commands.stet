@@ -2,6 +2,7 @@
 import widgets/shortcuts { Command }
 import ./planner
 import ./screens
+import ./selection
 import ./views/help
 
 pub type Shortcut =
@@ -29,8 +30,8 @@ pub fn run(shortcut: Shortcut) {
   match shortcut {
     :next_green => step_green(1)
     :previous_green => step_green(-1)
-    :next_day => planner.step_day(1)
-    :previous_day => planner.step_day(-1)
+    :next_day => selection.step_day(1)
+    :previous_day => selection.step_day(-1)
     :undo => planner.undo()
     :redo => planner.redo()
     :print => print_sheet()
@@ -39,7 +40,7 @@ pub fn run(shortcut: Shortcut) {
 }
 
 fn step_green(step: Int) {
-  planner.choose_green((planner.index + step).floor_mod(planner.plan.course.greens.size))
+  selection.choose_green((selection.index + step).floor_mod(planner.plan.course.greens.size))
 }
 
 pub action print_sheet() {

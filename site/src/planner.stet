@@ -1,5 +1,4 @@
-// The plan that the page shows, which is saved in the browser, and the green and the day that are
-// chosen in it.
+// The plan that the page shows, which is saved in the browser.
 import json { Json }
 import locale
 import storage
@@ -8,13 +7,14 @@ import widgets/toasts
 import ./notices
 import ./rules/drafts
 import ./rules/geometry { Point }
-import ./rules/green { Area, Green, Hole }
+import ./rules/green { Area, Green }
 import ./rules/ground { Ground }
 import ./rules/plan { Course, Plan }
-import ./rules/policy { Day, Policy, day_of, is_in_week }
+import ./rules/policy { Day, Policy, day_of }
 import ./rules/sample { sample_course }
-import ./rules/tournament { Tournament, tournament_on }
+import ./rules/tournament { Tournament }
 import ./rules/tournament_drafts
+import ./selection
 import ./wording
 
 data Saved { course: Course? = none }
@@ -23,6 +23,9 @@ Saved is Json { is_saved = true }
 live store = storage.slot("course", Saved {}, on.outside_change: follow_other_tab())
 
 pub var plan = Plan.of(@store.value.course else sample_course(current_day()), current_day())
+
+pub live policy = @plan.course.policy
+pub live tournaments = @plan.course.tournaments
 
 pub live is_save_unreadable = @store.is_unreadable
 
@@ -42,43 +45,6 @@ var history = History<Course>.new(max_steps: Size.largest())
 pub live can_undo = @history.can_undo()
 pub live can_redo = @history.can_redo()
 
-var chosen_index: Size = 0
-var chosen_day = current_day()
-
-// The choice outlives its green or its day, so it's kept within the plan here.
-pub live index: Size = min(@chosen_index, @plan.course.greens.size - 1)
-
-pub live day: Day = if @plan.has_day(@chosen_day) {
-  @chosen_day
-} else {
-  @chosen_day.clamp(@plan.today, @plan.last_day())
-}
-
-pub live policy = @plan.course.policy
-pub live tournaments = @plan.course.tournaments
-pub live tournament = tournament_on(@tournaments, @day)
-pub live green = @plan.course.greens[@index]
-pub live week = @green.holes.filter(hole => is_in_week(hole.day, @plan.today))
-pub live holes = @plan.holes_on(@day)
-pub live unfair_greens = @plan.unfair_greens(@day)
-pub live hole = @holes[@index]
-
-// A pin that's being dragged is judged without the suggestions that would give way to it.
-pub fn green_as_met_by(hole: Hole) -> Green {
-  if hole.origin != :pin or hole == @hole or hole.day != @day { return copy @green }
-  Green { ..@green, holes: @green.holes.filter(other => other.is_firm(@plan.today)) }
-}
-
-pub fn choose_green(index: Size) { @chosen_index = index }
-
-pub fn choose_day(day: Day) { @chosen_day = day }
-
-// After the week come the rounds that are beyond it.
-pub fn step_day(step: Int) {
-  days = @plan.days_and_rounds()
-  @chosen_day = days.get((days.find(@day) else return) + step) else return
-}
-
 // This is for changes that leave the holes, the rules, the surveys and the tournaments alone, and
 // take away no green and no area.
 pub fn change(make_change: fn(edit Course)) -> ignorable Bool {
@@ -86,29 +52,31 @@ pub fn change(make_change: fn(edit Course)) -> ignorable Bool {
 }
 
 pub fn change_green(make_change: fn(edit Green)) {
-  change(course => make_change(edit course.greens[@index]))
+  change(course => make_change(edit course.greens[selection.index]))
 }
 
 pub fn set_policy(policy: Policy) -> Bool { adopt(now => drafts.with_policy(now, policy)) }
 
-pub fn set_ground(ground: Ground) { adopt(now => drafts.with_ground(now, @index, ground)) }
+pub fn set_ground(ground: Ground) {
+  adopt(now => drafts.with_ground(now, selection.index, ground))
+}
 
-pub fn set_exit(exit: Point) { adopt(now => drafts.with_exit(now, @index, exit)) }
+pub fn set_exit(exit: Point) { adopt(now => drafts.with_exit(now, selection.index, exit)) }
 
 // Puts the chosen day's flag or pin on the place that's nearest to a spot.
-pub fn place_flag(spot: Point) { set_flag(@day, spot) }
+pub fn place_flag(spot: Point) { set_flag(selection.day, spot) }
 
-pub fn lift_flag() { set_flag(@day, none) }
+pub fn lift_flag() { set_flag(selection.day, none) }
 
 fn set_flag(shown_day: Day, spot: Point?) {
   change_day(
     shown_day,
     "its flag wasn't changed",
-    now => drafts.with_flag(now, @index, shown_day, spot),
+    now => drafts.with_flag(now, selection.index, shown_day, spot),
   )
 }
 
-pub fn propose_pin_again() { propose_again(@day, @index) }
+pub fn propose_pin_again() { propose_again(selection.day, selection.index) }
 
 pub fn propose_round_again(day: Day) { propose_again(day, none) }
 
@@ -125,12 +93,12 @@ fn propose_again(day: Day, only: Size?) {
 // Fixes the chosen day's holes for its sheet. If this returns false, the sheet shouldn't be
 // printed.
 pub fn fix_day() -> Bool {
-  shown_day = @day
+  shown_day = selection.day
   change_day(shown_day, "its sheet wasn't printed", now => drafts.with_day_printed(now, shown_day))
 }
 
 pub fn release_day() {
-  shown_day = @day
+  shown_day = selection.day
   change_day(shown_day, "it wasn't released", now => drafts.with_day_released(now, shown_day))
 }
 
@@ -155,10 +123,10 @@ pub fn suggest_again(first: Day, last: Day) {
 }
 
 pub fn replace_area(area: Area, replacement: Area?) {
-  adopt(now => drafts.with_area_replaced(now, @index, area, replacement))
+  adopt(now => drafts.with_area_replaced(now, selection.index, area, replacement))
 }
 
-pub fn remove_green() -> Bool { adopt(now => drafts.without_green(now, @index)) }
+pub fn remove_green() -> Bool { adopt(now => drafts.without_green(now, selection.index)) }
 
 // Each of these four fails with a Refusal, and changes nothing, if it isn't allowed.
 pub fn add_tournament(name: Str, first_day: Day, rounds: Int) -> Bool {
@@ -190,7 +158,7 @@ pub const overtaken_message =
 // saves.
 pub fn has_green_changed_from(seen: Green) -> Bool {
   catch_up()
-  @green.as_entered() != seen.as_entered()
+  selection.green.as_entered() != seen.as_entered()
 }
 
 // Makes a change as one step that can be undone, and says if other holes had to give way.
@@ -198,9 +166,9 @@ pub fn has_green_changed_from(seen: Green) -> Bool {
 // nothing, and returns false, if the green, the rules or the tournaments that were on the screen
 // are out of date.
 fn adopt<E>(draft_from: fn(Plan) -> Course fails E) -> ignorable Bool {
-  shown = (@green.as_entered(), @policy, @tournaments)
+  shown = (selection.green.as_entered(), @policy, @tournaments)
   catch_up()
-  if (@green.as_entered(), @policy, @tournaments) != shown {
+  if (selection.green.as_entered(), @policy, @tournaments) != shown {
     toasts.show("Another tab has changed the plan. Check it, and try again.", kind: :warning)
     return false
   }
@@ -280,7 +248,7 @@ task catch_up_on_return {
   }
 }
 
-fn current_day() -> Day {
+pub fn current_day() -> Day {
   date = locale.local_date(Clock.now()) else panic("this device has no date")
   day_of(date) else panic("this device's date is before 1970")
 }

@@ -4,6 +4,7 @@ import ./planner
 import ./rules/geometry { Point }
 import ./rules/ground { Ground }
 import ./rules/survey { Survey }
+import ./selection
 
 // The part of the survey that's being worked on. Its points are known by where they are, so one
 // that an undo has taken away is simply not found.
@@ -36,7 +37,7 @@ pub fn Part.remove_point(self, edit survey: Survey, point: Point) {
 
 // Fails with a SurveyProblem, and changes nothing, if the survey would no longer make sense.
 pub fn resurvey(make_change: fn(edit Survey)) {
-  var survey = copy planner.green.ground.survey
+  var survey = copy selection.green.ground.survey
   make_change(edit survey)
   planner.set_ground(Ground.of(survey))
 }

@@ -5,12 +5,13 @@ import ../discarding { ReloadGuard, may_discard }
 import ../planner
 import ../rules/green { Area, AreaRadius }
 import ../rules/policy { date_of, day_of }
+import ../selection
 
 pub view AreaDialog(area: Area, on.save: Area, on.close) {
   var name = copy area.name
   var radius: Int? = area.radius
   var last_date: time.Date? = date_of(area.last_day)
-  var seen = copy planner.green
+  var seen = copy selection.green
   var problem: Text? = none
 
   action dismiss() {
@@ -29,7 +30,7 @@ pub view AreaDialog(area: Area, on.save: Area, on.close) {
       day_of(@last_date else return refuse("Choose a date.")) else return refuse("Check the year.")
     if last_day < planner.plan.today { return refuse("That day has already passed.") }
     if planner.has_green_changed_from(@seen) {
-      @seen = planner.green
+      @seen = selection.green
       return refuse(planner.overtaken_message)
     }
 

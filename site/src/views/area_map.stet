@@ -3,6 +3,7 @@ import ../drawing/frame { Frame }
 import ../planner
 import ../rules/geometry { Point, pace }
 import ../rules/green { Area }
+import ../selection
 import ./area_mark { AreaMark }
 import ./board { Board, Grip }
 import ./flag_marks { DayMark }
@@ -10,7 +11,7 @@ import ./layers { SlopeShading }
 import ./turf { Turf }
 
 pub view AreaMap(edit chosen: Int) {
-  live frame = Frame.around(planner.green.ground.outline)
+  live frame = Frame.around(selection.green.ground.outline)
 
   // The area that's being dragged, as it was when it was picked up.
   var held: (Area, Grip)? = none
@@ -18,9 +19,9 @@ pub view AreaMap(edit chosen: Int) {
 
   fn press(point: Point) {
     // The nearest middle wins, so a small area can be reached inside a large one.
-    under = planner.green.areas.filter(area => area.covers(planner.plan.today, point))
+    under = selection.green.areas.filter(area => area.covers(planner.plan.today, point))
     area = under.min_by(it => it.center.distance_squared(point)) else return
-    @chosen = planner.green.areas.find(area) else return
+    @chosen = selection.green.areas.find(area) else return
     @held = (area, Grip { pressed: point, origin: area.center })
   }
 
@@ -34,17 +35,17 @@ pub view AreaMap(edit chosen: Int) {
     planner.replace_area(area, moved)
 
     // Of two areas that were just alike, it's the first that has moved.
-    @chosen = planner.green.areas.find(moved) else return
+    @chosen = selection.green.areas.find(moved) else return
   }
 
   fn step(across: Int, on_paces: Int) {
-    area = planner.green.areas.get(@chosen) else return
+    area = selection.green.areas.get(@chosen) else return
     move_area(copy area, @frame.keep_inside(area.center.shifted(across * pace, on_paces * pace)))
   }
 
   <Board
     frame={@frame}
-    label="Green {planner.index + 1}. The arrow keys move the chosen area."
+    label="Green {selection.index + 1}. The arrow keys move the chosen area."
     is_holding={@held is not none}
     on.press={press(value.point)}
     on.drag={if @held is some((_, grip)) { @landing = @frame.keep_inside(grip.moved_to(value)) }}
@@ -52,11 +53,11 @@ pub view AreaMap(edit chosen: Int) {
     on.abandon={(@held, @landing) = (none, none)}
     on.step={step(value.0, value.1)}
   >
-    <Turf ground={planner.green.ground} frame={@frame}><SlopeShading frame={@frame}/></Turf>
+    <Turf ground={selection.green.ground} frame={@frame}><SlopeShading frame={@frame}/></Turf>
     <g class="backdrop">
-      for hole in planner.week key hole.day { <DayMark frame={@frame} hole={hole}/> }
+      for hole in selection.week key hole.day { <DayMark frame={@frame} hole={hole}/> }
     </g>
-    for i, area in planner.green.areas if area.last_day >= planner.plan.today key i {
+    for i, area in selection.green.areas if area.last_day >= planner.plan.today key i {
       center = if i == @chosen { @landing else area.center } else { area.center }
       <g class="movable">
         <AreaMark frame={@frame} area={Area { ..area, center }} is_chosen={i == @chosen}/>

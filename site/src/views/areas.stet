@@ -2,6 +2,7 @@
 import icons { Icon }
 import ../planner
 import ../rules/green { Area, Purpose }
+import ../selection
 import ../wording
 import ./area_dialog { AreaDialog }
 import ./area_map { AreaMap }
@@ -19,9 +20,9 @@ pub view Areas() {
     Editing { area: original, is_new } = replace(edit @editing, none) else return
 
     // If another tab has moved or removed the original, what was typed becomes an area of its own.
-    if is_new or not planner.green.areas.has(original) {
+    if is_new or not selection.green.areas.has(original) {
       planner.change_green(green => green.add_area(area, planner.plan.today))
-      @chosen = planner.green.areas.size - 1
+      @chosen = selection.green.areas.size - 1
     } else {
       planner.replace_area(original, area)
     }
@@ -36,9 +37,9 @@ pub view Areas() {
     <p class="muted">
       "No hole is suggested in an area until its day has passed. Drag it into place on the map. A tournament's pin for that day is proposed inside it, or you can put the flag there by hand."
     </p>
-    if planner.green.areas.is_empty() { <p class="empty">"This green has none."</p> }
+    if selection.green.areas.is_empty() { <p class="empty">"This green has none."</p> }
     <ul>
-      for i, area in planner.green.areas key i {
+      for i, area in selection.green.areas key i {
         <AreaRow
           area={area}
           is_chosen={i == @chosen}
@@ -63,7 +64,7 @@ fn new_area(purpose: Purpose) -> Area {
   Area {
     name: if purpose == :tournament { "Tournament" } else { "Repair" },
     purpose,
-    center: planner.green.ground.outline.middle(),
+    center: selection.green.ground.outline.middle(),
     radius: 3,
     last_day: planner.plan.today + 14,
   }

@@ -2,9 +2,10 @@
 import icons { Icon }
 import ../planner
 import ../rules/zone { Depth, Side, Zone }
+import ../selection
 
 pub view Balance() {
-  live tally = planner.plan.tally(planner.day)
+  live tally = planner.plan.tally(selection.day)
 
   <section class="panel balance" aria-label="Balance">
     <header>
@@ -23,7 +24,7 @@ pub view Balance() {
           count = @tally.in_zone(zone)
           <span
             class="zone"
-            class.current={zone == planner.hole.place.zone}
+            class.current={zone == selection.hole.place.zone}
             role="img"
             aria-label="{zone.label()}: {count}"
           >
@@ -36,12 +37,12 @@ pub view Balance() {
         <span class="side">"{side.label} " <b>"{@tally.on_side(side)}"</b></span>
       }
     </div>
-    if planner.tournament is none {
-      <button class="small" on.click={planner.suggest_again(planner.day, planner.day)}>
+    if selection.tournament is none {
+      <button class="small" on.click={planner.suggest_again(selection.day, selection.day)}>
         <Icon name={icons.refresh_cw}/>"Suggest this day again"
       </button>
     } else {
-      <button class="small" on.click={planner.propose_round_again(planner.day)}>
+      <button class="small" on.click={planner.propose_round_again(selection.day)}>
         <Icon name={icons.refresh_cw}/>"Propose this round again"
       </button>
     }

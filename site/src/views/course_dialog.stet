@@ -10,6 +10,7 @@ import ../rules/policy { date_of }
 import ../rules/sample { blank_green, sample_course }
 import ../rules/tournament
 import ../screens
+import ../selection
 import ./unread { UnreadSaves }
 
 var is_open = false
@@ -70,7 +71,7 @@ fn offer_to_replace(course: Course, then: screens.Screen) {
 
   if not is_sure { return }
   planner.replace_course(course)
-  planner.choose_green(0)
+  selection.choose_green(0)
   screens.show(then)
   @is_open = false
   toasts.show("{course.name} is open.", kind: :success)

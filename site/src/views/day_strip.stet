@@ -3,6 +3,7 @@ import icons { Icon }
 import ../planner
 import ../rules/policy { Day }
 import ../rules/tournament { tournament_on }
+import ../selection
 import ../wording
 import ./warning_mark { WarningMark }
 
@@ -18,7 +19,7 @@ pub view DayStrip() {
         </DayButton>
       }
     </div>
-    if planner.tournament is some(tournament) {
+    if selection.tournament is some(tournament) {
       <div class="rounds" role="group" aria-label="Round">
         <b id="tournament"><Icon name={icons.trophy}/><span>{tournament.name}</span></b>
         for day in tournament.days() if day >= planner.plan.today {
@@ -34,8 +35,8 @@ view DayButton(day: Day, label: Str, children: view()) {
   <button
     class="plain"
     aria-label={label}
-    aria-pressed={day == planner.day}
-    on.click={planner.choose_day(day)}
+    aria-pressed={day == selection.day}
+    on.click={selection.choose_day(day)}
   >
     <strong>children()</strong>
     <small>{wording.month_and_day(day)}</small>

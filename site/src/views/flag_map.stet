@@ -5,6 +5,7 @@ import ../rules/fairness { is_holding }
 import ../rules/geometry { Point }
 import ../rules/green { Hole }
 import ../rules/policy { is_in_week }
+import ../selection
 import ./area_mark { AreaMark }
 import ./board { Board, Grip }
 import ./flag_marks { DayMark, Flag, PaceLines }
@@ -13,10 +14,10 @@ import ./survey_marks { ExitMark }
 import ./turf { Turf }
 
 pub view FlagMap(edit landing: Hole?) {
-  live ground = planner.green.ground
+  live ground = selection.green.ground
   live frame = Frame.around(@ground.outline)
-  live shown = @landing else planner.hole
-  live others = planner.green.holes.filter(hole => is_shown_beside(hole))
+  live shown = @landing else selection.hole
+  live others = selection.green.holes.filter(hole => is_shown_beside(hole))
 
   var grip: Grip? = none
 
@@ -29,10 +30,10 @@ pub view FlagMap(edit landing: Hole?) {
       .filter(hole => hole.day >= planner.plan.today)
       .min_by(hole => hole.place.spot.distance_squared(point))
     if is_on_flag(point) {
-      @grip = Grip { pressed: point, origin: planner.hole.place.spot }
+      @grip = Grip { pressed: point, origin: selection.hole.place.spot }
     } else if nearest is some(hole) and @frame.is_on(hole.place.spot, point) {
       @grip = Grip { pressed: point, origin: hole.place.spot }
-      planner.choose_day(hole.day)
+      selection.choose_day(hole.day)
     } else if @ground.outline.contains(point) {
       if may_scroll { @tapped = point } else { bring_flag_to(point) }
     }
@@ -45,7 +46,7 @@ pub view FlagMap(edit landing: Hole?) {
 
   // The cloth and the pole can be held, as well as the cup.
   fn is_on_flag(point: Point) -> Bool {
-    cup = planner.hole.place.spot
+    cup = selection.hole.place.spot
     (right, up) = (@frame.length(point.x - cup.x), @frame.length(point.y - cup.y))
     @frame.is_on(cup, point)
       or (-14.0 <= right <= 66.0 and 52.0 <= up <= 98.0)
@@ -54,29 +55,29 @@ pub view FlagMap(edit landing: Hole?) {
 
   fn drag(point: Point) {
     place = @ground.place_nearest((@grip else return).moved_to(point))
-    @landing = if place == planner.hole.place {
+    @landing = if place == selection.hole.place {
       none
     } else {
-      Hole { day: planner.day, place, origin: planner.plan.origin_by_hand(planner.day) }
+      Hole { day: selection.day, place, origin: planner.plan.origin_by_hand(selection.day) }
     }
   }
 
   fn drop() {
     if @tapped is some(point) { bring_flag_to(point) }
-    if @landing is some(hole) and hole.day == planner.day { planner.place_flag(hole.place.spot) }
+    if @landing is some(hole) and hole.day == selection.day { planner.place_flag(hole.place.spot) }
     let_go()
   }
 
   fn let_go() { (@grip, @tapped, @landing) = (none, none, none) }
 
   fn step(across: Int, on_paces: Int) {
-    place = @ground.place_beside(planner.hole.place.spot, across, on_paces) else return
+    place = @ground.place_beside(selection.hole.place.spot, across, on_paces) else return
     planner.place_flag(place.spot)
   }
 
   <Board
     frame={@frame}
-    label="Green {planner.index + 1}. The arrow keys move its {if planner.tournament is none { "flag" } else { "pin" }}."
+    label="Green {selection.index + 1}. The arrow keys move its {if selection.tournament is none { "flag" } else { "pin" }}."
     is_holding={@grip is not none}
     on.press={press(value.point, value.may_scroll)}
     on.drag={drag(value)}
@@ -87,12 +88,12 @@ pub view FlagMap(edit landing: Hole?) {
     <g class="backdrop">
       <Turf ground={@ground} frame={@frame}><Shading frame={@frame}/></Turf>
       <HeldTurf frame={@frame}/>
-      for i, area in planner.green.areas if area.last_day >= planner.day key i {
+      for i, area in selection.green.areas if area.last_day >= selection.day key i {
         <AreaMark frame={@frame} area={area}/>
       }
-      <ExitMark frame={@frame} outline={@ground.outline} exit={planner.green.exit}/>
+      <ExitMark frame={@frame} outline={@ground.outline} exit={selection.green.exit}/>
       <text class="title" x="30" y="62">
-        "{planner.index + 1}" <tspan dx="14">{planner.green.name}</tspan>
+        "{selection.index + 1}" <tspan dx="14">{selection.green.name}</tspan>
       </text>
       <PaceLines frame={@frame} place={@shown.place}/>
       for hole in @others key hole.day {
@@ -102,8 +103,8 @@ pub view FlagMap(edit landing: Hole?) {
 
     // Picking up another day's mark redraws the backdrop, and the board can't stop a finger from
     // scrolling once the element that it landed on has gone. These handles stay.
-    for hole in planner.green.holes
-        if hole.day == planner.day or is_shown_beside(hole)
+    for hole in selection.green.holes
+        if hole.day == selection.day or is_shown_beside(hole)
         key hole.day {
       <circle class="handle" r="24" transform="translate({@frame.pair(hole.place.spot)})"/>
     }
@@ -114,9 +115,9 @@ pub view FlagMap(edit landing: Hole?) {
 // A day of the week is shown with the others. A round is shown with its other rounds, and with any
 // later pin that it could spoil.
 fn is_shown_beside(hole: Hole) -> Bool {
-  (day, today) = (planner.day, planner.plan.today)
+  (day, today) = (selection.day, planner.plan.today)
   if hole.day == day { return false }
   if is_in_week(day, today) and is_in_week(hole.day, today) { return true }
-  planner.tournament is some(tournament)
+  selection.tournament is some(tournament)
     and (tournament.has_round_on(hole.day) or is_holding(hole, planner.policy, day))
 }

@@ -5,6 +5,7 @@ import ../rules/fairness { is_marked }
 import ../rules/geometry { pace }
 import ../rules/green { Hole }
 import ../rules/paces { Place }
+import ../selection
 import ../wording
 
 pub view Flag(frame: Frame, hole: Hole) {
@@ -17,7 +18,7 @@ pub view Flag(frame: Frame, hole: Hole) {
     <circle class="cup" r="9"/>
     <path class="pole" d="M0 0v-92"/>
     <path class="cloth" d="M2 -92c20 -7 36 7 62 1v36c-26 6 -42 -8 -62 -1z"/>
-    <text x="32" y="-66">"{planner.index + 1}"</text>
+    <text x="32" y="-66">"{selection.index + 1}"</text>
   </g>
 }
 
@@ -30,7 +31,7 @@ pub view DayMark(frame: Frame, hole: Hole) {
   >
     <circle r="23"/>
     <text y="6">
-      if planner.tournament is some(tournament) and tournament.has_round_on(hole.day) {
+      if selection.tournament is some(tournament) and tournament.has_round_on(hole.day) {
         "R{tournament.round_on(hole.day)}"
       } else {
         {wording.short_weekday(hole.day)}
@@ -40,7 +41,7 @@ pub view DayMark(frame: Frame, hole: Hole) {
 }
 
 fn is_drawn_marked(hole: Hole) -> Bool {
-  is_marked(planner.green_as_met_by(hole), planner.policy, hole)
+  is_marked(selection.green_as_met_by(hole), planner.policy, hole)
 }
 
 // The two walks that find the hole: up from level with the front, and in from the side.

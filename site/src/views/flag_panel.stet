@@ -3,16 +3,17 @@ import icons { Icon }
 import ../findings { Finding, findings, tournament_harmed }
 import ../planner
 import ../rules/green { Hole }
+import ../selection
 import ../wording
 import ./paces_form { PacesForm }
 
 pub view FlagPanel(hole: Hole) {
-  live green = planner.green_as_met_by(hole)
+  live green = selection.green_as_met_by(hole)
   live found = findings(@green, planner.tournaments, planner.policy, hole)
   live is_fair = not @found.any(finding => finding.is_problem)
   live fairness = if @is_fair { "and fair" } else { "but not fair" }
-  live is_printed = planner.plan.course.printed_paces(hole.day, planner.index) == hole.place.paces
-  live round = planner.tournament.map(it => "round {it.round_on(hole.day)} of {it.name}") else ""
+  live is_printed = planner.plan.course.printed_paces(hole.day, selection.index) == hole.place.paces
+  live round = selection.tournament.map(it => "round {it.round_on(hole.day)} of {it.name}") else ""
 
   <section class="panel" aria-label="Hole position">
     <header>
@@ -29,24 +30,25 @@ pub view FlagPanel(hole: Hole) {
         :printed => "Printed, {@fairness}"
         :stopgap => "No spot on this green is fair that day, so this is only a stopgap"
       }
-      if tournament_harmed(planner.green, planner.tournaments, planner.policy, hole) is some(name) {
+      if tournament_harmed(selection.green, planner.tournaments, planner.policy, hole)
+          is some(name) {
         ". It spoils a pin for {name}."
       }
     </p>
     <ul class="checks">
       for finding in @found { <CheckRow finding={finding}/> }
     </ul>
-    <PacesForm key={(planner.index, hole.day)} paces={hole.place.paces}/>
-    if planner.hole.origin == :pin {
+    <PacesForm key={(selection.index, hole.day)} paces={hole.place.paces}/>
+    if selection.hole.origin == :pin {
       <button on.click={planner.propose_pin_again()}>
         <Icon name={icons.sparkles}/>"Propose this pin again"
       </button>
-    } else if planner.hole.is_fixed() {
+    } else if selection.hole.is_fixed() {
       <button on.click={planner.lift_flag()}>
         <Icon name={icons.sparkles}/>"Suggest a spot instead"
       </button>
     } else {
-      <button on.click={planner.place_flag(planner.hole.place.spot)}>
+      <button on.click={planner.place_flag(selection.hole.place.spot)}>
         <Icon name={icons.pin}/>"Keep it here"
       </button>
     }

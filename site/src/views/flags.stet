@@ -1,6 +1,6 @@
 // The screen for placing flags.
-import ../planner
 import ../rules/green { Hole }
+import ../selection
 import ./balance { Balance }
 import ./day_strip { DayStrip }
 import ./flag_map { FlagMap }
@@ -17,7 +17,7 @@ pub view Flags() {
     <LayerSwitch/>
   </div>
   <div class="sidebar">
-    <FlagPanel hole={@landing else planner.hole}/>
+    <FlagPanel hole={@landing else selection.hole}/>
     <Balance/>
   </div>
 }

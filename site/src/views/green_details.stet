@@ -4,6 +4,7 @@ import widgets/toasts
 import ../planner
 import ../rules/plan { max_greens }
 import ../rules/sample { blank_green }
+import ../selection
 import ./clicks { is_repeat }
 
 pub view GreenDetails() {
@@ -11,10 +12,10 @@ pub view GreenDetails() {
 
   <section class="panel" aria-label="Green">
     <label>
-      "Name of green {planner.index + 1}"
+      "Name of green {selection.index + 1}"
       <input
         maxlength="30"
-        value={planner.green.name}
+        value={selection.green.name}
         on.change={planner.change_green(green => green.name = value.trim())}
       />
     </label>
@@ -38,11 +39,11 @@ fn add_green() {
     if course.greens.size < max_greens { course.greens.push(blank_green()) }
   })
 
-  if is_added { planner.choose_green(planner.plan.course.greens.size - 1) }
+  if is_added { selection.choose_green(planner.plan.course.greens.size - 1) }
 }
 
 fn remove_green() {
-  number = planner.index + 1
+  number = selection.index + 1
   if planner.remove_green() {
     toasts.show("Green {number} was removed. Undo brings it back.")
   }

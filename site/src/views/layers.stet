@@ -5,6 +5,7 @@ import ../planner
 import ../rules/fairness { is_holding }
 import ../rules/geometry { pace }
 import ../rules/wear { is_recent }
+import ../selection
 import ../wording
 
 table Layer | label: Str {
@@ -16,13 +17,13 @@ table Layer | label: Str {
 var layer = Layer.fair
 
 // These change less often than the green does, so the drawings that read them are spared.
-live ground = planner.green.ground
+live ground = selection.green.ground
 live max_slope = planner.policy.max_slope
 
-live as_met = if planner.tournament is none {
-  copy planner.green
+live as_met = if selection.tournament is none {
+  copy selection.green
 } else {
-  planner.green.as_met_by_pin(planner.plan.today, planner.day)
+  selection.green.as_met_by_pin(planner.plan.today, selection.day)
 }
 
 pub view Shading(frame: Frame) {
@@ -30,16 +31,16 @@ pub view Shading(frame: Frame) {
     :fair => {
       <path class="steep" d={shading.steeper_than(@max_slope, @ground, frame)}/>
       <Contours frame={frame}/>
-      <path class="fair-dots" d={shading.fair_dots(@as_met, planner.policy, planner.day, frame)}/>
+      <path class="fair-dots" d={shading.fair_dots(@as_met, planner.policy, selection.day, frame)}/>
       <OldCups frame={frame}/>
     }
     :slope => <SlopeShading frame={frame}/>
     :wear => {
       for i, region in shading.worn_regions(
         [10, 30, 60, 100],
-        planner.green,
+        selection.green,
         planner.policy,
-        planner.day,
+        selection.day,
         frame,
       )
           key i {
@@ -51,8 +52,8 @@ pub view Shading(frame: Frame) {
 }
 
 // The pins that hold their turf on the chosen day. None is held against another pin.
-live holding = planner.green.holes.filter(pin => {
-  is_holding(pin, planner.policy, planner.day) and planner.tournament is none
+live holding = selection.green.holes.filter(pin => {
+  is_holding(pin, planner.policy, selection.day) and selection.tournament is none
 })
 
 pub view HeldTurf(frame: Frame) {
@@ -79,7 +80,7 @@ view Contours(frame: Frame) {
 }
 
 view OldCups(frame: Frame) {
-  for hole in planner.green.holes if is_recent(hole, planner.policy, planner.day) key hole.day {
+  for hole in selection.green.holes if is_recent(hole, planner.policy, selection.day) key hole.day {
     <g class="old-cup" transform="translate({frame.pair(hole.place.spot)})">
       <circle class="resting" r={frame.length(planner.policy.rest_radius * pace)}/>
       <circle class="plug" r="6"/>

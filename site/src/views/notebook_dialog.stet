@@ -4,13 +4,14 @@ import ../discarding { ReloadGuard, may_discard }
 import ../planner
 import ../rules/notebook { read_corners, read_heights, write_corners, write_heights }
 import ../rules/survey { Survey }
+import ../selection
 import ../surveying { resurvey }
 
 pub view NotebookDialog(on.close) {
-  var corners_text = write_corners(planner.green.ground.survey.corners)
-  var heights_text = write_heights(planner.green.ground.survey.heights)
-  var is_rounded = planner.green.ground.survey.is_rounded
-  var seen = copy planner.green
+  var corners_text = write_corners(selection.green.ground.survey.corners)
+  var heights_text = write_heights(selection.green.ground.survey.heights)
+  var is_rounded = selection.green.ground.survey.is_rounded
+  var seen = copy selection.green
   var problem: Text? = none
 
   action dismiss() {
@@ -33,7 +34,7 @@ pub view NotebookDialog(on.close) {
     }
 
     if planner.has_green_changed_from(@seen) {
-      @seen = planner.green
+      @seen = selection.green
       return refuse(planner.overtaken_message)
     }
 
@@ -52,7 +53,7 @@ pub view NotebookDialog(on.close) {
   <dialog.AlertDialog aria-labelledby="notebook-title" on.close={dismiss()}>
     <form id="notebook-form" on.submit={submit()}>
       <ReloadGuard form="notebook-form"/>
-      <h2 id="notebook-title">"Survey of green {planner.index + 1}"</h2>
+      <h2 id="notebook-title">"Survey of green {selection.index + 1}"</h2>
       <p class="muted">
         "Measure from a fixed mark, such as the front of the green: paces across to the right (negative to the left), then paces on along the line of play. Write one point on each line, with a period for decimals."
       </p>

@@ -1,6 +1,7 @@
 // Moves the chosen flag to the paces that are typed.
 import ../planner
 import ../rules/paces { Edge, Paces, walk }
+import ../selection
 
 pub view PacesForm(paces: Paces) {
   var on_paces: Int? = none
@@ -23,7 +24,7 @@ pub view PacesForm(paces: Paces) {
       return
     }
 
-    spot = walk(planner.green.ground.outline, Paces {
+    spot = walk(selection.green.ground.outline, Paces {
       on: paces_on,
       across: paces_across,
       edge: @edge,
@@ -33,7 +34,7 @@ pub view PacesForm(paces: Paces) {
     }
 
     planner.place_flag(spot)
-    fill_in(planner.hole.place.paces)
+    fill_in(selection.hole.place.paces)
   }
 
   <form on.submit={submit()}>

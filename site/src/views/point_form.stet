@@ -3,6 +3,7 @@ import ../planner
 import ../rules/geometry { Point }
 import ../rules/notebook { height_of, in_centimeters, point_of }
 import ../rules/surface { SpotHeight, in_paces }
+import ../selection
 import ../surveying { Part, resurvey }
 
 const bad_position = "Give both positions, from -60 to 60 paces."
@@ -10,7 +11,7 @@ const bad_position = "Give both positions, from -60 to 60 paces."
 fn typed_point(across: F64?, on_paces: F64?) -> Point? { point_of(try across, try on_paces) }
 
 pub view PointForm(part: Part, edit chosen: Point?) {
-  live survey = planner.green.ground.survey
+  live survey = selection.green.ground.survey
   live reading = @survey.heights.first_where(it => it.spot == @chosen)
   live exists = @chosen is some(point) and part.points(@survey).has(point)
 
@@ -95,12 +96,12 @@ pub view ExitForm() {
   var is_refused = false
 
   task follow_exit {
-    restart on planner.green.exit
+    restart on selection.green.exit
     fill_in()
   }
 
   fn fill_in() {
-    exit = planner.green.exit
+    exit = selection.green.exit
     (@across, @on_paces, @is_refused) = (in_paces(exit.x), in_paces(exit.y), false)
   }
 
@@ -110,7 +111,7 @@ pub view ExitForm() {
       return
     }
 
-    planner.set_exit(planner.green.ground.outline.edge_point_nearest(point))
+    planner.set_exit(selection.green.ground.outline.edge_point_nearest(point))
     fill_in()
   }
 

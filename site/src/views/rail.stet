@@ -2,13 +2,14 @@
 import ../drawing/frame { Frame }
 import ../planner
 import ../rules/green { Green, Hole }
+import ../selection
 import ../wording
 import ./warning_mark { WarningMark }
 
 pub view Rail() {
   <div class="rail" role="group" aria-label="Greens">
     for index, green in planner.plan.course.greens key index {
-      hole = green.hole_on(planner.day) else continue
+      hole = green.hole_on(selection.day) else continue
       <Thumbnail index={index} green={green} hole={hole}/>
     }
   </div>
@@ -20,8 +21,8 @@ view Thumbnail(index: Size, green: Green, hole: Hole) {
   <button
     class="plain thumbnail"
     aria-label="Green {index + 1}"
-    aria-pressed={index == planner.index}
-    on.click={planner.choose_green(index)}
+    aria-pressed={index == selection.index}
+    on.click={selection.choose_green(index)}
   >
     <b>"{index + 1}"</b>
     <svg viewBox="0 0 1000 1000" aria-hidden="true">
@@ -29,6 +30,6 @@ view Thumbnail(index: Size, green: Green, hole: Hole) {
       <circle cx={@frame.x(hole.place.spot.x)} cy={@frame.y(hole.place.spot.y)} r="72"/>
     </svg>
     <small>{wording.short_paces(hole.place.paces)}</small>
-    if planner.unfair_greens.has(index) { <WarningMark label="Not fair">"!"</WarningMark> }
+    if selection.unfair_greens.has(index) { <WarningMark label="Not fair">"!"</WarningMark> }
   </button>
 }

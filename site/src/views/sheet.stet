@@ -6,13 +6,14 @@ import ../drawing/frame { Frame }
 import ../planner
 import ../rules/geometry { pace }
 import ../rules/green { Green, Hole }
+import ../selection
 import ../wording
 import ./day_strip { DayStrip }
 import ./flag_marks { pace_path }
 
 pub view Sheet() {
-  live unfair = planner.unfair_greens.map(index => "{index + 1}")
-  live noun = if planner.tournament is none { "hole" } else { "pin" }
+  live unfair = selection.unfair_greens.map(index => "{index + 1}")
+  live noun = if selection.tournament is none { "hole" } else { "pin" }
 
   <div class="desk">
     <div class="controls">
@@ -21,7 +22,7 @@ pub view Sheet() {
         <Icon name={icons.printer}/>"Print"
       </button>
     </div>
-    if planner.plan.is_printed(planner.day) { <FixedNote/> }
+    if planner.plan.is_printed(selection.day) { <FixedNote/> }
     if not @unfair.is_empty() {
       <p class="alert danger" role="alert">
         if @unfair.size == 1 {
@@ -34,21 +35,21 @@ pub view Sheet() {
     <article class="paper light" aria-label="Sheet">
       <header>
         <h2>{planner.plan.course.name}</h2>
-        <p>{wording.full_date(planner.day)}</p>
-        if planner.tournament is some(tournament) {
+        <p>{wording.full_date(selection.day)}</p>
+        if selection.tournament is some(tournament) {
           <p class="round">
-            <span>{tournament.name}</span>" "<b>{wording.round(tournament, planner.day)}</b>
+            <span>{tournament.name}</span>" "<b>{wording.round(tournament, selection.day)}</b>
           </p>
         }
       </header>
       <ol>
         for index, green in planner.plan.course.greens key index {
-          hole = green.hole_on(planner.day) else continue
+          hole = green.hole_on(selection.day) else continue
           <Entry
             number={index + 1}
             green={green}
             hole={hole}
-            is_fair={not planner.unfair_greens.has(Size(index))}
+            is_fair={not selection.unfair_greens.has(Size(index))}
           />
         }
       </ol>
@@ -60,7 +61,7 @@ pub view Sheet() {
 }
 
 view FixedNote() {
-  live changed = planner.plan.greens_not_as_printed(planner.day).map(index => "{index + 1}")
+  live changed = planner.plan.greens_not_as_printed(selection.day).map(index => "{index + 1}")
 
   <div id="fixed" class="alert fixed" class.warning={not @changed.is_empty()}>
     <p role="status">

@@ -3,6 +3,7 @@ import ../drawing/frame { Frame }
 import ../planner
 import ../rules/geometry { Point, pace }
 import ../rules/survey { Survey }
+import ../selection
 import ../surveying { Part, resurvey_or_warn }
 import ./board { Board, Grip }
 import ./layers { SlopeShading }
@@ -13,14 +14,14 @@ import ./turf { Turf }
 type Drag = point(grip: Grip, at: Point, draft: Survey) | exit(Point) | new_height(Point)
 
 pub view SurveyMap(part: Part, edit chosen: Point?) {
-  live ground = planner.green.ground
+  live ground = selection.green.ground
   live frame = Frame.around(@ground.outline)
 
   var held: Drag? = none
 
   live shown = if @held is some(:point(_, _, draft)) { copy draft } else { copy @ground.survey }
   live marked = if @held is some(:point(_, at, _)) { some(at) } else { @chosen }
-  live exit = if @held is some(:exit(point)) { point } else { planner.green.exit }
+  live exit = if @held is some(:exit(point)) { point } else { selection.green.exit }
 
   // Handles can be closer together than a finger is wide, so the nearest one wins.
   fn handle_at(pointer: Point) -> Point? {
@@ -87,7 +88,7 @@ pub view SurveyMap(part: Part, edit chosen: Point?) {
 
   <Board
     frame={@frame}
-    label="Green {planner.index + 1}. The arrow keys move the chosen point."
+    label="Green {selection.index + 1}. The arrow keys move the chosen point."
     is_holding={@held is some(:point(..) | :exit(_))}
     on.press={press(value.point)}
     on.drag={drag(value)}

@@ -1,7 +1,7 @@
 // The screen for entering a green's outline and spot heights.
 import icons { Icon }
-import ../planner
 import ../rules/geometry { Point }
+import ../selection
 import ../surveying { Part }
 import ./green_details { GreenDetails }
 import ./layers { SlopeKey }
@@ -13,7 +13,7 @@ import ./survey_map { SurveyMap }
 var part = Part.outline
 
 pub view SurveyScreen() {
-  live survey = planner.green.ground.survey
+  live survey = selection.green.ground.survey
   var chosen: Point? = none
   var is_typing = false
 
@@ -27,7 +27,7 @@ pub view SurveyScreen() {
       <p id="extent" class="muted">
         "{@survey.corners.size} points on the outline, and {@survey.heights.size.with_noun("spot height")}."
       </p>
-      if planner.green.ground.terrain is none {
+      if selection.green.ground.terrain is none {
         <p class="alert warning">
           "No hole can be suggested until the slope is known. Add spot heights all over the green, about five paces apart."
         </p>

@@ -11,6 +11,7 @@ import ../rules/tournament { Tournament }
 import ../rules/tournament_drafts
 import ../rules/zone { Depth, Side }
 import ../screens { Screen }
+import ../selection
 import ../wording
 import ./tournament_dialog { Editing, TournamentDialog }
 
@@ -174,7 +175,7 @@ view RoundButtons(tournament: Tournament, day: Day) {
   round = "round {tournament.round_on(day)} of {tournament.name}"
 
   fn open(screen: Screen) {
-    planner.choose_day(day)
+    selection.choose_day(day)
     screens.go_to(screen)
   }
 

@@ -8,6 +8,7 @@ import ../rules/fairness
 import ../rules/green { Green, Hole }
 import ../rules/tournament { tournament_on }
 import ../screens
+import ../selection
 import ../wording
 
 data Row { index: Size, label: Text }
@@ -60,8 +61,8 @@ view HoleCell(index: Size, green: Green, hole: Hole) {
   zone = hole.place.zone
 
   fn open() {
-    planner.choose_green(index)
-    planner.choose_day(hole.day)
+    selection.choose_green(index)
+    selection.choose_day(hole.day)
     screens.go_to(:flags)
   }
 
