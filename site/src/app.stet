@@ -5,6 +5,7 @@ import widgets/shortcuts
 import widgets/tabs
 import widgets/toasts
 import widgets/tooltips
+import ./changes
 import ./commands
 import ./planner
 import ./screens { Screen }
@@ -26,20 +27,20 @@ import ./views/unread { UnreadWarning }
 import ./views/week { Week }
 
 // No screen throws a whole course or a tournament away without asking.
-claim before planner.replace_course(_) { dialog.confirm returned true }
-claim before planner.remove_tournament(_) { dialog.confirm returned true }
+claim before changes.replace_course(_) { dialog.confirm returned true }
+claim before changes.remove_tournament(_) { dialog.confirm returned true }
 
 // Nor is a screen left without asking about what's been typed there.
 claim before screens.show(_) { screens.may_leave returned true }
 
 // The rules and the surveys are only changed on their own screens. The drafts in rules/ claim that
 // the other ways of changing a course leave them alone.
-claim never uses planner.set_policy except [PolicyScreen]
-claim never uses planner.set_ground except [SurveyMap, PointForm, NotebookDialog]
-claim never uses planner.set_exit except [SurveyMap, ExitForm]
+claim never uses changes.set_policy except [PolicyScreen]
+claim never uses changes.set_ground except [SurveyMap, PointForm, NotebookDialog]
+claim never uses changes.set_exit except [SurveyMap, ExitForm]
 
 // The page never prints a sheet without fixing its holes.
-claim before Window.print() { planner.fix_day returned true }
+claim before Window.print() { changes.fix_day returned true }
 
 view Page() {
   var listener = shortcuts.Listener()

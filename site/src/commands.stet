@@ -1,8 +1,10 @@
 // The keyboard's shortcuts.
 import widgets/shortcuts { Command }
+import ./changes
 import ./planner
 import ./screens
 import ./selection
+import ./undoing
 import ./views/help
 
 pub type Shortcut =
@@ -32,8 +34,8 @@ pub fn run(shortcut: Shortcut) {
     :previous_green => step_green(-1)
     :next_day => selection.step_day(1)
     :previous_day => selection.step_day(-1)
-    :undo => planner.undo()
-    :redo => planner.redo()
+    :undo => undoing.undo()
+    :redo => undoing.redo()
     :print => print_sheet()
     :help => help.open()
   }
@@ -48,7 +50,7 @@ pub action print_sheet() {
 
   if not await screens.may_leave() { return }
   screens.show(:sheet)
-  if not planner.fix_day() { return }
+  if not changes.fix_day() { return }
   await next_draw()
   Window.print()
 }

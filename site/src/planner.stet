@@ -1,251 +1,25 @@
-// The plan that the page shows, which is saved in the browser.
-import json { Json }
+// The plan that the page shows. Only changes.stet, undoing.stet and catching_up.stet may replace
+// it, and package.stet holds the screens to that.
 import locale
-import storage
-import extra/undo { History }
-import widgets/toasts
-import ./notices
-import ./rules/drafts
-import ./rules/geometry { Point }
-import ./rules/green { Area, Green }
-import ./rules/ground { Ground }
 import ./rules/plan { Course, Plan }
-import ./rules/policy { Day, Policy, day_of }
+import ./rules/policy { Day, day_of }
 import ./rules/sample { sample_course }
-import ./rules/tournament { Tournament }
-import ./rules/tournament_drafts
-import ./selection
-import ./wording
+import ./saving
 
-data Saved { course: Course? = none }
-Saved is Json { is_saved = true }
-
-live store = storage.slot("course", Saved {}, on.outside_change: follow_other_tab())
-
-pub var plan = Plan.of(@store.value.course else sample_course(current_day()), current_day())
+pub var plan = Plan.of(saving.course else sample_course(current_day()), current_day())
 
 pub live policy = @plan.course.policy
 pub live tournaments = @plan.course.tournaments
 
-pub live is_save_unreadable = @store.is_unreadable
-
-// The text of each save that couldn't be read, oldest first. Before the slot replaces one, it
-// copies it to "course.unread", or else to "course.unread.2" and so on.
-pub fn unread_saves() -> List<Text> {
-  @store.read_again()
-  var keys = Storage.keys(:local).filter(key => key.starts_with("course.unread"))
-  keys.sort_by(key => key.size)
-  if @is_save_unreadable { keys.push("course") }
-  keys.filter_map(key => Storage.get(:local, key))
+// Both of these return the plan that was showing.
+pub fn show(course: Course, today: Day) -> ignorable Plan {
+  replace(edit @plan, Plan.of(course, today))
 }
 
-// Undo is promised to bring back a course that was replaced, however many changes follow.
-var history = History<Course>.new(max_steps: Size.largest())
-
-pub live can_undo = @history.can_undo()
-pub live can_redo = @history.can_redo()
-
-// This is for changes that leave the holes, the rules, the surveys and the tournaments alone, and
-// take away no green and no area.
-pub fn change(make_change: fn(edit Course)) -> ignorable Bool {
-  adopt(now => drafts.amended(now, make_change))
-}
-
-pub fn change_green(make_change: fn(edit Green)) {
-  change(course => make_change(edit course.greens[selection.index]))
-}
-
-pub fn set_policy(policy: Policy) -> Bool { adopt(now => drafts.with_policy(now, policy)) }
-
-pub fn set_ground(ground: Ground) {
-  adopt(now => drafts.with_ground(now, selection.index, ground))
-}
-
-pub fn set_exit(exit: Point) { adopt(now => drafts.with_exit(now, selection.index, exit)) }
-
-// Puts the chosen day's flag or pin on the place that's nearest to a spot.
-pub fn place_flag(spot: Point) { set_flag(selection.day, spot) }
-
-pub fn lift_flag() { set_flag(selection.day, none) }
-
-fn set_flag(shown_day: Day, spot: Point?) {
-  change_day(
-    shown_day,
-    "its flag wasn't changed",
-    now => drafts.with_flag(now, selection.index, shown_day, spot),
-  )
-}
-
-pub fn propose_pin_again() { propose_again(selection.day, selection.index) }
-
-pub fn propose_round_again(day: Day) { propose_again(day, none) }
-
-fn propose_again(day: Day, only: Size?) {
-  change_day(
-    day,
-    "no pin was proposed",
-    now => tournament_drafts.with_pins_proposed(now, day, only),
-  ) catch reason {
-    toasts.show(wording.refusal(reason), kind: :warning)
-  }
-}
-
-// Fixes the chosen day's holes for its sheet. If this returns false, the sheet shouldn't be
-// printed.
-pub fn fix_day() -> Bool {
-  shown_day = selection.day
-  change_day(shown_day, "its sheet wasn't printed", now => drafts.with_day_printed(now, shown_day))
-}
-
-pub fn release_day() {
-  shown_day = selection.day
-  change_day(shown_day, "it wasn't released", now => drafts.with_day_released(now, shown_day))
-}
-
-// `shown_day` is read before catching up, since midnight moves the choice on to the next day.
-fn change_day<E>(
-  shown_day: Day,
-  if_over: Str,
-  draft_from: fn(Plan) -> Course fails E,
-) -> ignorable Bool {
-  is_adopted = adopt(now => {
-    if now.has_day(shown_day) { return draft_from(now) }
-    toasts.show("That day is over, so {if_over}.", kind: :warning)
-    copy now.course
-  })
-
-  is_adopted and @plan.has_day(shown_day)
-}
-
-// Replaces the suggestions for these days. Pins, printed holes and hand-placed flags stay.
-pub fn suggest_again(first: Day, last: Day) {
-  adopt(now => drafts.without_suggestions(now, first, last))
-}
-
-pub fn replace_area(area: Area, replacement: Area?) {
-  adopt(now => drafts.with_area_replaced(now, selection.index, area, replacement))
-}
-
-pub fn remove_green() -> Bool { adopt(now => drafts.without_green(now, selection.index)) }
-
-// Each of these four fails with a Refusal, and changes nothing, if it isn't allowed.
-pub fn add_tournament(name: Str, first_day: Day, rounds: Int) -> Bool {
-  adopt(now => tournament_drafts.with_tournament(now, name, first_day, rounds))
-}
-
-pub fn rename_tournament(renamed: Tournament, name: Str) -> Bool {
-  adopt(now => tournament_drafts.with_tournament_renamed(now, renamed, name))
-}
-
-pub fn put_off_tournament(tournament: Tournament, first_day: Day) -> Bool {
-  adopt(now => tournament_drafts.with_tournament_put_off(now, tournament, first_day))
-}
-
-pub fn remove_tournament(removed: Tournament) -> Bool {
-  adopt(now => tournament_drafts.without_tournament(now, removed))
-}
-
-pub fn replace_course(course: Course) {
-  // It replaces whatever is there, so there's no need to have seen that first.
-  catch_up()
-  adopt(_ => copy course)
-}
-
-pub const overtaken_message =
-  "Another tab has changed this green since you opened this. Save again to go ahead anyway."
-
-// A dialog stays open while another tab changes the green behind it, so it asks this before it
-// saves.
-pub fn has_green_changed_from(seen: Green) -> Bool {
-  catch_up()
-  selection.green.as_entered() != seen.as_entered()
-}
-
-// Makes a change as one step that can be undone, and says if other holes had to give way.
-// It's private, so that the screens have to go through the claims in drafts.stet. It changes
-// nothing, and returns false, if the green, the rules or the tournaments that were on the screen
-// are out of date.
-fn adopt<E>(draft_from: fn(Plan) -> Course fails E) -> ignorable Bool {
-  shown = (selection.green.as_entered(), @policy, @tournaments)
-  catch_up()
-  if (selection.green.as_entered(), @policy, @tournaments) != shown {
-    toasts.show("Another tab has changed the plan. Check it, and try again.", kind: :warning)
-    return false
-  }
-
-  draft = draft_from(@plan)
-  before = show_and_save(draft)
-  if @plan.course != before.course { @history.record(before.course) }
-  notices.after_change(before, draft, @plan)
-  true
-}
-
-pub fn undo() {
-  catch_up()
-  var course = copy @plan.course
-  if @history.undo(edit course) { restore(course) }
-}
-
-pub fn redo() {
-  catch_up()
-  var course = copy @plan.course
-  if @history.redo(edit course) { restore(course) }
-}
-
-// Returns the plan that was showing.
-fn show_and_save(course: Course) -> Plan {
-  before = replace(edit @plan, Plan.of(course, current_day()))
-  @store.set(Saved { course: @plan.course })
+pub fn show_and_save(course: Course) -> Plan {
+  before = show(course, current_day())
+  saving.save(@plan.course)
   before
-}
-
-fn restore(course: Course) {
-  before = show_and_save(course)
-  notices.after_restoring(before, @plan)
-}
-
-// Another tab's work, and a day that's over, can't be undone from here.
-fn follow_other_tab() {
-  course = @store.value.course else return
-  @history.clear()
-
-  // If midnight has passed too, the new day's holes may not be in what the other tab saved.
-  if current_day() == @plan.today { @plan = Plan.of(course, @plan.today) } else { restore(course) }
-}
-
-// A tab that was asleep may have missed another tab's save, or midnight.
-fn catch_up() {
-  @store.read_again()
-  if current_day() != @plan.today {
-    @history.clear()
-    plan_for_today()
-  }
-}
-
-// The plan is saved even if nobody changes it, since today's holes are tomorrow's wear. But a save
-// that couldn't be read is only replaced by a change that someone makes.
-fn plan_for_today() {
-  before = replace(edit @plan, Plan.of(@plan.course, current_day()))
-  if not @is_save_unreadable { @store.set(Saved { course: @plan.course }) }
-  notices.after_midnight(before, @plan)
-}
-
-// The page may be left open overnight, and then it moves on to the new day by itself.
-task keep_up_to_date {
-  if @store.value.course is some(saved) { notices.after_opening(saved, @plan) }
-  plan_for_today()
-  loop {
-    await sleep(1m)
-    catch_up()
-  }
-}
-
-// Timers stop while a laptop is shut, and nobody should print yesterday's sheet on opening it.
-task catch_up_on_return {
-  loop {
-    await Window.wait_for(["focus", "visibilitychange"])
-    catch_up()
-  }
 }
 
 pub fn current_day() -> Day {

@@ -1,6 +1,6 @@
 // Changes to the chosen green's survey.
 import widgets/toasts
-import ./planner
+import ./changes
 import ./rules/geometry { Point }
 import ./rules/ground { Ground }
 import ./rules/survey { Survey }
@@ -39,7 +39,7 @@ pub fn Part.remove_point(self, edit survey: Survey, point: Point) {
 pub fn resurvey(make_change: fn(edit Survey)) {
   var survey = copy selection.green.ground.survey
   make_change(edit survey)
-  planner.set_ground(Ground.of(survey))
+  changes.set_ground(Ground.of(survey))
 }
 
 // The same, for a gesture, which has no form to show a problem in.

@@ -1,6 +1,7 @@
 // The form for an area's name, size and last day.
 import time
 import widgets/dialog
+import ../changes
 import ../discarding { ReloadGuard, may_discard }
 import ../planner
 import ../rules/green { Area, AreaRadius }
@@ -29,9 +30,9 @@ pub view AreaDialog(area: Area, on.save: Area, on.close) {
     last_day =
       day_of(@last_date else return refuse("Choose a date.")) else return refuse("Check the year.")
     if last_day < planner.plan.today { return refuse("That day has already passed.") }
-    if planner.has_green_changed_from(@seen) {
+    if changes.has_green_changed_from(@seen) {
       @seen = selection.green
-      return refuse(planner.overtaken_message)
+      return refuse(changes.overtaken_message)
     }
 
     on.save(Area { ..area, name: @name.trim(), radius: paces, last_day })

@@ -1,4 +1,5 @@
 // The chosen green, with its areas to drag.
+import ../changes
 import ../drawing/frame { Frame }
 import ../planner
 import ../rules/geometry { Point, pace }
@@ -32,7 +33,7 @@ pub view AreaMap(edit chosen: Int) {
 
   fn move_area(area: Area, center: Point) {
     moved = Area { ..area, center }
-    planner.replace_area(area, moved)
+    changes.replace_area(area, moved)
 
     // Of two areas that were just alike, it's the first that has moved.
     @chosen = selection.green.areas.find(moved) else return

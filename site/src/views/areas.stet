@@ -1,5 +1,6 @@
 // The screen for saving parts of a green for a tournament, or closing them for repair.
 import icons { Icon }
+import ../changes
 import ../planner
 import ../rules/green { Area, Purpose }
 import ../selection
@@ -21,10 +22,10 @@ pub view Areas() {
 
     // If another tab has moved or removed the original, what was typed becomes an area of its own.
     if is_new or not selection.green.areas.has(original) {
-      planner.change_green(green => green.add_area(area, planner.plan.today))
+      changes.change_green(green => green.add_area(area, planner.plan.today))
       @chosen = selection.green.areas.size - 1
     } else {
-      planner.replace_area(original, area)
+      changes.replace_area(original, area)
     }
   }
 
@@ -90,7 +91,7 @@ view AreaRow(area: Area, is_chosen: Bool, on.choose, on.edit) {
     <button
       class="ghost icon"
       aria-label="Remove {area.name}"
-      on.click={if not is_repeat(event) { planner.replace_area(area, none) }}
+      on.click={if not is_repeat(event) { changes.replace_area(area, none) }}
     >
       <Icon name={icons.trash_2}/>
     </button>

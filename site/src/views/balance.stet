@@ -1,5 +1,6 @@
 // How the chosen day's holes are shared between the thirds of the greens.
 import icons { Icon }
+import ../changes
 import ../planner
 import ../rules/zone { Depth, Side, Zone }
 import ../selection
@@ -38,11 +39,11 @@ pub view Balance() {
       }
     </div>
     if selection.tournament is none {
-      <button class="small" on.click={planner.suggest_again(selection.day, selection.day)}>
+      <button class="small" on.click={changes.suggest_again(selection.day, selection.day)}>
         <Icon name={icons.refresh_cw}/>"Suggest this day again"
       </button>
     } else {
-      <button class="small" on.click={planner.propose_round_again(selection.day)}>
+      <button class="small" on.click={changes.propose_round_again(selection.day)}>
         <Icon name={icons.refresh_cw}/>"Propose this round again"
       </button>
     }

@@ -4,11 +4,13 @@ import json
 import uploads
 import widgets/dialog
 import widgets/toasts
+import ../changes
 import ../planner
 import ../rules/plan { Course, max_greens }
 import ../rules/policy { date_of }
 import ../rules/sample { blank_green, sample_course }
 import ../rules/tournament
+import ../saving
 import ../screens
 import ../selection
 import ./unread { UnreadSaves }
@@ -18,7 +20,7 @@ var problem: Text? = none
 var unread_saves: List<Text> = []
 
 pub fn open() {
-  (@is_open, @problem, @unread_saves) = (true, none, planner.unread_saves())
+  (@is_open, @problem, @unread_saves) = (true, none, saving.unread_saves())
 }
 
 // The largest course makes a far smaller backup than this.
@@ -70,7 +72,7 @@ fn offer_to_replace(course: Course, then: screens.Screen) {
   )
 
   if not is_sure { return }
-  planner.replace_course(course)
+  changes.replace_course(course)
   selection.choose_green(0)
   screens.show(then)
   @is_open = false
@@ -114,7 +116,7 @@ view RenameForm() {
   var name = copy planner.plan.course.name
   live is_new = not @name.is_blank() and @name.trim() != planner.plan.course.name
 
-  <form on.submit={planner.change(course => course.name = @name.trim())}>
+  <form on.submit={changes.change(course => course.name = @name.trim())}>
     <label>"Name" <input maxlength="60" value={edit @name}/></label>
     <button disabled={not @is_new}>"Rename"</button>
   </form>

@@ -1,4 +1,5 @@
 // The chosen green, with its flags for the week to drag.
+import ../changes
 import ../drawing/frame { Frame }
 import ../planner
 import ../rules/fairness { is_holding }
@@ -64,7 +65,7 @@ pub view FlagMap(edit landing: Hole?) {
 
   fn drop() {
     if @tapped is some(point) { bring_flag_to(point) }
-    if @landing is some(hole) and hole.day == selection.day { planner.place_flag(hole.place.spot) }
+    if @landing is some(hole) and hole.day == selection.day { changes.place_flag(hole.place.spot) }
     let_go()
   }
 
@@ -72,7 +73,7 @@ pub view FlagMap(edit landing: Hole?) {
 
   fn step(across: Int, on_paces: Int) {
     place = @ground.place_beside(selection.hole.place.spot, across, on_paces) else return
-    planner.place_flag(place.spot)
+    changes.place_flag(place.spot)
   }
 
   <Board

@@ -1,5 +1,6 @@
 // The chosen hole's position, and what the checks make of it.
 import icons { Icon }
+import ../changes
 import ../findings { Finding, findings, tournament_harmed }
 import ../planner
 import ../rules/green { Hole }
@@ -40,15 +41,15 @@ pub view FlagPanel(hole: Hole) {
     </ul>
     <PacesForm key={(selection.index, hole.day)} paces={hole.place.paces}/>
     if selection.hole.origin == :pin {
-      <button on.click={planner.propose_pin_again()}>
+      <button on.click={changes.propose_pin_again()}>
         <Icon name={icons.sparkles}/>"Propose this pin again"
       </button>
     } else if selection.hole.is_fixed() {
-      <button on.click={planner.lift_flag()}>
+      <button on.click={changes.lift_flag()}>
         <Icon name={icons.sparkles}/>"Suggest a spot instead"
       </button>
     } else {
-      <button on.click={planner.place_flag(selection.hole.place.spot)}>
+      <button on.click={changes.place_flag(selection.hole.place.spot)}>
         <Icon name={icons.pin}/>"Keep it here"
       </button>
     }

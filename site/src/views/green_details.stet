@@ -1,6 +1,7 @@
 // A green's name, and the buttons that add a green to the course or remove this one.
 import icons { Icon }
 import widgets/toasts
+import ../changes
 import ../planner
 import ../rules/plan { max_greens }
 import ../rules/sample { blank_green }
@@ -16,7 +17,7 @@ pub view GreenDetails() {
       <input
         maxlength="30"
         value={selection.green.name}
-        on.change={planner.change_green(green => green.name = value.trim())}
+        on.change={changes.change_green(green => green.name = value.trim())}
       />
     </label>
     <div class="row">
@@ -35,7 +36,7 @@ pub view GreenDetails() {
 }
 
 fn add_green() {
-  is_added = planner.change(course => {
+  is_added = changes.change(course => {
     if course.greens.size < max_greens { course.greens.push(blank_green()) }
   })
 
@@ -44,7 +45,7 @@ fn add_green() {
 
 fn remove_green() {
   number = selection.index + 1
-  if planner.remove_green() {
+  if changes.remove_green() {
     toasts.show("Green {number} was removed. Undo brings it back.")
   }
 }

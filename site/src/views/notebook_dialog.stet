@@ -1,7 +1,7 @@
 // The whole survey as text, to type or paste over.
 import widgets/dialog
+import ../changes
 import ../discarding { ReloadGuard, may_discard }
-import ../planner
 import ../rules/notebook { read_corners, read_heights, write_corners, write_heights }
 import ../rules/survey { Survey }
 import ../selection
@@ -33,9 +33,9 @@ pub view NotebookDialog(on.close) {
       )
     }
 
-    if planner.has_green_changed_from(@seen) {
+    if changes.has_green_changed_from(@seen) {
       @seen = selection.green
-      return refuse(planner.overtaken_message)
+      return refuse(changes.overtaken_message)
     }
 
     resurvey(survey => survey = Survey {

@@ -1,5 +1,5 @@
 // Moves the chosen flag to the paces that are typed.
-import ../planner
+import ../changes
 import ../rules/paces { Edge, Paces, walk }
 import ../selection
 
@@ -33,7 +33,7 @@ pub view PacesForm(paces: Paces) {
       return
     }
 
-    planner.place_flag(spot)
+    changes.place_flag(spot)
     fill_in(selection.hole.place.paces)
   }
 

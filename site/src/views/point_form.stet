@@ -1,5 +1,5 @@
 // The figures of the chosen corner or spot height, of a new spot height, and of the exit.
-import ../planner
+import ../changes
 import ../rules/geometry { Point }
 import ../rules/notebook { height_of, in_centimeters, point_of }
 import ../rules/surface { SpotHeight, in_paces }
@@ -111,7 +111,7 @@ pub view ExitForm() {
       return
     }
 
-    planner.set_exit(selection.green.ground.outline.edge_point_nearest(point))
+    changes.set_exit(selection.green.ground.outline.edge_point_nearest(point))
     fill_in()
   }
 

@@ -1,5 +1,6 @@
 // The screen for the club's own figures.
 import widgets/toasts
+import ../changes
 import ../discarding { ReloadGuard }
 import ../planner
 import ../rules/policy { Policy }
@@ -29,7 +30,7 @@ pub view PolicyScreen() {
   }
 
   fn apply() {
-    if planner.set_policy(@entered) {
+    if changes.set_policy(@entered) {
       toasts.show("The plan follows the new rules.", kind: :success)
     }
   }

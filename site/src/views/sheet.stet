@@ -1,6 +1,7 @@
 // The day's sheet, for whoever cuts the holes and for the players.
 import icons { Icon }
 import locale
+import ../changes
 import ../commands
 import ../drawing/frame { Frame }
 import ../planner
@@ -72,7 +73,7 @@ view FixedNote() {
         " Greens {locale.list(@changed)} have changed since then, so print again."
       }
     </p>
-    <button on.click={planner.release_day()}>"Release the day"</button>
+    <button on.click={changes.release_day()}>"Release the day"</button>
   </div>
 }
 

@@ -1,6 +1,6 @@
 // The chosen green, with its outline, its spot heights and its exit to drag.
+import ../changes
 import ../drawing/frame { Frame }
-import ../planner
 import ../rules/geometry { Point, pace }
 import ../rules/survey { Survey }
 import ../selection
@@ -71,7 +71,7 @@ pub view SurveyMap(part: Part, edit chosen: Point?) {
   fn drop() {
     match replace(edit @held, none) {
       some(:point(_, at, draft)) => if resurvey_or_warn(survey => survey = draft) { @chosen = at }
-      some(:exit(point)) => planner.set_exit(point)
+      some(:exit(point)) => changes.set_exit(point)
       some(:new_height(point)) => {
         @chosen = point
         Window.focus("height")

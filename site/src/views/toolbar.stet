@@ -1,6 +1,6 @@
 // The buttons at the end of the top bar.
 import icons { Icon }
-import ../planner
+import ../undoing
 import ./course_dialog
 import ./help
 
@@ -10,8 +10,8 @@ pub view Toolbar() {
       class="ghost icon"
       aria-label="Undo"
       data-tip="Undo"
-      disabled={not planner.can_undo}
-      on.click={planner.undo()}
+      disabled={not undoing.can_undo}
+      on.click={undoing.undo()}
     >
       <Icon name={icons.undo_2}/>
     </button>
@@ -19,8 +19,8 @@ pub view Toolbar() {
       class="ghost icon"
       aria-label="Redo"
       data-tip="Redo"
-      disabled={not planner.can_redo}
-      on.click={planner.redo()}
+      disabled={not undoing.can_redo}
+      on.click={undoing.redo()}
     >
       <Icon name={icons.redo_2}/>
     </button>

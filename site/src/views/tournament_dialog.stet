@@ -1,6 +1,7 @@
 // The form for planning a tournament, renaming one or putting one off.
 import time
 import widgets/dialog
+import ../changes
 import ../discarding { ReloadGuard, may_discard }
 import ../notices
 import ../planner
@@ -44,7 +45,7 @@ pub view TournamentDialog(editing: Editing, on.close) {
   fn add() {
     first_day = typed_day() else return
     count = @rounds else return refuse(wording.refusal(:round_count))
-    is_added = planner.add_tournament(@name, first_day, count) catch reason {
+    is_added = changes.add_tournament(@name, first_day, count) catch reason {
       return refuse(wording.refusal(reason))
     }
 
@@ -61,7 +62,7 @@ pub view TournamentDialog(editing: Editing, on.close) {
   }
 
   fn rename(original: Tournament) {
-    is_renamed = planner.rename_tournament(original, @name) catch reason {
+    is_renamed = changes.rename_tournament(original, @name) catch reason {
       return refuse_and_catch_up(wording.refusal(reason))
     }
 
@@ -70,7 +71,7 @@ pub view TournamentDialog(editing: Editing, on.close) {
 
   fn put_off(original: Tournament) {
     first_day = typed_day() else return
-    is_put_off = planner.put_off_tournament(original, first_day) catch reason {
+    is_put_off = changes.put_off_tournament(original, first_day) catch reason {
       return refuse_and_catch_up(wording.refusal(reason))
     }
 

@@ -5,6 +5,7 @@ import locale
 import extra/data_table
 import widgets/dialog
 import widgets/toasts
+import ../changes
 import ../planner
 import ../rules/policy { Day }
 import ../rules/tournament { Tournament }
@@ -94,7 +95,7 @@ action remove(tournament: Tournament) {
       is_destructive: true,
     )
 
-    if is_sure and planner.remove_tournament(tournament) {
+    if is_sure and changes.remove_tournament(tournament) {
       toasts.show("{tournament.name} was removed. Undo brings it back.")
     }
   } catch reason {
@@ -185,7 +186,7 @@ view RoundButtons(tournament: Tournament, day: Day) {
     <button
       class="small"
       aria-label="Propose again, {round}"
-      on.click={planner.propose_round_again(day)}
+      on.click={changes.propose_round_again(day)}
     >
       "Propose again"
     </button>

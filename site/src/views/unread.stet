@@ -1,16 +1,16 @@
 // Giving back the saves that couldn't be read, so that someone can mend them.
 import icons { Icon }
-import ../planner
+import ../saving
 
 fn download(text: Str) {
   Files.download(Files.from_bytes("hole-plan-unread.txt", "text/plain", text))
 }
 
 pub view UnreadWarning() {
-  if planner.is_save_unreadable {
+  if saving.is_unreadable {
     <div class="alert danger" role="alert">
       "The course that's saved in this browser couldn't be read, so this is the sample."
-      <button on.click={if planner.unread_saves().last() is some(text) { download(text) }}>
+      <button on.click={if saving.unread_saves().last() is some(text) { download(text) }}>
         <Icon name={icons.download}/>"Download it"
       </button>
     </div>

@@ -3,6 +3,7 @@ import fields
 import icons { Icon }
 import locale
 import extra/data_table
+import ../changes
 import ../planner
 import ../rules/fairness
 import ../rules/green { Green, Hole }
@@ -40,7 +41,7 @@ pub view Week() {
         </p>
       </hgroup>
       // Today's holes may have been cut already, so they're left alone.
-      <button on.click={planner.suggest_again(planner.plan.today + 1, planner.plan.last_day())}>
+      <button on.click={changes.suggest_again(planner.plan.today + 1, planner.plan.last_day())}>
         <Icon name={icons.refresh_cw}/>"Suggest again from tomorrow"
       </button>
     </header>
