@@ -1,5 +1,5 @@
 // The shape of the ground between the spot heights. It's a thin plate spline: the surface that a
-// sheet of springy metal would take if it were pinned at each height, so it bends no more than the
+// sheet of springy metal would take if it were held at each height, so it bends no more than the
 // survey makes it.
 import json { Json }
 import ./geometry { Point, pace }
@@ -10,32 +10,33 @@ pub type Height = Int where -10_000_000 <= it <= 10_000_000
 pub data SpotHeight { spot: Point, height: Height }
 pub SpotHeight is Json
 
-// Each pin bends the sheet by its weight, on top of a plane. Positions here are in paces.
-type Pin { x: F64, y: F64, weight: F64 }
-pub type Surface { pins: List<Pin>, level: F64, rise_across: F64, rise_on: F64 }
+// Each anchor bends the sheet by its weight, on top of a plane. Positions here are in paces.
+type Anchor { x: F64, y: F64, weight: F64 }
+pub type Surface { anchors: List<Anchor>, level: F64, rise_across: F64, rise_on: F64 }
 
 // Gives none unless there are three heights that aren't in a line.
 pub fn Surface.through(heights: [SpotHeight]) -> Surface? {
   if are_in_line(heights) { return none }
 
-  var pins = heights.map(it => Pin { x: in_paces(it.spot.x), y: in_paces(it.spot.y), weight: 0.0 })
-  answers = try solve(equations(pins, heights))
-  for i in 0..pins.size { pins[i].weight = answers[i] }
+  var anchors =
+    heights.map(it => Anchor { x: in_paces(it.spot.x), y: in_paces(it.spot.y), weight: 0.0 })
+  answers = try solve(equations(anchors, heights))
+  for i in 0..anchors.size { anchors[i].weight = answers[i] }
 
-  [level, rise_across, rise_on] = answers[pins.size..] else panic("a plane has three unknowns")
-  Surface { pins, level, rise_across, rise_on }
+  [level, rise_across, rise_on] = answers[anchors.size..] else panic("a plane has three unknowns")
+  Surface { anchors, level, rise_across, rise_on }
 }
 
 // The height in millimeters, at a position in paces.
 pub fn Surface.height_at(self, x: F64, y: F64) -> F64 {
   var height = @level + @rise_across * x + @rise_on * y
-  for pin in @pins { height += pin.weight * pin.bend_at(x, y) }
+  for anchor in @anchors { height += anchor.weight * anchor.bend_at(x, y) }
   height
 }
 
 pub fn in_paces(length: Int) -> F64 { F64(length) / F64(pace) }
 
-fn Pin.bend_at(self, x: F64, y: F64) -> F64 {
+fn Anchor.bend_at(self, x: F64, y: F64) -> F64 {
   squared = (x - @x) * (x - @x) + (y - @y) * (y - @y)
   if squared == 0.0 { 0.0 } else { squared * squared.ln() }
 }
@@ -49,18 +50,18 @@ fn are_in_line(heights: [SpotHeight]) -> Bool {
   heights.all(it => line.distance_squared(it.spot) < pace * pace)
 }
 
-// The sheet passes through each height, and the pins' weights neither lift it nor tilt it. Each row
-// has a factor for every unknown, and then its total.
-fn equations(pins: [Pin], heights: [SpotHeight]) -> List<List<F64>> {
+// The sheet passes through each height, and the anchors' weights neither lift it nor tilt it. Each
+// row has a factor for every unknown, and then its total.
+fn equations(anchors: [Anchor], heights: [SpotHeight]) -> List<List<F64>> {
   var rows = List<List<F64>>()
-  for i, pin in pins {
-    bends = pins.map(other => other.bend_at(pin.x, pin.y))
-    rows.push(bends + [1.0, pin.x, pin.y, F64(heights[i].height)])
+  for i, anchor in anchors {
+    bends = anchors.map(other => other.bend_at(anchor.x, anchor.y))
+    rows.push(bends + [1.0, anchor.x, anchor.y, F64(heights[i].height)])
   }
 
-  rows.push(pins.map(_ => 1.0) + [0.0; 4])
-  rows.push(pins.map(pin => pin.x) + [0.0; 4])
-  rows.push(pins.map(pin => pin.y) + [0.0; 4])
+  rows.push(anchors.map(_ => 1.0) + [0.0; 4])
+  rows.push(anchors.map(anchor => anchor.x) + [0.0; 4])
+  rows.push(anchors.map(anchor => anchor.y) + [0.0; 4])
   rows
 }
 

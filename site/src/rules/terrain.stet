@@ -1,4 +1,8 @@
-// How steep the ground is, worked out for each square pace.
+// How steep the ground is. Each square pace takes the steepest of three estimates:
+//
+// 1. The smooth surface through the readings. It alone says which squares are known.
+// 2. The flat slope through three neighboring readings, for the ground among them.
+// 3. The slope from one reading to another that's close by, for the ground on the way.
 import ./facets { Facet, facets_of }
 import ./geometry { Length, Point, is_in_circle, pace }
 import ./grid { Extent, Grid }
@@ -54,47 +58,52 @@ pub fn Terrain.over(bounds: Bounds, spot_heights: [SpotHeight]) -> Terrain? {
   }
 
   heights = Grid.of(corners, (column, row) => surface.height_at(F64(column), F64(row)))
+  on_surface = surface_slopes(spot_heights, heights, squares)
+  among_neighbors = neighbor_slopes(spot_heights)
+  between_pairs = pair_slopes(spot_heights, on_surface)
+  slopes = Grid.of(squares, (column, row) => {
+    square = (column, row)
+    from_readings = max(among_neighbors.get(square) else 0, between_pairs.get(square) else 0)
+    slope = on_surface.get(column, row) else panic("the two grids have the same squares")
+    slope.map(it => max(it, from_readings))
+  })
+
+  Terrain { heights, slopes }
+}
+
+fn surface_slopes(spot_heights: [SpotHeight], heights: Grid<F64>, squares: Extent) -> Grid<Slope?> {
   hull = Hull.around(spot_heights.map(it => it.spot))
-  from_corners = Grid.of(squares, (column, row) => {
+  Grid.of(squares, (column, row) => {
     if is_surveyed(spot_heights, hull, column, row) {
       steepest_corner(heights, column, row)
     } else {
       none
     }
   })
-
-  (missed, flat) = (missed_slopes(spot_heights, from_corners), flat_slopes(spot_heights))
-  slopes = Grid.of(squares, (column, row) => {
-    slope = from_corners.get(column, row) else panic("the two grids have the same squares")
-    shown = max(missed.get((column, row)) else 0, flat.get((column, row)) else 0)
-    slope.map(it => max(it, shown))
-  })
-
-  Terrain { heights, slopes }
 }
 
 // The smooth surface overshoots at a tier, and is then too flat beside it. So each square gets the
 // steepest flat slope of the neighboring readings that it lies among.
-fn flat_slopes(spot_heights: [SpotHeight]) -> Map<(Int, Int), Slope> {
+fn neighbor_slopes(spot_heights: [SpotHeight]) -> Map<(Int, Int), Slope> {
   claim every facet: Facet {
     if facet.is_one_of(spot_heights) { allows_for(result, facet) }
   }
 
-  var flat = Map<(Int, Int), Slope>()
+  var slopes = Map<(Int, Int), Slope>()
   facets = facets_of(spot_heights)
   for done, facet in facets {
-    invariant every earlier in facets[..done] { allows_for(flat, earlier) }
+    invariant every earlier in facets[..done] { allows_for(slopes, earlier) }
 
     (slope, squares) = (flat_slope(facet), facet.squares())
     for i, square in squares {
-      invariant every earlier in facets[..done] { allows_for(flat, earlier) }
-      invariant every earlier in squares[..i] { (flat.get(earlier) else 0) >= slope }
+      invariant every earlier in facets[..done] { allows_for(slopes, earlier) }
+      invariant every earlier in squares[..i] { (slopes.get(earlier) else 0) >= slope }
 
-      flat[square] = max(slope, flat.get(square) else 0)
+      slopes[square] = max(slope, slopes.get(square) else 0)
     }
   }
 
-  flat
+  slopes
 }
 
 spec fn allows_for(slopes: Map<(Int, Int), Slope>, facet: Facet) -> Bool {
@@ -112,23 +121,25 @@ pub fn flat_slope(facet: Facet) -> Slope {
 // Two readings that are farther apart than this can't both be in the ground round one hole.
 const widest_circle = 6 * pace
 
-// A step or a mound at close readings can fall between the squares' corners. So if no square on the
-// way from one reading to another is as steep as they show, all of those squares get their slope.
-fn missed_slopes(spot_heights: [SpotHeight], slopes: Grid<Slope?>) -> Map<(Int, Int), Slope> {
-  var missed = Map<(Int, Int), Slope>()
+// A step or a mound at close readings can fall between the squares' corners. So if the surface is
+// gentler than two readings show in every square on the way between them, all of those squares get
+// the readings' slope. The neighbors' slopes don't make this needless: they leave out a square that
+// a reading only borders, and may be steep on just part of the way.
+fn pair_slopes(spot_heights: [SpotHeight], on_surface: Grid<Slope?>) -> Map<(Int, Int), Slope> {
+  var slopes = Map<(Int, Int), Slope>()
   for i, one in spot_heights {
     for other in spot_heights[..i] {
       if not one.spot.is_within(widest_circle, other.spot) { continue }
       paces = in_paces(one.spot.x - other.spot.x).hypot(in_paces(one.spot.y - other.spot.y))
       shown = slope_of(F64((one.height - other.height).abs()) / paces) else continue
       squares = squares_between(one.spot, other.spot)
-      if squares.all(it => slopes.get(it.0, it.1) is some(some(slope)) and slope < shown) {
-        for square in squares { missed[square] = max(shown, missed.get(square) else 0) }
+      if squares.all(it => on_surface.get(it.0, it.1) is some(some(slope)) and slope < shown) {
+        for square in squares { slopes[square] = max(shown, slopes.get(square) else 0) }
       }
     }
   }
 
-  missed
+  slopes
 }
 
 // The squares under each end, and under points at most half a pace apart in between.

@@ -80,6 +80,15 @@ test "a mound at a reading in the middle of a square is as steep as the readings
   expect terrain_of(heights).steepest_near(at(12, 15.5), 100) is some(slope) and slope > 50
 }
 
+test "two close readings make the ground by both as steep as they show" {
+  // The first two are a pace apart, and differ by 30 mm, which is 3.3%. The second only borders
+  // the square that's tried, where the surface and the neighbors give 1.3%.
+  heights = [(3.5, 1.0, 0), (3.5, 2.0, 30), (0.0, 0.0, 30), (1.5, 4.0, 0)].map(
+    ((x, y, height)) => SpotHeight { spot: at(x, y), height }
+  )
+  expect terrain_of(heights).slope_at(at(3.5, 2.5)) == 33
+}
+
 fn square_from(left: Int, front: Int, side: Int) -> List<Point> {
   [(0, 0), (side, 0), (side, side), (0, side)].map(((x, y)) => at(F64(left + x), F64(front + y)))
 }

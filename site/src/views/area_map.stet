@@ -47,7 +47,7 @@ pub view AreaMap(edit chosen: Int) {
   <Board
     frame={@frame}
     label="Green {selection.index + 1}. The arrow keys move the chosen area."
-    is_holding={@held is not none}
+    has_picked_up={@held is not none}
     on.press={press(value.point)}
     on.drag={if @held is some((_, grip)) { @landing = @frame.keep_inside(grip.moved_to(value)) }}
     on.drop={drop()}

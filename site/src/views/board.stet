@@ -2,7 +2,7 @@
 // on the green. Every press ends with one `on.drop` or one `on.abandon`.
 //
 // A finger scrolls the page, which abandons its press, unless that press has picked something up.
-// `is_holding` says whether it has.
+// `has_picked_up` says whether it has.
 import ../drawing/frame { Frame }
 import ../rules/geometry { Point }
 
@@ -11,7 +11,7 @@ pub data Press { point: Point, may_scroll: Bool }
 pub view Board(
   frame: Frame,
   label: Str,
-  is_holding: Bool,
+  has_picked_up: Bool,
   children: view(),
   on.press: Press,
   on.drag: Point,
@@ -76,7 +76,7 @@ pub view Board(
     on.pointerdown={press(event)}
     on.pointermove={move(event)}
     on.pointerup={release(event)}
-    on.touchmove={if is_holding { event.prevent_default() }}
+    on.touchmove={if has_picked_up { event.prevent_default() }}
     on.pointercancel={abandon()}
     on.keydown={handle_key(event)}
   >

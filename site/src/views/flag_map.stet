@@ -79,7 +79,7 @@ pub view FlagMap(edit landing: Hole?) {
   <Board
     frame={@frame}
     label="Green {selection.index + 1}. The arrow keys move its {if selection.tournament is none { "flag" } else { "pin" }}."
-    is_holding={@grip is not none}
+    has_picked_up={@grip is not none}
     on.press={press(value.point, value.may_scroll)}
     on.drag={drag(value)}
     on.drop={drop()}

@@ -89,7 +89,7 @@ pub view SurveyMap(part: Part, edit chosen: Point?) {
   <Board
     frame={@frame}
     label="Green {selection.index + 1}. The arrow keys move the chosen point."
-    is_holding={@held is some(:point(..) | :exit(_))}
+    has_picked_up={@held is some(:point(..) | :exit(_))}
     on.press={press(value.point)}
     on.drag={drag(value)}
     on.drop={drop()}
