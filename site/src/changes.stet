@@ -122,16 +122,6 @@ pub fn replace_course(course: Course) {
   adopt(_ => copy course)
 }
 
-pub const overtaken_message =
-  "Another tab has changed this green since you opened this. Save again to go ahead anyway."
-
-// A dialog stays open while another tab changes the green behind it, so it asks this before it
-// saves.
-pub fn has_green_changed_from(seen: Green) -> Bool {
-  catch_up()
-  selection.green.as_entered() != seen.as_entered()
-}
-
 // Makes a change as one step that can be undone, and says if other holes had to give way.
 // It's private, so that the screens have to go through the drafts' claims. It changes nothing, and
 // returns false, if the green, the rules or the tournaments that were shown are out of date.

@@ -110,6 +110,16 @@ test "Cancel closes a dialog at once" {
   expect tab.count(css("dialog")) == 0
 }
 
+test "a click outside closes a dialog, unless it's the one for the figures" {
+  set_time_limit(120s)
+  form = each(Form.figures, Form.area, Form.tournament)
+  tab = form.open()
+  tab.point_at(css("dialog"), -20.0, -20.0)
+  tab.pointer_down()
+  tab.pointer_up()
+  expect tab.is_visible(css("dialog")) == (form == :figures)
+}
+
 type Way = tab | arrow_key | print_key | another_course
 
 test "every way off the Rules screen asks first, and going back does nothing else" {

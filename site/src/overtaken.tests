@@ -102,6 +102,9 @@ test "a change isn't made to a green that another tab has changed since it was s
 
   // What was typed is still there, and having been told, they can go ahead.
   if gesture.is_in_dialog {
+    expect tab.texts(css("dialog [role=alert]")) == [
+      "Another tab has changed this green since you opened this. Save again to go ahead anyway.",
+    ]
     gesture.finish(tab)
     expect saved_course(tab).greens[0] != theirs.greens[0]
   }
@@ -200,7 +203,8 @@ test "two tabs can't both plan a round for one day" {
   tab.store(:local, "course", saved_text(theirs), is_heard: is_heard)
   if not is_heard {
     tab.click("Save")
-    expect tab.has_text(css("dialog"), "Another tab has changed")
+    expect tab.texts(css("dialog [role=alert]"))
+      == ["Another tab has changed the plan. Save again to go ahead anyway."]
   }
 
   tab.click("Save")

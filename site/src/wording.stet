@@ -50,3 +50,8 @@ pub fn refusal(reason: Refusal) -> Text {
     :gone => "Another tab has renamed, put off or removed this tournament."
   }
 }
+
+// What a dialog says when another tab has changed `what` behind it.
+pub fn overtaken(what: Str) -> Text {
+  "Another tab has changed {what}. Save again to go ahead anyway."
+}

@@ -14,7 +14,9 @@ import ../rules/zone { Depth, Side }
 import ../screens { Screen }
 import ../selection
 import ../wording
-import ./tournament_dialog { Editing, TournamentDialog }
+import ./tournament_dialogs { PlanDialog, PutOffDialog, RenameDialog }
+
+type Editing = planning | renaming(Tournament) | putting_off(Tournament)
 
 pub view Tournaments() {
   live listed = planner.tournaments
@@ -78,8 +80,11 @@ pub view Tournaments() {
       </section>
     }
   </div>
-  if @editing is some(editing) {
-    <TournamentDialog editing={editing} on.close={@editing = none}/>
+  match @editing {
+    some(:planning) => <PlanDialog on.close={@editing = none}/>
+    some(:renaming(it)) => <RenameDialog tournament={it} on.close={@editing = none}/>
+    some(:putting_off(it)) => <PutOffDialog tournament={it} on.close={@editing = none}/>
+    none => {}
   }
 }
 
