@@ -2,8 +2,8 @@ import test_tabs { css, open_tab, role }
 import ./practice {
   all_paces, course_of, open_course, open_practice, point_to, position, today, type_paces,
 }
-import ./rules/fixtures { at, level, oblong_green, with_flag }
-import ./rules/green { Area, Green }
+import ./rules/fixtures { at, level, oblong_green, repair_area, with_flag }
+import ./rules/green { Green }
 import ./screens { Screen }
 
 with test_tabs
@@ -28,7 +28,7 @@ test "the map follows the green and the day that are chosen" {
 test "every screen marks a stopgap and an unfair flag, on their day alone" {
   set_time_limit(120s)
   (flat, wednesday) = (oblong_green(level()), today + 2)
-  whole = Area { name: "All", purpose: :repair, center: at(12, 15), radius: 15, last_day: today }
+  whole = repair_area(at(12, 15), 15, today)
   tab = open_course(course_of([
     flat,
     Green { ..flat, areas: [whole] },

@@ -1,16 +1,9 @@
 // What the page says about the turf that a pin holds.
 import test_tabs { BrowserTab, css, open_blank_tab, wait }
 import ./practice { open_course, saved_course, spring_open, today, type_paces, verdict }
-import ./rules/fairness { problems_with }
-import ./rules/fixtures { at, plain_green, with_pin }
+import ./rules/fixtures { at, days_marked, plain_green, with_pin }
 
 with test_tabs
-
-fn is_marked(tab: BrowserTab, day: Int) -> Bool {
-  course = saved_course(tab)
-  hole = course.greens[0].hole_on(day) else panic("no hole")
-  not problems_with(course.greens[0], course.policy, hole).is_empty()
-}
 
 fn problems(tab: BrowserTab) -> List<Text> { tab.texts(css(".checks .problem span")) }
 
@@ -22,9 +15,10 @@ test "a flag that's too near a pin isn't fair, names the tournament, and marks t
   if days_ahead == 10 and across == "9" {
     expect verdict(tab) == "Placed by hand, but not fair. It spoils a pin for Spring Open."
     expect problems(tab) == ["Within 3 paces of the Spring Open pin of Mar 11"]
-    expect is_marked(tab, day)
+    expect days_marked(saved_course(tab).greens[0]).has(day)
   } else {
-    expect verdict(tab) == "Placed by hand, and fair" and not is_marked(tab, day)
+    expect verdict(tab) == "Placed by hand, and fair"
+    expect not days_marked(saved_course(tab).greens[0]).has(day)
   }
 
   expect tab.is_visible("Held turf") == (days_ahead == 10)
@@ -42,7 +36,7 @@ test "the flag whose walk brings a pin to the wear limit isn't fair, and the one
   type_paces(tab, "10", "12", "left")
   expect verdict(tab) == "Placed by hand, but not fair. It spoils a pin for Spring Open."
   expect problems(tab) == ["Brings the Spring Open pin of Mar 8 to 119% of the wear limit"]
-  expect [5, 6, 7].map(days => is_marked(tab, today + days)) == [false, true, true]
+  expect days_marked(saved_course(tab).greens[0]).sorted() == [today + 6, today + 7]
 
   type_paces(tab, "10", "5", "left")
   expect tab.count(css(".warning-mark")) == 0

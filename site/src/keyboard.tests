@@ -1,8 +1,8 @@
 // Whatever can be dragged on a map can be done with the keyboard too.
 import test_tabs { BrowserTab, css }
 import ./practice { course_of, drag, open_course, saved_course, today }
-import ./rules/fixtures { at, oblong_green, with_flag }
-import ./rules/green { Area, Green }
+import ./rules/fixtures { at, final_area, oblong_green, with_flag }
+import ./rules/green { Green }
 import ./rules/surface { SpotHeight }
 
 with test_tabs
@@ -17,14 +17,7 @@ table Handle | screen: Str | from: (F64, F64) | to: (F64, F64) {
 }
 
 fn Handle.open(self) -> BrowserTab {
-  area = Area {
-    name: "Final",
-    purpose: :tournament,
-    center: at(18, 6),
-    radius: 2,
-    last_day: today + 9,
-  }
-
+  area = final_area(at(18, 6), 2, today + 9)
   green = with_flag(oblong_green([SpotHeight { spot: at(6, 9), height: 10 }]), today, at(5, 8))
   tab = open_course(course_of([Green { ..green, areas: [area] }]))
   tab.click(@screen)

@@ -5,7 +5,9 @@ import ./practice {
   course_of, open_course, pins_on, plan_tournament, saved_course, saved_text, spring_open, today,
   type_paces,
 }
-import ./rules/fixtures { at, ground_of, level, oblong, oblong_green, plain_green, with_flag }
+import ./rules/fixtures {
+  at, final_area, ground_of, level, oblong, oblong_green, plain_green, with_flag,
+}
 import ./rules/green { Area, Green }
 import ./rules/plan { Course, Plan }
 import ./rules/policy { Policy }
@@ -61,14 +63,7 @@ fn Gesture.finish(self, tab: BrowserTab) {
 
 // They're alike but for their names, so a change that's meant for one would work on the next.
 fn three_greens() -> Course {
-  area = Area {
-    name: "Final",
-    purpose: :tournament,
-    center: at(18, 6),
-    radius: 2,
-    last_day: today + 9,
-  }
-
+  area = final_area(at(18, 6), 2, today + 9)
   flagged = with_flag(with_flag(oblong_green(level()), today, at(5, 8)), today + 1, at(12, 22))
   Plan.of(
     course_of(["A", "B", "C"].map(name => Green { ..flagged, name, areas: [area] })),

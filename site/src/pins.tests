@@ -4,9 +4,9 @@ import ./practice {
   all_paces, drag, open_course, pins_on, plan_tournament, point_to, saved_course, spring_open,
   today, type_paces, verdict,
 }
-import ./rules/fixtures { at, plain_green, with_pin }
+import ./rules/fixtures { at, final_area, plain_green, with_pin }
 import ./rules/geometry { pace }
-import ./rules/green { Area, Green }
+import ./rules/green { Green }
 
 with test_tabs
 
@@ -60,14 +60,7 @@ test "a pin that's dragged onto a suggestion's turf is fair, and moves it with a
 
 test "the day's area is open to a pin, and has fair dots, but the next day's isn't" {
   set_time_limit(120s)
-  area = Area {
-    name: "Final",
-    purpose: :tournament,
-    center: at(12, 15),
-    radius: 2,
-    last_day: first_day + 1,
-  }
-
+  area = final_area(at(12, 15), 2, first_day + 1)
   tab = open_course(spring_open([Green { ..two_rounds(), areas: [area] }], first_day, 2))
   round = each(1, 2)
   open_round(tab, round)

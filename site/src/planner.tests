@@ -3,8 +3,7 @@ import ./practice {
   all_paces, course_of, open_course, open_practice, practice_course, saved_course, saved_text,
   today, type_paces,
 }
-import ./rules/fixtures { at, heights_on, level, oblong_green }
-import ./rules/green { Hole }
+import ./rules/fixtures { at, heights_on, level, oblong_green, with_hole }
 import ./wording { short_paces }
 
 with test_tabs
@@ -15,14 +14,8 @@ test "a saved course is shown in place of the sample" {
 }
 
 test "if a saved suggestion is past the readings, it moves on opening, with a notice" {
-  var half = oblong_green(heights_on([0.0, 5.0, 10.0, 15.0], _ => 0))
-  half.set_hole(Hole {
-    day: today,
-    place: half.ground.place_nearest(at(12, 21)),
-    origin: :suggested,
-  })
-
-  tab = open_course(course_of([half]))
+  half = oblong_green(heights_on([0.0, 5.0, 10.0, 15.0], _ => 0))
+  tab = open_course(course_of([with_hole(half, today, at(12, 21), :suggested)]))
   expect all_paces(tab) != ["21 · 12L"]
   expect tab.has_text(css(".toasts"), "1 hole changed position. Today's sheet has changed.")
   tab.reload()

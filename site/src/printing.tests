@@ -4,7 +4,7 @@ import ./practice {
   all_paces, apply_edge_distance, course_of, open_course, open_practice, pins_on, plan_tournament,
   spring_open, saved_course, saved_text, today, type_paces, verdict,
 }
-import ./rules/fixtures { at, level, oblong_green, plain_green, with_flag, with_pin }
+import ./rules/fixtures { at, hole_of, level, oblong_green, plain_green, with_flag, with_pin }
 import ./rules/geometry { pace }
 import ./rules/green { Hole, Origin }
 import ./rules/plan { Course }
@@ -18,7 +18,7 @@ fn print(tab: BrowserTab) {
 }
 
 fn saved_holes(tab: BrowserTab, day: Int) -> List<Hole> {
-  saved_course(tab).greens.map(green => green.hole_on(day) else panic("no hole"))
+  saved_course(tab).greens.map(green => hole_of(green, day))
 }
 
 fn figures(tab: BrowserTab) -> List<Text> { tab.texts(css(".paper :is(.on, .across)")) }

@@ -2,7 +2,7 @@
 import test_tabs { BrowserTab, css, open_tab, wait }
 import ./practice {
   all_paces, open_course, pins_on, plan_tournament, put_off, saved_course, spring_open, today,
-  type_paces, verdict,
+  verdict,
 }
 import ./rules/fixtures { at, plain_green, with_flag, with_pin }
 import ./rules/geometry { pace }

@@ -4,7 +4,7 @@ import ./practice {
   all_paces, apply_edge_distance, course_of, open_course, plan_tournament, put_off, spring_open,
   today, type_paces,
 }
-import ./rules/fixtures { at, plain_green, square_green, with_flag, with_pin }
+import ./rules/fixtures { at, level_green, plain_green, with_flag, with_pin }
 import ./rules/policy { Policy }
 import ./rules/tournament { Tournament }
 
@@ -136,7 +136,7 @@ test "whatever makes a printed hole unfair, a notice says so once, and not for o
 
 test "a notice says to print again when a new day's stopgap wears out a printed pin" {
   set_time_limit(120s)
-  var course = spring_open([with_pin(square_green(8), today + 8, at(4, 4))], today + 8, 1)
+  var course = spring_open([with_pin(level_green(8, 8), today + 8, at(4, 4))], today + 8, 1)
   course.policy = Policy { rest_days: 1, rest_radius: 1, wear_limit: 10 }
   tab = open_course(course)
   tab.click("Tournaments")

@@ -1,15 +1,15 @@
 // A finger on the maps, on a phone's screen.
 import test_tabs { BrowserTab, css, open_blank_tab }
 import ./practice { all_paces, course_of, saved_course, saved_text, today }
-import ./rules/fixtures { at, plain_green, with_flag }
-import ./rules/green { Area, Green }
+import ./rules/fixtures { at, plain_green, repair_area, with_flag }
+import ./rules/green { Green }
 
 with test_tabs
 
 // Today's flag is at "8 · 5L" and Thursday's at "10 · 6R", with the other days' along the back.
 // There's an area round "14 · 6L".
 fn open_on_phone() -> BrowserTab {
-  area = Area { name: "Final", purpose: :repair, center: at(6, 14), radius: 2, last_day: today }
+  area = repair_area(at(6, 14), 2, today)
   var green = with_flag(Green { ..plain_green(), areas: [area] }, today, at(5, 8))
   for days in 1..7 {
     spot = if days == 3 { at(18, 10) } else { at(F64(4 * days - 2), 27) }

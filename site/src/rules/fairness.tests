@@ -1,4 +1,4 @@
-import ./fixtures { at, heights_of, level, monday, oblong_green, tiered, with_flag }
+import ./fixtures { at, final_area, heights_of, level, monday, oblong_green, tiered, with_flag }
 
 fn faults(green: Green, day: Day, spot: Point, policy: Policy = Policy {}) -> List<Check> {
   failed_checks(green, policy, day, spot)
@@ -29,14 +29,7 @@ test "a green with no heights isn't taken to be flat" {
 }
 
 test "an area is kept to its rim, through its last day" {
-  area = Area {
-    name: "Final",
-    purpose: :tournament,
-    center: at(10, 10),
-    radius: 5,
-    last_day: monday,
-  }
-
+  area = final_area(at(10, 10), 5, monday)
   green = Green { ..oblong_green(level()), areas: [area] }
   expect faults(green, monday - 30, at(10, 10)) == [:area]
   expect faults(green, monday, at(13, 14)) == [:area]
@@ -76,14 +69,7 @@ test "paths that share the way off add up, until the turf needs a rest" {
 }
 
 test "only a tournament's area is open to a flag, and only on its day" {
-  area = Area {
-    name: "Final",
-    purpose: :tournament,
-    center: at(10, 10),
-    radius: 2,
-    last_day: monday,
-  }
-
+  area = final_area(at(10, 10), 2, monday)
   saved = Green { ..oblong_green(level()), areas: [area] }
   mended = Green { ..saved, areas: [area, Area { ..area, purpose: :repair }] }
   flag = Hole { day: monday, place: saved.ground.place_nearest(at(10, 10)), origin: :by_hand }

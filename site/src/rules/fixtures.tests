@@ -1,17 +1,21 @@
-// Greens that are simple enough to work out by hand.
+// Greens that are simple enough to work out by hand, and the holes and areas to put on them.
+import ./fairness { Check, problems_with }
 import ./geometry { Point, pace }
-import ./green { Green, Hole }
+import ./green { Area, AreaRadius, Green, Hole, Origin }
 import ./ground { Ground }
 import ./outline { Outline }
-import ./policy { Day }
+import ./policy { Day, Policy }
 import ./surface { Height, SpotHeight }
 import ./survey { Survey }
 
 // A point that's given in paces.
 pub fn at(x: F64, y: F64) -> Point { Point.nearest_to(x * F64(pace), y * F64(pace)) }
 
-// This is 24 paces wide and 30 deep.
-pub fn oblong() -> List<Point> { [at(0, 0), at(24, 0), at(24, 30), at(0, 30)] }
+pub fn rectangle(width: F64, depth: F64) -> List<Point> {
+  [at(0, 0), at(width, 0), at(width, depth), at(0, depth)]
+}
+
+pub fn oblong() -> List<Point> { rectangle(24, 30) }
 
 // The same, with a bay cut out of the back.
 pub fn horseshoe() -> List<Point> {
@@ -61,31 +65,29 @@ pub fn oblong_green(heights: [SpotHeight]) -> Green {
   Green { ground: Frozen.of(ground_of(oblong(), heights)), exit: at(24, 15) }
 }
 
-pub fn with_flag(green: Green, day: Day, spot: Point) -> Green {
-  var changed = copy green
-  changed.set_hole(Hole { day, place: green.ground.place_nearest(spot), origin: :by_hand })
-  changed
+// A level rectangle, with an even grid of readings from edge to edge. Players leave at the middle
+// of its front, or else at the part of its edge that's nearest to `exit`.
+pub fn level_green(
+  width: F64,
+  depth: F64,
+  columns: Size = 2,
+  rows: Size = 2,
+  exit: Point? = none,
+) -> Green {
+  heights = List.filled_by(columns * rows, i => SpotHeight {
+    spot: at(width * F64(i % columns) / F64(columns - 1), depth * F64(i / columns) / F64(rows - 1)),
+    height: 0,
+  })
+
+  ground = ground_of(rectangle(width, depth), heights)
+  Green {
+    ground: Frozen.of(ground),
+    exit: ground.outline.edge_point_nearest(exit else at(width / 2.0, 0)),
+  }
 }
 
-// The oblong, level, with a reading every six paces, which players leave at the middle of its
-// front.
-pub fn plain_green() -> Green {
-  heights = heights_on([0.0, 6.0, 12.0, 18.0, 24.0, 30.0], _ => 0)
-  Green { ..oblong_green(heights), exit: at(12, 0) }
-}
-
-// A square with the same height at its four corners.
-pub fn square_green(side: F64) -> Green {
-  corners = [at(0, 0), at(side, 0), at(side, side), at(0, side)]
-  heights = corners.map(spot => SpotHeight { spot, height: 0 })
-  Green { ground: Frozen.of(ground_of(corners, heights)), exit: at(side / 2.0, 0) }
-}
-
-pub fn with_pin(green: Green, day: Day, spot: Point) -> Green {
-  var changed = copy green
-  changed.set_hole(Hole { day, place: green.ground.place_nearest(spot), origin: :pin })
-  changed
-}
+// It's the size of the oblong, with a reading every six paces.
+pub fn plain_green() -> Green { level_green(24, 30, columns: 5, rows: 6) }
 
 // This is 25 paces wide and 30 deep, with a reading every five. Each of its seven rows is level, at
 // a height in centimeters. Turned, it rises from left to right.
@@ -99,6 +101,37 @@ pub fn stepped_green(rows: [Int; 7], is_turned: Bool = false) -> Green {
   }
 
   (width, depth) = if is_turned { (30.0, 25.0) } else { (25.0, 30.0) }
-  corners = [at(0, 0), at(width, 0), at(width, depth), at(0, depth)]
-  Green { ground: Frozen.of(ground_of(corners, heights)), exit: at(width / 2.0, 0) }
+  Green { ground: Frozen.of(ground_of(rectangle(width, depth), heights)), exit: at(width / 2.0, 0) }
+}
+
+pub fn with_hole(green: Green, day: Day, spot: Point, origin: Origin) -> Green {
+  var changed = copy green
+  changed.set_hole(Hole { day, place: green.ground.place_nearest(spot), origin })
+  changed
+}
+
+pub fn with_flag(green: Green, day: Day, spot: Point) -> Green {
+  with_hole(green, day, spot, :by_hand)
+}
+
+pub fn with_pin(green: Green, day: Day, spot: Point) -> Green { with_hole(green, day, spot, :pin) }
+
+// An area that's saved for a tournament.
+pub fn final_area(center: Point, radius: AreaRadius, day: Day) -> Area {
+  Area { name: "Final", purpose: :tournament, center, radius, last_day: day }
+}
+
+pub fn repair_area(center: Point, radius: AreaRadius, last_day: Day) -> Area {
+  Area { name: "Repair", purpose: :repair, center, radius, last_day }
+}
+
+pub fn hole_of(green: Green, day: Day) -> Hole { green.hole_on(day) else panic("no hole") }
+
+// The checks that a day's hole is marked for.
+pub fn faults_on(green: Green, day: Day, policy: Policy = Policy {}) -> List<Check> {
+  problems_with(green, policy, hole_of(green, day))
+}
+
+pub fn days_marked(green: Green, policy: Policy = Policy {}) -> List<Day> {
+  green.holes.map(hole => hole.day).filter(day => faults_on(green, day, policy: policy) != [])
 }

@@ -1,12 +1,10 @@
-import ./fixtures { at, ground_of, horseshoe, level, monday, oblong, oblong_green, tiered }
-
-fn area_at(center: Point) -> Area {
-  Area { name: "Final", purpose: :tournament, center, radius: 3, last_day: monday + 14 }
+import ./fixtures {
+  at, final_area, ground_of, horseshoe, level, monday, oblong, oblong_green, tiered,
 }
 
 // It has an area, and a hole of each kind.
 fn green_in_play() -> Green {
-  var green = Green { ..oblong_green(level()), areas: [area_at(at(6, 20))] }
+  var green = Green { ..oblong_green(level()), areas: [final_area(at(6, 20), 3, monday + 14)] }
   for i, origin in Origin.all {
     place = green.ground.places[100 * i]
     green.set_hole(Hole { day: monday + i, place, origin })
@@ -26,7 +24,7 @@ test "a new survey keeps the areas and the holes" {
 }
 
 test "of two areas that are just alike, only one is removed" {
-  (twin, other) = (area_at(at(6, 20)), area_at(at(18, 6)))
+  (twin, other) = (final_area(at(6, 20), 3, monday + 14), final_area(at(18, 6), 3, monday + 14))
   var green = Green { ..green_in_play(), areas: [twin, other, twin] }
   green.replace_area(twin, none)
   expect green.areas == [other, twin]

@@ -1,7 +1,10 @@
 import json
 import math { tau }
 import ./drafts
-import ./fixtures { at, ground_of, level, monday, oblong_green, with_flag }
+import ./fixtures {
+  at, days_marked, final_area, ground_of, level, level_green, monday, oblong_green, repair_area,
+  with_flag,
+}
 import ./geometry { Point }
 import ./green { Area, AreaRadius, Origin }
 import ./ground { Ground }
@@ -82,7 +85,7 @@ test "each suggestion that has to move is counted, on whichever green" {
   var course = copy before.course
   for (index, day) in [(1, monday), (2, monday + 1)] {
     center = before.holes_on(day)[index].place.spot
-    area = Area { name: "Divot", purpose: :repair, center, radius: 1, last_day: day }
+    area = repair_area(center, 1, day)
     course.greens[index].areas.push(area)
   }
 
@@ -174,13 +177,8 @@ fn after_step(plan: Plan, step: Step) -> Plan {
   match step {
     :flag(day, x, y) =>
       course.greens[0] = with_flag(course.greens[0], plan.today + day % 7, somewhere(x, y))
-    :area(x, y, radius) => course.greens[0].areas.push(Area {
-      name: "Saved",
-      purpose: :repair,
-      center: somewhere(x, y),
-      radius,
-      last_day: plan.today + 3,
-    })
+    :area(x, y, radius) =>
+      course.greens[0].areas.push(repair_area(somewhere(x, y), radius, plan.today + 3))
     :rules(policy) => course.policy = policy
     :wait(days) => return Plan.of(course, plan.today + days % 12)
     :print(day) => course = drafts.with_day_printed(plan, plan.today + day % 7)
@@ -298,14 +296,7 @@ test "whatever has been done, printing a day changes no position and no mark" (
 }
 
 test "on a tournament's day, printing leaves a flag in its area fair, and a stopgap there not" {
-  area = Area {
-    name: "Final",
-    purpose: :tournament,
-    center: at(12, 15),
-    radius: 15,
-    last_day: monday,
-  }
-
+  area = final_area(at(12, 15), 15, monday)
   ends = [at(12, 0), at(12, 30)].map(center => Area { ..area, center })
   saved = Green { ..oblong_green(level()), areas: ends + [area] }
   plan =
@@ -352,27 +343,11 @@ test "the largest survey can be planned" {
 type Width = Int where 8 <= it <= 24
 type Length = Int where 16 <= it <= 30
 
-// A level green whose exit is anywhere on its edge. On a narrow one, most paths cross a flag.
-fn strip_green(width: Int, depth: Int, exit: Point) -> Green {
-  (right, back) = (F64(width), F64(depth))
-  spots =
-    [0.0, right / 2.0, right].flat_map(x => [0.0, back / 3.0, back / 1.5, back].map(y => at(x, y)))
-  ground = ground_of(
-    [at(0, 0), at(right, 0), at(right, back), at(0, back)],
-    spots.map(spot => SpotHeight { spot, height: 0 }),
-  )
-  Green { ground: Frozen.of(ground), exit: ground.outline.edge_point_nearest(exit) }
-}
-
-fn days_marked(green: Green, policy: Policy) -> List<Day> {
-  green.holes.filter(hole => is_marked(green, policy, hole)).map(hole => hole.day)
-}
-
 // Whether there's a plan that differs in just this hole, which takes the mark off a later fixed one
 // and marks no other.
 fn spoils_needlessly(plan: Plan, hole: Hole) -> Bool {
   (green, policy) = (plan.course.greens[0], plan.course.policy)
-  marked = days_marked(green, policy)
+  marked = days_marked(green, policy: policy)
   spoiled = green.holes.filter(it => it.day > hole.day and it.is_fixed() and marked.has(it.day))
   not spoiled.is_empty() and green.ground.places.any(place => {
     other = Green {
@@ -380,7 +355,7 @@ fn spoils_needlessly(plan: Plan, hole: Hole) -> Bool {
       holes: green.holes.map(it => if it == hole { Hole { ..hole, place } } else { it }),
     }
 
-    left = days_marked(other, policy)
+    left = days_marked(other, policy: policy)
     course = Course { ..plan.course, greens: [other] }
     left.all(day => marked.has(day))
       and spoiled.any(it => not left.has(it.day))
@@ -397,7 +372,9 @@ test "no new suggestion spoils a flag, a printed hole or a pin that another plac
   cleared: (u8, u8),
 ) {
   set_time_limit(120s)
-  green = strip_green(width, depth, somewhere(exit.0, exit.1))
+
+  // On a narrow green, most paths cross a flag.
+  green = level_green(F64(width), F64(depth), columns: 3, rows: 4, exit: somewhere(exit.0, exit.1))
   var plan = Plan.of(Course { name: "One", greens: [green] }, monday)
   for step in steps { plan = after_step(plan, step) }
   for (choice, is_printed) in fixed {
@@ -423,7 +400,8 @@ test "no new suggestion spoils a flag, a printed hole or a pin that another plac
 }
 
 test "on a narrow green, an early suggestion leaves a flag the wear that a later one has to add" {
-  var plan = Plan.of(Course { name: "One", greens: [strip_green(10, 30, at(0, 0))] }, monday)
+  narrow = level_green(10, 30, columns: 3, rows: 4, exit: at(0, 0))
+  var plan = Plan.of(Course { name: "One", greens: [narrow] }, monday)
   plan = Plan.of(drafts.with_day_printed(plan, monday + 6), monday)
   plan = Plan.of(drafts.without_suggestions(plan, monday, monday + 6), monday)
   expect plan.days().all(day => plan.unfair_greens(day).is_empty())
@@ -436,7 +414,7 @@ type Edit =
   | remove_green(u8)
   | other(Step)
 
-const small_green = strip_green(14, 20, at(7, 0))
+const small_green = level_green(14, 20, columns: 3, rows: 4)
 
 fn after_edit(plan: Plan, change: Edit) -> Plan {
   count = plan.course.greens.size

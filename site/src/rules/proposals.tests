@@ -1,7 +1,8 @@
-import ./fairness { is_marked }
-import ./fixtures { at, monday, plain_green, square_green, with_flag, with_pin }
+import ./fixtures {
+  at, faults_on, final_area, hole_of, level_green, monday, plain_green, with_flag, with_pin,
+}
 import ./geometry { Point }
-import ./green { Area, AreaRadius }
+import ./green { AreaRadius }
 import ./plan { Plan }
 import ./sample { sample_course }
 import ./tournament { RoundCount }
@@ -18,17 +19,12 @@ fn planned_on(greens: List<Green>, first_day: Day, rounds: RoundCount) -> List<G
   planned(Course { name: "Open", greens }, first_day, rounds).course.greens
 }
 
-fn hole_of(green: Green, day: Day) -> Hole { green.hole_on(day) else panic("no hole") }
-
-fn is_marked_on(green: Green, day: Day) -> Bool { is_marked(green, Policy {}, hole_of(green, day)) }
-
 fn tally_of(greens: [Green], day: Day) -> Tally {
   Tally { zones: greens.map(green => hole_of(green, day).place.zone) }
 }
 
 fn saving(green: Green, day: Day, center: Point, radius: AreaRadius) -> Green {
-  area = Area { name: "Final", purpose: :tournament, center, radius, last_day: day }
-  Green { ..green, areas: green.areas + [area] }
+  Green { ..green, areas: green.areas + [final_area(center, radius, day)] }
 }
 
 test "on the sample, every round is fair and balanced, and no green repeats a zone" {
@@ -38,7 +34,7 @@ test "on the sample, every round is fair and balanced, and no green repeats a zo
   plan = planned(before.course, first_day, 4)
   for day in first_day..first_day + 4 {
     expect tally_of(plan.course.greens, day).is_balanced()
-    expect plan.course.greens.all(green => not is_marked_on(green, day))
+    expect plan.course.greens.all(green => faults_on(green, day) == [])
   }
 
   for green in plan.course.greens {
@@ -74,7 +70,7 @@ test "a pin leaves a later flag fair, even if that keeps it out of its area" {
   flagged = with_flag(saving(plain_green(), day, at(12, 15), 2), day + 1, at(12, 15))
   green = planned_on([flagged], day, 1)[0]
   expect not green.areas[0].covers(day, hole_of(green, day).place.spot)
-  expect not is_marked_on(green, day) and not is_marked_on(green, day + 1)
+  expect faults_on(green, day) == [] and faults_on(green, day + 1) == []
 }
 
 test "a pin in its area moves a suggestion out of the way, but not today's" {
@@ -82,7 +78,7 @@ test "a pin in its area moves a suggestion out of the way, but not today's" {
   (day, in_the_way) = (monday + 8, hole_of(before, monday + each(0, 3)))
   green = planned_on([saving(before, day, in_the_way.place.spot, 1)], day, 1)[0]
   expect green.areas[0].covers(day, hole_of(green, day).place.spot) == (in_the_way.day != monday)
-  expect not is_marked_on(green, day)
+  expect faults_on(green, day) == []
 }
 
 test "the other greens make up for those whose areas are all at the front left" {
@@ -120,17 +116,17 @@ test "a proposed pin is fair if it can be, then spoils nothing, and then is in i
 ) {
   set_time_limit(120s)
   day = monday + 3
-  var green = saving(square_green(14), day, Point { x: 10 * center.0, y: 10 * center.1 }, 2)
+  var green = saving(level_green(14, 14), day, Point { x: 10 * center.0, y: 10 * center.1 }, 2)
   for (days, x, y) in flags {
     green = with_flag(green, monday - 2 + days % 9, Point { x: 10 * x, y: 10 * y })
   }
 
   green.clear_hole(day)
-  fair_flags = green.holes.filter(it => it.day >= monday and not is_marked_on(green, it.day))
+  fair_flags = green.holes.filter(it => it.day >= monday and faults_on(green, it.day) == [])
   ranks = Map.of(green.ground.places, place => {
     tried = with_pin(green, day, place.spot)
-    spoils = fair_flags.any(it => is_marked_on(tried, it.day))
-    (place, (is_marked_on(tried, day), spoils, not green.areas[0].covers(day, place.spot)))
+    spoils = fair_flags.any(it => faults_on(tried, it.day) != [])
+    (place, (faults_on(tried, day) != [], spoils, not green.areas[0].covers(day, place.spot)))
   })
 
   course = Course {

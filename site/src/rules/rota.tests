@@ -1,6 +1,8 @@
-import ./fixtures { at, ground_of, heights_of, level, monday, oblong_green, with_flag }
+import ./fixtures {
+  at, days_marked, final_area, ground_of, heights_of, level, monday, oblong_green, with_flag,
+}
 import ./geometry { Point }
-import ./green { Area, Origin }
+import ./green { Origin }
 import ./plan { Course, Plan }
 
 // Settles the week for someone who'd like every hole as near to one spot as it can be.
@@ -43,7 +45,7 @@ test "however much it's wished for, no new suggestion wears out a later flag" {
   flagged = with_flag(oblong_green(level()), monday + 6, at(12, 15))
   green = settle_near(at(12, 15), flagged)
   expect origins(green)[..6] == [Origin.suggested; 6]
-  expect green.holes.all(hole => fairness.problems_with(green, Policy {}, hole).is_empty())
+  expect days_marked(green) == []
 }
 
 test "a fair suggestion stays where it is, though it spoils a flag that's placed after it" {
@@ -89,14 +91,7 @@ test "with no fair place there's still a hole each day, but it isn't a suggestio
 }
 
 test "a stopgap keeps out of a saved area if it can" {
-  area = Area {
-    name: "Final",
-    purpose: :tournament,
-    center: at(12, 15),
-    radius: 14,
-    last_day: monday,
-  }
-
+  area = final_area(at(12, 15), 14, monday)
   green = settle_near(at(12, 15), Green { ..oblong_green(level()), areas: [area] })
   expect green.hole_on(monday) is some(hole)
     and hole.origin == :stopgap

@@ -1,9 +1,10 @@
 // Ties go to the front left, so each of these has its best place somewhere else.
 import ./fixtures {
-  at, ground_of, heights_of, heights_on, level, monday, oblong_green, with_flag, with_pin,
+  at, ground_of, heights_of, heights_on, level, level_green, monday, oblong_green, rectangle,
+  repair_area, with_flag, with_pin,
 }
 import ./geometry { Point }
-import ./green { Area, AreaRadius, Hole }
+import ./green { AreaRadius, Hole }
 import ./plan { Course, Plan }
 import ./surface { SpotHeight }
 
@@ -20,7 +21,7 @@ test "a stopgap takes the gentlest ground that keeps the edge distance" {
 }
 
 test "steeper ground is better than a saved area" {
-  area = Area { name: "Back", purpose: :repair, center: at(12, 30), radius: 15, last_day: monday }
+  area = repair_area(at(12, 30), 15, monday)
 
   // Four paces from the sides, the area reaches down to 17.3 paces on. The rows from 15 to 18 rise
   // 7.4%, and those before them 8.0%, so only one more pace is within half a point.
@@ -53,17 +54,8 @@ test "if it's all resting, a stopgap takes turf that nobody has walked on" {
   expect fairness.wear_percent(green, policy, monday, spot) == 0
 }
 
-fn rectangle(width: F64, depth: F64) -> List<Point> {
-  [at(0, 0), at(width, 0), at(width, depth), at(0, depth)]
-}
-
 fn green_of(corners: [Point], heights: [SpotHeight]) -> Green {
   Green { ground: Frozen.of(ground_of(corners, heights)), exit: corners[1] }
-}
-
-fn level_square(side: F64) -> Green {
-  corners = rectangle(side, side)
-  green_of(corners, corners.map(spot => SpotHeight { spot, height: 0 }))
 }
 
 fn week_on(green: Green) -> List<Hole> {
@@ -85,7 +77,7 @@ test "level ground that's a step short of the edge distance is better than a ban
 }
 
 test "on a green with one fair place, the stopgaps give up a pace to stay out of old plugs" {
-  green = level_square(8)
+  green = level_green(8, 8, exit: at(8, 0))
   holes = week_on(green)
   expect holes[0].origin == :suggested and holes[0].place.spot == at(4, 4)
   expect count_places(holes) == 7
@@ -96,7 +88,7 @@ test "on a green with one fair place, the stopgaps give up a pace to stay out of
 
 test "when every place that's left is a plug, a stopgap takes the one last used longest ago" {
   // The nine places were used in turn, and then the first of them again.
-  var green = level_square(8)
+  var green = level_green(8, 8, exit: at(8, 0))
   for i in 0..10 {
     green = with_flag(green, monday - 10 + i, at(F64(5 - i % 3), F64(5 - i % 9 / 3)))
   }
@@ -177,13 +169,7 @@ test "a stopgap is in one of the places that the seven steps leave" (
   }))
 
   center = somewhere(area_center)
-  small.areas.push(Area {
-    name: "",
-    purpose: :repair,
-    center,
-    radius: area_radius,
-    last_day: monday,
-  })
+  small.areas.push(repair_area(center, area_radius, monday))
 
   for i, cup in cups {
     // An old outline may have left a cup between today's places.

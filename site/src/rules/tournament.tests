@@ -1,7 +1,9 @@
 // How a plan keeps its pins.
-import ./fairness { Check, problems_with }
-import ./fixtures { at, ground_of, monday, plain_green, square_green, with_flag, with_pin }
-import ./green { Area, Green, Hole, Origin }
+import ./fixtures {
+  at, faults_on, ground_of, hole_of, level_green, monday, plain_green, repair_area, with_flag,
+  with_pin,
+}
+import ./green { Green, Hole, Origin }
 import ./plan { Course, Plan }
 import ./policy { Policy }
 
@@ -28,7 +30,7 @@ test "each round has one pin, in the week or past it, and a flag that's there be
 }
 
 test "with no fair place, a pin takes the least bad one" {
-  green = plan_with([square_green(8)], open_from(monday + 19, 2)).course.greens[0]
+  green = plan_with([level_green(8, 8)], open_from(monday + 19, 2)).course.greens[0]
   [first, second] = pins_of(green) else panic("there should be two pins")
   expect first.place.spot == at(4, 4)
   expect green.ground.outline.distance_to(second.place.spot) == 300
@@ -63,7 +65,7 @@ test "a pin with no tournament is a flag, even if the date has gone back to befo
 }
 
 test "a clock that's wrongly a year ahead loses no pin and no resting cup, however many pins" {
-  var course = Plan.of(Course { name: "Busy", greens: [square_green(8)] }, monday - 7).course
+  var course = Plan.of(Course { name: "Busy", greens: [level_green(8, 8)] }, monday - 7).course
   course.tournaments = List.filled_by(30, i => open_from(monday + 4 + 4 * i, 4))
   before = Plan.of(course, monday)
 
@@ -71,10 +73,6 @@ test "a clock that's wrongly a year ahead loses no pin and no resting cup, howev
   for week in 0..3 { mistaken = Plan.of(mistaken.course, monday + 365 + 7 * week) }
   holes = Plan.of(mistaken.course, monday).course.greens[0].holes
   expect before.course.greens[0].holes.all(hole => holes.has(hole) or not hole.is_firm(monday - 1))
-}
-
-fn faults_on(green: Green, day: Day) -> List<Check> {
-  problems_with(green, Policy {}, green.hole_on(day) else panic("no hole"))
 }
 
 test "a pin holds its turf for the ten days before it, to the rim, and not against another pin" {
@@ -103,13 +101,9 @@ test "a hole is judged with the earlier holes and all the pins, and only if it a
 
 test "a new suggestion leaves a pin enough to spare for a later flag" {
   // Only the strip in line with the pin and the exit is open until Saturday, and one place beside.
-  sides = [at(-4, 8), at(-4, 22), at(28, 22), at(28, 2)].map(center => Area {
-    name: "Closed",
-    purpose: :repair,
-    center,
-    radius: 15,
-    last_day: monday + 5,
-  })
+  sides = [at(-4, 8), at(-4, 22), at(28, 22), at(28, 2)].map(
+    center => repair_area(center, 15, monday + 5)
+  )
 
   flagged = with_flag(Green { ..plain_green(), areas: sides }, monday + 6, at(12, 10))
   course = Course {
@@ -125,9 +119,9 @@ test "a new suggestion leaves a pin enough to spare for a later flag" {
 }
 
 test "a stopgap keeps off held turf, as it would a saved area" {
-  course = plan_with([square_green(8)], open_from(monday + 19, 2)).course
+  course = plan_with([level_green(8, 8)], open_from(monday + 19, 2)).course
   green = Plan.of(course, monday + 12).course.greens[0]
-  hole = green.hole_on(monday + 18) else panic("no hole")
+  hole = hole_of(green, monday + 18)
   expect hole.origin == :stopgap and pins_of(green).size == 2
   expect pins_of(green).all(pin => not pin.place.spot.is_within(300, hole.place.spot))
 }

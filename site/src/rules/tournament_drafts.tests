@@ -1,7 +1,6 @@
 // Putting a tournament off.
 import ./drafts { with_day_printed, with_day_released }
-import ./fixtures { at, ground_of, monday, plain_green, with_pin }
-import ./green { Area, Origin }
+import ./fixtures { at, final_area, ground_of, monday, plain_green, with_pin }
 import ./tournament { open_from, pins_of, plan_with }
 
 fn put_off(plan: Plan, first_day: Day) -> Plan {
@@ -80,14 +79,7 @@ test "a flag that's on a pin's new held turf stays, printed or not, and both are
 }
 
 test "a saved area keeps its date, and is only open to the pin on that day" {
-  area = Area {
-    name: "Final",
-    purpose: :tournament,
-    center: at(12, 15),
-    radius: 2,
-    last_day: monday + 3,
-  }
-
+  area = final_area(at(12, 15), 2, monday + 3)
   green = with_pin(Green { ..plain_green(), areas: [area] }, monday + 1, at(12, 15))
   day = monday + each(2, 3, 4)
   after = put_off(plan_with([green], open_from(monday + 1, 1)), day)

@@ -2,9 +2,8 @@ import test_tabs { BrowserTab, css, role, wait }
 import ../practice {
   course_of, drag, open_course, open_practice, point_to, saved_course, today, type_paces,
 }
-import ../rules/fixtures { at, level, oblong_green }
+import ../rules/fixtures { at, level, oblong_green, with_hole }
 import ../rules/geometry { Point }
-import ../rules/green { Hole }
 
 with test_tabs
 
@@ -115,9 +114,7 @@ test "of two areas that are just alike, the arrow keys keep moving the same one"
 }
 
 fn open_with_suggestion(spot: Point) -> BrowserTab {
-  var green = oblong_green(level())
-  green.set_hole(Hole { day: today, place: green.ground.place_nearest(spot), origin: :suggested })
-  tab = open_course(course_of([green]))
+  tab = open_course(course_of([with_hole(oblong_green(level()), today, spot, :suggested)]))
   tab.click("Areas")
   tab
 }

@@ -2,7 +2,7 @@ import test_tabs { BrowserTab, css, open_tab, role }
 import ../practice {
   all_paces, course_of, open_course, open_practice, saved_course, today, type_paces,
 }
-import ../rules/fixtures { oblong_green, plain_green, square_green }
+import ../rules/fixtures { level_green, oblong_green, plain_green }
 import ../rules/green { Green, Hole }
 
 with test_tabs
@@ -54,7 +54,7 @@ test "whatever Undo is promised to bring back, it does, however many changes fol
   set_time_limit(15m)
   (loss, changes) =
     each((Loss.new_course, 1100), (:sample_course, 101), (:green, 101), (:tournament, 101))
-  tab = open_course(practice.spring_open([square_green(12), square_green(10)], today + 20, 1))
+  tab = open_course(practice.spring_open([level_green(12, 12), level_green(10, 10)], today + 20, 1))
   before = saved_course(tab)
   match loss {
     :new_course => start_new_course(tab)
@@ -202,7 +202,7 @@ test "a backup is refused if two rounds share a day, or there's no room for thei
     rounds: 4,
   })
 
-  backup = Course { name: "Edited", greens: [square_green(4)], tournaments }
+  backup = Course { name: "Edited", greens: [level_green(4, 4)], tournaments }
   tab = open_practice()
   tab.click("Course")
   tab.add_file("edited.json", "application/json", json.encode(backup).bytes)

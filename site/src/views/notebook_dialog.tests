@@ -2,8 +2,8 @@ import test_tabs { BrowserTab, css, open_tab, role }
 import ../practice {
   all_paces, course_of, open_course, open_practice, saved_course, today, type_paces,
 }
-import ../rules/fixtures { at, level, oblong_green, plain_green }
-import ../rules/green { Area, Green, Hole }
+import ../rules/fixtures { at, final_area, level, oblong_green, plain_green, with_hole }
+import ../rules/green { Green }
 
 with test_tabs
 
@@ -38,22 +38,9 @@ test "typed figures become the green, and its flag keeps its spot" {
 
 test "correcting a height leaves a saved area and a resting cup closed" {
   set_time_limit(120s)
-  area = Area {
-    name: "Final",
-    purpose: :tournament,
-    center: at(18, 24),
-    radius: 3,
-    last_day: today + 9,
-  }
-
-  var green = Green { ..oblong_green(level()), areas: [area] }
-  green.set_hole(Hole {
-    day: today - 9,
-    place: green.ground.place_nearest(at(6, 6)),
-    origin: :suggested,
-  })
-
-  tab = open_course(course_of([green]))
+  area = final_area(at(18, 24), 3, today + 9)
+  green = Green { ..oblong_green(level()), areas: [area] }
+  tab = open_course(course_of([with_hole(green, today - 9, at(6, 6), :suggested)]))
   tab.click("Survey")
   tab.click("Type or paste figures")
   tab.type(css(heights), tab.value(css(heights)).replace("24, 30, 0", "24, 30, 0.5"))

@@ -2,7 +2,7 @@ import test_tabs { css, open_tab, wait }
 import ../practice {
   course_of, open_course, pins_on, plan_tournament, saved_course, spring_open, today, type_paces,
 }
-import ../rules/fixtures { at, plain_green, square_green, with_pin }
+import ../rules/fixtures { at, level_green, plain_green, with_pin }
 import ../rules/green { Origin }
 
 with test_tabs
@@ -18,7 +18,7 @@ test "each round is listed with its balance, and the pins that aren't fair" {
     :local,
     "course",
     practice.saved_text(
-      spring_open([cornered, square_green(8), cornered, cornered], today + 19, 2)
+      spring_open([cornered, level_green(8, 8), cornered, cornered], today + 19, 2)
     ),
   )
   expect tab.texts(css(".tournaments h3")) == ["Spring Open"]
