@@ -1,6 +1,8 @@
 // Each form that keeps its changes until Save or Apply, with each way of leaving it before then.
 import test_tabs { BrowserTab, css }
-import ./practice { course_of, open_course, saved_course }
+import ./practice {
+  course_of, edge_distance_field, heights_field, open_course, outline_field, saved_course,
+}
 import ./rules/fixtures { level, oblong_green }
 
 with test_tabs
@@ -9,18 +11,18 @@ type Form = rules | figures | area | tournament
 
 // `kept` is what the field has after going back. A field for a number drops what it can't hold
 // whenever a dialog opens over it.
-table Change | form: Form  | selector: Str                       | text: Str    | kept: Str {
-  distance   | :rules      | ".rules [max='10']"                 | "5"          | "5"
-  slope      | :rules      | ".rules [step]"                     | "2.5"        | "2.5"
-  too_large  | :rules      | ".rules [max='3']"                  | "4"          | "1"
-  blank      | :rules      | ".weekdays label:last-child input"  | ""           | "170"
-  outline    | :figures    | ".pages label:first-child textarea" | "0 0"        | "0 0"
-  heights    | :figures    | ".pages label:last-child textarea"  | ""           | ""
-  name       | :area       | "dialog [maxlength]"                | "Open"       | "Open"
-  radius     | :area       | "dialog [inputmode]"                | "16"         | "16"
-  no_number  | :area       | "dialog [inputmode]"                | "many"       | ""
-  date       | :area       | "dialog [type=date]"                | "2027-04-01" | "2027-04-01"
-  event      | :tournament | "dialog [name=name]"                | "Open"       | "Open"
+table Change | form: Form  | selector: Str                      | text: Str    | kept: Str {
+  distance   | :rules      | edge_distance_field                | "5"          | "5"
+  slope      | :rules      | ".rules [step]"                    | "2.5"        | "2.5"
+  too_large  | :rules      | ".rules [max='3']"                 | "4"          | "1"
+  blank      | :rules      | ".weekdays label:last-child input" | ""           | "170"
+  outline    | :figures    | outline_field                      | "0 0"        | "0 0"
+  heights    | :figures    | heights_field                      | ""           | ""
+  name       | :area       | "dialog [maxlength]"               | "Open"       | "Open"
+  radius     | :area       | "dialog [inputmode]"               | "16"         | "16"
+  no_number  | :area       | "dialog [inputmode]"               | "many"       | ""
+  date       | :area       | "dialog [type=date]"               | "2027-04-01" | "2027-04-01"
+  event      | :tournament | "dialog [name=name]"               | "Open"       | "Open"
 }
 
 fn Form.open(self) -> BrowserTab {

@@ -1,6 +1,8 @@
 // Whatever can be dragged on a map can be done with the keyboard too.
 import test_tabs { BrowserTab, css }
-import ./practice { course_of, drag, open_course, saved_course, today }
+import ./practice {
+  course_of, drag, heights_field, open_course, outline_field, saved_course, today,
+}
 import ./rules/fixtures { at, final_area, oblong_green, with_flag }
 import ./rules/green { Green }
 import ./rules/surface { SpotHeight }
@@ -28,19 +30,19 @@ fn Handle.open(self) -> BrowserTab {
 fn Handle.use_keys(self, tab: BrowserTab) {
   match self {
     :flag | :area => tab.press_in(css("#map"), "right")
-    :corner => type_figures(tab, "first", "0 0\n24 0\n24 30\n-2 30")
-    :midpoint => type_figures(tab, "first", "0 0\n12 -3\n24 0\n24 30\n0 30")
+    :corner => type_figures(tab, outline_field, "0 0\n24 0\n24 30\n-2 30")
+    :midpoint => type_figures(tab, outline_field, "0 0\n12 -3\n24 0\n24 30\n0 30")
     :exit => {
       tab.type("Exit, across", "0")
       tab.press("enter")
     }
-    :height => type_figures(tab, "last", "8 10 1")
+    :height => type_figures(tab, heights_field, "8 10 1")
   }
 }
 
-fn type_figures(tab: BrowserTab, page: Str, figures: Str) {
+fn type_figures(tab: BrowserTab, field: Str, figures: Str) {
   tab.press_in("Type or paste figures", "enter")
-  tab.type(css(".pages label:{page}-child textarea"), figures)
+  tab.type(css(field), figures)
   tab.press_in("Save", "enter")
 }
 

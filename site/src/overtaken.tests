@@ -2,8 +2,8 @@
 // the first half of a double click.
 import test_tabs { BrowserTab, css, open_tab, wait }
 import ./practice {
-  course_of, open_course, pins_on, plan_tournament, saved_course, saved_text, spring_open, today,
-  type_paces,
+  course_of, heights_field, open_course, pins_on, plan_tournament, saved_course, saved_text,
+  spring_open, today, type_paces,
 }
 import ./rules/fixtures {
   at, final_area, ground_of, level, oblong, oblong_green, plain_green, with_flag,
@@ -38,7 +38,7 @@ fn Gesture.begin(self, tab: BrowserTab) {
     }
     :type_survey => {
       tab.click("Type or paste figures")
-      tab.type(css(".pages label:last-child textarea"), "1, 1, 1")
+      tab.type(css(heights_field), "1, 1, 1")
     }
     :add_height => {
       tab.click("Spot heights")

@@ -1,8 +1,8 @@
 // Working on a round's pins, however far ahead it is.
 import test_tabs { BrowserTab, css, open_tab, wait }
 import ./practice {
-  all_paces, drag, open_course, pins_on, plan_tournament, point_to, saved_course, spring_open,
-  today, type_paces, verdict,
+  all_paces, apply_edge_distance, drag, open_course, pins_on, plan_tournament, point_to,
+  saved_course, spring_open, today, type_paces, verdict,
 }
 import ./rules/fixtures { at, final_area, plain_green, with_pin }
 import ./rules/geometry { pace }
@@ -107,9 +107,7 @@ test "pins outlast new rules, suggesting again and a reload, and rest although n
   tab = open_tab("/")
   plan_tournament(tab, "Spring Open", "2027-03-26", "3")
   pins = List.filled_by(3, i => pins_on(tab, first_day + i))
-  tab.click("Rules")
-  tab.type(css(".rules [max='10']"), "5")
-  tab.click("Apply")
+  apply_edge_distance(tab, "5")
   tab.click("Week")
   tab.click("Suggest again from tomorrow")
   tab.reload()

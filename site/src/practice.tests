@@ -1,4 +1,5 @@
-// A small course for the page tests, whose figures can be worked out by hand.
+// A small course for the page tests, whose figures can be worked out by hand, and the steps that
+// they share.
 import json
 import test_tabs { BrowserTab, css, open_blank_tab }
 import ./rules/fixtures { at, heights_of, level, oblong_green, with_flag }
@@ -57,10 +58,43 @@ pub fn type_paces(tab: BrowserTab, on_paces: Str, across: Str, edge: Str) {
   tab.click("Move")
 }
 
+pub const edge_distance_field = ".rules [name=edge_margin]"
+
 pub fn apply_edge_distance(tab: BrowserTab, paces: Str) {
   tab.click("Rules")
-  tab.type(css(".rules section:first-child label:first-of-type input"), paces)
+  tab.type(css(edge_distance_field), paces)
   tab.click("Apply")
+}
+
+pub const outline_field = "textarea[name=corners]"
+pub const heights_field = "textarea[name=heights]"
+
+pub fn open_figures(tab: BrowserTab) {
+  tab.click("Survey")
+  tab.click("Type or paste figures")
+}
+
+// Replaces one of those two fields for the chosen green.
+pub fn save_figures(tab: BrowserTab, field: Str, figures: Str) {
+  open_figures(tab)
+  tab.type(css(field), figures)
+  tab.click("Save")
+}
+
+// It's called Dunes, and has one green.
+pub fn start_new_course(tab: BrowserTab) {
+  tab.click("Course")
+  tab.type("New course's name", "Dunes")
+  tab.type("Greens", "1")
+  tab.click("Start")
+  tab.click("Replace")
+}
+
+// This stops short of answering "Replace".
+pub fn choose_backup(tab: BrowserTab, backup: [u8]) {
+  tab.click("Course")
+  tab.add_file("backup.json", "application/json", backup)
+  tab.type(css("input[type=file]"), "backup.json")
 }
 
 pub fn plan_tournament(tab: BrowserTab, name: Str, first_date: Str, rounds: Str) {

@@ -1,8 +1,9 @@
 // Printing a day's sheet fixes its holes, whatever is done on the other screens.
 import test_tabs { BrowserTab, css, open_tab, wait }
 import ./practice {
-  all_paces, apply_edge_distance, course_of, open_course, open_practice, pins_on, plan_tournament,
-  spring_open, saved_course, saved_text, today, type_paces, verdict,
+  all_paces, apply_edge_distance, choose_backup, course_of, open_course, open_practice,
+  outline_field, pins_on, plan_tournament, save_figures, saved_course, saved_text, spring_open,
+  today, type_paces, verdict,
 }
 import ./rules/fixtures { at, hole_of, level, oblong_green, plain_green, with_flag, with_pin }
 import ./rules/geometry { pace }
@@ -127,12 +128,7 @@ test "however a printed hole gets other paces, a notice says to print again" {
   match move {
     :by_hand | :by_hand_twice => type_paces(tab, "2", "2", "left")
     :suggested_instead => tab.click("Suggest a spot instead")
-    :outline => {
-      tab.click("Survey")
-      tab.click("Type or paste figures")
-      tab.type(css(".pages label:first-child textarea"), "0 -1\n24 -1\n24 30\n0 30")
-      tab.click("Save")
-    }
+    :outline => save_figures(tab, outline_field, "0 -1\n24 -1\n24 30\n0 30")
     :undone => tab.click("Undo")
     :released => {
       tab.click("Sheet")
@@ -239,9 +235,7 @@ test "a day that an older release printed is remembered, from its save or from i
   if each(true, false) {
     tab.store(:local, "course", "\{\"course\":{old_backup.utf8_lossy()}}")
   } else {
-    tab.click("Course")
-    tab.add_file("old.json", "application/json", old_backup)
-    tab.type(css("input[type=file]"), "old.json")
+    choose_backup(tab, old_backup)
     tab.click("Replace")
   }
 

@@ -1,8 +1,8 @@
 // The page's own choices leave the printed holes and the flags fair, and it says when one isn't.
 import test_tabs { BrowserTab, css, open_tab, wait }
 import ./practice {
-  all_paces, apply_edge_distance, course_of, open_course, plan_tournament, put_off, spring_open,
-  today, type_paces,
+  all_paces, apply_edge_distance, course_of, heights_field, open_course, plan_tournament, put_off,
+  save_figures, spring_open, today, type_paces,
 }
 import ./rules/fixtures { at, level_green, plain_green, with_flag, with_pin }
 import ./rules/policy { Policy }
@@ -108,12 +108,7 @@ test "whatever makes a printed hole unfair, a notice says so once, and not for o
       tab.type("Day of the tournament", "2027-03-20")
       tab.click("Save")
     }
-    :heights => {
-      tab.click("Survey")
-      tab.click("Type or paste figures")
-      tab.type(css(".pages label:last-child textarea"), "0 0 0\n24 0 0\n0 30 200\n24 30 200")
-      tab.click("Save")
-    }
+    :heights => save_figures(tab, heights_field, "0 0 0\n24 0 0\n0 30 200\n24 30 200")
     :earlier_flag | :later_pin => {
       tab.click("Flags")
       tab.click(if change == :later_pin { "Saturday" } else { "Tuesday" })

@@ -1,5 +1,5 @@
 import test_tabs { BrowserTab, css, open_blank_tab, open_tab, role, wait }
-import ./practice { open_practice, practice_course, saved_text, type_paces }
+import ./practice { open_practice, practice_course, saved_text, start_new_course, type_paces }
 
 with test_tabs
 
@@ -57,13 +57,7 @@ test "however a save goes unread, and whatever is done next, its exact text is o
     :nothing => {}
     :flag => type_paces(tab, "12", "8", "left")
     :print => tab.press("ctrl+p")
-    :new_course => {
-      tab.click("Course")
-      tab.type("New course's name", "Dunes")
-      tab.type("Greens", "1")
-      tab.click("Start")
-      tab.click("Replace")
-    }
+    :new_course => start_new_course(tab)
     :flag_in_other_tab => type_paces(open_tab("/"), "12", "8", "left")
     :flag_with_no_room => {
       tab.set_storage_full(true)

@@ -1,6 +1,7 @@
 import test_tabs { BrowserTab, css, open_tab, role }
 import ../practice {
-  all_paces, course_of, open_course, open_practice, saved_course, today, type_paces,
+  all_paces, apply_edge_distance, choose_backup, course_of, open_course, open_practice,
+  saved_course, start_new_course, today, type_paces,
 }
 import ../rules/fixtures { level_green, oblong_green, plain_green }
 import ../rules/green { Green, Hole }
@@ -19,14 +20,6 @@ test "a new course starts with blank greens to survey, and can be undone" {
   expect tab.is_visible("8 points on the outline, and 0 spot heights.")
   tab.click("Undo")
   expect all_paces(tab) == ["8 · 5L", "24 · 6R"]
-}
-
-fn start_new_course(tab: BrowserTab) {
-  tab.click("Course")
-  tab.type("New course's name", "Dunes")
-  tab.type("Greens", "1")
-  tab.click("Start")
-  tab.click("Replace")
 }
 
 fn step_flag(tab: BrowserTab, times: Int) {
@@ -85,9 +78,7 @@ test "nothing is replaced unless that's confirmed" {
 
 test "renaming the course leaves its rules and every survey as they were" {
   tab = open_practice()
-  tab.click("Rules")
-  tab.type(css(".rules section:first-child label:first-of-type input"), "5")
-  tab.click("Apply")
+  apply_edge_distance(tab, "5")
   before = saved_course(tab)
 
   tab.click("Course")
@@ -108,18 +99,14 @@ test "a backup brings the whole week to another browser" {
 
   other = open_tab("/", browser: "office")
   other.click("Saturday")
-  other.click("Course")
-  other.add_file(backup.name, "application/json", backup.body)
-  other.type(css("input[type=file]"), backup.name)
+  choose_backup(other, backup.body)
   other.click("Replace")
   expect all_paces(other) == all_paces(tab) and all_paces(other)[0] == "21 · 4L"
 }
 
 test "a file that isn't a backup is refused" {
   tab = open_practice()
-  tab.click("Course")
-  tab.add_file("empty.json", "application/json", `{"name": "None", "greens": []}`.bytes)
-  tab.type(css("input[type=file]"), "empty.json")
+  choose_backup(tab, `{"name": "None", "greens": []}`.bytes)
   expect tab.texts(role(:alert)) == ["That file isn't a backup from this planner."]
   expect tab.texts(css("h1")) == ["Practice"]
 }
@@ -129,9 +116,7 @@ fn choose_backup_with_holes(tab: BrowserTab, days: [Int]) {
   green = oblong_green([])
   holes = days.map(day => Hole { day, place: green.ground.places[0], origin: :suggested })
   backup = Course { name: "Edited", greens: [Green { ..green, holes }] }
-  tab.click("Course")
-  tab.add_file("edited.json", "application/json", json.encode(backup).bytes)
-  tab.type(css("input[type=file]"), "edited.json")
+  choose_backup(tab, json.encode(backup).bytes)
 }
 
 test "a backup is either refused, or opens with at most one hole on any day" {
@@ -185,9 +170,7 @@ test "a backup brings a tournament to another browser, with its pins and its pri
   [backup] = tab.downloads() else panic("there should be one download")
 
   other = open_tab("/", browser: "office")
-  other.click("Course")
-  other.add_file(backup.name, "application/json", backup.body)
-  other.type(css("input[type=file]"), backup.name)
+  choose_backup(other, backup.body)
   other.click("Replace")
   expect saved_course(other) == saved_course(tab)
   expect saved_course(other).printed_paces(today + 41, 0)?.on == 21
@@ -204,9 +187,7 @@ test "a backup is refused if two rounds share a day, or there's no room for thei
 
   backup = Course { name: "Edited", greens: [level_green(4, 4)], tournaments }
   tab = open_practice()
-  tab.click("Course")
-  tab.add_file("edited.json", "application/json", json.encode(backup).bytes)
-  tab.type(css("input[type=file]"), "edited.json")
+  choose_backup(tab, json.encode(backup).bytes)
   expect tab.is_visible("Replace") == is_opened
   if is_opened {
     tab.click("Replace")

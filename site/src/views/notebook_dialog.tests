@@ -1,6 +1,7 @@
 import test_tabs { BrowserTab, css, open_tab, role }
 import ../practice {
-  all_paces, course_of, open_course, open_practice, saved_course, today, type_paces,
+  all_paces, course_of, heights_field, open_course, open_figures, open_practice, outline_field,
+  save_figures, saved_course, today, type_paces,
 }
 import ../rules/fixtures { at, final_area, level, oblong_green, plain_green, with_hole }
 import ../rules/green { Green }
@@ -9,19 +10,15 @@ with test_tabs
 
 fn open_notebook() -> BrowserTab {
   tab = open_practice()
-  tab.click("Survey")
-  tab.click("Type or paste figures")
+  open_figures(tab)
   tab
 }
 
-const outline = ".pages label:first-child textarea"
-const heights = ".pages label:last-child textarea"
-
 test "typed figures become the green, and its flag keeps its spot" {
   tab = open_notebook()
-  expect tab.value(css(outline)) == "0, 0\n24, 0\n24, 30\n0, 30"
-  tab.type(css(outline), "-2, -3\n20, -3\n20, 22\n-2, 22")
-  tab.type(css(heights), "0, 0, 10\n10, 0, 10\n0, 10, 35\n10, 10, 35")
+  expect tab.value(css(outline_field)) == "0, 0\n24, 0\n24, 30\n0, 30"
+  tab.type(css(outline_field), "-2, -3\n20, -3\n20, 22\n-2, 22")
+  tab.type(css(heights_field), "0, 0, 10\n10, 0, 10\n0, 10, 35\n10, 10, 35")
   tab.click("Save")
   expect tab.texts(css("#extent")) == ["4 points on the outline, and 4 spot heights."]
 
@@ -41,9 +38,8 @@ test "correcting a height leaves a saved area and a resting cup closed" {
   area = final_area(at(18, 24), 3, today + 9)
   green = Green { ..oblong_green(level()), areas: [area] }
   tab = open_course(course_of([with_hole(green, today - 9, at(6, 6), :suggested)]))
-  tab.click("Survey")
-  tab.click("Type or paste figures")
-  tab.type(css(heights), tab.value(css(heights)).replace("24, 30, 0", "24, 30, 0.5"))
+  open_figures(tab)
+  tab.type(css(heights_field), tab.value(css(heights_field)).replace("24, 30, 0", "24, 30, 0.5"))
   tab.click("Save")
   expect tab.is_enabled("Undo")
 
@@ -59,14 +55,14 @@ test "correcting a height leaves a saved area and a resting cup closed" {
 
 test "figures that make no sense are refused, and stay to be corrected" {
   tab = open_notebook()
-  tab.type(css(outline), "0, 0\n24\n0, 30")
+  tab.type(css(outline_field), "0, 0\n24\n0, 30")
   tab.click("Save")
   expect tab.is_visible("Line 2 of the outline should be two figures from -60 to 60.")
 
-  tab.type(css(outline), "0, 0\n24, 0\n0, 30\n24, 30")
+  tab.type(css(outline_field), "0, 0\n24, 0\n0, 30\n24, 30")
   tab.click("Save")
   expect tab.is_visible("The outline can't cross or touch itself.")
-  expect tab.value(css(outline)) == "0, 0\n24, 0\n0, 30\n24, 30"
+  expect tab.value(css(outline_field)) == "0, 0\n24, 0\n0, 30\n24, 30"
   tab.click("Cancel")
   expect tab.is_disabled("Undo") and tab.count(role(:dialog)) == 0
 }
@@ -74,9 +70,7 @@ test "figures that make no sense are refused, and stay to be corrected" {
 test "a blank line counts when a line of the spot heights is named" {
   tab = open_course(course_of([plain_green()]))
   before = saved_course(tab)
-  for target in ["Survey", "Type or paste figures"] { tab.click(target) }
-  tab.type(css(heights), "0,0,0\n\n24,0")
-  tab.click("Save")
+  save_figures(tab, heights_field, "0,0,0\n\n24,0")
   expect tab.texts(css("dialog [role=alert]"))
     == ["Line 3 of the spot heights should be two figures from -60 to 60, and then a height."]
 
@@ -91,7 +85,7 @@ test "saving the figures as they are changes nothing" {
 
 test "without heights, the suggestions become stopgaps" {
   tab = open_notebook()
-  tab.type(css(heights), "")
+  tab.type(css(heights_field), "")
   tab.click("Save")
   expect tab.has_text(css(".panel"), "No hole can be suggested until the slope is known.")
   tab.click("Flags")
@@ -112,7 +106,7 @@ test "the figures of a green that another tab has removed don't replace the next
 
 test "an outline that gives today's flag new paces warns that the sheet has changed" {
   tab = open_notebook()
-  tab.type(css(outline), "-1, 0\n24, 0\n24, 30\n-1, 30")
+  tab.type(css(outline_field), "-1, 0\n24, 0\n24, 30\n-1, 30")
   tab.click("Save")
   expect all_paces(tab)[0] == "8 · 6L"
     and tab.has_text(css(".toasts"), "Today's sheet has changed.")
@@ -120,8 +114,8 @@ test "an outline that gives today's flag new paces warns that the sheet has chan
 
 test "Escape asks before it discards what was typed" {
   tab = open_notebook()
-  tab.type(css(heights), "1, 1, 1")
+  tab.type(css(heights_field), "1, 1, 1")
   tab.press("escape")
   tab.click("Go back")
-  expect tab.value(css(heights)) == "1, 1, 1"
+  expect tab.value(css(heights_field)) == "1, 1, 1"
 }

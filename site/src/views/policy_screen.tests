@@ -1,5 +1,5 @@
 import test_tabs { BrowserTab, css }
-import ../practice { all_paces, course_of, open_course, open_practice }
+import ../practice { all_paces, apply_edge_distance, course_of, open_course, open_practice }
 import ../rules/fixtures { oblong_green }
 
 with test_tabs
@@ -61,9 +61,7 @@ test "a figure that's out of range or missing stops the form" {
 test "moving today's stopgap warns that the sheet has changed" {
   tab = open_course(course_of([oblong_green([])]))
   printed = all_paces(tab)
-  tab.click("Rules")
-  tab.type(field(1, 1), "6")
-  tab.click("Apply")
+  apply_edge_distance(tab, "6")
   tab.click("Flags")
   expect all_paces(tab) != printed and tab.has_text(css(".toasts"), "Today's sheet has changed.")
 }

@@ -1,5 +1,7 @@
 import test_tabs { BrowserTab, css, role }
-import ../practice { all_paces, course_of, drag, open_course, open_practice }
+import ../practice {
+  all_paces, course_of, drag, heights_field, open_course, open_practice, outline_field,
+}
 import ../rules/fixtures { at, ground_of, oblong, oblong_green }
 import ../rules/green { Green }
 
@@ -14,10 +16,7 @@ fn open_survey() -> BrowserTab {
 // The outline and the heights, as the notebook has them.
 fn figures(tab: BrowserTab) -> (Text, Text) {
   tab.click("Type or paste figures")
-  found = (
-    tab.value(css(".pages label:first-child textarea")),
-    tab.value(css(".pages label:last-child textarea")),
-  )
+  found = (tab.value(css(outline_field)), tab.value(css(heights_field)))
   tab.click("Cancel")
   found
 }

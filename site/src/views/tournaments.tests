@@ -1,6 +1,7 @@
 import test_tabs { css, open_tab, wait }
 import ../practice {
-  course_of, open_course, pins_on, plan_tournament, saved_course, spring_open, today, type_paces,
+  apply_edge_distance, course_of, open_course, pins_on, plan_tournament, saved_course, spring_open,
+  today, type_paces,
 }
 import ../rules/fixtures { at, level_green, plain_green, with_pin }
 import ../rules/green { Origin }
@@ -130,9 +131,7 @@ test "on a phone, the rounds and the name have room for their words" {
   set_time_limit(5m)
   tab = open_tab("/")
   plan_tournament(tab, each("Spring Open", "Vereinsjugendmeisterschaft"), "2027-03-26", "3")
-  tab.click("Rules")
-  tab.type(css(".rules [max='10']"), "5")
-  tab.click("Apply")
+  apply_edge_distance(tab, "5")
   tab.click("Tournaments")
   expect tab.texts(css(".pins")).count(text => text.starts_with("Not fair on greens")) == 3
 
