@@ -226,10 +226,11 @@ test "when a green is removed the others keep their printed paces, and one that'
   expect tab.texts(css("#fixed p")) == note_naming([3])
 }
 
-// The last release wrote this. Green 2 was printed at "6 · 4L" and then moved, and green 3 added.
+// A version 1 backup, in which each hole has its own printed paces. Green 2 was printed at "6 · 4L"
+// and then moved, and green 3 was added.
 const old_backup: [u8] = embed "printed_v1.json"
 
-test "a day that an older release printed is remembered, from its save or from its backup" {
+test "a printed day is remembered from a version 1 save or backup" {
   set_time_limit(120s)
   tab = open_practice()
   if each(true, false) {

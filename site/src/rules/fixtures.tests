@@ -4,6 +4,7 @@ import ./geometry { Point, pace }
 import ./green { Area, AreaRadius, Green, Hole, Origin }
 import ./ground { Ground }
 import ./outline { Outline }
+import ./plan { Course }
 import ./policy { Day, Policy }
 import ./surface { Height, SpotHeight }
 import ./survey { Survey }
@@ -102,6 +103,10 @@ pub fn stepped_green(rows: [Int; 7], is_turned: Bool = false) -> Green {
 
   (width, depth) = if is_turned { (30.0, 25.0) } else { (25.0, 30.0) }
   Green { ground: Frozen.of(ground_of(rectangle(width, depth), heights)), exit: at(width / 2.0, 0) }
+}
+
+pub fn level_course(size: Size) -> Course {
+  Course { name: "Flats", greens: List.filled(size, oblong_green(level())) }
 }
 
 pub fn with_hole(green: Green, day: Day, spot: Point, origin: Origin) -> Green {

@@ -2,22 +2,16 @@ import json
 import math { tau }
 import ./drafts
 import ./fixtures {
-  at, days_marked, final_area, ground_of, level, level_green, monday, oblong_green, repair_area,
-  with_flag,
+  at, days_marked, final_area, ground_of, level, level_course, level_green, monday, oblong_green,
+  repair_area, with_flag,
 }
-import ./geometry { Point }
-import ./green { Area, AreaRadius, Origin }
+import ./green { Area, Origin }
 import ./ground { Ground }
+import ./steps { Step, after_step, level_pair, small_green, somewhere }
 import ./surface { SpotHeight }
 import ./survey { Survey }
-import ./tournament { RoundCount }
-import ./tournament_drafts
 import ./wear { wear_from }
 import ./zone { Depth, Side }
-
-fn level_course(size: Size) -> Course {
-  Course { name: "Flats", greens: List.filled(size, oblong_green(level())) }
-}
 
 test "nine level greens have three holes in each third, every day" {
   plan = Plan.of(level_course(9), monday)
@@ -130,7 +124,7 @@ test "a saved plan comes back the same" {
   expect Plan.of(json.decode<Course>(json.encode(plan.course)), monday) == plan
 }
 
-// The first release wrote this.
+// A version 1 backup, from before there were tournaments or printed days.
 const first_backup = concat([
   `{"name":"A","greens":[{"name":"","ground":{"corners":[{"x":0,"y":0},{"x":2400,"y":0},`,
   `{"x":2400,"y":3000},{"x":0,"y":3000}],"is_rounded":false,"heights":[`,
@@ -143,7 +137,7 @@ const first_backup = concat([
   `"wear_limit":100,"rounds":[70,110,120,110,140,190,170]},"seed":0}`,
 ])
 
-test "a backup from the first release is read, with nothing lost" {
+test "a backup in the oldest form is read, with nothing lost" {
   course = json.decode<Course>(first_backup)
   expect json.encode(course)
       .replace(`"stet_version":2,`, "")
@@ -152,82 +146,8 @@ test "a backup from the first release is read, with nothing lost" {
   expect Plan.of(course, monday).holes_on(monday)[0].place.spot == at(5, 8)
 }
 
-type Step =
-  | flag(day: u8, x: u8, y: u8)
-  | area(x: u8, y: u8, radius: AreaRadius)
-  | rules(Policy)
-  | wait(days: u8)
-  | print(day: u8)
-  | release(day: u8)
-  | tournament(day: u8, rounds: RoundCount)
-  | pin(day: u8, x: u8, y: u8)
-  | propose(day: u8, is_whole_round: Bool)
-  | put_off(days: u8)
-  | remove_tournament
-
-fn somewhere(x: u8, y: u8) -> Point { at(F64(x % 25), F64(y % 31)) }
-
-fn some_round(plan: Plan, choice: u8) -> Day? {
-  rounds = rounds_from(plan.course.tournaments, plan.today)
-  if rounds.is_empty() { none } else { rounds[choice % rounds.size] }
-}
-
-fn after_step(plan: Plan, step: Step) -> Plan {
-  var course = copy plan.course
-  match step {
-    :flag(day, x, y) =>
-      course.greens[0] = with_flag(course.greens[0], plan.today + day % 7, somewhere(x, y))
-    :area(x, y, radius) =>
-      course.greens[0].areas.push(repair_area(somewhere(x, y), radius, plan.today + 3))
-    :rules(policy) => course.policy = policy
-    :wait(days) => return Plan.of(course, plan.today + days % 12)
-    :print(day) => course = drafts.with_day_printed(plan, plan.today + day % 7)
-    :release(day) => course = drafts.with_day_released(plan, plan.today + day % 7)
-    :tournament(day, rounds) => course = tournament_drafts.with_tournament(
-      plan,
-      "Open",
-      plan.today + day % 14,
-      rounds,
-    ) catch _ {
-      return copy plan
-    }
-    :pin(day, x, y) => course =
-      drafts.with_flag(plan, 0, some_round(plan, day) else return copy plan, somewhere(x, y))
-    :propose(day, is_whole_round) => {
-      round = some_round(plan, day) else return copy plan
-      course = tournament_drafts.with_pins_proposed(
-        plan,
-        round,
-        if is_whole_round { none } else { 0 },
-      ) catch _ {
-        return copy plan
-      }
-    }
-    :put_off(days) => {
-      tournament = plan.course.tournaments.last() else return copy plan
-      course = tournament_drafts.with_tournament_put_off(
-        plan,
-        tournament,
-        tournament.first_day + 1 + days % 8,
-      ) catch _ {
-        return copy plan
-      }
-    }
-    :remove_tournament => course = tournament_drafts.without_tournament(
-      plan,
-      plan.course.tournaments.last() else return copy plan,
-    ) catch _ {
-      return copy plan
-    }
-  }
-
-  Plan.of(course, plan.today)
-}
-
-const level_pair = level_course(2)
-
-// If it did, reloading the page would move holes that had already been printed.
-test "whatever has been done, planning again changes nothing" (steps: [Step; 4]) {
+// The page plans again whenever it opens or hears from another tab, and no hole should move then.
+test "whatever has been done, planning again changes nothing" (steps: [Step; 6]) {
   set_time_limit(120s)
   var plan = Plan.of(level_pair, monday)
   for step in steps { plan = after_step(plan, step) }
@@ -240,9 +160,9 @@ fn same_round(before: Plan, after: Plan, day: Day) -> Day {
   day + after.course.tournaments[index].first_day - before.course.tournaments[index].first_day
 }
 
-// The ticket's two rules that must hold, measured without the planner's own checks.
+// Both are measured here without the planner's own checks.
 test "whatever is done, no suggestion harms a pin, and no pin moves unless it's asked to" (
-  steps: [Step; 4],
+  steps: [Step; 6],
   first: u8,
 ) {
   set_time_limit(120s)
@@ -251,17 +171,19 @@ test "whatever is done, no suggestion harms a pin, and no pin moves unless it's 
     before = copy plan
     plan = after_step(plan, step)
     rules = plan.course.policy
-    for i, green in plan.course.greens {
-      if step is not (:flag(_, _, _) | :pin(_, _, _) | :propose(_, _) | :remove_tournament) {
-        for pin in before.course.greens[i].holes {
-          if pin.origin == :pin and pin.day >= plan.today - 28 {
-            expect green.hole_on(same_round(before, plan, pin.day)) is some(now)
-              and now.origin == :pin
-              and now.place == pin.place
-          }
+    if step is not (:flag(..) | :give_up(..) | :pin(..) | :propose(..) | :remove_tournament) {
+      var kept = copy before.course.greens
+      if step is :remove_green(green) and kept.size > 1 { _ = kept.remove(green % kept.size) }
+      for i, green in kept {
+        for pin in green.holes.filter(it => it.origin == :pin and it.day >= plan.today - 28) {
+          expect plan.course.greens[i].hole_on(same_round(before, plan, pin.day)) is some(now)
+            and now.origin == :pin
+            and now.place == pin.place
         }
       }
+    }
 
+    for green in plan.course.greens {
       for pin in green.holes.filter(it => it.origin == :pin) {
         var worn = green.holes
           .filter(it => it.origin == :pin)
@@ -286,7 +208,7 @@ fn sheets_of(plan: Plan) -> List<(List<Place>, List<Size>)> {
 }
 
 test "whatever has been done, printing a day changes no position and no mark" (
-  steps: [Step; 3],
+  steps: [Step; 5],
   day: u8,
 ) {
   set_time_limit(120s)
@@ -367,7 +289,7 @@ test "no new suggestion spoils a flag, a printed hole or a pin that another plac
   width: Width,
   depth: Length,
   exit: (u8, u8),
-  steps: [Step; 2],
+  steps: [Step; 3],
   fixed: [(u8, Bool); 2],
   cleared: (u8, u8),
 ) {
@@ -407,31 +329,11 @@ test "on a narrow green, an early suggestion leaves a flag the wear that a later
   expect plan.days().all(day => plan.unfair_greens(day).is_empty())
 }
 
-type Edit =
-  | give_up(day: u8, green: u8)
-  | suggest_again(first: u8)
-  | add_green
-  | remove_green(u8)
-  | other(Step)
-
-const small_green = level_green(14, 20, columns: 3, rows: 4)
-
-fn after_edit(plan: Plan, change: Edit) -> Plan {
-  count = plan.course.greens.size
-  draft = match change {
-    :give_up(day, green) => drafts.with_flag(plan, green % count, plan.today + day % 7, none)
-    :suggest_again(first) =>
-      drafts.without_suggestions(plan, plan.today + first % 7, plan.last_day())
-    :add_green => drafts.amended(plan, course => course.greens.push(small_green))
-    :remove_green(green) => drafts.without_green(plan, green % count)
-    :other(step) => return after_step(plan, step)
-  }
-
-  Plan.of(draft, plan.today)
-}
+// These steps are the likeliest to lose track of the paper, so two in three are drawn from them.
+type Upset = Step where it is :give_up(..) | :suggest_again(_) | :add_green | :remove_green(_)
 
 test "whatever is done, a day stays printed until it's released, and its paper is remembered" (
-  edits: [Edit; 6],
+  turns: [(Upset, Upset, Step); 3],
   has_two_greens: Bool,
 ) {
   set_time_limit(120s)
@@ -443,18 +345,21 @@ test "whatever is done, a day stays printed until it's released, and its paper i
   // Each green has a number that it keeps, and the paper has the paces for each number.
   var numbers = List.filled_by(plan.course.greens.size, i => i)
   var paper = Map<(Int, Int), Paces>()
-  for turn, change in [Edit.other(:print(0)), :other(:print(1))][..] + edits {
-    match change {
-      :other(:print(day)) => for i, hole in plan.holes_on(plan.today + day % 7) {
+
+  var steps: List<Step> = [:print(0), :print(1)]
+  for (first, second, any_step) in turns { steps += [first, second, any_step] }
+  for turn, step in steps {
+    match step {
+      :print(day) => for i, hole in plan.holes_on(plan.today + day % 7) {
         paper[(hole.day, numbers[i])] = hole.place.paces
       }
-      :other(:release(day)) => paper.retain((key, _) => key.0 != plan.today + day % 7)
+      :release(day) => paper.retain((key, _) => key.0 != plan.today + day % 7)
       :add_green => numbers.push(100 + turn)
       :remove_green(green) => if numbers.size > 1 { _ = numbers.remove(green % numbers.size) }
       else => {}
     }
 
-    plan = after_edit(plan, change)
+    plan = after_step(plan, step)
     for day in plan.days() {
       expect plan.is_printed(day) == paper.any((key, _) => key.0 == day)
       named = plan.greens_not_as_printed(day)

@@ -109,7 +109,7 @@ test "a green only repeats a zone where the balance needs it to" {
 
 type Tenths = Int where 0 <= it <= 140
 
-// The ticket's first two preferences, by trying every fair place.
+// Every place is tried here, and ranked in that order.
 test "a proposed pin is fair if it can be, then spoils nothing, and then is in its area" (
   flags: [(u8, Tenths, Tenths); 4],
   center: (Tenths, Tenths),
