@@ -1,9 +1,34 @@
 // Worked examples, down to the very places that are chosen. A change to what the planner prefers
 // shows up here first.
 import test_tabs { BrowserTab, css, open_tab }
-import ./practice { all_paces, plan_tournament }
+import ./practice {
+  all_paces, heights_field, outline_field, plan_tournament, start_new_course, type_paces, verdict,
+}
 
 with test_tabs
+
+test "the README's first green goes as it says" {
+  set_time_limit(120s)
+  tab = open_tab("/")
+  start_new_course(tab)
+  tab.click("Type or paste figures")
+  tab.type(css(outline_field), "0, 0\n24, 0\n24, 30\n0, 30")
+  tab.type(
+    css(heights_field),
+    "2, 5, 0\n12, 5, 0\n22, 5, 0\n2, 15, 15\n12, 15, 15\n22, 15, 15\n2, 25, 30\n12, 25, 30\n22, 25, 30",
+  )
+
+  expect tab.is_checked("Curve the edge through the points")
+  for target in ["Curve the edge through the points", "Save", "Flags"] { tab.click(target) }
+  expect verdict(tab) == "Suggested, and fair" and tab.count(css(".warning-mark")) == 0
+
+  type_paces(tab, "18", "6", "left")
+  expect verdict(tab) == "Placed by hand, and fair" and all_paces(tab) == ["18 · 6L"]
+  expect tab.is_visible("1.7% at most, and the limit is 3.0%")
+
+  for target in ["Sheet", "Print"] { tab.click(target) }
+  expect tab.texts(css(".paper .figures > *")) == ["18 on", "6 L", "30 deep"]
+}
 
 fn first_six(tab: BrowserTab) -> Text { all_paces(tab)[..6].join(", ") }
 
